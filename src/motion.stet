@@ -1,0 +1,46 @@
+// Motion in whole numbers.
+//
+// A tick is a millisecond, and the unit of length is a ten-millionth of a millimetre. That's fine
+// enough for the pull of a very gentle slope to be a whole number. In each tick, a wagon's speed
+// changes by its acceleration, and then it moves by its new speed.
+
+pub const millimetre = 10_000_000
+pub const millimetre_per_second = 10_000
+
+// These bounds keep every product in this file within 64 bits. The limits of a plan stay inside
+// them: a route of a kilometre on the steepest slope gives 63 m/s.
+pub const max_distance = 1_100_000 * millimetre
+pub const max_speed = 70_000 * millimetre_per_second
+pub const max_acceleration = 100_000
+
+pub type Distance = Int where 0 <= it <= max_distance
+pub type Speed = Int where -max_speed <= it <= max_speed
+pub type Acceleration = Int where -max_acceleration <= it <= max_acceleration
+
+// A slope, or a force as a share of a wagon's weight, in parts per thousand.
+pub type PerMille = Decimal(1)
+
+// The acceleration that such a slope or force gives, where gravity is 9.81 m/s².
+pub fn pull_of(share: PerMille) -> Int { share.units * 981 / 100 }
+
+// The nearest slope or force that gives this acceleration.
+pub fn share_of(pull: Int) -> PerMille { PerMille.units((pull * 100 + 490).floor_div(981)) }
+
+// How far a wagon goes in this many ticks.
+pub fn travel(speed: Int, acceleration: Int, ticks: Int) -> Int {
+  ticks * speed + acceleration * (ticks * (ticks + 1) / 2)
+}
+
+// A number of ticks in which a wagon surely goes no further than `distance`, or none if it never
+// will. It may be a little short of the most. For two wagons, pass the differences between them.
+pub fn ticks_within(distance: Distance, speed: Speed, acceleration: Acceleration) -> Int? {
+  // Smooth motion from this speed is never behind the motion in ticks.
+  start = speed + acceleration.ceil_div(2)
+  if start <= 0 and acceleration <= 0 { return none }
+
+  end_squared = start * start + 2 * acceleration * distance
+  if end_squared < 0 { return none }
+
+  // The time is the distance over the mean speed, so a high end speed errs on the safe side.
+  2 * distance / (start + end_squared.isqrt() + 1)
+}
