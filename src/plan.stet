@@ -1,0 +1,85 @@
+// The track plan: a tree of tracks, with the crest of the hill at its root and sidings for leaves.
+//
+// A position is a distance from the crest, so wagons on one route can be compared directly. A track
+// has the positions above its start, up to and including its end.
+import ./lines { Line, Mistake }
+import ./motion { PerMille, millimetre, millimetre_per_second }
+
+part plan_text
+
+// A switch takes up the last part of its track.
+pub const switch_length = 60 * millimetre
+
+// A track with a brake begins with three sensors, and the brake begins at the third.
+pub const sensor_spacing = 60 * millimetre
+
+pub const shortest_wagon_mm = 20
+pub const haul_speed = 30 * millimetre_per_second
+
+pub data Settings {
+  push_speed: Int = 50 * millimetre_per_second,
+  coupling_speed: Int = 50 * millimetre_per_second,  // what the brakes aim for
+  cruise_speed: Int = 450 * millimetre_per_second,   // from one brake to the next
+  throw_ticks: Int = 80,
+  grip: Int = motion.pull_of(150),  // the deceleration in a closed brake
+  engine_ticks: Int? = none,        // how long it takes to draw off a siding
+}
+
+pub type Side = left | right
+
+// The track that follows, or a switch's left branch, is always the next in the plan's list.
+pub type Exit = buffer | onward | switch(right: Int)
+
+pub data Track {
+  name: Text,
+  start: Int,
+  end: Int,
+  pull: Int,  // the acceleration that the slope gives
+  brake_end: Int?,
+  exit: Exit,
+  top_speed: Int,  // no wagon is ever faster on this track
+  // The sidings that it leads to are first_siding..siding_end.
+  first_siding: Int,
+  siding_end: Int,
+}
+
+pub data Siding { name: Text, track: Int, room: Int }
+
+// Both lists are in depth-first order, left before right.
+pub type Plan {
+  pub readonly settings: Settings,
+  pub readonly tracks: List<Track>,
+  pub readonly sidings: List<Siding>,
+}
+
+pub fn Track.brake_start(self) -> Int { @start + 2 * sensor_spacing }
+
+// Where the track's switch begins.
+pub fn Track.toe(self) -> Int { @end - switch_length }
+
+pub fn Track.leads_to(self, siding: Int) -> Bool { @first_siding <= siding < @siding_end }
+
+// Which way to leave a track for a siding that it leads to.
+pub fn Plan.side_toward(self, track: Int, siding: Int) -> Side {
+  if @tracks[track + 1].leads_to(siding) { :left } else { :right }
+}
+
+pub fn Plan.branch(self, track: Int, side: Side) -> Int {
+  if side == :right and @tracks[track].exit is :switch(right) { right } else { track + 1 }
+}
+
+pub fn Plan.next_toward(self, track: Int, siding: Int) -> Int {
+  @branch(track, @side_toward(track, siding))
+}
+
+// The speed of a wagon with no friction at the end of a track, which it entered at `entry_speed`.
+// The margin is for a wagon that keeps this track's pull for a tick after it has left.
+fn top_speed_after(entry_speed: Int, pull: Int, length: Int) -> Int {
+  (entry_speed * entry_speed + 2 * pull * length).isqrt() + 2 * pull + 1
+}
+
+// How long a track has to be for its switch to be thrown in front of the fastest wagon. That wagon
+// may be a tick's travel along the track when it's first seen.
+fn length_for_switch(top_speed: Int, settings: Settings) -> Int {
+  switch_length + top_speed * (settings.throw_ticks + 1)
+}
