@@ -1,0 +1,101 @@
+// The simulation. In each tick the wagons move, then the switches answer to where they've got to,
+// and then the next wagon is pushed if it's due.
+//
+// A wagon is known by its place in the train. Wagons can't overtake, so the one ahead always has a
+// lower number, and working in order means that it has always moved first.
+import ./ledger { Ledger }
+import ./motion { millimetre_per_second }
+import ./plan { Plan, haul_speed }
+import ./switch { Approach, Switch }
+import ./train { Wagon }
+
+part yard_rolling, yard_routing, yard_pushing
+
+// How a wagon's front met what was ahead of it. That happens once to every wagon that's pushed.
+pub data Coupling {
+  tick: Int,
+  speed: Int,     // the difference between the two speeds
+  against: Int?,  // a wagon, or none for the buffer stop
+  is_on_the_move: Bool,
+}
+
+// Why a wagon went astray: there was no gap at this track's switch, or this siding's wagons stood
+// in its way.
+pub type StrayCause = no_gap(track: Int) | blocked(siding: Int)
+
+// A wagon that has been pushed.
+pub data Run {
+  pushed_at: Int,
+  front: Int = 0,
+  track: Int = 0,  // under its front
+  tail_track: Int = 0,
+  ahead: Int? = none,  // the wagon before it in its track's queue, when it joined
+  leader: Int,         // the first wagon of its cut
+  coupling: Coupling? = none,
+  has_stalled: Bool = false,
+  stray_cause: StrayCause? = none,
+}
+
+// Wagons that are coupled together and roll as one. Most cuts are a single wagon.
+data Cut {
+  leader: Int,
+  wagons: List<Int>,  // empty once it has joined another cut
+  speed: Int,
+  acceleration: Int = 0,  // for the next tick
+  is_hauled: Bool = false,
+  stops_in: Int? = none,  // a siding, in the tick in which it stops
+}
+
+pub data Pause { siding: Int, from: Int, until: Int? = none }
+
+pub type Yard {
+  pub readonly plan: Plan,
+  pub readonly wagons: List<Wagon>,
+  pub readonly ledger: Ledger,
+  pub readonly now: Int = 0,
+  pub readonly runs: List<Run> = [],
+  rolling: List<Cut> = [],  // in order of their leaders
+  // For each track, the wagons that are on any part of it, first to last. The first is the next
+  // for its switch.
+  pub readonly queues: List<Deque<Int>>,
+  pub readonly switches: List<Switch>,  // for each track, though not all have one
+  next_push_at: Int = 0,
+  fouled: List<Int> = [],  // sidings that are booked beyond their entrance
+  pub readonly pauses: List<Pause> = [],
+}
+
+pub fn Yard.new(take plan: Plan, take wagons: List<Wagon>) -> Yard {
+  var ledger = Ledger(plan.sidings.map(siding => siding.room))
+  for wagon in wagons { ledger.add_waiting(wagon.length, wagon.destination) }
+
+  queues = List.filled_by(plan.tracks.size, _ => Deque<Int>())
+  switches = List.filled(plan.tracks.size, Switch())
+  var yard = Yard { plan, wagons, ledger, queues, switches }
+  yard.push_if_due()
+  yard.work_out_forces()
+  yard
+}
+
+// Whether everything has stopped, and no more wagons can be pushed.
+pub fn Yard.is_finished(self) -> Bool {
+  @rolling.is_empty() and (@runs.size == @wagons.size or @paused_for() is not none)
+}
+
+pub fn Yard.run_to_end(edit self) {
+  while not @is_finished() { @tick() }
+}
+
+pub fn Yard.tail(self, wagon: Int) -> Int { @runs[wagon].front - @wagons[wagon].length }
+
+fn Yard.tick(edit self) {
+  @now += 1
+  for cut in 0..@rolling.size { @move_cut(cut) }
+
+  for cut in 0..@rolling.size {
+    for place in 0..@rolling[cut].wagons.size { @follow_route(@rolling[cut].wagons[place]) }
+  }
+
+  @retire_cuts()
+  @push_if_due()
+  @work_out_forces()
+}

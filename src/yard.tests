@@ -1,0 +1,94 @@
+import ./motion { millimetre }
+
+const fork = """
+  track hill length 400 fall 50 to lead
+  track lead length 300 fall 5 to a b
+  siding a length 600 fall 5
+  siding b length 600 fall 5
+  """
+
+// Each wagon is 100 mm long, and is written as its siding and its friction, as in "a:5 b:7".
+fn yard_of(plan_text: Str, wagons: Str) -> Yard {
+  var list = ""
+  for index, wagon in wagons.words().list() {
+    (siding, some(friction)) = wagon.cut(':') else panic("a wagon has a friction")
+    list.add("w{index} to {siding} length 100 friction {friction}\n")
+  }
+
+  layout = plan.parse(plan_text)
+  Yard(layout, train.parse(list, layout))
+}
+
+fn sorted(plan_text: Str, wagons: Str) -> Yard {
+  var yard = yard_of(plan_text, wagons)
+  yard.run_to_end()
+  yard
+}
+
+// The siding of each wagon, or - if it's still waiting.
+fn Yard.places(self) -> Text {
+  @ledger.entries
+    .map(entry => if entry.stage == :waiting { "-" } else { @plan.sidings[entry.siding].name[..] })
+    .join(" ")
+}
+
+fn Yard.coupling(self, wagon: Int) -> Coupling {
+  @runs[wagon].coupling else panic("it has coupled")
+}
+
+fn Yard.coupling_mm_per_second(self, wagon: Int) -> Int {
+  @coupling(wagon).speed / millimetre_per_second
+}
+
+test "a wagon arrives at the speed that its fall gives it" {
+  // The fall less the friction is 18 mm, and the root of 50² + 2 × 9810 × 18 is 596.
+  yard = sorted(fork, "b:5")
+  expect yard.coupling_mm_per_second(0) == 596
+  expect yard.coupling(0).against is none and yard.runs[0].front == 1300 * millimetre
+}
+
+test "wagons with gaps between them reach their own sidings, and stand buffer to buffer" {
+  yard = sorted(fork, "a:5 b:9 a:4 b:4")
+  expect yard.places() == "a b a b"
+  expect yard.runs.map(run => run.front / millimetre) == [1300, 1300, 1200, 1200]
+  expect yard.runs.map(run => run.pushed_at) == [0, 2000, 4000, 6000]
+}
+
+test "with no time to throw the switch, a wagon follows the one ahead" {
+  yard = sorted("push 500\n{fork}", "b:5 a:5")
+  expect yard.places() == "b b"
+  expect yard.runs.map(run => run.stray_cause) == [none, :no_gap(1)]
+}
+
+test "a good roller catches a bad one, and they go on together" {
+  yard = sorted("push 300\n{fork}", "a:30 b:0")
+  expect yard.coupling(1).is_on_the_move and yard.coupling(1).against == 0
+  expect yard.places() == "a a"
+}
+
+test "a wagon that stalls is hauled in" {
+  yard = sorted(fork, "a:40")
+  expect yard.runs[0].has_stalled and yard.coupling_mm_per_second(0) == 30
+}
+
+test "a wagon that's slow to leave the crest holds up the next" {
+  yard = sorted("push 100\nsiding a length 500 fall 0", "a:200 a:200")
+  expect yard.runs[1].pushed_at > 3000 and yard.places() == "a a"
+}
+
+test "pushing pauses at a full siding, even if later wagons have room" {
+  yard = sorted(fork, "a:5 a:5 a:5 a:5 a:5 a:5 a:5 b:5")
+  expect yard.places() == "a a a a a a - -"
+  expect yard.pauses == [Pause { siding: 0, from: 12_000 }]
+}
+
+test "a siding that's exactly full leaves its switch free" {
+  expect sorted(fork, "a:5 a:5 a:5 a:5 a:5 a:5 b:5").places() == "a a a a a a b"
+}
+
+test "a stray with no room stands on the switch, and stops the pushing" {
+  yard =
+    sorted("push 500\n{fork.replace("a length 600", "a length 150")}", "a:5 {"b:5 ".repeat(9)}")
+  expect yard.runs[1].front == 750 * millimetre and yard.runs[1].stray_cause == :no_gap(1)
+  expect yard.runs[3].stray_cause == :blocked(0) and yard.paused_for() == 0
+}
