@@ -87,6 +87,11 @@ pub fn Yard.run_to_end(edit self) {
 
 pub fn Yard.tail(self, wagon: Int) -> Int { @runs[wagon].front - @wagons[wagon].length }
 
+// Whether a wagon is in, or is now bound for, a siding that isn't its own.
+pub fn Yard.is_stray(self, wagon: Int) -> Bool {
+  @ledger.entries[wagon].siding != @wagons[wagon].destination
+}
+
 fn Yard.tick(edit self) {
   @now += 1
   for cut in 0..@rolling.size { @move_cut(cut) }
