@@ -22,11 +22,11 @@ fn with_tool(scene: fn()) {
 test "the report has each wagon, siding and stray" with scenarios {
   with_tool(() => {
     expected = """
-      wagon   for   went to  mm/s  against      notes
-      hopper  coal  coal      597  buffer stop  hard
-      tank    oil   oil        30  buffer stop  stalled
-      long    coal  oil       567  tank         stray, hard, on the move, stalled
-      last    coal  -           -  -            waiting
+      wagon   for   went to  mm/s  against      friction  measured  notes
+      hopper  coal  coal      597  buffer stop       5.0         -  hard
+      tank    oil   oil        30  buffer stop      40.0         -  stalled
+      long    coal  oil       567  tank              5.0         -  stray, hard, on the move, stalled
+      last    coal  -           -  -                 5.0         -  waiting
 
       siding  standing
       coal           1

@@ -26,15 +26,20 @@ pub fn is_hard(yard: Yard, coupling: Coupling) -> Bool {
 fn hard_limit(yard: Yard) -> Int { 2 * mm_per_second(yard.plan.settings.coupling_speed) }
 
 fn wagon_table(yard: Yard) -> Text {
-  var rows: List<List<Text>> = [["wagon", "for", "went to", "mm/s", "against", "notes"]]
+  var rows: List<List<Text>> = [
+    ["wagon", "for", "went to", "mm/s", "against", "friction", "measured", "notes"],
+  ]
   for index in 0..yard.wagons.size { rows.push(wagon_row(yard, index)) }
-  unicode.format_table(rows, [:left, :left, :left, :right])
+  unicode.format_table(rows, [:left, :left, :left, :right, :left, :right, :right])
 }
 
 fn wagon_row(yard: Yard, index: Int) -> List<Text> {
   wagon = yard.wagons[index]
   destination = yard.plan.sidings[wagon.destination].name
-  run = yard.runs.get(index) else return [wagon.name, destination, "-", "-", "-", "waiting"]
+  friction = "{motion.share_of(wagon.friction)}"
+  run = yard.runs.get(index)
+    else return [wagon.name, destination, "-", "-", "-", friction, "-", "waiting"]
+
   coupling = run.coupling else panic("every wagon has coupled by the end")
 
   var notes = List<Str>()
@@ -49,6 +54,8 @@ fn wagon_row(yard: Yard, index: Int) -> List<Text> {
     yard.plan.sidings[yard.ledger.entries[index].siding].name,
     "{mm_per_second(coupling.speed)}",
     if coupling.against is some(other) { yard.wagons[other].name } else { "buffer stop" },
+    friction,
+    run.measured_friction.map(measured => "{motion.share_of(measured)}") else "-",
   ]
   if not notes.is_empty() { row.push(notes.join(", ")) }
   row

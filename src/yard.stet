@@ -1,15 +1,16 @@
-// The simulation. In each tick the wagons move, then the switches answer to where they've got to,
-// and then the next wagon is pushed if it's due.
+// The simulation. In each tick the wagons move, then the brakes and switches answer to where
+// they've got to, and then the next wagon is pushed if it's due.
 //
 // A wagon is known by its place in the train. Wagons can't overtake, so the one ahead always has a
 // lower number, and working in order means that it has always moved first.
+import ./controller
 import ./ledger { Ledger }
 import ./motion { millimetre_per_second }
-import ./plan { Plan, haul_speed }
+import ./plan { Plan, haul_speed, sensor_spacing }
 import ./switch { Approach, Switch }
 import ./train { Wagon }
 
-part yard_rolling, yard_routing, yard_pushing
+part yard_rolling, yard_routing, yard_braking, yard_pushing
 
 // How a wagon's front met what was ahead of it. That happens once to every wagon that's pushed.
 pub data Coupling {
@@ -27,10 +28,13 @@ pub type StrayCause = no_gap(track: Int) | blocked(siding: Int)
 pub data Run {
   pushed_at: Int,
   front: Int = 0,
+  moved: Int = 0,  // in the last tick
   track: Int = 0,  // under its front
   tail_track: Int = 0,
   ahead: Int? = none,  // the wagon before it in its track's queue, when it joined
   leader: Int,         // the first wagon of its cut
+  sensor_times: [Int; 3] = [0; 3],
+  measured_friction: Int? = none,  // at the last brake
   coupling: Coupling? = none,
   has_stalled: Bool = false,
   stray_cause: StrayCause? = none,
@@ -58,7 +62,8 @@ pub type Yard {
   // For each track, the wagons that are on any part of it, first to last. The first is the next
   // for its switch.
   pub readonly queues: List<Deque<Int>>,
-  pub readonly switches: List<Switch>,  // for each track, though not all have one
+  pub readonly switches: List<Switch>,     // for each track, though not all have one
+  pub readonly brakes_open_at: List<Int>,  // likewise
   next_push_at: Int = 0,
   fouled: List<Int> = [],  // sidings that are booked beyond their entrance
   pub readonly pauses: List<Pause> = [],
@@ -70,7 +75,8 @@ pub fn Yard.new(take plan: Plan, take wagons: List<Wagon>) -> Yard {
 
   queues = List.filled_by(plan.tracks.size, _ => Deque<Int>())
   switches = List.filled(plan.tracks.size, Switch())
-  var yard = Yard { plan, wagons, ledger, queues, switches }
+  brakes_open_at = List.filled(plan.tracks.size, 0)
+  var yard = Yard { plan, wagons, ledger, queues, switches, brakes_open_at }
   yard.push_if_due()
   yard.work_out_forces()
   yard
@@ -97,7 +103,11 @@ fn Yard.tick(edit self) {
   for cut in 0..@rolling.size { @move_cut(cut) }
 
   for cut in 0..@rolling.size {
-    for place in 0..@rolling[cut].wagons.size { @follow_route(@rolling[cut].wagons[place]) }
+    for place in 0..@rolling[cut].wagons.size {
+      wagon = @rolling[cut].wagons[place]
+      @pass_sensors(wagon)
+      @follow_route(wagon)
+    }
   }
 
   @retire_cuts()

@@ -92,3 +92,30 @@ test "a stray with no room stands on the switch, and stops the pushing" {
   expect yard.runs[1].front == 750 * millimetre and yard.runs[1].stray_cause == :no_gap(1)
   expect yard.runs[3].stray_cause == :blocked(0) and yard.paused_for() == 0
 }
+
+const club: [u8] = embed "../examples/club.plan"
+
+fn club_plan() -> Text { club.utf8() else panic("the example is text") }
+
+test "the brakes find any ordinary wagon's friction, and couple it gently" {
+  for tenths in 35..=120 {
+    yard = sorted(club_plan(), "oil:{tenths / 10}.{tenths % 10}")
+    measured = yard.runs[0].measured_friction else panic("it passed the sensors")
+    expect (measured - yard.wagons[0].friction).abs() <= motion.pull_of(0.1)
+    expect 20 <= yard.coupling_mm_per_second(0) <= 75 and not yard.runs[0].has_stalled
+  }
+}
+
+test "the brakes allow for the wagons that are ahead in the siding" {
+  yard = sorted(club_plan(), "oil:8 ".repeat(11))
+  for wagon in 0..11 {
+    expect 20 <= yard.coupling_mm_per_second(wagon) <= 75 and not yard.runs[wagon].has_stalled
+  }
+}
+
+test "a brake higher up hands a wagon to the next at the cruising speed" {
+  var yard = yard_of(club_plan(), "oil:4")
+  oil = yard.plan.tracks[yard.plan.sidings[yard.wagons[0].destination].track]
+  while yard.runs[0].front < oil.brake_start() { yard.tick() }
+  expect 448 <= yard.rolling[0].speed / millimetre_per_second <= 452
+}

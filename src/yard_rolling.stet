@@ -25,7 +25,8 @@ fn Yard.work_out_forces(edit self) {
 }
 
 fn Yard.force_on(self, wagon: Int) -> Int {
-  @plan.tracks[@runs[wagon].track].pull - @wagons[wagon].friction
+  braking = if @is_braked(wagon) { @plan.settings.grip } else { 0 }
+  @plan.tracks[@runs[wagon].track].pull - @wagons[wagon].friction - braking
 }
 
 // No wagon can pass a whole track in a tick, so it's enough to look as far as the next one.
@@ -74,7 +75,10 @@ fn Yard.move_cut(edit self, index: Int) {
 fn Yard.shift(edit self, index: Int, distance: Int) {
   require distance >= 0
 
-  for wagon in @rolling[index].wagons { @runs[wagon].front += distance }
+  for wagon in @rolling[index].wagons {
+    @runs[wagon].front += distance
+    @runs[wagon].moved = distance
+  }
 }
 
 fn Yard.couple(edit self, index: Int, obstacle: Obstacle) {

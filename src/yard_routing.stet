@@ -15,6 +15,7 @@ fn Yard.follow_route(edit self, wagon: Int) {
     }
 
     @enter(wagon, next)
+    @pass_sensors(wagon)
   }
 
   tail_track = @runs[wagon].tail_track
@@ -66,5 +67,7 @@ fn Yard.divert(edit self, wagon: Int, siding: Int, cause: StrayCause) {
 // Whether a siding's wagons will stand back beyond its entrance.
 fn Yard.is_fouled(self, siding: Int) -> Bool {
   track = @plan.tracks[@plan.sidings[siding].track]
-  @plan.sidings[siding].room - @ledger.room_left(siding) > track.end - track.start
+  @booked(siding) > track.end - track.start
 }
+
+fn Yard.booked(self, siding: Int) -> Int { @plan.sidings[siding].room - @ledger.room_left(siding) }

@@ -1,0 +1,81 @@
+// Works out how long to close a brake. It knows the plan and what the sensors saw, and is never
+// given a wagon, so it can't know the true friction.
+import ./motion
+import ./plan { Plan, sensor_spacing }
+import ./train { highest_friction }
+
+// The sensors' clock counts in steps of this many microseconds. At 10, the error in the friction is
+// enough to stall the odd wagon short of its place.
+const clock_step = 4
+
+// What the sensors make of a wagon, as it passes the last of them.
+pub data Reading { speed: Int, friction: Int }
+
+// The time, in microseconds, that a sensor records when a wagon's front passes it during the tick
+// `now`. The sensor was `reached` along the tick's move.
+pub fn sensor_time(now: Int, reached: Int, moved: Int) -> Int {
+  require 0 <= reached < moved
+
+  exact = (now - 1) * 1000 + reached * 1000 / moved
+  exact - exact % clock_step
+}
+
+// The wagon's speeds over the two gaps between the sensors give its acceleration, and friction is
+// what that lacks of the slope's pull.
+pub fn measure(times: [Int; 3], pull: Int) -> Reading {
+  require times[0] < times[1] < times[2]
+
+  first_speed = sensor_spacing * 1000 / (times[1] - times[0])
+  second_speed = sensor_spacing * 1000 / (times[2] - times[1])
+  acceleration = (second_speed - first_speed) * 2000 / (times[2] - times[0])
+
+  // A bump between the sensors can suggest a friction that no wagon has.
+  friction = (pull - acceleration).clamp(0, motion.pull_of(highest_friction))
+  Reading { speed: second_speed + (pull - friction) * (times[2] - times[1]) / 2000, friction }
+}
+
+// How long to close a track's brake on a wagon that's entering it, so that it reaches the position
+// `target`, on the way to `siding`, at the coupling speed.
+pub fn hold_ticks(plan: Plan, track: Int, wagon: Reading, siding: Int, target: Int) -> Int {
+  layout = plan.tracks[track]
+  brake_end = layout.brake_end else panic("only a track with a brake has sensors")
+  slowest = plan.settings.coupling_speed
+  surplus = surplus_energy(plan, track, wagon, siding, target)
+  if surplus <= 0 or wagon.speed <= slowest { return 0 }
+
+  distance = min(surplus / (2 * plan.settings.grip), brake_end - layout.brake_start())
+  deceleration = plan.settings.grip + wagon.friction - layout.pull
+  exit_squared = squared(wagon.speed) - 2 * deceleration * distance
+
+  // A wagon that will gain speed after the brake can't be helped by stopping it dead.
+  if exit_squared < squared(slowest) { return (wagon.speed - slowest) / deceleration }
+
+  mean_speed = (wagon.speed + exit_squared.isqrt()) / 2
+  (distance + mean_speed / 2) / mean_speed
+}
+
+// How much can be taken from the square of the wagon's speed. It has to keep enough to reach the
+// next brake at the cruising speed, and the end of each track and the target at the coupling speed.
+fn surplus_energy(plan: Plan, first_track: Int, wagon: Reading, siding: Int, target: Int) -> Int {
+  var track = first_track, position = plan.tracks[track].brake_start()
+  var energy = squared(wagon.speed), surplus = Int.max_value(), has_met_brake = false
+  loop {
+    layout = plan.tracks[track]
+    gain = 2 * (layout.pull - wagon.friction)
+    if track != first_track and layout.brake_end is not none and not has_met_brake {
+      has_met_brake = true
+      at_brake = energy + gain * (layout.brake_start() - position)
+      surplus = min(surplus, at_brake - squared(plan.settings.cruise_speed))
+    }
+
+    // Strays may have filled the siding back to the brake, or beyond it.
+    energy += gain * max(min(layout.end, target) - position, 0)
+    surplus = min(surplus, energy - squared(plan.settings.coupling_speed))
+    if target <= layout.end { return surplus }
+
+    position = layout.end
+    track = plan.next_toward(track, siding)
+  }
+}
+
+fn squared(speed: Int) -> Int { speed * speed }

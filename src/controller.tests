@@ -1,0 +1,45 @@
+import ./motion { millimetre_per_second }
+
+fn hold_for(siding: Str, mm_per_second: Int, friction: motion.PerMille) -> Int {
+  layout = plan.parse("grip 100\nsiding a {siding}")
+  wagon = Reading {
+    speed: mm_per_second * millimetre_per_second,
+    friction: motion.pull_of(friction),
+  }
+
+  hold_ticks(layout, 0, wagon, 0, layout.tracks[0].end)
+}
+
+test "a sensor's time falls between the ticks, in steps of its clock" {
+  expect sensor_time(5, 0, 700) == 4000 and sensor_time(5, 100, 700) == 4140
+}
+
+test "a wagon that keeps its speed has a friction equal to the slope" {
+  expect measure([0, 100_000, 200_000], 490)
+    == Reading { speed: 600 * millimetre_per_second, friction: 490 }
+}
+
+test "a wagon that slows has more" {
+  // 600 and then 500 mm/s, 0.11 s apart, is 909 mm/s², which leaves 445 mm/s at the last sensor.
+  reading = measure([0, 100_000, 220_000], 0)
+  expect motion.share_of(reading.friction) == 92.7 and reading.speed / millimetre_per_second == 445
+}
+
+test "a brake is held for as long as it takes to lose the spare speed" {
+  // From 500 to 50 mm/s, at 981 mm/s².
+  expect hold_for("length 1000 fall 5 brake 200", 500, 5) == 459
+}
+
+test "a wagon with no speed to spare isn't braked" {
+  expect hold_for("length 1000 fall 0 brake 200", 300, 9) == 0
+}
+
+test "a wagon that's too fast is held for the whole length of the brake" {
+  // It enters at 1000 mm/s, and leaves 100 mm later at 897.
+  expect hold_for("length 1000 fall 5 brake 100", 1000, 5) == 105
+}
+
+test "on a steep siding, a wagon is slowed but not stopped" {
+  // From 300 to 50 mm/s, at 785 mm/s².
+  expect hold_for("length 1000 fall 25 brake 200", 300, 5) == 318
+}

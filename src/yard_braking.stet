@@ -1,0 +1,49 @@
+// Connects the sensors and brakes to the controller.
+part of yard
+
+// A closed brake holds any wagon whose front is in it, and not just the one that it was timed for.
+pub fn Yard.is_braked(self, wagon: Int) -> Bool {
+  run = @runs[wagon]
+  track = @plan.tracks[run.track]
+  brake_end = track.brake_end else return false
+  @now < @brakes_open_at[run.track] and track.brake_start() < run.front <= brake_end
+}
+
+// Records the sensors on the wagon's track that its front has passed in this tick.
+fn Yard.pass_sensors(edit self, wagon: Int) {
+  track = @plan.tracks[@runs[wagon].track]
+  if track.brake_end is none { return }
+
+  start = track.start
+  moved = @runs[wagon].moved
+  was_at = @runs[wagon].front - moved
+  for sensor in 0..3 {
+    reached = start + sensor * sensor_spacing - was_at
+    if not 0 <= reached < moved { continue }
+
+    @runs[wagon].sensor_times[sensor] = controller.sensor_time(@now, reached, moved)
+    if sensor == 2 { @set_brake(wagon) }
+  }
+}
+
+fn Yard.set_brake(edit self, wagon: Int) {
+  track = @runs[wagon].track
+  reading = controller.measure(@runs[wagon].sensor_times, @plan.tracks[track].pull)
+  @runs[wagon].measured_friction = reading.friction
+
+  siding = @ledger.entries[wagon].siding
+  ticks = controller.hold_ticks(@plan, track, reading, siding, @resting_place(wagon))
+  @brakes_open_at[track] = max(@brakes_open_at[track], @now + ticks)
+}
+
+// Where a wagon's front will come to rest, going by the bookings of the wagons ahead of it.
+fn Yard.resting_place(self, wagon: Int) -> Int {
+  siding = @ledger.entries[wagon].siding
+  booked_behind = @ledger.entries[wagon..@runs.size].sum(entry => if entry.siding == siding {
+    entry.length
+  } else {
+    0
+  })
+
+  @position_of(:buffer(siding)) - (@booked(siding) - booked_behind)
+}
