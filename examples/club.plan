@@ -1,6 +1,7 @@
 # A hill with six sidings. Lengths are in mm, and falls in mm for each metre.
 push 50
 aim 50
+engine 4
 
 track hill   length 450 fall 55 to lead
 track lead   length 480 fall 10 brake 150 to north south

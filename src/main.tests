@@ -28,16 +28,16 @@ test "the report has each wagon, siding and stray" with scenarios {
       long    coal  oil       567  tank              5.0         -  stray, hard, on the move, stalled
       last    coal  -           -  -                 5.0         -  waiting
 
-      siding  standing
-      coal           1
-      oil            2
+      siding  standing  drawn off
+      coal           1          0
+      oil            2          0
 
       Strays:
         long went to oil, not coal: no gap to throw the switch on lead
 
       4 wagons in 0:23.5: 2 sorted, 1 astray, 1 waiting.
       Couplings: 30 to 597 mm/s, median 567; 2 hard (over 100), 2 stalled.
-      Pushing is paused, since coal is full.
+      Pushing is paused: coal has no room, and the plan has no engine to empty it.
 
       """
     expect run_command("plan wagons") == CommandResult { stdout: expected }
@@ -48,6 +48,15 @@ test "--brief leaves out the wagons, and --push changes the speed" with scenario
   with_tool(() => {
     expect run_command("plan wagons --brief").stdout.starts_with("siding ")
     expect run_command("plan --random 2 --push 10").stdout.contains("2 sorted, 0 astray")
+  })
+}
+
+test "with an engine, a pause ends" with scenarios {
+  with_tool(() => {
+    write_file("busy", "engine 10\n{fork}")
+    report = run_command("busy wagons").stdout
+    expect report.contains("coal           1          1\n") and report.contains(" 0 waiting.")
+    expect report.ends_with("Pushing paused 1 time, for 0:25.5 in all.\n")
   })
 }
 

@@ -63,13 +63,18 @@ fn wagon_row(yard: Yard, index: Int) -> List<Text> {
 
 fn siding_table(yard: Yard) -> Text {
   var standing = List.filled(yard.plan.sidings.size, 0)
+  var drawn_off = List.filled(yard.plan.sidings.size, 0)
   for entry in yard.ledger.entries {
     if entry.stage == :standing { standing[entry.siding] += 1 }
+    if entry.stage == :drawn_off { drawn_off[entry.siding] += 1 }
   }
 
-  var rows: List<List<Text>> = [["siding", "standing"]]
-  for index, siding in yard.plan.sidings { rows.push([siding.name, "{standing[index]}"]) }
-  unicode.format_table(rows, [:left, :right])
+  var rows: List<List<Text>> = [["siding", "standing", "drawn off"]]
+  for index, siding in yard.plan.sidings {
+    rows.push([siding.name, "{standing[index]}", "{drawn_off[index]}"])
+  }
+
+  unicode.format_table(rows, [:left, :right, :right])
 }
 
 fn strays(yard: Yard) -> Text {
@@ -112,7 +117,13 @@ fn summary(yard: Yard) -> Text {
   }
 
   if yard.paused_for() is some(siding) {
-    out.add("Pushing is paused, since {yard.plan.sidings[siding].name} is full.\n")
+    name = yard.plan.sidings[siding].name
+    out.add("Pushing is paused: {name} has no room, and the plan has no engine to empty it.\n")
+  } else if not yard.pauses.is_empty() {
+    ticks = yard.pauses.sum(pause => (pause.until else yard.now) - pause.from)
+    out.add(
+      "Pushing paused {yard.pauses.size.with_noun("time", "times")}, for {clock(ticks)} in all.\n"
+    )
   }
 
   out

@@ -52,6 +52,9 @@ data Cut {
 
 pub data Pause { siding: Int, from: Int, until: Int? = none }
 
+// A visit of the engine that empties a siding.
+pub data Visit { siding: Int, from: Int, until: Int }
+
 pub type Yard {
   pub readonly plan: Plan,
   pub readonly wagons: List<Wagon>,
@@ -67,6 +70,7 @@ pub type Yard {
   next_push_at: Int = 0,
   fouled: List<Int> = [],  // sidings that are booked beyond their entrance
   pub readonly pauses: List<Pause> = [],
+  pub readonly engine: Visit? = none,
 }
 
 pub fn Yard.new(take plan: Plan, take wagons: List<Wagon>) -> Yard {
@@ -84,7 +88,8 @@ pub fn Yard.new(take plan: Plan, take wagons: List<Wagon>) -> Yard {
 
 // Whether everything has stopped, and no more wagons can be pushed.
 pub fn Yard.is_finished(self) -> Bool {
-  @rolling.is_empty() and (@runs.size == @wagons.size or @paused_for() is not none)
+  is_stuck = @paused_for() is not none and @plan.settings.engine_ticks is none
+  @rolling.is_empty() and (@runs.size == @wagons.size or is_stuck)
 }
 
 pub fn Yard.run_to_end(edit self) {
@@ -111,6 +116,8 @@ fn Yard.tick(edit self) {
   }
 
   @retire_cuts()
+  @finish_drawing_off()
   @push_if_due()
+  @call_engine()
   @work_out_forces()
 }

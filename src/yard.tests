@@ -93,6 +93,30 @@ test "a stray with no room stands on the switch, and stops the pushing" {
   expect yard.runs[3].stray_cause == :blocked(0) and yard.paused_for() == 0
 }
 
+test "the engine empties a full siding once all is still, and pushing goes on" {
+  yard = sorted("engine 5\n{fork}", "b:5 a:5 a:5 a:5 a:5 a:5 a:15 a:5")
+  expect yard.ledger.entries.map(entry => entry.stage) == [
+    :standing,
+    :drawn_off,
+    :drawn_off,
+    :drawn_off,
+    :drawn_off,
+    :drawn_off,
+    :drawn_off,
+    :standing,
+  ]
+  resumed = yard.coupling(6).tick + 5000
+  expect yard.pauses == [Pause { siding: 0, from: 14_000, until: resumed }]
+  expect yard.runs[7].pushed_at == resumed and yard.coupling(7).against is none
+}
+
+test "the engine also takes the wagons that stand back over a switch" {
+  short_a = fork.replace("a length 600", "a length 150")
+  yard = sorted("push 500\nengine 5\n{short_a}", "a:5 {"b:5 ".repeat(9)}")
+  expect yard.ledger.entries[3].stage == :drawn_off and yard.is_stray(3)
+  expect yard.ledger.entries[9].stage == :standing and not yard.is_stray(9)
+}
+
 const club: [u8] = embed "../examples/club.plan"
 
 fn club_plan() -> Text { club.utf8() else panic("the example is text") }

@@ -1,4 +1,4 @@
-// The engine that pushes the train over the crest.
+// Pushing the train over the crest, and drawing off the sidings that hold it up.
 part of yard
 
 // The siding that pushing is now waiting for.
@@ -37,4 +37,33 @@ fn Yard.pause_for(edit self, siding: Int) {
 
 fn Yard.end_pause(edit self) {
   if edit @pauses.last() is some(pause) and pause.until is none { pause.until = @now }
+}
+
+// The engine only comes into the yard once everything has stopped.
+fn Yard.call_engine(edit self) {
+  if @engine is not none or not @rolling.is_empty() { return }
+  siding = @paused_for() else return
+  ticks = @plan.settings.engine_ticks else return
+  @engine = Visit { siding, from: @now, until: @now + ticks }
+}
+
+// Takes away a siding's wagons, with any that stand back on the tracks above it.
+fn Yard.finish_drawing_off(edit self) {
+  visit = @engine else return
+  if @now < visit.until { return }
+
+  var track = 0
+  loop {
+    while @queues[track].first() is some(wagon) and @ledger.entries[wagon].siding == visit.siding {
+      // A wagon can be in several queues, but its front is on one track.
+      if @runs[wagon].track == track { @ledger.draw_off(wagon) }
+      @queues[track].pop_front()
+    }
+
+    if @plan.tracks[track].exit is :buffer { break }
+    track = @plan.next_toward(track, visit.siding)
+  }
+
+  @fouled.retain(siding => siding != visit.siding)
+  @engine = none
 }
