@@ -1,3 +1,4 @@
+import ./model { Model, rough_yard }
 import ./motion { millimetre }
 
 const fork = """
@@ -142,4 +143,35 @@ test "a brake higher up hands a wagon to the next at the cruising speed" {
   oil = yard.plan.tracks[yard.plan.sidings[yard.wagons[0].destination].track]
   while yard.runs[0].front < oil.brake_start() { yard.tick() }
   expect 448 <= yard.rolling[0].speed / millimetre_per_second <= 452
+}
+
+fn check_against_model(take yard: Yard) -> Yard {
+  var model = Model(yard)
+  while not yard.is_finished() {
+    yard.tick()
+    model.follow(yard)
+  }
+
+  model.check_account(yard)
+  yard
+}
+
+test "a rough yard agrees with the plain model, and keeps the rules" (seed: Int) {
+  set_time_limit(120s)
+  _ = check_against_model(rough_yard(seed, 8))
+}
+
+test "the rough yards have every kind of trouble" {
+  set_time_limit(120s)
+  var runs = List<Run>(), drawn_off = 0
+  for seed in 0..30 {
+    yard = check_against_model(rough_yard(seed, 10))
+    runs.extend(yard.runs)
+    drawn_off += yard.ledger.entries.count(entry => entry.stage == :drawn_off)
+  }
+
+  expect runs.any(run => run.stray_cause is some(:no_gap(_)))
+  expect runs.any(run => run.stray_cause is some(:blocked(_)))
+  expect runs.any(run => run.coupling?.is_on_the_move == true)
+  expect runs.any(run => run.has_stalled) and drawn_off > 0
 }
