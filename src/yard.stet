@@ -10,7 +10,7 @@ import ./plan { Plan, haul_speed, sensor_spacing }
 import ./switch { Approach, Switch }
 import ./train { Wagon }
 
-part yard_rolling, yard_routing, yard_braking, yard_pushing
+part yard_rolling, yard_routing, yard_braking, yard_pushing, yard_leaping
 
 // How a wagon's front met what was ahead of it. That happens once to every wagon that's pushed.
 pub data Coupling {
@@ -92,8 +92,14 @@ pub fn Yard.is_finished(self) -> Bool {
   @rolling.is_empty() and (@runs.size == @wagons.size or is_stuck)
 }
 
-pub fn Yard.run_to_end(edit self) {
-  while not @is_finished() { @tick() }
+pub fn Yard.run_to_end(edit self) { @run_until(Int.max_value()) }
+
+// Runs up to and including this tick, unless the yard is finished before it.
+pub fn Yard.run_until(edit self, tick: Int) {
+  while @now < tick and not @is_finished() {
+    @leap(@quiet_ticks(min(@ticks_before(tick), longest_leap)))
+    @tick()
+  }
 }
 
 pub fn Yard.tail(self, wagon: Int) -> Int { @runs[wagon].front - @wagons[wagon].length }

@@ -175,3 +175,31 @@ test "the rough yards have every kind of trouble" {
   expect runs.any(run => run.coupling?.is_on_the_move == true)
   expect runs.any(run => run.has_stalled) and drawn_off > 0
 }
+
+fn Yard.tick_to_end(edit self) {
+  while not @is_finished() { @tick() }
+}
+
+test "leaping gives exactly the yard that ticking does, wherever it's stopped" (
+  seed: Int,
+  stride: u16,
+) {
+  set_time_limit(120s)
+  var leaping = rough_yard(seed, 12)
+  var ticking = copy leaping
+  while not leaping.is_finished() {
+    leaping.run_until(leaping.now + 1 + Int(stride))
+    while ticking.now < leaping.now and not ticking.is_finished() { ticking.tick() }
+    expect leaping == ticking
+  }
+}
+
+test "leaping agrees with ticking over a long run on the club's plan" (seed: Int) {
+  set_time_limit(120s)
+  layout = plan.parse(club_plan(), 120)
+  var leaping = Yard(layout, train.make_up(60, seed, layout))
+  var ticking = copy leaping
+  leaping.run_to_end()
+  ticking.tick_to_end()
+  expect leaping == ticking
+}
