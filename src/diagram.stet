@@ -1,0 +1,68 @@
+// Where each track goes in a picture. Sidings are on every other row, and a switch is on the row
+// between its two sets of sidings. A branch runs up or down from its switch, and then to the right.
+import ./plan { Plan }
+
+// The columns to the left of the crest, where wagons wait.
+pub const approach_columns = 9
+
+// A track's cells: `climb` rows from its switch, in the column `from`, and then along `row` as far
+// as the column `to`. A climb's last cell is the corner.
+pub data Strip { row: Int, from: Int, to: Int, climb: Int }
+
+pub type Diagram {
+  pub readonly strips: List<Strip>,
+  pub readonly rows: Int,
+  pub readonly column_length: Int,  // the length of track that a column stands for
+}
+
+// A plan with very many short tracks comes out wider than `columns`.
+pub fn Diagram.new(plan: Plan, columns: Int) -> Diagram {
+  require columns > approach_columns + 1
+
+  longest = plan.tracks.map(track => track.end).max() else panic("a plan has a track")
+  column_length = longest.ceil_div(columns - approach_columns - 1)
+
+  var strips =
+    List.filled(plan.tracks.size, Strip { row: 0, from: approach_columns - 1, to: 0, climb: 0 })
+  for index, track in reverse plan.tracks {
+    strips[index].row = match track.exit {
+      :buffer => 2 * track.first_siding
+      :onward => strips[index + 1].row
+      :switch(right) => 2 * plan.tracks[right].first_siding - 1
+    }
+  }
+
+  for index, track in plan.tracks {
+    strips[index].to = max(approach_columns - 1 + track.end / column_length, strips[index].from + 1)
+    if track.exit is :buffer { continue }
+    for side in [plan.branch(index, :left), plan.branch(index, :right)] {
+      strips[side].from = strips[index].to
+      strips[side].climb = strips[side].row - strips[index].row
+    }
+  }
+
+  Diagram { strips, rows: 2 * plan.sidings.size - 1, column_length }
+}
+
+pub fn Strip.size(self) -> Int { @climb.abs() + @to - @from }
+
+// The column and row of one of its cells, counted in the direction of travel.
+pub fn Strip.cell(self, index: Int) -> (Int, Int) {
+  rows_left = @climb.abs() - 1 - index
+  if rows_left >= 0 { (@from, @row - @climb.sign() * rows_left) } else { (@from - rows_left, @row) }
+}
+
+test "a branch leaves its switch, turns a corner and runs to the right" {
+  layout = plan.parse("""
+    track hill length 500 fall 10 to a inner
+    track inner length 200 fall 0 to b c
+    siding a length 500 fall 0
+    siding b length 100 fall 0
+    siding c length 300 fall 0
+    """)
+  strips = Diagram(layout, 20).strips
+  expect strips.map(strip => strip.row) == [1, 0, 3, 2, 4]
+  expect strips.map(strip => strip.to) == [13, 18, 15, 16, 18]
+  expect List.filled_by(strips[2].size(), index => strips[2].cell(index))
+    == [(13, 2), (13, 3), (14, 3), (15, 3)]
+}
