@@ -4,7 +4,9 @@
 import cli
 import io
 import system
+import terminal
 import ./lines { Mistake }
+import ./picture { Screen }
 import ./plan { fastest_mm_per_second, slowest_mm_per_second }
 import ./report
 import ./train
@@ -23,6 +25,7 @@ data Options {
   seed: Int = 1,        // for --random
   push: PushSpeed?,     // push at N mm/s, whatever the plan says
   brief: Bool,          // leave out the line for each wagon
+  at: Duration?,        // show the yard at this time, such as 12s, in place of the report
 } where (wagons is none) != (random is none), "give either WAGONS or --random"
 
 Options is cli.Cli { plan as "PLAN", wagons as "WAGONS" }
@@ -47,6 +50,27 @@ fn load(options: Options) -> Yard {
   Yard(layout, wagons)
 }
 
+fn current_screen() -> Screen {
+  has_color = terminal.palette(:output) is not (:plain | :no_color)
+  if Terminal.is_terminal(:output) and Terminal.size(:output) is :ok(columns, rows) {
+    return Screen { columns, rows, has_color }
+  }
+
+  Screen { columns: 100, rows: none, has_color }
+}
+
+fn show(edit yard: Yard, options: Options) {
+  if options.at is some(time) {
+    yard.run_until(time.ms())
+    return io.write_stdout(
+      picture.frame(yard, Screen { ..current_screen(), rows: none }).join("\n") + "\n"
+    )
+  }
+
+  yard.run_to_end()
+  io.write_stdout(report.text(yard, options.brief))
+}
+
 fn main() -> u8 {
   options = cli.read<Options>("hump") catch e { return cli.report(e) }
   var yard = load(options) catch e {
@@ -56,10 +80,7 @@ fn main() -> u8 {
     }
   }
 
-  yard.run_to_end()
-  io.with_stdout(add => add(report.text(yard, options.brief))) catch e {
-    return io.report(3, "hump: the report is incomplete: {e}")
-  }
+  show(edit yard, options) catch e { return io.report(3, "hump: the output is incomplete: {e}") }
 
   0
 }

@@ -60,6 +60,15 @@ test "with an engine, a pause ends" with scenarios {
   })
 }
 
+test "--at shows one frame, or the last if the run is over by then" with scenarios {
+  with_tool(() => {
+    expect run_command("plan wagons --at 2.5s").stdout
+      .ends_with("0:02.5   2 of 4 pushed   0 astray   next: long to coal\n")
+    expect run_command("plan wagons --at 1h").stdout
+      .ends_with("0:23.5   3 of 4 pushed   1 astray   paused: no room in coal\n")
+  })
+}
+
 test "an empty train is sorted at once" with scenarios {
   with_tool(() => {
     expect run_command("plan --random 0").stdout

@@ -9,9 +9,11 @@ pub fn text(yard: Yard, is_brief: Bool) -> Text {
   "{wagons}{siding_table(yard)}\n{strays(yard)}\n{summary(yard)}"
 }
 
-// Minutes, seconds and tenths, as in 2:05.3.
+// Minutes, seconds and tenths, as in 2:05.3, with hours in front if there are any.
 pub fn clock(tick: Int) -> Text {
-  "{tick / 60_000}:{(tick / 1000 % 60).zero_pad(2)}.{tick / 100 % 10}"
+  minutes = tick / 60_000
+  front = if minutes < 60 { "{minutes}" } else { "{minutes / 60}:{(minutes % 60).zero_pad(2)}" }
+  "{front}:{(tick / 1000 % 60).zero_pad(2)}.{tick / 100 % 10}"
 }
 
 pub fn mm_per_second(speed: Int) -> Int {
@@ -99,8 +101,7 @@ fn stray_line(yard: Yard, index: Int) -> Text {
 }
 
 fn summary(yard: Yard) -> Text {
-  var astray = 0
-  for index in 0..yard.runs.size { astray += Int(yard.is_stray(index)) }
+  astray = yard.stray_count()
   total = yard.wagons.size.with_noun("wagon", "wagons")
   var out = "{total} in {clock(yard.now)}: {yard.runs.size - astray} sorted, {astray} astray, "
   out.add("{yard.wagons.size - yard.runs.size} waiting.\n")
@@ -130,6 +131,7 @@ fn summary(yard: Yard) -> Text {
 }
 
 test clock {
-  0       => "0:00.0"
-  125_399 => "2:05.3"
+  0         => "0:00.0"
+  125_399   => "2:05.3"
+  3_725_000 => "1:02:05.0"
 }

@@ -109,6 +109,8 @@ pub fn Yard.is_stray(self, wagon: Int) -> Bool {
   @ledger.entries[wagon].siding != @wagons[wagon].destination
 }
 
+pub fn Yard.stray_count(self) -> Int { @runs.count(run => run.stray_cause is not none) }
+
 fn Yard.tick(edit self) {
   @now += 1
   for cut in 0..@rolling.size { @move_cut(cut) }

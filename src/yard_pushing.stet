@@ -7,6 +7,13 @@ pub fn Yard.paused_for(self) -> Int? {
   if pause.until is none { pause.siding } else { none }
 }
 
+// Where the front of the first waiting wagon is.
+pub fn Yard.front_of_train(self) -> Int {
+  pushed_to = min(@now - @next_push_at, 0) * @plan.settings.push_speed
+  last = @queues[0].last() else return pushed_to
+  min(pushed_to, @tail(last))
+}
+
 // A wagon is let go when its front is at the crest.
 fn Yard.push_if_due(edit self) {
   wagon = @runs.size

@@ -70,4 +70,7 @@ fn Yard.is_fouled(self, siding: Int) -> Bool {
   @booked(siding) > track.end - track.start
 }
 
-fn Yard.booked(self, siding: Int) -> Int { @plan.sidings[siding].room - @ledger.room_left(siding) }
+// The total length of the wagons that are in a siding or bound for it.
+pub fn Yard.booked(self, siding: Int) -> Int {
+  @plan.sidings[siding].room - @ledger.room_left(siding)
+}

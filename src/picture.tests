@@ -1,0 +1,65 @@
+import ./model { rough_yard }
+import ./plan
+import ./train
+
+const small = Screen { columns: 60, rows: none, has_color: false }
+
+fn fork_at(tick: Int) -> Yard {
+  layout = plan.parse("""
+    engine 2
+    track hill length 400 fall 50 to lead
+    track lead length 300 fall 5 to coal oil
+    siding coal length 600 fall 5 brake 150
+    siding oil length 200 fall 5
+    """)
+  wagons = train.parse(
+    """
+      a to oil length 100 friction 5
+      b to coal length 100 friction 5
+      c to oil length 100 friction 5
+      d to oil length 100 friction 5
+      """,
+    layout,
+  )
+  var yard = Yard(layout, wagons)
+  yard.run_until(tick)
+  yard
+}
+
+test "a frame has the hill, the wagons, the switch and a closed brake" {
+  expected = """
+      ▁▂▃▄▅▆▇██▇▆▅▄▃▂▂▁
+    ▇███████████████████▇▆▅▄▄▃▂▁
+    █████████████████████████████▇▆▆▆▆▅▅▅▅▅▅▅▅▅▅▅▅▄▄▄▄▄▄▄▄▄▄▄▃▃▃▃▃▃▃▃▃▃▃▃▂▂▂▂▂▂▂▂▂▂▂▁
+                                                        ▼▼▼▼▼▼▼▼▼
+                                                  ╭──┄──═█████C══──────────────────┨  coal
+    ███O█████O────────────────────────────────────╯
+                                                  ╰─────█████O┨                       oil      597 mm/s
+
+    0:04.2   3 of 4 pushed   0 astray   next: d to oil
+    """
+  expect frame(fork_at(4200), Screen { ..small, columns: 100 }).join("\n") == expected
+}
+
+test "the status says why pushing has paused" {
+  expect status(fork_at(7000)) == "0:07.0   3 of 4 pushed   0 astray   paused: no room in oil"
+  expect status(fork_at(12_000)).ends_with("paused: drawing off oil")
+}
+
+test "a short screen says that there's more" {
+  lines = frame(fork_at(0), Screen { ..small, rows: 8 })
+  expect lines.size == 7 and lines[5] == "(more sidings below)"
+}
+
+test "every frame fits its screen" (seed: Int, columns: u8, rows: u8) {
+  set_time_limit(120s)
+  screen = Screen { columns: narrowest + Int(columns), rows: 3 + Int(rows), has_color: false }
+  var yard = rough_yard(seed, 8)
+  height = frame(yard, screen).size
+  expect height < 3 + Int(rows)
+  while not yard.is_finished() {
+    yard.run_until(yard.now + 700)
+    lines = frame(yard, screen)
+    expect lines.size == height and lines.all(line => unicode.display_width(line) < screen.columns)
+  }
+}
