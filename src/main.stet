@@ -4,28 +4,30 @@
 import cli
 import io
 import system
-import terminal
 import ./lines { Mistake }
-import ./picture { Screen }
 import ./plan { fastest_mm_per_second, slowest_mm_per_second }
+import ./player
 import ./report
 import ./train
 import ./yard { Yard }
 
 type PushSpeed = Int where slowest_mm_per_second <= it <= fastest_mm_per_second
+type PlaySpeed = Int where 1 <= it <= 10_000
 
 // A run is held in memory, so a mistyped count mustn't fill it.
 type WagonCount = Int where 0 <= it <= 1_000_000
 
 // Sorts wagons over a hill, and reports their coupling speeds and any strays.
 data Options {
-  plan: cli.File,       // the track plan
-  wagons: cli.File?,    // the wagons, in the order that they're pushed
-  random: WagonCount?,  // make up N wagons instead
-  seed: Int = 1,        // for --random
-  push: PushSpeed?,     // push at N mm/s, whatever the plan says
-  brief: Bool,          // leave out the line for each wagon
-  at: Duration?,        // show the yard at this time, such as 12s, in place of the report
+  plan: cli.File,        // the track plan
+  wagons: cli.File?,     // the wagons, in the order that they're pushed
+  random: WagonCount?,   // make up N wagons instead
+  seed: Int = 1,         // for --random
+  push: PushSpeed?,      // push at N mm/s, whatever the plan says
+  brief: Bool,           // leave out the line for each wagon
+  play: Bool,            // animate the run, and then report
+  speed: PlaySpeed = 1,  // play at N times real time
+  at: Duration?,         // draw the yard at a time such as 12s, or with --play start there
 } where (wagons is none) != (random is none), "give either WAGONS or --random"
 
 Options is cli.Cli { plan as "PLAN", wagons as "WAGONS" }
@@ -50,21 +52,12 @@ fn load(options: Options) -> Yard {
   Yard(layout, wagons)
 }
 
-fn current_screen() -> Screen {
-  has_color = terminal.palette(:output) is not (:plain | :no_color)
-  if Terminal.is_terminal(:output) and Terminal.size(:output) is :ok(columns, rows) {
-    return Screen { columns, rows, has_color }
-  }
-
-  Screen { columns: 100, rows: none, has_color }
-}
-
 fn show(edit yard: Yard, options: Options) {
-  if options.at is some(time) {
-    yard.run_until(time.ms())
-    return io.write_stdout(
-      picture.frame(yard, Screen { ..current_screen(), rows: none }).join("\n") + "\n"
-    )
+  if options.at is some(time) { yard.run_until(time.ms()) }
+  if options.play {
+    player.play(edit yard, options.speed)
+  } else if options.at is not none {
+    return player.show_still(yard)
   }
 
   yard.run_to_end()

@@ -1,5 +1,5 @@
 // These tests run the real main on a simulated machine.
-import server/scenarios { CommandResult, run_command, write_file }
+import server/scenarios { CommandResult, run_command, start_command, write_file }
 
 const fork = """
   track hill length 400 fall 50 to lead
@@ -66,6 +66,26 @@ test "--at shows one frame, or the last if the run is over by then" with scenari
       .ends_with("0:02.5   2 of 4 pushed   0 astray   next: long to coal\n")
     expect run_command("plan wagons --at 1h").stdout
       .ends_with("0:23.5   3 of 4 pushed   1 astray   paused: no room in coal\n")
+  })
+}
+
+test "watching a run doesn't change its report" with scenarios {
+  with_tool(() => {
+    report = run_command("plan wagons").stdout
+    played = run_command("plan wagons --play --speed 20").stdout
+    expect played.ends_with("\n\n{report}") and not played.contains("\u{1b}")
+
+    // That's 23.5 s, with a frame at the start and then one for each 0.8 s.
+    expect played.count(" pushed ") == 31
+    expect run_command("plan wagons --play --speed 20 --at 20s").stdout.count(" pushed ") == 6
+  })
+}
+
+test "on a terminal, each frame is drawn over the last" with scenarios {
+  with_tool(() => {
+    process = start_command("plan wagons --play --speed 100", has_terminal: true)
+    expect process.wait_for_exit(1m) == 0
+    expect process.terminal_output().count("\u{1b}[9F") == 6
   })
 }
 
