@@ -1,5 +1,4 @@
 // A switch and its interlock. Nothing else can move the blades.
-import ./motion { max_speed }
 import ./plan { Side }
 
 pub type Switch {
@@ -13,7 +12,7 @@ pub fn Switch.new() -> Switch { Switch {} }
 pub data Approach {
   clearance: Int,  // from its front to the switch, and negative once it's on the switch
   top_speed: Int,
-} where 0 <= top_speed <= max_speed
+} where top_speed >= 0
 
 pub fn Switch.is_moving(self, now: Int) -> Bool { now < @settles_at }
 

@@ -203,3 +203,17 @@ test "leaping agrees with ticking over a long run on the club's plan" (seed: Int
   ticking.tick_to_end()
   expect leaping == ticking
 }
+
+// Each track adds its margin to the top speed, which here ends up above any wagon's.
+test "a switch works at the foot of the longest and steepest hill" {
+  set_time_limit(120s)
+  var text = "throw 1\n"
+  for index in 0..9900 {
+    text.add("track t{index} length 100 fall 200 to t{index + 1}\n")
+  }
+
+  text.add("track t9900 length 4000 fall 200 brake 100 to a b\n")
+  text.add("siding a length 6000 fall 200 brake 1000\nsiding b length 6000 fall 0")
+  yard = sorted(text, "b:0 a:0")
+  expect yard.places() == "b a" and 62_000 < yard.coupling_mm_per_second(0) < 63_000
+}
