@@ -10,3 +10,11 @@ code=0
 "$PROGRAM" missing --random 1 2> error || code=$?
 [ "$code" = 2 ]
 grep -q 'no such file or folder' error
+
+# The club's plan sorts a long day's wagons with no strays, and couples 99 in 100 of them gently.
+"$PROGRAM" "$examples/club.plan" --random 5000 > report
+grep -q ' 5000 sorted, 0 astray, 0 waiting\.$' report
+[ "$(grep -c '^w.* hard' report)" -lt 50 ]
+
+"$PROGRAM" "$examples/club.plan" "$examples/morning.wagons" --play --speed 100 > frames
+grep -q '8 of 8 pushed   0 astray   finished' frames
