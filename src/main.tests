@@ -89,6 +89,19 @@ test "on a terminal, each frame is drawn over the last" with scenarios {
   })
 }
 
+test "the report has the measured friction, and says when a stray was blocked" with scenarios {
+  with_tool(() => {
+    write_file("braked", fork.replace("oil length 600 fall 5", "oil length 900 fall 5 brake 200"))
+    write_file("one", "tank to oil length 100 friction 6.5")
+    row = run_command("braked one").stdout.lines()[1].words().list()
+    expect row[6..] == ["6.5", "6.5"]
+
+    write_file("two", "hopper to coal length 300 friction 5\ntank to oil length 100 friction 5")
+    expect run_command("plan two --push 2000").stdout
+      .contains("  tank went to coal, not oil: wagons from coal stood in its way\n")
+  })
+}
+
 test "an empty train is sorted at once" with scenarios {
   with_tool(() => {
     expect run_command("plan --random 0").stdout

@@ -1,6 +1,7 @@
 const three_sidings = """
   push 80  # mm/s
   engine 5
+  cruise 300
 
   track hill length 500 fall 40 to lead
   siding c length 900 fall 0
@@ -41,6 +42,7 @@ test "the command line's push speed comes before the plan's" {
   expect parse(three_sidings).settings.push_speed == 80 * millimetre_per_second
   expect parse(three_sidings, 20).settings.push_speed == 20 * millimetre_per_second
   expect parse(three_sidings).settings.engine_ticks == 5000
+  expect parse(three_sidings).settings.cruise_speed == 300 * millimetre_per_second
 }
 
 test "a plan that isn't a tree is refused" {
