@@ -16,3 +16,18 @@ The spec is a short brief, so these were decided here. The club may want other a
 4. Wagons never pass through each other, or through a buffer stop.
 5. The controller is never told a wagon's friction. It has only what its sensors measure.
 6. The same plan and wagons always give the same result, whether or not it's watched.
+
+## Other rules that a user would notice
+- All wagons weigh the same. Slopes, sensors and brakes act at a wagon's front.
+- Wagons that touch stay coupled, and go on with the momentum of both. A wagon's coupling speed is
+  how fast its front closed on what it first met.
+- A switch is judged against the fastest that any wagon could be there, and not this wagon's speed.
+- A stray is sent to the siding with the most room of those that it can still reach.
+- A wagon stalls below 5 mm/s, and is hauled at 30 mm/s until it couples or the slope takes it again.
+- A closed brake holds every wagon that's in it. It's never timed to slow one below the `aim` speed.
+- Wagons go in order, so one that has no room holds up those behind it.
+- The engine comes only during a pause, once every wagon has stopped, and takes all of one siding.
+- A wagon that's longer than its siding's room is refused when the list is read.
+- `--random` makes wagons of 80 to 130 mm, with a friction of 4 to 9, and at most a million of them.
+- `--play` leaves out the sidings that don't fit the terminal, and says so. In a pipe it prints the
+  frames one after another.
