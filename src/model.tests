@@ -68,7 +68,7 @@ fn Model.next_track(self, plan: Plan, track: Int) -> Int? {
 }
 
 fn Model.tail(self, yard: Yard, wagon: Int) -> Int {
-  @bodies[wagon].front - yard.wagons[wagon].length
+  @bodies[wagon].front - yard.wagons[wagon].length()
 }
 
 // The tracks that a wagon has been on, and then those ahead of it as the switches now lie.
@@ -182,12 +182,12 @@ fn Model.obey_switches(edit self, yard: Yard) {
 // A wagon is only pushed if it fits in with those that are in its siding or bound for it.
 fn Model.push(edit self, yard: Yard) {
   wagon = yard.wagons[@bodies.size]
-  var needed = wagon.length
+  var needed = wagon.length()
   for other, body in @bodies {
     if body.is_gone { continue }
     expect @tail(yard, other) >= 0
     siding = body.stands_in else yard.ledger.entries[other].siding
-    if siding == wagon.destination { needed += yard.wagons[other].length }
+    if siding == wagon.destination { needed += yard.wagons[other].length() }
   }
 
   expect needed <= yard.plan.sidings[wagon.destination].room
@@ -228,14 +228,14 @@ pub fn rough_yard(seed: Int, wagon_count: Int) -> Yard {
   add_track(edit rng, edit text, "t", rng.below(4))
 
   layout = plan.parse(text)
-  var wagons = train.make_up(wagon_count, seed, layout)
-  for edit wagon in wagons {
-    wagon.friction = pick(edit rng, [0, 0, 500, 500, 900, 3000, 8000])
-    wagon.length =
-      min(pick(edit rng, [20, 100, 100, 400]) * mm, layout.sidings[wagon.destination].room)
+  var rough = train.make_up(wagon_count, seed, layout)
+  for edit wagon in rough.wagons {
+    wagon.friction = u16(pick(edit rng, [0, 0, 500, 500, 900, 3000, 8000]))
+    wagon.length_mm =
+      u16(min(pick(edit rng, [20, 100, 100, 400]), layout.sidings[wagon.destination].room / mm))
   }
 
-  Yard(layout, wagons)
+  Yard(layout, rough)
 }
 
 fn pick(edit rng: random.Rng, choices: [Int]) -> Int { choices[rng.below(choices.size)] }

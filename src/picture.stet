@@ -152,7 +152,7 @@ fn wagon_cell(yard: Yard, wagon: Int, is_front: Bool) -> Cell {
 
 // Draws the part of a wagon that's before the crest.
 fn draw_on_approach(edit canvas: Canvas, yard: Yard, diagram: Diagram, wagon: Int, front: Int) {
-  tail = front - yard.wagons[wagon].length
+  tail = front - yard.wagons[wagon].length()
   first = approach_columns + tail.floor_div(diagram.column_length)
   end = approach_columns + min(front, 0).floor_div(diagram.column_length)
   for column in max(first, 0)..end {
@@ -170,14 +170,14 @@ fn draw_waiting(edit canvas: Canvas, yard: Yard, diagram: Diagram) {
   for wagon in yard.runs.size..yard.wagons.size {
     if front < -approach_columns * diagram.column_length { break }
     draw_on_approach(edit canvas, yard, diagram, wagon, front)
-    front -= yard.wagons[wagon].length
+    front -= yard.wagons[wagon].length()
   }
 }
 
 fn draw_wagon(edit canvas: Canvas, yard: Yard, diagram: Diagram, wagon: Int) {
   siding = yard.ledger.entries[wagon].siding
   front = yard.runs[wagon].front + drawn_off_by(yard, siding)
-  tail = front - yard.wagons[wagon].length
+  tail = front - yard.wagons[wagon].length()
   draw_on_approach(edit canvas, yard, diagram, wagon, front)
   if front <= 0 { return }
 
@@ -231,7 +231,7 @@ fn status(yard: Yard) -> Text {
   } else if yard.paused_for() is some(siding) {
     "paused: no room in {yard.plan.sidings[siding].name}"
   } else if yard.wagons.get(yard.runs.size) is some(next) {
-    "next: {next.name} to {yard.plan.sidings[next.destination].name}"
+    "next: {yard.names.get(yard.runs.size)} to {yard.plan.sidings[next.destination].name}"
   } else if yard.is_finished() {
     "finished"
   } else {

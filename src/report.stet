@@ -40,7 +40,7 @@ fn wagon_row(yard: Yard, index: Int) -> List<Text> {
   destination = yard.plan.sidings[wagon.destination].name
   friction = "{motion.share_of(wagon.friction)}"
   run = yard.runs.get(index)
-    else return [wagon.name, destination, "-", "-", "-", friction, "-", "waiting"]
+    else return [yard.names.get(index), destination, "-", "-", "-", friction, "-", "waiting"]
 
   coupling = run.coupling else panic("every wagon has coupled by the end")
 
@@ -51,11 +51,11 @@ fn wagon_row(yard: Yard, index: Int) -> List<Text> {
   if run.has_stalled { notes.push("stalled") }
 
   var row: List<Text> = [
-    wagon.name,
+    yard.names.get(index),
     destination,
     yard.plan.sidings[yard.ledger.entries[index].siding].name,
     "{mm_per_second(coupling.speed)}",
-    if coupling.against is some(other) { yard.wagons[other].name } else { "buffer stop" },
+    if coupling.against is some(other) { yard.names.get(other) } else { "buffer stop" },
     friction,
     run.measured_friction.map(measured => "{motion.share_of(measured)}") else "-",
   ]
@@ -97,7 +97,7 @@ fn stray_line(yard: Yard, index: Int) -> Text {
   }
 
   reached = sidings[yard.ledger.entries[index].siding].name
-  "{wagon.name} went to {reached}, not {sidings[wagon.destination].name}: {why}"
+  "{yard.names.get(index)} went to {reached}, not {sidings[wagon.destination].name}: {why}"
 }
 
 fn summary(yard: Yard) -> Text {

@@ -2,61 +2,74 @@
 import random
 import ./lines
 import ./motion { PerMille, millimetre }
+import ./names { Names }
 import ./plan { Plan, shortest_wagon_mm }
 
 const longest_wagon_mm = 2000
 pub const highest_friction: PerMille = 200
 
+// A train can have millions of these, so they're small.
 pub data Wagon {
-  name: Text,
-  destination: Int,  // a siding
-  length: Int,
-  friction: Int,  // the deceleration that it causes
+  destination: u32,  // a siding
+  length_mm: u16,
+  friction: u16,  // the deceleration that it causes
 }
 
+pub fn Wagon.length(self) -> Int { Int(@length_mm) * millimetre }
+
+pub data Train { wagons: List<Wagon>, names: Names }
+
 // Reads lines such as "tank-1 to oil length 110 friction 6.5".
-pub fn parse(text: Str, plan: Plan) -> List<Wagon> {
+pub fn parse(text: Str, plan: Plan) -> Train {
   var sidings = Map<Text, Int>()
   for index, siding in plan.sidings { sidings[siding.name] = index }
 
-  var wagons = List<Wagon>(), names = Set<Text>(), all_lines = lines.split(text)
+  var train = Train { wagons: [], names: Names() }
+  var seen = Set<Text>()
+  var all_lines = lines.split(text)
   for edit line in all_lines {
     name = line.name()
     line.keyword("to")
     siding = line.name()
     line.keyword("length")
-    length = line.whole(shortest_wagon_mm, longest_wagon_mm, "mm") * millimetre
+    length_mm = line.whole(shortest_wagon_mm, longest_wagon_mm, "mm")
     line.keyword("friction")
     friction = motion.pull_of(line.per_mille(0, highest_friction))
     line.finish()
 
-    if names.has(name) { fail line.mistake("there's already a wagon '{name}'") }
-    names.add(name)
+    if seen.has(name) { fail line.mistake("there's already a wagon '{name}'") }
+    seen.add(name)
     destination = sidings.get(siding) else fail line.mistake("the plan has no siding '{siding}'")
 
     // Pushing would wait for ever for such a wagon.
     room = plan.sidings[destination].room
-    if length > room {
+    if length_mm * millimetre > room {
       fail line.mistake("'{name}' is longer than the {room / millimetre} mm of room in '{siding}'")
     }
 
-    wagons.push(Wagon { name, destination, length, friction })
+    train.names.add(name)
+    train.wagons.push(Wagon {
+      destination: u32(destination),
+      length_mm: u16(length_mm),
+      friction: u16(friction),
+    })
   }
 
-  wagons
+  train
 }
 
 // Makes up wagons of 80 to 130 mm, with a friction of 4 to 9 per mille. They're shorter where their
 // siding needs that.
-pub fn make_up(count: Size, seed: Int, plan: Plan) -> List<Wagon> {
+pub fn make_up(count: Size, seed: Int, plan: Plan) -> Train {
   var rng = random.new(seed)
-  List.filled_by(count, index => {
+  wagons = List.filled_by(count, _ => {
     destination = rng.below(plan.sidings.size)
     Wagon {
-      name: "w{index + 1}",
-      destination,
-      length: min((80 + rng.below(51)) * millimetre, plan.sidings[destination].room),
-      friction: motion.pull_of(PerMille.units(40 + rng.below(51))),
+      destination: u32(destination),
+      length_mm: u16(min(80 + rng.below(51), plan.sidings[destination].room / millimetre)),
+      friction: u16(motion.pull_of(PerMille.units(40 + rng.below(51)))),
     }
   })
+
+  Train { wagons, names: Names.numbered(count) }
 }

@@ -13,9 +13,11 @@ fn mistake_in(text: Str) -> Text {
 
 test "wagons are read in order" {
   text = "# today\ntank to oil length 100 friction 6.5\r\n\nhopper to coal length 90 friction 0"
-  expect parse(text, two_sidings()) == [
-    Wagon { name: "tank", destination: 1, length: 100 * millimetre, friction: 637 },
-    Wagon { name: "hopper", destination: 0, length: 90 * millimetre, friction: 0 },
+  train = parse(text, two_sidings())
+  expect train.names.get(0) == "tank" and train.names.get(1) == "hopper"
+  expect train.wagons == [
+    Wagon { destination: 1, length_mm: 100, friction: 637 },
+    Wagon { destination: 0, length_mm: 90, friction: 0 },
   ]
 }
 
@@ -31,7 +33,7 @@ test "a mistake is reported with its line" {
 
 test "made-up wagons fit their sidings, and the seed repeats them" (seed: Int) {
   yard = two_sidings()
-  wagons = make_up(20, seed, yard)
-  expect wagons.size == 20 and wagons == make_up(20, seed, yard)
-  expect wagons.all(wagon => wagon.length <= yard.sidings[wagon.destination].room)
+  wagons = make_up(20, seed, yard).wagons
+  expect wagons.size == 20 and wagons == make_up(20, seed, yard).wagons
+  expect wagons.all(wagon => wagon.length() <= yard.sidings[wagon.destination].room)
 }

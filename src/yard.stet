@@ -6,9 +6,10 @@
 import ./controller
 import ./ledger { Ledger }
 import ./motion { millimetre_per_second }
+import ./names { Names }
 import ./plan { Plan, haul_speed, sensor_spacing }
 import ./switch { Approach, Switch }
-import ./train { Wagon }
+import ./train { Train, Wagon }
 
 part yard_rolling, yard_routing, yard_braking, yard_pushing, yard_leaping
 
@@ -58,6 +59,7 @@ pub data Visit { siding: Int, from: Int, until: Int }
 pub type Yard {
   pub readonly plan: Plan,
   pub readonly wagons: List<Wagon>,
+  pub readonly names: Names,
   pub readonly ledger: Ledger,
   pub readonly now: Int = 0,
   pub readonly runs: List<Run> = [],
@@ -73,14 +75,15 @@ pub type Yard {
   pub readonly engine: Visit? = none,
 }
 
-pub fn Yard.new(take plan: Plan, take wagons: List<Wagon>) -> Yard {
+pub fn Yard.new(take plan: Plan, take train: Train) -> Yard {
+  Train { wagons, names } = take train
   var ledger = Ledger(plan.sidings.map(siding => siding.room))
-  for wagon in wagons { ledger.add_waiting(wagon.length, wagon.destination) }
+  for wagon in wagons { ledger.add_waiting(wagon.length(), wagon.destination) }
 
   queues = List.filled_by(plan.tracks.size, _ => Deque<Int>())
   switches = List.filled(plan.tracks.size, Switch())
   brakes_open_at = List.filled(plan.tracks.size, 0)
-  var yard = Yard { plan, wagons, ledger, queues, switches, brakes_open_at }
+  var yard = Yard { plan, wagons, names, ledger, queues, switches, brakes_open_at }
   yard.push_if_due()
   yard.work_out_forces()
   yard
@@ -102,7 +105,7 @@ pub fn Yard.run_until(edit self, tick: Int) {
   }
 }
 
-pub fn Yard.tail(self, wagon: Int) -> Int { @runs[wagon].front - @wagons[wagon].length }
+pub fn Yard.tail(self, wagon: Int) -> Int { @runs[wagon].front - @wagons[wagon].length() }
 
 // Whether a wagon is in, or is now bound for, a siding that isn't its own.
 pub fn Yard.is_stray(self, wagon: Int) -> Bool {

@@ -24,7 +24,7 @@ fn Yard.push_if_due(edit self) {
 
   @end_pause()
   speed = @plan.settings.push_speed
-  @next_push_at = @now + @wagons[wagon].length.ceil_div(speed)
+  @next_push_at = @now + @wagons[wagon].length().ceil_div(speed)
   @runs.push(Run { pushed_at: @now, leader: wagon })
   @rolling.push(Cut { leader: wagon, wagons: [wagon], speed })
   @enter(wagon, 0)
