@@ -8,7 +8,7 @@ import ./lines { Mistake }
 import ./plan { fastest_mm_per_second, slowest_mm_per_second }
 import ./player
 import ./report
-import ./train
+import ./train { Train }
 import ./yard { Yard }
 
 type PushSpeed = Int where slowest_mm_per_second <= it <= fastest_mm_per_second
@@ -61,7 +61,8 @@ fn show(edit yard: Yard, options: Options) {
   }
 
   yard.run_to_end()
-  io.write_stdout(report.text(yard, options.brief))
+  train = Train { wagons: yard.wagons, names: yard.names }
+  report.print(yard.plan, train, yard.outcome(), options.brief)
 }
 
 fn main() -> u8 {

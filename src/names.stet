@@ -1,25 +1,40 @@
 // The names of a train's wagons, packed so that each costs two bytes more than its text.
 import unicode
 
+// How many numbered names make a batch.
+const numbered_batch = 2048
+
 // The names of some wagons that follow each other.
 pub type Batch {
   pub readonly first: Int,
   pub readonly bytes: List<u8> = [],
   starts: List<u16> = [],
+  is_ascii: Bool = true,
 }
 
 pub fn Batch.size(self) -> Int { @starts.size }
 
-// Where a name is in `bytes`. `place` counts from the first wagon of the batch.
-pub inline fn Batch.span(self, place: Int) -> (Int, Int) {
+// Where a wagon's name is in `bytes`.
+pub inline fn Batch.span(self, wagon: Int) -> (Int, Int) {
+  place = wagon - @first
   (@starts[place], if place + 1 < @starts.size { @starts[place + 1] } else { @bytes.size })
+}
+
+fn Batch.name(self, wagon: Int) -> Str {
+  (start, end) = @span(wagon)
+  @bytes[start..end].utf8() else panic("a name is text")
+}
+
+// How many of a terminal's columns a wagon's name takes.
+pub inline fn Batch.width(self, wagon: Int) -> Int {
+  (start, end) = @span(wagon)
+  if @is_ascii { end - start } else { unicode.display_width(@name(wagon)) }
 }
 
 pub type Names {
   pub readonly size: Int = 0,
   pub readonly widest: Int = 0,  // in a terminal's columns
-  pub readonly is_ascii: Bool = true,
-  batches: List<Batch> = [],  // empty if the wagons are only numbered
+  batches: List<Batch> = [],     // empty if the wagons are only numbered
 }
 
 pub fn Names.new() -> Names { Names {} }
@@ -30,8 +45,8 @@ pub fn Names.numbered(size: Size) -> Names {
 }
 
 pub fn Names.add(edit self, name: Str) {
-  @is_ascii = @is_ascii and name.bytes.is_ascii()
   @store(name, unicode.display_width(name))
+  if not name.bytes.is_ascii() { @batches[@batches.size - 1].is_ascii = false }
 }
 
 inline fn Names.store(edit self, name: [u8], width: Int) {
@@ -50,9 +65,24 @@ pub fn Names.get(self, wagon: Int) -> Text {
   require 0 <= wagon < @size
 
   if @batches.is_empty() { return "w{wagon + 1}" }
-  batch = @batches[@batches.partition_point(each => each.first <= wagon) - 1]
-  (start, end) = batch.span(wagon - batch.first)
-  batch.bytes[start..end].utf8() else panic("a name is text")
+  @batches[@batches.partition_point(batch => batch.first <= wagon) - 1].name(wagon)
+}
+
+pub fn Names.batch_count(self) -> Int {
+  if @batches.is_empty() { @size.ceil_div(numbered_batch) } else { @batches.size }
+}
+
+pub fn Names.batch(self, index: Int) -> Batch {
+  if not @batches.is_empty() { return @batches[index] }
+
+  var batch = Batch { first: index * numbered_batch }
+  for wagon in batch.first..min(batch.first + numbered_batch, @size) {
+    batch.starts.push(u16(batch.bytes.size))
+    batch.bytes.push('w')
+    batch.bytes.extend_number(wagon + 1, 10)
+  }
+
+  batch
 }
 
 test "names come back as they went in, however long" {
@@ -60,7 +90,7 @@ test "names come back as they went in, however long" {
   var names = Names()
   for name in all { names.add(name) }
   expect List.filled_by(names.size, wagon => names.get(wagon)) == all
-  expect names.widest == 70_000 and not names.is_ascii
+  expect names.widest == 70_000
 }
 
 test "numbered names begin at w1" {

@@ -2,6 +2,7 @@
 import unicode
 import ./canvas { Canvas, Cell, Ink }
 import ./diagram { Diagram, approach_columns }
+import ./outcome
 import ./plan { Track, sensor_spacing }
 import ./report
 import ./yard { Yard }
@@ -217,10 +218,10 @@ fn label_of(yard: Yard, siding: Int, has_color: Bool) -> Text {
   )
   wagon = standing.last() else return label
   last = yard.runs[wagon].coupling else panic("a standing wagon has coupled")
-  speed = "{report.mm_per_second(last.speed)}".pad_start(4)
+  speed = outcome.mm_per_second(last.speed)
   label + canvas.inked(
-    "{speed} mm/s",
-    if report.is_hard(yard, last) { :alarm } else { :plain },
+    "{"{speed}".pad_start(4)} mm/s",
+    if speed > report.hard_limit(yard.plan) { :alarm } else { :plain },
     has_color,
   )
 }

@@ -1,12 +1,31 @@
 // The report on a finished run.
+import cores
+import io
 import unicode
-import ./motion { millimetre_per_second }
-import ./yard { Coupling, Yard }
+import ./motion
+import ./names { Batch }
+import ./outcome { Arrival, Outcome, Stray, mm_per_second }
+import ./plan { Plan }
+import ./train { Train, highest_friction }
+
+part report_wagons
 
 // With `is_brief`, there's no line for each wagon.
-pub fn text(yard: Yard, is_brief: Bool) -> Text {
-  wagons = if is_brief { "" } else { wagon_table(yard) + "\n" }
-  "{wagons}{siding_table(yard)}\n{strays(yard)}\n{summary(yard)}"
+pub fn print(plan: Plan, train: Train, outcome: Outcome, is_brief: Bool) {
+  if not is_brief {
+    columns = Columns(plan, train, outcome)
+    io.write_stdout(columns.heading)
+    _ = cores.fold(
+      List.filled_by(train.names.batch_count(), batch => batch),
+      :in_order,
+      (),
+      batch => wagon_rows(columns, train, outcome, batch),
+      (edit _, take rows) => io.write_stdout(rows),
+    )
+    io.write_stdout("\n")
+  }
+
+  io.write_stdout(ending(plan, train, outcome))
 }
 
 // Minutes, seconds and tenths, as in 2:05.3, with hours in front if there are any.
@@ -16,115 +35,59 @@ pub fn clock(tick: Int) -> Text {
   "{front}:{(tick / 1000 % 60).zero_pad(2)}.{tick / 100 % 10}"
 }
 
-pub fn mm_per_second(speed: Int) -> Int {
-  (speed + millimetre_per_second / 2) / millimetre_per_second
+// A coupling is hard if it's at more than twice the speed that the brakes aim for. This is in mm/s.
+pub fn hard_limit(plan: Plan) -> Int { 2 * mm_per_second(plan.settings.coupling_speed) }
+
+// All that follows the lines for the wagons.
+fn ending(plan: Plan, train: Train, outcome: Outcome) -> Text {
+  var out = siding_table(plan, outcome)
+  out.add(if outcome.strays.is_empty() { "\nNo strays.\n" } else { "\nStrays:\n" })
+  for stray in outcome.strays { add_stray(edit out, plan, train, stray) }
+  out.add("\n{summary(plan, train, outcome)}")
+  out
 }
 
-// A coupling is hard if it's at more than twice the speed that the brakes aim for.
-pub fn is_hard(yard: Yard, coupling: Coupling) -> Bool {
-  mm_per_second(coupling.speed) > hard_limit(yard)
-}
-
-fn hard_limit(yard: Yard) -> Int { 2 * mm_per_second(yard.plan.settings.coupling_speed) }
-
-fn wagon_table(yard: Yard) -> Text {
-  var rows: List<List<Text>> = [
-    ["wagon", "for", "went to", "mm/s", "against", "friction", "measured", "notes"],
-  ]
-  for index in 0..yard.wagons.size { rows.push(wagon_row(yard, index)) }
-  unicode.format_table(rows, [:left, :left, :left, :right, :left, :right, :right])
-}
-
-fn wagon_row(yard: Yard, index: Int) -> List<Text> {
-  wagon = yard.wagons[index]
-  destination = yard.plan.sidings[wagon.destination].name
-  friction = "{motion.share_of(wagon.friction)}"
-  run = yard.runs.get(index)
-    else return [yard.names.get(index), destination, "-", "-", "-", friction, "-", "waiting"]
-
-  coupling = run.coupling else panic("every wagon has coupled by the end")
-
-  var notes = List<Str>()
-  if yard.is_stray(index) { notes.push("stray") }
-  if is_hard(yard, coupling) { notes.push("hard") }
-  if coupling.is_on_the_move { notes.push("on the move") }
-  if run.has_stalled { notes.push("stalled") }
-
-  var row: List<Text> = [
-    yard.names.get(index),
-    destination,
-    yard.plan.sidings[yard.ledger.entries[index].siding].name,
-    "{mm_per_second(coupling.speed)}",
-    if coupling.against is some(other) { yard.names.get(other) } else { "buffer stop" },
-    friction,
-    run.measured_friction.map(measured => "{motion.share_of(measured)}") else "-",
-  ]
-  if not notes.is_empty() { row.push(notes.join(", ")) }
-  row
-}
-
-fn siding_table(yard: Yard) -> Text {
-  var standing = List.filled(yard.plan.sidings.size, 0)
-  var drawn_off = List.filled(yard.plan.sidings.size, 0)
-  for entry in yard.ledger.entries {
-    if entry.stage == :standing { standing[entry.siding] += 1 }
-    if entry.stage == :drawn_off { drawn_off[entry.siding] += 1 }
-  }
-
+fn siding_table(plan: Plan, outcome: Outcome) -> Text {
   var rows: List<List<Text>> = [["siding", "standing", "drawn off"]]
-  for index, siding in yard.plan.sidings {
-    rows.push([siding.name, "{standing[index]}", "{drawn_off[index]}"])
+  for index, siding in plan.sidings {
+    standing = outcome.standing[index]
+    rows.push([siding.name, "{standing}", "{outcome.arrived[index] - standing}"])
   }
 
   unicode.format_table(rows, [:left, :right, :right])
 }
 
-fn strays(yard: Yard) -> Text {
-  var list = ""
-  for index in 0..yard.runs.size {
-    if yard.is_stray(index) { list.add("  {stray_line(yard, index)}\n") }
+fn add_stray(edit out: Text, plan: Plan, train: Train, stray: Stray) {
+  reached = plan.sidings[stray.siding].name
+  destination = plan.sidings[train.wagons[stray.wagon].destination].name
+  out.add("  {train.names.get(stray.wagon)} went to {reached}, not {destination}: ")
+  match stray.cause {
+    :no_gap(track) => out.add("no gap to throw the switch on {plan.tracks[track].name}\n")
+    :blocked(siding) => out.add("wagons from {plan.sidings[siding].name} stood in its way\n")
   }
-
-  if list.is_empty() { "No strays.\n" } else { "Strays:\n{list}" }
 }
 
-fn stray_line(yard: Yard, index: Int) -> Text {
-  wagon = yard.wagons[index]
-  sidings = yard.plan.sidings[..]
-  why = match yard.runs[index].stray_cause else panic("a stray has been diverted") {
-    :no_gap(track) => "no gap to throw the switch on {yard.plan.tracks[track].name}"
-    :blocked(siding) => "wagons from {sidings[siding].name} stood in its way"
+fn summary(plan: Plan, train: Train, outcome: Outcome) -> Text {
+  astray = outcome.strays.size
+  total = train.wagons.size.with_noun("wagon", "wagons")
+  var out = "{total} in {clock(outcome.ticks)}: {outcome.pushed - astray} sorted, {astray} astray, "
+  out.add("{train.wagons.size - outcome.pushed} waiting.\n")
+
+  if outcome.pushed > 0 {
+    lowest = outcome.coupling_speed(0)
+    highest = outcome.coupling_speed(outcome.pushed - 1)
+    median = outcome.coupling_speed(outcome.pushed / 2)
+    hard = outcome.pushed - outcome.couplings_at.first_items(hard_limit(plan) + 1).sum()
+    out.add("Couplings: {lowest} to {highest} mm/s, median {median}; ")
+    out.add("{hard} hard (over {hard_limit(plan)}), {outcome.stalled} stalled.\n")
   }
 
-  reached = sidings[yard.ledger.entries[index].siding].name
-  "{yard.names.get(index)} went to {reached}, not {sidings[wagon.destination].name}: {why}"
-}
-
-fn summary(yard: Yard) -> Text {
-  astray = yard.stray_count()
-  total = yard.wagons.size.with_noun("wagon", "wagons")
-  var out = "{total} in {clock(yard.now)}: {yard.runs.size - astray} sorted, {astray} astray, "
-  out.add("{yard.wagons.size - yard.runs.size} waiting.\n")
-
-  couplings = yard.runs.filter_map(run => run.coupling)
-  if not couplings.is_empty() {
-    speeds = couplings.map(coupling => mm_per_second(coupling.speed)).sorted()
-    hard = couplings.count(coupling => is_hard(yard, coupling))
-    stalled = yard.runs.count(run => run.has_stalled)
-    out.add(
-      "Couplings: {speeds[0]} to {speeds[speeds.size - 1]} mm/s, median {speeds[speeds.size / 2]}; "
-    )
-    out.add("{hard} hard (over {hard_limit(yard)}), {stalled} stalled.\n")
-  }
-
-  if yard.paused_for() is some(siding) {
-    name = yard.plan.sidings[siding].name
+  if outcome.paused_for is some(siding) {
+    name = plan.sidings[siding].name
     out.add("Pushing is paused: {name} has no room, and the plan has no engine to empty it.\n")
-  } else if not yard.pauses.is_empty() {
-    ticks = yard.pauses.sum(pause => (pause.until else yard.now) - pause.from)
-    out.add(
-      "Pushing paused {yard.pauses.size.with_noun("time", "times")}, for {clock(ticks)} in all.\n"
-    )
+  } else if outcome.pauses > 0 {
+    times = outcome.pauses.with_noun("time", "times")
+    out.add("Pushing paused {times}, for {clock(outcome.paused_ticks)} in all.\n")
   }
 
   out

@@ -7,6 +7,7 @@ import ./controller
 import ./ledger { Ledger }
 import ./motion { millimetre_per_second }
 import ./names { Names }
+import ./outcome { Arrival, Outcome, Stray, StrayCause }
 import ./plan { Plan, haul_speed, sensor_spacing }
 import ./switch { Approach, Switch }
 import ./train { Train, Wagon }
@@ -20,10 +21,6 @@ pub data Coupling {
   against: Int?,  // a wagon, or none for the buffer stop
   is_on_the_move: Bool,
 }
-
-// Why a wagon went astray: there was no gap at this track's switch, or this siding's wagons stood
-// in its way.
-pub type StrayCause = no_gap(track: Int) | blocked(siding: Int)
 
 // A wagon that has been pushed.
 pub data Run {
@@ -113,6 +110,37 @@ pub fn Yard.is_stray(self, wagon: Int) -> Bool {
 }
 
 pub fn Yard.stray_count(self) -> Int { @runs.count(run => run.stray_cause is not none) }
+
+// What a finished yard has come to.
+pub fn Yard.outcome(self) -> Outcome {
+  var total = Outcome {
+    ..Outcome(@plan.sidings.size),
+    pushed: @runs.size,
+    ticks: @now,
+    pauses: @pauses.size,
+    paused_ticks: @pauses.sum(pause => (pause.until else pause.from) - pause.from),
+    paused_for: @paused_for(),
+  }
+
+  for wagon, run in @runs {
+    coupling = run.coupling else panic("every wagon has coupled by the end")
+    var arrival = Arrival()
+    arrival.couple(wagon, coupling.against, coupling.speed, coupling.is_on_the_move)
+    if run.measured_friction is some(friction) { arrival.measure(friction) }
+    if run.has_stalled { arrival.stall() }
+    total.arrivals.push(arrival)
+    total.count_coupling(arrival)
+
+    entry = @ledger.entries[wagon]
+    total.arrived[entry.siding] += 1
+    if entry.stage == :standing { total.standing[entry.siding] += 1 }
+    if run.stray_cause is some(cause) {
+      total.strays.push(Stray { wagon, siding: u32(entry.siding), cause })
+    }
+  }
+
+  total
+}
 
 fn Yard.tick(edit self) {
   @now += 1

@@ -126,7 +126,7 @@ fn Yard.retire_cuts(edit self) {
     siding = @rolling[index].stops_in else continue
     for wagon in replace(edit @rolling[index].wagons, []) {
       // An overfull siding's wagons stand on the way to other sidings too.
-      if @ledger.entries[wagon].siding != siding { @divert(wagon, siding, :blocked(siding)) }
+      if @ledger.entries[wagon].siding != siding { @divert(wagon, siding, :blocked(u32(siding))) }
       @ledger.stand(wagon)
     }
   }

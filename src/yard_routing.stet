@@ -11,7 +11,7 @@ fn Yard.follow_route(edit self, wagon: Int) {
   if front > @plan.tracks[track].end {
     next = @plan.branch(track, @switches[track].side)
     if not @plan.tracks[next].leads_to(@ledger.entries[wagon].siding) {
-      @divert(wagon, @emptiest_siding(next), :no_gap(track))
+      @divert(wagon, @emptiest_siding(next), :no_gap(u32(track)))
     }
 
     @enter(wagon, next)

@@ -1,0 +1,110 @@
+// What a finished run comes to, which is all that the report needs.
+import ./motion { PerMille, millimetre_per_second }
+
+// How a wagon's front met what was ahead of it, and what was noticed on its way there.
+pub type Arrival {
+  pub readonly mm_per_second: u16 = 0,
+  details: u16 = 0,  // the two bits below, and above them the measured friction
+  // how much earlier in the train the other wagon is, or 0 for a buffer stop
+  places_ahead: u32 = 0,
+}
+
+const on_the_move_bit = 1
+const stalled_bit = 2
+const friction_shift = 2
+
+pub fn Arrival.new() -> Arrival { Arrival {} }
+
+pub fn mm_per_second(speed: Int) -> Int {
+  (speed + millimetre_per_second / 2) / millimetre_per_second
+}
+
+// `speed` is the difference between the two speeds, and `against` is none for the buffer stop.
+pub inline fn Arrival.couple(
+  edit self,
+  wagon: Int,
+  against: Int?,
+  speed: Int,
+  is_on_the_move: Bool,
+) {
+  @mm_per_second = u16(mm_per_second(speed))
+  @places_ahead = u32(wagon - (against else wagon))
+  if is_on_the_move { @details |= on_the_move_bit }
+}
+
+pub fn Arrival.stall(edit self) { @details |= stalled_bit }
+
+pub inline fn Arrival.measure(edit self, friction: Int) {
+  tenths_from_one = u16(motion.share_of(friction).units + 1)
+  @details = (@details & (on_the_move_bit | stalled_bit)) | (tenths_from_one << friction_shift)
+}
+
+pub fn Arrival.against(self, wagon: Int) -> Int? {
+  if @places_ahead == 0 { none } else { wagon - @places_ahead }
+}
+
+pub fn Arrival.is_on_the_move(self) -> Bool { @details & on_the_move_bit != 0 }
+
+pub fn Arrival.has_stalled(self) -> Bool { @details & stalled_bit != 0 }
+
+// At the last brake that it passed.
+pub fn Arrival.measured_friction(self) -> PerMille? {
+  tenths_from_one = Int(@details >> friction_shift)
+  if tenths_from_one == 0 { none } else { PerMille.units(tenths_from_one - 1) }
+}
+
+// Why a wagon went astray: there was no gap at this track's switch, or this siding's wagons stood
+// in its way.
+pub type StrayCause = no_gap(track: u32) | blocked(siding: u32)
+
+pub data Stray { wagon: Int, siding: u32, cause: StrayCause }
+
+pub data Outcome {
+  pushed: Int = 0,
+  arrivals: List<Arrival> = [],  // for each wagon that was pushed, or empty for a brief report
+  strays: List<Stray> = [],      // in the train's order
+  couplings_at: List<Int> = [],  // how many there were at each speed in mm/s, up to the highest
+  stalled: Int = 0,
+  arrived: List<Int>,   // for each siding
+  standing: List<Int>,  // likewise, leaving out those that were drawn off
+  ticks: Int = 0,
+  pauses: Int = 0,
+  paused_ticks: Int = 0,
+  paused_for: Int? = none,  // a full siding that ended the run
+}
+
+pub fn Outcome.new(siding_count: Size) -> Outcome {
+  Outcome { arrived: List.filled(siding_count, 0), standing: List.filled(siding_count, 0) }
+}
+
+pub inline fn Outcome.count_coupling(edit self, arrival: Arrival) {
+  speed = Int(arrival.mm_per_second)
+  if speed >= @couplings_at.size { @couplings_at.grow_to(speed + 1, 0) }
+  @couplings_at[speed] += 1
+  @stalled += Int(arrival.has_stalled())
+}
+
+// The speed of the coupling that has this many before it, from the gentlest up.
+pub fn Outcome.coupling_speed(self, rank: Int) -> Int {
+  var seen = 0
+  for speed, count in @couplings_at {
+    seen += count
+    if seen > rank { return speed }
+  }
+
+  panic("every wagon that was pushed has coupled")
+}
+
+test "an arrival keeps each fact apart from the others" {
+  var arrival = Arrival()
+  expect arrival.measured_friction() is none and arrival.against(9) is none
+
+  arrival.measure(motion.pull_of(200))
+  arrival.stall()
+  arrival.couple(9, 2, 63_000 * millimetre_per_second, is_on_the_move: true)
+  expect arrival.measured_friction() == 200.0
+
+  arrival.measure(0)
+  expect arrival.measured_friction() == 0.0 and arrival.has_stalled() and arrival.is_on_the_move()
+  expect arrival.against(9) == 2 and arrival.mm_per_second == 63_000
+}
