@@ -27,8 +27,8 @@ pub fn pull_of(share: PerMille) -> Int { share.units * 981 / 100 }
 pub fn share_of(pull: Int) -> PerMille { PerMille.units((pull * 100 + 490).floor_div(981)) }
 
 // How far a wagon goes in this many ticks.
-pub fn travel(speed: Int, acceleration: Int, ticks: Int) -> Int {
-  ticks * speed + acceleration * (ticks * (ticks + 1) / 2)
+pub inline fn travel(speed: Int, acceleration: Int, ticks: Int) -> Int {
+  (ticks * (2 * speed + acceleration * (ticks + 1))) >> 1
 }
 
 // A number of ticks in which a wagon surely goes no further than `distance`, or none if it never

@@ -1,0 +1,49 @@
+// Steady acceleration over many ticks, and the exact tick in which it passes something.
+import ./motion { travel }
+
+// Where something is in the tick `at`, and how it goes on from there.
+pub data Course { at: Int, position: Int, speed: Int = 0, acceleration: Int = 0 }
+
+pub inline fn Course.position_at(self, tick: Int) -> Int {
+  @position + travel(@speed, @acceleration, tick - @at)
+}
+
+pub inline fn Course.speed_at(self, tick: Int) -> Int { @speed + @acceleration * (tick - @at) }
+
+// The same course, taken up from a later tick.
+pub inline fn Course.from(self, tick: Int) -> Course {
+  Course {
+    at: tick,
+    position: @position_at(tick),
+    speed: @speed_at(tick),
+    acceleration: @acceleration,
+  }
+}
+
+// The fewest ticks in which this motion goes further than `distance`, or `most + 1` if `most`
+// aren't enough. It mustn't have turned back by then.
+pub inline fn ticks_to_pass(distance: Int, speed: Int, acceleration: Int, most: Int) -> Int {
+  // Smooth motion gives the answer or one beside it, and whole numbers decide.
+  start = F64(speed) + 0.5 * F64(acceleration)
+  twice = F64(2 * distance)
+  root = max(start * start + F64(acceleration) * twice, 0.0).sqrt()
+  guess = if start > 0.0 { twice / (start + root) } else { (root - start) / F64(acceleration) }
+
+  var ticks = guess.to_int_clamped(0, most)
+  while travel(speed, acceleration, ticks) > distance { ticks -= 1 }
+  while ticks < most and travel(speed, acceleration, ticks + 1) <= distance { ticks += 1 }
+  ticks + 1
+}
+
+// The fewest ticks, up to `most`, in which a wagon more than closes a gap. The speed and the
+// acceleration are its own less those of what's ahead.
+pub inline fn ticks_to_hit(gap: Int, speed: Int, acceleration: Int, most: Int) -> Int? {
+  // It's nearest at the end, unless it closes in at first and then falls back.
+  turns_back = (speed > 0) & (speed + acceleration * most < 0)
+  may_touch_early = turns_back & (speed * speed > -2 * acceleration * gap)
+  if not (may_touch_early | (travel(speed, acceleration, most) > gap)) { return none }
+
+  nearest = if turns_back { speed / -acceleration } else { most }
+  ticks = ticks_to_pass(gap, speed, acceleration, nearest)
+  if ticks <= nearest { ticks } else { none }
+}
