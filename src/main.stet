@@ -5,9 +5,10 @@ import cli
 import io
 import system
 import ./lines { Mistake }
-import ./plan { fastest_mm_per_second, slowest_mm_per_second }
+import ./plan { Plan, fastest_mm_per_second, slowest_mm_per_second }
 import ./player
 import ./report
+import ./sorting
 import ./train { Train }
 import ./yard { Yard }
 
@@ -39,42 +40,44 @@ fn bad_file(file: cli.File, mistake: Mistake) -> BadFile {
   BadFile { message: "{file.text()}{line}: {mistake.message}" }
 }
 
-fn load(options: Options) -> Yard {
+fn load(options: Options) -> (Plan, Train) {
   plan_text = io.read_text(options.plan.path())
   layout = plan.parse(plan_text, options.push) catch e { fail bad_file(options.plan, e) }
   if options.random is some(count) {
-    return Yard(layout, train.make_up(count, options.seed, layout))
+    made_up = train.make_up(count, options.seed, layout)
+    return (layout, made_up)
   }
 
   file = options.wagons else panic("Options has either wagons or a count")
   wagon_text = io.read_text(file.path())
-  wagons = train.parse(wagon_text, layout) catch e { fail bad_file(file, e) }
-  Yard(layout, wagons)
+  listed = train.parse(wagon_text, layout) catch e { fail bad_file(file, e) }
+  (layout, listed)
 }
 
-fn show(edit yard: Yard, options: Options) {
-  if options.at is some(time) { yard.run_until(time.ms()) }
-  if options.play {
+fn show(layout: Plan, train: Train, options: Options) {
+  if options.play or options.at is not none {
+    var yard = Yard(layout, train)
+    if options.at is some(time) { yard.run_until(time.ms()) }
+    if not options.play { return player.show_still(yard) }
     player.play(edit yard, options.speed)
-  } else if options.at is not none {
-    return player.show_still(yard)
   }
 
-  yard.run_to_end()
-  train = Train { wagons: yard.wagons, names: yard.names }
-  report.print(yard.plan, train, yard.outcome(), options.brief)
+  outcome = sorting.sort(layout, train.wagons, options.brief)
+  report.print(layout, train, outcome, options.brief)
 }
 
 fn main() -> u8 {
   options = cli.read<Options>("hump") catch e { return cli.report(e) }
-  var yard = load(options) catch e {
+  (layout, wagons) = load(options) catch e {
     return match e {
       BadFile(bad) => io.report(1, "hump: {system.unquoted_line(bad.message)}")
       io.Error(reason) => io.report(2, "hump: {reason}")
     }
   }
 
-  show(edit yard, options) catch e { return io.report(3, "hump: the output is incomplete: {e}") }
+  show(layout, wagons, options) catch e {
+    return io.report(3, "hump: the output is incomplete: {e}")
+  }
 
   0
 }

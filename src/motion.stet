@@ -13,6 +13,9 @@ pub const max_distance = 1_100_000 * millimetre
 pub const max_speed = 70_000 * millimetre_per_second
 pub const max_acceleration = 100_000
 
+// No wagon rolls for this many ticks. It's more than a kilometre at the speed of a stall.
+pub const longest_roll = 1 << 28
+
 pub type Distance = Int where 0 <= it <= max_distance
 pub type Speed = Int where -max_speed <= it <= max_speed
 pub type Acceleration = Int where -max_acceleration <= it <= max_acceleration

@@ -14,6 +14,9 @@ pub const switch_length = 60 * millimetre
 pub const sensor_spacing = 60 * millimetre
 
 pub const shortest_wagon_mm = 20
+
+// A cut that would be slower than this has stalled, and the haul chain takes it.
+pub const stall_speed = 5 * millimetre_per_second
 pub const haul_speed = 30 * millimetre_per_second
 
 pub data Settings {

@@ -16,6 +16,16 @@ pub data Approach {
 
 pub fn Switch.is_moving(self, now: Int) -> Bool { now < @settles_at }
 
+// How far from a switch a wagon has to be for it to be thrown.
+pub fn safe_clearance(top_speed: Int, throw_ticks: Int) -> Int {
+  // Whatever its speed, the wagon is short of the switch for as long as the blades move.
+  claim every ticks in 0..=throw_ticks {
+    every speed in 0..=top_speed { speed * ticks <= result }
+  }
+
+  top_speed * throw_ticks
+}
+
 // Throws the switch to `side`, unless the wagon might get there before the blades have settled.
 // Then the switch stays as it is, and the wagon goes the wrong way.
 pub fn Switch.request(edit self, side: Side, wagon: Approach, now: Int, throw_ticks: Int) {
@@ -35,7 +45,7 @@ pub fn Switch.request(edit self, side: Side, wagon: Approach, now: Int, throw_ti
     }
   }
 
-  if side == @side or wagon.clearance < wagon.top_speed * throw_ticks { return }
+  if side == @side or wagon.clearance < safe_clearance(wagon.top_speed, throw_ticks) { return }
   @side = side
   @settles_at = now + throw_ticks
 }

@@ -5,10 +5,10 @@
 // lower number, and working in order means that it has always moved first.
 import ./controller
 import ./ledger { Ledger }
-import ./motion { millimetre_per_second }
+import ./motion
 import ./names { Names }
 import ./outcome { Arrival, Outcome, Stray, StrayCause }
-import ./plan { Plan, haul_speed, sensor_spacing }
+import ./plan { Plan, haul_speed, sensor_spacing, stall_speed }
 import ./switch { Approach, Switch }
 import ./train { Train, Wagon }
 

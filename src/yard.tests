@@ -1,5 +1,5 @@
 import ./model { Model, rough_yard }
-import ./motion { millimetre }
+import ./motion { millimetre, millimetre_per_second }
 
 const fork = """
   track hill length 400 fall 50 to lead

@@ -1,9 +1,6 @@
 // How cuts roll, couple and stop. Every wagon weighs the same, and the slope acts at its front.
 part of yard
 
-// A cut that would be slower than this has stalled, and the haul chain takes it.
-const stall_speed = 5 * millimetre_per_second
-
 // The nearest thing in front of a wagon: another's tail, or a siding's buffer stop.
 type Obstacle = wagon(Int) | buffer(siding: Int)
 

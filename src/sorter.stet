@@ -1,0 +1,245 @@
+// The simulation behind the report. It gives exactly the result of the yard that's watched, but
+// works on a cut only in the few ticks in which something happens to it.
+//
+// Between those ticks a cut keeps one course. It watches just one thing, the tail of whatever is
+// next ahead on its route, which it finds from the queues of its switches.
+//
+// Wagons are pushed in bursts, which end when everything has stopped. Only the present burst is
+// held, and a wagon in it is known as a car, by its place in the burst.
+import ./agenda { Agenda, Event }
+import ./controller
+import ./course { Course, ticks_to_hit, ticks_to_pass }
+import ./motion
+import ./outcome { Arrival, Stray, StrayCause }
+import ./plan { Plan, Side, haul_speed, sensor_spacing, stall_speed }
+import ./switch
+import ./train { Wagon }
+
+part sorter_pushing, sorter_rolling, sorter_routing
+
+// No car, or no siding. The hot records use this in place of optionals, which are twice the size.
+const nobody = -1
+
+// A tick or a position that's never reached.
+const never_reached = 1 << 60
+
+// What stands in a siding, or is bound for it.
+pub data Stock { length: Int = 0, count: Int = 0, last_wagon: Int? = none }
+
+// The yard as the next wagon is about to be pushed, with all else still and every brake open.
+// Nothing more has a bearing on what follows, so a run can be taken up from here.
+pub data Rest { next_wagon: Int, stocks: List<Stock> }
+
+// What happened from one rest to a later one, or to the end of the run.
+pub data Shift {
+  start: Rest,
+  end: Rest,
+  is_last: Bool,
+  arrivals: List<Arrival>,
+  strays: List<Stray>,
+  ticks: Int,
+  pauses: Int,
+  paused_ticks: Int,
+  paused_for: Int?,
+}
+
+// What the sorter needs to know of a track.
+data Section {
+  start: Int,
+  end: Int,
+  pull: Int,
+  brake_end: Int,       // before the start, if there's no brake
+  sidings: (Int, Int),  // the first that it leads to, and the one after the last
+  first_right: Int,     // the first siding that's reached by the right branch
+  right: Int,
+  level: Int,        // how many switches are above it
+  queue_track: Int,  // the first switch or siding from here down
+  last_chance: Int,  // its switch can't be thrown for a wagon whose front is beyond this
+  is_siding: Bool,
+  brake_opens_at: Int = 0,
+  last_in_queue: Int = nobody,  // a wagon
+}
+
+// A car's place in the queue of one switch, or of its siding. A car joins all the queues on its
+// route as it's pushed. `before` is negative if it's the first of this burst.
+data Link { track: Int, before: Int }
+
+data Car {
+  length: Int,
+  friction: Int,
+  siding: Int,
+  resting_place: Int,  // for its front, going by the bookings of the wagons ahead of it
+  track: Int = 0,      // under its front when it was last looked at
+  first_link: Int,
+  sensor_times: [Int; 2] = [0; 2],
+  leader: Int,       // the first car of its cut
+  setback: Int = 0,  // from the leader's front to its own
+  next_in_cut: Int = nobody,
+  moved: Int = 0,  // in the tick in which its cut was last bumped
+  stray_cause: StrayCause? = none,
+  cut: Cut,  // this has no meaning once it's not a leader
+}
+
+// Wagons that are coupled together and roll as one.
+data Cut {
+  course: Course,  // of its front
+  due: Int,        // the last tick of that course, unless it's disturbed before then
+  length: Int,
+  size: Int = 1,
+  last_car: Int,
+  hauled_until: Int = -1,
+  bumped_at: Int = -1,  // the last tick in which its cars didn't all move by its speed
+  stands_in: Int = nobody,
+  watch: Watch = Watch {},
+  watcher: Int = nobody,  // the cut that's watching this one
+}
+
+// What a cut is following, and how long for.
+data Watch {
+  cut: Int = nobody,  // or else the buffer stop, or the wagons that an earlier burst left there
+  tail: Course = Course { at: 0, position: 0 },
+  until: Int = never_reached,  // the last tick of that course
+  // Their routes part at the switch on this level, which the follower needs thrown.
+  level: Int = 0,
+  fork: Int = never_reached,
+  last_chance: Int = never_reached,
+}
+
+type Sorter {
+  plan: read Plan,
+  wagons: [Wagon],
+  sections: List<Section>,
+  now: Int = 0,
+  agenda: Agenda = Agenda(),
+  first_car: Int,  // the wagon that began this burst
+  cars: List<Car> = [],
+  links: List<Link> = [],
+  first_arrival: Int,  // the wagon that began this shift
+  arrivals: List<Arrival> = [],
+  strays: List<Stray> = [],
+  stocks: List<Stock>,
+  fouled: List<Int> = [],  // sidings that are booked beyond their entrance
+  next_push_at: Int = 0,
+  try_push_at: Int = 0,
+  paused_for: Int = nobody,
+  paused_at: Int = 0,
+  pauses: Int = 0,
+  paused_ticks: Int = 0,
+}
+
+pub fn Rest.at_start(plan: Plan) -> Rest {
+  Rest { next_wagon: 0, stocks: List.filled(plan.sidings.size, Stock {}) }
+}
+
+// Sorts wagons until the engine leaves the yard at rest with `goal` or more of them pushed.
+pub fn run_shift(plan: Plan, wagons: [Wagon], take start: Rest, goal: Int) -> Shift {
+  var sorter = Sorter {
+    plan,
+    wagons,
+    sections: sections_of(plan),
+    first_car: start.next_wagon,
+    first_arrival: start.next_wagon,
+    stocks: start.stocks,
+  }
+
+  is_last = sorter.run(goal)
+  sorter.strays.sort_by_int(stray => stray.wagon)
+  Shift {
+    start,
+    end: Rest { next_wagon: sorter.next_wagon(), stocks: sorter.stocks },
+    is_last,
+    arrivals: sorter.arrivals,
+    strays: sorter.strays,
+    ticks: sorter.now,
+    pauses: sorter.pauses,
+    paused_ticks: sorter.paused_ticks,
+    paused_for: if sorter.paused_for == nobody { none } else { sorter.paused_for },
+  }
+}
+
+// Returns whether the whole run is over.
+fn Sorter.run(edit self, goal: Int) -> Bool {
+  loop {
+    while @agenda.has_due(@try_push_at) {
+      event = @agenda.first()
+      @now = event.tick
+      match event.phase {
+        :contact => @collide(event.cut)
+        :passing => @pass_marks(event.cut)
+        :rebooking => @stand(event.cut)
+      }
+    }
+
+    if @try_push_at != never_reached {
+      @now = @try_push_at
+      @try_push()
+    } else if @paused_for != nobody and @plan.settings.engine_ticks is some(ticks) {
+      @now += ticks
+      @draw_off()
+      if @next_wagon() >= goal and @is_at_rest() {
+        @end_pause()
+        return false
+      }
+    } else {
+      return true
+    }
+  }
+}
+
+fn Sorter.next_wagon(self) -> Int { @first_arrival + @arrivals.size }
+
+inline fn Sorter.arrival(self, car: Int) -> edit Arrival {
+  @arrivals[@first_car - @first_arrival + car]
+}
+
+fn sections_of(plan: Plan) -> List<Section> {
+  var sections = List<Section>()
+  for index, track in plan.tracks {
+    right = plan.branch(index, :right)
+    sections.push(Section {
+      start: track.start,
+      end: track.end,
+      pull: track.pull,
+      brake_end: track.brake_end else -1,
+      sidings: (track.first_siding, track.siding_end),
+      first_right: if track.exit is :switch(_) {
+        plan.tracks[right].first_siding
+      } else {
+        track.siding_end
+      },
+      right,
+      level: 0,
+      queue_track: index,
+      last_chance: track.toe() - switch.safe_clearance(track.top_speed, plan.settings.throw_ticks),
+      is_siding: track.exit is :buffer,
+    })
+  }
+
+  for index, track in plan.tracks {
+    if track.exit is :buffer { continue }
+    level = sections[index].level + Int(track.exit is :switch(_))
+    for side in Side.all { sections[plan.branch(index, side)].level = level }
+  }
+
+  for index, track in reverse plan.tracks {
+    if track.exit is :onward {
+      sections[index].queue_track = sections[index + 1].queue_track
+    }
+  }
+
+  sections
+}
+
+inline fn Section.brake_start(self) -> Int { @start + 2 * sensor_spacing }
+
+inline fn Section.has_brake(self) -> Bool { @brake_end >= 0 }
+
+inline fn Section.leads_to(self, siding: Int) -> Bool {
+  (@sidings.0 <= siding) & (siding < @sidings.1)
+}
+
+// The track after this one, which is number `track`, on the way to a siding.
+inline fn Section.next_toward(self, track: Int, siding: Int) -> Int {
+  // The way is as good as random, so it's worked out without a branch.
+  track + 1 + Int(siding >= @first_right) * (@right - track - 1)
+}

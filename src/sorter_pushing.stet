@@ -1,0 +1,102 @@
+// Pushing the train over the crest, and drawing off the sidings that hold it up.
+part of sorter
+
+// Pushes the next wagon if it can go, and sets the tick in which to try again. A pause needs no
+// such tick, since it can only be ended by a stray or by the engine.
+inline fn Sorter.try_push(edit self) {
+  @try_push_at = never_reached
+  wagon = @wagons.get(@next_wagon()) else return
+  if @fouled.first() is some(siding) { return @pause_for(siding) }
+  if @crest_held_until() is some(tick) {
+    @try_push_at = tick
+    return @end_pause()
+  }
+
+  if not has_room(@plan, @stocks, wagon) { return @pause_for(wagon.destination) }
+
+  @end_pause()
+  @push(wagon)
+}
+
+pub inline fn has_room(plan: Plan, stocks: [Stock], wagon: Wagon) -> Bool {
+  stocks[wagon.destination].length + wagon.length() <= plan.sidings[wagon.destination].room
+}
+
+// If the last wagon's tail isn't yet over the crest, the first tick in which it might be.
+inline fn Sorter.crest_held_until(self) -> Int? {
+  if @agenda.is_empty() { return none }
+  cut = @cars[@cars[@cars.size - 1].leader].cut
+  course = cut.course.from(@now)
+  if course.position >= cut.length { return none }
+
+  short = cut.length - course.position
+  @now
+    + ticks_to_pass(short - 1, course.speed, course.acceleration, @agenda.first().tick - @now - 1)
+}
+
+inline fn Sorter.push(edit self, wagon: Wagon) {
+  if @agenda.is_empty() {
+    @first_car = @next_wagon()
+    @cars.clear()
+    @links.clear()
+  }
+
+  car = @cars.size
+  siding = Int(wagon.destination)
+  length = wagon.length()
+  speed = @plan.settings.push_speed
+  @cars.push(Car {
+    length,
+    friction: wagon.friction,
+    siding,
+    resting_place: @buffer_of(siding) - @stocks[siding].length,
+    first_link: @links.size,
+    leader: car,
+    cut: Cut { course: Course { at: @now, position: 0, speed }, due: @now, length, last_car: car },
+  })
+
+  @arrivals.push(Arrival())
+  @stocks[siding].length += length
+  @next_push_at = @now + length.ceil_div(speed)
+  @ask_to_push()
+
+  @agenda.admit(car, @now)
+  @join_queues(car)
+  @watch_from(car, 0)
+  @set_course(car)
+}
+
+inline fn Sorter.ask_to_push(edit self) {
+  if @next_wagon() < @wagons.size { @try_push_at = max(@now, @next_push_at) }
+}
+
+inline fn Sorter.buffer_of(self, siding: Int) -> Int { @sections[@plan.sidings[siding].track].end }
+
+fn Sorter.pause_for(edit self, siding: Int) {
+  if @paused_for == siding { return }
+  @end_pause()
+  @paused_for = siding
+  @paused_at = @now
+  @pauses += 1
+}
+
+inline fn Sorter.end_pause(edit self) {
+  if @paused_for == nobody { return }
+  @paused_ticks += @now - @paused_at
+  @paused_for = nobody
+}
+
+// Empties the siding that pushing is waiting for. Everything has stopped by then.
+fn Sorter.draw_off(edit self) {
+  siding = @paused_for
+  @stocks[siding] = Stock {}
+  @fouled.retain(each => each != siding)
+  @ask_to_push()
+}
+
+// Whether the yard is as a `Rest` says, now that the engine has been.
+fn Sorter.is_at_rest(self) -> Bool {
+  @fouled.is_empty()
+    and has_room(@plan, @stocks, @wagons[@next_wagon()])
+    and @sections.all(section => section.brake_opens_at <= @now)
+}

@@ -1,0 +1,338 @@
+// How cuts roll, brake, couple and stop.
+part of sorter
+
+// Takes a cut through a tick in which one of its cars may pass a sensor or the end of a track.
+fn Sorter.pass_marks(edit self, leader: Int) {
+  edit cut = @cars[leader].cut
+  cut.course = cut.course.from(@now)
+  course = cut.course
+  was_bumped = cut.bumped_at == @now
+
+  var car = leader
+  while car != nobody {
+    front = course.position - @cars[car].setback
+    was_at = front - if was_bumped { @cars[car].moved } else { course.speed }
+    @locate(car, was_at)
+    @pass_sensors(car, was_at, front)
+    if front > @sections[@cars[car].track].end {
+      @cross(car)
+      @pass_sensors(car, was_at, front)
+    }
+
+    car = @cars[car].next_in_cut
+  }
+
+  if @cars[leader].cut.stands_in == nobody {
+    @set_course(leader)
+  } else {
+    @agenda.set(Event { tick: @now, phase: :rebooking, cut: leader })
+  }
+}
+
+// Brings a car's track up to date, since it needs no event to cross to one that's just the same.
+inline fn Sorter.locate(edit self, car: Int, front: Int) {
+  route = @cars[@cars[car].leader].siding
+  edit track = @cars[car].track
+  while front > @sections[track].end { track = @sections[track].next_toward(track, route) }
+}
+
+inline fn Sorter.pass_sensors(edit self, car: Int, was_at: Int, front: Int) {
+  section = @sections[@cars[car].track]
+  if not section.has_brake() or was_at > section.brake_start() { return }
+
+  moved = front - was_at
+  to_first = section.start - was_at
+  for sensor in 0..3 {
+    reached = to_first + sensor * sensor_spacing
+    if not 0 <= reached < moved { continue }
+
+    time = controller.sensor_time(@now, reached, moved)
+    if sensor < 2 { @cars[car].sensor_times[sensor] = time } else { @set_brake(car, time) }
+  }
+}
+
+fn Sorter.set_brake(edit self, car: Int, third_time: Int) {
+  wagon = @cars[car]
+  track = wagon.track
+  leader = wagon.leader
+  times = [wagon.sensor_times[0], wagon.sensor_times[1], third_time]
+  reading = controller.measure(times, @sections[track].pull)
+  ticks = controller.hold_ticks(@plan, track, reading, wagon.siding, wagon.resting_place)
+  @arrival(car).measure(reading.friction)
+  if ticks == 0 or @now + ticks <= @sections[track].brake_opens_at { return }
+  @sections[track].brake_opens_at = @now + ticks
+
+  // It also holds any cuts ahead that haven't yet left it.
+  var follower = leader
+  loop {
+    watch = @cars[follower].cut.watch
+    ahead = watch.cut
+    if ahead == nobody or watch.tail.position_at(@now) >= @sections[track].brake_end { return }
+    if @cars[ahead].cut.stands_in != nobody { return }
+    @set_course(ahead)
+    follower = ahead
+  }
+}
+
+// Works out the forces on a cut, and how long it can go before they or its route might change. It
+// may be called again in the same tick, if a brake then closes.
+fn Sorter.set_course(edit self, leader: Int) {
+  var course = @cars[leader].cut.course.from(@now)
+  var force = 0, distance = never_reached, most = motion.longest_roll, is_being_timed = false
+  var car = leader
+  while car != nobody {
+    front = course.position - @cars[car].setback
+    @locate(car, front)
+    section = @sections[@cars[car].track]
+    force += section.pull - @cars[car].friction
+    if section.has_brake() and front <= section.brake_start() {
+      is_being_timed = true
+      mark = if front <= section.start { section.start } else { section.brake_start() }
+      distance = min(distance, mark - front)
+    } else if front <= section.brake_end and @now < section.brake_opens_at {
+      force -= @plan.settings.grip
+      most = min(most, section.brake_opens_at - @now)
+      distance = min(distance, section.brake_end - front)
+    } else {
+      distance = min(distance, @end_of_stretch(car) - front)
+    }
+
+    car = @cars[car].next_in_cut
+  }
+
+  size = @cars[leader].cut.size
+  @apply_force(leader, edit course, if size == 1 { force } else { force.floor_div(size) })
+
+  // A stall is noticed in the tick before it would happen.
+  if course.acceleration < 0 {
+    most = min(most, (course.speed - stall_speed) / -course.acceleration)
+  }
+
+  @cars[leader].cut.course = course
+  @look_ahead(leader)
+  edit cut = @cars[leader].cut
+  cut.due = @now + ticks_to_event(course, cut.watch, distance, most)
+  if is_being_timed { @foresee_second_sensor(leader) }
+  @schedule(leader)
+  @tell_watcher(leader)
+}
+
+// A cut that would be too slow is taken by the haul chain, until the slope takes it again.
+inline fn Sorter.apply_force(edit self, leader: Int, edit course: Course, force: Int) {
+  course.acceleration = force
+  edit hauled_until = @cars[leader].cut.hauled_until
+  if hauled_until >= @now {
+    hauled_until = if force > 0 { @now } else { never_reached }
+    course.acceleration = max(force, 0)
+  } else if course.speed + force < stall_speed {
+    hauled_until = never_reached
+    course.speed = haul_speed
+    course.acceleration = 0
+
+    var car = leader
+    while car != nobody {
+      @arrival(car).stall()
+      car = @cars[car].next_in_cut
+    }
+  }
+}
+
+// The end of the last track that a car reaches with no change of slope, no sensor and no wrong
+// turn.
+inline fn Sorter.end_of_stretch(self, car: Int) -> Int {
+  wagon = @cars[car]
+  route = @cars[wagon.leader].siding
+  var track = wagon.track
+  loop {
+    section = @sections[track]
+    if section.is_siding { return section.end }
+    track = section.next_toward(track, route)
+    next = @sections[track]
+    if next.pull != section.pull or next.has_brake() or not next.leads_to(wagon.siding) {
+      return section.end
+    }
+  }
+}
+
+// The ticks, up to `most`, until a cut has gone further than `distance`, or has to look at a
+// switch.
+inline fn ticks_to_event(course: Course, watch: Watch, distance: Int, most: Int) -> Int {
+  speed = course.speed
+  acceleration = course.acceleration
+
+  // If it's too late for the switch, the cut goes astray as it crosses it.
+  to_last_chance = watch.last_chance - course.position
+  is_too_late = to_last_chance < speed + acceleration
+  limit = min(distance, if is_too_late { watch.fork - course.position } else { to_last_chance })
+  ticks = ticks_to_pass(limit, speed, acceleration, most - 1)
+  ticks - Int(not is_too_late and motion.travel(speed, acceleration, ticks) > to_last_chance)
+}
+
+// The second sensor changes nothing, so its time is worked out in advance and needs no event. If
+// the course changes first, it's worked out again.
+inline fn Sorter.foresee_second_sensor(edit self, leader: Int) {
+  course = @cars[leader].cut.course
+  most = @cars[leader].cut.due - @now
+  var car = leader
+  while car != nobody {
+    edit wagon = @cars[car]
+    section = @sections[wagon.track]
+    distance = section.start + sensor_spacing - (course.position - wagon.setback)
+    if section.has_brake() and distance >= 0 {
+      ticks = ticks_to_pass(distance, course.speed, course.acceleration, most)
+      if ticks <= most {
+        reached = distance - motion.travel(course.speed, course.acceleration, ticks - 1)
+        tick = course.at + ticks
+        wagon.sensor_times[1] = controller.sensor_time(tick, reached, course.speed_at(tick))
+      }
+    }
+
+    car = wagon.next_in_cut
+  }
+}
+
+// Puts a cut down for its next event, or for the contact that comes before it.
+inline fn Sorter.schedule(edit self, leader: Int) {
+  cut = @cars[leader].cut
+  own = cut.course.from(@now)
+  tail = cut.watch.tail.from(@now)
+  gap = tail.position - own.position
+  most = min(cut.due, cut.watch.until) - @now
+
+  // What's ahead has moved first, and may have been stopped short in this very tick.
+  contact: Int? = if gap < 0 {
+    0
+  } else {
+    ticks_to_hit(gap, own.speed - tail.speed, own.acceleration - tail.acceleration, most)
+  }
+
+  @agenda.set(
+    if contact is some(ticks) {
+      Event { tick: @now + ticks, phase: :contact, cut: leader }
+    } else {
+      Event { tick: cut.due, phase: :passing, cut: leader }
+    }
+  )
+}
+
+inline fn Cut.tail(self) -> Course { Course { ..@course, position: @course.position - @length } }
+
+// Passes a cut's new course on to the cut that's following it.
+inline fn Sorter.tell_watcher(edit self, leader: Int) {
+  cut = @cars[leader].cut
+  watcher = cut.watcher
+  if watcher == nobody { return }
+
+  (tail, until) = (cut.tail(), cut.due)
+  edit watch = @cars[watcher].cut.watch
+  watch.tail = tail
+  watch.until = until
+  @schedule(watcher)
+}
+
+// Moves a cut up to what it's watching, which it hits in this tick.
+fn Sorter.collide(edit self, leader: Int) {
+  edit cut = @cars[leader].cut
+  ahead = cut.watch.cut
+  speed = cut.course.speed_at(@now)
+  position = cut.watch.tail.position_at(@now)
+  moved = position - cut.course.position_at(@now - 1)
+  cut.course = Course { at: @now, position, speed }
+  @bump(leader, moved)
+  @stop_watching(leader)
+
+  if ahead == nobody {
+    siding = @cars[leader].siding
+    @stop(leader, siding, @stocks[siding].last_wagon)
+  } else if @cars[ahead].cut.stands_in != nobody {
+    @stop(leader, @cars[ahead].cut.stands_in, @first_car + @cars[ahead].cut.last_car)
+  } else {
+    @join(ahead, leader)
+  }
+}
+
+// Notes how far a cut's cars have moved in this tick, since its speed won't tell.
+inline fn Sorter.bump(edit self, leader: Int, moved: Int) {
+  require moved >= 0
+
+  @cars[leader].cut.bumped_at = @now
+  var car = leader
+  while car != nobody {
+    @cars[car].moved = moved
+    car = @cars[car].next_in_cut
+  }
+}
+
+inline fn Sorter.stop(edit self, leader: Int, siding: Int, against: Int?) {
+  speed = @cars[leader].cut.course.speed
+  @arrival(leader).couple(@first_car + leader, against, speed, is_on_the_move: false)
+
+  edit cut = @cars[leader].cut
+  cut.course.speed = 0
+  cut.due = never_reached
+  cut.stands_in = siding
+  @agenda.set(Event { tick: @now, phase: :passing, cut: leader })
+  @tell_watcher(leader)
+}
+
+// The two cuts go on as one, with the momentum of both.
+fn Sorter.join(edit self, ahead: Int, behind: Int) {
+  joining = @cars[behind].cut
+  var cut = copy @cars[ahead].cut
+  cut.course = cut.course.from(@now)
+  if cut.bumped_at != @now { @bump(ahead, cut.course.speed) }
+
+  // The cut ahead can be the faster one, if it too has been held up in this tick.
+  speed = (joining.course.speed - cut.course.speed).abs()
+  @arrival(behind)
+    .couple(@first_car + behind, @first_car + cut.last_car, speed, is_on_the_move: true)
+
+  @cars[cut.last_car].next_in_cut = behind
+  var car = behind
+  while car != nobody {
+    edit wagon = @cars[car]
+    wagon.leader = ahead
+    wagon.setback += cut.length
+    car = wagon.next_in_cut
+  }
+
+  size = cut.size + joining.size
+  cut.course.speed = (cut.course.speed * cut.size + joining.course.speed * joining.size) / size
+  @cars[ahead].cut = Cut {
+    ..cut,
+    due: @now,
+    length: cut.length + joining.length,
+    size,
+    last_car: joining.last_car,
+    hauled_until: -1,
+    bumped_at: @now,
+    watcher: joining.watcher,
+  }
+
+  if joining.watcher != nobody { @cars[joining.watcher].cut.watch.cut = ahead }
+
+  @agenda.remove(behind)
+  @agenda.set(Event { tick: @now, phase: :passing, cut: ahead })
+  @tell_watcher(ahead)
+}
+
+// Enters a cut that has stopped in the books.
+fn Sorter.stand(edit self, leader: Int) {
+  siding = @cars[leader].cut.stands_in
+  var car = leader
+  while car != nobody {
+    // An overfull siding's wagons stand on the way to other sidings too.
+    if @cars[car].siding != siding { @rebook(car, siding, :blocked(u32(siding))) }
+
+    wagon = @first_car + car
+    if @cars[car].stray_cause is some(cause) {
+      @strays.push(Stray { wagon, siding: u32(siding), cause })
+    }
+
+    @stocks[siding].count += 1
+    @stocks[siding].last_wagon = wagon
+    car = @cars[car].next_in_cut
+  }
+
+  @agenda.remove(leader)
+}

@@ -1,0 +1,194 @@
+// The queues at the switches, what each cut watches, and what becomes of a stray.
+//
+// A switch is thrown for a wagon once the one before it in the queue is clear, unless the wagon is
+// past its last chance by then. So the blades need no state of their own: a wagon goes its own way
+// exactly when it sees that one clear in time, or that one goes the same way.
+part of sorter
+
+inline fn Sorter.join_queues(edit self, car: Int) {
+  siding = @cars[car].siding
+  var track = @sections[0].queue_track
+  loop {
+    edit section = @sections[track]
+    @links.push(Link { track, before: section.last_in_queue - @first_car })
+    section.last_in_queue = @first_car + car
+    if section.is_siding { return }
+    next = section.next_toward(track, siding)
+    track = @sections[next].queue_track
+  }
+}
+
+// Finds the first thing that a cut has to wait for, from the switch on this level down.
+inline fn Sorter.watch_from(edit self, leader: Int, level: Int) {
+  first_link = @cars[leader].first_link
+  front = @cars[leader].cut.course.position_at(@now)
+  var place = first_link + level
+  var watch = Watch { tail: Course { at: @now, position: @cars[leader].resting_place } }
+  loop {
+    link = @links[place]
+    if link.before < 0 {
+      watch.level = place - first_link
+      break
+    }
+
+    // The wagon before it is also before it in the next queue, if they go the same way.
+    section = @sections[link.track]
+    if section.is_siding or @links[place + 1].before != link.before {
+      ahead = @cars[link.before].leader
+      tail = @cars[ahead].cut.tail()
+      if section.is_siding or tail.position_at(@now) < section.end or front > section.last_chance {
+        watch = Watch { cut: ahead, tail, until: @cars[ahead].cut.due, level: place - first_link }
+        if not section.is_siding {
+          watch.fork = section.end
+          watch.last_chance = section.last_chance
+        }
+
+        @cars[ahead].cut.watcher = leader
+        break
+      }
+    }
+
+    place += 1
+  }
+
+  @cars[leader].cut.watch = watch
+}
+
+inline fn Sorter.stop_watching(edit self, leader: Int) {
+  ahead = replace(edit @cars[leader].cut.watch.cut, nobody)
+  if ahead != nobody { @cars[ahead].cut.watcher = nobody }
+}
+
+// Has the switch thrown for a cut, if the one ahead is clear of it and there's still time.
+inline fn Sorter.look_ahead(edit self, leader: Int) {
+  cut = @cars[leader].cut
+  if cut.watch.tail.position_at(@now) < cut.watch.fork
+      or cut.course.position > cut.watch.last_chance {
+    return
+  }
+
+  level = cut.watch.level
+  @stop_watching(leader)
+  @watch_from(leader, level + 1)
+}
+
+// Takes a car's front onto the next track, whichever that is.
+inline fn Sorter.cross(edit self, car: Int) {
+  track = @cars[car].track
+  leader = @cars[car].leader
+  section = @sections[track]
+  var next = section.next_toward(track, @cars[leader].siding)
+  if car == leader and @cars[car].cut.watch.fork == section.end {
+    next = if next == section.right { track + 1 } else { section.right }
+  }
+
+  @cars[car].track = next
+  if not @sections[next].leads_to(@cars[car].siding) { @go_astray(car, track, next) }
+}
+
+// Sends a car that has been taken the wrong way at a switch to the best siding that's left.
+fn Sorter.go_astray(edit self, car: Int, switch_track: Int, branch: Int) {
+  level = @sections[switch_track].level
+  @leave_queues_below(car, level)
+  @rebook(car, @emptiest_siding(branch), :no_gap(u32(switch_track)))
+  @cut_into_queues(car, level, branch)
+
+  leader = @cars[car].leader
+  cut = @cars[leader].cut
+  (watcher, is_last) = (cut.watcher, cut.last_car == car)
+  if car == leader and cut.stands_in == nobody {
+    @stop_watching(car)
+    @watch_from(car, level + 1)
+  }
+
+  // The cut behind may have needed this switch thrown and now not, or the other way about.
+  if is_last and watcher != nobody and @cars[watcher].cut.watch.level >= level {
+    @stop_watching(watcher)
+    @watch_from(watcher, level)
+    @cars[watcher].cut.due = @now
+    @agenda.set(Event { tick: @now, phase: :passing, cut: watcher })
+  }
+}
+
+fn Sorter.link_of(self, car: Int, level: Int) -> edit Link { @links[@cars[car].first_link + level] }
+
+fn Sorter.leave_queues_below(edit self, car: Int, switch_level: Int) {
+  var level = switch_level
+  loop {
+    level += 1
+    link = @link_of(car, level)
+    _ = @replace_in_queue(link.track, level, car, link.before)
+    if @sections[link.track].is_siding { return }
+  }
+}
+
+// Gives a car the rest of a new route, and its place among the cars that have booked that already.
+fn Sorter.cut_into_queues(edit self, car: Int, switch_level: Int, branch: Int) {
+  old_links = replace(edit @cars[car].first_link, @links.size)
+  for level in 0..=switch_level { @links.push(@links[old_links + level]) }
+
+  var track = @sections[branch].queue_track
+  loop {
+    before = @replace_in_queue(track, @sections[track].level, car, car)
+    @links.push(Link { track, before })
+    if @sections[track].is_siding { return }
+    track = @sections[@sections[track].next_toward(track, @cars[car].siding)].queue_track
+  }
+}
+
+// Finds the last car in a queue that's no later than `car`, and returns it. What followed that one
+// now follows `replacement`.
+fn Sorter.replace_in_queue(edit self, track: Int, level: Int, car: Int, replacement: Int) -> Int {
+  var later = @sections[track].last_in_queue - @first_car
+  if later <= car {
+    @sections[track].last_in_queue = @first_car + replacement
+    return later
+  }
+
+  while @link_of(later, level).before > car { later = @link_of(later, level).before }
+  replace(edit @link_of(later, level).before, replacement)
+}
+
+fn Sorter.room_left(self, siding: Int) -> Int {
+  @plan.sidings[siding].room - @stocks[siding].length
+}
+
+// The siding with the most room left, of those that a track leads to.
+fn Sorter.emptiest_siding(self, track: Int) -> Int {
+  (first, end) = @sections[track].sidings
+  var best = first
+  for siding in first + 1..end {
+    if @room_left(siding) > @room_left(best) { best = siding }
+  }
+
+  best
+}
+
+// Moves a stray's booking, and with it the resting places of the wagons behind.
+fn Sorter.rebook(edit self, car: Int, siding: Int, cause: StrayCause) {
+  length = @cars[car].length
+  left = replace(edit @cars[car].siding, siding)
+  var booked_behind = 0
+  for edit later in @cars[car + 1..] {
+    if later.siding == left { later.resting_place += length }
+    if later.siding == siding {
+      later.resting_place -= length
+      booked_behind += later.length
+    }
+  }
+
+  @cars[car].resting_place = @buffer_of(siding) - (@stocks[siding].length - booked_behind)
+  if @cars[car].stray_cause is none { @cars[car].stray_cause = cause }
+  @stocks[left].length -= length
+  @stocks[siding].length += length
+
+  if @is_fouled(siding) { @fouled.push_unique(siding) }
+  if not @is_fouled(left) { @fouled.retain(each => each != left) }
+  @ask_to_push()
+}
+
+// Whether a siding's wagons will stand back beyond its entrance.
+fn Sorter.is_fouled(self, siding: Int) -> Bool {
+  section = @sections[@plan.sidings[siding].track]
+  @stocks[siding].length > section.end - section.start
+}

@@ -1,0 +1,75 @@
+import random
+import ./model { rough_yard }
+import ./motion
+import ./train
+import ./yard { Yard }
+
+fn check_against_yard(take yard: Yard, shift_size: Int) {
+  fast = sort(yard.plan, yard.wagons, is_brief: false, shift_size)
+  yard.run_to_end()
+  expect fast == yard.outcome()
+}
+
+test "a rough yard comes to the same as when it's watched" (seed: Int, shift_size: u8) {
+  set_time_limit(120s)
+  check_against_yard(rough_yard(seed, 40), 1 + Int(shift_size % 16))
+}
+
+fn pick(edit rng: random.Rng, choices: [Int]) -> Int { choices[rng.below(choices.size)] }
+
+// Tracks of every kind, often with the same fall as the last, and often as short as they can be.
+fn add_track(edit rng: random.Rng, edit text: Text, name: Str, depth: Int, fall_above: Int) {
+  fall = if rng.below(2) == 0 { fall_above } else { pick(edit rng, [0, 3, 6, 10, 55, 200]) }
+  brake_mm = pick(edit rng, [0, 0, 0, 1, 150, 900])
+  brake = if brake_mm > 0 { "brake {brake_mm}" } else { "" }
+  least = if brake_mm > 0 { 121 + brake_mm } else { 100 }
+  spare = rng.below(pick(edit rng, [1, 200, 2000, 2000, 60_000]))
+  if depth == 0 {
+    text.add("siding {name} length {least + 20 + spare} fall {fall} {brake}\n")
+  } else if rng.below(4) == 0 {
+    text.add("track {name} length {least + spare} fall {fall} {brake} to {name}o\n")
+    add_track(edit rng, edit text, "{name}o", depth - 1, fall)
+  } else {
+    text.add("track {name} length {least + 160 + spare} fall {fall} {brake} to {name}l {name}r\n")
+    add_track(edit rng, edit text, "{name}l", depth - 1, fall)
+    add_track(edit rng, edit text, "{name}r", rng.below(depth), fall)
+  }
+}
+
+// Wagons that are alike make for ties, and those that aren't make for bumps.
+fn varied_yard(seed: Int, wagon_count: Int) -> Yard {
+  var rng = random.new(seed)
+  loop {
+    var text = "push {pick(edit rng, [10, 50, 150, 400, 2000])}\n"
+    text.add("throw {pick(edit rng, [1, 10, 80, 300])}\ngrip {pick(edit rng, [1, 20, 150, 500])}\n")
+    text.add("aim {pick(edit rng, [10, 50, 300])}\ncruise {pick(edit rng, [10, 450, 2000])}\n")
+    if rng.below(8) > 0 { text.add("engine 1\n") }
+    add_track(edit rng, edit text, "t", rng.below(6), 55)
+    layout = plan.parse(text) catch _ { continue }  // A switch was too near for its top speed.
+
+    lengths = pick(edit rng, [1, 2, 100, 500, 1981])
+    frictions = pick(edit rng, [1, 2, 50, 300, 2001])
+    var varied = train.make_up(wagon_count, seed, layout)
+    for edit wagon in varied.wagons {
+      room = layout.sidings[wagon.destination].room / motion.millimetre
+      wagon.length_mm = u16(min(20 + rng.below(lengths), room))
+      wagon.friction = u16(motion.pull_of(motion.PerMille.units(rng.below(frictions))))
+    }
+
+    return Yard(layout, varied)
+  }
+}
+
+test "a varied yard comes to the same as when it's watched" (seed: Int, shift_size: u8) {
+  set_time_limit(120s)
+  check_against_yard(varied_yard(seed, 30), 1 + Int(shift_size % 16))
+}
+
+const club: [u8] = embed "../examples/club.plan"
+const wide: [u8] = embed "../examples/wide.plan"
+
+test "the examples come to the same as when they're watched" {
+  set_time_limit(120s)
+  layout = plan.parse(each(club, wide).utf8_lossy(), each(50, 150, 400))
+  check_against_yard(Yard(layout, train.make_up(1000, 1, layout)), 100)
+}
