@@ -7,12 +7,16 @@ pub data Mistake { line: Int?, message: Text }
 
 pub type Line { pub readonly number: Int, words: List<Str>, at: Size }
 
+pub fn of(number: Int, text: Str) -> Line {
+  Line { number, words: text.cut('#').0.words().list(), at: 0 }
+}
+
 // The lines that have anything on them.
 pub fn split(text: Str) -> List<Line> {
   var found = List<Line>()
   for index, line in text.trim_prefix("\u{feff}").lines() {
-    words = line.cut('#').0.words().list()
-    if not words.is_empty() { found.push(Line { number: index + 1, words, at: 0 }) }
+    words = of(index + 1, line)
+    if not words.is_done() { found.push(words) }
   }
 
   found

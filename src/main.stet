@@ -49,8 +49,7 @@ fn load(options: Options) -> (Plan, Train) {
   }
 
   file = options.wagons else panic("Options has either wagons or a count")
-  wagon_text = io.read_text(file.path())
-  listed = train.parse(wagon_text, layout) catch e { fail bad_file(file, e) }
+  listed = train.read(file.path(), layout) catch Mistake(e) { fail bad_file(file, e) }
   (layout, listed)
 }
 

@@ -129,3 +129,41 @@ test "a wrong command line or a missing file exits with 2" with scenarios {
     }
   })
 }
+
+// This many lines are over two pieces of the file.
+fn long_list() -> Text {
+  List.filled_by(7000, number => "van-{number} to oil length 100 friction 5.5\n").join("")
+}
+
+fn listed_names(report: Str) -> List<Text> {
+  report.cut_text("\n\n").0.lines()[1..].map(line => "{line.cut(' ').0}")
+}
+
+test "a long list is read whole and in order, wherever its lines fall" with scenarios {
+  set_time_limit(120s)
+  with_tool(() => {
+    // These put a line's start just before, at and just after the start of a piece, and a whole
+    // piece inside a line.
+    comment = "#".repeat(each(131_067, 131_068, 131_069, 300_000))
+    write_file("long", "\u{feff}{comment}\n{long_list()}last to coal length 20 friction 0")
+    expect listed_names(run_command("plan long").stdout)
+      == List.filled_by(7000, number => "van-{number}") + ["last"]
+  })
+}
+
+test "a mistake far down a long list is found" with scenarios {
+  set_time_limit(120s)
+  with_tool(() => {
+    write_file("twice", "{long_list()}van-3 to coal length 20 friction 0\nnonsense")
+    expect run_command("plan twice") == CommandResult {
+      exit_code: 1,
+      stderr: "hump: twice:7001: there's already a wagon 'van-3'\n",
+    }
+
+    write_file("repeat", "{long_list()}van-3  to coal length 20 friction 0 # again")
+    expect run_command("plan repeat").stderr.ends_with(":7001: there's already a wagon 'van-3'\n")
+
+    write_file("binary", concat([long_list(), "# ", [u8(0xff)]]))
+    expect run_command("plan binary").exit_code == 2
+  })
+}

@@ -49,6 +49,23 @@ pub fn Names.add(edit self, name: Str) {
   if not name.bytes.is_ascii() { @batches[@batches.size - 1].is_ascii = false }
 }
 
+// The same, for a name that's known to be printable ASCII.
+pub inline fn Names.add_ascii(edit self, name: [u8]) { @store(name, name.size) }
+
+pub fn Names.append(edit self, take later: Names) {
+  for batch in take later.batches { @batches.push(Batch { ..batch, first: @size + batch.first }) }
+  @size += later.size
+  @widest = max(@widest, later.widest)
+}
+
+// Gives back the room that was kept for more names.
+pub fn Names.shrink(edit self) {
+  for edit batch in @batches {
+    batch.bytes.shrink_to_fit()
+    batch.starts.shrink_to_fit()
+  }
+}
+
 inline fn Names.store(edit self, name: [u8], width: Int) {
   if @batches.last() is not some(last) or u16.of(last.bytes.size) is none {
     @batches.push(Batch { first: @size })

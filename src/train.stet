@@ -1,9 +1,14 @@
 // The wagons to be sorted, in the order in which they're pushed.
+import cores
+import io
 import random
-import ./lines
+import ./fingerprints { Fingerprints }
+import ./lines { Line }
 import ./motion { PerMille, millimetre }
 import ./names { Names }
 import ./plan { Plan, shortest_wagon_mm }
+
+part train_reading
 
 const longest_wagon_mm = 2000
 pub const highest_friction: PerMille = 200
@@ -28,15 +33,7 @@ pub fn parse(text: Str, plan: Plan) -> Train {
   var seen = Set<Text>()
   var all_lines = lines.split(text)
   for edit line in all_lines {
-    name = line.name()
-    line.keyword("to")
-    siding = line.name()
-    line.keyword("length")
-    length_mm = line.whole(shortest_wagon_mm, longest_wagon_mm, "mm")
-    line.keyword("friction")
-    friction = motion.pull_of(line.per_mille(0, highest_friction))
-    line.finish()
-
+    (name, siding, length_mm, friction) = read_fields(edit line)
     if seen.has(name) { fail line.mistake("there's already a wagon '{name}'") }
     seen.add(name)
     destination = sidings.get(siding) else fail line.mistake("the plan has no siding '{siding}'")
@@ -48,14 +45,31 @@ pub fn parse(text: Str, plan: Plan) -> Train {
     }
 
     train.names.add(name)
-    train.wagons.push(Wagon {
-      destination: u32(destination),
-      length_mm: u16(length_mm),
-      friction: u16(friction),
-    })
+    train.wagons.push(wagon_of(destination, length_mm, friction))
   }
 
   train
+}
+
+// A line's name, siding, length in mm and friction.
+fn read_fields(edit line: Line) -> (Text, Text, Int, PerMille) {
+  name = line.name()
+  line.keyword("to")
+  siding = line.name()
+  line.keyword("length")
+  length_mm = line.whole(shortest_wagon_mm, longest_wagon_mm, "mm")
+  line.keyword("friction")
+  friction = line.per_mille(0, highest_friction)
+  line.finish()
+  (name, siding, length_mm, friction)
+}
+
+inline fn wagon_of(destination: Int, length_mm: Int, friction: PerMille) -> Wagon {
+  Wagon {
+    destination: u32(destination),
+    length_mm: u16(length_mm),
+    friction: u16(motion.pull_of(friction)),
+  }
 }
 
 // Makes up wagons of 80 to 130 mm, with a friction of 4 to 9 per mille. They're shorter where their
@@ -64,11 +78,8 @@ pub fn make_up(count: Size, seed: Int, plan: Plan) -> Train {
   var rng = random.new(seed)
   wagons = List.filled_by(count, _ => {
     destination = rng.below(plan.sidings.size)
-    Wagon {
-      destination: u32(destination),
-      length_mm: u16(min(80 + rng.below(51), plan.sidings[destination].room / millimetre)),
-      friction: u16(motion.pull_of(PerMille.units(40 + rng.below(51)))),
-    }
+    length_mm = min(80 + rng.below(51), plan.sidings[destination].room / millimetre)
+    wagon_of(destination, length_mm, PerMille.units(40 + rng.below(51)))
   })
 
   Train { wagons, names: Names.numbered(count) }

@@ -37,3 +37,57 @@ test "made-up wagons fit their sidings, and the seed repeats them" (seed: Int) {
   expect wagons.size == 20 and wagons == make_up(20, seed, yard).wagons
   expect wagons.all(wagon => wagon.length() <= yard.sidings[wagon.destination].room)
 }
+
+fn pick(edit rng: random.Rng, usual: Str, odd: [Str]) -> Text {
+  if rng.below(25) > 0 { usual } else { odd[rng.below(odd.size)] }
+}
+
+// A line that's usually good, and otherwise is odd or wrong in some part.
+fn any_line(edit rng: random.Rng, number: Int) -> Text {
+  words = [
+    pick(edit rng, "", [" ", "#", "\u{feff}", "\n"]),
+    pick(edit rng, "w{number}", [
+      "w0",
+      "é{number}",
+      "a-name-of-over-sixteen-{number}",
+      "\u{7f}",
+      "a#b",
+    ]),
+    pick(edit rng, " to ", ["   to  ", "\tto ", " to", " two "]),
+    pick(edit rng, "coal", ["oil", "hill", "coal2", "coa", "", "coal\u{0}"]),
+    pick(edit rng, " length ", ["  length   ", " length", " lengthy "]),
+    pick(edit rng, "{20 + rng.below(100)}", [
+      "19", "800", "801", "+90", "0090", "00090", "9:", "9/", "9é",
+    ]),
+    pick(edit rng, " friction ", ["  friction  ", " friction", "friction "]),
+    pick(edit rng, "{rng.below(12)}.{rng.below(10)}", [
+      "7", "200.0", "200.1", "5.", ".5", "5.50", "5.55", "1e1", "",
+    ]),
+    pick(edit rng, "\n", ["\r\n", " \n", " # note\n", " 5\n", "\r\r\n", "\rx\n", ""]),
+  ]
+  words.join("")
+}
+
+test "the quick reader accepts the lists that the plain one does, and reads the same" (seed: Int) {
+  var rng = random.new(seed)
+  for _ in 0..20 {
+    text = List.filled_by(rng.below(5), number => any_line(edit rng, number)).join("")
+    plain: Train? = parse(text, two_sidings()) catch _ { none }
+    quick = parse_quickly(text, two_sidings())
+
+    // It leaves a byte order mark that's not the first to the plain one.
+    if quick is not none or not text.trim_prefix("\u{feff}").contains("\u{feff}") {
+      expect quick == plain
+    }
+  }
+}
+
+test "sidings whose names begin alike are told apart" {
+  layout = plan.parse("""
+    track hill length 500 fall 40 to long-name-1 long-name-2
+    siding long-name-1 length 800 fall 3
+    siding long-name-2 length 800 fall 3
+    """)
+  expect parse_quickly("a to long-name-2 length 90 friction 5", layout)?.wagons[0].destination == 1
+  expect parse_quickly("a to long-name-3 length 90 friction 5", layout) is none
+}
