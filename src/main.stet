@@ -2,13 +2,14 @@
 //
 // Sorts wagons over a model railway's hill, and reports where they went and how hard they coupled.
 import cli
+import cores
 import io
 import system
 import ./lines { Mistake }
 import ./plan { Plan, fastest_mm_per_second, slowest_mm_per_second }
 import ./player
 import ./report
-import ./sorting
+import ./sorting { Sharing }
 import ./train { Train }
 import ./yard { Yard }
 
@@ -61,7 +62,7 @@ fn show(layout: Plan, train: Train, options: Options) {
     player.play(edit yard, options.speed)
   }
 
-  outcome = sorting.sort(layout, train.wagons, options.brief)
+  outcome = sorting.sort(layout, train.wagons, options.brief, Sharing { cores: cores.count() })
   report.print(layout, train, outcome, options.brief)
 }
 

@@ -18,7 +18,7 @@ inline fn Sorter.try_push(edit self) {
   @push(wagon)
 }
 
-pub inline fn has_room(plan: Plan, stocks: [Stock], wagon: Wagon) -> Bool {
+inline fn has_room(plan: Plan, stocks: [Stock], wagon: Wagon) -> Bool {
   stocks[wagon.destination].length + wagon.length() <= plan.sidings[wagon.destination].room
 }
 
@@ -99,4 +99,24 @@ fn Sorter.is_at_rest(self) -> Bool {
   @fouled.is_empty()
     and has_room(@plan, @stocks, @wagons[@next_wagon()])
     and @sections.all(section => section.brake_opens_at <= @now)
+}
+
+// The first rest with `goal` or more wagons pushed, if no wagon strays and the train goes on so
+// long.
+pub fn forecast(plan: Plan, wagons: [Wagon], take rest: Rest, goal: Int) -> Rest? {
+  edit stocks = rest.stocks[..]
+  for number in rest.next_wagon..wagons.size {
+    wagon = wagons[number]
+    if not has_room(plan, stocks, wagon) {
+      stocks[wagon.destination] = Stock {}
+      if number >= goal { return Rest { ..rest, next_wagon: number } }
+    }
+
+    edit stock = stocks[wagon.destination]
+    stock.length += wagon.length()
+    stock.count += 1
+    stock.last_wagon = number
+  }
+
+  none
 }

@@ -1,20 +1,132 @@
-// Sorts a whole train, a shift at a time.
+// Sorts a whole train, on as many cores as that can be done on.
+//
+// A run is a chain of shifts, each of which begins where the last left the yard at rest. Unless a
+// wagon strays, the bookings alone say where that will be. So later shifts are started from a
+// forecast, side by side, and each is kept only if it began just where the one before it ended.
+import parallel
 import ./outcome { Outcome }
 import ./plan { Plan }
 import ./sorter { Rest, Shift }
 import ./train { Wagon }
 
-// With `is_brief`, the outcome has no arrivals. A shift has about `shift_size` wagons, which makes
-// no difference to the outcome.
-pub fn sort(plan: Plan, wagons: [Wagon], is_brief: Bool, shift_size: Int = 1024) -> Outcome {
-  var total = Outcome(plan.sidings.size), rest = Rest.at_start(plan)
+// A shift ends at the first rest after a multiple of `shift_size` wagons. Neither of these makes
+// any difference to the outcome.
+pub data Sharing { cores: Int, shift_size: Int = 512 }
+
+// How many shifts a core is given at a time, if nothing is expected to stray. They're all held
+// until the last has ended.
+const shifts_per_core = 32
+
+type Job { plan: read Plan, wagons: [Wagon], shift_size: Int }
+
+// With `is_brief`, the outcome has no arrivals.
+pub fn sort(plan: Plan, wagons: [Wagon], is_brief: Bool, sharing: Sharing) -> Outcome {
+  job = Job { plan, wagons, shift_size: sharing.shift_size }
+  var total = Outcome(plan.sidings.size), rest = Rest.at_start(plan), has_tried_mending = false
   if not is_brief { total.arrivals.reserve_exact(wagons.size) }
+
+  // With no engine there's never a rest.
+  cores = if plan.settings.engine_ticks is none { 1 } else { sharing.cores }
   loop {
-    shift = sorter.run_shift(plan, wagons, rest, rest.next_wagon + shift_size)
-    add_shift(edit total, shift, wagons, is_brief)
-    if shift.is_last { return total }
-    rest = shift.end
+    var may_mend = false
+    if cores > 1 and not total.strays.is_empty() and not has_tried_mending {
+      has_tried_mending = true
+      may_mend = job.soon_forgets(rest, (wagons.size - rest.next_wagon) / (4 * cores))
+    }
+
+    for lane in if may_mend {
+      job.run_and_mend(rest, cores)
+    } else {
+      job.run_ahead(rest, total, cores)
+    } {
+      for shift in lane {
+        if shift.start != rest { break }
+        add_shift(edit total, shift, wagons, is_brief)
+        if shift.is_last { return total }
+        rest = shift.end
+      }
+    }
   }
+}
+
+// Runs only as far ahead as the forecast is likely to hold, going by the strays so far.
+fn Job.run_ahead(self, rest: Rest, so_far: Outcome, cores: Int) -> List<List<Shift>> {
+  clear_shifts = so_far.pushed / @shift_size / (2 * so_far.strays.size + 1)
+  if cores == 1 or clear_shifts < 2 { return [[@run_shift(rest)]] }
+
+  // Short lanes even out the cores' shares.
+  shifts = clear_shifts.clamp(cores, cores * shifts_per_core)
+  lanes = min(shifts, 8 * cores)
+  @run_lanes(rest, lanes, shifts / lanes)
+}
+
+// Splits all that's left among the cores, though strays will spoil the forecasts. Each lane is then
+// run again from where the one before it really ended, until that falls in with its first run.
+fn Job.run_and_mend(self, rest: Rest, cores: Int) -> List<List<Shift>> {
+  shifts = (@wagons.size - rest.next_wagon) / @shift_size + 1
+  var lanes = @run_lanes(rest, cores, shifts.ceil_div(cores))
+  ends =
+    lanes.map(lane => if lane.last() is some(last) and not last.is_last { last.end } else { none })
+  lanes.parallel_each((index, edit lane) => {
+    if index > 0 and ends[index - 1] is some(end) { @mend(edit lane, end) }
+  })
+
+  lanes
+}
+
+fn Job.mend(self, edit lane: List<Shift>, take start: Rest) {
+  var mended = List<Shift>(), rest = start, spoiled = 0
+  loop {
+    while spoiled < lane.size and lane[spoiled].start.next_wagon < rest.next_wagon { spoiled += 1 }
+    if spoiled == lane.size or lane[spoiled].start == rest { break }
+
+    shift = @run_shift(rest)
+    rest = shift.end
+    if shift.is_last { spoiled = lane.size }
+    mended.push(shift)
+  }
+
+  lane.replace_range(0, spoiled, mended)
+}
+
+// Whether a stray stops making a difference within so many wagons. It does once the siding would
+// have been drawn off before the same wagon either way, so half-filled sidings are tried against
+// the real.
+fn Job.soon_forgets(self, rest: Rest, wagon_count: Int) -> Bool {
+  var other = copy rest
+  for siding, edit stock in other.stocks {
+    stock.length = (stock.length + @plan.sidings[siding].room / 2) % @plan.sidings[siding].room
+  }
+
+  goal = rest.next_wagon + wagon_count
+  sorter.forecast(@plan, @wagons, rest, goal) is some(real)
+    and sorter.forecast(@plan, @wagons, other, goal) == real
+}
+
+fn Job.run_lanes(self, rest: Rest, lane_count: Int, shifts_each: Int) -> List<List<Shift>> {
+  var starts: List<Rest> = [rest]
+  while starts.size < lane_count {
+    last = starts[starts.size - 1]
+    starts.push(sorter.forecast(@plan, @wagons, last, @goal_after(last, shifts_each)) else break)
+  }
+
+  parallel.map(starts, start => {
+    goal = @goal_after(start, shifts_each)
+    var lane: List<Shift> = [@run_shift(start)]
+    while lane.last() is some(last) and not last.is_last and last.end.next_wagon < goal {
+      lane.push(@run_shift(last.end))
+    }
+
+    lane
+  })
+}
+
+fn Job.goal_after(self, rest: Rest, shifts: Int) -> Int {
+  (rest.next_wagon / @shift_size + shifts) * @shift_size
+}
+
+fn Job.run_shift(self, rest: Rest) -> Shift {
+  sorter.run_shift(@plan, @wagons, rest, @goal_after(rest, 1))
 }
 
 fn add_shift(edit total: Outcome, shift: Shift, wagons: [Wagon], is_brief: Bool) {

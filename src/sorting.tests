@@ -4,15 +4,19 @@ import ./motion
 import ./train
 import ./yard { Yard }
 
-fn check_against_yard(take yard: Yard, shift_size: Int) {
-  fast = sort(yard.plan, yard.wagons, is_brief: false, shift_size)
+fn check_against_yard(take yard: Yard, sharing: Sharing) {
+  fast = sort(yard.plan, yard.wagons, is_brief: false, sharing)
   yard.run_to_end()
   expect fast == yard.outcome()
 }
 
-test "a rough yard comes to the same as when it's watched" (seed: Int, shift_size: u8) {
+fn small_sharing(choice: Int) -> Sharing {
+  Sharing { cores: 1 + choice % 4, shift_size: 1 + choice / 4 % 8 }
+}
+
+test "a rough yard comes to the same as when it's watched" (seed: Int, sharing: u8) {
   set_time_limit(120s)
-  check_against_yard(rough_yard(seed, 40), 1 + Int(shift_size % 16))
+  check_against_yard(rough_yard(seed, 40), small_sharing(sharing))
 }
 
 fn pick(edit rng: random.Rng, choices: [Int]) -> Int { choices[rng.below(choices.size)] }
@@ -60,9 +64,9 @@ fn varied_yard(seed: Int, wagon_count: Int) -> Yard {
   }
 }
 
-test "a varied yard comes to the same as when it's watched" (seed: Int, shift_size: u8) {
+test "a varied yard comes to the same as when it's watched" (seed: Int, sharing: u8) {
   set_time_limit(120s)
-  check_against_yard(varied_yard(seed, 30), 1 + Int(shift_size % 16))
+  check_against_yard(varied_yard(seed, 30), small_sharing(sharing))
 }
 
 const club: [u8] = embed "../examples/club.plan"
@@ -71,5 +75,27 @@ const wide: [u8] = embed "../examples/wide.plan"
 test "the examples come to the same as when they're watched" {
   set_time_limit(120s)
   layout = plan.parse(each(club, wide).utf8_lossy(), each(50, 150, 400))
-  check_against_yard(Yard(layout, train.make_up(1000, 1, layout)), 100)
+  check_against_yard(Yard(layout, train.make_up(1000, 1, layout)), Sharing {
+    cores: 4,
+    shift_size: 20,
+  })
+}
+
+test "lanes that strays have spoiled are mended, and a brief outcome lacks only the arrivals" {
+  set_time_limit(120s)
+  layout = plan.parse(club.utf8_lossy(), 150)
+
+  // Sidings fall back into step sooner with wagons of very different lengths.
+  var rng = random.new(1), wagons = train.make_up(6000, 1, layout).wagons
+  for edit wagon in wagons { wagon.length_mm = u16(50 + rng.below(700)) }
+
+  alone = sort(layout, wagons, is_brief: false, Sharing { cores: 1 })
+  expect sort(layout, wagons, is_brief: true, Sharing { cores: 3, shift_size: 20 })
+    == Outcome { ..alone, arrivals: [] }
+
+  job = Job { plan: layout, wagons, shift_size: 20 }
+  start = Rest.at_start(layout)
+  expect job.soon_forgets(start, 400) and alone.strays.size > 10
+  shifts = job.run_and_mend(start, 3).flatten()
+  expect every index in 1..shifts.size { shifts[index].start == shifts[index - 1].end }
 }
