@@ -4,7 +4,6 @@ test "events come in order, as cuts come and go" (seed: Int) {
   var rng = random.new(seed), agenda = Agenda(), due = List<Event>(), now = 0
   longest_wait = [3, 1000, 1 << 28][rng.below(3)]
   for cut in 0..300 {
-    agenda.admit(cut, now)
     due.push(Event { tick: now + rng.below(longest_wait), phase: Phase.all[rng.below(3)], cut })
     agenda.set(due[due.size - 1])
 

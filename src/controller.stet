@@ -1,7 +1,8 @@
 // Works out how long to close a brake. It knows the plan and what the sensors saw, and is never
 // given a wagon, so it can't know the true friction.
 import ./motion
-import ./plan { Plan, sensor_spacing }
+import ./plan { Plan, Settings, sensor_spacing }
+import ./route { Stretch }
 import ./train { highest_friction }
 
 // The sensors' clock counts in steps of this many microseconds. At 10, the error in the friction is
@@ -17,12 +18,12 @@ pub fn sensor_time(now: Int, reached: Int, moved: Int) -> Int {
   require 0 <= reached < moved
 
   exact = (now - 1) * 1000 + reached * 1000 / moved
-  exact - exact % clock_step
+  exact.round_down(clock_step)
 }
 
 // The wagon's speeds over the two gaps between the sensors give its acceleration, and friction is
 // what that lacks of the slope's pull.
-pub fn measure(times: [Int; 3], pull: Int) -> Reading {
+pub inline fn measure(times: [Int; 3], pull: Int) -> Reading {
   require times[0] < times[1] < times[2]
 
   first_speed = sensor_spacing * 1000 / (times[1] - times[0])
@@ -39,12 +40,39 @@ pub fn measure(times: [Int; 3], pull: Int) -> Reading {
 pub fn hold_ticks(plan: Plan, track: Int, wagon: Reading, siding: Int, target: Int) -> Int {
   layout = plan.tracks[track]
   brake_end = layout.brake_end else panic("only a track with a brake has sensors")
-  slowest = plan.settings.coupling_speed
   surplus = surplus_energy(plan, track, wagon, siding, target)
+  ticks_to_shed(surplus, wagon, layout.pull, brake_end - layout.brake_start(), plan.settings)
+}
+
+// The same, for the brake at the start of what's left of a route.
+pub inline fn hold_ticks_on(
+  route: [Stretch],
+  settings: Settings,
+  wagon: Reading,
+  target: Int,
+) -> Int {
+  surplus = surplus_energy_on(route, settings, wagon, target)
+  ticks_to_shed(
+    surplus,
+    wagon,
+    route[0].pull,
+    route[0].brake_end - route[0].brake_start(),
+    settings,
+  )
+}
+
+inline fn ticks_to_shed(
+  surplus: Int,
+  wagon: Reading,
+  pull: Int,
+  brake_length: Int,
+  settings: Settings,
+) -> Int {
+  slowest = settings.coupling_speed
   if surplus <= 0 or wagon.speed <= slowest { return 0 }
 
-  distance = min(surplus / (2 * plan.settings.grip), brake_end - layout.brake_start())
-  deceleration = plan.settings.grip + wagon.friction - layout.pull
+  distance = min(surplus / (2 * settings.grip), brake_length)
+  deceleration = settings.grip + wagon.friction - pull
   exit_squared = squared(wagon.speed) - 2 * deceleration * distance
 
   // A wagon that will gain speed after the brake can't be helped by stopping it dead.
@@ -76,6 +104,34 @@ fn surplus_energy(plan: Plan, first_track: Int, wagon: Reading, siding: Int, tar
     position = layout.end
     track = plan.next_toward(track, siding)
   }
+}
+
+// The same, a stretch at a time. The energy is least at one end of a stretch, so of the tracks that
+// end inside one, only the brake's own can matter.
+inline fn surplus_energy_on(
+  route: [Stretch],
+  settings: Settings,
+  wagon: Reading,
+  target: Int,
+) -> Int {
+  var position = route[0].brake_start(), energy = squared(wagon.speed), has_met_brake = false
+  var least = energy
+    + 2 * (route[0].pull - wagon.friction) * max(min(route[0].track_end, target) - position, 0)
+  var surplus = Int.max_value()
+  for index, stretch in route {
+    gain = 2 * (stretch.pull - wagon.friction)
+    if index > 0 and stretch.has_brake() and not has_met_brake {
+      has_met_brake = true
+      surplus = energy + gain * (stretch.brake_start() - position) - squared(settings.cruise_speed)
+    }
+
+    energy += gain * max(min(stretch.end, target) - position, 0)
+    least = min(least, energy)
+    if target <= stretch.end { break }
+    position = stretch.end
+  }
+
+  min(surplus, least - squared(settings.coupling_speed))
 }
 
 fn squared(speed: Int) -> Int { speed * speed }

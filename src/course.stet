@@ -1,5 +1,7 @@
 // Steady acceleration over many ticks, and the exact tick in which it passes something.
-import ./motion { travel }
+import ./controller
+import ./motion { longest_roll, travel }
+import ./plan { stall_speed }
 
 // Where something is in the tick `at`, and how it goes on from there.
 pub data Course { at: Int, position: Int, speed: Int = 0, acceleration: Int = 0 }
@@ -46,4 +48,24 @@ pub inline fn ticks_to_hit(gap: Int, speed: Int, acceleration: Int, most: Int) -
   nearest = if turns_back { speed / -acceleration } else { most }
   ticks = ticks_to_pass(gap, speed, acceleration, nearest)
   if ticks <= nearest { ticks } else { none }
+}
+
+// What a sensor records, which the course has passed in its first tick.
+pub inline fn Course.time_at(self, sensor: Int) -> Int {
+  controller.sensor_time(@at, sensor - (@position - @speed), @speed)
+}
+
+// What a sensor further on will record. If the cut would stall before it, the course will have
+// changed by then, and this has no meaning.
+pub inline fn Course.time_ahead_at(self, sensor: Int) -> Int {
+  most = @ticks_to_stall()
+  ticks = ticks_to_pass(sensor - @position, @speed, @acceleration, most)
+  if ticks > most { 0 } else { @from(@at + ticks).time_at(sensor) }
+}
+
+// A stall is noticed in the tick before it would happen.
+pub inline fn Course.ticks_to_stall(self) -> Int {
+  slowing = max(-@acceleration, 1)
+  max((@speed - stall_speed) / slowing, Int(@acceleration >= 0) * (longest_roll - 2))
+    .clamp(0, longest_roll - 2)
 }

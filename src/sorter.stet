@@ -9,13 +9,15 @@
 import ./agenda { Agenda, Event }
 import ./controller
 import ./course { Course, ticks_to_hit, ticks_to_pass }
+import ./flight { Flight, Leg }
 import ./motion
 import ./outcome { Arrival, Stray, StrayCause }
 import ./plan { Plan, Side, haul_speed, sensor_spacing, stall_speed }
+import ./route { Stretch }
 import ./switch
 import ./train { Wagon }
 
-part sorter_pushing, sorter_rolling, sorter_routing
+part sorter_flying, sorter_pushing, sorter_rolling, sorter_routing
 
 // No car, or no siding. The hot records use this in place of optionals, which are twice the size.
 const nobody = -1
@@ -71,6 +73,9 @@ data Car {
   resting_place: Int,  // for its front, going by the bookings of the wagons ahead of it
   track: Int = 0,      // under its front when it was last looked at
   first_link: Int,
+  mode: Mode = :landed,
+  flight_start: Int,
+  missed_fork: Int = nobody,  // the end of a switch that it was too late for
   sensor_times: [Int; 2] = [0; 2],
   leader: Int,       // the first car of its cut
   setback: Int = 0,  // from the leader's front to its own
@@ -108,12 +113,17 @@ data Watch {
 type Sorter {
   plan: read Plan,
   wagons: [Wagon],
+  routes: [List<Stretch>],
   sections: List<Section>,
+  brakes_open_at: Int = 0,  // the last of them
   now: Int = 0,
   agenda: Agenda = Agenda(),
   first_car: Int,  // the wagon that began this burst
   cars: List<Car> = [],
   links: List<Link> = [],
+  flights: List<Flight> = [],  // for each car, and some that are still to be pushed
+  charted: Int = 0,            // how many of those are in use
+  flights_end_by: Int = 0,
   first_arrival: Int,  // the wagon that began this shift
   arrivals: List<Arrival> = [],
   strays: List<Stray> = [],
@@ -127,16 +137,30 @@ type Sorter {
   paused_ticks: Int = 0,
 }
 
+// What's worked out from the plan once, for all shifts.
+pub type Layout { sections: List<Section>, routes: List<List<Stretch>> }
+
+pub fn Layout.new(plan: Plan) -> Layout {
+  Layout { sections: sections_of(plan), routes: flight.routes_of(plan) }
+}
+
 pub fn Rest.at_start(plan: Plan) -> Rest {
   Rest { next_wagon: 0, stocks: List.filled(plan.sidings.size, Stock {}) }
 }
 
 // Sorts wagons until the engine leaves the yard at rest with `goal` or more of them pushed.
-pub fn run_shift(plan: Plan, wagons: [Wagon], take start: Rest, goal: Int) -> Shift {
+pub fn run_shift(
+  plan: Plan,
+  layout: Layout,
+  wagons: [Wagon],
+  take start: Rest,
+  goal: Int,
+) -> Shift {
   var sorter = Sorter {
     plan,
     wagons,
-    sections: sections_of(plan),
+    routes: layout.routes,
+    sections: layout.sections,
     first_car: start.next_wagon,
     first_arrival: start.next_wagon,
     stocks: start.stocks,
@@ -165,7 +189,11 @@ fn Sorter.run(edit self, goal: Int) -> Bool {
       @now = event.tick
       match event.phase {
         :contact => @collide(event.cut)
-        :passing => @pass_marks(event.cut)
+        :passing => match @cars[event.cut].mode {
+          :landed => @pass_marks(event.cut)
+          :to_stray => @fly_astray(event.cut)
+          :to_land | :to_rest => @land(event.cut)
+        }
         :rebooking => @stand(event.cut)
       }
     }
@@ -173,15 +201,17 @@ fn Sorter.run(edit self, goal: Int) -> Bool {
     if @try_push_at != never_reached {
       @now = @try_push_at
       @try_push()
-    } else if @paused_for != nobody and @plan.settings.engine_ticks is some(ticks) {
-      @now += ticks
-      @draw_off()
-      if @next_wagon() >= goal and @is_at_rest() {
-        @end_pause()
-        return false
-      }
-    } else {
-      return true
+      continue
+    }
+
+    @now = @settle_all()
+    if @paused_for == nobody { return true }
+    @now += @plan.settings.engine_ticks else return true
+    @begin_burst()
+    @draw_off()
+    if @next_wagon() >= goal and @is_at_rest() {
+      @end_pause()
+      return false
     }
   }
 }
@@ -242,4 +272,9 @@ inline fn Section.leads_to(self, siding: Int) -> Bool {
 inline fn Section.next_toward(self, track: Int, siding: Int) -> Int {
   // The way is as good as random, so it's worked out without a branch.
   track + 1 + Int(siding >= @first_right) * (@right - track - 1)
+}
+
+// The branch of this track's switch that doesn't lead to a siding.
+fn Section.other_way(self, track: Int, siding: Int) -> Int {
+  if siding >= @first_right { track + 1 } else { @right }
 }

@@ -23,22 +23,38 @@ inline fn has_room(plan: Plan, stocks: [Stock], wagon: Wagon) -> Bool {
 }
 
 // If the last wagon's tail isn't yet over the crest, the first tick in which it might be.
-inline fn Sorter.crest_held_until(self) -> Int? {
-  if @agenda.is_empty() { return none }
-  cut = @cars[@cars[@cars.size - 1].leader].cut
-  course = cut.course.from(@now)
-  if course.position >= cut.length { return none }
+inline fn Sorter.crest_held_until(edit self) -> Int? {
+  last = @cars.size - 1
+  if last < 0 or @front_of(last) >= @cars[last].length { return none }
+  if @cars[last].mode != :landed { @land(last) }
 
-  short = cut.length - course.position
-  @now
-    + ticks_to_pass(short - 1, course.speed, course.acceleration, @agenda.first().tick - @now - 1)
+  cut = @cars[@cars[last].leader].cut
+  tail = cut.tail().from(@now)
+  @now + ticks_to_pass(
+    -tail.position - 1,
+    tail.speed,
+    tail.acceleration,
+    @agenda.first().tick - @now - 1,
+  )
+}
+
+// Forgets the cars, which have all stopped.
+fn Sorter.begin_burst(edit self) {
+  @first_car = @next_wagon()
+  @cars.clear()
+  @links.clear()
+  @charted = 0
+  @flights_end_by = 0
 }
 
 inline fn Sorter.push(edit self, wagon: Wagon) {
-  if @agenda.is_empty() {
-    @first_car = @next_wagon()
-    @cars.clear()
-    @links.clear()
+  if @cars.size == @charted {
+    if @agenda.is_empty() and @flights_end_by <= @now {
+      _ = @settle_all()
+      @begin_burst()
+    }
+
+    @chart_ahead()
   }
 
   car = @cars.size
@@ -51,6 +67,7 @@ inline fn Sorter.push(edit self, wagon: Wagon) {
     siding,
     resting_place: @buffer_of(siding) - @stocks[siding].length,
     first_link: @links.size,
+    flight_start: @now,
     leader: car,
     cut: Cut { course: Course { at: @now, position: 0, speed }, due: @now, length, last_car: car },
   })
@@ -60,10 +77,13 @@ inline fn Sorter.push(edit self, wagon: Wagon) {
   @next_push_at = @now + length.ceil_div(speed)
   @ask_to_push()
 
-  @agenda.admit(car, @now)
   @join_queues(car)
-  @watch_from(car, 0)
-  @set_course(car)
+  if @routes[siding].is_empty() {
+    @watch_from(car, 0)
+    @set_course(car)
+  } else {
+    @take_off(car)
+  }
 }
 
 inline fn Sorter.ask_to_push(edit self) {
@@ -98,7 +118,7 @@ fn Sorter.draw_off(edit self) {
 fn Sorter.is_at_rest(self) -> Bool {
   @fouled.is_empty()
     and has_room(@plan, @stocks, @wagons[@next_wagon()])
-    and @sections.all(section => section.brake_opens_at <= @now)
+    and @brakes_open_at <= @now
 }
 
 // The first rest with `goal` or more wagons pushed, if no wagon strays and the train goes on so

@@ -61,6 +61,7 @@ fn Sorter.set_brake(edit self, car: Int, third_time: Int) {
   @arrival(car).measure(reading.friction)
   if ticks == 0 or @now + ticks <= @sections[track].brake_opens_at { return }
   @sections[track].brake_opens_at = @now + ticks
+  @brakes_open_at = max(@brakes_open_at, @now + ticks)
 
   // It also holds any cuts ahead that haven't yet left it.
   var follower = leader
@@ -322,17 +323,25 @@ fn Sorter.stand(edit self, leader: Int) {
   var car = leader
   while car != nobody {
     // An overfull siding's wagons stand on the way to other sidings too.
-    if @cars[car].siding != siding { @rebook(car, siding, :blocked(u32(siding))) }
-
-    wagon = @first_car + car
-    if @cars[car].stray_cause is some(cause) {
-      @strays.push(Stray { wagon, siding: u32(siding), cause })
+    if @cars[car].siding != siding {
+      @rebook(car, siding, :blocked(u32(siding)))
+      @revise_flights(car, is_tick_over: true)
     }
 
-    @stocks[siding].count += 1
-    @stocks[siding].last_wagon = wagon
+    @enter_in_books(car, siding)
     car = @cars[car].next_in_cut
   }
 
   @agenda.remove(leader)
+}
+
+inline fn Sorter.enter_in_books(edit self, car: Int, siding: Int) {
+  wagon = @first_car + car
+  if @cars[car].stray_cause is some(cause) {
+    @strays.push(Stray { wagon, siding: u32(siding), cause })
+  }
+
+  edit stock = @stocks[siding]
+  stock.count += 1
+  stock.last_wagon = max(wagon, stock.last_wagon else wagon)
 }

@@ -18,32 +18,19 @@ inline fn Sorter.join_queues(edit self, car: Int) {
   }
 }
 
-// Finds the first thing that a cut has to wait for, from the switch on this level down.
-inline fn Sorter.watch_from(edit self, leader: Int, level: Int) {
+// The first queue, from this level down, in which a cut still has to wait for the car before it.
+inline fn Sorter.level_to_watch(self, leader: Int, from: Int) -> Int {
   first_link = @cars[leader].first_link
-  front = @cars[leader].cut.course.position_at(@now)
-  var place = first_link + level
-  var watch = Watch { tail: Course { at: @now, position: @cars[leader].resting_place } }
+  var place = first_link + from
   loop {
     link = @links[place]
-    if link.before < 0 {
-      watch.level = place - first_link
-      break
-    }
-
-    // The wagon before it is also before it in the next queue, if they go the same way.
     section = @sections[link.track]
-    if section.is_siding or @links[place + 1].before != link.before {
-      ahead = @cars[link.before].leader
-      tail = @cars[ahead].cut.tail()
-      if section.is_siding or tail.position_at(@now) < section.end or front > section.last_chance {
-        watch = Watch { cut: ahead, tail, until: @cars[ahead].cut.due, level: place - first_link }
-        if not section.is_siding {
-          watch.fork = section.end
-          watch.last_chance = section.last_chance
-        }
+    if link.before < 0 or section.is_siding { break }
 
-        @cars[ahead].cut.watcher = leader
+    // The car before it is also before it in the next queue, if they go the same way.
+    if @links[place + 1].before != link.before {
+      if @front_of(link.before) - @cars[link.before].length < section.end { break }
+      if @cars[leader].missed_fork == section.end and @front_of(leader) > section.last_chance {
         break
       }
     }
@@ -51,7 +38,33 @@ inline fn Sorter.watch_from(edit self, leader: Int, level: Int) {
     place += 1
   }
 
-  @cars[leader].cut.watch = watch
+  place - first_link
+}
+
+fn Sorter.watch_from(edit self, leader: Int, from: Int) {
+  level = @level_to_watch(leader, from)
+  link = @link_of(leader, level)
+  if link.before < 0 {
+    @cars[leader].cut.watch = Watch {
+      tail: Course { at: @now, position: @cars[leader].resting_place },
+      level,
+    }
+
+    return
+  }
+
+  if @cars[link.before].mode != :landed { @land(link.before) }
+  ahead = @cars[link.before].leader
+  section = @sections[link.track]
+  @cars[ahead].cut.watcher = leader
+  @cars[leader].cut.watch = Watch {
+    cut: ahead,
+    tail: @cars[ahead].cut.tail(),
+    until: @cars[ahead].cut.due,
+    level,
+    fork: if section.is_siding { never_reached } else { section.end },
+    last_chance: if section.is_siding { never_reached } else { section.last_chance },
+  }
 }
 
 inline fn Sorter.stop_watching(edit self, leader: Int) {
@@ -79,7 +92,7 @@ inline fn Sorter.cross(edit self, car: Int) {
   section = @sections[track]
   var next = section.next_toward(track, @cars[leader].siding)
   if car == leader and @cars[car].cut.watch.fork == section.end {
-    next = if next == section.right { track + 1 } else { section.right }
+    next = section.other_way(track, @cars[car].siding)
   }
 
   @cars[car].track = next
@@ -89,9 +102,7 @@ inline fn Sorter.cross(edit self, car: Int) {
 // Sends a car that has been taken the wrong way at a switch to the best siding that's left.
 fn Sorter.go_astray(edit self, car: Int, switch_track: Int, branch: Int) {
   level = @sections[switch_track].level
-  @leave_queues_below(car, level)
-  @rebook(car, @emptiest_siding(branch), :no_gap(u32(switch_track)))
-  @cut_into_queues(car, level, branch)
+  @reroute(car, switch_track, branch)
 
   leader = @cars[car].leader
   cut = @cars[leader].cut
@@ -103,14 +114,27 @@ fn Sorter.go_astray(edit self, car: Int, switch_track: Int, branch: Int) {
 
   // The cut behind may have needed this switch thrown and now not, or the other way about.
   if is_last and watcher != nobody and @cars[watcher].cut.watch.level >= level {
+    section = @sections[switch_track]
+    if @front_of(watcher) > section.last_chance { @cars[watcher].missed_fork = section.end }
     @stop_watching(watcher)
     @watch_from(watcher, level)
     @cars[watcher].cut.due = @now
     @agenda.set(Event { tick: @now, phase: :passing, cut: watcher })
   }
+
+  @revise_flights(car, is_tick_over: false)
 }
 
-fn Sorter.link_of(self, car: Int, level: Int) -> edit Link { @links[@cars[car].first_link + level] }
+fn Sorter.reroute(edit self, car: Int, switch_track: Int, branch: Int) {
+  level = @sections[switch_track].level
+  @leave_queues_below(car, level)
+  @rebook(car, @emptiest_siding(branch), :no_gap(u32(switch_track)))
+  @cut_into_queues(car, level, branch)
+}
+
+inline fn Sorter.link_of(self, car: Int, level: Int) -> edit Link {
+  @links[@cars[car].first_link + level]
+}
 
 fn Sorter.leave_queues_below(edit self, car: Int, switch_level: Int) {
   var level = switch_level

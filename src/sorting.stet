@@ -6,7 +6,7 @@
 import parallel
 import ./outcome { Outcome }
 import ./plan { Plan }
-import ./sorter { Rest, Shift }
+import ./sorter { Layout, Rest, Shift }
 import ./train { Wagon }
 
 // A shift ends at the first rest after a multiple of `shift_size` wagons. Neither of these makes
@@ -17,11 +17,11 @@ pub data Sharing { cores: Int, shift_size: Int = 512 }
 // until the last has ended.
 const shifts_per_core = 32
 
-type Job { plan: read Plan, wagons: [Wagon], shift_size: Int }
+type Job { plan: read Plan, layout: Layout, wagons: [Wagon], shift_size: Int }
 
 // With `is_brief`, the outcome has no arrivals.
 pub fn sort(plan: Plan, wagons: [Wagon], is_brief: Bool, sharing: Sharing) -> Outcome {
-  job = Job { plan, wagons, shift_size: sharing.shift_size }
+  job = Job { plan, layout: Layout(plan), wagons, shift_size: sharing.shift_size }
   var total = Outcome(plan.sidings.size), rest = Rest.at_start(plan), has_tried_mending = false
   if not is_brief { total.arrivals.reserve_exact(wagons.size) }
 
@@ -126,7 +126,7 @@ fn Job.goal_after(self, rest: Rest, shifts: Int) -> Int {
 }
 
 fn Job.run_shift(self, rest: Rest) -> Shift {
-  sorter.run_shift(@plan, @wagons, rest, @goal_after(rest, 1))
+  sorter.run_shift(@plan, @layout, @wagons, rest, @goal_after(rest, 1))
 }
 
 fn add_shift(edit total: Outcome, shift: Shift, wagons: [Wagon], is_brief: Bool) {

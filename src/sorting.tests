@@ -93,7 +93,7 @@ test "lanes that strays have spoiled are mended, and a brief outcome lacks only 
   expect sort(layout, wagons, is_brief: true, Sharing { cores: 3, shift_size: 20 })
     == Outcome { ..alone, arrivals: [] }
 
-  job = Job { plan: layout, wagons, shift_size: 20 }
+  job = Job { plan: layout, layout: Layout(layout), wagons, shift_size: 20 }
   start = Rest.at_start(layout)
   expect job.soon_forgets(start, 400) and alone.strays.size > 10
   shifts = job.run_and_mend(start, 3).flatten()

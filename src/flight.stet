@@ -1,0 +1,259 @@
+// A wagon's whole run from the crest to its place in a siding, if it meets no other on the way.
+//
+// Each leg of a run has to wait for a square root from the one before. So many runs are charted
+// together, a stage at a time, and the processor works on several of them at once.
+import ./controller { Reading }
+import ./course { Course }
+import ./motion { longest_roll, millimetre, travel }
+import ./plan { Plan, Settings, sensor_spacing, shortest_wagon_mm, stall_speed }
+import ./route { Stretch }
+
+// A stretch takes one leg, or three if it has a brake, and two more mark the end.
+const most_legs = 16
+
+// A flight's brake is always open again by the time that its front is this far beyond it.
+const brake_overrun = 10 * millimetre
+
+const never_reached = 1 << 30
+
+// Steady acceleration from the tick `at`, which counts from the start of the flight.
+pub data Leg {
+  position: Int = 0,
+  at: i32 = 0,
+  speed: i32 = 0,
+  acceleration: i32 = 0,
+  stretch: u8 = 0,
+  // These are for a leg that begins at a brake's last sensor.
+  measured_friction: u16 = 0,
+  brake_opens_at: i32 = 0,
+  needs_clear: Int = Int.min_value(),  // the front of the wagon ahead has to be beyond this
+}
+
+pub inline fn Leg.is_braking(self) -> Bool { @needs_clear >= 0 }
+
+pub inline fn Leg.course(self) -> Course {
+  Course { at: @at, position: @position, speed: @speed, acceleration: @acceleration }
+}
+
+// The legs of something that isn't known to move.
+pub fn standing_at(position: Int) -> [Leg; 2] { [Leg { position }, Leg { at: never_reached }] }
+
+pub data Flight {
+  siding: Int = 0,
+  friction: Int = 0,
+  resting_place: Int = 0,
+  // After the last leg there's one that stays where the flight ends, and one that never begins.
+  legs: [Leg; most_legs] = [Leg {}; most_legs],
+  leg_count: Int = 0,
+  // or else it ends early, at something that it takes events to follow
+  comes_to_rest: Bool = false,
+  measured_friction: Int? = none,  // at its last brake
+  // These are only used while it's charted.
+  is_charted: Bool = false,
+  course: Course = Course { at: 0, position: 0 },
+  stretch: Int = 0,
+  is_at_brake: Bool = false,
+  reading: Reading = Reading { speed: 0, friction: 0 },
+  brake_opens_at: Int? = none,
+}
+
+// The route to each siding, or an empty one if flights can't go there.
+pub fn routes_of(plan: Plan) -> List<List<Stretch>> {
+  var routes = route.routes_of(plan, most_legs)
+  for siding, edit stretches in routes {
+    // No tick may take a wagon past two things, or further than its own length.
+    one_tick = shortest_wagon_mm * millimetre
+    is_simple = plan.tracks[plan.sidings[siding].track].top_speed < one_tick
+      and stretches.all(
+        stretch => not stretch.has_brake()
+          or (stretch.start > 0 and stretch.end - stretch.brake_end >= one_tick)
+      )
+      and stretches.size + 2 * stretches.count(stretch => stretch.has_brake()) + 2 <= most_legs
+    if not is_simple { stretches.clear() }
+  }
+
+  routes
+}
+
+// Readies a flight to be charted from the start of one of its route's stretches.
+pub inline fn Flight.begin(edit self, course: Course, stretch: Int) {
+  @leg_count = 0
+  @measured_friction = none
+  @resume(course, stretch, none)
+}
+
+inline fn Flight.resume(edit self, course: Course, stretch: Int, brake_opens_at: Int?) {
+  @course = course
+  @stretch = stretch
+  @brake_opens_at = brake_opens_at
+  @is_charted = false
+  @comes_to_rest = false
+}
+
+// Readies it to be charted again from the stretch that it's on in this tick. A brake that was set
+// in or before the tick `decided` stays as it was set.
+pub fn Flight.rewind(edit self, tick: Int, decided: Int) {
+  last = @leg_at(tick)
+  stretch = @legs[last].stretch
+  var first = last, brake_opens_at: Int? = none
+  loop {
+    leg = @legs[first]
+    if leg.is_braking() and leg.at <= decided { brake_opens_at = leg.brake_opens_at }
+    if first == 0 or @legs[first - 1].stretch != stretch { break }
+    first -= 1
+  }
+
+  @leg_count = first
+  @resume(@legs[first].course(), stretch, brake_opens_at)
+}
+
+// The last leg that has begun by this tick.
+pub inline fn Flight.leg_at(self, tick: Int) -> Int {
+  var leg = 0
+  while leg + 1 < @leg_count and @legs[leg + 1].at <= tick { leg += 1 }
+  leg
+}
+
+pub inline fn Flight.last_tick(self) -> Int { @legs[@leg_count].at }
+
+pub inline fn Flight.position_at(self, tick: Int) -> Int {
+  if tick >= @last_tick() { return @legs[@leg_count].position }
+  @legs[@leg_at(tick)].course().position_at(tick)
+}
+
+// How fast it's going as it comes to rest.
+pub inline fn Flight.last_speed(self) -> Int {
+  @legs[@leg_count - 1].course().speed_at(@last_tick())
+}
+
+// Ends it in this tick, which its legs have to cover.
+pub fn Flight.cut_short(edit self, tick: Int) {
+  last = @leg_at(tick)
+  @leg_count = last + 1
+  @comes_to_rest = false
+  @finish(tick, @legs[last].course().position_at(tick))
+}
+
+inline fn Flight.finish(edit self, tick: Int, position: Int) {
+  @legs[@leg_count] = Leg { at: i32(tick), position }
+  @legs[@leg_count + 1].at = never_reached
+  @is_charted = true
+}
+
+// Charts flights that are ready to be, each for as far as it can go.
+pub fn chart(edit flights: [Flight], routes: [List<Stretch>], settings: Settings) {
+  var has_more = true
+  while has_more {
+    var has_brakes = false
+    for edit flight in flights {
+      if flight.is_charted { continue }
+      flight.pass_sensors(routes[flight.siding][flight.stretch])
+      has_brakes = has_brakes | flight.is_at_brake
+    }
+
+    if has_brakes {
+      for edit flight in flights {
+        if flight.is_at_brake { flight.pass_brake(routes[flight.siding], settings) }
+      }
+    }
+
+    has_more = false
+    for edit flight in flights {
+      if flight.is_charted { continue }
+      flight.roll_out(routes[flight.siding])
+      has_more = has_more or not flight.is_charted
+    }
+  }
+}
+
+inline fn Flight.add_leg(edit self) {
+  @legs[@leg_count] = Leg {
+    at: i32(@course.at),
+    position: @course.position,
+    speed: i32(@course.speed),
+    acceleration: i32(@course.acceleration),
+    stretch: u8(@stretch),
+  }
+
+  @leg_count += 1
+}
+
+inline fn Flight.give_up(edit self) { @finish(@course.at, @course.position) }
+
+inline fn Flight.pass_sensors(edit self, stretch: Stretch) {
+  @course.acceleration = stretch.pull - @friction
+  if not stretch.has_brake() or @course.position > stretch.brake_start() { return }
+
+  @add_leg()
+  second = stretch.start + sensor_spacing
+  (some(at_second), some(at_third)) =
+    (passing(@course, second), passing(@course, stretch.brake_start())) else return @give_up()
+  times = [
+    @course.time_at(stretch.start),
+    at_second.time_at(second),
+    at_third.time_at(stretch.brake_start()),
+  ]
+  @reading = controller.measure(times, stretch.pull)
+  @course = at_third
+  @is_at_brake = true
+}
+
+inline fn Flight.pass_brake(edit self, route: [Stretch], settings: Settings) {
+  stretch = route[@stretch]
+  opens_at = @brake_opens_at.take()
+    else @course.at
+      + controller.hold_ticks_on(route[@stretch..], settings, @reading, @resting_place)
+  @is_at_brake = false
+  @measured_friction = @reading.friction
+  free_acceleration = @course.acceleration
+  @course.acceleration -= settings.grip
+  @add_leg()
+  edit leg = @legs[@leg_count - 1]
+  leg.measured_friction = u16(@reading.friction)
+  leg.brake_opens_at = i32(min(opens_at, never_reached))
+  leg.needs_clear = stretch.brake_end + brake_overrun
+
+  // Nearly always the brake opens while the wagon is still in it.
+  if opens_at - @course.at < longest_roll
+      and @course.speed_at(opens_at) >= stall_speed
+      and @course.position_at(opens_at) <= stretch.brake_end {
+    @course = @course.from(opens_at)
+  } else {
+    out = passing(@course, stretch.brake_end) else return @give_up()
+    late = opens_at - out.at
+    if not 0 <= late < 100
+        or out.position + travel(out.speed, motion.max_acceleration, late) > leg.needs_clear {
+      return @give_up()
+    }
+
+    @course = out
+  }
+
+  @course.acceleration = free_acceleration
+}
+
+inline fn Flight.roll_out(edit self, route: [Stretch]) {
+  @add_leg()
+  is_last = @stretch + 1 == route.size
+  end = if is_last { @resting_place } else { route[@stretch].end }
+  @course = passing(@course, end) else return @give_up()
+  @stretch += 1
+  if is_last {
+    @comes_to_rest = true
+    @finish(@course.at, end)
+  }
+}
+
+// The course from the tick in which it passes a mark, unless it stalls first. It's also none in the
+// rare case that the guess at that tick is wrong, which costs less than to mend it.
+inline fn passing(course: Course, mark: Int) -> Course? {
+  start = F64(course.speed) + 0.5 * F64(course.acceleration)
+  twice = 2.0 * F64(mark - course.position)
+  guess = twice / (start + (start * start + F64(course.acceleration) * twice).sqrt())
+  past = course.from(course.at + 1 + try guess.to_int(0, longest_roll))
+  if past.position - past.speed <= mark < past.position and past.speed >= stall_speed {
+    past
+  } else {
+    none
+  }
+}

@@ -1,0 +1,366 @@
+// Most wagons meet nothing until they come to rest, and need no events at all. So each is pushed on
+// a charted flight, which is checked against the flights ahead of it. Just before anything could
+// disturb it, or once a cut has to watch it, it lands and goes on as a cut of its own.
+//
+// A flight that has been checked can be trusted by those behind. Only a wagon that's right behind
+// can disturb it, and that one lands first, and holds back all that follow it. What can't be
+// foreseen is a stray's new booking, so after one the flights behind it are charted again.
+part of sorter
+
+// How many flights are charted together.
+const chart_batch = 32
+
+// Whether a car is on its flight, and what comes at the end of that.
+type Mode = landed | to_rest | to_land | to_stray
+
+// Charts flights for the next wagons, up to the first that will have no room.
+fn Sorter.chart_ahead(edit self) {
+  first = @cars.size
+  upcoming = @wagons[@next_wagon()..].first_items(chart_batch)
+  @flights.grow_to(first + upcoming.size, Flight {})
+
+  var count = 0
+  for wagon in upcoming {
+    if not has_room(@plan, @stocks, wagon) { break }
+    resting_place = @buffer_of(wagon.destination) - @stocks[wagon.destination].length
+    edit flight = @flights[first + count]
+    flight.siding = wagon.destination
+    flight.friction = wagon.friction
+    flight.resting_place = resting_place
+    flight.begin(Course { at: 0, position: 0, speed: @plan.settings.push_speed }, 0)
+    flight.is_charted = @routes[wagon.destination].is_empty()
+    @stocks[wagon.destination].length += wagon.length()
+    count += 1
+  }
+
+  for wagon in upcoming[..count] { @stocks[wagon.destination].length -= wagon.length() }
+  @charted = first + count
+  flight.chart(edit @flights[first..@charted], @routes, @plan.settings)
+}
+
+fn Sorter.chart_again(edit self, car: Int) {
+  @flights[car].resting_place = @cars[car].resting_place
+  flight.chart(edit @flights[car..car + 1], @routes, @plan.settings)
+}
+
+// Sends off a car that has just been pushed.
+inline fn Sorter.take_off(edit self, car: Int) {
+  if @flights[car].resting_place != @cars[car].resting_place {
+    @flights[car].rewind(0, -1)
+    @chart_again(car)
+  }
+
+  @check_flight(car, 0)
+}
+
+// Finds how far a car's flight is clear from now on, and puts it down for what happens then.
+// `level` is that of its next switch.
+inline fn Sorter.check_flight(edit self, car: Int, level: Int) {
+  start = @cars[car].flight_start
+  var place = @cars[car].first_link + level
+  var from = Point { tick: @now - start, leg: @flights[car].leg_at(@now - start) }
+  var ending = Ending {
+    tick: @flights[car].last_tick(),
+    mode: if @flights[car].comes_to_rest { :to_rest } else { :to_land },
+  }
+
+  var against: Int? = none
+  loop {
+    link = @links[place]
+    if link.before < 0 {
+      against = @stocks[@cars[car].siding].last_wagon
+      break
+    }
+
+    is_siding = @sections[link.track].is_siding
+    if is_siding or @links[place + 1].before != link.before {
+      if @follow_flight(car, link, edit from) is some(early) {
+        ending = early
+        break
+      }
+
+      against = @first_car + link.before
+      if is_siding { break }
+    }
+
+    place += 1
+  }
+
+  if @brakes_open_at > @now and @closed_brake_ahead(car, ending.tick) is some(tick) {
+    ending = Ending { tick: tick - 1, mode: :to_land }
+  }
+
+  @cars[car].mode = ending.mode
+  if ending.mode == :to_rest {
+    @arrival(car)
+      .couple(@first_car + car, against, @flights[car].last_speed(), is_on_the_move: false)
+    @flights_end_by = max(@flights_end_by, start + ending.tick)
+  } else {
+    tick = max(ending.tick, @now - start)
+    @flights[car].cut_short(tick)
+    @agenda.set(Event { tick: start + tick, phase: :passing, cut: car })
+  }
+}
+
+// A moment in a flight, and the leg that it's on.
+data Point { tick: Int, leg: Int }
+
+data Ending { tick: Int, mode: Mode }
+
+// The first tick, up to `most`, in which a flight comes to a brake that a cut has left closed.
+fn Sorter.closed_brake_ahead(self, car: Int, most: Int) -> Int? {
+  start = @cars[car].flight_start
+  flight = @flights[car]
+  for leg in flight.legs[..flight.leg_count] {
+    if not leg.is_braking() or not @now - start <= leg.at <= most { continue }
+    track = @routes[flight.siding][leg.stretch].track
+    if @sections[track].brake_opens_at > start + leg.at { return leg.at }
+  }
+
+  none
+}
+
+// Follows a flight behind the car that's before it in a queue, until that one is out of its way,
+// and moves `from` on to then. If the flight has to end sooner, this says how.
+inline fn Sorter.follow_flight(edit self, car: Int, link: Link, edit from: Point) -> Ending? {
+  start = @cars[car].flight_start
+  own = @flights[car]
+  other = @cars[link.before]
+  section = @sections[link.track]
+
+  // A cut's future is unknown, so it's taken to stay where it is.
+  is_flying = other.mode != :landed
+  standing = flight.standing_at(if is_flying { 0 } else { @front_of(link.before) })
+  legs: [Leg] = if is_flying { @flights[link.before].legs } else { standing }
+  lag = if is_flying { start - other.flight_start } else { start - @now }
+  known_until = if is_flying { @flights[link.before].last_tick() - lag } else { @now - start }
+  is_in_place = section.is_siding
+    and if is_flying {
+      other.mode == :to_rest
+    } else {
+      @cars[other.leader].cut.stands_in == own.siding
+        and standing[0].position - other.length == own.resting_place
+    }
+
+  clear_at = if is_in_place { known_until } else { never_reached }
+
+  var fork = if section.is_siding { never_reached } else { section.end }
+  var limit = if section.is_siding { never_reached } else { section.last_chance }
+  var tick = from.tick, mine = from.leg, theirs = 0, has_missed = false
+  while legs[theirs + 1].at - lag <= tick { theirs += 1 }
+
+  if own.legs[mine].course().position_at(tick) > limit {
+    if @cars[car].missed_fork != fork
+        and legs[theirs].course().position_at(tick + lag) - other.length >= fork {
+      return none
+    }
+
+    @cars[car].missed_fork = fork
+    has_missed = true
+    limit = fork
+  } else if @cars[car].missed_fork == fork {
+    @cars[car].missed_fork = nobody
+  }
+
+  loop {
+    if tick >= clear_at { return none }
+    front = own.legs[mine].course().from(tick)
+    ahead = legs[theirs].course().from(tick + lag)
+    tail = ahead.position - other.length
+    if tail >= fork and not has_missed {
+      from = Point { tick, leg: mine }
+      return none
+    }
+
+    if tail < front.position or ahead.position <= own.legs[mine].needs_clear {
+      return Ending { tick: tick - 1, mode: :to_land }
+    }
+
+    (own_end, their_end) = (own.legs[mine + 1].at, legs[theirs + 1].at - lag)
+    var ticks = min(own_end, their_end) - tick
+    passes_limit = front.position_at(tick + ticks) > limit
+    if passes_limit {
+      ticks = ticks_to_pass(limit - front.position, front.speed, front.acceleration, ticks)
+        - Int(not has_missed)
+    }
+
+    if ticks_to_hit(
+      tail - front.position,
+      front.speed - ahead.speed,
+      front.acceleration - ahead.acceleration,
+      ticks,
+    ) is some(hit) {
+      return Ending { tick: tick + hit - 1, mode: :to_land }
+    }
+
+    tick += ticks
+    if passes_limit {
+      // What's ahead may have stopped short in this tick, which its last leg doesn't show.
+      if has_missed and their_end == tick { return Ending { tick: tick - 1, mode: :to_land } }
+      if has_missed { return Ending { tick, mode: :to_stray } }
+      if ahead.position_at(tick + lag) - other.length >= fork {
+        from = Point { tick, leg: mine }
+        return none
+      }
+
+      if tick > known_until { return Ending { tick, mode: :to_land } }
+      @cars[car].missed_fork = fork
+      has_missed = true
+      limit = fork
+    } else {
+      mine += Int(own_end == tick)
+      theirs += Int(their_end == tick)
+      if mine == own.leg_count {
+        return if own.comes_to_rest and tick >= clear_at {
+          none
+        } else {
+          Ending { tick: tick - 1, mode: :to_land }
+        }
+      }
+    }
+  }
+}
+
+// Where a car's front is now, whether or not it's flying.
+inline fn Sorter.front_of(self, car: Int) -> Int {
+  wagon = @cars[car]
+  if wagon.mode != :landed { return @flights[car].position_at(@now - wagon.flight_start) }
+  @cars[wagon.leader].cut.course.position_at(@now) - wagon.setback
+}
+
+// Takes a car off its flight, as that is at the end of this tick. The car that it then has to watch
+// lands too, and so on, and the foremost is given its course first.
+fn Sorter.land(edit self, last: Int) {
+  var car = last, landed = List<Int>()
+  while car >= 0 and @cars[car].mode != :landed {
+    tick = @now - @cars[car].flight_start
+    if @cars[car].mode == :to_rest and tick >= @flights[car].last_tick() {
+      @settle(car)
+      break
+    }
+
+    @leave_flight(car, tick)
+    @locate(car, @cars[car].cut.course.position)
+    landed.push(car)
+    car = @link_of(car, @level_to_watch(car, @sections[@cars[car].track].level)).before
+  }
+
+  for each in reverse landed {
+    @watch_from(each, @sections[@cars[each].track].level)
+    @set_course(each)
+  }
+}
+
+// Gives a car all that its flight had come to by this tick, and its course from there to now.
+fn Sorter.leave_flight(edit self, car: Int, tick: Int) {
+  flight = @flights[car]
+  route = @routes[flight.siding]
+  start = @cars[car].flight_start
+  last = flight.leg_at(tick)
+  for leg in flight.legs[..=last] {
+    if not leg.is_braking() { continue }
+    @arrivals[@first_car - @first_arrival + car].measure(leg.measured_friction)
+    edit opens_at = @sections[route[leg.stretch].track].brake_opens_at
+    opens_at = max(opens_at, start + leg.brake_opens_at)
+    @brakes_open_at = max(@brakes_open_at, opens_at)
+  }
+
+  stretch = route[flight.legs[last].stretch]
+  course = Course { ..flight.legs[last].course(), at: start + flight.legs[last].at }
+  edit wagon = @cars[car]
+  if stretch.has_brake() and course.position <= stretch.brake_start() {
+    wagon.sensor_times = [
+      course.time_at(stretch.start),
+      course.time_ahead_at(stretch.start + sensor_spacing),
+    ]
+  }
+
+  wagon.mode = :landed
+  wagon.track = stretch.track
+  wagon.cut.course = course.from(@now)
+}
+
+// Enters a car whose flight has come to rest in the books.
+inline fn Sorter.settle(edit self, car: Int) {
+  if @flights[car].measured_friction is some(friction) { @arrival(car).measure(friction) }
+  edit wagon = @cars[car]
+  wagon.mode = :landed
+  wagon.cut.course = Course { at: @now, position: wagon.resting_place }
+  wagon.cut.due = never_reached
+  wagon.cut.stands_in = wagon.siding
+  @enter_in_books(car, wagon.siding)
+}
+
+// Settles the flights that are left once no cut is rolling, and returns the tick in which the last
+// of them ends.
+fn Sorter.settle_all(edit self) -> Int {
+  var last = @now
+  for car in 0..@cars.size {
+    if @cars[car].mode == :landed { continue }
+    last = max(last, @cars[car].flight_start + @flights[car].last_tick())
+    @settle(car)
+  }
+
+  last
+}
+
+// Takes a flight the wrong way over the switch that it missed, and on from there.
+fn Sorter.fly_astray(edit self, car: Int) {
+  @leave_flight(car, @now - @cars[car].flight_start - 1)
+  course = @cars[car].cut.course
+  @locate(car, course.position - course.speed)
+  track = @cars[car].track
+  branch = @sections[track].other_way(track, @cars[car].siding)
+  @cars[car].track = branch
+  @reroute(car, track, branch)
+
+  siding = @cars[car].siding
+  level = @sections[branch].level
+  stretch = @routes[siding].find_last_where(stretch => stretch.track <= branch)
+  if stretch is some(index) and not @is_overbooked(car) {
+    @cars[car].flight_start = @now
+    @flights[car].siding = siding
+    @flights[car].begin(Course { ..course, at: 0 }, index)
+    @chart_again(car)
+    @agenda.remove(car)
+    @check_flight(car, level)
+  } else {
+    @pass_sensors(car, course.position - course.speed, course.position)
+    @watch_from(car, level)
+    @set_course(car)
+  }
+
+  @revise_flights(car, is_tick_over: false)
+}
+
+// Whether a car won't fit in its siding beyond the brake.
+fn Sorter.is_overbooked(self, car: Int) -> Bool {
+  wagon = @cars[car]
+  wagon.resting_place - wagon.length < @buffer_of(wagon.siding) - @plan.sidings[wagon.siding].room
+}
+
+// Charts again the flights behind a stray that it may have made a difference to.
+fn Sorter.revise_flights(edit self, stray: Int, is_tick_over: Bool) {
+  var has_changed = false
+  for car in stray + 1..@cars.size {
+    mode = @cars[car].mode
+    has_changed = has_changed or @flights[car].resting_place != @cars[car].resting_place
+    if mode == :landed or (mode == :to_rest and not has_changed) { continue }
+
+    // One that has come to rest is past changing, and one that strays in this tick is about to.
+    tick = @now - @cars[car].flight_start
+    if tick >= @flights[car].last_tick() and mode != :to_land { continue }
+
+    @flights[car].rewind(tick, tick - Int(not is_tick_over))
+    @chart_again(car)
+    if @is_overbooked(car) or @flights[car].last_tick() <= tick {
+      @cars[car].mode = :to_land
+      @flights[car].cut_short(tick)
+      @agenda.set(Event { tick: @now, phase: :passing, cut: car })
+    } else {
+      @locate(car, @flights[car].position_at(tick))
+      @agenda.remove(car)
+      @check_flight(car, @sections[@cars[car].track].level)
+    }
+  }
+}
