@@ -26,10 +26,13 @@ pub data Leg {
   // These are for a leg that begins at a brake's last sensor.
   measured_friction: u16 = 0,
   brake_opens_at: i32 = 0,
-  needs_clear: Int = Int.min_value(),  // the front of the wagon ahead has to be beyond this
+  needs_clear_mm: i32 = -1,
 }
 
-pub inline fn Leg.is_braking(self) -> Bool { @needs_clear >= 0 }
+pub inline fn Leg.is_braking(self) -> Bool { @needs_clear_mm >= 0 }
+
+// The front of the wagon ahead has to be beyond this as the leg begins.
+pub inline fn Leg.needs_clear(self) -> Int { Int(@needs_clear_mm) * millimetre }
 
 pub inline fn Leg.course(self) -> Course {
   Course { at: @at, position: @position, speed: @speed, acceleration: @acceleration }
@@ -55,6 +58,7 @@ pub data Flight {
   is_at_brake: Bool = false,
   reading: Reading = Reading { speed: 0, friction: 0 },
   brake_opens_at: Int? = none,
+  entry: Int = 0,
 }
 
 // The route to each siding, or an empty one if flights can't go there.
@@ -147,7 +151,7 @@ pub fn chart(edit flights: [Flight], routes: [List<Stretch>], settings: Settings
     var has_brakes = false
     for edit flight in flights {
       if flight.is_charted { continue }
-      flight.pass_sensors(routes[flight.siding][flight.stretch])
+      if not flight.is_at_brake { flight.pass_sensors(routes[flight.siding][flight.stretch]) }
       has_brakes = has_brakes | flight.is_at_brake
     }
 
@@ -164,6 +168,21 @@ pub fn chart(edit flights: [Flight], routes: [List<Stretch>], settings: Settings
       has_more = has_more or not flight.is_charted
     }
   }
+}
+
+// Charts one flight only until it's at a brake, or has ended.
+pub fn Flight.chart_to_brake(edit self, route: [Stretch]) {
+  while not @is_charted {
+    @pass_sensors(route[@stretch])
+    if @is_at_brake or @is_charted { return }
+    @roll_out(route)
+  }
+}
+
+pub fn Flight.chart_to_next_brake(edit self, route: [Stretch], settings: Settings) {
+  @pass_brake(route, settings)
+  if not @is_charted { @roll_out(route) }
+  @chart_to_brake(route)
 }
 
 inline fn Flight.add_leg(edit self) {
@@ -211,7 +230,7 @@ inline fn Flight.pass_brake(edit self, route: [Stretch], settings: Settings) {
   edit leg = @legs[@leg_count - 1]
   leg.measured_friction = u16(@reading.friction)
   leg.brake_opens_at = i32(min(opens_at, never_reached))
-  leg.needs_clear = stretch.brake_end + brake_overrun
+  leg.needs_clear_mm = i32((stretch.brake_end + brake_overrun) / millimetre)
 
   // Nearly always the brake opens while the wagon is still in it.
   if opens_at - @course.at < longest_roll
@@ -222,7 +241,7 @@ inline fn Flight.pass_brake(edit self, route: [Stretch], settings: Settings) {
     out = passing(@course, stretch.brake_end) else return @give_up()
     late = opens_at - out.at
     if not 0 <= late < 100
-        or out.position + travel(out.speed, motion.max_acceleration, late) > leg.needs_clear {
+        or out.position + travel(out.speed, motion.max_acceleration, late) > leg.needs_clear() {
       return @give_up()
     }
 

@@ -9,7 +9,7 @@ import ./lines { Mistake }
 import ./plan { Plan, fastest_mm_per_second, slowest_mm_per_second }
 import ./player
 import ./report
-import ./sorting { Sharing }
+import ./sorting { Tuning }
 import ./train { Train }
 import ./yard { Yard }
 
@@ -62,7 +62,7 @@ fn show(layout: Plan, train: Train, options: Options) {
     player.play(edit yard, options.speed)
   }
 
-  outcome = sorting.sort(layout, train.wagons, options.brief, Sharing { cores: cores.count() })
+  outcome = sorting.sort(layout, train.wagons, options.brief, Tuning { cores: cores.count() })
   report.print(layout, train, outcome, options.brief)
 }
 

@@ -10,11 +10,13 @@ import ./agenda { Agenda, Event }
 import ./controller
 import ./course { Course, ticks_to_hit, ticks_to_pass }
 import ./flight { Flight, Leg }
+import ./headway { Ahead, Point }
 import ./motion
 import ./outcome { Arrival, Stray, StrayCause }
 import ./plan { Plan, Side, haul_speed, sensor_spacing, stall_speed }
 import ./route { Stretch }
 import ./switch
+import ./timetable { Timetable }
 import ./train { Wagon }
 
 part sorter_flying, sorter_pushing, sorter_rolling, sorter_routing
@@ -114,6 +116,7 @@ type Sorter {
   plan: read Plan,
   wagons: [Wagon],
   routes: [List<Stretch>],
+  timetable: read Timetable,
   sections: List<Section>,
   brakes_open_at: Int = 0,  // the last of them
   now: Int = 0,
@@ -138,10 +141,12 @@ type Sorter {
 }
 
 // What's worked out from the plan once, for all shifts.
-pub type Layout { sections: List<Section>, routes: List<List<Stretch>> }
+pub type Layout { sections: List<Section>, routes: List<List<Stretch>>, timetable: Timetable }
 
-pub fn Layout.new(plan: Plan) -> Layout {
-  Layout { sections: sections_of(plan), routes: flight.routes_of(plan) }
+pub fn Layout.new(plan: Plan, wagons: [Wagon], timetable_size: Int) -> Layout {
+  routes = flight.routes_of(plan)
+  timetable = Timetable(plan, routes, wagons, timetable_size)
+  Layout { sections: sections_of(plan), routes, timetable }
 }
 
 pub fn Rest.at_start(plan: Plan) -> Rest {
@@ -160,6 +165,7 @@ pub fn run_shift(
     plan,
     wagons,
     routes: layout.routes,
+    timetable: layout.timetable,
     sections: layout.sections,
     first_car: start.next_wagon,
     first_arrival: start.next_wagon,

@@ -35,6 +35,7 @@ fn Sorter.chart_ahead(edit self) {
 
   for wagon in upcoming[..count] { @stocks[wagon.destination].length -= wagon.length() }
   @charted = first + count
+  @timetable.look_up(edit @flights[first..@charted], @routes, @plan.settings)
   flight.chart(edit @flights[first..@charted], @routes, @plan.settings)
 }
 
@@ -46,7 +47,9 @@ fn Sorter.chart_again(edit self, car: Int) {
 // Sends off a car that has just been pushed.
 inline fn Sorter.take_off(edit self, car: Int) {
   if @flights[car].resting_place != @cars[car].resting_place {
-    @flights[car].rewind(0, -1)
+    @flights[car].begin(Course { at: 0, position: 0, speed: @plan.settings.push_speed }, 0)
+    @flights[car].resting_place = @cars[car].resting_place
+    @timetable.look_up(edit @flights[car..car + 1], @routes, @plan.settings)
     @chart_again(car)
   }
 
@@ -58,7 +61,7 @@ inline fn Sorter.take_off(edit self, car: Int) {
 inline fn Sorter.check_flight(edit self, car: Int, level: Int) {
   start = @cars[car].flight_start
   var place = @cars[car].first_link + level
-  var from = Point { tick: @now - start, leg: @flights[car].leg_at(@now - start) }
+  var point = Point { tick: i32(@now - start), leg: @flights[car].leg_at(@now - start) }
   var ending = Ending {
     tick: @flights[car].last_tick(),
     mode: if @flights[car].comes_to_rest { :to_rest } else { :to_land },
@@ -74,8 +77,8 @@ inline fn Sorter.check_flight(edit self, car: Int, level: Int) {
 
     is_siding = @sections[link.track].is_siding
     if is_siding or @links[place + 1].before != link.before {
-      if @follow_flight(car, link, edit from) is some(early) {
-        ending = early
+      if @follow_flight(car, link, edit point) is some(mode) {
+        ending = Ending { tick: point.tick, mode }
         break
       }
 
@@ -102,9 +105,6 @@ inline fn Sorter.check_flight(edit self, car: Int, level: Int) {
   }
 }
 
-// A moment in a flight, and the leg that it's on.
-data Point { tick: Int, leg: Int }
-
 data Ending { tick: Int, mode: Mode }
 
 // The first tick, up to `most`, in which a flight comes to a brake that a cut has left closed.
@@ -121,104 +121,63 @@ fn Sorter.closed_brake_ahead(self, car: Int, most: Int) -> Int? {
 }
 
 // Follows a flight behind the car that's before it in a queue, until that one is out of its way,
-// and moves `from` on to then. If the flight has to end sooner, this says how.
-inline fn Sorter.follow_flight(edit self, car: Int, link: Link, edit from: Point) -> Ending? {
+// and moves `point` on to then. If the flight has to end sooner, this says how.
+inline fn Sorter.follow_flight(edit self, car: Int, link: Link, edit point: Point) -> Mode? {
   start = @cars[car].flight_start
   own = @flights[car]
   other = @cars[link.before]
   section = @sections[link.track]
+  is_flying = other.mode != :landed
+  known_until =
+    (if is_flying { other.flight_start + @flights[link.before].last_tick() } else { @now }) - start
+  if other.mode == :to_rest and known_until <= @now - start and @cars[car].missed_fork == nobody {
+    return none
+  }
 
   // A cut's future is unknown, so it's taken to stay where it is.
-  is_flying = other.mode != :landed
   standing = flight.standing_at(if is_flying { 0 } else { @front_of(link.before) })
-  legs: [Leg] = if is_flying { @flights[link.before].legs } else { standing }
-  lag = if is_flying { start - other.flight_start } else { start - @now }
-  known_until = if is_flying { @flights[link.before].last_tick() - lag } else { @now - start }
-  is_in_place = section.is_siding
-    and if is_flying {
-      other.mode == :to_rest
-    } else {
-      @cars[other.leader].cut.stands_in == own.siding
-        and standing[0].position - other.length == own.resting_place
-    }
-
-  clear_at = if is_in_place { known_until } else { never_reached }
-
-  var fork = if section.is_siding { never_reached } else { section.end }
-  var limit = if section.is_siding { never_reached } else { section.last_chance }
-  var tick = from.tick, mine = from.leg, theirs = 0, has_missed = false
-  while legs[theirs + 1].at - lag <= tick { theirs += 1 }
-
-  if own.legs[mine].course().position_at(tick) > limit {
-    if @cars[car].missed_fork != fork
-        and legs[theirs].course().position_at(tick + lag) - other.length >= fork {
-      return none
-    }
-
-    @cars[car].missed_fork = fork
-    has_missed = true
-    limit = fork
-  } else if @cars[car].missed_fork == fork {
-    @cars[car].missed_fork = nobody
+  ahead = Ahead {
+    legs: if is_flying { @flights[link.before].legs } else { standing },
+    lag: i32(start - if is_flying { other.flight_start } else { @now }),
+    length: other.length,
   }
 
-  loop {
-    if tick >= clear_at { return none }
-    front = own.legs[mine].course().from(tick)
-    ahead = legs[theirs].course().from(tick + lag)
-    tail = ahead.position - other.length
-    if tail >= fork and not has_missed {
-      from = Point { tick, leg: mine }
-      return none
-    }
-
-    if tail < front.position or ahead.position <= own.legs[mine].needs_clear {
-      return Ending { tick: tick - 1, mode: :to_land }
-    }
-
-    (own_end, their_end) = (own.legs[mine + 1].at, legs[theirs + 1].at - lag)
-    var ticks = min(own_end, their_end) - tick
-    passes_limit = front.position_at(tick + ticks) > limit
-    if passes_limit {
-      ticks = ticks_to_pass(limit - front.position, front.speed, front.acceleration, ticks)
-        - Int(not has_missed)
-    }
-
-    if ticks_to_hit(
-      tail - front.position,
-      front.speed - ahead.speed,
-      front.acceleration - ahead.acceleration,
-      ticks,
-    ) is some(hit) {
-      return Ending { tick: tick + hit - 1, mode: :to_land }
-    }
-
-    tick += ticks
-    if passes_limit {
-      // What's ahead may have stopped short in this tick, which its last leg doesn't show.
-      if has_missed and their_end == tick { return Ending { tick: tick - 1, mode: :to_land } }
-      if has_missed { return Ending { tick, mode: :to_stray } }
-      if ahead.position_at(tick + lag) - other.length >= fork {
-        from = Point { tick, leg: mine }
-        return none
-      }
-
-      if tick > known_until { return Ending { tick, mode: :to_land } }
-      @cars[car].missed_fork = fork
-      has_missed = true
-      limit = fork
+  if section.is_siding {
+    is_in_place = other.mode == :to_rest
+      or (not is_flying
+        and @cars[other.leader].cut.stands_in == own.siding
+        and standing[0].position - other.length == own.resting_place)
+    clear_at = if is_in_place { known_until } else { never_reached }
+    return if headway.follow(own, edit point, ahead, never_reached, never_reached, clear_at)
+        == :clear {
+      none
     } else {
-      mine += Int(own_end == tick)
-      theirs += Int(their_end == tick)
-      if mine == own.leg_count {
-        return if own.comes_to_rest and tick >= clear_at {
-          none
-        } else {
-          Ending { tick: tick - 1, mode: :to_land }
-        }
-      }
+      :to_land
     }
   }
+
+  if own.legs[point.leg].course().position_at(point.tick) <= section.last_chance {
+    if @cars[car].missed_fork == section.end { @cars[car].missed_fork = nobody }
+    verdict =
+      headway.follow(own, edit point, ahead, section.last_chance, section.end, never_reached)
+    if verdict == :clear { return none }
+    if verdict == :interrupted or point.tick > known_until { return :to_land }
+  } else if @cars[car].missed_fork != section.end
+      and @front_of(link.before) - other.length >= section.end {
+    return none
+  }
+
+  // It's too late for the switch, so it follows the other over it.
+  @cars[car].missed_fork = section.end
+  if headway.follow(own, edit point, ahead, section.end, never_reached, never_reached)
+      != :at_limit {
+    return :to_land
+  }
+
+  tail = ahead.tail_at(point.tick + 1)
+  if tail < own.legs[point.leg].course().position_at(point.tick + 1) { return :to_land }
+  point.tick += 1
+  :to_stray
 }
 
 // Where a car's front is now, whether or not it's flying.

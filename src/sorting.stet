@@ -7,11 +7,15 @@ import parallel
 import ./outcome { Outcome }
 import ./plan { Plan }
 import ./sorter { Layout, Rest, Shift }
+import ./timetable
 import ./train { Wagon }
 
-// A shift ends at the first rest after a multiple of `shift_size` wagons. Neither of these makes
-// any difference to the outcome.
-pub data Sharing { cores: Int, shift_size: Int = 512 }
+// None of these makes any difference to the outcome.
+pub data Tuning {
+  cores: Int,
+  shift_size: Int = 512,  // a shift ends at the first rest after a multiple of this many wagons
+  timetable_size: Int? = none,
+}
 
 // How many shifts a core is given at a time, if nothing is expected to stray. They're all held
 // until the last has ended.
@@ -20,13 +24,14 @@ const shifts_per_core = 32
 type Job { plan: read Plan, layout: Layout, wagons: [Wagon], shift_size: Int }
 
 // With `is_brief`, the outcome has no arrivals.
-pub fn sort(plan: Plan, wagons: [Wagon], is_brief: Bool, sharing: Sharing) -> Outcome {
-  job = Job { plan, layout: Layout(plan), wagons, shift_size: sharing.shift_size }
+pub fn sort(plan: Plan, wagons: [Wagon], is_brief: Bool, tuning: Tuning) -> Outcome {
+  layout = Layout(plan, wagons, tuning.timetable_size else timetable.best_size(wagons.size))
+  job = Job { plan, layout, wagons, shift_size: tuning.shift_size }
   var total = Outcome(plan.sidings.size), rest = Rest.at_start(plan), has_tried_mending = false
   if not is_brief { total.arrivals.reserve_exact(wagons.size) }
 
   // With no engine there's never a rest.
-  cores = if plan.settings.engine_ticks is none { 1 } else { sharing.cores }
+  cores = if plan.settings.engine_ticks is none { 1 } else { tuning.cores }
   loop {
     var may_mend = false
     if cores > 1 and not total.strays.is_empty() and not has_tried_mending {

@@ -4,19 +4,23 @@ import ./motion
 import ./train
 import ./yard { Yard }
 
-fn check_against_yard(take yard: Yard, sharing: Sharing) {
-  fast = sort(yard.plan, yard.wagons, is_brief: false, sharing)
+fn check_against_yard(take yard: Yard, tuning: Tuning) {
+  fast = sort(yard.plan, yard.wagons, is_brief: false, tuning)
   yard.run_to_end()
   expect fast == yard.outcome()
 }
 
-fn small_sharing(choice: Int) -> Sharing {
-  Sharing { cores: 1 + choice % 4, shift_size: 1 + choice / 4 % 8 }
+fn small_tuning(choice: Int) -> Tuning {
+  Tuning {
+    cores: 1 + choice % 4,
+    shift_size: 1 + choice / 4 % 8,
+    timetable_size: [0, 7, 100, 400][choice / 32 % 4],
+  }
 }
 
-test "a rough yard comes to the same as when it's watched" (seed: Int, sharing: u8) {
+test "a rough yard comes to the same as when it's watched" (seed: Int, tuning: u8) {
   set_time_limit(120s)
-  check_against_yard(rough_yard(seed, 40), small_sharing(sharing))
+  check_against_yard(rough_yard(seed, 40), small_tuning(tuning))
 }
 
 fn pick(edit rng: random.Rng, choices: [Int]) -> Int { choices[rng.below(choices.size)] }
@@ -64,9 +68,9 @@ fn varied_yard(seed: Int, wagon_count: Int) -> Yard {
   }
 }
 
-test "a varied yard comes to the same as when it's watched" (seed: Int, sharing: u8) {
+test "a varied yard comes to the same as when it's watched" (seed: Int, tuning: u8) {
   set_time_limit(120s)
-  check_against_yard(varied_yard(seed, 30), small_sharing(sharing))
+  check_against_yard(varied_yard(seed, 30), small_tuning(tuning))
 }
 
 const club: [u8] = embed "../examples/club.plan"
@@ -75,9 +79,10 @@ const wide: [u8] = embed "../examples/wide.plan"
 test "the examples come to the same as when they're watched" {
   set_time_limit(120s)
   layout = plan.parse(each(club, wide).utf8_lossy(), each(50, 150, 400))
-  check_against_yard(Yard(layout, train.make_up(1000, 1, layout)), Sharing {
+  check_against_yard(Yard(layout, train.make_up(1000, 1, layout)), Tuning {
     cores: 4,
     shift_size: 20,
+    timetable_size: 2000,
   })
 }
 
@@ -89,11 +94,11 @@ test "lanes that strays have spoiled are mended, and a brief outcome lacks only 
   var rng = random.new(1), wagons = train.make_up(6000, 1, layout).wagons
   for edit wagon in wagons { wagon.length_mm = u16(50 + rng.below(700)) }
 
-  alone = sort(layout, wagons, is_brief: false, Sharing { cores: 1 })
-  expect sort(layout, wagons, is_brief: true, Sharing { cores: 3, shift_size: 20 })
+  alone = sort(layout, wagons, is_brief: false, Tuning { cores: 1 })
+  expect sort(layout, wagons, is_brief: true, Tuning { cores: 3, shift_size: 20 })
     == Outcome { ..alone, arrivals: [] }
 
-  job = Job { plan: layout, layout: Layout(layout), wagons, shift_size: 20 }
+  job = Job { plan: layout, layout: Layout(layout, wagons, 100), wagons, shift_size: 20 }
   start = Rest.at_start(layout)
   expect job.soon_forgets(start, 400) and alone.strays.size > 10
   shifts = job.run_and_mend(start, 3).flatten()

@@ -1,0 +1,97 @@
+// Follows one flight behind another, to find whether it ever comes too near.
+import ./course { ticks_to_hit, ticks_to_pass }
+import ./flight { Flight, Leg }
+import ./motion
+
+// A tick of a flight, and the leg that it's on.
+pub data Point { tick: i32, leg: Int }
+
+// What's ahead of a flight. Its own ticks are `lag` more than the follower's.
+pub data Ahead { legs: [Leg], lag: i32, length: Int }
+
+pub type Verdict =
+  | clear        // what's ahead has stopped or turned off
+  | at_limit     // the flight passes its limit in the next tick
+  | interrupted  // it has to land
+
+// Moves `point` on for as long as nothing ahead can touch or brake the flight. That ends once the
+// tail ahead is at `fork`, or it's the tick `clear_at`, or the flight is about to pass `limit`.
+pub inline fn follow(
+  own: Flight,
+  edit point: Point,
+  ahead: Ahead,
+  limit: Int,
+  fork: Int,
+  clear_at: Int,
+) -> Verdict {
+  var tick = point.tick, mine = point.leg, theirs = 0
+  while ahead.legs[theirs + 1].at <= tick + ahead.lag { theirs += 1 }
+  leader = ahead.legs[theirs].course().from(tick + ahead.lag)
+  if leader.position - ahead.length >= fork { return :clear }
+
+  // From here on only the differences between the two are followed.
+  follower = own.legs[mine].course().from(tick)
+  var gap = leader.position - ahead.length - follower.position
+  var closing = i32(follower.speed - leader.speed)
+  var verdict: Verdict = :interrupted
+  loop {
+    (leg, other) = (own.legs[mine], ahead.legs[theirs])
+
+    // One leg or the other has just begun, so this is where the tail is.
+    tail = max(leg.position + gap, other.position - ahead.length)
+    if (tail >= fork) | (tick >= clear_at) {
+      verdict = :clear
+      break
+    }
+
+    if (gap < 0)
+        | ((tick == leg.at) & (tail + ahead.length <= leg.needs_clear()))
+        | (mine == own.leg_count) {
+      tick -= 1
+      break
+    }
+
+    (own_end, their_end) = (own.legs[mine + 1].at, ahead.legs[theirs + 1].at - ahead.lag)
+    var end = min(own_end, their_end)
+    if own.legs[mine + 1].position > limit and leg.course().position_at(end) > limit {
+      end = i32(
+        leg.at + ticks_to_pass(limit - leg.position, leg.speed, leg.acceleration, end - leg.at) - 1
+      )
+      verdict = :at_limit
+    }
+
+    gaining = leg.acceleration - other.acceleration
+    if ticks_to_hit(gap, closing, gaining, end - tick) is some(hit) {
+      tick = i32(tick + hit - 1)
+      verdict = :interrupted
+      break
+    }
+
+    gap -= motion.travel(closing, gaining, end - tick)
+    closing = i32(Int(closing) + Int(gaining) * (end - tick))
+    tick = end
+    if verdict == :at_limit {
+      if leg.course().position_at(tick) + gap >= fork { verdict = :clear }
+      break
+    }
+
+    mine += Int(own_end == tick)
+    theirs += Int(their_end == tick)
+
+    // Only the end of a flight is sudden.
+    if ahead.legs[theirs].speed == 0 {
+      now = leg.course().from(tick)
+      gap = ahead.legs[theirs].position - ahead.length - now.position
+      closing = i32(now.speed)
+    }
+  }
+
+  point = Point { tick, leg: mine }
+  verdict
+}
+
+pub fn Ahead.tail_at(self, tick: Int) -> Int {
+  var leg = 0
+  while @legs[leg + 1].at <= tick + @lag { leg += 1 }
+  @legs[leg].course().position_at(tick + @lag) - @length
+}
