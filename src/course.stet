@@ -41,9 +41,12 @@ pub inline fn ticks_to_pass(distance: Int, speed: Int, acceleration: Int, most: 
 // acceleration are its own less those of what's ahead.
 pub inline fn ticks_to_hit(gap: Int, speed: Int, acceleration: Int, most: Int) -> Int? {
   // It's nearest at the end, unless it closes in at first and then falls back.
-  turns_back = (speed > 0) & (speed + acceleration * most < 0)
-  may_touch_early = turns_back & (speed * speed > -2 * acceleration * gap)
-  if not (may_touch_early | (travel(speed, acceleration, most) > gap)) { return none }
+  turns_back = speed + acceleration * most < 0
+  if not ((turns_back & (speed * most > gap)) | (travel(speed, acceleration, most) > gap)) {
+    return none
+  }
+
+  if turns_back and speed * speed <= -2 * acceleration * gap { return none }
 
   nearest = if turns_back { speed / -acceleration } else { most }
   ticks = ticks_to_pass(gap, speed, acceleration, nearest)

@@ -41,6 +41,9 @@ pub inline fn Leg.course(self) -> Course {
 // The legs of something that isn't known to move.
 pub fn standing_at(position: Int) -> [Leg; 2] { [Leg { position }, Leg { at: never_reached }] }
 
+// What was overwritten when a flight was cut short.
+pub data Uncut { leg_count: Int = 0, comes_to_rest: Bool = false, legs: [Leg; 2] = [Leg {}; 2] }
+
 pub data Flight {
   siding: Int = 0,
   friction: Int = 0,
@@ -51,6 +54,7 @@ pub data Flight {
   // or else it ends early, at something that it takes events to follow
   comes_to_rest: Bool = false,
   measured_friction: Int? = none,  // at its last brake
+  uncut: Uncut = Uncut {},
   // These are only used while it's charted.
   is_charted: Bool = false,
   course: Course = Course { at: 0, position: 0 },
@@ -133,9 +137,22 @@ pub inline fn Flight.last_speed(self) -> Int {
 // Ends it in this tick, which its legs have to cover.
 pub fn Flight.cut_short(edit self, tick: Int) {
   last = @leg_at(tick)
+  @uncut = Uncut {
+    leg_count: @leg_count,
+    comes_to_rest: @comes_to_rest,
+    legs: [@legs[last + 1], @legs[last + 2]],
+  }
+
   @leg_count = last + 1
   @comes_to_rest = false
   @finish(tick, @legs[last].course().position_at(tick))
+}
+
+// Undoes the last `cut_short`.
+pub fn Flight.restore(edit self) {
+  @legs[@leg_count..@leg_count + 2].copy_from(@uncut.legs)
+  @leg_count = @uncut.leg_count
+  @comes_to_rest = @uncut.comes_to_rest
 }
 
 inline fn Flight.finish(edit self, tick: Int, position: Int) {

@@ -24,10 +24,20 @@ pub inline fn follow(
   fork: Int,
   clear_at: Int,
 ) -> Verdict {
-  var tick = point.tick, mine = point.leg, theirs = 0
-  while ahead.legs[theirs + 1].at <= tick + ahead.lag { theirs += 1 }
+  var tick = point.tick, mine = point.leg, theirs = ahead.leg_at(point.tick, 0)
+  tail_at_first = ahead.legs[theirs].course().position_at(tick + ahead.lag) - ahead.length
+  if tail_at_first >= fork { return :clear }
+
+  // Nothing can happen to it on a leg that ends short of where that tail is now.
+  safe_to = min(tail_at_first, limit)
+  while mine + 1 < own.leg_count
+      and max(own.legs[mine + 1].position, own.legs[mine].needs_clear()) <= safe_to {
+    mine += 1
+  }
+
+  tick = max(tick, own.legs[mine].at)
+  theirs = ahead.leg_at(tick, theirs)
   leader = ahead.legs[theirs].course().from(tick + ahead.lag)
-  if leader.position - ahead.length >= fork { return :clear }
 
   // From here on only the differences between the two are followed.
   follower = own.legs[mine].course().from(tick)
@@ -90,8 +100,13 @@ pub inline fn follow(
   verdict
 }
 
-pub fn Ahead.tail_at(self, tick: Int) -> Int {
-  var leg = 0
+// The leg that it's on in one of the follower's ticks, which is no earlier than the leg `from`.
+inline fn Ahead.leg_at(self, tick: Int, from: Int) -> Int {
+  var leg = from
   while @legs[leg + 1].at <= tick + @lag { leg += 1 }
-  @legs[leg].course().position_at(tick + @lag) - @length
+  leg
+}
+
+pub fn Ahead.tail_at(self, tick: Int) -> Int {
+  @legs[@leg_at(tick, 0)].course().position_at(tick + @lag) - @length
 }

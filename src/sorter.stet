@@ -56,8 +56,9 @@ data Section {
   sidings: (Int, Int),  // the first that it leads to, and the one after the last
   first_right: Int,     // the first siding that's reached by the right branch
   right: Int,
-  level: Int,        // how many switches are above it
+  level: Int,  // how many switches are above it
   queue_track: Int,  // the first switch or siding from here down
+  next_queues: [u32; 2] = [0; 2],  // the same for each of its branches
   last_chance: Int,  // its switch can't be thrown for a wagon whose front is beyond this
   is_siding: Bool,
   brake_opens_at: Int = 0,
@@ -258,9 +259,13 @@ fn sections_of(plan: Plan) -> List<Section> {
   }
 
   for index, track in reverse plan.tracks {
-    if track.exit is :onward {
-      sections[index].queue_track = sections[index + 1].queue_track
-    }
+    if track.exit is :buffer { continue }
+    queues = [
+      u32(sections[index + 1].queue_track),
+      u32(sections[sections[index].right].queue_track),
+    ]
+    sections[index].next_queues = queues
+    if track.exit is :onward { sections[index].queue_track = queues[0] }
   }
 
   sections

@@ -310,8 +310,13 @@ fn Sorter.revise_flights(edit self, stray: Int, is_tick_over: Bool) {
     tick = @now - @cars[car].flight_start
     if tick >= @flights[car].last_tick() and mode != :to_land { continue }
 
-    @flights[car].rewind(tick, tick - Int(not is_tick_over))
-    @chart_again(car)
+    if @flights[car].resting_place != @cars[car].resting_place {
+      @flights[car].rewind(tick, tick - Int(not is_tick_over))
+      @chart_again(car)
+    } else if mode != :to_rest {
+      @flights[car].restore()
+    }
+
     if @is_overbooked(car) or @flights[car].last_tick() <= tick {
       @cars[car].mode = :to_land
       @flights[car].cut_short(tick)

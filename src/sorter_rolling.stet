@@ -272,7 +272,15 @@ inline fn Sorter.stop(edit self, leader: Int, siding: Int, against: Int?) {
   cut.course.speed = 0
   cut.due = never_reached
   cut.stands_in = siding
-  @agenda.set(Event { tick: @now, phase: :passing, cut: leader })
+
+  // A cut that was already wholly beyond its siding's sensors has nothing left to pass.
+  was_at = @cars[leader].cut.tail().position - @cars[leader].moved
+  if was_at > @sections[@plan.sidings[siding].track].brake_start() {
+    @stand(leader)
+  } else {
+    @agenda.set(Event { tick: @now, phase: :passing, cut: leader })
+  }
+
   @tell_watcher(leader)
 }
 

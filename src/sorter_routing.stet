@@ -13,8 +13,7 @@ inline fn Sorter.join_queues(edit self, car: Int) {
     @links.push(Link { track, before: section.last_in_queue - @first_car })
     section.last_in_queue = @first_car + car
     if section.is_siding { return }
-    next = section.next_toward(track, siding)
-    track = @sections[next].queue_track
+    track = section.next_queues[Int(siding >= section.first_right)]
   }
 }
 
