@@ -2,7 +2,7 @@
 import parallel
 
 // The fingerprints are split by their top bits, so that each group's table stays in a core's cache.
-const group_bits = 5
+const group_bits = 6
 const groups = 1 << group_bits
 
 // So many steps through a table can only come from names that were chosen to collide.

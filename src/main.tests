@@ -130,7 +130,7 @@ test "a wrong command line or a missing file exits with 2" with scenarios {
   })
 }
 
-// This many lines are over two pieces of the file.
+// This many lines are several pieces of the file.
 fn long_list() -> Text {
   List.filled_by(7000, number => "van-{number} to oil length 100 friction 5.5\n").join("")
 }
@@ -144,7 +144,7 @@ test "a long list is read whole and in order, wherever its lines fall" with scen
   with_tool(() => {
     // These put a line's start just before, at and just after the start of a piece, and a whole
     // piece inside a line.
-    comment = "#".repeat(each(131_067, 131_068, 131_069, 300_000))
+    comment = "#".repeat(each(65_531, 65_532, 65_533, 200_000))
     write_file("long", "\u{feff}{comment}\n{long_list()}last to coal length 20 friction 0")
     expect listed_names(run_command("plan long").stdout)
       == List.filled_by(7000, number => "van-{number}") + ["last"]

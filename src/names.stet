@@ -45,12 +45,22 @@ pub fn Names.numbered(size: Size) -> Names {
 }
 
 pub fn Names.add(edit self, name: Str) {
-  @store(name, unicode.display_width(name))
-  if not name.bytes.is_ascii() { @batches[@batches.size - 1].is_ascii = false }
+  @begin_name(unicode.display_width(name))
+  edit batch = @batches[@batches.size - 1]
+  batch.bytes.extend(name)
+  batch.is_ascii = batch.is_ascii and name.bytes.is_ascii()
 }
 
-// The same, for a name that's known to be printable ASCII.
-pub inline fn Names.add_ascii(edit self, name: [u8]) { @store(name, name.size) }
+// Adds the first `size` bytes, which are printable ASCII. There have to be 16 to copy.
+pub inline fn Names.add_ascii(edit self, bytes: [u8], size: Int) {
+  @begin_name(size)
+  edit batch = @batches[@batches.size - 1]
+
+  // A copy of one fixed size is much the quicker.
+  end = batch.bytes.size + size
+  if size <= 16 { batch.bytes.extend(bytes[..16]) } else { batch.bytes.extend(bytes[..size]) }
+  batch.bytes.truncate(end)
+}
 
 pub fn Names.append(edit self, take later: Names) {
   for batch in take later.batches { @batches.push(Batch { ..batch, first: @size + batch.first }) }
@@ -66,14 +76,13 @@ pub fn Names.shrink(edit self) {
   }
 }
 
-inline fn Names.store(edit self, name: [u8], width: Int) {
+inline fn Names.begin_name(edit self, width: Int) {
   if @batches.last() is not some(last) or u16.of(last.bytes.size) is none {
     @batches.push(Batch { first: @size })
   }
 
   edit batch = @batches[@batches.size - 1]
   batch.starts.push(u16(batch.bytes.size))
-  batch.bytes.extend(name)
   @size += 1
   @widest = max(@widest, width)
 }

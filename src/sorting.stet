@@ -13,13 +13,13 @@ import ./train { Wagon }
 // None of these makes any difference to the outcome.
 pub data Tuning {
   cores: Int,
-  shift_size: Int = 512,  // a shift ends at the first rest after a multiple of this many wagons
+  shift_size: Int = 1024,  // a shift ends at the first rest after a multiple of this many wagons
   timetable_size: Int? = none,
 }
 
 // How many shifts a core is given at a time, if nothing is expected to stray. They're all held
 // until the last has ended.
-const shifts_per_core = 32
+const shifts_per_core = 8
 
 type Job { plan: read Plan, layout: Layout, wagons: [Wagon], shift_size: Int }
 

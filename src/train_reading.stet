@@ -4,13 +4,13 @@
 // finds the mistake and words it.
 part of train
 
-const piece_size = 1 << 17
+const piece_size = 1 << 16
 
 // A piece is read with this much more, in which its last line most likely ends.
 const overhang = 256
 
-// Newlines after a piece, so that a word can be loaded from anywhere in it.
-const padding = 16
+// Newlines after a piece, so that a line can be loaded 64 bytes at a time, and its words 16.
+const padding = 80
 
 const shortest_line = "a to b length 20 friction 0".size
 
@@ -74,7 +74,7 @@ fn read_piece(file: io.File, start: Int, sidings: Sidings) -> Piece? {
 }
 
 fn parse_quickly(text: Str, plan: Plan) -> Train? {
-  bytes = concat([text, "\n".repeat(padding)])
+  bytes = padded(text)
   (try parse_piece(bytes, byte_order_mark_size(bytes), text.size, Sidings(plan))).into_train()
 }
 
@@ -99,32 +99,20 @@ fn Piece.into_train(take self) -> Train? {
 }
 
 // Reads the lines that begin from `first_line` up to `end`.
-fn parse_piece(bytes: [u8], first_line: Int, end: Int, sidings: Sidings) -> Piece? {
-  var piece = Piece.new(max(end - first_line, 0) / shortest_line + 1), at = first_line
-  var prints = List<u64>()
-  prints.reserve_exact(max(end - first_line, 0) / shortest_line + 1)
+simd fn parse_piece(bytes: [u8], first_line: Int, end: Int, sidings: Sidings) -> Piece? {
+  most_lines = max(end - first_line, 0) / shortest_line + 1
+  var piece = Piece.new(most_lines), prints = List<u64>(), at = first_line
+  prints.reserve_exact(most_lines)
   while at < end {
-    if scan_line(bytes, at, sidings) is some((name_end, wagon, next_line)) {
-      piece.wagons.push(wagon)
-      piece.names.add_ascii(bytes[at..name_end])
-      prints.push(fingerprints.of(bytes[at..], name_end - at))
-      at = next_line
-      continue
+    line = bytes[at..at + padding]
+    if scan_line(line, sidings) is some(found) {
+      piece.wagons.push(found.wagon)
+      piece.names.add_ascii(line[found.name_start..], found.name_size)
+      prints.push(fingerprints.of(line[found.name_start..], found.name_size))
+      at += found.size
+    } else {
+      at += try piece.add_unusual_line(bytes[at..], sidings, edit prints)
     }
-
-    text = try bytes[at..].cut('\n').0.utf8()
-    at += text.size + 1
-    if text.starts_with("\u{feff}") { return none }  // `parse` allows for a second one.
-
-    var line = lines.of(0, text)
-    if line.is_done() { continue }
-    (name, siding, length_mm, friction) = read_fields(edit line) catch _ { return none }
-    bytes_of_name = concat([name, "\n".repeat(padding)])
-    piece.wagons.push(
-      try sidings.wagon(concat([siding, "\n".repeat(padding)]), siding.size, length_mm, friction)
-    )
-    piece.names.add(name)
-    prints.push(fingerprints.of(bytes_of_name, name.size))
   }
 
   piece.names.shrink()
@@ -132,60 +120,105 @@ fn parse_piece(bytes: [u8], first_line: Int, end: Int, sidings: Sidings) -> Piec
   piece
 }
 
-const plain_name = ascii_set_where(c => c is '!'..='~' and c != '#')
+// Reads the first line of `bytes` as `parse` would, and returns its size.
+fn Piece.add_unusual_line(
+  edit self,
+  bytes: [u8],
+  sidings: Sidings,
+  edit prints: List<u64>,
+) -> Int? {
+  text = try bytes.cut('\n').0.utf8()
+  if text.starts_with("\u{feff}") { return none }  // `parse` allows for a second one.
 
-// Reads a line of the usual kind: plain ASCII, spaces between the words, and no comment. Returns
-// the end of its name, its wagon and the start of the next line.
-inline fn scan_line(bytes: [u8], start: Int, sidings: Sidings) -> (Int, Wagon, Int)? {
-  name_end = bytes.skip(start, plain_name)
-  if name_end == start { return none }
-
-  siding_start = try after_keyword(bytes, name_end, "to ")
-  siding_end = bytes.skip(siding_start, plain_name)
-  var at = try after_keyword(bytes, siding_end, "length ")
-  length_mm = try scan_number(bytes, edit at)
-  at = try after_keyword(bytes, at, "friction ")
-  var tenths = 10 * try scan_number(bytes, edit at)
-  if bytes[at] == '.' and bytes[at + 1].is_digit() {
-    tenths += bytes[at + 1] - '0'
-    at += 2
+  var line = lines.of(0, text)
+  if not line.is_done() {
+    (name, siding, length_mm, friction) = read_fields(edit line) catch _ { return none }
+    @wagons.push(try sidings.wagon(padded(siding), siding.size, length_mm, friction))
+    @names.add(name)
+    prints.push(fingerprints.of(padded(name), name.size))
   }
 
-  if bytes[at] == '\r' { at += 1 }
-  if bytes[at] != '\n' or tenths > highest_friction.units { return none }
-  if not shortest_wagon_mm <= length_mm <= longest_wagon_mm { return none }
-
-  wagon = try sidings.wagon(
-    bytes[siding_start..],
-    siding_end - siding_start,
-    length_mm,
-    PerMille.units(tenths),
-  )
-  (name_end, wagon, at + 1)
+  text.size + 1
 }
 
-// Passes some spaces, a keyword that ends with a space, and any more spaces.
-inline fn after_keyword(bytes: [u8], from: Int, keyword: Str) -> Int? {
-  if bytes[from] != ' ' { return none }
-  var at = from + 1
-  while bytes[at] == ' ' { at += 1 }
-  if bytes[at..at + keyword.size] != keyword.bytes { return none }
-  at += keyword.size
-  while bytes[at] == ' ' { at += 1 }
-  at
+fn padded(text: Str) -> List<u8> { concat([text, [u8('\n'); padding]]) }
+
+data ScannedLine { size: Int, name_start: Int, name_size: Int, wagon: Wagon }
+
+// Reads a line of the usual kind, which is plain ASCII of under 64 bytes with no comment. A bit for
+// each byte shows where all its words are at once.
+inline fn scan_line(line: [u8], sidings: Sidings) -> ScannedLine? {
+  require line.size == padding
+
+  in_words = bits_where(line, byte => (byte -% '!' <= '~' - '!') & (byte != '#'))
+  blanks = bits_where(line, byte => (byte == ' ') | (byte == '\t') | (byte == '\r'))
+  size = (~(in_words | blanks)).trailing_zeros()
+  if size == 64 or line[size] != '\n' { return none }
+
+  letters = in_words & ((u64(1) << size) - 1)
+  var starts = letters & ~(letters <<% 1), ends = ~letters & (letters <<% 1)
+  if starts.count_ones() != 7 { return none }
+
+  (name_start, name_size) = next_word(edit starts, edit ends)
+  if not is_word(line, next_word(edit starts, edit ends), "to") { return none }
+  (siding_start, siding_size) = next_word(edit starts, edit ends)
+  if not is_word(line, next_word(edit starts, edit ends), "length") { return none }
+  (length_start, length_size) = next_word(edit starts, edit ends)
+  if not is_word(line, next_word(edit starts, edit ends), "friction") { return none }
+  (friction_start, friction_size) = next_word(edit starts, edit ends)
+
+  length_mm = try small_number(line[length_start..], length_size)
+  tenths = try tenths_in(line[friction_start..], friction_size)
+  if not shortest_wagon_mm <= length_mm <= longest_wagon_mm or tenths > highest_friction.units {
+    return none
+  }
+
+  wagon = try sidings.wagon(line[siding_start..], siding_size, length_mm, PerMille.units(tenths))
+  ScannedLine { size: size + 1, name_start, name_size, wagon }
 }
 
-// Reads one to four digits. There's no branch on how many, since that's as good as random.
-inline fn scan_number(bytes: [u8], edit at: Int) -> Int? {
-  values = u64(bytes.load_le32(at) ^ 0x3030_3030)
-  others = (((values & 0x7f7f_7f7f) + 0x7676_7676) | values) & 0x8080_8080
-  digits = (others | (1 << 32)).trailing_zeros() / 8
-  if digits == 0 { return none }
+// A bit for each of the first 64 bytes that passes a test.
+inline fn bits_where(bytes: [u8], test: fn(u8) -> Bool) -> u64 {
+  require bytes.size >= 64
 
-  at += digits
-  aligned = (values << (8 * (4 - digits))) & 0xffff_ffff
-  pairs = (aligned * 10 + (aligned >> 8)) & 0x00ff_00ff
+  var low: u32 = 0, high: u32 = 0
+  for k in 0..32 {
+    low |= if test(bytes[k]) { u32(1) << k } else { 0 }
+  }
+
+  for k in 0..32 {
+    high |= if test(bytes[32 + k]) { u32(1) << k } else { 0 }
+  }
+
+  u64(low) | (u64(high) << 32)
+}
+
+// Takes the first word's start and size, from bits for where the words start and end.
+inline fn next_word(edit starts: u64, edit ends: u64) -> (Int, Int) {
+  (start, end) = (starts.trailing_zeros(), ends.trailing_zeros())
+  starts &= starts -% 1
+  ends &= ends -% 1
+  (start, end - start)
+}
+
+inline fn is_word(line: [u8], word: (Int, Int), wanted: Str) -> Bool {
+  word.1 == wanted.size and line[word.0..word.0 + wanted.size] == wanted.bytes
+}
+
+// Reads up to four digits. There's no branch on how many, since that's as good as random.
+inline fn small_number(bytes: [u8], size: Int) -> Int? {
+  if not 1 <= size <= 4 { return none }
+  digits = u64((bytes.load_le32(0) ^ 0x3030_3030) <<% (8 * (4 - size)))
+  if ((digits + 0x7676_7676) | digits) & 0x8080_8080 != 0 { return none }
+
+  pairs = (digits * 10 + (digits >> 8)) & 0x00ff_00ff
   Int((pairs & 0xff) * 100 + (pairs >> 16))
+}
+
+// Reads a whole number, or one with a single decimal place.
+inline fn tenths_in(bytes: [u8], size: Int) -> Int? {
+  if size < 3 or bytes[size - 2] != '.' { return 10 * try small_number(bytes, size) }
+  10 * try small_number(bytes, size - 2) + try bytes[size - 1].to_digit(10)
 }
 
 // Finds a siding by its name.
@@ -197,7 +230,7 @@ data SidingSlot { head: u64 = 0, size: Int = 0, siding: u32 = 0, room: Int = 0 }
 fn Sidings.new(plan: Plan) -> Sidings {
   var slots = List.filled(8 << plan.sidings.size.bit_width(), SidingSlot {})
   for index, siding in plan.sidings {
-    name = concat([siding.name, "\n".repeat(padding)])
+    name = padded(siding.name)
     size = siding.name.size
     var slot = first_slot(name, size, slots.size)
     while slots[slot].size != 0 { slot = (slot + 1) % slots.size }
