@@ -4,6 +4,7 @@
 import random
 import ./plan { Plan }
 import ./train
+import ./wagons { Wagons }
 import ./yard { Yard }
 
 const mm = 10_000_000
@@ -229,12 +230,14 @@ pub fn rough_yard(seed: Int, wagon_count: Int) -> Yard {
 
   layout = plan.parse(text)
   var rough = train.make_up(wagon_count, seed, layout)
-  for edit wagon in rough.wagons {
+  var wagons = rough.wagons.list()
+  for edit wagon in wagons {
     wagon.friction = u16(pick(edit rng, [0, 0, 500, 500, 900, 3000, 8000]))
     wagon.length_mm =
       u16(min(pick(edit rng, [20, 100, 100, 400]), layout.sidings[wagon.destination].room / mm))
   }
 
+  rough.wagons = Wagons.of(wagons)
   Yard(layout, rough)
 }
 

@@ -53,6 +53,29 @@ pub fn Arrival.measured_friction(self) -> PerMille? {
   if tenths_from_one == 0 { none } else { PerMille.units(tenths_from_one - 1) }
 }
 
+// These are kept in small pages, which can take the memory that reading the list has given back.
+pub type Arrivals { pages: List<List<Arrival>> = [] }
+
+const page_size = 1024
+
+pub fn Arrivals.new() -> Arrivals { Arrivals {} }
+
+pub fn Arrivals.extend(edit self, arrivals: [Arrival]) {
+  var taken = 0
+  while taken < arrivals.size {
+    if @pages.last() is not some(last) or last.size == page_size { @pages.push([]) }
+    edit page = @pages[@pages.size - 1]
+    page.reserve_exact(page_size - page.size)
+    more = arrivals[taken..].first_items(page_size - page.size)
+    page.extend(more)
+    taken += more.size
+  }
+}
+
+pub inline fn Arrivals.at(self, wagon: Size) -> Arrival {
+  @pages[wagon / page_size][wagon % page_size]
+}
+
 // Why a wagon went astray: there was no gap at this track's switch, or this siding's wagons stood
 // in its way.
 pub type StrayCause = no_gap(track: u32) | blocked(siding: u32)
@@ -61,12 +84,12 @@ pub data Stray { wagon: Int, siding: u32, cause: StrayCause }
 
 pub data Outcome {
   pushed: Int = 0,
-  arrivals: List<Arrival> = [],  // for each wagon that was pushed, or empty for a brief report
-  strays: List<Stray> = [],      // in the train's order
-  couplings_at: List<Int> = [],  // how many there were at each speed in mm/s, up to the highest
+  arrivals: Arrivals = Arrivals {},  // for each wagon that was pushed, or empty for a brief report
+  strays: List<Stray> = [],          // in the train's order
+  couplings_at: List<Int> = [],      // how many there were at each speed in mm/s, up to the highest
   stalled: Int = 0,
-  arrived: List<Int>,   // for each siding
-  standing: List<Int>,  // likewise, leaving out those that were drawn off
+  standing: List<Int>,   // for each siding
+  drawn_off: List<Int>,  // likewise
   ticks: Int = 0,
   pauses: Int = 0,
   paused_ticks: Int = 0,
@@ -74,7 +97,7 @@ pub data Outcome {
 }
 
 pub fn Outcome.new(siding_count: Size) -> Outcome {
-  Outcome { arrived: List.filled(siding_count, 0), standing: List.filled(siding_count, 0) }
+  Outcome { drawn_off: List.filled(siding_count, 0), standing: List.filled(siding_count, 0) }
 }
 
 pub inline fn Outcome.count_coupling(edit self, arrival: Arrival) {

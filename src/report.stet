@@ -50,8 +50,7 @@ fn ending(plan: Plan, train: Train, outcome: Outcome) -> Text {
 fn siding_table(plan: Plan, outcome: Outcome) -> Text {
   var rows: List<List<Text>> = [["siding", "standing", "drawn off"]]
   for index, siding in plan.sidings {
-    standing = outcome.standing[index]
-    rows.push([siding.name, "{standing}", "{outcome.arrived[index] - standing}"])
+    rows.push([siding.name, "{outcome.standing[index]}", "{outcome.drawn_off[index]}"])
   }
 
   unicode.format_table(rows, [:left, :right, :right])
@@ -59,7 +58,7 @@ fn siding_table(plan: Plan, outcome: Outcome) -> Text {
 
 fn add_stray(edit out: Text, plan: Plan, train: Train, stray: Stray) {
   reached = plan.sidings[stray.siding].name
-  destination = plan.sidings[train.wagons[stray.wagon].destination].name
+  destination = plan.sidings[train.wagons.at(stray.wagon).destination].name
   out.add("  {train.names.get(stray.wagon)} went to {reached}, not {destination}: ")
   match stray.cause {
     :no_gap(track) => out.add("no gap to throw the switch on {plan.tracks[track].name}\n")
@@ -69,9 +68,9 @@ fn add_stray(edit out: Text, plan: Plan, train: Train, stray: Stray) {
 
 fn summary(plan: Plan, train: Train, outcome: Outcome) -> Text {
   astray = outcome.strays.size
-  total = train.wagons.size.with_noun("wagon", "wagons")
+  total = train.wagons.size().with_noun("wagon", "wagons")
   var out = "{total} in {clock(outcome.ticks)}: {outcome.pushed - astray} sorted, {astray} astray, "
-  out.add("{train.wagons.size - outcome.pushed} waiting.\n")
+  out.add("{train.wagons.size() - outcome.pushed} waiting.\n")
 
   if outcome.pushed > 0 {
     lowest = outcome.coupling_speed(0)

@@ -1,11 +1,12 @@
 import random
 import ./model { rough_yard }
 import ./plain_report
+import ./wagons { Wagons }
 import ./yard { Yard }
 
 fn check_against_plain(take yard: Yard) {
   yard.run_to_end()
-  sorted = Train { wagons: yard.wagons, names: yard.names }
+  sorted = Train { wagons: Wagons.of(yard.wagons), names: yard.names }
   result = yard.outcome()
   columns = Columns(yard.plan, sorted, result)
   var lines = copy columns.heading.bytes

@@ -55,11 +55,15 @@ data Columns {
 
 fn Columns.new(plan: Plan, train: Train, outcome: Outcome) -> Columns {
   var is_destination = List.filled(plan.sidings.size, false)
-  for wagon in train.wagons { is_destination[wagon.destination] = true }
+  for wagon in 0..train.wagons.size() { is_destination[train.wagons.at(wagon).destination] = true }
 
   name_width = max("wagon".size, train.names.widest)
   for_width = siding_width(plan, "for", siding => is_destination[siding])
-  reached_width = siding_width(plan, "went to", siding => outcome.arrived[siding] > 0)
+  reached_width = siding_width(
+    plan,
+    "went to",
+    siding => outcome.standing[siding] + outcome.drawn_off[siding] > 0,
+  )
   speed_width = max("mm/s".size, "{outcome.couplings_at.size - 1}".size)
   against_width = measure_against(train, outcome)
   Columns {
@@ -103,7 +107,7 @@ fn measure_against(train: Train, outcome: Outcome) -> Int {
     if width >= train.names.widest { break }
     batch = train.names.batch(index)
     for wagon in batch.first..min(batch.first + batch.size(), outcome.pushed) {
-      other = outcome.arrivals[wagon].against(wagon) else continue
+      other = outcome.arrivals.at(wagon).against(wagon) else continue
       width = max(
         width,
         if other >= batch.first {
@@ -166,17 +170,18 @@ fn wagon_rows(columns: Columns, train: Train, outcome: Outcome, index: Int) -> L
   var sheet = Sheet { bytes: List.filled(batch.size() * columns.heading.size, 0) }
   var next_stray = outcome.strays.partition_point(stray => stray.wagon < batch.first)
   for wagon in batch.first..batch.first + batch.size() {
-    destination = train.wagons[wagon].destination
-    friction = friction_cells[motion.share_of(train.wagons[wagon].friction).units]
+    destination = train.wagons.at(wagon).destination
+    friction = friction_cells[motion.share_of(train.wagons.at(wagon).friction).units]
     sheet.add_name(batch, wagon, columns.name_width)
     sheet.add(columns.destinations[destination])
-    arrival = outcome.arrivals.get(wagon) else {
+    if wagon >= outcome.pushed {
       sheet.add(columns.waiting.0)
       sheet.add_number(friction, 8)
       sheet.add(columns.waiting.1)
       continue
     }
 
+    arrival = outcome.arrivals.at(wagon)
     is_stray = outcome.strays.get(next_stray)?.wagon == wagon
     sheet.add(
       columns.reached[if is_stray { outcome.strays[next_stray].siding } else { destination }]

@@ -17,7 +17,7 @@ import ./plan { Plan, Side, haul_speed, sensor_spacing, stall_speed }
 import ./route { Stretch }
 import ./switch
 import ./timetable { Timetable }
-import ./train { Wagon }
+import ./wagons { Wagon, Wagons }
 
 part sorter_flying, sorter_pushing, sorter_rolling, sorter_routing
 
@@ -41,6 +41,7 @@ pub data Shift {
   is_last: Bool,
   arrivals: List<Arrival>,
   strays: List<Stray>,
+  drawn_off: List<Int>,  // for each siding
   ticks: Int,
   pauses: Int,
   paused_ticks: Int,
@@ -115,7 +116,7 @@ data Watch {
 
 type Sorter {
   plan: read Plan,
-  wagons: [Wagon],
+  wagons: read Wagons,
   routes: [List<Stretch>],
   timetable: read Timetable,
   sections: List<Section>,
@@ -132,6 +133,7 @@ type Sorter {
   arrivals: List<Arrival> = [],
   strays: List<Stray> = [],
   stocks: List<Stock>,
+  drawn_off: List<Int>,
   fouled: List<Int> = [],  // sidings that are booked beyond their entrance
   next_push_at: Int = 0,
   try_push_at: Int = 0,
@@ -144,7 +146,7 @@ type Sorter {
 // What's worked out from the plan once, for all shifts.
 pub type Layout { sections: List<Section>, routes: List<List<Stretch>>, timetable: Timetable }
 
-pub fn Layout.new(plan: Plan, wagons: [Wagon], timetable_size: Int) -> Layout {
+pub fn Layout.new(plan: Plan, wagons: Wagons, timetable_size: Int) -> Layout {
   routes = flight.routes_of(plan)
   timetable = Timetable(plan, routes, wagons, timetable_size)
   Layout { sections: sections_of(plan), routes, timetable }
@@ -155,13 +157,7 @@ pub fn Rest.at_start(plan: Plan) -> Rest {
 }
 
 // Sorts wagons until the engine leaves the yard at rest with `goal` or more of them pushed.
-pub fn run_shift(
-  plan: Plan,
-  layout: Layout,
-  wagons: [Wagon],
-  take start: Rest,
-  goal: Int,
-) -> Shift {
+pub fn run_shift(plan: Plan, layout: Layout, wagons: Wagons, take start: Rest, goal: Int) -> Shift {
   var sorter = Sorter {
     plan,
     wagons,
@@ -171,6 +167,7 @@ pub fn run_shift(
     first_car: start.next_wagon,
     first_arrival: start.next_wagon,
     stocks: start.stocks,
+    drawn_off: List.filled(plan.sidings.size, 0),
   }
 
   is_last = sorter.run(goal)
@@ -181,6 +178,7 @@ pub fn run_shift(
     is_last,
     arrivals: sorter.arrivals,
     strays: sorter.strays,
+    drawn_off: sorter.drawn_off,
     ticks: sorter.now,
     pauses: sorter.pauses,
     paused_ticks: sorter.paused_ticks,

@@ -16,11 +16,13 @@ type Mode = landed | to_rest | to_land | to_stray
 // Charts flights for the next wagons, up to the first that will have no room.
 fn Sorter.chart_ahead(edit self) {
   first = @cars.size
-  upcoming = @wagons[@next_wagon()..].first_items(chart_batch)
-  @flights.grow_to(first + upcoming.size, Flight {})
+  next = @next_wagon()
+  upcoming = min(@wagons.size() - next, chart_batch)
+  @flights.grow_to(first + upcoming, Flight {})
 
   var count = 0
-  for wagon in upcoming {
+  while count < upcoming {
+    wagon = @wagons.at(next + count)
     if not has_room(@plan, @stocks, wagon) { break }
     resting_place = @buffer_of(wagon.destination) - @stocks[wagon.destination].length
     edit flight = @flights[first + count]
@@ -33,7 +35,11 @@ fn Sorter.chart_ahead(edit self) {
     count += 1
   }
 
-  for wagon in upcoming[..count] { @stocks[wagon.destination].length -= wagon.length() }
+  for number in next..next + count {
+    wagon = @wagons.at(number)
+    @stocks[wagon.destination].length -= wagon.length()
+  }
+
   @charted = first + count
   @timetable.look_up(edit @flights[first..@charted], @routes, @plan.settings)
   flight.chart(edit @flights[first..@charted], @routes, @plan.settings)

@@ -5,7 +5,8 @@ part of sorter
 // such tick, since it can only be ended by a stray or by the engine.
 inline fn Sorter.try_push(edit self) {
   @try_push_at = never_reached
-  wagon = @wagons.get(@next_wagon()) else return
+  if @next_wagon() == @wagons.size() { return }
+  wagon = @wagons.at(@next_wagon())
   if @fouled.first() is some(siding) { return @pause_for(siding) }
   if @crest_held_until() is some(tick) {
     @try_push_at = tick
@@ -87,7 +88,7 @@ inline fn Sorter.push(edit self, wagon: Wagon) {
 }
 
 inline fn Sorter.ask_to_push(edit self) {
-  if @next_wagon() < @wagons.size { @try_push_at = max(@now, @next_push_at) }
+  if @next_wagon() < @wagons.size() { @try_push_at = max(@now, @next_push_at) }
 }
 
 inline fn Sorter.buffer_of(self, siding: Int) -> Int { @sections[@plan.sidings[siding].track].end }
@@ -109,6 +110,7 @@ inline fn Sorter.end_pause(edit self) {
 // Empties the siding that pushing is waiting for. Everything has stopped by then.
 fn Sorter.draw_off(edit self) {
   siding = @paused_for
+  @drawn_off[siding] += @stocks[siding].count
   @stocks[siding] = Stock {}
   @fouled.retain(each => each != siding)
   @ask_to_push()
@@ -117,24 +119,26 @@ fn Sorter.draw_off(edit self) {
 // Whether the yard is as a `Rest` says, now that the engine has been.
 fn Sorter.is_at_rest(self) -> Bool {
   @fouled.is_empty()
-    and has_room(@plan, @stocks, @wagons[@next_wagon()])
+    and has_room(@plan, @stocks, @wagons.at(@next_wagon()))
     and @brakes_open_at <= @now
 }
 
 // The first rest with `goal` or more wagons pushed, if no wagon strays and the train goes on so
 // long.
-pub fn forecast(plan: Plan, wagons: [Wagon], take rest: Rest, goal: Int) -> Rest? {
+pub fn forecast(plan: Plan, wagons: Wagons, take rest: Rest, goal: Int) -> Rest? {
   edit stocks = rest.stocks[..]
-  for number in rest.next_wagon..wagons.size {
-    wagon = wagons[number]
-    if not has_room(plan, stocks, wagon) {
-      stocks[wagon.destination] = Stock {}
-      if number >= goal { return Rest { ..rest, next_wagon: number } }
+  for number in rest.next_wagon..wagons.size() {
+    wagon = wagons.at(number)
+    is_full = not has_room(plan, stocks, wagon)
+    edit stock = stocks[wagon.destination]
+    if number >= goal and is_full {
+      stock = Stock {}
+      return Rest { ..rest, next_wagon: number }
     }
 
-    edit stock = stocks[wagon.destination]
-    stock.length += wagon.length()
-    stock.count += 1
+    // Whether it's full is as good as random, so there's no branch on that.
+    stock.length = stock.length * Int(not is_full) + wagon.length()
+    stock.count = stock.count * Int(not is_full) + 1
     stock.last_wagon = number
   }
 

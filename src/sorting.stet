@@ -8,7 +8,7 @@ import ./outcome { Outcome }
 import ./plan { Plan }
 import ./sorter { Layout, Rest, Shift }
 import ./timetable
-import ./train { Wagon }
+import ./wagons { Wagon, Wagons }
 
 // None of these makes any difference to the outcome.
 pub data Tuning {
@@ -21,14 +21,13 @@ pub data Tuning {
 // until the last has ended.
 const shifts_per_core = 8
 
-type Job { plan: read Plan, layout: Layout, wagons: [Wagon], shift_size: Int }
+type Job { plan: read Plan, layout: Layout, wagons: read Wagons, shift_size: Int }
 
 // With `is_brief`, the outcome has no arrivals.
-pub fn sort(plan: Plan, wagons: [Wagon], is_brief: Bool, tuning: Tuning) -> Outcome {
-  layout = Layout(plan, wagons, tuning.timetable_size else timetable.best_size(wagons.size))
+pub fn sort(plan: Plan, wagons: Wagons, is_brief: Bool, tuning: Tuning) -> Outcome {
+  layout = Layout(plan, wagons, tuning.timetable_size else timetable.best_size(wagons.size()))
   job = Job { plan, layout, wagons, shift_size: tuning.shift_size }
   var total = Outcome(plan.sidings.size), rest = Rest.at_start(plan), has_tried_mending = false
-  if not is_brief { total.arrivals.reserve_exact(wagons.size) }
 
   // With no engine there's never a rest.
   cores = if plan.settings.engine_ticks is none { 1 } else { tuning.cores }
@@ -36,7 +35,7 @@ pub fn sort(plan: Plan, wagons: [Wagon], is_brief: Bool, tuning: Tuning) -> Outc
     var may_mend = false
     if cores > 1 and not total.strays.is_empty() and not has_tried_mending {
       has_tried_mending = true
-      may_mend = job.soon_forgets(rest, (wagons.size - rest.next_wagon) / (4 * cores))
+      may_mend = job.soon_forgets(rest, (wagons.size() - rest.next_wagon) / (4 * cores))
     }
 
     for lane in if may_mend {
@@ -46,7 +45,7 @@ pub fn sort(plan: Plan, wagons: [Wagon], is_brief: Bool, tuning: Tuning) -> Outc
     } {
       for shift in lane {
         if shift.start != rest { break }
-        add_shift(edit total, shift, wagons, is_brief)
+        add_shift(edit total, shift, is_brief)
         if shift.is_last { return total }
         rest = shift.end
       }
@@ -68,7 +67,7 @@ fn Job.run_ahead(self, rest: Rest, so_far: Outcome, cores: Int) -> List<List<Shi
 // Splits all that's left among the cores, though strays will spoil the forecasts. Each lane is then
 // run again from where the one before it really ended, until that falls in with its first run.
 fn Job.run_and_mend(self, rest: Rest, cores: Int) -> List<List<Shift>> {
-  shifts = (@wagons.size - rest.next_wagon) / @shift_size + 1
+  shifts = (@wagons.size() - rest.next_wagon) / @shift_size + 1
   var lanes = @run_lanes(rest, cores, shifts.ceil_div(cores))
   ends =
     lanes.map(lane => if lane.last() is some(last) and not last.is_last { last.end } else { none })
@@ -134,18 +133,13 @@ fn Job.run_shift(self, rest: Rest) -> Shift {
   sorter.run_shift(@plan, @layout, @wagons, rest, @goal_after(rest, 1))
 }
 
-fn add_shift(edit total: Outcome, shift: Shift, wagons: [Wagon], is_brief: Bool) {
-  for wagon in wagons[shift.start.next_wagon..shift.end.next_wagon] {
-    total.arrived[wagon.destination] += 1
-  }
-
-  for stray in shift.strays {
-    total.arrived[wagons[stray.wagon].destination] -= 1
-    total.arrived[stray.siding] += 1
-  }
-
+fn add_shift(edit total: Outcome, shift: Shift, is_brief: Bool) {
   for arrival in shift.arrivals { total.count_coupling(arrival) }
-  for siding, stock in shift.end.stocks { total.standing[siding] = stock.count }
+  for siding, stock in shift.end.stocks {
+    total.standing[siding] = stock.count
+    total.drawn_off[siding] += shift.drawn_off[siding]
+  }
+
   if not is_brief { total.arrivals.extend(shift.arrivals) }
   total.strays.extend(shift.strays)
   total.pushed = shift.end.next_wagon

@@ -5,7 +5,7 @@ import ./train
 import ./yard { Yard }
 
 fn check_against_yard(take yard: Yard, tuning: Tuning) {
-  fast = sort(yard.plan, yard.wagons, is_brief: false, tuning)
+  fast = sort(yard.plan, Wagons.of(yard.wagons), is_brief: false, tuning)
   yard.run_to_end()
   expect fast == yard.outcome()
 }
@@ -58,12 +58,14 @@ fn varied_yard(seed: Int, wagon_count: Int) -> Yard {
     lengths = pick(edit rng, [1, 2, 100, 500, 1981])
     frictions = pick(edit rng, [1, 2, 50, 300, 2001])
     var varied = train.make_up(wagon_count, seed, layout)
-    for edit wagon in varied.wagons {
+    var wagons = varied.wagons.list()
+    for edit wagon in wagons {
       room = layout.sidings[wagon.destination].room / motion.millimetre
       wagon.length_mm = u16(min(20 + rng.below(lengths), room))
       wagon.friction = u16(motion.pull_of(motion.PerMille.units(rng.below(frictions))))
     }
 
+    varied.wagons = Wagons.of(wagons)
     return Yard(layout, varied)
   }
 }
@@ -91,12 +93,13 @@ test "lanes that strays have spoiled are mended, and a brief outcome lacks only 
   layout = plan.parse(club.utf8_lossy(), 150)
 
   // Sidings fall back into step sooner with wagons of very different lengths.
-  var rng = random.new(1), wagons = train.make_up(6000, 1, layout).wagons
-  for edit wagon in wagons { wagon.length_mm = u16(50 + rng.below(700)) }
+  var rng = random.new(1), varied = train.make_up(6000, 1, layout).wagons.list()
+  for edit wagon in varied { wagon.length_mm = u16(50 + rng.below(700)) }
+  wagons = Wagons.of(varied)
 
   alone = sort(layout, wagons, is_brief: false, Tuning { cores: 1 })
   expect sort(layout, wagons, is_brief: true, Tuning { cores: 3, shift_size: 20 })
-    == Outcome { ..alone, arrivals: [] }
+    == Outcome { ..alone, arrivals: outcome.Arrivals() }
 
   job = Job { plan: layout, layout: Layout(layout, wagons, 100), wagons, shift_size: 20 }
   start = Rest.at_start(layout)

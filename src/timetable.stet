@@ -8,7 +8,7 @@ import ./course { Course }
 import ./flight { Flight, Leg }
 import ./plan { Plan, Settings }
 import ./route { Stretch }
-import ./train { Wagon }
+import ./wagons { Wagon, Wagons }
 
 // The frictions are those of this many wagons at the head of the train. Any others aren't looked
 // up.
@@ -40,11 +40,12 @@ pub type Timetable {
 pub fn Timetable.new(
   plan: Plan,
   routes: [List<Stretch>],
-  wagons: [Wagon],
+  wagons: Wagons,
   budget: Int,
 ) -> Timetable {
   var table = Timetable {}, frictions = List<Int>()
-  for wagon in wagons.first_items(sample_size) {
+  for number in 0..min(wagons.size(), sample_size) {
+    wagon = wagons.at(number)
     table.frictions.grow_to(wagon.friction + 1, 0)
     if table.frictions[wagon.friction] > 0 { continue }
     frictions.push(wagon.friction)

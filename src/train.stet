@@ -7,29 +7,21 @@ import ./lines { Line }
 import ./motion { PerMille, millimetre }
 import ./names { Names }
 import ./plan { Plan, shortest_wagon_mm }
+import ./wagons { Wagon, Wagons }
 
 part train_reading
 
 const longest_wagon_mm = 2000
 pub const highest_friction: PerMille = 200
 
-// A train can have millions of these, so they're small.
-pub data Wagon {
-  destination: u32,  // a siding
-  length_mm: u16,
-  friction: u16,  // the deceleration that it causes
-}
-
-pub fn Wagon.length(self) -> Int { Int(@length_mm) * millimetre }
-
-pub data Train { wagons: List<Wagon>, names: Names }
+pub data Train { wagons: Wagons, names: Names }
 
 // Reads lines such as "tank-1 to oil length 110 friction 6.5".
 pub fn parse(text: Str, plan: Plan) -> Train {
   var sidings = Map<Text, Int>()
   for index, siding in plan.sidings { sidings[siding.name] = index }
 
-  var train = Train { wagons: [], names: Names() }
+  var train = Train { wagons: Wagons(), names: Names() }
   var seen = Set<Text>()
   var all_lines = lines.split(text)
   for edit line in all_lines {
@@ -76,11 +68,12 @@ inline fn wagon_of(destination: Int, length_mm: Int, friction: PerMille) -> Wago
 // siding needs that.
 pub fn make_up(count: Size, seed: Int, plan: Plan) -> Train {
   var rng = random.new(seed)
-  wagons = List.filled_by(count, _ => {
+  var wagons = Wagons(count)
+  for _ in 0..count {
     destination = rng.below(plan.sidings.size)
     length_mm = min(80 + rng.below(51), plan.sidings[destination].room / millimetre)
-    wagon_of(destination, length_mm, PerMille.units(40 + rng.below(51)))
-  })
+    wagons.push(wagon_of(destination, length_mm, PerMille.units(40 + rng.below(51))))
+  }
 
   Train { wagons, names: Names.numbered(count) }
 }

@@ -15,7 +15,7 @@ test "wagons are read in order" {
   text = "# today\ntank to oil length 100 friction 6.5\r\n\nhopper to coal length 90 friction 0"
   train = parse(text, two_sidings())
   expect train.names.get(0) == "tank" and train.names.get(1) == "hopper"
-  expect train.wagons == [
+  expect train.wagons.list() == [
     Wagon { destination: 1, length_mm: 100, friction: 637 },
     Wagon { destination: 0, length_mm: 90, friction: 0 },
   ]
@@ -33,8 +33,8 @@ test "a mistake is reported with its line" {
 
 test "made-up wagons fit their sidings, and the seed repeats them" (seed: Int) {
   yard = two_sidings()
-  wagons = make_up(20, seed, yard).wagons
-  expect wagons.size == 20 and wagons == make_up(20, seed, yard).wagons
+  wagons = make_up(20, seed, yard).wagons.list()
+  expect wagons.size == 20 and wagons == make_up(20, seed, yard).wagons.list()
   expect wagons.all(wagon => wagon.length() <= yard.sidings[wagon.destination].room)
 }
 
@@ -88,6 +88,7 @@ test "sidings whose names begin alike are told apart" {
     siding long-name-1 length 800 fall 3
     siding long-name-2 length 800 fall 3
     """)
-  expect parse_quickly("a to long-name-2 length 90 friction 5", layout)?.wagons[0].destination == 1
+  expect parse_quickly("a to long-name-2 length 90 friction 5", layout)?.wagons.at(0).destination
+    == 1
   expect parse_quickly("a to long-name-3 length 90 friction 5", layout) is none
 }

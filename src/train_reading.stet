@@ -15,7 +15,7 @@ const padding = 80
 const shortest_line = "a to b length 20 friction 0".size
 
 // The wagons on the lines that begin in one part of the file.
-data Piece { wagons: List<Wagon>, names: Names, prints: Fingerprints }
+data Piece { wagons: Wagons, names: Names, prints: Fingerprints }
 
 data GaveUp {}
 
@@ -83,9 +83,7 @@ fn byte_order_mark_size(bytes: [u8]) -> Int {
 }
 
 fn Piece.new(capacity: Int) -> Piece {
-  var piece = Piece { wagons: [], names: Names(), prints: Fingerprints() }
-  piece.wagons.reserve_exact(capacity)
-  piece
+  Piece { wagons: Wagons(capacity), names: Names(), prints: Fingerprints() }
 }
 
 fn Piece.append(edit self, take later: Piece) {

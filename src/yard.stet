@@ -10,7 +10,8 @@ import ./names { Names }
 import ./outcome { Arrival, Outcome, Stray, StrayCause }
 import ./plan { Plan, haul_speed, sensor_spacing, stall_speed }
 import ./switch { Approach, Switch }
-import ./train { Train, Wagon }
+import ./train { Train }
+import ./wagons { Wagon }
 
 part yard_rolling, yard_routing, yard_braking, yard_pushing, yard_leaping
 
@@ -73,14 +74,23 @@ pub type Yard {
 }
 
 pub fn Yard.new(take plan: Plan, take train: Train) -> Yard {
-  Train { wagons, names } = take train
+  wagons = train.wagons.list()
   var ledger = Ledger(plan.sidings.map(siding => siding.room))
   for wagon in wagons { ledger.add_waiting(wagon.length(), wagon.destination) }
 
   queues = List.filled_by(plan.tracks.size, _ => Deque<Int>())
   switches = List.filled(plan.tracks.size, Switch())
   brakes_open_at = List.filled(plan.tracks.size, 0)
-  var yard = Yard { plan, wagons, names, ledger, queues, switches, brakes_open_at }
+  var yard = Yard {
+    plan,
+    wagons,
+    names: take train.names,
+    ledger,
+    queues,
+    switches,
+    brakes_open_at,
+  }
+
   yard.push_if_due()
   yard.work_out_forces()
   yard
@@ -128,11 +138,11 @@ pub fn Yard.outcome(self) -> Outcome {
     arrival.couple(wagon, coupling.against, coupling.speed, coupling.is_on_the_move)
     if run.measured_friction is some(friction) { arrival.measure(friction) }
     if run.has_stalled { arrival.stall() }
-    total.arrivals.push(arrival)
+    total.arrivals.extend([arrival])
     total.count_coupling(arrival)
 
     entry = @ledger.entries[wagon]
-    total.arrived[entry.siding] += 1
+    if entry.stage == :drawn_off { total.drawn_off[entry.siding] += 1 }
     if entry.stage == :standing { total.standing[entry.siding] += 1 }
     if run.stray_cause is some(cause) {
       total.strays.push(Stray { wagon, siding: u32(entry.siding), cause })
