@@ -1,6 +1,7 @@
 // The report on a finished run.
 import cores
 import io
+import parallel
 import unicode
 import ./motion
 import ./names { Batch }
@@ -42,7 +43,13 @@ pub fn hard_limit(plan: Plan) -> Int { 2 * mm_per_second(plan.settings.coupling_
 fn ending(plan: Plan, train: Train, outcome: Outcome) -> Text {
   var out = siding_table(plan, outcome)
   out.add(if outcome.strays.is_empty() { "\nNo strays.\n" } else { "\nStrays:\n" })
-  for stray in outcome.strays { add_stray(edit out, plan, train, stray) }
+  for lines in parallel.map(
+    outcome.strays.chunks(1024).list(),
+    strays => stray_lines(plan, train, strays),
+  ) {
+    out.add(lines)
+  }
+
   out.add("\n{summary(plan, train, outcome)}")
   out
 }
@@ -54,6 +61,12 @@ fn siding_table(plan: Plan, outcome: Outcome) -> Text {
   }
 
   unicode.format_table(rows, [:left, :right, :right])
+}
+
+fn stray_lines(plan: Plan, train: Train, strays: [Stray]) -> Text {
+  var out = ""
+  for stray in strays { add_stray(edit out, plan, train, stray) }
+  out
 }
 
 fn add_stray(edit out: Text, plan: Plan, train: Train, stray: Stray) {

@@ -136,7 +136,9 @@ inline fn Sorter.follow_flight(edit self, car: Int, link: Link, edit point: Poin
   is_flying = other.mode != :landed
   known_until =
     (if is_flying { other.flight_start + @flights[link.before].last_tick() } else { @now }) - start
-  if other.mode == :to_rest and known_until <= @now - start and @cars[car].missed_fork == nobody {
+  if other.mode == :to_rest
+      and known_until <= @now - start
+      and @cars[car].missed_fork != section.end {
     return none
   }
 

@@ -89,9 +89,10 @@ fn Timetable.add_first(
   first.begin(Course { at: 0, position: 0, speed: plan.settings.push_speed }, 0)
   first.chart_to_brake(route)
   index = @entries.size
-  if index >= budget or not first.is_at_brake { return @firsts.push(none) }
+  if index >= budget { return @firsts.push(none) }
 
   @firsts.push(u32(index))
+  if not first.is_at_brake { return @entries.push(none) }
   @add(first, 0)
   if not route[first.stretch + 1..].any(stretch => stretch.has_brake()) { return }
 
