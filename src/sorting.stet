@@ -21,7 +21,7 @@ pub data Tuning {
 // until the last has ended.
 const shifts_per_core = 8
 
-type Job { plan: read Plan, layout: Layout, wagons: read Wagons, shift_size: Int }
+type Job { plan: read Plan, layout: read Layout, wagons: read Wagons, shift_size: Int }
 
 // With `is_brief`, the outcome has no arrivals.
 pub fn sort(plan: Plan, wagons: Wagons, is_brief: Bool, tuning: Tuning) -> Outcome {
@@ -35,14 +35,11 @@ pub fn sort(plan: Plan, wagons: Wagons, is_brief: Bool, tuning: Tuning) -> Outco
     var may_mend = false
     if cores > 1 and not total.strays.is_empty() and not has_tried_mending {
       has_tried_mending = true
-      may_mend = job.soon_forgets(rest, (wagons.size() - rest.next_wagon) / (4 * cores))
+      may_mend = job.soon_forgets(rest, (wagons.size() - rest.next_wagon) / cores)
     }
 
-    for lane in if may_mend {
-      job.run_and_mend(rest, cores)
-    } else {
-      job.run_ahead(rest, total, cores)
-    } {
+    lanes = if may_mend { job.run_and_mend(rest, cores) } else { job.run_ahead(rest, total, cores) }
+    for lane in take lanes {
       for shift in lane {
         if shift.start != rest { break }
         add_shift(edit total, shift, is_brief)
@@ -55,13 +52,15 @@ pub fn sort(plan: Plan, wagons: Wagons, is_brief: Bool, tuning: Tuning) -> Outco
 
 // Runs only as far ahead as the forecast is likely to hold, going by the strays so far.
 fn Job.run_ahead(self, rest: Rest, so_far: Outcome, cores: Int) -> List<List<Shift>> {
-  clear_shifts = so_far.pushed / @shift_size / (2 * so_far.strays.size + 1)
-  if cores == 1 or clear_shifts < 2 { return [[@run_shift(rest)]] }
+  between_strays = so_far.pushed / (so_far.strays.size + 1)
+  least_size = @shift_size.ceil_div(16)
+  if cores == 1 or between_strays < 2 * least_size { return [[@run_shift(rest)]] }
 
   // Short lanes even out the cores' shares.
-  shifts = clear_shifts.clamp(cores, cores * shifts_per_core)
+  size = (between_strays / (2 * cores)).clamp(least_size, @shift_size)
+  shifts = (between_strays / (2 * size)).clamp(cores, cores * shifts_per_core)
   lanes = min(shifts, 8 * cores)
-  @run_lanes(rest, lanes, shifts / lanes)
+  Job { ..self, shift_size: size }.run_lanes(rest, lanes, shifts / lanes)
 }
 
 // Splits all that's left among the cores, though strays will spoil the forecasts. Each lane is then
