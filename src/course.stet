@@ -53,7 +53,7 @@ pub inline fn ticks_to_hit(gap: Int, speed: Int, acceleration: Int, most: Int) -
   if ticks <= nearest { ticks } else { none }
 }
 
-// What a sensor records, which the course has passed in its first tick.
+// What a sensor records, which was passed in the tick that the course is from.
 pub inline fn Course.time_at(self, sensor: Int) -> Int {
   controller.sensor_time(@at, sensor - (@position - @speed), @speed)
 }
@@ -68,7 +68,5 @@ pub inline fn Course.time_ahead_at(self, sensor: Int) -> Int {
 
 // A stall is noticed in the tick before it would happen.
 pub inline fn Course.ticks_to_stall(self) -> Int {
-  slowing = max(-@acceleration, 1)
-  max((@speed - stall_speed) / slowing, Int(@acceleration >= 0) * (longest_roll - 2))
-    .clamp(0, longest_roll - 2)
+  if @acceleration < 0 { (@speed - stall_speed) / -@acceleration } else { longest_roll }
 }

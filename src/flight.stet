@@ -51,7 +51,7 @@ pub data Flight {
   // After the last leg there's one that stays where the flight ends, and one that never begins.
   legs: [Leg; most_legs] = [Leg {}; most_legs],
   leg_count: Int = 0,
-  // or else it ends early, at something that it takes events to follow
+  // If it doesn't come to rest, it ends at something that it takes events to follow.
   comes_to_rest: Bool = false,
   measured_friction: Int? = none,  // at its last brake
   uncut: Uncut = Uncut {},
@@ -61,8 +61,8 @@ pub data Flight {
   stretch: Int = 0,
   is_at_brake: Bool = false,
   reading: Reading = Reading { speed: 0, friction: 0 },
-  brake_opens_at: Int? = none,
-  entry: Int = 0,
+  brake_opens_at: Int? = none,  // if that's already decided for the next brake
+  timetable_entry: Int = 0,
 }
 
 // The route to each siding, or an empty one if flights can't go there.
@@ -83,7 +83,12 @@ pub fn routes_of(plan: Plan) -> List<List<Stretch>> {
   routes
 }
 
-// Readies a flight to be charted from the start of one of its route's stretches.
+// Readies a flight to be charted from its push.
+pub inline fn Flight.begin_at_crest(edit self, settings: Settings) {
+  @begin(Course { at: 0, position: 0, speed: settings.push_speed }, 0)
+}
+
+// The same, from the tick in which it has entered a track of this stretch.
 pub inline fn Flight.begin(edit self, course: Course, stretch: Int) {
   @leg_count = 0
   @measured_friction = none

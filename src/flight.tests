@@ -16,7 +16,7 @@ test "a flight is where a lone wagon is, in every tick" {
       resting_place: layout.tracks[layout.sidings[siding].track].end,
     },
   ]
-  flights[0].begin(Course { at: 0, position: 0, speed: layout.settings.push_speed }, 0)
+  flights[0].begin_at_crest(layout.settings)
   chart(edit flights, routes_of(layout), layout.settings)
 
   for tick in 0..=flights[0].last_tick() {

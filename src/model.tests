@@ -2,6 +2,7 @@
 // that the real yard issues, works out from the track's geometry where every wagon must then be,
 // and checks the rules in every tick.
 import random
+import ./outcome { Arrival, Outcome, Stray }
 import ./plan { Plan }
 import ./train
 import ./wagons { Wagons }
@@ -218,6 +219,37 @@ fn Model.accelerate(edit self, yard: Yard, group: Int) {
 
     body.acceleration = if body.is_hauled { 0 } else { force }
   }
+}
+
+// What a finished yard has come to.
+pub fn outcome_of(yard: Yard) -> Outcome {
+  var total = Outcome {
+    ..Outcome(yard.plan.sidings.size),
+    pushed: yard.runs.size,
+    ticks: yard.now,
+    pauses: yard.pauses.size,
+    paused_ticks: yard.pauses.sum(pause => (pause.until else pause.from) - pause.from),
+    paused_for: yard.paused_for(),
+  }
+
+  for wagon, run in yard.runs {
+    coupling = run.coupling else panic("every wagon has coupled by the end")
+    var arrival = Arrival()
+    arrival.couple(wagon, coupling.against, coupling.speed, coupling.is_on_the_move)
+    if run.measured_friction is some(friction) { arrival.measure(friction) }
+    if run.has_stalled { arrival.stall() }
+    total.arrivals.extend([arrival])
+    total.count_coupling(arrival)
+
+    entry = yard.ledger.entries[wagon]
+    if entry.stage == :drawn_off { total.drawn_off[entry.siding] += 1 }
+    if entry.stage == :standing { total.standing[entry.siding] += 1 }
+    if run.stray_cause is some(cause) {
+      total.strays.push(Stray { wagon, siding: u32(entry.siding), cause })
+    }
+  }
+
+  total
 }
 
 // A small yard in which much goes wrong: short sidings, fast pushing, and a wide range of friction.

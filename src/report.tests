@@ -1,5 +1,5 @@
 import random
-import ./model { rough_yard }
+import ./model { outcome_of, rough_yard }
 import ./plain_report
 import ./wagons { Wagons }
 import ./yard { Yard }
@@ -7,7 +7,7 @@ import ./yard { Yard }
 fn check_against_plain(take yard: Yard) {
   yard.run_to_end()
   sorted = Train { wagons: Wagons.of(yard.wagons), names: yard.names }
-  result = yard.outcome()
+  result = outcome_of(yard)
   columns = Columns(yard.plan, sorted, result)
   var lines = copy columns.heading.bytes
   for batch in 0..sorted.names.batch_count() {

@@ -2,7 +2,8 @@
 // works on a cut only in the few ticks in which something happens to it.
 //
 // Between those ticks a cut keeps one course. It watches just one thing, the tail of whatever is
-// next ahead on its route, which it finds from the queues of its switches.
+// next ahead on its route, which it finds from the queues of its switches. A wagon that meets
+// nothing needs no such ticks at all (sorter_flying.stet).
 //
 // Wagons are pushed in bursts, which end when everything has stopped. Only the present burst is
 // held, and a wagon in it is known as a car, by its place in the burst.
@@ -53,7 +54,7 @@ data Section {
   start: Int,
   end: Int,
   pull: Int,
-  brake_end: Int,       // before the start, if there's no brake
+  brake_end: Int,       // negative if there's no brake
   sidings: (Int, Int),  // the first that it leads to, and the one after the last
   first_right: Int,     // the first siding that's reached by the right branch
   right: Int,
@@ -96,8 +97,8 @@ data Cut {
   length: Int,
   size: Int = 1,
   last_car: Int,
-  hauled_until: Int = -1,
-  bumped_at: Int = -1,  // the last tick in which its cars didn't all move by its speed
+  hauled_until: Int = -1,  // the tick in which the slope took it from the haul chain
+  bumped_at: Int = -1,     // the last tick in which its cars didn't all move by its speed
   stands_in: Int = nobody,
   watch: Watch = Watch {},
   watcher: Int = nobody,  // the cut that's watching this one

@@ -13,6 +13,8 @@ const chart_batch = 32
 // Whether a car is on its flight, and what comes at the end of that.
 type Mode = landed | to_rest | to_land | to_stray
 
+data Ending { tick: Int, mode: Mode }
+
 // Charts flights for the next wagons, up to the first that will have no room.
 fn Sorter.chart_ahead(edit self) {
   first = @cars.size
@@ -20,6 +22,7 @@ fn Sorter.chart_ahead(edit self) {
   upcoming = min(@wagons.size() - next, chart_batch)
   @flights.grow_to(first + upcoming, Flight {})
 
+  // They book their room for the while, so that each is aimed behind the last.
   var count = 0
   while count < upcoming {
     wagon = @wagons.at(next + count)
@@ -29,7 +32,7 @@ fn Sorter.chart_ahead(edit self) {
     flight.siding = wagon.destination
     flight.friction = wagon.friction
     flight.resting_place = resting_place
-    flight.begin(Course { at: 0, position: 0, speed: @plan.settings.push_speed }, 0)
+    flight.begin_at_crest(@plan.settings)
     flight.is_charted = @routes[wagon.destination].is_empty()
     @stocks[wagon.destination].length += wagon.length()
     count += 1
@@ -52,8 +55,9 @@ fn Sorter.chart_again(edit self, car: Int) {
 
 // Sends off a car that has just been pushed.
 inline fn Sorter.take_off(edit self, car: Int) {
+  // A stray has changed the bookings since it was charted.
   if @flights[car].resting_place != @cars[car].resting_place {
-    @flights[car].begin(Course { at: 0, position: 0, speed: @plan.settings.push_speed }, 0)
+    @flights[car].begin_at_crest(@plan.settings)
     @flights[car].resting_place = @cars[car].resting_place
     @timetable.look_up(edit @flights[car..car + 1], @routes, @plan.settings)
     @chart_again(car)
@@ -111,8 +115,6 @@ inline fn Sorter.check_flight(edit self, car: Int, level: Int) {
   }
 }
 
-data Ending { tick: Int, mode: Mode }
-
 // The first tick, up to `most`, in which a flight comes to a brake that a cut has left closed.
 fn Sorter.closed_brake_ahead(self, car: Int, most: Int) -> Int? {
   start = @cars[car].flight_start
@@ -156,12 +158,8 @@ inline fn Sorter.follow_flight(edit self, car: Int, link: Link, edit point: Poin
         and @cars[other.leader].cut.stands_in == own.siding
         and standing[0].position - other.length == own.resting_place)
     clear_at = if is_in_place { known_until } else { never_reached }
-    return if headway.follow(own, edit point, ahead, never_reached, never_reached, clear_at)
-        == :clear {
-      none
-    } else {
-      :to_land
-    }
+    verdict = headway.follow(own, edit point, ahead, never_reached, never_reached, clear_at)
+    return if verdict == :clear { none } else { :to_land }
   }
 
   if own.legs[point.leg].course().position_at(point.tick) <= section.last_chance {
@@ -177,10 +175,8 @@ inline fn Sorter.follow_flight(edit self, car: Int, link: Link, edit point: Poin
 
   // It's too late for the switch, so it follows the other over it.
   @cars[car].missed_fork = section.end
-  if headway.follow(own, edit point, ahead, section.end, never_reached, never_reached)
-      != :at_limit {
-    return :to_land
-  }
+  to_fork = headway.follow(own, edit point, ahead, section.end, never_reached, never_reached)
+  if to_fork != :at_limit { return :to_land }
 
   tail = ahead.tail_at(point.tick + 1)
   if tail < own.legs[point.leg].course().position_at(point.tick + 1) { return :to_land }
@@ -306,7 +302,8 @@ fn Sorter.is_overbooked(self, car: Int) -> Bool {
   wagon.resting_place - wagon.length < @buffer_of(wagon.siding) - @plan.sidings[wagon.siding].room
 }
 
-// Charts again the flights behind a stray that it may have made a difference to.
+// Charts again the flights behind a stray that it may have made a difference to. Unless the tick is
+// over, a brake that one of them comes to in this tick is set for the new bookings.
 fn Sorter.revise_flights(edit self, stray: Int, is_tick_over: Bool) {
   var has_changed = false
   for car in stray + 1..@cars.size {

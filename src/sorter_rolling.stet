@@ -104,11 +104,7 @@ fn Sorter.set_course(edit self, leader: Int) {
   size = @cars[leader].cut.size
   @apply_force(leader, edit course, if size == 1 { force } else { force.floor_div(size) })
 
-  // A stall is noticed in the tick before it would happen.
-  if course.acceleration < 0 {
-    most = min(most, (course.speed - stall_speed) / -course.acceleration)
-  }
-
+  most = min(most, course.ticks_to_stall())
   @cars[leader].cut.course = course
   @look_ahead(leader)
   edit cut = @cars[leader].cut
@@ -173,19 +169,13 @@ inline fn ticks_to_event(course: Course, watch: Watch, distance: Int, most: Int)
 // the course changes first, it's worked out again.
 inline fn Sorter.foresee_second_sensor(edit self, leader: Int) {
   course = @cars[leader].cut.course
-  most = @cars[leader].cut.due - @now
   var car = leader
   while car != nobody {
     edit wagon = @cars[car]
     section = @sections[wagon.track]
-    distance = section.start + sensor_spacing - (course.position - wagon.setback)
-    if section.has_brake() and distance >= 0 {
-      ticks = ticks_to_pass(distance, course.speed, course.acceleration, most)
-      if ticks <= most {
-        reached = distance - motion.travel(course.speed, course.acceleration, ticks - 1)
-        tick = course.at + ticks
-        wagon.sensor_times[1] = controller.sensor_time(tick, reached, course.speed_at(tick))
-      }
+    leader_at_sensor = section.start + sensor_spacing + wagon.setback
+    if section.has_brake() and course.position <= leader_at_sensor {
+      wagon.sensor_times[1] = course.time_ahead_at(leader_at_sensor)
     }
 
     car = wagon.next_in_cut

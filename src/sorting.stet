@@ -146,4 +146,7 @@ fn add_shift(edit total: Outcome, shift: Shift, is_brief: Bool) {
   total.pauses += shift.pauses
   total.paused_ticks += shift.paused_ticks
   total.paused_for = shift.paused_for
+  if total.standing.sum() + total.drawn_off.sum() != total.pushed {
+    panic("the sidings have had every wagon that was pushed, and no other")
+  }
 }

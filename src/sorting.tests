@@ -1,5 +1,5 @@
 import random
-import ./model { rough_yard }
+import ./model { outcome_of, rough_yard }
 import ./motion
 import ./train
 import ./yard { Yard }
@@ -7,7 +7,7 @@ import ./yard { Yard }
 fn check_against_yard(take yard: Yard, tuning: Tuning) {
   fast = sort(yard.plan, Wagons.of(yard.wagons), is_brief: false, tuning)
   yard.run_to_end()
-  expect fast == yard.outcome()
+  expect fast == outcome_of(yard)
 }
 
 fn small_tuning(choice: Int) -> Tuning {

@@ -10,8 +10,7 @@ import ./plan { Plan, Settings }
 import ./route { Stretch }
 import ./wagons { Wagon, Wagons }
 
-// The frictions are those of this many wagons at the head of the train. Any others aren't looked
-// up.
+// Only the frictions of this many wagons, at the head of the train, are in the table.
 const sample_size = 4096
 
 // An entry is only worth charting if it's used many times, and stays in the processor's cache.
@@ -86,7 +85,7 @@ fn Timetable.add_first(
 ) {
   route = routes[siding]
   var first = Flight { siding, friction }
-  first.begin(Course { at: 0, position: 0, speed: plan.settings.push_speed }, 0)
+  first.begin_at_crest(plan.settings)
   first.chart_to_brake(route)
   index = @entries.size
   if index >= budget { return @firsts.push(none) }
@@ -134,6 +133,7 @@ pub fn Timetable.look_up(
   routes: [List<Stretch>],
   settings: Settings,
 ) {
+  // The holds are all worked out before any is used, so that their square roots overlap.
   for edit each in flights {
     column = Int(@frictions.get(each.friction) else 0)
     index = @firsts[@shapes[each.siding] + column] else continue
@@ -150,12 +150,12 @@ pub fn Timetable.look_up(
       each.resting_place,
     )
     each.brake_opens_at = first.course.at + hold
-    each.entry = index
+    each.timetable_entry = index
   }
 
   for edit each in flights {
     opens_at = each.brake_opens_at else continue
-    first = @entries[each.entry] else continue
+    first = @entries[each.timetable_entry] else continue
     @apply(first, edit each)
     later = first.later.0 + (opens_at - first.course.at - first.least_hold)
     if first.later.0 <= later < first.later.1 and @entries[later] is some(second) {

@@ -1,4 +1,7 @@
-// The simulation. In each tick the wagons move, then the brakes and switches answer to where
+// The simulation that's watched, which has the whole yard as it is at any time. It's also the plain
+// version that the much faster sorter is tested against.
+//
+// In each tick the wagons move, then the brakes and switches answer to where
 // they've got to, and then the next wagon is pushed if it's due.
 //
 // A wagon is known by its place in the train. Wagons can't overtake, so the one ahead always has a
@@ -7,7 +10,7 @@ import ./controller
 import ./ledger { Ledger }
 import ./motion
 import ./names { Names }
-import ./outcome { Arrival, Outcome, Stray, StrayCause }
+import ./outcome { StrayCause }
 import ./plan { Plan, haul_speed, sensor_spacing, stall_speed }
 import ./switch { Approach, Switch }
 import ./train { Train }
@@ -120,37 +123,6 @@ pub fn Yard.is_stray(self, wagon: Int) -> Bool {
 }
 
 pub fn Yard.stray_count(self) -> Int { @runs.count(run => run.stray_cause is not none) }
-
-// What a finished yard has come to.
-pub fn Yard.outcome(self) -> Outcome {
-  var total = Outcome {
-    ..Outcome(@plan.sidings.size),
-    pushed: @runs.size,
-    ticks: @now,
-    pauses: @pauses.size,
-    paused_ticks: @pauses.sum(pause => (pause.until else pause.from) - pause.from),
-    paused_for: @paused_for(),
-  }
-
-  for wagon, run in @runs {
-    coupling = run.coupling else panic("every wagon has coupled by the end")
-    var arrival = Arrival()
-    arrival.couple(wagon, coupling.against, coupling.speed, coupling.is_on_the_move)
-    if run.measured_friction is some(friction) { arrival.measure(friction) }
-    if run.has_stalled { arrival.stall() }
-    total.arrivals.extend([arrival])
-    total.count_coupling(arrival)
-
-    entry = @ledger.entries[wagon]
-    if entry.stage == :drawn_off { total.drawn_off[entry.siding] += 1 }
-    if entry.stage == :standing { total.standing[entry.siding] += 1 }
-    if run.stray_cause is some(cause) {
-      total.strays.push(Stray { wagon, siding: u32(entry.siding), cause })
-    }
-  }
-
-  total
-}
 
 fn Yard.tick(edit self) {
   @now += 1
