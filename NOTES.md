@@ -15,7 +15,8 @@ The spec is a short brief, so these were decided here. The club may want other a
 3. No wagon is pushed over the hill while its siding has no room for it.
 4. Wagons never pass through each other, or through a buffer stop.
 5. The controller is never told a wagon's friction. It has only what its sensors measure.
-6. The same plan and wagons always give the same result, whether or not it's watched.
+6. The same plan and wagons always give the same result, whether or not it's watched, and on any
+   number of cores. So a change to how wagons move has to be made in both the yard and the sorter.
 
 ## Other rules that a user would notice
 - All wagons weigh the same. Slopes, sensors and brakes act at a wagon's front.

@@ -36,7 +36,7 @@ A wagon has the color and initial of its destination, and a stray has a red `!`.
     ./hump examples/club.plan --random 30 --push 200 --play --speed 4  # too fast, so some stray
     ./hump examples/club.plan --random 5000 --brief                  # no line for each wagon
 
-The last takes about 0.02 s, and a million wagons take 4 s and 600 MB. `--help` lists the options.
+The last takes about 2 ms, and a million wagons take 0.06 s and 10 MB. `--help` lists the options.
 The exit code is 0 for a run, even one with strays, 1 for a mistake in a file, 2 for a wrong command
 line or a file that can't be read, and 3 if output was lost.
 
@@ -73,23 +73,49 @@ is from 0 to 200 thousandths of its weight, and is hidden from the controller.
 The brakes are timed for one wagon rolling alone. Wagons that catch each other up couple on the move,
 and are then more likely to stall or to arrive hard, so push more slowly if the report has many.
 
+## Speed
+There are two simulations, which give the same result. The *yard* (src/yard.stet) has everything as it
+is at any time, and is what `--play` and `--at` draw. The *sorter* (src/sorter.stet) works out the
+report. It charts each wagon's whole run at once, and follows only those that meet another.
+
+`bench/loads.sh PROGRAM...` times these loads. The lists have 500,000 wagons and get the full report,
+and examples/wide.plan has 32 sidings. The times are for four cores, and `STET_CORES=1` uses just one.
+
+| Load | Time | Memory |
+|-|-|-|
+| club.plan at 50 mm/s | 40 ms | 22 MB |
+| club.plan at 150 mm/s | 75 ms | 22 MB |
+| wide.plan at 50 mm/s | 42 ms | 23 MB |
+| wide.plan at 150 mm/s | 255 ms | 24 MB |
+| club.plan, `--random 1000000 --brief` | 58 ms | 10 MB |
+
+The cores share a run by forecasting how full the sidings will be. So the sorting stays on one core if
+the plan has no engine, or if it has many sidings and over one wagon in 128 strays, as in the fourth.
+
 ## What's proved, checked and tested
-**Proved**
-- The interlock throws a switch exactly when it's set the wrong way, and the next wagon, at the top
-  speed that it's given, can't get there before the blades settle. Finding that wagon and that speed
-  is only tested.
+**Proved, for both simulations**
+- A wagon that's at the clearance that a switch needs, at the top speed that it's given, can't get
+  there before the blades settle. Finding that wagon and that speed is only tested.
+
+**Proved, for the yard that's watched.** The sorter has its own books and no moving blades, so for the
+report these are only tested.
+- The interlock throws a switch exactly when it's set the wrong way and the next wagon has that
+  clearance.
 - The ledger lets a wagon go exactly when it fits in its siding with all those that are in it or bound
   for it. Its count of the room always matches its entries, and a change to one wagon's entry leaves
   all the others as they were. That the entries match where the wagons roll is only tested.
 
-**Checked in every run,** which would stop with an error
-- No wagon's front reaches a moving switch, and wagons leave each track in order.
-- A wagon goes from waiting to rolling to standing to drawn off, and never repeats a stage.
+**Checked as it runs,** which would stop with an error
+- In the yard, no wagon's front reaches a moving switch, and wagons leave each track in order. A wagon
+  goes from waiting to rolling to standing to drawn off, and never repeats a stage.
+- In the sorter, the sidings have had exactly as many wagons as were pushed.
 
 **Only tested**
-- On generated yards, a plain model agrees on every wagon's position in every millisecond. It also
-  checks that no switch moves beneath a wagon, no two wagons overlap, none is pushed without room, and
-  each ends where the ledger says.
+- On generated yards, a plain model agrees with the yard on every wagon's position in every
+  millisecond. It also checks that no switch moves beneath a wagon, no two wagons overlap, none is
+  pushed without room, and each ends where the ledger says.
 - Leaping over quiet stretches gives exactly the state that stepping through them does.
+- The sorter comes to the same outcome as the yard, however the run is shared among cores.
+- The quick reader of wagon lists and the report agree with plain versions of them.
 - The friction estimates, the brakes' timing, the file formats, the report and the pictures.
 - The report on a million wagons accounts for each one once.
