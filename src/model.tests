@@ -1,11 +1,12 @@
-// A plain model of the yard's physics, with no queues, cuts or bookings. It's given the commands
-// that the real yard issues, works out from the track's geometry where every wagon must then be,
-// and checks the rules in every tick.
+// A plain model of the yard, with no queues, cuts or ledger. It takes no commands from the real
+// one. In every tick it works out from the track's geometry where each wagon must be, decides
+// afresh about every switch, brake and push, and checks the rules.
 import random
-import ./outcome { Arrival, Outcome, Stray }
+import ./controller
+import ./outcome { Arrival, Outcome, Stray, StrayCause }
 import ./plan { Plan }
 import ./train
-import ./wagons { Wagons }
+import ./wagons { Wagon, Wagons }
 import ./yard { Yard }
 
 const mm = 10_000_000
@@ -13,81 +14,143 @@ const mm_per_second = 10_000
 
 data Body {
   front: Int = 0,
+  was_at: Int = 0,  // a tick ago
   speed: Int,
   acceleration: Int = 0,
   route: List<Int> = [0],  // every track that its front has been on
   group: Int,              // the first of the wagons that it's coupled to
+  bound_for: Int,
+  stray_cause: StrayCause? = none,
+  sensor_times: [Int; 3] = [0; 3],
   stands_in: Int? = none,
   is_hauled: Bool = false,
   is_gone: Bool = false,
   coupled: (Int, Int)? = none,  // the tick and the speed
 }
 
-pub type Model { bodies: List<Body>, is_right: List<Bool>, engine_siding: Int? }
+data Blades { is_right: Bool = false, settle_at: Int = 0 }
 
-pub fn Model.new(yard: Yard) -> Model {
-  var model = Model { bodies: [], is_right: yard.plan.tracks.map(_ => false), engine_siding: none }
-  model.obey(yard)
+pub type Model {
+  plan: Plan,
+  wagons: List<Wagon>,
+  now: Int = 0,
+  bodies: List<Body> = [],
+  blades: List<Blades>,       // for each track
+  brakes_open_at: List<Int>,  // likewise
+  next_push_at: Int = 0,
+  overfull: List<Int> = [],  // sidings, in the order that they became so
+  paused_for: Int? = none,
+  engine_leaves_at: Int? = none,
+}
+
+pub fn Model.new(take plan: Plan, take wagons: List<Wagon>) -> Model {
+  blades = List.filled(plan.tracks.size, Blades {})
+  brakes_open_at = List.filled(plan.tracks.size, 0)
+  var model = Model { plan, wagons, blades, brakes_open_at }
+  model.decide()
   model
 }
 
-// Follows the real yard through the tick that it has just made.
-pub fn Model.follow(edit self, yard: Yard) {
-  for wagon in 0..@bodies.size {
-    if @bodies[wagon].group == wagon and @bodies[wagon].stands_in is none { @roll(yard, wagon) }
+pub fn Model.tick(edit self) {
+  @now += 1
+  moving = List.filled_by(@bodies.size, wagon => wagon)
+    .filter(wagon => @bodies[wagon].stands_in is none)
+  for wagon in moving {
+    if @bodies[wagon].group == wagon { @roll(wagon) }
   }
 
-  @obey(yard)
+  in_turn = moving.sorted_by(wagon => @bodies[wagon].group)
+  for wagon in in_turn { @pass_marks(wagon) }
+  for wagon in in_turn {
+    siding = @bodies[wagon].stands_in else continue
+    if siding != @bodies[wagon].bound_for { @divert(wagon, siding, :blocked(u32(siding))) }
+  }
+
+  @decide()
+}
+
+// The real yard has every wagon, switch and brake just as the model has.
+pub fn Model.check_against(self, yard: Yard) {
+  expect yard.now == @now and yard.runs.size == @bodies.size and yard.paused_for() == @paused_for
+  expect yard.brakes_open_at == @brakes_open_at
+  for track, switch in yard.switches {
+    expect Blades { is_right: switch.side == :right, settle_at: switch.settles_at } == @blades[track]
+  }
+
   for wagon, body in @bodies {
-    expect yard.runs[wagon].front == body.front
-    expect yard.runs[wagon].coupling.map(coupling => (coupling.tick, coupling.speed))
-      == body.coupled
+    run = yard.runs[wagon]
+    expect run.front == body.front and run.stray_cause == body.stray_cause
+    expect run.coupling.map(coupling => (coupling.tick, coupling.speed)) == body.coupled
+    expect yard.ledger.entries[wagon].siding == body.bound_for
   }
 }
 
 // Every wagon is where the ledger says, and is a stray if that isn't its destination.
 pub fn Model.check_account(self, yard: Yard) {
-  expect yard.ledger.entries.size == yard.wagons.size
+  expect yard.ledger.entries.size == @wagons.size
   for wagon, entry in yard.ledger.entries {
     body = @bodies.get(wagon) else {
-      expect entry.stage == :waiting and yard.plan.settings.engine_ticks is none
+      expect entry.stage == :waiting and @plan.settings.engine_ticks is none
       continue
     }
 
     expect entry.stage == if body.is_gone { :drawn_off } else { :standing }
     expect entry.siding == body.stands_in
-    expect yard.is_stray(wagon) == (body.stands_in != yard.wagons[wagon].destination)
+    expect yard.is_stray(wagon) == (body.stands_in != @wagons[wagon].destination)
     expect yard.is_stray(wagon) == (yard.runs[wagon].stray_cause is not none)
   }
 }
 
-fn Model.next_track(self, plan: Plan, track: Int) -> Int? {
-  match plan.tracks[track].exit {
+fn Body.track(self) -> Int { @route[@route.size - 1] }
+
+fn Model.tail(self, wagon: Int) -> Int { @bodies[wagon].front - @wagons[wagon].length() }
+
+fn Model.next_track(self, track: Int) -> Int? {
+  match @plan.tracks[track].exit {
     :buffer => none
     :onward => track + 1
-    :switch(right) => if @is_right[track] { right } else { track + 1 }
+    :switch(right) => if @blades[track].is_right { right } else { track + 1 }
   }
 }
 
-fn Model.tail(self, yard: Yard, wagon: Int) -> Int {
-  @bodies[wagon].front - yard.wagons[wagon].length()
+// The sidings that can be reached from a track, from left to right.
+fn Model.sidings_below(self, track: Int) -> List<Int> {
+  match @plan.tracks[track].exit {
+    :buffer => [@plan.sidings.find_where(siding => siding.track == track) else panic("it's listed")]
+    :onward => @sidings_below(track + 1)
+    :switch(right) => @sidings_below(track + 1) + @sidings_below(right)
+  }
+}
+
+// The length of the wagons before `end` that are in a siding or bound for it.
+fn Model.booked(self, siding: Int, end: Int) -> Int {
+  var length = 0
+  for wagon, body in @bodies[..end] {
+    if body.bound_for == siding and not body.is_gone { length += @wagons[wagon].length() }
+  }
+
+  length
+}
+
+fn Model.room_left(self, siding: Int) -> Int {
+  @plan.sidings[siding].room - @booked(siding, @bodies.size)
 }
 
 // The tracks that a wagon has been on, and then those ahead of it as the switches now lie.
-fn Model.line(self, plan: Plan, wagon: Int) -> List<Int> {
+fn Model.line(self, wagon: Int) -> List<Int> {
   var line = copy @bodies[wagon].route
-  while @next_track(plan, line[line.size - 1]) is some(next) { line.push(next) }
+  while @next_track(line[line.size - 1]) is some(next) { line.push(next) }
   line
 }
 
 // The wagon whose tail is the nearest on the line ahead.
-fn Model.wagon_ahead(self, yard: Yard, wagon: Int, line: [Int]) -> Int? {
+fn Model.wagon_ahead(self, wagon: Int, line: [Int]) -> Int? {
   var nearest: Int? = none
   for other, body in @bodies {
-    tail = @tail(yard, other)
+    tail = @tail(other)
     if body.is_gone or tail < @bodies[wagon].front { continue }
-    under_tail = body.route.last_where(track => yard.plan.tracks[track].start <= tail) else 0
-    if line.has(under_tail) and (nearest is not some(best) or tail < @tail(yard, best)) {
+    under_tail = body.route.last_where(track => @plan.tracks[track].start <= tail) else 0
+    if line.has(under_tail) and (nearest is not some(best) or tail < @tail(best)) {
       nearest = other
     }
   }
@@ -96,34 +159,33 @@ fn Model.wagon_ahead(self, yard: Yard, wagon: Int, line: [Int]) -> Int? {
 }
 
 // Whether two wagons are both on some piece of track.
-fn Model.do_overlap(self, yard: Yard, wagon: Int, other: Int) -> Bool {
+fn Model.do_overlap(self, wagon: Int, other: Int) -> Bool {
   if @bodies[other].is_gone { return false }
   last_shared = @bodies[wagon].route.last_where(track => @bodies[other].route.has(track)) else 0
-  end = min(yard.plan.tracks[last_shared].end, min(@bodies[wagon].front, @bodies[other].front))
-  max(@tail(yard, wagon), @tail(yard, other)) < end
+  end = min(@plan.tracks[last_shared].end, min(@bodies[wagon].front, @bodies[other].front))
+  max(@tail(wagon), @tail(other)) < end
 }
 
-fn Model.roll(edit self, yard: Yard, wagon: Int) {
-  line = @line(yard.plan, wagon)
-  siding = yard.plan.tracks[line[line.size - 1]]
-  ahead = @wagon_ahead(yard, wagon, line)
-  gap = (ahead.map(other => @tail(yard, other)) else siding.end) - @bodies[wagon].front
+fn Model.roll(edit self, wagon: Int) {
+  line = @line(wagon)
+  siding = @plan.tracks[line[line.size - 1]]
+  ahead = @wagon_ahead(wagon, line)
+  gap = (ahead.map(other => @tail(other)) else siding.end) - @bodies[wagon].front
   expect gap >= 0
-  for other in 0..wagon { expect not @do_overlap(yard, wagon, other) }
+  for other in 0..wagon { expect not @do_overlap(wagon, other) }
 
   speed = @bodies[wagon].speed + @bodies[wagon].acceleration
   for edit body in @bodies {
     if body.group != wagon { continue }
     body.speed = speed
+    body.was_at = body.front
     body.front += min(speed, gap)
-    if body.front > yard.plan.tracks[body.route[body.route.size - 1]].end {
-      body.route.push(line[body.route.size])
-    }
+    if body.front > @plan.tracks[body.track()].end { body.route.push(line[body.route.size]) }
   }
 
   if speed <= gap { return }
   if ahead is some(other) and @bodies[other].stands_in is none {
-    @bodies[wagon].coupled = (yard.now, (speed - @bodies[other].speed).abs())
+    @bodies[wagon].coupled = (@now, (speed - @bodies[other].speed).abs())
     group = @bodies[other].group
     for edit body in @bodies {
       if body.group == wagon { body.group = group }
@@ -136,7 +198,7 @@ fn Model.roll(edit self, yard: Yard, wagon: Int) {
       body.is_hauled = false
     }
   } else {
-    @bodies[wagon].coupled = (yard.now, speed)
+    @bodies[wagon].coupled = (@now, speed)
     stands_in = if ahead is some(other) { @bodies[other].stands_in } else { siding.first_siding }
     for edit body in @bodies {
       if body.group == wagon { body.stands_in = stands_in }
@@ -144,67 +206,144 @@ fn Model.roll(edit self, yard: Yard, wagon: Int) {
   }
 }
 
-fn Model.obey(edit self, yard: Yard) {
-  if @engine_siding is some(siding) and (yard.engine is not some(visit) or visit.from == yard.now) {
-    expect @bodies.all(body => body.stands_in is not none)
-    for edit body in @bodies {
-      if body.stands_in == siding { body.is_gone = true }
+// Deals with the sensors and the switch that a wagon's front has passed in this tick.
+fn Model.pass_marks(edit self, wagon: Int) {
+  body = copy @bodies[wagon]
+  track = body.track()
+  if body.route.size > 1 and body.was_at <= @plan.tracks[track].start {
+    above = body.route[body.route.size - 2]
+    @pass_sensors(wagon, above)
+
+    // A stray gets the siding with the most room, or the leftmost of those.
+    choices = @sidings_below(track)
+    if not choices.has(body.bound_for) {
+      siding = choices.sorted_by(choice => -@room_left(choice))[0]
+      @divert(wagon, siding, :no_gap(u32(above)))
     }
   }
 
-  @engine_siding = yard.engine?.siding
-  if yard.runs.size > @bodies.size { @push(yard) }
-  @obey_switches(yard)
+  @pass_sensors(wagon, track)
+}
+
+// The controller gets the sensors' times and the bookings, and nothing else about the wagon.
+fn Model.pass_sensors(edit self, wagon: Int, track: Int) {
+  if @plan.tracks[track].brake_end is none { return }
+  (was_at, front) = (@bodies[wagon].was_at, @bodies[wagon].front)
+  for sensor in 0..3 {
+    place = @plan.tracks[track].start + sensor * 60 * mm
+    if not was_at <= place < front { continue }
+
+    @bodies[wagon].sensor_times[sensor] =
+      controller.sensor_time(@now, place - was_at, front - was_at)
+    if sensor < 2 { continue }
+
+    reading = controller.measure(@bodies[wagon].sensor_times, @plan.tracks[track].pull)
+    siding = @bodies[wagon].bound_for
+    target = @plan.tracks[@plan.sidings[siding].track].end - @booked(siding, wagon)
+    opens_at = @now + controller.hold_ticks(@plan, track, reading, siding, target)
+    @brakes_open_at[track] = max(@brakes_open_at[track], opens_at)
+  }
+}
+
+fn Model.divert(edit self, wagon: Int, siding: Int, cause: StrayCause) {
+  @bodies[wagon].bound_for = siding
+  @bodies[wagon].stray_cause = @bodies[wagon].stray_cause else cause
+  @overfull.push_unique(siding)
+  @forget_cleared_sidings()
+}
+
+fn Model.forget_cleared_sidings(edit self) {
+  @overfull = @overfull.filter(siding => {
+    track = @plan.tracks[@plan.sidings[siding].track]
+    @booked(siding, @bodies.size) > track.end - track.start
+  })
+}
+
+fn Model.decide(edit self) {
+  if @engine_leaves_at == @now { @draw_off() }
+  @push_if_due()
+  if @engine_leaves_at is none
+      and @paused_for is not none
+      and @bodies.all(body => body.stands_in is not none) {
+    @engine_leaves_at = @plan.settings.engine_ticks.map(ticks => @now + ticks)
+  }
+
+  for track in 0..@plan.tracks.size {
+    if @plan.tracks[track].exit is :switch(right) { @work_switch(track, right) }
+  }
+
   for wagon in 0..@bodies.size {
-    if @bodies[wagon].group == wagon and @bodies[wagon].stands_in is none {
-      @accelerate(yard, wagon)
-    }
+    if @bodies[wagon].group == wagon and @bodies[wagon].stands_in is none { @accelerate(wagon) }
   }
 }
 
-// A switch never moves beneath a wagon.
-fn Model.obey_switches(edit self, yard: Yard) {
-  for track, switch in yard.switches {
-    is_right = switch.side == :right
-    if is_right != @is_right[track] {
-      expect switch.settles_at == yard.now + yard.plan.settings.throw_ticks
-    }
-
-    @is_right[track] = is_right
-    if yard.now > switch.settles_at or switch.settles_at == 0 { continue }
-
-    end = yard.plan.tracks[track].end
-    for wagon, body in @bodies {
-      if body.is_gone or not body.route.has(track) { continue }
-      expect body.front <= end - 60 * mm or @tail(yard, wagon) >= end
-    }
+fn Model.draw_off(edit self) {
+  for edit body in @bodies {
+    if body.stands_in == @paused_for { body.is_gone = true }
   }
+
+  @engine_leaves_at = none
+  @forget_cleared_sidings()
 }
 
-// A wagon is only pushed if it fits in with those that are in its siding or bound for it.
-fn Model.push(edit self, yard: Yard) {
-  wagon = yard.wagons[@bodies.size]
-  var needed = wagon.length()
+// A wagon is pushed as soon as the crest is clear, if it fits in with those that are in its siding
+// or bound for it, and no siding is overfull.
+fn Model.push_if_due(edit self) {
+  wagon = @wagons.get(@bodies.size) else return
+  if @now < @next_push_at { return }
+  @paused_for = @overfull.first()
+  if @paused_for is not none { return }
+
   for other, body in @bodies {
-    if body.is_gone { continue }
-    expect @tail(yard, other) >= 0
-    siding = body.stands_in else yard.ledger.entries[other].siding
-    if siding == wagon.destination { needed += yard.wagons[other].length() }
+    if not body.is_gone and @tail(other) < 0 { return }
   }
 
-  expect needed <= yard.plan.sidings[wagon.destination].room
-  @bodies.push(Body { speed: yard.plan.settings.push_speed, group: @bodies.size })
+  if wagon.length() > @room_left(wagon.destination) {
+    @paused_for = wagon.destination
+    return
+  }
+
+  speed = @plan.settings.push_speed
+  @next_push_at = @now + wagon.length().ceil_div(speed)
+  @bodies.push(Body { speed, group: @bodies.size, bound_for: wagon.destination })
 }
 
-fn Model.accelerate(edit self, yard: Yard, group: Int) {
+// A switch is thrown in any tick in which the foremost wagon on its track needs that, and is far
+// enough away.
+fn Model.work_switch(edit self, track: Int, right: Int) {
+  layout = @plan.tracks[track]
+  toe = layout.end - 60 * mm
+  var foremost: Int? = none
+  for wagon, body in @bodies {
+    if body.is_gone or not body.route.has(track) or @tail(wagon) >= layout.end { continue }
+    if foremost is not some(other) or body.front > @bodies[other].front { foremost = wagon }
+  }
+
+  body = @bodies[foremost else return]
+  if toe - body.front >= layout.top_speed * @plan.settings.throw_ticks {
+    is_right = @sidings_below(right).has(body.bound_for)
+    if is_right != @blades[track].is_right {
+      @blades[track] = Blades { is_right, settle_at: @now + @plan.settings.throw_ticks }
+    }
+  }
+
+  // A switch never moves beneath a wagon.
+  if 0 < @blades[track].settle_at and @now <= @blades[track].settle_at {
+    for wagon, other in @bodies {
+      if other.is_gone or not other.route.has(track) { continue }
+      expect other.front <= toe or @tail(wagon) >= layout.end
+    }
+  }
+}
+
+fn Model.accelerate(edit self, group: Int) {
   var total = 0, count = 0
   for wagon, body in @bodies {
     if body.group != group { continue }
-    index = body.route[body.route.size - 1]
-    track = yard.plan.tracks[index]
+    track = @plan.tracks[body.track()]
     is_in_brake = track.brake_end is some(end) and track.start + 120 * mm < body.front <= end
-    if is_in_brake and yard.now < yard.brakes_open_at[index] { total -= yard.plan.settings.grip }
-    total += track.pull - yard.wagons[wagon].friction
+    if is_in_brake and @now < @brakes_open_at[body.track()] { total -= @plan.settings.grip }
+    total += track.pull - @wagons[wagon].friction
     count += 1
   }
 

@@ -61,6 +61,25 @@ test "with no time to throw the switch, a wagon follows the one ahead" {
   expect yard.runs.map(run => run.stray_cause) == [none, :no_gap(1)]
 }
 
+test "a stray gets the siding with the most room of those that it can still reach" {
+  (b, c, expected) = each((600, 700, "c"), (700, 600, "b"), (700, 700, "b"))
+  yard = sorted(
+    """
+      push 500
+      track hill length 400 fall 50 to lead
+      track lead length 300 fall 5 to a fan
+      track fan length 9000 fall 20 to near far
+      track far length 900 fall 50 to b c
+      siding a length 2000 fall 5
+      siding near length 100 fall 5
+      siding b length {b} fall 5
+      siding c length {c} fall 5
+      """,
+    "near:0 a:5",
+  )
+  expect yard.places() == "near {expected}"
+}
+
 test "a good roller catches a bad one, and they go on together" {
   yard = sorted("push 300\n{fork}", "a:30 b:0")
   expect yard.coupling(1).is_on_the_move and yard.coupling(1).against == 0
@@ -146,10 +165,11 @@ test "a brake higher up hands a wagon to the next at the cruising speed" {
 }
 
 fn check_against_model(take yard: Yard) -> Yard {
-  var model = Model(yard)
+  var model = Model(yard.plan, yard.wagons)
   while not yard.is_finished() {
     yard.tick()
-    model.follow(yard)
+    model.tick()
+    model.check_against(yard)
   }
 
   model.check_account(yard)
