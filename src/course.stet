@@ -1,6 +1,6 @@
 // Steady acceleration over many ticks, and the exact tick in which it passes something.
 import ./controller
-import ./motion { longest_roll, travel }
+import ./motion { longest_roll, stepped, travel }
 import ./plan { stall_speed }
 
 // Where something is in the tick `at`, and how it goes on from there.
@@ -14,6 +14,13 @@ pub inline fn Course.speed_at(self, tick: Int) -> Int { @speed + @acceleration *
 
 // The same course, taken up from a later tick.
 pub inline fn Course.from(self, tick: Int) -> Course {
+  claim if tick >= @at {
+    every ticks in 0..Int.max_value() {
+      result.position + stepped(result.speed, result.acceleration, ticks)
+        == @position + stepped(@speed, @acceleration, tick - @at + ticks)
+    }
+  }
+
   Course {
     at: tick,
     position: @position_at(tick),
@@ -25,6 +32,16 @@ pub inline fn Course.from(self, tick: Int) -> Course {
 // The fewest ticks in which this motion goes further than `distance`, or `most + 1` if `most`
 // aren't enough. It mustn't have turned back by then.
 pub inline fn ticks_to_pass(distance: Int, speed: Int, acceleration: Int, most: Int) -> Int {
+  claim if distance >= 0 and most >= 0 {
+    1 <= result <= most + 1
+      and stepped(speed, acceleration, result - 1) <= distance
+      and (result > most or stepped(speed, acceleration, result) > distance)
+  }
+
+  claim if distance >= 0 and speed + acceleration * most >= 0 {
+    every tick in 0..result { stepped(speed, acceleration, tick) <= distance }
+  }
+
   // Smooth motion gives the answer or one beside it, and whole numbers decide.
   start = F64(speed) + 0.5 * F64(acceleration)
   twice = F64(2 * distance)
@@ -40,15 +57,55 @@ pub inline fn ticks_to_pass(distance: Int, speed: Int, acceleration: Int, most: 
 // The fewest ticks, up to `most`, in which a wagon more than closes a gap. The speed and the
 // acceleration are its own less those of what's ahead.
 pub inline fn ticks_to_hit(gap: Int, speed: Int, acceleration: Int, most: Int) -> Int? {
+  claim if gap >= 0 and most >= 0 and result is some(ticks) {
+    1 <= ticks <= most and stepped(speed, acceleration, ticks) > gap
+  }
+
+  // No contact is missed, however brief.
+  claim if gap >= 0 and most >= 0 {
+    every tick in 0..(result else most + 1) { stepped(speed, acceleration, tick) <= gap }
+  }
+
   // It's nearest at the end, unless it closes in at first and then falls back.
   turns_back = speed + acceleration * most < 0
+  prove every tick in 0..=most {
+    if not turns_back {
+      stepped(speed, acceleration, tick) <= max(stepped(speed, acceleration, most), 0)
+    }
+  } by {
+    motion.furthest_at_an_end(speed, acceleration, tick, most)
+  }
+
+  prove every tick in 0..=most {
+    if turns_back { stepped(speed, acceleration, tick) <= max(speed * most, 0) }
+  } by {
+    cases acceleration >= 0
+  }
+
   if not ((turns_back & (speed * most > gap)) | (travel(speed, acceleration, most) > gap)) {
     return none
   }
 
-  if turns_back and speed * speed <= -2 * acceleration * gap { return none }
+  prove if turns_back and gap >= 0 and most >= 0 { speed > 0 and acceleration < 0 }
+  if turns_back and speed * speed <= -2 * acceleration * gap {
+    prove every tick in 0..=most {
+      if gap >= 0 { stepped(speed, acceleration, tick) <= gap }
+    } by {
+      motion.stops_short(gap, speed, acceleration, speed, tick)
+    }
+
+    return none
+  }
 
   nearest = if turns_back { speed / -acceleration } else { most }
+  prove every tick in 0..=most {
+    if turns_back and gap >= 0 {
+      stepped(speed, acceleration, tick) <= stepped(speed, acceleration, nearest)
+    }
+  } by {
+    motion.furthest_as_it_turns(speed, acceleration, tick, nearest)
+  }
+
   ticks = ticks_to_pass(gap, speed, acceleration, nearest)
   if ticks <= nearest { ticks } else { none }
 }
@@ -68,5 +125,9 @@ pub inline fn Course.time_ahead_at(self, sensor: Int) -> Int {
 
 // A stall is noticed in the tick before it would happen.
 pub inline fn Course.ticks_to_stall(self) -> Int {
+  claim if @acceleration < 0 and @speed >= stall_speed {
+    @speed + @acceleration * (result + 1) < stall_speed <= @speed + @acceleration * result
+  }
+
   if @acceleration < 0 { (@speed - stall_speed) / -@acceleration } else { longest_roll }
 }

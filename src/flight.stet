@@ -4,7 +4,7 @@
 // together, a stage at a time, and the processor works on several of them at once.
 import ./controller { Reading }
 import ./course { Course }
-import ./motion { longest_roll, millimetre, travel }
+import ./motion { longest_roll, millimetre, stepped, travel }
 import ./plan { Plan, Settings, sensor_spacing, shortest_wagon_mm, stall_speed }
 import ./route { Stretch }
 
@@ -288,6 +288,21 @@ inline fn Flight.roll_out(edit self, route: [Stretch]) {
 // The course from the tick in which it passes a mark, unless it stalls first. It's also none in the
 // rare case that the guess at that tick is wrong, which costs less than to mend it.
 inline fn passing(course: Course, mark: Int) -> Course? {
+  // However the guess was rounded, an answer is the very tick, with the true position and speed.
+  claim if result is some(past) {
+    past.at > course.at
+      and past.position
+        == course.position + stepped(course.speed, course.acceleration, past.at - course.at)
+      and past.speed == course.speed + course.acceleration * (past.at - course.at)
+      and past.position > mark
+  }
+
+  claim if result is some(past) and course.position <= mark {
+    every ticks in 0..past.at - course.at {
+      course.position + stepped(course.speed, course.acceleration, ticks) <= mark
+    }
+  }
+
   start = F64(course.speed) + 0.5 * F64(course.acceleration)
   twice = 2.0 * F64(mark - course.position)
   guess = twice / (start + (start * start + F64(course.acceleration) * twice).sqrt())

@@ -53,8 +53,8 @@ pub fn Model.new(take plan: Plan, take wagons: List<Wagon>) -> Model {
 
 pub fn Model.tick(edit self) {
   @now += 1
-  moving = List.filled_by(@bodies.size, wagon => wagon)
-    .filter(wagon => @bodies[wagon].stands_in is none)
+  moving =
+    List.filled_by(@bodies.size, wagon => wagon).filter(wagon => @bodies[wagon].stands_in is none)
   for wagon in moving {
     if @bodies[wagon].group == wagon { @roll(wagon) }
   }
@@ -74,7 +74,8 @@ pub fn Model.check_against(self, yard: Yard) {
   expect yard.now == @now and yard.runs.size == @bodies.size and yard.paused_for() == @paused_for
   expect yard.brakes_open_at == @brakes_open_at
   for track, switch in yard.switches {
-    expect Blades { is_right: switch.side == :right, settle_at: switch.settles_at } == @blades[track]
+    expect Blades { is_right: switch.side == :right, settle_at: switch.settles_at }
+      == @blades[track]
   }
 
   for wagon, body in @bodies {
