@@ -8,7 +8,7 @@
 // lower number, and working in order means that it has always moved first.
 import ./controller
 import ./ledger { Ledger }
-import ./motion
+import ./motion { stepped }
 import ./names { Names }
 import ./outcome { StrayCause }
 import ./plan { Plan, haul_speed, sensor_spacing, stall_speed }
