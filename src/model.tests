@@ -176,6 +176,7 @@ fn Model.roll(edit self, wagon: Int) {
   for other in 0..wagon { expect not @do_overlap(wagon, other) }
 
   speed = @bodies[wagon].speed + @bodies[wagon].acceleration
+  expect speed <= @plan.tracks[@bodies[wagon].track()].top_speed
   for edit body in @bodies {
     if body.group != wagon { continue }
     body.speed = speed

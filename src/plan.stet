@@ -5,7 +5,7 @@
 import ./lines { Line, Mistake }
 import ./motion { PerMille, millimetre, millimetre_per_second }
 
-part plan_text
+part plan_text, plan_speeds
 
 // A switch takes up the last part of its track.
 pub const switch_length = 60 * millimetre
@@ -20,7 +20,7 @@ pub const stall_speed = 5 * millimetre_per_second
 pub const haul_speed = 30 * millimetre_per_second
 
 pub data Settings {
-  push_speed: Int = 50 * millimetre_per_second,
+  push_speed: Size = 50 * millimetre_per_second,
   coupling_speed: Int = 50 * millimetre_per_second,  // what the brakes aim for
   cruise_speed: Int = 450 * millimetre_per_second,   // from one brake to the next
   throw_ticks: Int = 80,
@@ -40,7 +40,10 @@ pub data Track {
   pull: Int,  // the acceleration that the slope gives
   brake_end: Int?,
   exit: Exit,
-  top_speed: Int,  // no wagon is ever faster on this track
+  entry_speed: Int,  // the top speed of the track above, or of a wagon at the crest
+  // No wagon that's alone or leads a cut is faster on this track. One that's drawn along may be,
+  // but a switch is never thrown for that one.
+  top_speed: Int,
   // The sidings that it leads to are first_siding..siding_end.
   first_siding: Int,
   siding_end: Int,
@@ -54,6 +57,17 @@ pub type Plan {
   pub readonly tracks: List<Track>,
   pub readonly sidings: List<Siding>,
 }
+  // Top speeds are handed down from the crest along every route, and allow for each track's fall.
+  claim every track in @tracks { track.allows_for_its_fall() }
+  claim if @tracks.first() is some(hill) {
+    hill.start == 0 and hill.entry_speed >= @settings.push_speed
+  }
+  claim every index in 1..@tracks.size {
+    @tracks[index - 1].exit is :buffer or @tracks[index].follows(@tracks[index - 1])
+  }
+  claim every track in @tracks {
+    if track.exit is :switch(right) { 0 <= right < @tracks.size and @tracks[right].follows(track) }
+  }
 
 pub fn Track.brake_start(self) -> Int { @start + 2 * sensor_spacing }
 
@@ -73,12 +87,6 @@ pub fn Plan.branch(self, track: Int, side: Side) -> Int {
 
 pub fn Plan.next_toward(self, track: Int, siding: Int) -> Int {
   @branch(track, @side_toward(track, siding))
-}
-
-// The speed of a wagon with no friction at the end of a track, which it entered at `entry_speed`.
-// The margin is for a wagon that keeps this track's pull for a tick after it has left.
-fn top_speed_after(entry_speed: Int, pull: Int, length: Int) -> Int {
-  (entry_speed * entry_speed + 2 * pull * length).isqrt() + 2 * pull + 1
 }
 
 // How long a track has to be for its switch to be thrown in front of the fastest wagon. That wagon

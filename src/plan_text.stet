@@ -14,8 +14,8 @@ pub const fastest_mm_per_second = 2000
 data Draft {
   line: Int,
   name: Text,
-  length: Int,
-  pull: Int,
+  length: Size,
+  pull: Size,
   brake_length: Int?,
   branches: List<Text>,
 }
@@ -25,6 +25,8 @@ data Pending { draft: Int, parent: Int?, side: Side }
 
 // `push_mm_per_second` overrides the plan's own setting.
 pub fn parse(text: Str, push_mm_per_second: Int? = none) -> Plan {
+  claim if succeeds { result.is_complete() }
+
   var settings = Settings {}, drafts = List<Draft>(), given = Set<Text>()
   var all_lines = lines.split(text)
   for edit line in all_lines {
@@ -101,6 +103,8 @@ fn index_by_name(drafts: [Draft]) -> Map<Text, Int> {
 
 // Builds the tree, whose root is the first draft.
 fn lay_out(drafts: [Draft], take settings: Settings) -> Plan {
+  claim if succeeds { result.is_complete() }
+
   if drafts.is_empty() {
     fail Mistake { line: none, message: "the plan has no track" }
   }
@@ -110,6 +114,18 @@ fn lay_out(drafts: [Draft], take settings: Settings) -> Plan {
   var is_reached = List.filled_by(drafts.size, index => index == 0)
   var pending: List<Pending> = [Pending { draft: 0, parent: none, side: :left }]
   while pending.pop() is some(next) {
+    invariant every later in pending { (later.parent is none) == plan.tracks.is_empty() }
+    invariant plan.tracks.is_empty() == (pending.size == 1 and pending[0].parent is none)
+    invariant every later in pending {
+      if later.parent is some(parent) {
+        0 <= parent < plan.tracks.size and plan.tracks[parent].exit is not :buffer
+      }
+    }
+
+    invariant if plan.tracks.last() is some(last) and last.exit is not :buffer {
+      pending.last()?.parent == plan.tracks.size - 1
+    }
+
     draft = drafts[next.draft]
     track = plan.tracks.size
     plan.add_track(draft, next.parent)
@@ -139,6 +155,11 @@ fn lay_out(drafts: [Draft], take settings: Settings) -> Plan {
 }
 
 fn Plan.add_track(edit self, draft: Draft, parent: Int?) {
+  proved require (parent is none) == @tracks.is_empty()
+  proved require if @tracks.last() is some(last) and last.exit is not :buffer {
+    parent == @tracks.size - 1
+  }
+
   (start, entry_speed) = if parent is some(above) {
     (@tracks[above].end, @tracks[above].top_speed)
   } else {
@@ -168,6 +189,7 @@ fn Plan.add_track(edit self, draft: Draft, parent: Int?) {
     pull: draft.pull,
     brake_end: draft.brake_length.map(_ => start + braked_length),
     exit: if draft.branches.is_empty() { :buffer } else { :onward },
+    entry_speed,
     top_speed,
     first_siding: @sidings.size,
     siding_end: @sidings.size + 1,
