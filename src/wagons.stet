@@ -15,10 +15,20 @@ const length_bits = 11
 const friction_bits = 15
 const destination_bits = 32 - length_bits - friction_bits
 
+type Overflow = u32 where it < 1 << (32 - destination_bits)
+
 pub type Wagons {
   packed: List<u32> = [],
   // The rest of each destination, as far as the last wagon that needs it.
-  overflow: List<u32> = [],
+  overflow: List<Overflow> = [],
+}
+  claim @overflow.size <= @packed.size
+
+// The wagons as a plain list, for claims.
+pub spec fn Wagons.items(self) -> List<Wagon> {
+  claim result.size == @packed.size
+
+  range_list(0, @packed.size).map(index => unpack(@packed[index], @overflow.get(index) else 0))
 }
 
 // There's room for `capacity` wagons before it has to grow.
@@ -34,34 +44,51 @@ pub fn Wagons.of(all: [Wagon]) -> Wagons {
   wagons
 }
 
-pub inline fn Wagons.size(self) -> Int { @packed.size }
+pub inline fn Wagons.size(self) -> Int {
+  claim result == @items().size
+
+  @packed.size
+}
 
 pub inline fn Wagons.push(edit self, wagon: Wagon) {
   require wagon.length_mm >> length_bits == 0, wagon.friction >> friction_bits == 0
+  claim @items() == (old self).items() + [wagon]
 
   if wagon.destination >> destination_bits != 0 {
     @overflow.grow_to(@packed.size, 0)
     @overflow.push(wagon.destination >> destination_bits)
   }
 
-  @packed.push(
-    u32(wagon.length_mm)
-      | (u32(wagon.friction) << length_bits)
-      | (wagon.destination <<% (32 - destination_bits))
-  )
+  @packed.push(pack(wagon))
+}
+
+inline fn pack(wagon: Wagon) -> u32 {
+  claim if wagon.length_mm >> length_bits == 0 and wagon.friction >> friction_bits == 0 {
+    unpack(result, wagon.destination >> destination_bits) == wagon
+  }
+
+  u32(wagon.length_mm)
+    | (u32(wagon.friction) << length_bits)
+    | (wagon.destination <<% (32 - destination_bits))
 }
 
 pub fn Wagons.extend(edit self, later: Wagons) {
+  claim @items() == (old self).items() + later.items()
+
   if not later.overflow.is_empty() { @overflow.grow_to(@packed.size, 0) }
   @overflow.extend(later.overflow)
   @packed.extend(later.packed)
 }
 
 pub inline fn Wagons.at(self, index: Int) -> Wagon {
-  bits = @packed[index]
+  claim 0 <= index < @items().size and result == @items()[index]
+
+  unpack(@packed[index], @overflow.get(index) else 0)
+}
+
+inline fn unpack(bits: u32, overflow: Overflow) -> Wagon {
   Wagon {
-    destination: (bits >> (32 - destination_bits))
-      | ((@overflow.get(index) else 0) << destination_bits),
+    destination: (bits >> (32 - destination_bits)) | (overflow << destination_bits),
     length_mm: u16(bits & ((1 << length_bits) - 1)),
     friction: u16((bits >> length_bits) & ((1 << friction_bits) - 1)),
   }
