@@ -7,13 +7,15 @@
 //
 // Wagons are pushed in bursts, which end when everything has stopped. Only the present burst is
 // held, and a wagon in it is known as a car, by its place in the burst.
+import ./account { Account, Rest, Stock }
 import ./agenda { Agenda, Event }
+import ./books { Books, Permit }
 import ./controller
 import ./course { Course, ticks_to_hit, ticks_to_pass }
 import ./flight { Flight, Leg }
 import ./headway { Ahead, Point }
 import ./motion
-import ./outcome { Arrival, Stray, StrayCause }
+import ./outcome { Arrival, StrayCause }
 import ./plan { Plan, Side, haul_speed, sensor_spacing, stall_speed }
 import ./route { Stretch }
 import ./switch
@@ -28,21 +30,11 @@ const nobody = -1
 // A tick or a position that's never reached.
 const never_reached = 1 << 60
 
-// What stands in a siding, or is bound for it.
-pub data Stock { length: Int = 0, count: Int = 0, last_wagon: Int? = none }
-
-// The yard as the next wagon is about to be pushed, with all else still and every brake open.
-// Nothing more has a bearing on what follows, so a run can be taken up from here.
-pub data Rest { next_wagon: Int, stocks: List<Stock> }
-
 // What happened from one rest to a later one, or to the end of the run.
 pub data Shift {
-  start: Rest,
-  end: Rest,
+  account: Account,
   is_last: Bool,
   arrivals: List<Arrival>,
-  strays: List<Stray>,
-  drawn_off: List<Int>,  // for each siding
   ticks: Int,
   pauses: Int,
   paused_ticks: Int,
@@ -86,8 +78,7 @@ data Car {
   setback: Int = 0,  // from the leader's front to its own
   next_in_cut: Int = nobody,
   moved: Int = 0,  // in the tick in which its cut was last bumped
-  stray_cause: StrayCause? = none,
-  cut: Cut,  // this has no meaning once it's not a leader
+  cut: Cut,        // this has no meaning once it's not a leader
 }
 
 // Wagons that are coupled together and roll as one.
@@ -124,17 +115,15 @@ type Sorter {
   brakes_open_at: Int = 0,  // the last of them
   now: Int = 0,
   agenda: Agenda = Agenda(),
-  first_car: Int,  // the wagon that began this burst
+  books: Books,
   cars: List<Car> = [],
   links: List<Link> = [],
   flights: List<Flight> = [],  // for each car, and some that are still to be pushed
   charted: Int = 0,            // how many of those are in use
+  planned: List<Int>,          // for each siding, the length of the flights that are being charted
   flights_end_by: Int = 0,
   first_arrival: Int,  // the wagon that began this shift
   arrivals: List<Arrival> = [],
-  strays: List<Stray> = [],
-  stocks: List<Stock>,
-  drawn_off: List<Int>,
   fouled: List<Int> = [],  // sidings that are booked beyond their entrance
   next_push_at: Int = 0,
   try_push_at: Int = 0,
@@ -153,10 +142,6 @@ pub fn Layout.new(plan: Plan, wagons: Wagons, timetable_size: Int) -> Layout {
   Layout { sections: sections_of(plan), routes, timetable }
 }
 
-pub fn Rest.at_start(plan: Plan) -> Rest {
-  Rest { next_wagon: 0, stocks: List.filled(plan.sidings.size, Stock {}) }
-}
-
 // Sorts wagons until the engine leaves the yard at rest with `goal` or more of them pushed.
 pub fn run_shift(plan: Plan, layout: Layout, wagons: Wagons, take start: Rest, goal: Int) -> Shift {
   var sorter = Sorter {
@@ -165,21 +150,16 @@ pub fn run_shift(plan: Plan, layout: Layout, wagons: Wagons, take start: Rest, g
     routes: layout.routes,
     timetable: layout.timetable,
     sections: layout.sections,
-    first_car: start.next_wagon,
     first_arrival: start.next_wagon,
-    stocks: start.stocks,
-    drawn_off: List.filled(plan.sidings.size, 0),
+    books: Books(wagons, plan.sidings.map(siding => siding.room), start),
+    planned: List.filled(plan.sidings.size, 0),
   }
 
   is_last = sorter.run(goal)
-  sorter.strays.sort_by_int(stray => stray.wagon)
   Shift {
-    start,
-    end: Rest { next_wagon: sorter.next_wagon(), stocks: sorter.stocks },
+    account: sorter.books.account,
     is_last,
     arrivals: sorter.arrivals,
-    strays: sorter.strays,
-    drawn_off: sorter.drawn_off,
     ticks: sorter.now,
     pauses: sorter.pauses,
     paused_ticks: sorter.paused_ticks,
@@ -211,9 +191,9 @@ fn Sorter.run(edit self, goal: Int) -> Bool {
     }
 
     @now = @settle_all()
+    @end_burst()
     if @paused_for == nobody { return true }
     @now += @plan.settings.engine_ticks else return true
-    @begin_burst()
     @draw_off()
     if @next_wagon() >= goal and @is_at_rest() {
       @end_pause()
@@ -222,10 +202,10 @@ fn Sorter.run(edit self, goal: Int) -> Bool {
   }
 }
 
-fn Sorter.next_wagon(self) -> Int { @first_arrival + @arrivals.size }
+inline fn Sorter.next_wagon(self) -> Int { @books.next_wagon() }
 
 inline fn Sorter.arrival(self, car: Int) -> edit Arrival {
-  @arrivals[@first_car - @first_arrival + car]
+  @arrivals[@books.first_car() - @first_arrival + car]
 }
 
 fn sections_of(plan: Plan) -> List<Section> {

@@ -22,26 +22,24 @@ fn Sorter.chart_ahead(edit self) {
   upcoming = min(@wagons.size() - next, chart_batch)
   @flights.grow_to(first + upcoming, Flight {})
 
-  // They book their room for the while, so that each is aimed behind the last.
+  // Each is aimed behind the last, though none has booked its room yet.
   var count = 0
   while count < upcoming {
     wagon = @wagons.at(next + count)
-    if not has_room(@plan, @stocks, wagon) { break }
-    resting_place = @buffer_of(wagon.destination) - @stocks[wagon.destination].length
+    planned = @planned[wagon.destination]
+    if planned + wagon.length() > @books.room_left(wagon.destination) { break }
+    resting_place = @buffer_of(wagon.destination) - @books.booked(wagon.destination) - planned
     edit flight = @flights[first + count]
     flight.siding = wagon.destination
     flight.friction = wagon.friction
     flight.resting_place = resting_place
     flight.begin_at_crest(@plan.settings)
     flight.is_charted = @routes[wagon.destination].is_empty()
-    @stocks[wagon.destination].length += wagon.length()
+    @planned[wagon.destination] += wagon.length()
     count += 1
   }
 
-  for number in next..next + count {
-    wagon = @wagons.at(number)
-    @stocks[wagon.destination].length -= wagon.length()
-  }
+  for flight in @flights[first..first + count] { @planned[flight.siding] = 0 }
 
   @charted = first + count
   @timetable.look_up(edit @flights[first..@charted], @routes, @plan.settings)
@@ -81,7 +79,7 @@ inline fn Sorter.check_flight(edit self, car: Int, level: Int) {
   loop {
     link = @links[place]
     if link.before < 0 {
-      against = @stocks[@cars[car].siding].last_wagon
+      against = @last_wagon_in(@cars[car].siding)
       break
     }
 
@@ -92,7 +90,7 @@ inline fn Sorter.check_flight(edit self, car: Int, level: Int) {
         break
       }
 
-      against = @first_car + link.before
+      against = @books.first_car() + link.before
       if is_siding { break }
     }
 
@@ -106,7 +104,7 @@ inline fn Sorter.check_flight(edit self, car: Int, level: Int) {
   @cars[car].mode = ending.mode
   if ending.mode == :to_rest {
     @arrival(car)
-      .couple(@first_car + car, against, @flights[car].last_speed(), is_on_the_move: false)
+      .couple(@books.first_car() + car, against, @flights[car].last_speed(), is_on_the_move: false)
     @flights_end_by = max(@flights_end_by, start + ending.tick)
   } else {
     tick = max(ending.tick, @now - start)
@@ -222,7 +220,7 @@ fn Sorter.leave_flight(edit self, car: Int, tick: Int) {
   last = flight.leg_at(tick)
   for leg in flight.legs[..=last] {
     if not leg.is_braking() { continue }
-    @arrivals[@first_car - @first_arrival + car].measure(leg.measured_friction)
+    @arrivals[@books.first_car() - @first_arrival + car].measure(leg.measured_friction)
     edit opens_at = @sections[route[leg.stretch].track].brake_opens_at
     opens_at = max(opens_at, start + leg.brake_opens_at)
     @brakes_open_at = max(@brakes_open_at, opens_at)
@@ -251,7 +249,7 @@ inline fn Sorter.settle(edit self, car: Int) {
   wagon.cut.course = Course { at: @now, position: wagon.resting_place }
   wagon.cut.due = never_reached
   wagon.cut.stands_in = wagon.siding
-  @enter_in_books(car, wagon.siding)
+  @books.stand(car, wagon.siding)
 }
 
 // Settles the flights that are left once no cut is rolling, and returns the tick in which the last

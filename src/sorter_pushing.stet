@@ -6,21 +6,16 @@ part of sorter
 inline fn Sorter.try_push(edit self) {
   @try_push_at = never_reached
   if @next_wagon() == @wagons.size() { return }
-  wagon = @wagons.at(@next_wagon())
   if @fouled.first() is some(siding) { return @pause_for(siding) }
   if @crest_held_until() is some(tick) {
     @try_push_at = tick
     return @end_pause()
   }
 
-  if not has_room(@plan, @stocks, wagon) { return @pause_for(wagon.destination) }
-
+  if @cars.size == @charted { @get_ready() }
+  permit = @books.try_push() else return @pause_for(@wagons.at(@next_wagon()).destination)
   @end_pause()
-  @push(wagon)
-}
-
-inline fn has_room(plan: Plan, stocks: [Stock], wagon: Wagon) -> Bool {
-  stocks[wagon.destination].length + wagon.length() <= plan.sidings[wagon.destination].room
+  @push(permit)
 }
 
 // If the last wagon's tail isn't yet over the crest, the first tick in which it might be.
@@ -39,26 +34,27 @@ inline fn Sorter.crest_held_until(edit self) -> Int? {
   )
 }
 
-// Forgets the cars, which have all stopped.
-fn Sorter.begin_burst(edit self) {
-  @first_car = @next_wagon()
+// Enters the cars in the account and forgets them. They've all stopped.
+fn Sorter.end_burst(edit self) {
+  @books.close_burst()
   @cars.clear()
   @links.clear()
   @charted = 0
   @flights_end_by = 0
 }
 
-inline fn Sorter.push(edit self, wagon: Wagon) {
-  if @cars.size == @charted {
-    if @agenda.is_empty() and @flights_end_by <= @now {
-      _ = @settle_all()
-      @begin_burst()
-    }
-
-    @chart_ahead()
+// Charts flights for the next wagons, in a new burst if everything has stopped.
+inline fn Sorter.get_ready(edit self) {
+  if @agenda.is_empty() and @flights_end_by <= @now {
+    _ = @settle_all()
+    @end_burst()
   }
 
-  car = @cars.size
+  @chart_ahead()
+}
+
+inline fn Sorter.push(edit self, permit: Permit) {
+  (car, wagon) = (permit.car, permit.wagon)
   siding = Int(wagon.destination)
   length = wagon.length()
   speed = @plan.settings.push_speed
@@ -66,7 +62,7 @@ inline fn Sorter.push(edit self, wagon: Wagon) {
     length,
     friction: wagon.friction,
     siding,
-    resting_place: @buffer_of(siding) - @stocks[siding].length,
+    resting_place: @buffer_of(siding) - permit.ahead,
     first_link: @links.size,
     flight_start: @now,
     leader: car,
@@ -74,7 +70,6 @@ inline fn Sorter.push(edit self, wagon: Wagon) {
   })
 
   @arrivals.push(Arrival())
-  @stocks[siding].length += length
   @next_push_at = @now + length.ceil_div(speed)
   @ask_to_push()
 
@@ -93,6 +88,11 @@ inline fn Sorter.ask_to_push(edit self) {
 
 inline fn Sorter.buffer_of(self, siding: Int) -> Int { @sections[@plan.sidings[siding].track].end }
 
+// The last wagon that earlier bursts have left in a siding.
+inline fn Sorter.last_wagon_in(self, siding: Int) -> Int? {
+  @books.account.end.stocks[siding].last_wagon
+}
+
 fn Sorter.pause_for(edit self, siding: Int) {
   if @paused_for == siding { return }
   @end_pause()
@@ -110,16 +110,16 @@ inline fn Sorter.end_pause(edit self) {
 // Empties the siding that pushing is waiting for. Everything has stopped by then.
 fn Sorter.draw_off(edit self) {
   siding = @paused_for
-  @drawn_off[siding] += @stocks[siding].count
-  @stocks[siding] = Stock {}
+  @books.draw_off(siding)
   @fouled.retain(each => each != siding)
   @ask_to_push()
 }
 
 // Whether the yard is as a `Rest` says, now that the engine has been.
 fn Sorter.is_at_rest(self) -> Bool {
+  next = @wagons.at(@next_wagon())
   @fouled.is_empty()
-    and has_room(@plan, @stocks, @wagons.at(@next_wagon()))
+    and next.length() <= @books.room_left(next.destination)
     and @brakes_open_at <= @now
 }
 
@@ -129,8 +129,8 @@ pub fn forecast(plan: Plan, wagons: Wagons, take rest: Rest, goal: Int) -> Rest?
   edit stocks = rest.stocks[..]
   for number in rest.next_wagon..wagons.size() {
     wagon = wagons.at(number)
-    is_full = not has_room(plan, stocks, wagon)
     edit stock = stocks[wagon.destination]
+    is_full = stock.length + wagon.length() > plan.sidings[wagon.destination].room
     if number >= goal and is_full {
       stock = Stock {}
       return Rest { ..rest, next_wagon: number }

@@ -234,9 +234,9 @@ fn Sorter.collide(edit self, leader: Int) {
 
   if ahead == nobody {
     siding = @cars[leader].siding
-    @stop(leader, siding, @stocks[siding].last_wagon)
+    @stop(leader, siding, @last_wagon_in(siding))
   } else if @cars[ahead].cut.stands_in != nobody {
-    @stop(leader, @cars[ahead].cut.stands_in, @first_car + @cars[ahead].cut.last_car)
+    @stop(leader, @cars[ahead].cut.stands_in, @books.first_car() + @cars[ahead].cut.last_car)
   } else {
     @join(ahead, leader)
   }
@@ -256,7 +256,7 @@ inline fn Sorter.bump(edit self, leader: Int, moved: Int) {
 
 inline fn Sorter.stop(edit self, leader: Int, siding: Int, against: Int?) {
   speed = @cars[leader].cut.course.speed
-  @arrival(leader).couple(@first_car + leader, against, speed, is_on_the_move: false)
+  @arrival(leader).couple(@books.first_car() + leader, against, speed, is_on_the_move: false)
 
   edit cut = @cars[leader].cut
   cut.course.speed = 0
@@ -283,8 +283,12 @@ fn Sorter.join(edit self, ahead: Int, behind: Int) {
 
   // The cut ahead can be the faster one, if it too has been held up in this tick.
   speed = (joining.course.speed - cut.course.speed).abs()
-  @arrival(behind)
-    .couple(@first_car + behind, @first_car + cut.last_car, speed, is_on_the_move: true)
+  @arrival(behind).couple(
+    @books.first_car() + behind,
+    @books.first_car() + cut.last_car,
+    speed,
+    is_on_the_move: true,
+  )
 
   @cars[cut.last_car].next_in_cut = behind
   var car = behind
@@ -326,20 +330,9 @@ fn Sorter.stand(edit self, leader: Int) {
       @revise_flights(car, is_tick_over: true)
     }
 
-    @enter_in_books(car, siding)
+    @books.stand(car, siding)
     car = @cars[car].next_in_cut
   }
 
   @agenda.remove(leader)
-}
-
-inline fn Sorter.enter_in_books(edit self, car: Int, siding: Int) {
-  wagon = @first_car + car
-  if @cars[car].stray_cause is some(cause) {
-    @strays.push(Stray { wagon, siding: u32(siding), cause })
-  }
-
-  edit stock = @stocks[siding]
-  stock.count += 1
-  stock.last_wagon = max(wagon, stock.last_wagon else wagon)
 }

@@ -10,8 +10,8 @@ inline fn Sorter.join_queues(edit self, car: Int) {
   var track = @sections[0].queue_track
   loop {
     edit section = @sections[track]
-    @links.push(Link { track, before: section.last_in_queue - @first_car })
-    section.last_in_queue = @first_car + car
+    @links.push(Link { track, before: section.last_in_queue - @books.first_car() })
+    section.last_in_queue = @books.first_car() + car
     if section.is_siding { return }
     track = section.next_queues[Int(siding >= section.first_right)]
   }
@@ -162,9 +162,9 @@ fn Sorter.cut_into_queues(edit self, car: Int, switch_level: Int, branch: Int) {
 // Finds the last car in a queue that's no later than `car`, and returns it. What followed that one
 // now follows `replacement`.
 fn Sorter.replace_in_queue(edit self, track: Int, level: Int, car: Int, replacement: Int) -> Int {
-  var later = @sections[track].last_in_queue - @first_car
+  var later = @sections[track].last_in_queue - @books.first_car()
   if later <= car {
-    @sections[track].last_in_queue = @first_car + replacement
+    @sections[track].last_in_queue = @books.first_car() + replacement
     return later
   }
 
@@ -172,16 +172,12 @@ fn Sorter.replace_in_queue(edit self, track: Int, level: Int, car: Int, replacem
   replace(edit @link_of(later, level).before, replacement)
 }
 
-fn Sorter.room_left(self, siding: Int) -> Int {
-  @plan.sidings[siding].room - @stocks[siding].length
-}
-
 // The siding with the most room left, of those that a track leads to.
 fn Sorter.emptiest_siding(self, track: Int) -> Int {
   (first, end) = @sections[track].sidings
   var best = first
   for siding in first + 1..end {
-    if @room_left(siding) > @room_left(best) { best = siding }
+    if @books.room_left(siding) > @books.room_left(best) { best = siding }
   }
 
   best
@@ -200,10 +196,8 @@ fn Sorter.rebook(edit self, car: Int, siding: Int, cause: StrayCause) {
     }
   }
 
-  @cars[car].resting_place = @buffer_of(siding) - (@stocks[siding].length - booked_behind)
-  if @cars[car].stray_cause is none { @cars[car].stray_cause = cause }
-  @stocks[left].length -= length
-  @stocks[siding].length += length
+  @cars[car].resting_place = @buffer_of(siding) - (@books.booked(siding) - booked_behind)
+  @books.redirect(car, u32(siding), cause)
 
   if @is_fouled(siding) { @fouled.push_unique(siding) }
   if not @is_fouled(left) { @fouled.retain(each => each != left) }
@@ -213,5 +207,5 @@ fn Sorter.rebook(edit self, car: Int, siding: Int, cause: StrayCause) {
 // Whether a siding's wagons will stand back beyond its entrance.
 fn Sorter.is_fouled(self, siding: Int) -> Bool {
   section = @sections[@plan.sidings[siding].track]
-  @stocks[siding].length > section.end - section.start
+  @books.booked(siding) > section.end - section.start
 }

@@ -4,9 +4,10 @@
 // wagon strays, the bookings alone say where that will be. So later shifts are started from a
 // forecast, side by side, and each is kept only if it began just where the one before it ended.
 import parallel
+import ./account { Rest }
 import ./outcome { Outcome }
 import ./plan { Plan }
-import ./sorter { Layout, Rest, Shift }
+import ./sorter { Layout, Shift }
 import ./timetable
 import ./wagons { Wagon, Wagons }
 
@@ -27,7 +28,9 @@ type Job { plan: read Plan, layout: read Layout, wagons: read Wagons, shift_size
 pub fn sort(plan: Plan, wagons: Wagons, is_brief: Bool, tuning: Tuning) -> Outcome {
   layout = Layout(plan, wagons, tuning.timetable_size else timetable.best_size(wagons.size()))
   job = Job { plan, layout, wagons, shift_size: tuning.shift_size }
-  var total = Outcome(plan.sidings.size), rest = Rest.at_start(plan), has_tried_mending = false
+  var total = Outcome(plan.sidings.size)
+  var rest = Rest.at_start(plan.sidings.size)
+  var has_tried_mending = false
 
   // With no engine there's never a rest.
   cores = if plan.settings.engine_ticks is none { 1 } else { tuning.cores }
@@ -41,10 +44,10 @@ pub fn sort(plan: Plan, wagons: Wagons, is_brief: Bool, tuning: Tuning) -> Outco
     lanes = if may_mend { job.run_and_mend(rest, cores) } else { job.run_ahead(rest, total, cores) }
     for lane in take lanes {
       for shift in lane {
-        if shift.start != rest { break }
+        if shift.account.start != rest { break }
         add_shift(edit total, shift, is_brief)
         if shift.is_last { return total }
-        rest = shift.end
+        rest = shift.account.end
       }
     }
   }
@@ -68,8 +71,12 @@ fn Job.run_ahead(self, rest: Rest, so_far: Outcome, cores: Int) -> List<List<Shi
 fn Job.run_and_mend(self, rest: Rest, cores: Int) -> List<List<Shift>> {
   shifts = (@wagons.size() - rest.next_wagon) / @shift_size + 1
   var lanes = @run_lanes(rest, cores, shifts.ceil_div(cores))
-  ends =
-    lanes.map(lane => if lane.last() is some(last) and not last.is_last { last.end } else { none })
+  ends = lanes.map(lane => if lane.last() is some(last) and not last.is_last {
+    last.account.end
+  } else {
+    none
+  })
+
   lanes.parallel_each((index, edit lane) => {
     if index > 0 and ends[index - 1] is some(end) { @mend(edit lane, end) }
   })
@@ -80,11 +87,14 @@ fn Job.run_and_mend(self, rest: Rest, cores: Int) -> List<List<Shift>> {
 fn Job.mend(self, edit lane: List<Shift>, take start: Rest) {
   var mended = List<Shift>(), rest = start, spoiled = 0
   loop {
-    while spoiled < lane.size and lane[spoiled].start.next_wagon < rest.next_wagon { spoiled += 1 }
-    if spoiled == lane.size or lane[spoiled].start == rest { break }
+    while spoiled < lane.size and lane[spoiled].account.start.next_wagon < rest.next_wagon {
+      spoiled += 1
+    }
+
+    if spoiled == lane.size or lane[spoiled].account.start == rest { break }
 
     shift = @run_shift(rest)
-    rest = shift.end
+    rest = shift.account.end
     if shift.is_last { spoiled = lane.size }
     mended.push(shift)
   }
@@ -116,8 +126,8 @@ fn Job.run_lanes(self, rest: Rest, lane_count: Int, shifts_each: Int) -> List<Li
   parallel.map(starts, start => {
     goal = @goal_after(start, shifts_each)
     var lane: List<Shift> = [@run_shift(start)]
-    while lane.last() is some(last) and not last.is_last and last.end.next_wagon < goal {
-      lane.push(@run_shift(last.end))
+    while lane.last() is some(last) and not last.is_last and last.account.end.next_wagon < goal {
+      lane.push(@run_shift(last.account.end))
     }
 
     lane
@@ -134,14 +144,14 @@ fn Job.run_shift(self, rest: Rest) -> Shift {
 
 fn add_shift(edit total: Outcome, shift: Shift, is_brief: Bool) {
   for arrival in shift.arrivals { total.count_coupling(arrival) }
-  for siding, stock in shift.end.stocks {
+  for siding, stock in shift.account.end.stocks {
     total.standing[siding] = stock.count
-    total.drawn_off[siding] += shift.drawn_off[siding]
+    total.drawn_off[siding] += shift.account.drawn_off[siding]
   }
 
   if not is_brief { total.arrivals.extend(shift.arrivals) }
-  total.strays.extend(shift.strays)
-  total.pushed = shift.end.next_wagon
+  total.strays.extend(shift.account.strays)
+  total.pushed = shift.account.end.next_wagon
   total.ticks += shift.ticks
   total.pauses += shift.pauses
   total.paused_ticks += shift.paused_ticks

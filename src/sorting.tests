@@ -102,8 +102,10 @@ test "lanes that strays have spoiled are mended, and a brief outcome lacks only 
     == Outcome { ..alone, arrivals: outcome.Arrivals() }
 
   job = Job { plan: layout, layout: Layout(layout, wagons, 100), wagons, shift_size: 20 }
-  start = Rest.at_start(layout)
+  start = Rest.at_start(layout.sidings.size)
   expect job.soon_forgets(start, 400) and alone.strays.size > 10
   shifts = job.run_and_mend(start, 3).flatten()
-  expect every index in 1..shifts.size { shifts[index].start == shifts[index - 1].end }
+  expect every index in 1..shifts.size {
+    shifts[index].account.start == shifts[index - 1].account.end
+  }
 }

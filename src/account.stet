@@ -1,0 +1,128 @@
+// Where each wagon of a shift came to stand, and what that has left in the sidings. The report's
+// counts and its list of strays come from here.
+//
+// Only the totals are kept. The entries that they're proved against cost nothing to run.
+import ./outcome { Stray, StrayCause }
+import ./wagons { Wagon, Wagons }
+
+// What stands in a siding.
+pub data Stock { length: Int = 0, count: Int = 0, last_wagon: Int? = none }
+
+// The yard as the next wagon is about to be pushed, with all else still and every brake open.
+// Nothing more has a bearing on what follows, so a run can be taken up from here.
+pub data Rest { next_wagon: Size, stocks: List<Stock> }
+
+pub fn Rest.at_start(siding_count: Size) -> Rest {
+  Rest { next_wagon: 0, stocks: List.filled(siding_count, Stock {}) }
+}
+
+// A wagon, its place in the train, and the siding that it came to stand in.
+pub spec data Entry { number: Int, wagon: Wagon, siding: Int }
+
+pub type Account {
+  pub readonly start: Rest,
+  pub readonly end: Rest,
+  pub readonly drawn_off: List<Int>,  // how many wagons, for each siding
+  pub readonly strays: List<Stray>,
+  pub readonly train: ProofOnly<List<Wagon>>,
+  pub readonly entries: ProofOnly<List<Entry>>,
+  // For each siding, how many entries there were when it was last drawn off.
+  emptied_at: ProofOnly<List<Cutoff>>,
+}
+  claim @start.stocks.size == @end.stocks.size == @drawn_off.size == @emptied_at.size
+  // Each of the train's wagons, from the start to the end, has one entry.
+  claim @start.next_wagon + @entries.size == @end.next_wagon
+  claim are_for(@entries, @train, @start.next_wagon, @drawn_off.size)
+  // Each is counted once, in its own siding, as standing or as drawn off.
+  claim every siding in 0..@drawn_off.size {
+    @end.stocks[siding].count + @drawn_off[siding]
+      == @start.stocks[siding].count + count_in(@entries, siding)
+  }
+  // A siding's stock is just what has come to it since it was last emptied.
+  claim every siding, cutoff in @emptied_at {
+    0 <= cutoff.entries <= @entries.size
+      and @end.stocks[siding].length
+        == length_in(@entries[cutoff.entries..], siding)
+          + (if cutoff.has_opening_stock { @start.stocks[siding].length } else { 0 })
+      and @end.stocks[siding].count
+        == count_in(@entries[cutoff.entries..], siding)
+          + (if cutoff.has_opening_stock { @start.stocks[siding].count } else { 0 })
+  }
+  claim lists_strays(@strays, @entries)
+
+spec data Cutoff { entries: Int, has_opening_stock: Bool }
+
+// Whether these entries are for the train's wagons from `first` on, in order.
+pub spec fn are_for(entries: [Entry], train: [Wagon], first: Int, siding_count: Int) -> Bool {
+  every index, entry in entries {
+    entry.number == first + index
+      and train.get(entry.number) == entry.wagon
+      and 0 <= entry.siding < siding_count
+  }
+}
+
+pub spec fn count_in(entries: [Entry], siding: Int) -> Int {
+  entries.count(entry => entry.siding == siding)
+}
+
+spec fn length_in(entries: [Entry], siding: Int) -> Int {
+  entries.sum(entry => if entry.siding == siding { entry.wagon.length() } else { 0 })
+}
+
+// Whether the strays are just the wagons that are in the wrong siding, once each and in order.
+pub spec fn lists_strays(strays: [Stray], entries: [Entry]) -> Bool {
+  strays.map(stray => (stray.wagon, Int(stray.siding)))
+    == entries
+      .filter(entry => entry.siding != entry.wagon.destination)
+      .map(entry => (entry.number, entry.siding))
+}
+
+pub fn Account.new(train: Wagons, take start: Rest) -> Account {
+  claim result.start == old start and result.end == old start and result.train == train.items()
+
+  Account {
+    end: start,
+    drawn_off: List.filled(start.stocks.size, 0),
+    strays: [],
+    train: proof_only(train.items()),
+    entries: proof_only([]),
+    emptied_at: proof_only(start.stocks.map(_ => Cutoff { entries: 0, has_opening_stock: true })),
+    start,
+  }
+}
+
+// Enters the next wagon. It needs a `cause` if the siding isn't its own.
+pub inline fn Account.enter(edit self, wagon: Wagon, siding: u32, cause: StrayCause?) {
+  proved require @train.get(@end.next_wagon) == wagon
+  claim @entries == old @entries + [Entry { number: old @end.next_wagon, wagon, siding }]
+  claim @start == old @start and @train == old @train
+  claim every other, stock in old @end.stocks {
+    @end.stocks[other].length == stock.length + if other == siding { wagon.length() } else { 0 }
+  }
+
+  number = @end.next_wagon
+  if siding != wagon.destination {
+    @strays.push(Stray { wagon: number, siding, cause: cause else panic("a stray has a cause") })
+  }
+
+  edit stock = @end.stocks[siding]
+  stock = Stock {
+    length: stock.length + wagon.length(),
+    count: stock.count + 1,
+    last_wagon: number,
+  }
+
+  @end.next_wagon += 1
+  @entries = proof_only(@entries + [Entry { number, wagon, siding }])
+}
+
+pub fn Account.draw_off(edit self, siding: Int) {
+  claim @end.stocks == (old @end.stocks).with_item_at(siding, Stock {})
+  claim @entries == old @entries and @start == old @start and @train == old @train
+
+  @drawn_off[siding] += @end.stocks[siding].count
+  @end.stocks[siding] = Stock {}
+  @emptied_at = proof_only(
+    @emptied_at.with_item_at(siding, Cutoff { entries: @entries.size, has_opening_stock: false })
+  )
+}
