@@ -1,5 +1,5 @@
-// Where each wagon of a shift came to stand, and what that has left in the sidings. The report's
-// counts and its list of strays come from here.
+// Where each wagon of a shift or a whole run came to stand, and what that has left in the sidings.
+// The report's counts and its list of strays come from here.
 //
 // Only the totals are kept. The entries that they're proved against cost nothing to run.
 import ./outcome { Stray, StrayCause }
@@ -41,6 +41,7 @@ pub type Account {
   // A siding's stock is just what has come to it since it was last emptied.
   claim every siding, cutoff in @emptied_at {
     0 <= cutoff.entries <= @entries.size
+      and (cutoff.entries == 0 or not cutoff.has_opening_stock)
       and @end.stocks[siding].length
         == length_in(@entries[cutoff.entries..], siding)
           + (if cutoff.has_opening_stock { @start.stocks[siding].length } else { 0 })
@@ -125,4 +126,35 @@ pub fn Account.draw_off(edit self, siding: Int) {
   @emptied_at = proof_only(
     @emptied_at.with_item_at(siding, Cutoff { entries: @entries.size, has_opening_stock: false })
   )
+}
+
+// Goes on with a shift that began just where this account ends.
+pub fn Account.extend(edit self, later: Account) {
+  require later.start == @end
+  proved require later.train == @train
+  claim @entries == old @entries + later.entries
+  claim @start == old @start and @end == later.end and @train == old @train
+
+  for siding, count in later.drawn_off {
+    invariant @drawn_off.size == later.drawn_off.size
+    invariant every other, before in old @drawn_off {
+      @drawn_off[other] == before + if other < siding { later.drawn_off[other] } else { 0 }
+    }
+
+    @drawn_off[siding] += count
+  }
+
+  @strays.extend(later.strays)
+  @end = later.end
+  @emptied_at = proof_only(
+    range_list(0, @emptied_at.size).map(siding => {
+      cutoff = later.emptied_at[siding]
+      if cutoff.has_opening_stock {
+        @emptied_at[siding]
+      } else {
+        Cutoff { ..cutoff, entries: @entries.size + cutoff.entries }
+      }
+    })
+  )
+  @entries = proof_only(@entries + later.entries)
 }

@@ -171,7 +171,7 @@ pub fn Books.draw_off(edit self, siding: Int) {
     other == siding or @length_in(other) == (old self).length_in(other)
   }
 
-  claim @account.entries == old @account.entries
+  claim @account.entries == old @account.entries and @account.train == old @account.train
 
   @account.draw_off(siding)
   @booked[siding] = 0

@@ -132,6 +132,7 @@ type Sorter {
   pauses: Int = 0,
   paused_ticks: Int = 0,
 }
+  claim @books.account.train == @wagons.items()
 
 // What's worked out from the plan once, for all shifts.
 pub type Layout { sections: List<Section>, routes: List<List<Stretch>>, timetable: Timetable }
@@ -144,6 +145,8 @@ pub fn Layout.new(plan: Plan, wagons: Wagons, timetable_size: Int) -> Layout {
 
 // Sorts wagons until the engine leaves the yard at rest with `goal` or more of them pushed.
 pub fn run_shift(plan: Plan, layout: Layout, wagons: Wagons, take start: Rest, goal: Int) -> Shift {
+  claim result.account.train == wagons.items()
+
   var sorter = Sorter {
     plan,
     wagons,

@@ -4,7 +4,7 @@
 // wagon strays, the bookings alone say where that will be. So later shifts are started from a
 // forecast, side by side, and each is kept only if it began just where the one before it ended.
 import parallel
-import ./account { Rest }
+import ./account { Account, Entry, Rest }
 import ./outcome { Outcome }
 import ./plan { Plan }
 import ./sorter { Layout, Shift }
@@ -24,38 +24,69 @@ const shifts_per_core = 8
 
 type Job { plan: read Plan, layout: read Layout, wagons: read Wagons, shift_size: Int }
 
+spec fn Job.has_sorted(self, lane: [Shift]) -> Bool {
+  every shift in lane { shift.account.train == @wagons.items() }
+}
+
 // With `is_brief`, the outcome has no arrivals.
 pub fn sort(plan: Plan, wagons: Wagons, is_brief: Bool, tuning: Tuning) -> Outcome {
+  claim any entries: List<Entry> { accounts_for(result, wagons, entries) }
+
   layout = Layout(plan, wagons, tuning.timetable_size else timetable.best_size(wagons.size()))
   job = Job { plan, layout, wagons, shift_size: tuning.shift_size }
-  var total = Outcome(plan.sidings.size)
-  var rest = Rest.at_start(plan.sidings.size)
-  var has_tried_mending = false
+  var so_far = Account(wagons, Rest.at_start(plan.sidings.size))
+  var total = Outcome(plan.sidings.size), has_tried_mending = false
 
   // With no engine there's never a rest.
   cores = if plan.settings.engine_ticks is none { 1 } else { tuning.cores }
   loop {
     var may_mend = false
-    if cores > 1 and not total.strays.is_empty() and not has_tried_mending {
+    if cores > 1 and not so_far.strays.is_empty() and not has_tried_mending {
       has_tried_mending = true
-      may_mend = job.soon_forgets(rest, (wagons.size() - rest.next_wagon) / cores)
+      may_mend = job.soon_forgets(so_far.end, (wagons.size() - so_far.end.next_wagon) / cores)
     }
 
-    lanes = if may_mend { job.run_and_mend(rest, cores) } else { job.run_ahead(rest, total, cores) }
+    lanes = if may_mend {
+      job.run_and_mend(so_far.end, cores)
+    } else {
+      job.run_ahead(so_far, cores)
+    }
+
     for lane in take lanes {
       for shift in lane {
-        if shift.account.start != rest { break }
+        if shift.account.start != so_far.end { break }
+        so_far.extend(shift.account)
         add_shift(edit total, shift, is_brief)
-        if shift.is_last { return total }
-        rest = shift.account.end
+        if not shift.is_last { continue }
+
+        if so_far.end.next_wagon != wagons.size() and shift.paused_for is none {
+          panic("a run ends only when the train does, or at a pause")
+        }
+
+        return with_counts(total, so_far)
       }
     }
   }
 }
 
+// Whether there's one entry for each wagon that was pushed, the sidings' counts are of just those,
+// and so is the list of strays.
+spec fn accounts_for(outcome: Outcome, wagons: Wagons, entries: [Entry]) -> Bool {
+  entries.size == outcome.pushed
+    and outcome.standing.size == outcome.drawn_off.size
+    and account.are_for(entries, wagons.items(), 0, outcome.standing.size)
+    and every siding, standing in outcome.standing {
+      standing + outcome.drawn_off[siding] == account.count_in(entries, siding)
+    }
+    and account.lists_strays(outcome.strays, entries)
+}
+
 // Runs only as far ahead as the forecast is likely to hold, going by the strays so far.
-fn Job.run_ahead(self, rest: Rest, so_far: Outcome, cores: Int) -> List<List<Shift>> {
-  between_strays = so_far.pushed / (so_far.strays.size + 1)
+fn Job.run_ahead(self, so_far: Account, cores: Int) -> List<List<Shift>> {
+  claim every lane in result { @has_sorted(lane) }
+
+  rest = so_far.end
+  between_strays = rest.next_wagon / (so_far.strays.size + 1)
   least_size = @shift_size.ceil_div(16)
   if cores == 1 or between_strays < 2 * least_size { return [[@run_shift(rest)]] }
 
@@ -69,6 +100,8 @@ fn Job.run_ahead(self, rest: Rest, so_far: Outcome, cores: Int) -> List<List<Shi
 // Splits all that's left among the cores, though strays will spoil the forecasts. Each lane is then
 // run again from where the one before it really ended, until that falls in with its first run.
 fn Job.run_and_mend(self, rest: Rest, cores: Int) -> List<List<Shift>> {
+  claim every lane in result { @has_sorted(lane) }
+
   shifts = (@wagons.size() - rest.next_wagon) / @shift_size + 1
   var lanes = @run_lanes(rest, cores, shifts.ceil_div(cores))
   ends = lanes.map(lane => if lane.last() is some(last) and not last.is_last {
@@ -85,6 +118,8 @@ fn Job.run_and_mend(self, rest: Rest, cores: Int) -> List<List<Shift>> {
 }
 
 fn Job.mend(self, edit lane: List<Shift>, take start: Rest) {
+  claim if @has_sorted(old lane) { @has_sorted(lane) }
+
   var mended = List<Shift>(), rest = start, spoiled = 0
   loop {
     while spoiled < lane.size and lane[spoiled].account.start.next_wagon < rest.next_wagon {
@@ -117,6 +152,8 @@ fn Job.soon_forgets(self, rest: Rest, wagon_count: Int) -> Bool {
 }
 
 fn Job.run_lanes(self, rest: Rest, lane_count: Int, shifts_each: Int) -> List<List<Shift>> {
+  claim every lane in result { @has_sorted(lane) }
+
   var starts: List<Rest> = [rest]
   while starts.size < lane_count {
     last = starts[starts.size - 1]
@@ -143,20 +180,22 @@ fn Job.run_shift(self, rest: Rest) -> Shift {
 }
 
 fn add_shift(edit total: Outcome, shift: Shift, is_brief: Bool) {
-  for arrival in shift.arrivals { total.count_coupling(arrival) }
-  for siding, stock in shift.account.end.stocks {
-    total.standing[siding] = stock.count
-    total.drawn_off[siding] += shift.account.drawn_off[siding]
-  }
+  require shift.arrivals.size == shift.account.end.next_wagon - shift.account.start.next_wagon
 
+  for arrival in shift.arrivals { total.count_coupling(arrival) }
   if not is_brief { total.arrivals.extend(shift.arrivals) }
-  total.strays.extend(shift.account.strays)
-  total.pushed = shift.account.end.next_wagon
   total.ticks += shift.ticks
   total.pauses += shift.pauses
   total.paused_ticks += shift.paused_ticks
   total.paused_for = shift.paused_for
-  if total.standing.sum() + total.drawn_off.sum() != total.pushed {
-    panic("the sidings have had every wagon that was pushed, and no other")
+}
+
+fn with_counts(take total: Outcome, take whole: Account) -> Outcome {
+  Outcome {
+    ..total,
+    pushed: whole.end.next_wagon,
+    standing: whole.end.stocks.map(stock => stock.count),
+    drawn_off: whole.drawn_off,
+    strays: whole.strays,
   }
 }
