@@ -3,8 +3,9 @@ import ./course { ticks_to_hit, ticks_to_pass }
 import ./flight { Flight, Leg }
 import ./motion
 
-// A tick of a flight, and the leg that it's on.
-pub data Point { tick: i32, leg: Int }
+// A tick of a flight, the leg that it's on, and a leg of what it last followed that had begun by
+// then.
+pub data Point { tick: i32, leg: Int, leg_ahead: Int = 0 }
 
 // What's ahead of a flight. Its own ticks are `lag` more than the follower's.
 pub data Ahead { legs: [Leg], lag: i32, length: Int }
@@ -26,6 +27,7 @@ pub inline fn follow(
 ) -> Verdict {
   var tick = point.tick, mine = point.leg, theirs = ahead.leg_at(point.tick, 0)
   tail_at_first = ahead.legs[theirs].course().position_at(tick + ahead.lag) - ahead.length
+  point.leg_ahead = theirs
   if tail_at_first >= fork { return :clear }
 
   // Nothing can happen to it on a leg that ends short of where that tail is now.
@@ -96,7 +98,7 @@ pub inline fn follow(
     }
   }
 
-  point = Point { tick, leg: mine }
+  point = Point { tick, leg: mine, leg_ahead: theirs }
   verdict
 }
 
@@ -107,6 +109,8 @@ inline fn Ahead.leg_at(self, tick: Int, from: Int) -> Int {
   leg
 }
 
-pub fn Ahead.tail_at(self, tick: Int) -> Int {
-  @legs[@leg_at(tick, 0)].course().position_at(tick + @lag) - @length
+pub inline fn Ahead.tail_at(self, tick: Int, from_leg: Int) -> Int {
+  require @legs[from_leg].at <= tick + @lag
+
+  @legs[@leg_at(tick, from_leg)].course().position_at(tick + @lag) - @length
 }

@@ -14,11 +14,11 @@ import ./controller
 import ./course { Course, ticks_to_hit, ticks_to_pass }
 import ./flight { Flight, Leg }
 import ./headway { Ahead, Point }
+import ./lever { Clearance, Lever }
 import ./motion
 import ./outcome { Arrival, StrayCause }
 import ./plan { Plan, Side, haul_speed, sensor_spacing, stall_speed }
 import ./route { Stretch }
-import ./switch
 import ./timetable { Timetable }
 import ./wagons { Wagon, Wagons }
 
@@ -50,10 +50,10 @@ data Section {
   sidings: (Int, Int),  // the first that it leads to, and the one after the last
   first_right: Int,     // the first siding that's reached by the right branch
   right: Int,
-  level: Int,  // how many switches are above it
-  queue_track: Int,  // the first switch or siding from here down
+  level: Int,                      // how many switches are above it
+  queue_track: Int,                // the first switch or siding from here down
   next_queues: [u32; 2] = [0; 2],  // the same for each of its branches
-  last_chance: Int,  // its switch can't be thrown for a wagon whose front is beyond this
+  lever: Lever,                    // this has no meaning if it has no switch
   is_siding: Bool,
   brake_opens_at: Int = 0,
   last_in_queue: Int = nobody,  // a wagon
@@ -61,7 +61,12 @@ data Section {
 
 // A car's place in the queue of one switch, or of its siding. A car joins all the queues on its
 // route as it's pushed. `before` is negative if it's the first of this burst.
-data Link { track: Int, before: Int }
+data Link {
+  track: u32,
+  wanted: Side,
+  before: Int,
+  clearance: Clearance = Clearance.none_yet(),  // behind that car
+}
 
 data Car {
   length: Int,
@@ -72,7 +77,6 @@ data Car {
   first_link: Int,
   mode: Mode = :landed,
   flight_start: Int,
-  missed_fork: Int = nobody,  // the end of a switch that it was too late for
   sensor_times: [Int; 2] = [0; 2],
   leader: Int,       // the first car of its cut
   setback: Int = 0,  // from the leader's front to its own
@@ -229,7 +233,7 @@ fn sections_of(plan: Plan) -> List<Section> {
       right,
       level: 0,
       queue_track: index,
-      last_chance: track.toe() - switch.safe_clearance(track.top_speed, plan.settings.throw_ticks),
+      lever: Lever(track, plan.settings.throw_ticks),
       is_siding: track.exit is :buffer,
     })
   }
@@ -260,6 +264,8 @@ inline fn Section.has_brake(self) -> Bool { @brake_end >= 0 }
 inline fn Section.leads_to(self, siding: Int) -> Bool {
   (@sidings.0 <= siding) & (siding < @sidings.1)
 }
+
+inline fn Section.side_toward(self, siding: Int) -> Side { Side.all[Int(siding >= @first_right)] }
 
 // The track after this one, which is number `track`, on the way to a siding.
 inline fn Section.next_toward(self, track: Int, siding: Int) -> Int {

@@ -85,7 +85,7 @@ inline fn Sorter.check_flight(edit self, car: Int, level: Int) {
 
     is_siding = @sections[link.track].is_siding
     if is_siding or @links[place + 1].before != link.before {
-      if @follow_flight(car, link, edit point) is some(mode) {
+      if @follow_flight(car, place, edit point) is some(mode) {
         ending = Ending { tick: point.tick, mode }
         break
       }
@@ -128,7 +128,10 @@ fn Sorter.closed_brake_ahead(self, car: Int, most: Int) -> Int? {
 
 // Follows a flight behind the car that's before it in a queue, until that one is out of its way,
 // and moves `point` on to then. If the flight has to end sooner, this says how.
-inline fn Sorter.follow_flight(edit self, car: Int, link: Link, edit point: Point) -> Mode? {
+inline fn Sorter.follow_flight(edit self, car: Int, place: Int, edit point: Point) -> Mode? {
+  link = @links[place]
+  if link.clearance.is_given() { return none }
+
   start = @cars[car].flight_start
   own = @flights[car]
   other = @cars[link.before]
@@ -136,10 +139,12 @@ inline fn Sorter.follow_flight(edit self, car: Int, link: Link, edit point: Poin
   is_flying = other.mode != :landed
   known_until =
     (if is_flying { other.flight_start + @flights[link.before].last_tick() } else { @now }) - start
-  if other.mode == :to_rest
-      and known_until <= @now - start
-      and @cars[car].missed_fork != section.end {
-    return none
+  front = own.legs[point.leg].course().position_at(point.tick)
+  if other.mode == :to_rest and known_until <= @now - start {
+    if section.is_siding { return none }
+    tail = @flights[link.before].resting_place - other.length
+    @links[place].clearance = section.lever.judge(start + point.tick, front, tail)
+    if @links[place].clearance.is_given() { return none }
   }
 
   // A cut's future is unknown, so it's taken to stay where it is.
@@ -160,23 +165,27 @@ inline fn Sorter.follow_flight(edit self, car: Int, link: Link, edit point: Poin
     return if verdict == :clear { none } else { :to_land }
   }
 
-  if own.legs[point.leg].course().position_at(point.tick) <= section.last_chance {
-    if @cars[car].missed_fork == section.end { @cars[car].missed_fork = nobody }
-    verdict =
-      headway.follow(own, edit point, ahead, section.last_chance, section.end, never_reached)
-    if verdict == :clear { return none }
-    if verdict == :interrupted or point.tick > known_until { return :to_land }
-  } else if @cars[car].missed_fork != section.end
-      and @front_of(link.before) - other.length >= section.end {
-    return none
+  // It's followed to the first sign of a gap, or else to its last chance, and the lever decides.
+  last_chance = section.lever.last_chance
+  if front <= last_chance {
+    verdict = headway.follow(own, edit point, ahead, last_chance, section.end, never_reached)
+    if verdict == :interrupted { return :to_land }
+
+    @links[place].clearance = section.lever.judge(
+      start + point.tick,
+      own.legs[point.leg].course().position_at(point.tick),
+      ahead.tail_at(point.tick, point.leg_ahead),
+    )
+    if @links[place].clearance.is_given() { return none }
+    if verdict == :clear { panic("a gap that a flight was followed to is long enough") }
+    if point.tick > known_until { return :to_land }
   }
 
   // It's too late for the switch, so it follows the other over it.
-  @cars[car].missed_fork = section.end
   to_fork = headway.follow(own, edit point, ahead, section.end, never_reached, never_reached)
   if to_fork != :at_limit { return :to_land }
 
-  tail = ahead.tail_at(point.tick + 1)
+  tail = ahead.tail_at(point.tick + 1, point.leg_ahead)
   if tail < own.legs[point.leg].course().position_at(point.tick + 1) { return :to_land }
   point.tick += 1
   :to_stray
@@ -214,6 +223,8 @@ fn Sorter.land(edit self, last: Int) {
 
 // Gives a car all that its flight had come to by this tick, and its course from there to now.
 fn Sorter.leave_flight(edit self, car: Int, tick: Int) {
+  @withdraw_clearances(car)
+
   flight = @flights[car]
   route = @routes[flight.siding]
   start = @cars[car].flight_start
@@ -325,6 +336,7 @@ fn Sorter.revise_flights(edit self, stray: Int, is_tick_over: Bool) {
       @flights[car].cut_short(tick)
       @agenda.set(Event { tick: @now, phase: :passing, cut: car })
     } else {
+      @withdraw_clearances(car)
       @locate(car, @flights[car].position_at(tick))
       @agenda.remove(car)
       @check_flight(car, @sections[@cars[car].track].level)

@@ -1,8 +1,8 @@
 // The queues at the switches, what each cut watches, and what becomes of a stray.
 //
 // A switch is thrown for a wagon once the one before it in the queue is clear, unless the wagon is
-// past its last chance by then. So the blades need no state of their own: a wagon goes its own way
-// exactly when it sees that one clear in time, or that one goes the same way.
+// past its last chance by then. So the blades needn't be followed: a wagon goes its own way exactly
+// when the lever gives it a clearance behind that one, or that one goes the same way.
 part of sorter
 
 inline fn Sorter.join_queues(edit self, car: Int) {
@@ -10,7 +10,12 @@ inline fn Sorter.join_queues(edit self, car: Int) {
   var track = @sections[0].queue_track
   loop {
     edit section = @sections[track]
-    @links.push(Link { track, before: section.last_in_queue - @books.first_car() })
+    @links.push(Link {
+      track: u32(track),
+      wanted: section.side_toward(siding),
+      before: section.last_in_queue - @books.first_car(),
+    })
+
     section.last_in_queue = @books.first_car() + car
     if section.is_siding { return }
     track = section.next_queues[Int(siding >= section.first_right)]
@@ -18,7 +23,7 @@ inline fn Sorter.join_queues(edit self, car: Int) {
 }
 
 // The first queue, from this level down, in which a cut still has to wait for the car before it.
-inline fn Sorter.level_to_watch(self, leader: Int, from: Int) -> Int {
+inline fn Sorter.level_to_watch(edit self, leader: Int, from: Int) -> Int {
   first_link = @cars[leader].first_link
   var place = first_link + from
   loop {
@@ -27,17 +32,36 @@ inline fn Sorter.level_to_watch(self, leader: Int, from: Int) -> Int {
     if link.before < 0 or section.is_siding { break }
 
     // The car before it is also before it in the next queue, if they go the same way.
-    if @links[place + 1].before != link.before {
-      if @front_of(link.before) - @cars[link.before].length < section.end { break }
-      if @cars[leader].missed_fork == section.end and @front_of(leader) > section.last_chance {
-        break
-      }
+    if @links[place + 1].before != link.before and not link.clearance.is_given() {
+      tail = @front_of(link.before) - @cars[link.before].length
+      if not @ask_for_clearance(place, @now, @front_of(leader), tail) { break }
     }
 
     place += 1
   }
 
   place - first_link
+}
+
+// Asks the lever whether it could be thrown in this tick, for the car whose link is at `place`.
+inline fn Sorter.ask_for_clearance(
+  edit self,
+  place: Int,
+  tick: Int,
+  front: Int,
+  tail_ahead: Int,
+) -> Bool {
+  edit link = @links[place]
+  link.clearance = @sections[link.track].lever.judge(tick, front, tail_ahead)
+  link.clearance.is_given()
+}
+
+// Takes back the clearances that were given for the rest of a flight, which won't now be flown.
+fn Sorter.withdraw_clearances(edit self, car: Int) {
+  for edit link in @links[@cars[car].first_link..] {
+    if link.clearance.tick > @now { link.clearance = Clearance.none_yet() }
+    if @sections[link.track].is_siding { return }
+  }
 }
 
 fn Sorter.watch_from(edit self, leader: Int, from: Int) {
@@ -62,7 +86,7 @@ fn Sorter.watch_from(edit self, leader: Int, from: Int) {
     until: @cars[ahead].cut.due,
     level,
     fork: if section.is_siding { never_reached } else { section.end },
-    last_chance: if section.is_siding { never_reached } else { section.last_chance },
+    last_chance: if section.is_siding { never_reached } else { section.lever.last_chance },
   }
 }
 
@@ -74,12 +98,13 @@ inline fn Sorter.stop_watching(edit self, leader: Int) {
 // Has the switch thrown for a cut, if the one ahead is clear of it and there's still time.
 inline fn Sorter.look_ahead(edit self, leader: Int) {
   cut = @cars[leader].cut
-  if cut.watch.tail.position_at(@now) < cut.watch.fork
-      or cut.course.position > cut.watch.last_chance {
+  if cut.watch.fork == never_reached { return }
+  level = cut.watch.level
+  place = @cars[leader].first_link + level
+  if not @ask_for_clearance(place, @now, cut.course.position, cut.watch.tail.position_at(@now)) {
     return
   }
 
-  level = cut.watch.level
   @stop_watching(leader)
   @watch_from(leader, level + 1)
 }
@@ -113,8 +138,6 @@ fn Sorter.go_astray(edit self, car: Int, switch_track: Int, branch: Int) {
 
   // The cut behind may have needed this switch thrown and now not, or the other way about.
   if is_last and watcher != nobody and @cars[watcher].cut.watch.level >= level {
-    section = @sections[switch_track]
-    if @front_of(watcher) > section.last_chance { @cars[watcher].missed_fork = section.end }
     @stop_watching(watcher)
     @watch_from(watcher, level)
     @cars[watcher].cut.due = @now
@@ -153,7 +176,12 @@ fn Sorter.cut_into_queues(edit self, car: Int, switch_level: Int, branch: Int) {
   var track = @sections[branch].queue_track
   loop {
     before = @replace_in_queue(track, @sections[track].level, car, car)
-    @links.push(Link { track, before })
+    @links.push(Link {
+      track: u32(track),
+      wanted: @sections[track].side_toward(@cars[car].siding),
+      before,
+    })
+
     if @sections[track].is_siding { return }
     track = @sections[@sections[track].next_toward(track, @cars[car].siding)].queue_track
   }
@@ -169,7 +197,9 @@ fn Sorter.replace_in_queue(edit self, track: Int, level: Int, car: Int, replacem
   }
 
   while @link_of(later, level).before > car { later = @link_of(later, level).before }
-  replace(edit @link_of(later, level).before, replacement)
+  edit link = @link_of(later, level)
+  link.clearance = Clearance.none_yet()
+  replace(edit link.before, replacement)
 }
 
 // The siding with the most room left, of those that a track leads to.
