@@ -65,7 +65,8 @@ pub inline fn Lever.request(edit self, wanted: Side, clearance: Clearance, is_fi
   claim self
     == if is_first or clearance.is_given() { Lever { ..old self, side: wanted } } else { old self }
 
-  @side = if is_first | clearance.is_given() { wanted } else { @side }
+  // Which of these it is can't be foreseen, so there's no branch.
+  @side = [@side, wanted][Int(is_first | clearance.is_given())]
 }
 
 // Nothing calls this. It proves that a lever and the yard's switch answer a wagon alike.

@@ -22,7 +22,7 @@ import ./route { Stretch }
 import ./timetable { Timetable }
 import ./wagons { Wagon, Wagons }
 
-part sorter_flying, sorter_pushing, sorter_rolling, sorter_routing
+part sorter_checking, sorter_flying, sorter_pushing, sorter_rolling, sorter_routing
 
 // No car, or no siding. The hot records use this in place of optionals, which are twice the size.
 const nobody = -1
@@ -57,14 +57,14 @@ data Section {
   is_siding: Bool,
   brake_opens_at: Int = 0,
   last_in_queue: Int = nobody,  // a wagon
+  last_checked: Int = nobody,   // likewise
 }
 
 // A car's place in the queue of one switch, or of its siding. A car joins all the queues on its
-// route as it's pushed. `before` is negative if it's the first of this burst.
+// route as it's pushed. `before` is `nobody` if it's the first of this burst.
 data Link {
   track: u32,
-  wanted: Side,
-  before: Int,
+  before: i32,
   clearance: Clearance = Clearance.none_yet(),  // behind that car
 }
 
@@ -128,7 +128,8 @@ type Sorter {
   flights_end_by: Int = 0,
   first_arrival: Int,  // the wagon that began this shift
   arrivals: List<Arrival> = [],
-  fouled: List<Int> = [],  // sidings that are booked beyond their entrance
+  line_ends: List<LineEnd>,  // for each siding
+  fouled: List<Int> = [],    // sidings that are booked beyond their entrance
   next_push_at: Int = 0,
   try_push_at: Int = 0,
   paused_for: Int = nobody,
@@ -147,21 +148,34 @@ pub fn Layout.new(plan: Plan, wagons: Wagons, timetable_size: Int) -> Layout {
   Layout { sections: sections_of(plan), routes, timetable }
 }
 
-// Sorts wagons until the engine leaves the yard at rest with `goal` or more of them pushed.
-pub fn run_shift(plan: Plan, layout: Layout, wagons: Wagons, take start: Rest, goal: Int) -> Shift {
-  claim result.account.train == wagons.items()
-
-  var sorter = Sorter {
+fn Sorter.new(
+  plan: read Plan,
+  layout: read Layout,
+  wagons: read Wagons,
+  take start: Rest,
+) -> Sorter {
+  Sorter {
     plan,
     wagons,
     routes: layout.routes,
     timetable: layout.timetable,
     sections: layout.sections,
     first_arrival: start.next_wagon,
+    line_ends: List.filled_by(plan.sidings.size, siding => {
+      LineEnd {
+        position: plan.tracks[plan.sidings[siding].track].end - start.stocks[siding].length,
+      }
+    }),
     books: Books(wagons, plan.sidings.map(siding => siding.room), start),
     planned: List.filled(plan.sidings.size, 0),
   }
+}
 
+// Sorts wagons until the engine leaves the yard at rest with `goal` or more of them pushed.
+pub fn run_shift(plan: Plan, layout: Layout, wagons: Wagons, take start: Rest, goal: Int) -> Shift {
+  claim result.account.train == wagons.items()
+
+  var sorter = Sorter(plan, layout, wagons, start)
   is_last = sorter.run(goal)
   Shift {
     account: sorter.books.account,
@@ -177,6 +191,21 @@ pub fn run_shift(plan: Plan, layout: Layout, wagons: Wagons, take start: Rest, g
 // Returns whether the whole run is over.
 fn Sorter.run(edit self, goal: Int) -> Bool {
   loop {
+    @run_until_still()
+    @end_burst()
+    if @paused_for == nobody { return true }
+    @now += @plan.settings.engine_ticks else return true
+    @draw_off()
+    if @next_wagon() >= goal and @is_at_rest() {
+      @end_pause()
+      return false
+    }
+  }
+}
+
+// Goes on until everything has stopped, and no more wagons can be pushed.
+inline fn Sorter.run_until_still(edit self) {
+  loop {
     while @agenda.has_due(@try_push_at) {
       event = @agenda.first()
       @now = event.tick
@@ -191,22 +220,12 @@ fn Sorter.run(edit self, goal: Int) -> Bool {
       }
     }
 
-    if @try_push_at != never_reached {
-      @now = @try_push_at
-      @try_push()
-      continue
-    }
-
-    @now = @settle_all()
-    @end_burst()
-    if @paused_for == nobody { return true }
-    @now += @plan.settings.engine_ticks else return true
-    @draw_off()
-    if @next_wagon() >= goal and @is_at_rest() {
-      @end_pause()
-      return false
-    }
+    if @try_push_at == never_reached { break }
+    @now = @try_push_at
+    @try_push()
   }
+
+  @now = @settle_all()
 }
 
 inline fn Sorter.next_wagon(self) -> Int { @books.next_wagon() }
@@ -265,7 +284,9 @@ inline fn Section.leads_to(self, siding: Int) -> Bool {
   (@sidings.0 <= siding) & (siding < @sidings.1)
 }
 
-inline fn Section.side_toward(self, siding: Int) -> Side { Side.all[Int(siding >= @first_right)] }
+inline fn Section.side_toward(self, siding: Int) -> Side {
+  if siding >= @first_right { :right } else { :left }
+}
 
 // The track after this one, which is number `track`, on the way to a siding.
 inline fn Section.next_toward(self, track: Int, siding: Int) -> Int {

@@ -255,9 +255,10 @@ fn Sorter.leave_flight(edit self, car: Int, tick: Int) {
 // Enters a car whose flight has come to rest in the books.
 inline fn Sorter.settle(edit self, car: Int) {
   if @flights[car].measured_friction is some(friction) { @arrival(car).measure(friction) }
+  end = @flights[car].legs[@flights[car].leg_count]
   edit wagon = @cars[car]
   wagon.mode = :landed
-  wagon.cut.course = Course { at: @now, position: wagon.resting_place }
+  wagon.cut.course = Course { at: wagon.flight_start + end.at, position: end.position }
   wagon.cut.due = never_reached
   wagon.cut.stands_in = wagon.siding
   @books.stand(car, wagon.siding)

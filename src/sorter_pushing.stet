@@ -36,6 +36,7 @@ inline fn Sorter.crest_held_until(edit self) -> Int? {
 
 // Enters the cars in the account and forgets them. They've all stopped.
 fn Sorter.end_burst(edit self) {
+  @check_burst()
   @books.close_burst()
   @cars.clear()
   @links.clear()
@@ -111,6 +112,7 @@ inline fn Sorter.end_pause(edit self) {
 fn Sorter.draw_off(edit self) {
   siding = @paused_for
   @books.draw_off(siding)
+  @line_ends[siding].position = @buffer_of(siding)
   @fouled.retain(each => each != siding)
   @ask_to_push()
 }

@@ -10,12 +10,8 @@ inline fn Sorter.join_queues(edit self, car: Int) {
   var track = @sections[0].queue_track
   loop {
     edit section = @sections[track]
-    @links.push(Link {
-      track: u32(track),
-      wanted: section.side_toward(siding),
-      before: section.last_in_queue - @books.first_car(),
-    })
-
+    before = max(section.last_in_queue - @books.first_car(), nobody)
+    @links.push(Link { track: u32(track), before: i32(before) })
     section.last_in_queue = @books.first_car() + car
     if section.is_siding { return }
     track = section.next_queues[Int(siding >= section.first_right)]
@@ -149,6 +145,11 @@ fn Sorter.go_astray(edit self, car: Int, switch_track: Int, branch: Int) {
 
 fn Sorter.reroute(edit self, car: Int, switch_track: Int, branch: Int) {
   level = @sections[switch_track].level
+  link = @link_of(car, level)
+  if link.before == nobody or link.clearance.is_given() {
+    panic("a wagon strays only if its switch couldn't be thrown")
+  }
+
   @leave_queues_below(car, level)
   @rebook(car, @emptiest_siding(branch), :no_gap(u32(switch_track)))
   @cut_into_queues(car, level, branch)
@@ -176,12 +177,7 @@ fn Sorter.cut_into_queues(edit self, car: Int, switch_level: Int, branch: Int) {
   var track = @sections[branch].queue_track
   loop {
     before = @replace_in_queue(track, @sections[track].level, car, car)
-    @links.push(Link {
-      track: u32(track),
-      wanted: @sections[track].side_toward(@cars[car].siding),
-      before,
-    })
-
+    @links.push(Link { track: u32(track), before: i32(before) })
     if @sections[track].is_siding { return }
     track = @sections[@sections[track].next_toward(track, @cars[car].siding)].queue_track
   }
@@ -193,13 +189,13 @@ fn Sorter.replace_in_queue(edit self, track: Int, level: Int, car: Int, replacem
   var later = @sections[track].last_in_queue - @books.first_car()
   if later <= car {
     @sections[track].last_in_queue = @books.first_car() + replacement
-    return later
+    return max(later, nobody)
   }
 
   while @link_of(later, level).before > car { later = @link_of(later, level).before }
   edit link = @link_of(later, level)
   link.clearance = Clearance.none_yet()
-  replace(edit link.before, replacement)
+  replace(edit link.before, i32(replacement))
 }
 
 // The siding with the most room left, of those that a track leads to.

@@ -1,0 +1,33 @@
+// What the sorter checks as it runs. Each panic here means that a rule was about to be broken.
+part of sorter
+
+// The tail of the last wagon in a siding, or else its buffer stop, and when that wagon stopped.
+data LineEnd { position: Int, since: Int = 0 }
+
+// Takes the cars through the yard again in the train's order, now that they've all stopped. It
+// works the switches by their clearances, and lines the cars up by the books.
+fn Sorter.check_burst(edit self) {
+  first_car = @books.first_car()
+  edit sections = @sections[..]
+  for car, booking in @books.bookings {
+    stop = @cars[@cars[car].leader].cut.course
+    front = stop.position - @cars[car].setback
+    for link in @links[@cars[car].first_link..] {
+      edit section = sections[link.track]
+      ahead = max(replace(edit section.last_checked, first_car + car) - first_car, nobody)
+      if ahead != link.before { panic("wagons come to each switch and siding in order") }
+      if front <= section.end { break }
+
+      way = section.side_toward(booking.siding)
+      section.lever.request(way, link.clearance, is_first: ahead == nobody)
+      if section.lever.side != way { panic("a switch isn't thrown without a clearance") }
+    }
+
+    edit line_end = @line_ends[booking.siding]
+    if front != line_end.position or stop.at < line_end.since {
+      panic("wagons stop in order, each against the last")
+    }
+
+    line_end = LineEnd { position: front - booking.wagon.length(), since: stop.at }
+  }
+}
