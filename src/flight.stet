@@ -6,7 +6,7 @@ import ./controller { Reading }
 import ./course { Course }
 import ./motion { longest_roll, millimetre, stepped, travel }
 import ./plan { Plan, Settings, sensor_spacing, shortest_wagon_mm, stall_speed }
-import ./route { Stretch }
+import ./route { Stretch, too_fast }
 
 // A stretch takes one leg, or three if it has a brake, and two more mark the end.
 const most_legs = 16
@@ -278,6 +278,7 @@ inline fn Flight.roll_out(edit self, route: [Stretch]) {
   is_last = @stretch + 1 == route.size
   end = if is_last { @resting_place } else { route[@stretch].end }
   @course = passing(@course, end) else return @give_up()
+  if @course.speed > route[@stretch].top_speed { too_fast() }
   @stretch += 1
   if is_last {
     @comes_to_rest = true

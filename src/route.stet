@@ -8,12 +8,17 @@ pub data Stretch {
   track_end: Int,
   end: Int,
   pull: Int,
+  top_speed: Int,  // of the last track
   brake_end: Int,  // negative if there's no brake
 }
 
 pub inline fn Stretch.has_brake(self) -> Bool { @brake_end >= 0 }
 
 pub inline fn Stretch.brake_start(self) -> Int { @start + 2 * sensor_spacing }
+
+pub fn too_fast() -> never {
+  panic("a wagon is faster than its track's top speed, so it could reach a moving switch")
+}
 
 // The route to each siding, which is empty if it has more than `most` stretches.
 pub fn routes_of(plan: Plan, most: Int) -> List<List<Stretch>> {
@@ -34,6 +39,7 @@ pub fn routes_of(plan: Plan, most: Int) -> List<List<Stretch>> {
 fn extend(edit route: List<Stretch>, index: Int, track: Track) {
   if edit route.last() is some(last) and last.pull == track.pull and track.brake_end is none {
     last.end = track.end
+    last.top_speed = track.top_speed
     return
   }
 
@@ -43,6 +49,7 @@ fn extend(edit route: List<Stretch>, index: Int, track: Track) {
     track_end: track.end,
     end: track.end,
     pull: track.pull,
+    top_speed: track.top_speed,
     brake_end: track.brake_end else -1,
   })
 }

@@ -53,7 +53,7 @@ data Section {
   level: Int,                      // how many switches are above it
   queue_track: Int,                // the first switch or siding from here down
   next_queues: [u32; 2] = [0; 2],  // the same for each of its branches
-  lever: Lever,                    // this has no meaning if it has no switch
+  lever: Lever,                    // if it has no switch, this only gives its top speed
   is_siding: Bool,
   brake_opens_at: Int = 0,
   last_in_queue: Int = nobody,  // a wagon

@@ -67,3 +67,21 @@ test stop_after {
   :stopped_twice            => "Requires"
   :strayed_with_a_clearance => "a wagon strays only if its switch couldn't be thrown"
 }
+
+test "a wagon that beats the top speed stops the run, whether it's on a flight or in a cut" {
+  has_flights = each(true, false)
+  message = stop_in(() => {
+    yard = plan.parse(fork) catch _ { panic("it's a plan") }
+    wagons = (train.parse(three_wagons, yard) catch _ { panic("it's a train") }).wagons
+    var layout = Layout(yard, wagons, 0)
+    for edit route in layout.routes {
+      if has_flights { route[0].pull *= 2 } else { route.clear() }
+    }
+
+    if not has_flights { layout.sections[0].pull *= 2 }
+    _ = run_shift(yard, layout, wagons, Rest.at_start(2), 3)
+  })
+
+  expect message
+    == "a wagon is faster than its track's top speed, so it could reach a moving switch"
+}

@@ -31,3 +31,11 @@ fn Sorter.check_burst(edit self) {
     line_end = LineEnd { position: front - booking.wagon.length(), since: stop.at }
   }
 }
+
+// A clearance is only safe if no cut beats the top speed. So wherever a cut's course changes, it
+// mustn't be so fast that it would do that by the end of its leader's track, even with no friction.
+inline fn Sorter.check_speed(self, leader: Int, course: Course) {
+  section = @sections[@cars[leader].track]
+  at_end = course.speed * course.speed + 2 * section.pull * (section.end - course.position)
+  if at_end > section.lever.top_speed * section.lever.top_speed { route.too_fast() }
+}

@@ -101,6 +101,7 @@ fn Sorter.set_course(edit self, leader: Int) {
     car = @cars[car].next_in_cut
   }
 
+  @check_speed(leader, course)
   size = @cars[leader].cut.size
   @apply_force(leader, edit course, if size == 1 { force } else { force.floor_div(size) })
 
@@ -223,6 +224,8 @@ inline fn Sorter.tell_watcher(edit self, leader: Int) {
 
 // Moves a cut up to what it's watching, which it hits in this tick.
 fn Sorter.collide(edit self, leader: Int) {
+  @check_speed(leader, @cars[leader].cut.course.from(@now))
+
   edit cut = @cars[leader].cut
   ahead = cut.watch.cut
   speed = cut.course.speed_at(@now)
