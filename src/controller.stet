@@ -44,21 +44,23 @@ pub fn hold_ticks(plan: Plan, track: Int, wagon: Reading, siding: Int, target: I
   ticks_to_shed(surplus, wagon, layout.pull, brake_end - layout.brake_start(), plan.settings)
 }
 
-// The same, for the brake at the start of what's left of a route.
-pub inline fn hold_ticks_on(
+// How long a brake is closed, and the energy that it's to take.
+pub type Hold { pub readonly ticks: Int, surplus: Int }
+
+// The same, for the brake at the start of what's left of a route. `known` is an answer for the same
+// brake and reading, which often does for another target too.
+pub inline fn hold_on(
   route: [Stretch],
   settings: Settings,
   wagon: Reading,
   target: Int,
-) -> Int {
+  known: Hold? = none,
+) -> Hold {
   surplus = surplus_energy_on(route, settings, wagon, target)
-  ticks_to_shed(
-    surplus,
-    wagon,
-    route[0].pull,
-    route[0].brake_end - route[0].brake_start(),
-    settings,
-  )
+  if known is some(hold) and hold.surplus == surplus { return hold }
+
+  brake_length = route[0].brake_end - route[0].brake_start()
+  Hold { ticks: ticks_to_shed(surplus, wagon, route[0].pull, brake_length, settings), surplus }
 }
 
 inline fn ticks_to_shed(
@@ -135,3 +137,15 @@ inline fn surplus_energy_on(
 }
 
 fn squared(speed: Int) -> Int { speed * speed }
+
+// An answer that's known for one target never changes the answer for another.
+pub proof fn known_hold_makes_no_difference(
+  route: [Stretch],
+  settings: Settings,
+  wagon: Reading,
+  earlier: Int,
+  target: Int,
+) {
+  claim hold_on(route, settings, wagon, target, hold_on(route, settings, wagon, earlier))
+    == hold_on(route, settings, wagon, target)
+}

@@ -243,7 +243,7 @@ inline fn Flight.pass_brake(edit self, route: [Stretch], settings: Settings) {
   stretch = route[@stretch]
   opens_at = @brake_opens_at.take()
     else @course.at
-      + controller.hold_ticks_on(route[@stretch..], settings, @reading, @resting_place)
+      + controller.hold_on(route[@stretch..], settings, @reading, @resting_place).ticks
   @is_at_brake = false
   @measured_friction = @reading.friction
   free_acceleration = @course.acceleration

@@ -7,6 +7,7 @@
 //
 // Wagons are pushed in bursts, which end when everything has stopped. Only the present burst is
 // held, and a wagon in it is known as a car, by its place in the burst.
+import hint
 import ./account { Account, Rest, Stock }
 import ./agenda { Agenda, Event }
 import ./books { Books, Permit }
@@ -176,6 +177,8 @@ pub fn run_shift(plan: Plan, layout: Layout, wagons: Wagons, take start: Rest, g
   claim result.account.train == wagons.items()
 
   var sorter = Sorter(plan, layout, wagons, start)
+  sorter.flights.reserve(2 * chart_batch)
+  sorter.cars.reserve(2 * chart_batch)
   is_last = sorter.run(goal)
   Shift {
     account: sorter.books.account,

@@ -20,7 +20,6 @@ fn Sorter.chart_ahead(edit self) {
   first = @cars.size
   next = @next_wagon()
   upcoming = min(@wagons.size() - next, chart_batch)
-  @flights.grow_to(first + upcoming, Flight {})
 
   // Each is aimed behind the last, though none has booked its room yet.
   var count = 0
@@ -29,6 +28,7 @@ fn Sorter.chart_ahead(edit self) {
     planned = @planned[wagon.destination]
     if planned + wagon.length() > @books.room_left(wagon.destination) { break }
     resting_place = @buffer_of(wagon.destination) - @books.booked(wagon.destination) - planned
+    if first + count == @flights.size { @flights.push(Flight {}) }
     edit flight = @flights[first + count]
     flight.siding = wagon.destination
     flight.friction = wagon.friction

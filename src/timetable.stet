@@ -3,7 +3,7 @@
 // Up to its first brake a flight depends only on the wagon's friction and the shape of its route,
 // and up to the next only on those and on how long the first was closed. There are few enough such
 // beginnings to chart all that a long train will need, and then most of a flight is only looked up.
-import ./controller { Reading }
+import ./controller { Hold, Reading }
 import ./course { Course }
 import ./flight { Flight, Leg }
 import ./plan { Plan, Settings }
@@ -25,6 +25,7 @@ data Entry {
   // The entries that follow, for holds of `least_hold` ticks and up.
   least_hold: i32 = 0,
   later: (u32, u32) = (0, 0),
+  usual_hold: Hold? = none,  // for a full siding
 }
 
 pub type Timetable {
@@ -98,15 +99,16 @@ fn Timetable.add_first(
   // The fuller the siding, the longer the brake is closed. Another siding's holds may be missed.
   buffer = route[route.size - 1].end
   holds = [buffer, buffer - plan.sidings[siding].room].map(
-    target => controller.hold_ticks_on(route[first.stretch..], plan.settings, first.reading, target)
+    target => controller.hold_on(route[first.stretch..], plan.settings, first.reading, target)
   )
-  count = (holds[1] - holds[0] + 1).clamp(0, budget - @entries.size)
+  count = (holds[1].ticks - holds[0].ticks + 1).clamp(0, budget - @entries.size)
   if edit @entries[index] is some(entry) {
-    entry.least_hold = i32(holds[0])
+    entry.least_hold = i32(holds[0].ticks)
+    entry.usual_hold = holds[1]
     entry.later = (u32(index + 1), u32(index + 1 + count))
   }
 
-  for hold in holds[0]..holds[0] + count {
+  for hold in holds[0].ticks..holds[0].ticks + count {
     var next = copy first
     next.brake_opens_at = next.course.at + hold
     next.chart_to_next_brake(route, plan.settings)
@@ -143,13 +145,14 @@ pub fn Timetable.look_up(
       continue
     }
 
-    hold = controller.hold_ticks_on(
+    hold = controller.hold_on(
       routes[each.siding][first.stretch..],
       settings,
       first.reading,
       each.resting_place,
+      first.usual_hold,
     )
-    each.brake_opens_at = first.course.at + hold
+    each.brake_opens_at = first.course.at + hold.ticks
     each.timetable_entry = index
   }
 
