@@ -1,31 +1,39 @@
-// Works out how long to close a brake. It knows the plan and what the sensors saw, and is never
-// given a wagon, so it can't know the true friction.
-import ./motion
+// Works out how long to close a brake. It knows the plan, the bookings and what the sensors saw.
+// It's never given a wagon, and a reading can only be made from the sensors' times, so it can't be
+// handed the true friction in place of that. main.stet lists those that may call it.
+import ./motion { highest_friction }
 import ./plan { Plan, Settings, sensor_spacing }
 import ./route { Stretch }
-import ./train { highest_friction }
 
 // The sensors' clock counts in steps of this many microseconds. At 10, the error in the friction is
 // enough to stall the odd wagon short of its place.
 const clock_step = 4
 
-// What the sensors make of a wagon, as it passes the last of them.
-pub data Reading { speed: Int, friction: Int }
+// When a wagon's front passed a sensor.
+pub type SensorTime { micros: Int }
 
-// The time, in microseconds, that a sensor records when a wagon's front passes it during the tick
+pub inline fn SensorTime.not_yet() -> SensorTime { SensorTime { micros: 0 } }
+
+// What the sensors make of a wagon, as it passes the last of them.
+pub type Reading { speed: Int, pub readonly friction: Int }
+
+pub inline fn Reading.not_yet() -> Reading { Reading { speed: 0, friction: 0 } }
+
+// The time that a sensor records when a wagon's front passes it during the tick
 // `now`. The sensor was `reached` along the tick's move.
-pub fn sensor_time(now: Int, reached: Int, moved: Int) -> Int {
+pub fn sensor_time(now: Int, reached: Int, moved: Int) -> SensorTime {
   require 0 <= reached < moved
 
   exact = (now - 1) * 1000 + reached * 1000 / moved
-  exact.round_down(clock_step)
+  SensorTime { micros: exact.round_down(clock_step) }
 }
 
 // The wagon's speeds over the two gaps between the sensors give its acceleration, and friction is
 // what that lacks of the slope's pull.
-pub inline fn measure(times: [Int; 3], pull: Int) -> Reading {
-  require times[0] < times[1] < times[2]
+pub inline fn measure(passed: [SensorTime; 3], pull: Int) -> Reading {
+  require passed[0].micros < passed[1].micros < passed[2].micros
 
+  times = [passed[0].micros, passed[1].micros, passed[2].micros]
   first_speed = sensor_spacing * 1000 / (times[1] - times[0])
   second_speed = sensor_spacing * 1000 / (times[2] - times[1])
   acceleration = (second_speed - first_speed) * 2000 / (times[2] - times[0])
@@ -146,6 +154,9 @@ pub proof fn known_hold_makes_no_difference(
   earlier: Int,
   target: Int,
 ) {
-  claim hold_on(route, settings, wagon, target, hold_on(route, settings, wagon, earlier))
-    == hold_on(route, settings, wagon, target)
+  claim if hold_on(route, settings, wagon, earlier) returns known
+      and hold_on(route, settings, wagon, target, known) returns quick
+      and hold_on(route, settings, wagon, target) returns plain {
+    quick == plain
+  }
 }

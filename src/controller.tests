@@ -10,18 +10,22 @@ fn hold_for(siding: Str, mm_per_second: Int, friction: motion.PerMille) -> Int {
   hold_ticks(layout, 0, wagon, 0, layout.tracks[0].end)
 }
 
+fn times(second: Int, third: Int) -> [SensorTime; 3] {
+  [SensorTime { micros: 0 }, SensorTime { micros: second }, SensorTime { micros: third }]
+}
+
 test "a sensor's time falls between the ticks, in steps of its clock" {
-  expect sensor_time(5, 0, 700) == 4000 and sensor_time(5, 100, 700) == 4140
+  expect sensor_time(5, 0, 700).micros == 4000 and sensor_time(5, 100, 700).micros == 4140
 }
 
 test "a wagon that keeps its speed has a friction equal to the slope" {
-  expect measure([0, 100_000, 200_000], 490)
+  expect measure(times(100_000, 200_000), 490)
     == Reading { speed: 600 * millimetre_per_second, friction: 490 }
 }
 
 test "a wagon that slows has more" {
   // 600 and then 500 mm/s, 0.11 s apart, is 909 mm/s², which leaves 445 mm/s at the last sensor.
-  reading = measure([0, 100_000, 220_000], 0)
+  reading = measure(times(100_000, 220_000), 0)
   expect motion.share_of(reading.friction) == 92.7 and reading.speed / millimetre_per_second == 445
 }
 

@@ -1,5 +1,5 @@
 // Steady acceleration over many ticks, and the exact tick in which it passes something.
-import ./controller
+import ./controller { SensorTime }
 import ./motion { longest_roll, stepped, travel }
 import ./plan { stall_speed }
 
@@ -111,16 +111,16 @@ pub inline fn ticks_to_hit(gap: Int, speed: Int, acceleration: Int, most: Int) -
 }
 
 // What a sensor records, which was passed in the tick that the course is from.
-pub inline fn Course.time_at(self, sensor: Int) -> Int {
+pub inline fn Course.time_at(self, sensor: Int) -> SensorTime {
   controller.sensor_time(@at, sensor - (@position - @speed), @speed)
 }
 
 // What a sensor further on will record. If the cut would stall before it, the course will have
 // changed by then, and this has no meaning.
-pub inline fn Course.time_ahead_at(self, sensor: Int) -> Int {
+pub inline fn Course.time_ahead_at(self, sensor: Int) -> SensorTime {
   most = @ticks_to_stall()
   ticks = ticks_to_pass(sensor - @position, @speed, @acceleration, most)
-  if ticks > most { 0 } else { @from(@at + ticks).time_at(sensor) }
+  if ticks > most { SensorTime.not_yet() } else { @from(@at + ticks).time_at(sensor) }
 }
 
 // A stall is noticed in the tick before it would happen.

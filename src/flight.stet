@@ -2,7 +2,7 @@
 //
 // Each leg of a run has to wait for a square root from the one before. So many runs are charted
 // together, a stage at a time, and the processor works on several of them at once.
-import ./controller { Reading }
+import ./controller { Hold, Reading }
 import ./course { Course }
 import ./motion { longest_roll, millimetre, stepped, travel }
 import ./plan { Plan, Settings, sensor_spacing, shortest_wagon_mm, stall_speed }
@@ -60,7 +60,7 @@ pub data Flight {
   course: Course = Course { at: 0, position: 0 },
   stretch: Int = 0,
   is_at_brake: Bool = false,
-  reading: Reading = Reading { speed: 0, friction: 0 },
+  reading: Reading = Reading.not_yet(),
   brake_opens_at: Int? = none,  // if that's already decided for the next brake
   timetable_entry: Int = 0,
 }
@@ -222,6 +222,8 @@ inline fn Flight.add_leg(edit self) {
 inline fn Flight.give_up(edit self) { @finish(@course.at, @course.position) }
 
 inline fn Flight.pass_sensors(edit self, stretch: Stretch) {
+  claim before controller.measure(_, pull) { pull == stretch.pull }
+
   @course.acceleration = stretch.pull - @friction
   if not stretch.has_brake() or @course.position > stretch.brake_start() { return }
 
@@ -239,11 +241,22 @@ inline fn Flight.pass_sensors(edit self, stretch: Stretch) {
   @is_at_brake = true
 }
 
+// How long the controller closes the brake that a flight is at.
+pub inline fn Flight.hold(self, route: [Stretch], settings: Settings) -> Hold {
+  controller.hold_on(route[@stretch..], settings, @reading, @resting_place)
+}
+
+// Given the same reading, nothing about a flight's friction or its true motion changes the hold.
+pub proof fn friction_is_hidden(a: Flight, b: Flight, route: [Stretch], settings: Settings) {
+  require a.stretch == b.stretch, a.reading == b.reading, a.resting_place == b.resting_place
+  claim if a.hold(route, settings) returns one and b.hold(route, settings) returns other {
+    one == other
+  }
+}
+
 inline fn Flight.pass_brake(edit self, route: [Stretch], settings: Settings) {
   stretch = route[@stretch]
-  opens_at = @brake_opens_at.take()
-    else @course.at
-      + controller.hold_on(route[@stretch..], settings, @reading, @resting_place).ticks
+  opens_at = @brake_opens_at.take() else @course.at + @hold(route, settings).ticks
   @is_at_brake = false
   @measured_friction = @reading.friction
   free_acceleration = @course.acceleration

@@ -5,13 +5,27 @@ import cli
 import cores
 import io
 import system
+import ./controller
+import ./flight
 import ./lines { Mistake }
 import ./plan { Plan, fastest_mm_per_second, slowest_mm_per_second }
 import ./player
 import ./report
+import ./sorter
 import ./sorting { Tuning }
+import ./timetable
 import ./train { Train }
 import ./yard { Yard }
+
+// Only these ask the controller about a brake, and each is proved not to pass on a true friction.
+claim never uses controller.measure except [
+  yard.Yard.ask_controller,
+  sorter.Car.ask_controller,
+  flight.Flight.pass_sensors,
+]
+
+claim never uses controller.hold_ticks except [yard.Yard.ask_controller, sorter.Car.ask_controller]
+claim never uses controller.hold_on except [flight.Flight.hold, timetable.Timetable.look_up]
 
 type PushSpeed = Int where slowest_mm_per_second <= it <= fastest_mm_per_second
 type PlaySpeed = Int where 1 <= it <= 10_000

@@ -2,7 +2,7 @@
 // one. In every tick it works out from the track's geometry where each wagon must be, decides
 // afresh about every switch, brake and push, and checks the rules.
 import random
-import ./controller
+import ./controller { SensorTime }
 import ./outcome { Arrival, Outcome, Stray, StrayCause }
 import ./plan { Plan }
 import ./train
@@ -21,7 +21,7 @@ data Body {
   group: Int,              // the first of the wagons that it's coupled to
   bound_for: Int,
   stray_cause: StrayCause? = none,
-  sensor_times: [Int; 3] = [0; 3],
+  sensor_times: [SensorTime; 3] = [SensorTime.not_yet(); 3],
   stands_in: Int? = none,
   is_hauled: Bool = false,
   is_gone: Bool = false,

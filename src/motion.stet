@@ -25,6 +25,8 @@ pub type Acceleration = Int where -max_acceleration <= it <= max_acceleration
 // A slope, or a force as a share of a wagon's weight, in parts per thousand.
 pub type PerMille = Decimal(1)
 
+pub const highest_friction: PerMille = 200
+
 // The acceleration that such a slope or force gives, where gravity is 9.81 m/s².
 pub fn pull_of(share: PerMille) -> Int { share.units * 981 / 100 }
 

@@ -3,11 +3,11 @@ import cores
 import io
 import parallel
 import unicode
-import ./motion
+import ./motion { highest_friction }
 import ./names { Batch }
 import ./outcome { Arrival, Outcome, Stray, mm_per_second }
 import ./plan { Plan }
-import ./train { Train, highest_friction }
+import ./train { Train }
 
 part report_wagons
 

@@ -11,7 +11,7 @@ import hint
 import ./account { Account, Rest, Stock }
 import ./agenda { Agenda, Event }
 import ./books { Books, Permit }
-import ./controller
+import ./controller { SensorTime }
 import ./course { Course, ticks_to_hit, ticks_to_pass }
 import ./flight { Flight, Leg }
 import ./headway { Ahead, Point }
@@ -78,7 +78,7 @@ data Car {
   first_link: Int,
   mode: Mode = :landed,
   flight_start: Int,
-  sensor_times: [Int; 2] = [0; 2],
+  sensor_times: [SensorTime; 2] = [SensorTime.not_yet(); 2],
   leader: Int,       // the first car of its cut
   setback: Int = 0,  // from the leader's front to its own
   next_in_cut: Int = nobody,

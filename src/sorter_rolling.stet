@@ -51,14 +51,28 @@ inline fn Sorter.pass_sensors(edit self, car: Int, was_at: Int, front: Int) {
   }
 }
 
-fn Sorter.set_brake(edit self, car: Int, third_time: Int) {
-  wagon = @cars[car]
-  track = wagon.track
-  leader = wagon.leader
-  times = [wagon.sensor_times[0], wagon.sensor_times[1], third_time]
-  reading = controller.measure(times, @sections[track].pull)
-  ticks = controller.hold_ticks(@plan, track, reading, wagon.siding, wagon.resting_place)
-  @arrival(car).measure(reading.friction)
+// What the controller makes of a car at a brake's last sensor: its friction, and how long to hold
+// it.
+inline fn Car.ask_controller(self, plan: Plan, third_time: SensorTime) -> (Int, Int) {
+  times = [@sensor_times[0], @sensor_times[1], third_time]
+  reading = controller.measure(times, plan.tracks[@track].pull)
+  (reading.friction, controller.hold_ticks(plan, @track, reading, @siding, @resting_place))
+}
+
+// Given the same times and booking, nothing about a car's friction or its true motion changes that.
+pub proof fn friction_is_hidden(a: Car, b: Car, plan: Plan, third_time: SensorTime) {
+  require a.sensor_times == b.sensor_times, a.track == b.track
+  require a.siding == b.siding, a.resting_place == b.resting_place
+  claim if a.ask_controller(plan, third_time) returns one
+      and b.ask_controller(plan, third_time) returns other {
+    one == other
+  }
+}
+
+fn Sorter.set_brake(edit self, car: Int, third_time: SensorTime) {
+  (track, leader) = (@cars[car].track, @cars[car].leader)
+  (measured_friction, ticks) = @cars[car].ask_controller(@plan, third_time)
+  @arrival(car).measure(measured_friction)
   if ticks == 0 or @now + ticks <= @sections[track].brake_opens_at { return }
   @sections[track].brake_opens_at = @now + ticks
   @brakes_open_at = max(@brakes_open_at, @now + ticks)

@@ -99,7 +99,7 @@ fn Timetable.add_first(
   // The fuller the siding, the longer the brake is closed. Another siding's holds may be missed.
   buffer = route[route.size - 1].end
   holds = [buffer, buffer - plan.sidings[siding].room].map(
-    target => controller.hold_on(route[first.stretch..], plan.settings, first.reading, target)
+    target => Flight { ..first, resting_place: target }.hold(route, plan.settings)
   )
   count = (holds[1].ticks - holds[0].ticks + 1).clamp(0, budget - @entries.size)
   if edit @entries[index] is some(entry) {
@@ -135,6 +135,17 @@ pub fn Timetable.look_up(
   routes: [List<Stretch>],
   settings: Settings,
 ) {
+  // A friction only picks the run that the sensors would have timed. Beside that reading, the
+  // controller gets just the settings, the rest of a flight's route and its booked place.
+  claim before controller.hold_on(rest, given, _, target, _) {
+    given == settings and any booked in old flights {
+      target == booked.resting_place
+        and routes.get(booked.siding) is some(route)
+        and rest.size <= route.size
+        and rest == route[route.size - rest.size..]
+    }
+  }
+
   // The holds are all worked out before any is used, so that their square roots overlap.
   for edit each in flights {
     column = Int(@frictions.get(each.friction) else 0)

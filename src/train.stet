@@ -4,7 +4,7 @@ import io
 import random
 import ./fingerprints { Fingerprints }
 import ./lines { Line }
-import ./motion { PerMille, millimetre }
+import ./motion { PerMille, highest_friction, millimetre }
 import ./names { Names }
 import ./plan { Plan, shortest_wagon_mm }
 import ./wagons { Wagon, Wagons }
@@ -12,7 +12,6 @@ import ./wagons { Wagon, Wagons }
 part train_reading
 
 const longest_wagon_mm = 2000
-pub const highest_friction: PerMille = 200
 
 pub data Train { wagons: Wagons, names: Names }
 

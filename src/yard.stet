@@ -6,7 +6,7 @@
 //
 // A wagon is known by its place in the train. Wagons can't overtake, so the one ahead always has a
 // lower number, and working in order means that it has always moved first.
-import ./controller
+import ./controller { SensorTime }
 import ./ledger { Ledger }
 import ./motion { stepped }
 import ./names { Names }
@@ -35,7 +35,7 @@ pub data Run {
   tail_track: Int = 0,
   ahead: Int? = none,  // the wagon before it in its track's queue, when it joined
   leader: Int,         // the first wagon of its cut
-  sensor_times: [Int; 3] = [0; 3],
+  sensor_times: [SensorTime; 3] = [SensorTime.not_yet(); 3],
   measured_friction: Int? = none,  // at the last brake
   coupling: Coupling? = none,
   has_stalled: Bool = false,

@@ -28,12 +28,32 @@ fn Yard.pass_sensors(edit self, wagon: Int) {
 
 fn Yard.set_brake(edit self, wagon: Int) {
   track = @runs[wagon].track
-  reading = controller.measure(@runs[wagon].sensor_times, @plan.tracks[track].pull)
-  @runs[wagon].measured_friction = reading.friction
-
-  siding = @ledger.entries[wagon].siding
-  ticks = controller.hold_ticks(@plan, track, reading, siding, @resting_place(wagon))
+  (measured_friction, ticks) = @ask_controller(wagon)
+  @runs[wagon].measured_friction = measured_friction
   @brakes_open_at[track] = max(@brakes_open_at[track], @now + ticks)
+}
+
+// What the controller makes of a wagon at a brake's last sensor: its friction, and how long to hold
+// it.
+fn Yard.ask_controller(self, wagon: Int) -> (Int, Int) {
+  track = @runs[wagon].track
+  reading = controller.measure(@runs[wagon].sensor_times, @plan.tracks[track].pull)
+  siding = @ledger.entries[wagon].siding
+  (reading.friction, controller.hold_ticks(@plan, track, reading, siding, @resting_place(wagon)))
+}
+
+// Given the same times and bookings, nothing about any wagon's friction or true motion changes
+// that.
+pub proof fn friction_is_hidden(a: Yard, b: Yard, wagon: Int) {
+  require a.plan == b.plan,
+    a.ledger == b.ledger,
+    0 <= wagon < a.runs.size,
+    a.runs.size == b.runs.size
+  require a.runs[wagon].track == b.runs[wagon].track
+  require a.runs[wagon].sensor_times == b.runs[wagon].sensor_times
+  claim if a.ask_controller(wagon) returns one and b.ask_controller(wagon) returns other {
+    one == other
+  }
 }
 
 // Where a wagon's front will come to rest, going by the bookings of the wagons ahead of it.
