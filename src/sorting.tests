@@ -75,6 +75,49 @@ test "a varied yard comes to the same as when it's watched" (seed: Int, tuning: 
   check_against_yard(varied_yard(seed, 30), small_tuning(tuning))
 }
 
+// A yard as a club might build it, in which most wagons fly to their places and some just don't.
+fn likely_yard(seed: Int, wagon_count: Int) -> Yard {
+  var rng = random.new(seed)
+  var text = "push {40 + rng.below(260)}\nthrow {1 + rng.below(120)}\nengine {1 + rng.below(4)}\n"
+  text.add("grip {pick(edit rng, [40, 150, 500])}\naim {20 + rng.below(80)}\n")
+  text.add("track hill length {300 + rng.below(300)} fall {40 + rng.below(30)} to t\n")
+  add_likely_track(edit rng, edit text, "t", 1 + rng.below(5))
+  layout = plan.parse(text)
+  Yard(layout, train.make_up(wagon_count, seed, layout))
+}
+
+fn add_likely_track(edit rng: random.Rng, edit text: Text, name: Str, depth: Int) {
+  if depth == 0 {
+    brake = if rng.below(8) == 0 { "" } else { "brake 150" }
+    text.add(
+      "siding {name} length {400 + rng.below(2000)} fall {pick(edit rng, [3, 3, 6])} {brake}\n"
+    )
+    return
+  }
+
+  layout = if rng.below(if name == "t" { 1 } else { 6 }) == 0 {
+    "length {340 + rng.below(200)} fall 10 brake 150"
+  } else {
+    "length {240 + rng.below(100)} fall 6"
+  }
+
+  text.add("track {name} {layout} to {name}l {name}r\n")
+  add_likely_track(edit rng, edit text, "{name}l", depth - 1)
+  add_likely_track(edit rng, edit text, "{name}r", rng.below(depth))
+}
+
+// Long enough for many bursts, for lanes to be forecast and mended, and for rare meetings.
+test "a long train comes to the same as when it's watched" (seed: Int, tuning: u8) {
+  set_time_limit(120s)
+  yard = match seed.floor_mod(4) {
+    0 => rough_yard(seed, 600)
+    1 => varied_yard(seed, 600)
+    else => likely_yard(seed, 600)
+  }
+
+  check_against_yard(yard, Tuning { ..small_tuning(tuning), shift_size: 1 + Int(tuning) % 61 })
+}
+
 const club: [u8] = embed "../examples/club.plan"
 const wide: [u8] = embed "../examples/wide.plan"
 
