@@ -152,3 +152,172 @@ test "lanes that strays have spoiled are mended, and a brief outcome lacks only 
     shifts[index].account.start == shifts[index - 1].account.end
   }
 }
+
+// What follows is too rare for the generated yards to find.
+
+// Each wagon is written as its siding, length and friction, as in "a:100:5".
+fn check_case(plan_text: Str, wagons: Str) {
+  var list = ""
+  for index, wagon in wagons.words().list() {
+    [siding, length, friction] = wagon.split(':').list() else panic("a wagon has three parts")
+    list.add("w{index} to {siding} length {length} friction {friction}\n")
+  }
+
+  layout = plan.parse(plan_text)
+  check_against_yard(Yard(layout, train.parse(list, layout)), Tuning { cores: 1 })
+}
+
+test "a switch that has just enough time, or just too little" {
+  set_time_limit(120s)
+  friction = each("4", "9")
+  for throw in 1..=300 {
+    check_case(
+      """
+        push 250
+        throw {throw}
+        track hill length 400 fall 50 to lead
+        track lead length 300 fall 5 to a b
+        siding a length 600 fall 5
+        siding b length 600 fall 5
+        """,
+      "a:100:{friction} b:100:5 a:100:4",
+    )
+  }
+}
+
+test "a flight comes to a brake that a cut has left closed" {
+  check_case(
+    """
+      push 100
+      grip 5
+      aim 10
+      engine 1
+      track hill length 100 fall 1 to lead
+      track lead length 1040 fall 0 brake 900 to a
+      siding a length 2000 fall 200
+      """,
+    "a:100:0 a:1000:5 a:500:0 a:500:0.5",
+  )
+}
+
+test "a tail is just level with the crest" {
+  check_case(
+    """
+      push 50
+      track hill length 2000 fall 10 to a
+      siding a length 2000 fall 10
+      """,
+    "a:66:176.8 a:217:111.8 a:168:148.4 a:458:25.0 a:170:98.8",
+  )
+}
+
+test "a brake closes on a cut in the tick that the haul chain lets it go" {
+  check_case(
+    """
+      push 241
+      throw 22
+      engine 1
+      grip 150
+      aim 10
+      cruise 450
+      track hill length 400 fall 59 to t
+      track t length 324 fall 6 to tl tr
+      track tl length 269 fall 6 to tll tlr
+      siding tll length 2033 fall 6 brake 400
+      siding tlr length 1289 fall 20 brake 150
+      siding tr length 1042 fall 3 brake 20
+      """,
+    """
+      tll:95:4.9 tll:99:4.9 tll:93:4.0 tll:89:4.5 tll:87:4.4 tll:101:4.3 tll:85:4.3 tll:124:4.4
+      tll:83:4.4 tll:123:4.5 tll:103:4.4 tll:101:4.3 tll:113:4.2 tll:104:4.1 tll:93:4.8 tll:91:4.3
+      tll:115:4.0 tll:123:4.5
+      """,
+  )
+}
+
+test "a front is just level with the end of a closed brake" {
+  check_case(
+    """
+      push 2000
+      throw 10
+      aim 10
+      cruise 2000
+      track hill length 2589 fall 0.1 to left right
+      siding left length 500 fall 0
+      track right length 260 fall 0.1 to a b
+      siding a length 500 fall 0
+      siding b length 185 fall 0.1 brake 1
+      """,
+    "b:20:0.1 left:21:0.1",
+  )
+}
+
+test "a blocked wagon's new booking moves the flights behind it" {
+  check_case(
+    """
+      push 474
+      throw 64
+      engine 1
+      grip 500
+      aim 100
+      cruise 200
+      track hill length 358 fall 25 to t
+      track t length 301 fall 10 brake 80 to tl tr
+      track tl length 230 fall 6 to tll tlr
+      track tll length 371 fall 30 brake 150 to tlll tllr
+      siding tlll length 275 fall 20 brake 20
+      siding tllr length 905 fall 3 brake 150
+      siding tlr length 100 fall 6
+      siding tr length 1553 fall 3 brake 80
+      """,
+    """
+      tlr:28:15.6 tlr:23:10.2 tlr:38:13.1 tlr:33:4.7 tlr:28:9.4 tlr:39:9.1 tlr:22:2.5 tlll:28:12.4
+      tlll:39:4.1 tlll:20:19.3 tlll:34:7.3 tlll:24:3.1 tlr:36:19.6 tllr:22:1.1 tllr:25:1.4 tr:34:8.3
+      tlr:21:4.0 tllr:37:17.5 tr:35:2.0 tllr:36:19.8 tlr:28:18.0 tllr:31:18.6 tr:20:14.2 tlr:23:7.0
+      tlll:28:10.5 tr:29:3.5 tr:30:5.2 tlll:22:4.9 tlll:40:12.0 tlll:34:0.4 tlll:37:1.4 tlr:27:9.9
+      tlr:37:6.0 tr:24:11.8 tlr:34:13.5 tlr:22:16.0 tr:39:17.9 tlll:27:10.9 tlll:21:6.8 tlll:40:13.2
+      tlll:40:12.1 tr:32:14.5 tllr:23:8.4 tllr:27:19.2 tr:37:13.8 tlr:31:1.5 tr:29:19.1 tllr:26:9.8
+      tllr:40:18.6 tllr:32:16.6
+      """,
+  )
+}
+
+test "a timetable may run out at any entry" {
+  set_time_limit(120s)
+  layout = plan.parse(wide.utf8_lossy())
+  var yard = Yard(layout, train.make_up(300, 1, layout))
+  wagons = Wagons.of(yard.wagons)
+  yard.run_to_end()
+  plain = outcome_of(yard)
+  for size in 0..200 {
+    expect sort(layout, wagons, is_brief: false, Tuning { cores: 1, timetable_size: size }) == plain
+  }
+}
+
+test "a friction may turn up that the timetable didn't sample" {
+  set_time_limit(120s)
+  layout = plan.parse(club.utf8_lossy())
+  var long = train.make_up(4100, 1, layout)
+  for tenths in [0, 35, 120] {
+    long.wagons.push(Wagon {
+      destination: 0,
+      length_mm: 100,
+      friction: u16(motion.pull_of(motion.PerMille.units(tenths))),
+    })
+  }
+
+  check_against_yard(Yard(layout, long), Tuning { cores: 2, timetable_size: 500 })
+}
+
+// A wrong forecast would only waste the other cores, so no outcome would show it.
+test "with no strays, each lane begins just where the one before it ends" {
+  layout = plan.parse(club.utf8_lossy())
+  wagons = train.make_up(2000, 1, layout).wagons
+  job = Job { plan: layout, layout: Layout(layout, wagons, 100), wagons, shift_size: 20 }
+  lanes = job.run_lanes(Rest.at_start(layout.sidings.size), 40, 2)
+  shifts = lanes.flatten()
+  expect lanes.size == 40
+  expect every index in 1..shifts.size {
+    shifts[index].account.start == shifts[index - 1].account.end
+  }
+}
