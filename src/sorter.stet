@@ -138,7 +138,9 @@ type Sorter {
   pauses: Int = 0,
   paused_ticks: Int = 0,
 }
+  // The books are for this train and this plan.
   claim @books.account.train == @wagons.items()
+  claim @books.room == @plan.sidings.map(siding => siding.room)
 
 // What's worked out from the plan once, for all shifts.
 pub type Layout { sections: List<Section>, routes: List<List<Stretch>>, timetable: Timetable }
