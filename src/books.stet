@@ -140,7 +140,6 @@ pub fn Books.close_burst(edit self) {
     and @account.train == old @account.train
 
   for car, booking in @bookings {
-    invariant @account.train == old @account.train and @account.start == old @account.start
     invariant @account.entries.size == earlier.size + car
       and @account.entries[..earlier.size] == earlier
     invariant every done in 0..car {

@@ -68,25 +68,11 @@ pub inline fn ticks_to_hit(gap: Int, speed: Int, acceleration: Int, most: Int) -
 
   // It's nearest at the end, unless it closes in at first and then falls back.
   turns_back = speed + acceleration * most < 0
-  prove every tick in 0..=most {
-    if not turns_back {
-      stepped(speed, acceleration, tick) <= max(stepped(speed, acceleration, most), 0)
-    }
-  } by {
-    motion.furthest_at_an_end(speed, acceleration, tick, most)
-  }
-
-  prove every tick in 0..=most {
-    if turns_back { stepped(speed, acceleration, tick) <= max(speed * most, 0) }
-  } by {
-    cases acceleration >= 0
-  }
 
   if not ((turns_back & (speed * most > gap)) | (travel(speed, acceleration, most) > gap)) {
     return none
   }
 
-  prove if turns_back and gap >= 0 and most >= 0 { speed > 0 and acceleration < 0 }
   if turns_back and speed * speed <= -2 * acceleration * gap {
     prove every tick in 0..=most {
       if gap >= 0 { stepped(speed, acceleration, tick) <= gap }
@@ -98,13 +84,6 @@ pub inline fn ticks_to_hit(gap: Int, speed: Int, acceleration: Int, most: Int) -
   }
 
   nearest = if turns_back { speed / -acceleration } else { most }
-  prove every tick in 0..=most {
-    if turns_back and gap >= 0 {
-      stepped(speed, acceleration, tick) <= stepped(speed, acceleration, nearest)
-    }
-  } by {
-    motion.furthest_as_it_turns(speed, acceleration, tick, nearest)
-  }
 
   ticks = ticks_to_pass(gap, speed, acceleration, nearest)
   if ticks <= nearest { ticks } else { none }

@@ -69,9 +69,6 @@ pub proof fn never_beats_top_speed(plan: Plan, ticks: [Tick], next: Tick) {
     and plan.speed_in(plan.rolled(ticks), next) <= track.top_speed
 
   never_gains_energy(plan, ticks)
-  if plan.tracks.get(plan.rolled(ticks).track) is some(track) {
-    keeps_to_track(track, plan.rolled(ticks), plan.speed_in(plan.rolled(ticks), next))
-  }
 }
 
 spec fn Track.accounts_for(self, wagon: LoneWagon) -> Bool {
@@ -106,9 +103,6 @@ proof fn may_enter(track: Track, wagon: LoneWagon) {
     0 <= wagon.speed <= track.entry_speed,
     wagon.front >= track.start
   claim track.accounts_for(wagon)
-
-  prove wagon.speed * wagon.speed <= track.entry_speed * track.entry_speed
-  prove track.pull * (min(wagon.front, track.end) - track.start) >= 0
 }
 
 proof fn keeps_to_track(track: Track, wagon: LoneWagon, speed: Int) {
@@ -119,14 +113,8 @@ proof fn keeps_to_track(track: Track, wagon: LoneWagon, speed: Int) {
     track.accounts_for(LoneWagon { track: wagon.track, front: wagon.front + speed, speed })
   }
 
-  prove track.most_energy(wagon.front) <= track.most_energy(track.end)
   prove wagon.speed < track.top_speed - track.pull
 
-  if speed <= haul_speed {
-    may_enter(track, LoneWagon { track: wagon.track, front: wagon.front + speed, speed })
-  } else {
-    prove (speed - wagon.speed) * (speed - wagon.speed) >= 0
-    prove (speed - wagon.speed) * speed <= track.pull * speed
-    prove speed * speed <= wagon.speed * wagon.speed + 2 * track.pull * speed
-  }
+  // This is why: a tick adds no more energy than the pull does over the distance moved.
+  prove speed <= haul_speed or speed * speed <= wagon.speed * wagon.speed + 2 * track.pull * speed
 }

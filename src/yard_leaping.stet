@@ -18,13 +18,7 @@ fn Yard.quiet_ticks(self, most: Int) -> Int {
   var ticks = most
   if @now < @next_push_at { ticks = min(ticks, @ticks_before(@next_push_at)) }
   if @engine is some(visit) { ticks = min(ticks, @ticks_before(visit.until)) }
-  spec limit = ticks
-  for index, cut in @rolling {
-    invariant ticks <= limit
-    invariant every earlier in @rolling[..index] { @rolls_quietly(earlier, ticks) }
-
-    ticks = @quiet_ticks_of(cut, ticks)
-  }
+  for cut in @rolling { ticks = @quiet_ticks_of(cut, ticks) }
 
   ticks
 }
@@ -161,17 +155,13 @@ fn Yard.leap(edit self, ticks: Int) {
   }
 
   @now += ticks
-  for index, edit cut in @rolling {
+  for edit cut in @rolling {
     invariant @runs.size == (old @runs).size
-    invariant every wagon, run in old @runs {
-      @runs[wagon].front == run.front + carried((old @rolling)[..index], wagon, ticks)
-    }
 
     distance = motion.travel(cut.speed, cut.acceleration, ticks)
     cut.speed += cut.acceleration * ticks
     spec before = @runs
     for place, wagon in cut.wagons {
-      invariant @runs.size == before.size
       invariant every other, run in before {
         @runs[other].front == run.front + cut.wagons[..place].count_of(other) * distance
       }
