@@ -68,7 +68,6 @@ pub inline fn ticks_to_hit(gap: Int, speed: Int, acceleration: Int, most: Int) -
 
   // It's nearest at the end, unless it closes in at first and then falls back.
   turns_back = speed + acceleration * most < 0
-
   if not ((turns_back & (speed * most > gap)) | (travel(speed, acceleration, most) > gap)) {
     return none
   }
@@ -84,7 +83,6 @@ pub inline fn ticks_to_hit(gap: Int, speed: Int, acceleration: Int, most: Int) -
   }
 
   nearest = if turns_back { speed / -acceleration } else { most }
-
   ticks = ticks_to_pass(gap, speed, acceleration, nearest)
   if ticks <= nearest { ticks } else { none }
 }

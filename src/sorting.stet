@@ -31,6 +31,8 @@ spec fn Job.has_sorted(self, lane: [Shift]) -> Bool {
 // With `is_brief`, the outcome has no arrivals.
 pub fn sort(plan: Plan, wagons: Wagons, is_brief: Bool, tuning: Tuning) -> Outcome {
   claim any entries: List<Entry> { accounts_for(result, wagons, entries) }
+  claim result.standing.size == plan.sidings.size
+  claim result.pushed == wagons.size() or result.paused_for is not none
 
   layout = Layout(plan, wagons, tuning.timetable_size else timetable.best_size(wagons.size()))
   job = Job { plan, layout, wagons, shift_size: tuning.shift_size }
