@@ -17,6 +17,7 @@ The spec is a short brief, so these were decided here. The club may want other a
 5. The controller is never told a wagon's friction. It has only what its sensors measure.
 6. The same plan and wagons always give the same result, whether or not it's watched, and on any
    number of cores. So a change to how wagons move has to be made in both the yard and the sorter.
+7. No wagon that's alone or leads a cut is faster than its track's top speed. Rule 1 rests on this.
 
 ## Other rules that a user would notice
 - All wagons weigh the same. Slopes, sensors and brakes act at a wagon's front.

@@ -36,7 +36,7 @@ A wagon has the color and initial of its destination, and a stray has a red `!`.
     ./hump examples/club.plan --random 30 --push 200 --play --speed 4  # too fast, so some stray
     ./hump examples/club.plan --random 5000 --brief                  # no line for each wagon
 
-The last takes about 2 ms, and a million wagons take 0.06 s and 10 MB. `--help` lists the options.
+The last takes about 2 ms, and a million wagons take 0.07 s and 10 MB. `--help` lists the options.
 The exit code is 0 for a run, even one with strays, 1 for a mistake in a file, 2 for a wrong command
 line or a file that can't be read, and 3 if output was lost.
 
@@ -83,39 +83,80 @@ and examples/wide.plan has 32 sidings. The times are for four cores, and `STET_C
 
 | Load | Time | Memory |
 |-|-|-|
-| club.plan at 50 mm/s | 40 ms | 22 MB |
-| club.plan at 150 mm/s | 75 ms | 22 MB |
-| wide.plan at 50 mm/s | 42 ms | 23 MB |
-| wide.plan at 150 mm/s | 255 ms | 24 MB |
-| club.plan, `--random 1000000 --brief` | 58 ms | 10 MB |
+| club.plan at 50 mm/s | 54 ms | 22 MB |
+| club.plan at 150 mm/s | 93 ms | 23 MB |
+| wide.plan at 50 mm/s | 55 ms | 23 MB |
+| wide.plan at 150 mm/s | 325 ms | 24 MB |
+| club.plan, `--random 1000000 --brief` | 71 ms | 10 MB |
 
 The cores share a run by forecasting how full the sidings will be. So the sorting stays on one core if
 the plan has no engine, or if it has many sidings and over one wagon in 128 strays, as in the fourth.
 
 ## What's proved, checked and tested
-**Proved, for both simulations**
-- A wagon that's at the clearance that a switch needs, at the top speed that it's given, can't get
-  there before the blades settle. Finding that wagon and that speed is only tested.
+### Proved
+Each proof is followed by where it stops. They're all about calls that don't stop with an error.
 
-**Proved, for the yard that's watched.** The sorter has its own books and no moving blades, so for the
-report these are only tested.
-- The interlock throws a switch exactly when it's set the wrong way and the next wagon has that
-  clearance.
-- The ledger lets a wagon go exactly when it fits in its siding with all those that are in it or bound
-  for it. Its count of the room always matches its entries, and a change to one wagon's entry leaves
-  all the others as they were. That the entries match where the wagons roll is only tested.
+**Switches**
+- Both interlocks throw a switch exactly when it's set the wrong way and the next wagon is far enough
+  off, and they answer a wagon alike. The sorter's also needs the wagon before to be clear. At the top
+  speed, that wagon can't get there before the blades settle. That they're asked in the right tick,
+  with the true positions, is only tested.
+- On any plan, a wagon that rolls alone never beats its track's top speed, whatever its friction and
+  the brakes do. That's proved of the rule of motion, and only tested of the code that follows it.
+  For coupled wagons it isn't proved, and is checked as it runs.
 
-**Checked as it runs,** which would stop with an error
+**Room**
+- The yard's ledger and the sorter's books let a wagon go exactly when it fits in its siding with all
+  those that are in it or bound for it. Their counts of the room always match their entries, and a
+  change to one wagon's entry leaves all the others as they were.
+- The sorter can't push a wagon without its books' permit, and the books are for this train and this
+  plan. That the entries match where the wagons roll is checked as the sorter runs, and tested in the
+  yard.
+
+**Every wagon once**
+- However a run is shared among cores, each wagon that was pushed is counted once, in one siding, as
+  standing or drawn off. The strays are just those whose siding isn't their own, once each and in
+  order. A shift is only joined on where the last left the sidings. Printing all that is only tested.
+
+**Motion**
+- The sums that find the tick of a mark, a contact or a stall give the tick that stepping would, and
+  miss no contact, however brief. That's for a gap that isn't negative, and a wagon that isn't rolling
+  back at the mark. A flight's sum may give no answer, and then the wagon is followed by events.
+  Choosing the marks and the wagons to ask about is only tested.
+- The yard's leap moves each cut as far as its ticks would. It ends before any push, engine visit,
+  stall, opening brake, contact, sensor or end of a track. Finding what's ahead of a cut, and that
+  nothing else could happen in a tick, are only tested.
+
+**Hidden friction**
+- Only the controller can make a reading, and only from sensor times. It has four callers. For the
+  yard, the sorter's cuts and its flights, the same times or reading and the same bookings give the
+  same hold, whatever a wagon's friction is. The timetable passes just a stored reading, the settings,
+  the route and the booked place. That the times and stored readings are the ones that the sensors
+  would give is only tested.
+
+### Checked as it runs
+Any of these would stop the program with an error, before there's a report.
 - In the yard, no wagon's front reaches a moving switch, and wagons leave each track in order. A wagon
   goes from waiting to rolling to standing to drawn off, and never repeats a stage.
-- In the sorter, the sidings have had exactly as many wagons as were pushed.
+- In the sorter, no wagon takes a switch the other way from the one before it without the interlock's
+  clearance, and none strays at a switch with one. A flight's clearance goes by the charted positions.
+- No flight or cut beats the top speed, which is checked at the end of each slope of a flight and at
+  each change of a cut's course. With the clearances, that keeps wagons off moving switches.
+- Wagons are in the train's order in each switch's queue. They stop in that order, each against the
+  last in the siding that it's booked for. Their order between those places is only tested.
+- Each wagon stops exactly once, and only then is it entered in the account or drawn off. A run ends
+  only when the train does, or at a pause.
 
-**Only tested**
-- On generated yards, a plain model agrees with the yard on every wagon's position in every
-  millisecond. It also checks that no switch moves beneath a wagon, no two wagons overlap, none is
-  pushed without room, and each ends where the ledger says.
+### Only tested
+- On generated yards, a plain model agrees with the yard on every wagon, switch and brake in every
+  millisecond. It decides for itself when to push, when to throw a switch and where a stray goes, and
+  gives the controller its own sensor times. It also checks that no switch moves beneath a wagon, no
+  two wagons overlap, no cut beats the top speed, and each wagon ends where the ledger says.
 - Leaping over quiet stretches gives exactly the state that stepping through them does.
-- The sorter comes to the same outcome as the yard, however the run is shared among cores.
+- The sorter comes to the same outcome as the yard, however the run is shared among cores. That's
+  tried on generated yards with up to 600 wagons, on the examples, and on some rare cases. Few tests
+  have a wagon exactly level with a mark.
+- The sorter's checks stop a run that has been spoiled on purpose.
 - The quick reader of wagon lists and the report agree with plain versions of them.
 - The friction estimates, the brakes' timing, the file formats, the report and the pictures.
 - The report on a million wagons accounts for each one once.
