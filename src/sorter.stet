@@ -7,7 +7,6 @@
 //
 // Wagons are pushed in bursts, which end when everything has stopped. Only the present burst is
 // held, and a wagon in it is known as a car, by its place in the burst.
-import hint
 import ./account { Account, Rest, Stock }
 import ./agenda { Agenda, Event }
 import ./books { Books, Permit }

@@ -36,7 +36,6 @@ inline fn Sorter.crest_held_until(edit self) -> Int? {
 
 // Enters the cars in the account and forgets them. They've all stopped.
 fn Sorter.end_burst(edit self) {
-  hint.no_inline()  // Its loops would crowd the registers of the one that pushes.
   @check_burst()
   @books.close_burst()
   @cars.clear()
