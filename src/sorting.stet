@@ -61,7 +61,7 @@ pub fn sort(plan: Plan, wagons: Wagons, is_brief: Bool, tuning: Tuning) -> Outco
         add_shift(edit total, shift, is_brief)
         if not shift.is_last { continue }
 
-        if so_far.end.next_wagon != wagons.size() and shift.paused_for is none {
+        if so_far.end.next_wagon != wagons.size() and total.paused_for is none {
           panic("a run ends only when the train does, or at a pause")
         }
 
