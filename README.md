@@ -100,7 +100,8 @@ Each proof is followed by where it stops. They're all about calls that don't sto
 - Both interlocks throw a switch exactly when it's set the wrong way and the next wagon is far enough
   off, and they answer a wagon alike. The sorter's also needs the wagon before to be clear. At the top
   speed, that wagon can't get there before the blades settle. That they're asked in the right tick,
-  with the true positions, is only tested.
+  with the true positions, is only tested. So is that there's always time for the first wagon at a
+  switch after everything has stopped, which the sorter takes for granted.
 - On any plan, a wagon that rolls alone never beats its track's top speed, whatever its friction and
   the brakes do. That's proved of the rule of motion, and only tested of the code that follows it.
   For coupled wagons it isn't proved, and is checked as it runs.
