@@ -282,6 +282,74 @@ test "a blocked wagon's new booking moves the flights behind it" {
   )
 }
 
+test "a flight's other legs take no notice of a brake that a cut has left closed" {
+  check_case(
+    """
+      push 233
+      throw 99
+      engine 1
+      grip 5
+      aim 10
+      cruise 200
+      track hill length 542 fall 22 to t
+      track t length 318 fall 10 brake 20 to tl tr
+      track tl length 250 fall 6 to tll tlr
+      track tll length 246 fall 6 to tlll tllr
+      siding tlll length 568 fall 6 brake 150
+      siding tllr length 1466 fall 3
+      siding tlr length 813 fall 3 brake 400
+      track tr length 418 fall 10 brake 80 to trl trr
+      track trl length 314 fall 6 to trll trlr
+      siding trll length 2059 fall 20 brake 400
+      siding trlr length 1556 fall 20 brake 400
+      siding trr length 1985 fall 3 brake 400
+      """,
+    """
+      trll:92:6.9 trlr:92:6.5 trlr:88:8.2 tllr:84:4.0 trll:82:7.4 tlll:97:7.9 trlr:116:4.6
+      tlll:107:7.8 trll:98:8.7 tlr:120:6.9 trll:118:4.8 trll:91:8.9 tlr:88:6.5 trll:86:4.1
+      trll:116:5.2 trlr:114:8.5 trll:114:6.1 trr:126:4.5 trll:126:5.3 trll:114:5.2 trll:119:8.0
+      trlr:122:7.5 tlll:121:8.5 tlr:101:4.1 trll:117:7.7 tllr:95:4.3 tlll:124:5.9 tlll:120:8.2
+      trll:112:8.4 trll:109:6.0 trll:128:5.0 trll:127:4.0 trll:128:8.2 trlr:96:4.7 trll:107:7.2
+      trr:90:5.1 trll:115:4.4 tlll:90:6.9 trll:102:7.1 trll:89:5.4 trll:106:7.7 trr:120:4.2
+      trlr:100:7.0 trr:80:4.2 trll:108:6.2 trll:112:7.2 trr:128:5.1 trll:119:5.7 trll:91:8.1
+      trlr:122:6.1 trll:107:7.8 tllr:129:4.3 trll:95:8.6 trlr:127:5.6 trlr:125:8.1 trll:125:8.7
+      tlll:102:7.7 trlr:97:6.6 trr:117:4.2
+      """,
+  )
+}
+
+test "a front is just level with a brake's last sensor" {
+  check_case(
+    """
+      push 10
+      throw 80
+      grip 1
+      aim 300
+      cruise 450
+      engine 1
+      track t length 55610 fall 0 to tl tr
+      track tl length 1586 fall 0 brake 900 to tll tlr
+      siding tll length 1096 fall 0.1
+      siding tlr length 495 fall 0
+      track tr length 2091 fall 6 brake 900 to tro
+      siding tro length 1909 fall 6
+      """,
+    """
+      tll:20:0.0 tro:20:0.1 tro:20:0.0 tlr:20:0.1 tll:20:0.1 tlr:20:0.0 tlr:20:0.1 tro:20:0.0
+      tro:20:0.1 tro:20:0.1 tlr:20:0.0 tro:20:0.1 tll:20:0.1 tlr:20:0.1 tro:20:0.0 tlr:20:0.0
+      tlr:20:0.1 tro:20:0.1 tro:20:0.1 tro:20:0.1 tlr:20:0.1 tll:20:0.1 tro:20:0.1 tll:20:0.1
+      tll:20:0.1 tll:20:0.0 tro:20:0.1 tlr:20:0.0 tll:20:0.1 tro:20:0.1 tlr:20:0.0 tll:20:0.1
+      tll:20:0.1 tro:20:0.1 tll:20:0.1 tlr:20:0.0 tlr:20:0.1 tlr:20:0.1 tll:20:0.1 tlr:20:0.1
+      tlr:20:0.1 tro:20:0.1 tro:20:0.1 tlr:20:0.0 tro:20:0.1 tro:20:0.1 tro:20:0.1 tll:20:0.1
+      tlr:20:0.1 tll:20:0.1 tll:20:0.1 tll:20:0.1 tlr:20:0.1 tlr:20:0.0 tlr:20:0.1 tlr:20:0.1
+      tlr:20:0.1 tlr:20:0.0 tll:20:0.0 tlr:20:0.0 tll:20:0.1 tll:20:0.1 tll:20:0.1 tlr:20:0.1
+      tll:20:0.0 tlr:20:0.0 tll:20:0.0 tll:20:0.1 tll:20:0.0 tll:20:0.0 tll:20:0.0 tll:20:0.1
+      tll:20:0.1 tll:20:0.0 tll:20:0.1 tll:20:0.1 tll:20:0.1 tll:20:0.1 tll:20:0.1 tll:20:0.1
+      tll:20:0.0 tll:20:0.1 tll:20:0.1 tll:20:0.1 tll:20:0.1 tll:20:0.0 tll:20:0.0 tll:20:0.0
+      """,
+  )
+}
+
 test "a timetable may run out at any entry" {
   set_time_limit(120s)
   layout = plan.parse(wide.utf8_lossy())
