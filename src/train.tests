@@ -92,3 +92,8 @@ test "sidings whose names begin alike are told apart" {
     == 1
   expect parse_quickly("a to long-name-3 length 90 friction 5", layout) is none
 }
+
+test "a comment doesn't swallow the wagons of a list whose lines end in CR alone" {
+  list = "# today\rtank to oil length 100 friction 5\rvan to coal length 90 friction 5\r"
+  expect mistake_in(list) == "1: a line can't end in CR alone, so save the file with LF or CR LF"
+}
