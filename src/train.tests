@@ -97,3 +97,29 @@ test "a comment doesn't swallow the wagons of a list whose lines end in CR alone
   list = "# today\rtank to oil length 100 friction 5\rvan to coal length 90 friction 5\r"
   expect mistake_in(list) == "1: a line can't end in CR alone, so save the file with LF or CR LF"
 }
+
+type Ending = lf | cr_lf | cr
+
+data Row { has_wagon: Bool, has_comment: Bool, ending: Ending }
+
+test "however its lines end, a list is read whole or is refused" (rows: List<Row>) {
+  var text = "", names = List<Text>()
+  for number, row in rows {
+    if row.has_wagon {
+      names.push("w{number}")
+      text.add("w{number} to coal length 90 friction 5")
+    }
+
+    if row.has_comment { text.add(" # a note") }
+    text.add(["\n", "\r\n", "\r"][Int(row.ending)])
+  }
+
+  plain: Train? = parse(text, two_sidings()) catch _ { none }
+  for reading in [plain, parse_quickly(text, two_sidings())] {
+    if reading is some(train) {
+      expect List.filled_by(train.names.size, wagon => train.names.get(wagon)) == names
+    } else {
+      expect rows.any(row => row.ending == :cr)
+    }
+  }
+}
