@@ -30,6 +30,7 @@ The spec is a short brief, so these were decided here. The club may want other a
 - Wagons go in order, so one that has no room holds up those behind it.
 - The engine comes only during a pause, once every wagon has stopped, and takes all of one siding.
 - A wagon that's longer than its siding's room is refused when the list is read.
+- Lines end in LF or CR LF. A file is refused if a lone CR would hide a line inside a comment.
 - `--random` makes wagons of 80 to 130 mm, with a friction of 4 to 9, and at most a million of them.
 - `--play` leaves out the sidings that don't fit the terminal, and says so. In a pipe it prints the
   frames one after another.

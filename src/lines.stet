@@ -8,7 +8,15 @@ pub data Mistake { line: Int?, message: Text }
 pub type Line { pub readonly number: Int, words: List<Str>, at: Size }
 
 pub fn of(number: Int, text: Str) -> Line {
-  Line { number, words: text.cut('#').0.words().list(), at: 0 }
+  (content, comment) = text.cut('#')
+  line = Line { number, words: content.words().list(), at: 0 }
+
+  // The comment would hide what was meant as the next line.
+  if (comment else "").trim_end().has('\r') {
+    fail line.mistake("a line can't end in CR alone, so save the file with LF or CR LF")
+  }
+
+  line
 }
 
 // The lines that have anything on them.

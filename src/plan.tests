@@ -56,6 +56,11 @@ test "a plan that isn't a tree is refused" {
   expect mistake_in("{a}\n{hill} a") == "2: there's no way from the crest to 'hill'"
 }
 
+test "a comment doesn't swallow a setting after a line that ends in CR alone" {
+  expect mistake_in("siding a length 500 fall 0 # coal\rengine 4\n")
+    == "1: a line can't end in CR alone, so save the file with LF or CR LF"
+}
+
 test "a track has to be long enough for what's on it" {
   sidings = "siding a length 500 fall 0\nsiding b length 500 fall 0"
   expect mistake_in("push 1000\ntrack hill length 141 fall 0 to a b\n{sidings}")

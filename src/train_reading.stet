@@ -128,7 +128,7 @@ fn Piece.add_unusual_line(
   text = try bytes.cut('\n').0.utf8()
   if text.starts_with("\u{feff}") { return none }  // `parse` allows for a second one.
 
-  var line = lines.of(0, text)
+  var line = lines.of(0, text) catch _ { return none }
   if not line.is_done() {
     (name, siding, length_mm, friction) = read_fields(edit line) catch _ { return none }
     @wagons.push(try sidings.wagon(padded(siding), siding.size, length_mm, friction))
