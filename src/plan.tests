@@ -81,3 +81,10 @@ test mistake_in {
   "siding \u{1b}a length 500 fall 1" => "1: a name can't have a control character"
   "signal 3"                         => "1: 'signal' isn't track, siding, push, aim, cruise, throw, grip or engine"
 }
+
+test "the length that a switch on a slope is said to need is enough" {
+  rest = "fall 55 to a b\nsiding a length 900 fall 3\nsiding b length 900 fall 3\nthrow 500"
+  expect mistake_in("track hill length 100 {rest}")
+    == "1: 'hill' needs a length of at least 385 for its switch to be thrown in time"
+  expect mistake_in("track hill length 385 {rest}") == "none"
+}
