@@ -88,3 +88,36 @@ test "the length that a switch on a slope is said to need is enough" {
     == "1: 'hill' needs a length of at least 385 for its switch to be thrown in time"
   expect mistake_in("track hill length 385 {rest}") == "none"
 }
+
+type Mm = Int where 100 <= it <= 600
+type Fall = Int where 0 <= it <= 200
+type Throw = Int where 1 <= it <= 10_000
+
+// The track `t`, with `hill` above it.
+data Trial { hill_fall: Fall, fall: Fall, throw: Throw, brake: Mm?, exit: TrialExit }
+type TrialExit = buffer | onward | switch
+
+fn Trial.text(self, length: Int) -> Text {
+  layout = "t length {length} fall {@fall} {@brake.map(mm => "brake {mm}") else ""}"
+  a = "siding a length 500 fall 0"
+  rest = match @exit {
+    :buffer => "siding {layout}"
+    :onward => "track {layout} to a\n{a}"
+    :switch => "track {layout} to a b\n{a}\nsiding b length 500 fall 0"
+  }
+
+  "throw {@throw}\ntrack hill length 500 fall {@hill_fall} to t\n{rest}"
+}
+
+test "a track that's too short is told the shortest length that will do" (
+  trial: Trial,
+  length: Mm,
+) {
+  mistake = mistake_in(trial.text(length))
+  if mistake == "none" { return }
+
+  told = mistake.words().filter_map(word => word.to_int())[0]
+  expect told > length
+  expect mistake_in(trial.text(told)) == "none"
+  expect mistake_in(trial.text(told - 1)) == mistake
+}
