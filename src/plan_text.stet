@@ -171,17 +171,8 @@ fn Plan.add_track(edit self, draft: Draft, parent: Int?) {
     fail draft.mistake("'{draft.name}' ends more than {longest_route_mm} mm from the crest")
   }
 
-  top_speed = top_speed_after(entry_speed, draft.pull, draft.length)
   braked_length = draft.brake_length.map(length => 2 * sensor_spacing + length) else 0
-  match draft.branches.size {
-    0 => draft.check_length(braked_length + shortest_wagon_mm * millimetre, "its brake and a wagon")
-    1 => draft.check_length(braked_length, "its sensors and brake")
-    else => {
-      draft.check_length(braked_length + switch_length, "its brake and its switch")
-      draft.check_length(length_for_switch(top_speed, @settings), "its switch to be thrown in time")
-    }
-  }
-
+  draft.check_length(braked_length, entry_speed, @settings)
   @tracks.push(Track {
     name: draft.name,
     start,
@@ -190,7 +181,7 @@ fn Plan.add_track(edit self, draft: Draft, parent: Int?) {
     brake_end: draft.brake_length.map(_ => start + braked_length),
     exit: if draft.branches.is_empty() { :buffer } else { :onward },
     entry_speed,
-    top_speed,
+    top_speed: top_speed_after(entry_speed, draft.pull, draft.length),
     first_siding: @sidings.size,
     siding_end: @sidings.size + 1,
   })
@@ -201,8 +192,30 @@ fn Plan.add_track(edit self, draft: Draft, parent: Int?) {
   }
 }
 
-fn Draft.check_length(self, needed: Int, purpose: Str) {
-  if @length <= needed {
-    fail @mistake("'{@name}' needs a length of at least {needed / millimetre + 1} for {purpose}")
+// A track that's too short is told the one length that meets all of its needs.
+fn Draft.check_length(self, braked_length: Int, entry_speed: Int, settings: Settings) {
+  (taken, contents) = match @branches.size {
+    0 => (braked_length + shortest_wagon_mm * millimetre, "its brake and a wagon")
+    1 => (braked_length, "its sensors and brake")
+    else => (braked_length + switch_length, "its brake and its switch")
+  }
+
+  roomy = max(@length, taken + millimetre)
+  has_switch = @branches.size > 1
+  needed = if has_switch { length_in_time(roomy, entry_speed, @pull, settings) } else { roomy }
+  if @length < needed {
+    purpose = if needed > roomy { "its switch to be thrown in time" } else { contents }
+    fail @mistake("'{@name}' needs a length of at least {needed / millimetre} for {purpose}")
+  }
+}
+
+// The first length, from `least` up, at which a track's switch can be thrown in time. Making a
+// track longer raises its top speed, and that calls for more length again.
+fn length_in_time(least: Int, entry_speed: Int, pull: Int, settings: Settings) -> Int {
+  var length = least
+  loop {
+    too_short = length_for_switch(top_speed_after(entry_speed, pull, length), settings)
+    if length > too_short { return length }
+    length = too_short.round_down(millimetre) + millimetre
   }
 }
