@@ -121,3 +121,8 @@ test "a track that's too short is told the shortest length that will do" (
   expect mistake_in(trial.text(told)) == "none"
   expect mistake_in(trial.text(told - 1)) == mistake
 }
+
+test "a fall of 1 in 160 is told why it's refused" {
+  expect mistake_in("siding a length 500 fall 6.25")
+    == "1: expected a number from 0.0 to 200.0 in steps of 0.1 (per mille), but found '6.25'"
+}
