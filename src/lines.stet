@@ -83,3 +83,14 @@ pub fn Line.expected(self, wanted: Str) -> Mistake {
   word = @words.get(@at) else return @mistake("expected {wanted} at the end of the line")
   @mistake("expected {wanted}, but found '{word}'")
 }
+
+test "a number that's in range is read exactly, or is told what else it has to be" (drawn: u16) {
+  hundredths = Int(drawn) % 20_001
+  var line = of(1, "{hundredths / 100}.{(hundredths % 100).zero_pad(2)}")
+  share = line.per_mille(0, 200) catch e {
+    expect hundredths % 10 != 0 and e.message.contains("in steps of 0.1")
+    return
+  }
+
+  expect 10 * share.units == hundredths
+}
