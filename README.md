@@ -54,6 +54,7 @@ a comment.
 - `brake 150` puts three sensors in a track's first 120 mm, and then a brake of that length. A
   siding's room is what's left after its brake.
 - A track is at least 100 mm long, a route at most 1 km, and a fall from 0 to 200.
+- A fall, a grip or a wagon's friction may have one decimal place. All other numbers are whole.
 
 | Setting | Default | Meaning |
 |-|-|-|

@@ -76,7 +76,7 @@ pub fn Line.per_mille(edit self, low: PerMille, high: PerMille) -> PerMille {
     return share
   }
 
-  fail @expected("a number from {low} to {high} (per mille)")
+  fail @expected("a number from {low} to {high} in steps of 0.1 (per mille)")
 }
 
 pub fn Line.expected(self, wanted: Str) -> Mistake {

@@ -77,7 +77,7 @@ test mistake_in {
   "push 50 60"                       => "1: didn't expect '60'"
   "aim 50\naim 60"                   => "2: 'aim' is already set"
   "siding a length 500"              => "1: expected 'fall' at the end of the line"
-  "siding a length 500 fall -1"      => "1: expected a number from 0.0 to 200.0 (per mille), but found '-1'"
+  "siding a length 500 fall -1"      => "1: expected a number from 0.0 to 200.0 in steps of 0.1 (per mille), but found '-1'"
   "siding \u{1b}a length 500 fall 1" => "1: a name can't have a control character"
   "signal 3"                         => "1: 'signal' isn't track, siding, push, aim, cruise, throw, grip or engine"
 }
