@@ -63,3 +63,28 @@ test "every frame fits its screen" (seed: Int, columns: u8, rows: u8) {
     expect lines.size == height and lines.all(line => unicode.display_width(line) < screen.columns)
   }
 }
+
+// A hill that's made of `pieces` short tracks, then a lead, and then a ladder of short sidings.
+fn ladder_yard(pieces: Int, lead_mm: Int, switches: Int) -> Yard {
+  var text = ""
+  for piece in 0..pieces {
+    text.add("track h{piece} length 100 fall 8 to h{piece + 1}\n")
+  }
+
+  text.add("track h{pieces} length {lead_mm} fall 0 to t0\n")
+  for step in 0..switches {
+    text.add("track t{step} length 300 fall 0 to s{step} t{step + 1}\n")
+    text.add("siding s{step} length 1000 fall 0\n")
+  }
+
+  layout = plan.parse("{text}siding t{switches} length 1000 fall 0")
+  Yard(layout, train.make_up(1, 1, layout))
+}
+
+test "sidings at the end of a long lead are all drawn" {
+  expect frame(ladder_yard(0, 20_000, 8), small).join("\n").count("┨") == 9
+}
+
+test "a picture that's cut off on the right says so" {
+  expect frame(ladder_yard(75, 500, 1), small).has("(more track to the right)")
+}
