@@ -88,3 +88,24 @@ test "sidings at the end of a long lead are all drawn" {
 test "a picture that's cut off on the right says so" {
   expect frame(ladder_yard(75, 500, 1), small).has("(more track to the right)")
 }
+
+type Few = Int where 0 <= it <= 40
+type Lead = Int where 100 <= it <= 100_000
+
+test "every siding is drawn to its buffer stop, unless it can't be and the frame says so" (
+  pieces: Few,
+  lead_mm: Lead,
+  switches: Few,
+  spare_columns: Few,
+  rows: u8,
+) {
+  yard = ladder_yard(pieces, lead_mm, switches)
+  screen = Screen { columns: narrowest + spare_columns, rows: 3 + Int(rows), has_color: false }
+  text = frame(yard, screen).join("\n")
+
+  // The longest route needs a column for each of its tracks, and one for its buffer stop.
+  is_too_wide = approach_columns + (pieces + switches + 2) + 1 + label_columns > screen.columns
+  is_too_tall = yard_top + 2 * switches + 1 > Int(rows)
+  expect text.contains("to the right)") == is_too_wide and text.contains("below") == is_too_tall
+  expect is_too_wide or is_too_tall or text.count("┨") == switches + 1
+}
