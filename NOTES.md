@@ -32,5 +32,5 @@ The spec is a short brief, so these were decided here. The club may want other a
 - A wagon that's longer than its siding's room is refused when the list is read.
 - Lines end in LF or CR LF. A file is refused if a lone CR would hide a line inside a comment.
 - `--random` makes wagons of 80 to 130 mm, with a friction of 4 to 9, and at most a million of them.
-- `--play` leaves out the sidings that don't fit the terminal, and says so. In a pipe it prints the
-  frames one after another.
+- A picture is to scale, except that each track takes at least a column. It leaves out the sidings
+  or tracks that don't fit, and says so. In a pipe, `--play` prints the frames one after another.

@@ -13,9 +13,10 @@ pub type Diagram {
   pub readonly strips: List<Strip>,
   pub readonly rows: Int,
   pub readonly column_length: Int,  // the length of track that a column stands for
+  pub readonly width: Int,          // as far as the furthest buffer stop
 }
 
-// A plan with very many short tracks comes out wider than `columns`.
+// Each track takes at least a column, so it's wider than `columns` if a route has too many tracks.
 pub fn Diagram.new(plan: Plan, columns: Int) -> Diagram {
   require columns > approach_columns + 1
 
@@ -24,16 +25,22 @@ pub fn Diagram.new(plan: Plan, columns: Int) -> Diagram {
 
   var strips =
     List.filled(plan.tracks.size, Strip { row: 0, from: approach_columns - 1, to: 0, climb: 0 })
+  var tracks_after = List.filled(plan.tracks.size, 0)  // on the route that has the most
   for index, track in reverse plan.tracks {
     strips[index].row = match track.exit {
       :buffer => 2 * track.first_siding
       :onward => strips[index + 1].row
       :switch(right) => 2 * plan.tracks[right].first_siding - 1
     }
+
+    if track.exit is :buffer { continue }
+    tracks_after[index] = 1 + max(tracks_after[index + 1], tracks_after[plan.branch(index, :right)])
   }
 
   for index, track in plan.tracks {
-    strips[index].to = max(approach_columns - 1 + track.end / column_length, strips[index].from + 1)
+    // It's drawn to scale, as long as that leaves room for the tracks after it and a buffer stop.
+    to_scale = approach_columns - 1 + track.end / column_length
+    strips[index].to = max(min(to_scale, columns - 2 - tracks_after[index]), strips[index].from + 1)
     if track.exit is :buffer { continue }
     for side in [plan.branch(index, :left), plan.branch(index, :right)] {
       strips[side].from = strips[index].to
@@ -41,7 +48,8 @@ pub fn Diagram.new(plan: Plan, columns: Int) -> Diagram {
     }
   }
 
-  Diagram { strips, rows: 2 * plan.sidings.size - 1, column_length }
+  furthest = strips.map(strip => strip.to).max() else panic("a plan has a track")
+  Diagram { strips, rows: 2 * plan.sidings.size - 1, column_length, width: furthest + 2 }
 }
 
 pub fn Strip.size(self) -> Int { @climb.abs() + @to - @from }

@@ -44,9 +44,16 @@ pub fn frame(yard: Yard, screen: Screen) -> List<Text> {
     out.push((canvas.line(row, screen.has_color) + label).trim_end())
   }
 
-  out.push(if height < all_rows { "(more sidings below)" } else { "" })
+  out.push(left_out(height < all_rows, width < diagram.width))
   out.push(unicode.truncate(status(yard), width + label_columns - 1))
   out
+}
+
+table left_out(is_too_tall: Bool, is_too_wide: Bool) -> Str {
+  false | false => ""
+  true  | false => "(more sidings below)"
+  false | true  => "(more track to the right)"
+  true  | true  => "(more below and to the right)"
 }
 
 fn ink_of(siding: Int) -> Ink { destination_inks[siding % destination_inks.size] }
