@@ -68,6 +68,15 @@ pub type Plan {
   claim every track in @tracks {
     if track.exit is :switch(right) { 0 <= right < @tracks.size and @tracks[right].follows(track) }
   }
+  claim every track in @tracks {
+    if track.exit is :switch(_) { track.has_time_to_throw(@settings.throw_ticks) }
+  }
+
+// A wagon that has just come onto the track, by up to a tick's travel, is far enough from the
+// switch for it to be thrown. So the first wagon after a standstill always gets its own way.
+spec fn Track.has_time_to_throw(self, throw_ticks: Int) -> Bool {
+  (@end - switch_length) - (@start + @top_speed) >= @top_speed * throw_ticks
+}
 
 pub fn Track.brake_start(self) -> Int { @start + 2 * sensor_spacing }
 

@@ -122,6 +122,12 @@ fn lay_out(drafts: [Draft], take settings: Settings) -> Plan {
       }
     }
 
+    invariant every later in pending {
+      if later.side == :right and later.parent is some(parent) {
+        plan.tracks[parent].has_time_to_throw(plan.settings.throw_ticks)
+      }
+    }
+
     invariant if plan.tracks.last() is some(last) and last.exit is not :buffer {
       pending.last()?.parent == plan.tracks.size - 1
     }
@@ -133,7 +139,11 @@ fn lay_out(drafts: [Draft], take settings: Settings) -> Plan {
       plan.tracks[parent].exit = :switch(track)
     }
 
+    prove plan.tracks.size == track + 1
+    prove (plan.tracks[track].exit is :buffer) == draft.branches.is_empty()
     for position, name in reverse draft.branches {
+      invariant position == draft.branches.size or pending.last()?.parent == track
+
       branch = indexes.get(name) else fail draft.mistake("there's no track or siding '{name}'")
       if is_reached[branch] { fail draft.mistake("there's already a way to '{name}'") }
       is_reached[branch] = true
@@ -158,6 +168,10 @@ fn Plan.add_track(edit self, draft: Draft, parent: Int?) {
   proved require (parent is none) == @tracks.is_empty()
   proved require if @tracks.last() is some(last) and last.exit is not :buffer {
     parent == @tracks.size - 1
+  }
+
+  claim if succeeds and draft.branches.size > 1 {
+    @tracks[@tracks.size - 1].has_time_to_throw(@settings.throw_ticks)
   }
 
   (start, entry_speed) = if parent is some(above) {
@@ -194,6 +208,8 @@ fn Plan.add_track(edit self, draft: Draft, parent: Int?) {
 
 // A track that's too short is told the one length that meets all of its needs.
 fn Draft.check_length(self, braked_length: Int, entry_speed: Int, settings: Settings) {
+  claim if succeeds and @branches.size > 1 { is_in_time(@length, entry_speed, @pull, settings) }
+
   (taken, contents) = match @branches.size {
     0 => (braked_length + shortest_wagon_mm * millimetre, "its brake and a wagon")
     1 => (braked_length, "its sensors and brake")
@@ -212,10 +228,21 @@ fn Draft.check_length(self, braked_length: Int, entry_speed: Int, settings: Sett
 // The first length, from `least` up, at which a track's switch can be thrown in time. Making a
 // track longer raises its top speed, and that calls for more length again.
 fn length_in_time(least: Int, entry_speed: Int, pull: Int, settings: Settings) -> Int {
+  claim result >= least
+  claim is_in_time(result, entry_speed, pull, settings)
+
   var length = least
   loop {
+    invariant length >= least
+
     too_short = length_for_switch(top_speed_after(entry_speed, pull, length), settings)
     if length > too_short { return length }
     length = too_short.round_down(millimetre) + millimetre
+  }
+}
+
+spec fn is_in_time(length: Int, entry_speed: Int, pull: Int, settings: Settings) -> Bool {
+  if top_speed_after(entry_speed, pull, length) returns top_speed {
+    length - switch_length - top_speed >= top_speed * settings.throw_ticks
   }
 }
