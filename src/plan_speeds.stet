@@ -91,6 +91,7 @@ proof fn never_gains_energy(plan: Plan, ticks: [Tick]) {
     }
   }
 
+  // A wagon that has crossed to the next track is within that one's entry speed.
   if plan.tracks.get(wagon.track) is some(track)
       and 0 <= wagon.speed <= track.entry_speed
       and wagon.front >= track.start {

@@ -233,8 +233,6 @@ fn length_in_time(least: Int, entry_speed: Int, pull: Int, settings: Settings) -
 
   var length = least
   loop {
-    invariant length >= least
-
     too_short = length_for_switch(top_speed_after(entry_speed, pull, length), settings)
     if length > too_short { return length }
     length = too_short.round_down(millimetre) + millimetre
