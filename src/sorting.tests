@@ -75,6 +75,58 @@ test "a varied yard comes to the same as when it's watched" (seed: Int, tuning: 
   check_against_yard(varied_yard(seed, 30), small_tuning(tuning))
 }
 
+// Every length is a whole number of ticks at the pushing speed, and most frictions just match a
+// fall. So wagons keep that speed, and are often exactly level with a mark or with each other.
+fn round_yard(seed: Int, wagon_count: Int) -> Yard {
+  var rng = random.new(seed)
+  falls = [pick(edit rng, [0, 5]), pick(edit rng, [0, 5])]
+  loop {
+    var text = "push {pick(edit rng, [20, 100, 500, 1000, 2000])}\nengine 1\n"
+    text.add("throw {pick(edit rng, [1, 20, 80])}\ngrip {pick(edit rng, [5, 150, 500])}\n")
+    text.add("aim {pick(edit rng, [10, 100, 2000])}\ncruise {pick(edit rng, [100, 2000])}\n")
+    add_round_track(edit rng, edit text, "t", rng.below(4), falls)
+    layout = plan.parse(text) catch _ { continue }  // A switch was too near for its top speed.
+
+    var list = ""
+    for number in 0..wagon_count {
+      siding = layout.sidings[rng.below(layout.sidings.size)]
+      length = min(pick(edit rng, [20, 20, 40, 60, 100]), siding.room / motion.millimetre)
+      friction = if rng.below(12) == 0 {
+        pick(edit rng, [0, 6, 200])
+      } else {
+        pick(edit rng, falls)
+      }
+
+      list.add("w{number} to {siding.name} length {length} friction {friction}\n")
+    }
+
+    return Yard(layout, train.parse(list, layout))
+  }
+}
+
+fn add_round_track(edit rng: random.Rng, edit text: Text, name: Str, depth: Int, falls: [Int]) {
+  brake_mm = pick(edit rng, [0, 0, 20, 80])
+  brake = if brake_mm > 0 { "brake {brake_mm}" } else { "" }
+  least = if brake_mm > 0 { 200 + brake_mm } else { 100 }
+  length = least + 20 * rng.below(pick(edit rng, [1, 10, 100]))
+  layout = "{name} length {length} fall {pick(edit rng, falls)} {brake}"
+  if depth == 0 {
+    text.add("siding {layout}\n")
+  } else if rng.below(4) == 0 {
+    text.add("track {layout} to {name}o\n")
+    add_round_track(edit rng, edit text, "{name}o", depth - 1, falls)
+  } else {
+    text.add("track {layout} to {name}l {name}r\n")
+    add_round_track(edit rng, edit text, "{name}l", depth - 1, falls)
+    add_round_track(edit rng, edit text, "{name}r", rng.below(depth), falls)
+  }
+}
+
+test "a yard that's full of ties comes to the same as when it's watched" (seed: Int, tuning: u8) {
+  set_time_limit(120s)
+  check_against_yard(round_yard(seed, 100), small_tuning(tuning))
+}
+
 // A yard as a club might build it, in which most wagons fly to their places and some just don't.
 fn likely_yard(seed: Int, wagon_count: Int) -> Yard {
   var rng = random.new(seed)
@@ -347,6 +399,19 @@ test "a front is just level with a brake's last sensor" {
       tll:20:0.1 tll:20:0.0 tll:20:0.1 tll:20:0.1 tll:20:0.1 tll:20:0.1 tll:20:0.1 tll:20:0.1
       tll:20:0.0 tll:20:0.1 tll:20:0.1 tll:20:0.1 tll:20:0.1 tll:20:0.0 tll:20:0.0 tll:20:0.0
       """,
+  )
+}
+
+test "a cut hears at once that the one ahead of it has joined another" {
+  check_case(
+    """
+      push 500
+      grip 50
+      aim 2000
+      track hill length 100 fall 0.1 to a
+      siding a length 1740 fall 0 brake 662
+      """,
+    "a:20:0.1 a:20:0.1 a:20:0.1 a:40:0.1 a:40:0",
   )
 }
 
