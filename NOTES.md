@@ -8,6 +8,11 @@ The spec is a short brief, so these were decided here. The club may want other a
   then pauses too, until that siding is drawn off.
 - **What if a wagon stops short?** A haul chain takes it on at a creep, and it's reported as stalled.
 - **What kind of animation?** It's played in the terminal.
+- **How narrow a terminal?** A picture is never drawn for fewer than 40 columns. In a narrower
+  terminal its lines wrap, and the animation is garbled. It could be refused instead.
+- **How many wagons roll at once?** Sidings are taken to be of a model's size. With thousands of wagons
+  on the move, the time grows as the square of their number. Avoiding that needs another design of cuts.
+- **Is one decimal place enough?** A fall of 1 in 160 is 6.25, and has to be written as 6.2 or 6.3.
 
 ## Rules that must always hold
 1. A switch never moves beneath a wagon, even if that sends the next one to the wrong siding.
@@ -31,6 +36,7 @@ The spec is a short brief, so these were decided here. The club may want other a
 - The engine comes only during a pause, once every wagon has stopped, and takes all of one siding.
 - A wagon that's longer than its siding's room is refused when the list is read.
 - Lines end in LF or CR LF. A file is refused if a lone CR would hide a line inside a comment.
-- `--random` makes wagons of 80 to 130 mm, with a friction of 4 to 9, and at most a million of them.
+- `--random` makes up to a million wagons, with a friction of 4 to 9. They're 80 to 130 mm long, or
+  shorter if their siding needs that.
 - A picture is to scale, except that each track takes at least a column. It leaves out the sidings
   or tracks that don't fit, and says so. In a pipe, `--play` prints the frames one after another.

@@ -93,16 +93,21 @@ and examples/wide.plan has 32 sidings. The times are for four cores, and `STET_C
 The cores share a run by forecasting how full the sidings will be. So the sorting stays on one core if
 the plan has no engine, or if it has many sidings and over one wagon in 128 strays, as in the fourth.
 
+A run is much slower if thousands of wagons are rolling at once, which takes sidings of 100 m or more.
+In a level siding of 1 km, 9,000 wagons that are hauled as one cut take about a second, and
+50,000 short ones take over a minute.
+
 ## What's proved, checked and tested
 ### Proved
 Each proof is followed by where it stops. They're all about calls that don't stop with an error.
 
 **Switches**
-- Both interlocks throw a switch exactly when it's set the wrong way and the next wagon is far enough
-  off, and they answer a wagon alike. The sorter's also needs the wagon before to be clear. At the top
-  speed, that wagon can't get there before the blades settle. That they're asked in the right tick,
-  with the true positions, is only tested. So is that there's always time for the first wagon at a
-  switch after everything has stopped, which the sorter takes for granted.
+- The yard's and the sorter's interlocks throw a switch exactly when it's set the wrong way and the
+  next wagon, even at the top speed, can't get there before the blades settle. The sorter's also needs
+  the wagon before to be clear. That they're asked in the right tick, with the true positions, is only
+  tested, and so is that the yard waits for the wagon before.
+- In any plan that's accepted, every switch has time for a wagon that has just come onto its track.
+  The sorter relies on that for the first wagon at a switch after everything has stopped.
 - On any plan, a wagon that rolls alone never beats its track's top speed, whatever its friction and
   the brakes do. That's proved of the rule of motion, and only tested of the code that follows it.
   For coupled wagons it isn't proved, and is checked as it runs.
@@ -112,13 +117,15 @@ Each proof is followed by where it stops. They're all about calls that don't sto
   those that are in it or bound for it. Their counts of the room always match their entries, and a
   change to one wagon's entry leaves all the others as they were.
 - The sorter can't push a wagon without its books' permit, and the books are for this train and this
-  plan. That the entries match where the wagons roll is checked as the sorter runs, and tested in the
-  yard.
+  plan. That the entries match where the wagons roll is checked as the sorter runs. That the yard obeys
+  its ledger, and that a siding's room is measured rightly, are only tested.
 
 **Every wagon once**
 - However a run is shared among cores, each wagon that was pushed is counted once, in one siding, as
-  standing or drawn off. The strays are just those whose siding isn't their own, once each and in
-  order. A shift is only joined on where the last left the sidings. Printing all that is only tested.
+  standing or drawn off. The strays are just those that are counted in a siding that isn't their own,
+  once each and in order. A shift is only joined on where the last left the sidings. That it's the
+  siding where the wagon stopped is checked as it runs. Reading the list and printing the report are
+  only tested.
 
 **Motion**
 - The sums that find the tick of a mark, a contact or a stall give the tick that stepping would, and
@@ -134,10 +141,11 @@ Each proof is followed by where it stops. They're all about calls that don't sto
   yard, the sorter's cuts and its flights, the same times or reading and the same bookings give the
   same hold, whatever a wagon's friction is. The timetable passes just a stored reading, the settings,
   the route and the booked place. That the times and stored readings are the ones that the sensors
-  would give is only tested.
+  would give, and that a brake is then closed for as long as the controller said, are only tested.
 
 ### Checked as it runs
-Any of these would stop the program with an error, before there's a report.
+Any of these would stop the program with an error, before there's a report. The yard only runs, and
+so is only checked, with `--play` or `--at`.
 - In the yard, no wagon's front reaches a moving switch, and wagons leave each track in order. A wagon
   goes from waiting to rolling to standing to drawn off, and never repeats a stage.
 - In the sorter, no wagon takes a switch the other way from the one before it without the interlock's
@@ -156,8 +164,8 @@ Any of these would stop the program with an error, before there's a report.
   two wagons overlap, no cut beats the top speed, and each wagon ends where the ledger says.
 - Leaping over quiet stretches gives exactly the state that stepping through them does.
 - The sorter comes to the same outcome as the yard, however the run is shared among cores. That's
-  tried on generated yards with up to 600 wagons, on the examples, and on some rare cases. Few tests
-  have a wagon exactly level with a mark.
+  tried on generated yards with up to 600 wagons, some of them built so that wagons are often
+  exactly level with a mark, and on the examples and some rare cases.
 - The sorter's checks stop a run that has been spoiled on purpose.
 - The quick reader of wagon lists and the report agree with plain versions of them.
 - The friction estimates, the brakes' timing, the file formats, the report and the pictures.
