@@ -10,7 +10,7 @@ The spec is a short brief, so these were decided here. The club may want other a
 - **What kind of animation?** It's played in the terminal.
 - **How narrow a terminal?** A picture is never drawn for fewer than 40 columns. In a narrower
   terminal its lines wrap, and the animation is garbled. It could be refused instead.
-- **How many wagons roll at once?** Sidings are taken to be of a model's size. With thousands of wagons
+- **How many wagons roll at once?** Tracks are taken to be of a model's size. With thousands of wagons
   on the move, the time grows as the square of their number. Avoiding that needs another design of cuts.
 - **Is one decimal place enough?** A fall of 1 in 160 is 6.25, and has to be written as 6.2 or 6.3.
 

@@ -93,7 +93,7 @@ and examples/wide.plan has 32 sidings. The times are for four cores, and `STET_C
 The cores share a run by forecasting how full the sidings will be. So the sorting stays on one core if
 the plan has no engine, or if it has many sidings and over one wagon in 128 strays, as in the fourth.
 
-A run is much slower if thousands of wagons are rolling at once, which takes sidings of 100 m or more.
+A run is much slower if thousands of wagons are rolling at once, which takes tracks of 100 m or so.
 In a level siding of 1 km, 9,000 wagons that are hauled as one cut take about a second, and
 50,000 short ones take over a minute.
 
