@@ -1,18 +1,7 @@
 # Notes
 
 ## Open questions
-The spec is a short brief, so these were decided here. The club may want other answers.
-- **What ends a pause?** A model siding holds a dozen wagons, and the spec speaks of thousands. So a
-  plan may name an engine, which draws off a full siding. With no engine, the run ends at the pause.
-- **What if a stray has no room?** It can't be stopped, so it stands back over the switches. Pushing
-  then pauses too, until that siding is drawn off.
-- **What if a wagon stops short?** A haul chain takes it on at a creep, and it's reported as stalled.
-- **What kind of animation?** It's played in the terminal.
-- **How narrow a terminal?** A picture is never drawn for fewer than 40 columns. In a narrower
-  terminal its lines wrap, and the animation is garbled. It could be refused instead.
-- **How many wagons roll at once?** Tracks are taken to be of a model's size. With thousands of wagons
-  on the move, the time grows as the square of their number. Avoiding that needs another design of cuts.
-- **Is one decimal place enough?** A fall of 1 in 160 is 6.25, and has to be written as 6.2 or 6.3.
+There are none.
 
 ## Rules that must always hold
 1. A switch never moves beneath a wagon, even if that sends the next one to the wrong siding.
@@ -23,6 +12,9 @@ The spec is a short brief, so these were decided here. The club may want other a
 6. The same plan and wagons always give the same result, whether or not it's watched, and on any
    number of cores. So a change to how wagons move has to be made in both the yard and the sorter.
 7. No wagon that's alone or leads a cut is faster than its track's top speed. Rule 1 rests on this.
+8. With `--again`, every run ends, with each wagon standing in its own siding or drawn off from it,
+   and counted once. It ends because the first wagon of a pass never strays.
+9. Rules 1 to 7 hold in every pass.
 
 ## Other rules that a user would notice
 - All wagons weigh the same. Slopes, sensors and brakes act at a wagon's front.
@@ -30,13 +22,33 @@ The spec is a short brief, so these were decided here. The club may want other a
   how fast its front closed on what it first met.
 - A switch is judged against the fastest that any wagon could be there, and not this wagon's speed.
 - A stray is sent to the siding with the most room of those that it can still reach.
+- A stray that has no room stands back over the switches, and pushing pauses until that siding is
+  emptied.
 - A wagon stalls below 5 mm/s, and is hauled at 30 mm/s until it couples or the slope takes it again.
+  It's reported as stalled.
 - A closed brake holds every wagon that's in it. It's never timed to slow one below the `aim` speed.
 - Wagons go in order, so one that has no room holds up those behind it.
-- The engine comes only during a pause, once every wagon has stopped, and takes all of one siding.
+- During a pass the engine comes only in a pause, once every wagon has stopped, and takes all of one
+  siding. With `--again`, the strays among them wait for the next pass, and don't count as drawn off.
 - A wagon that's longer than its siding's room is refused when the list is read.
 - Lines end in LF or CR LF. A file is refused if a lone CR would hide a line inside a comment.
 - `--random` makes up to a million wagons, with a friction of 4 to 9. They're 80 to 130 mm long, or
   shorter if their siding needs that.
 - A picture is to scale, except that each track takes at least a column. It leaves out the sidings
   or tracks that don't fit, and says so. In a pipe, `--play` prints the frames one after another.
+- A picture is never drawn for fewer than 40 columns. In a narrower terminal its lines wrap.
+- Tracks are taken to be of a model's size. With thousands of wagons on the move at once, the time
+  grows as the square of their number.
+
+With `--again`:
+- A pass ends when all its wagons have stopped. The engine then visits each siding that holds a stray,
+  in the order of the report's table, for the plan's engine time each. These visits aren't pauses.
+- A visit removes just the strays, also those that stand back over the switches. The siding's own
+  wagons close up against the buffer stop, in their order, and that isn't a coupling.
+- The next pass is the last one's strays, in the list's order. It begins as the last visit ends, with
+  every brake open and its first wagon due at once. There's no limit on passes.
+- A wagon's line in the report tells of its last trip, and the sidings' table and the totals count it
+  once. The strays, the couplings and the pauses are those of every trip.
+- A visit's strays stay in the picture, where they stopped, until it ends. Until the next pass begins,
+  the line under the picture has the counts of the last.
+- A plan with no engine is refused with exit code 2, before the list of wagons is read.
