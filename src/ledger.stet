@@ -1,5 +1,5 @@
 // Where every wagon is, and how much room that leaves in each siding. A wagon has exactly one
-// entry, and takes up its room from the moment that it's pushed.
+// entry for each trip over the hill, and takes up its room from the moment that it's pushed.
 
 pub type Stage = waiting | rolling | standing | drawn_off
 

@@ -5,7 +5,7 @@ import random
 import ./controller { SensorTime }
 import ./outcome { Arrival, Outcome, Stray, StrayCause }
 import ./plan { Plan }
-import ./train
+import ./train { Train }
 import ./wagons { Wagon, Wagons }
 import ./yard { Yard }
 
@@ -41,12 +41,17 @@ pub type Model {
   overfull: List<Int> = [],  // sidings, in the order that they became so
   paused_for: Int? = none,
   engine_leaves_at: Int? = none,
+  pushes_again: Bool,
+  places: List<Int>,  // in the list, for each of `wagons`, which has the passes one after another
+  pass_start: Int = 0,
+  fetching_from: Int? = none,
 }
 
-pub fn Model.new(take plan: Plan, take wagons: List<Wagon>) -> Model {
+pub fn Model.new(take plan: Plan, take wagons: List<Wagon>, pushes_again: Bool) -> Model {
   blades = List.filled(plan.tracks.size, Blades {})
   brakes_open_at = List.filled(plan.tracks.size, 0)
-  var model = Model { plan, wagons, blades, brakes_open_at }
+  places = List.filled_by(wagons.size, place => place)
+  var model = Model { plan, wagons, blades, brakes_open_at, pushes_again, places }
   model.decide()
   model
 }
@@ -73,6 +78,8 @@ pub fn Model.tick(edit self) {
 pub fn Model.check_against(self, yard: Yard) {
   expect yard.now == @now and yard.runs.size == @bodies.size and yard.paused_for() == @paused_for
   expect yard.brakes_open_at == @brakes_open_at
+  expect yard.engine.map(visit => (visit.siding, visit.until))
+    == @engine_leaves_at.map(tick => (@fetching_from else @paused_for else -1, tick))
   for track, switch in yard.switches {
     expect Blades { is_right: switch.side == :right, settle_at: switch.settles_at }
       == @blades[track]
@@ -99,7 +106,22 @@ pub fn Model.check_account(self, yard: Yard) {
     expect entry.siding == body.stands_in
     expect yard.is_stray(wagon) == (body.stands_in != @wagons[wagon].destination)
     expect yard.is_stray(wagon) == (yard.runs[wagon].stray_cause is not none)
+    expect yard.place_in_list(wagon) == @places[wagon]
   }
+
+  if not @pushes_again { return }
+
+  // Each wagon has reached its own siding just once, and none is left in another.
+  var sorted = List<Int>()
+  for wagon, body in @bodies {
+    if @is_astray(wagon) { expect body.is_gone } else { sorted.push(@places[wagon]) }
+  }
+
+  expect sorted.sorted() == @places[..yard.names.size]
+}
+
+fn Model.is_astray(self, wagon: Int) -> Bool {
+  @bodies[wagon].stands_in != @wagons[wagon].destination
 }
 
 fn Body.track(self) -> Int { @route[@route.size - 1] }
@@ -262,7 +284,19 @@ fn Model.forget_cleared_sidings(edit self) {
 }
 
 fn Model.decide(edit self) {
-  if @engine_leaves_at == @now { @draw_off() }
+  if @engine_leaves_at == @now {
+    if @fetching_from.take() is some(siding) { @fetch_strays(siding) } else { @draw_off() }
+    @engine_leaves_at = none
+    @forget_cleared_sidings()
+  }
+
+  if @pushes_again
+      and @engine_leaves_at is none
+      and @bodies.size == @wagons.size
+      and @bodies.all(body => body.stands_in is not none) {
+    @end_pass()
+  }
+
   @push_if_due()
   if @engine_leaves_at is none
       and @paused_for is not none
@@ -283,9 +317,51 @@ fn Model.draw_off(edit self) {
   for edit body in @bodies {
     if body.stands_in == @paused_for { body.is_gone = true }
   }
+}
 
-  @engine_leaves_at = none
-  @forget_cleared_sidings()
+// The engine visits the first siding that still holds a stray. If none does, the strays are the
+// next pass, in the list's order.
+fn Model.end_pass(edit self) {
+  var strays = List<Int>()
+  for wagon in @pass_start..@bodies.size {
+    if @is_astray(wagon) { strays.push(wagon) }
+  }
+
+  @fetching_from = strays
+    .filter(wagon => not @bodies[wagon].is_gone)
+    .filter_map(wagon => @bodies[wagon].stands_in)
+    .min()
+  if @fetching_from is not none {
+    @engine_leaves_at = @plan.settings.engine_ticks.map(ticks => @now + ticks)
+  } else if not strays.is_empty() {
+    @pass_start = @wagons.size
+    for wagon in strays.sorted_by(wagon => @places[wagon]) {
+      @wagons.push(@wagons[wagon])
+      @places.push(@places[wagon])
+    }
+
+    @brakes_open_at = List.filled(@plan.tracks.size, 0)
+    @next_push_at = @now
+  }
+}
+
+// The siding's own wagons stay, in their order, closed up against the buffer stop.
+fn Model.fetch_strays(edit self, siding: Int) {
+  var route = List<Int>()
+  for track in 0..@plan.tracks.size {
+    if @sidings_below(track).has(siding) { route.push(track) }
+  }
+
+  var front = @plan.tracks[route[route.size - 1]].end
+  for wagon, edit body in @bodies {
+    if body.is_gone or body.stands_in != siding { continue }
+    body.is_gone = @wagons[wagon].destination != siding
+    if body.is_gone { continue }
+
+    body.front = front
+    body.route = route
+    front -= @wagons[wagon].length()
+  }
 }
 
 // A wagon is pushed as soon as the crest is clear, if it fits in with those that are in its siding
@@ -412,6 +488,13 @@ pub fn rough_yard(seed: Int, wagon_count: Int) -> Yard {
 
   rough.wagons = Wagons.of(wagons)
   Yard(layout, rough)
+}
+
+// The first yard from this seed on that has an engine, set to push its strays again.
+pub fn pushing_again(seed: Int, make: fn(Int) -> Yard) -> Yard {
+  yard = make(seed)
+  if yard.plan.settings.engine_ticks is none { return pushing_again(seed +% 1, make) }
+  Yard(yard.plan, Train { wagons: Wagons.of(yard.wagons), names: yard.names }, pushes_again: true)
 }
 
 fn pick(edit rng: random.Rng, choices: [Int]) -> Int { choices[rng.below(choices.size)] }

@@ -5,7 +5,8 @@
 // they've got to, and then the next wagon is pushed if it's due.
 //
 // A wagon is known by its place in the train. Wagons can't overtake, so the one ahead always has a
-// lower number, and working in order means that it has always moved first.
+// lower number, and working in order means that it has always moved first. A stray that's
+// pushed again joins the end of the train, so each of its trips has a number of its own.
 import ./controller { SensorTime }
 import ./ledger { Ledger }
 import ./motion { stepped }
@@ -16,7 +17,7 @@ import ./switch { Approach, Switch }
 import ./train { Train }
 import ./wagons { Wagon }
 
-part yard_rolling, yard_routing, yard_braking, yard_pushing, yard_leaping
+part yard_rolling, yard_routing, yard_braking, yard_pushing, yard_passes, yard_leaping
 
 // How a wagon's front met what was ahead of it. That happens once to every wagon that's pushed.
 pub data Coupling {
@@ -54,8 +55,10 @@ data Cut {
 
 pub data Pause { siding: Int, from: Int, until: Int? = none }
 
-// A visit of the engine that empties a siding.
-pub data Visit { siding: Int, from: Int, until: Int }
+// During a pass the engine empties a siding, and between passes it takes just the strays.
+pub type Errand = draw_off | fetch_strays
+
+pub data Visit { errand: Errand, siding: Int, from: Int, until: Int }
 
 pub type Yard {
   pub readonly plan: Plan,
@@ -74,9 +77,16 @@ pub type Yard {
   fouled: List<Int> = [],  // sidings that are booked beyond their entrance
   pub readonly pauses: List<Pause> = [],
   pub readonly engine: Visit? = none,
+  pub readonly pushes_again: Bool,
+  pub readonly pass: Int = 1,
+  pub readonly pass_start: Int = 0,  // its first wagon
+  repeated: List<Int> = [],  // for each wagon that has joined the train, its place in the list
+  to_visit: List<Int> = [],  // the sidings that still hold the last pass's strays, last first
 }
 
-pub fn Yard.new(take plan: Plan, take train: Train) -> Yard {
+pub fn Yard.new(take plan: Plan, take train: Train, pushes_again: Bool = false) -> Yard {
+  require not pushes_again or plan.settings.engine_ticks is not none
+
   wagons = train.wagons.list()
   var ledger = Ledger(plan.sidings.map(siding => siding.room))
   for wagon in wagons { ledger.add_waiting(wagon.length(), wagon.destination) }
@@ -92,6 +102,7 @@ pub fn Yard.new(take plan: Plan, take train: Train) -> Yard {
     queues,
     switches,
     brakes_open_at,
+    pushes_again,
   }
 
   yard.push_if_due()
@@ -102,7 +113,7 @@ pub fn Yard.new(take plan: Plan, take train: Train) -> Yard {
 // Whether everything has stopped, and no more wagons can be pushed.
 pub fn Yard.is_finished(self) -> Bool {
   is_stuck = @paused_for() is not none and @plan.settings.engine_ticks is none
-  @rolling.is_empty() and (@runs.size == @wagons.size or is_stuck)
+  @rolling.is_empty() and @engine is none and (@runs.size == @wagons.size or is_stuck)
 }
 
 pub fn Yard.run_to_end(edit self) { @run_until(Int.max_value()) }
@@ -122,7 +133,10 @@ pub fn Yard.is_stray(self, wagon: Int) -> Bool {
   @ledger.entries[wagon].siding != @wagons[wagon].destination
 }
 
-pub fn Yard.stray_count(self) -> Int { @runs.count(run => run.stray_cause is not none) }
+// In this pass.
+pub fn Yard.stray_count(self) -> Int {
+  @runs[@pass_start..].count(run => run.stray_cause is not none)
+}
 
 fn Yard.tick(edit self) {
   @now += 1
@@ -137,7 +151,8 @@ fn Yard.tick(edit self) {
   }
 
   @retire_cuts()
-  @finish_drawing_off()
+  @finish_visit()
+  @follow_pass()
   @push_if_due()
   @call_engine()
   @work_out_forces()

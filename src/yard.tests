@@ -1,4 +1,4 @@
-import ./model { Model, rough_yard }
+import ./model { Model, pushing_again, rough_yard }
 import ./motion { millimetre, millimetre_per_second }
 
 const fork = """
@@ -9,7 +9,7 @@ const fork = """
   """
 
 // Each wagon is 100 mm long, and is written as its siding and its friction, as in "a:5 b:7".
-fn yard_of(plan_text: Str, wagons: Str) -> Yard {
+fn yard_of(plan_text: Str, wagons: Str, pushes_again: Bool = false) -> Yard {
   var list = ""
   for index, wagon in wagons.words().list() {
     (siding, some(friction)) = wagon.cut(':') else panic("a wagon has a friction")
@@ -17,7 +17,7 @@ fn yard_of(plan_text: Str, wagons: Str) -> Yard {
   }
 
   layout = plan.parse(plan_text)
-  Yard(layout, train.parse(list, layout))
+  Yard(layout, train.parse(list, layout), pushes_again)
 }
 
 fn sorted(plan_text: Str, wagons: Str) -> Yard {
@@ -165,7 +165,7 @@ test "a brake higher up hands a wagon to the next at the cruising speed" {
 }
 
 fn check_against_model(take yard: Yard) -> Yard {
-  var model = Model(yard.plan, yard.wagons)
+  var model = Model(yard.plan, yard.wagons, yard.pushes_again)
   while not yard.is_finished() {
     yard.tick()
     model.tick()
@@ -205,7 +205,10 @@ test "leaping gives exactly the yard that ticking does, wherever it's stopped" (
   stride: u16,
 ) {
   set_time_limit(120s)
-  var leaping = rough_yard(seed, 12)
+  check_leaping(rough_yard(seed, 12), stride)
+}
+
+fn check_leaping(take leaping: Yard, stride: u16) {
   var ticking = copy leaping
   while not leaping.is_finished() {
     leaping.run_until(leaping.now + 1 + Int(stride))
@@ -236,4 +239,45 @@ test "a switch works at the foot of the longest and steepest hill" {
   text.add("siding a length 6000 fall 200 brake 1000\nsiding b length 6000 fall 0")
   yard = sorted(text, "b:0 a:0")
   expect yard.places() == "b a" and 62_000 < yard.coupling_mm_per_second(0) < 63_000
+}
+
+test "the engine fetches a stray, the others close up, and the stray is pushed at once" {
+  var yard = yard_of("push 500\nengine 5\n{fork}", "b:5 a:5 b:5", pushes_again: true)
+  yard.run_to_end()
+  expect yard.places() == "b b b a" and yard.place_in_list(3) == 1 and yard.pass == 2
+  expect yard.runs[2].front == 1200 * millimetre and yard.coupling(2).against == 1
+  expect yard.runs[3].pushed_at == yard.coupling(2).tick + 5000 and yard.pauses.is_empty()
+}
+
+test "a brake that the last pass left closed is open for the next" {
+  var yard = yard_of("push 500\nengine 1\n{fork}", "b:5 a:5", pushes_again: true)
+  yard.brakes_open_at.fill(1_000_000)
+  while yard.pass == 1 { yard.tick() }
+
+  expect yard.brakes_open_at.all(tick => tick <= yard.now)
+}
+
+test "a rough yard that pushes its strays again agrees with the plain model" (seed: Int) {
+  set_time_limit(120s)
+  _ = check_against_model(pushing_again(seed, each => rough_yard(each, 6)))
+}
+
+test "the rough yards have many passes" {
+  set_time_limit(120s)
+  yards = List.filled_by(10, seed => pushing_again(seed, each => rough_yard(each, 10)))
+  expect yards.map(yard => check_against_model(yard).pass).max() is some(most) and most > 3
+}
+
+test "strays are fetched from over a switch, and a wagon that stood there closes up" {
+  short_a = fork.replace("a length 600", "a length 200")
+  (plan_text, wagons) = ("push 2000\nengine 5\n{short_a}", "a:5 b:5 b:5 a:5")
+  expect sorted(plan_text, wagons).runs[3].front == 600 * millimetre
+
+  yard = check_against_model(yard_of(plan_text, wagons, pushes_again: true))
+  expect yard.places() == "a a a a b b" and yard.runs[3].front == 800 * millimetre
+}
+
+test "leaping gives exactly the yard that ticking does, in every pass" (seed: Int, stride: u16) {
+  set_time_limit(120s)
+  check_leaping(pushing_again(seed, each => rough_yard(each, 8)), stride)
 }

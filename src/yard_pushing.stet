@@ -49,28 +49,42 @@ fn Yard.end_pause(edit self) {
 // The engine only comes into the yard once everything has stopped.
 fn Yard.call_engine(edit self) {
   if @engine is not none or not @rolling.is_empty() { return }
-  siding = @paused_for() else return
-  ticks = @plan.settings.engine_ticks else return
-  @engine = Visit { siding, from: @now, until: @now + ticks }
+  if @paused_for() is some(siding) { @send_engine(:draw_off, siding) }
 }
 
-// Takes away a siding's wagons, with any that stand back on the tracks above it.
-fn Yard.finish_drawing_off(edit self) {
+fn Yard.send_engine(edit self, errand: Errand, siding: Int) {
+  ticks = @plan.settings.engine_ticks else return
+  @engine = Visit { errand, siding, from: @now, until: @now + ticks }
+}
+
+fn Yard.finish_visit(edit self) {
   visit = @engine else return
   if @now < visit.until { return }
 
-  var track = 0
-  loop {
-    while @queues[track].first() is some(wagon) and @ledger.entries[wagon].siding == visit.siding {
-      // A wagon can be in several queues, but its front is on one track.
-      if @runs[wagon].track == track { @ledger.draw_off(wagon) }
-      @queues[track].pop_front()
+  for wagon in @take_line(visit.siding) {
+    if visit.errand == :fetch_strays and not @is_stray(wagon) {
+      @close_up(wagon, visit.siding)
+    } else {
+      @ledger.draw_off(wagon)
     }
-
-    if @plan.tracks[track].exit is :buffer { break }
-    track = @plan.next_toward(track, visit.siding)
   }
 
   @fouled.retain(siding => siding != visit.siding)
   @engine = none
+}
+
+// Takes a siding's wagons out of their queues, with any that stand back on the tracks above it.
+// They're returned from first to last.
+fn Yard.take_line(edit self, siding: Int) -> List<Int> {
+  var line = List<Int>(), track = 0
+  loop {
+    while @queues[track].first() is some(wagon) and @ledger.entries[wagon].siding == siding {
+      // A wagon can be in several queues, but its front is on one track.
+      if @runs[wagon].track == track { line.push(wagon) }
+      @queues[track].pop_front()
+    }
+
+    if @plan.tracks[track].exit is :buffer { return line.sorted() }
+    track = @plan.next_toward(track, siding)
+  }
 }
