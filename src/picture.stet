@@ -209,9 +209,10 @@ fn draw_wagon(edit canvas: Canvas, yard: Yard, diagram: Diagram, wagon: Int) {
 }
 
 // The yard takes a siding's wagons away at the end of the engine's visit. Here they slide out.
+// Strays that are being fetched don't, since they'd slide through the wagons that stay.
 fn drawn_off_by(yard: Yard, siding: Int) -> Int {
   visit = yard.engine else return 0
-  if visit.siding != siding { return 0 }
+  if visit.siding != siding or visit.errand == :fetch_strays { return 0 }
   yard.booked(siding) / (visit.until - visit.from) * (yard.now - visit.from)
 }
 
@@ -235,16 +236,23 @@ fn label_of(yard: Yard, siding: Int, has_color: Bool) -> Text {
 
 fn status(yard: Yard) -> Text {
   doing = if yard.engine is some(visit) {
-    "paused: drawing off {yard.plan.sidings[visit.siding].name}"
+    name = yard.plan.sidings[visit.siding].name
+    match visit.errand {
+      :draw_off => "paused: drawing off {name}"
+      :fetch_strays => "fetching strays from {name}"
+    }
   } else if yard.paused_for() is some(siding) {
     "paused: no room in {yard.plan.sidings[siding].name}"
   } else if yard.wagons.get(yard.runs.size) is some(next) {
-    "next: {yard.names.get(yard.runs.size)} to {yard.plan.sidings[next.destination].name}"
+    name = yard.names.get(yard.place_in_list(yard.runs.size))
+    "next: {name} to {yard.plan.sidings[next.destination].name}"
   } else if yard.is_finished() {
     "finished"
   } else {
     "all pushed"
   }
 
-  "{report.clock(yard.now)}   {yard.runs.size} of {yard.wagons.size} pushed   {yard.stray_count()} astray   {doing}"
+  pass = if yard.pass > 1 { "pass {yard.pass}: " } else { "" }
+  pushed = "{yard.runs.size - yard.pass_start} of {yard.wagons.size - yard.pass_start} pushed"
+  "{report.clock(yard.now)}   {pass}{pushed}   {yard.stray_count()} astray   {doing}"
 }

@@ -1,4 +1,4 @@
-import ./model { rough_yard }
+import ./model { pushing_again, rough_yard }
 import ./plan
 import ./train
 
@@ -46,6 +46,52 @@ test "the status says why pushing has paused" {
   expect status(fork_at(12_000)).ends_with("paused: drawing off oil")
 }
 
+// All four wagons follow the first into oil, and then the last follows the second into coal.
+fn three_passes_at(tick: Int) -> Yard {
+  layout = plan.parse("""
+    push 500
+    engine 2
+    track hill length 400 fall 50 to lead
+    track lead length 300 fall 5 to coal inner
+    track inner length 300 fall 5 to oil milk
+    siding coal length 600 fall 5
+    siding oil length 600 fall 5
+    siding milk length 600 fall 5
+    """)
+  wagons = train.parse(
+    """
+      a to oil length 100 friction 5
+      b to coal length 100 friction 5
+      c to oil length 100 friction 5
+      d to milk length 100 friction 5
+      """,
+    layout,
+  )
+  var yard = Yard(layout, wagons, pushes_again: true)
+  yard.run_until(tick)
+  yard
+}
+
+fn status_at(tick: Int) -> Text { status(three_passes_at(tick)) }
+
+test status_at {
+  2000   => "0:02.0   4 of 4 pushed   2 astray   all pushed"
+  3000   => "0:03.0   4 of 4 pushed   2 astray   fetching strays from oil"
+  4400   => "0:04.4   pass 2: 1 of 2 pushed   0 astray   next: d to milk"
+  7500   => "0:07.5   pass 2: 2 of 2 pushed   1 astray   fetching strays from coal"
+  60_000 => "0:10.4   pass 3: 1 of 1 pushed   0 astray   finished"
+}
+
+test "a siding's own wagons stay in view while its strays are fetched, and then close up" {
+  wide = Screen { ..small, columns: 90 }
+  visit = three_passes_at(3000).engine else panic("the engine is at oil")
+  for tick in visit.from..visit.until by 100 {
+    expect frame(three_passes_at(tick), wide)[6].contains("─███!███O███!██O┨  oil")
+  }
+
+  expect frame(three_passes_at(visit.until), wide)[6].contains("─███O██O┨  oil")
+}
+
 test "a short screen says that there's more" {
   lines = frame(fork_at(0), Screen { ..small, rows: 8 })
   expect lines.size == 7 and lines[5] == "(more sidings below)"
@@ -53,8 +99,16 @@ test "a short screen says that there's more" {
 
 test "every frame fits its screen" (seed: Int, columns: u8, rows: u8) {
   set_time_limit(120s)
+  check_frames_fit(rough_yard(seed, 8), columns, rows)
+}
+
+test "every frame of every pass fits its screen" (seed: Int, columns: u8, rows: u8) {
+  set_time_limit(120s)
+  check_frames_fit(pushing_again(seed, each => rough_yard(each, 5)), columns, rows)
+}
+
+fn check_frames_fit(take yard: Yard, columns: u8, rows: u8) {
   screen = Screen { columns: narrowest + Int(columns), rows: 3 + Int(rows), has_color: false }
-  var yard = rough_yard(seed, 8)
   height = frame(yard, screen).size
   expect height < 3 + Int(rows)
   while not yard.is_finished() {
