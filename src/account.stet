@@ -6,7 +6,15 @@ import ./outcome { Stray, StrayCause }
 import ./wagons { Wagon, Wagons }
 
 // What stands in a siding.
-pub data Stock { length: Int = 0, count: Int = 0, last_wagon: Int? = none }
+pub data Stock { length: Int = 0, count: Int = 0, last_wagon: Int? = none, own: Own = Own {} }
+
+// The same, without the strays.
+pub data Own { length: Int = 0, count: Int = 0, last_wagon: Int? = none }
+
+// What's left once the strays have been fetched, and the rest have closed up.
+pub fn Stock.without_strays(self) -> Stock {
+  Stock { length: @own.length, count: @own.count, last_wagon: @own.last_wagon, own: @own }
+}
 
 // The yard as the next wagon is about to be pushed, with all else still and every brake open.
 // Nothing more has a bearing on what follows, so a run can be taken up from here.
@@ -22,7 +30,8 @@ pub spec data Entry { number: Int, wagon: Wagon, siding: Int }
 pub type Account {
   pub readonly start: Rest,
   pub readonly end: Rest,
-  pub readonly drawn_off: List<Int>,  // how many wagons, for each siding
+  pub readonly drawn_off: List<Int>,      // how many wagons, for each siding
+  pub readonly own_drawn_off: List<Int>,  // the same, without the strays
   pub readonly strays: List<Stray>,
   pub readonly train: ProofOnly<List<Wagon>>,
   pub readonly entries: ProofOnly<List<Entry>>,
@@ -38,6 +47,11 @@ pub type Account {
     @end.stocks[siding].count + @drawn_off[siding]
       == @start.stocks[siding].count + count_in(@entries, siding)
   }
+  // So are a siding's own wagons, among themselves.
+  claim @own_drawn_off.size == @drawn_off.size and every siding in 0..@drawn_off.size {
+    @end.stocks[siding].own.count + @own_drawn_off[siding]
+      == @start.stocks[siding].own.count + own_count_in(@entries, siding)
+  }
   // A siding's stock is just what has come to it since it was last emptied.
   claim every siding, cutoff in @emptied_at {
     0 <= cutoff.entries <= @entries.size
@@ -48,6 +62,14 @@ pub type Account {
       and @end.stocks[siding].count
         == count_in(@entries[cutoff.entries..], siding)
           + (if cutoff.has_opening_stock { @start.stocks[siding].count } else { 0 })
+  }
+  claim every siding, cutoff in @emptied_at {
+    @end.stocks[siding].own.length
+        == own_length_in(@entries[cutoff.entries..], siding)
+          + (if cutoff.has_opening_stock { @start.stocks[siding].own.length } else { 0 })
+      and @end.stocks[siding].own.count
+        == own_count_in(@entries[cutoff.entries..], siding)
+          + (if cutoff.has_opening_stock { @start.stocks[siding].own.count } else { 0 })
   }
   claim lists_strays(@strays, @entries)
 
@@ -70,6 +92,18 @@ spec fn length_in(entries: [Entry], siding: Int) -> Int {
   entries.sum(entry => if entry.siding == siding { entry.wagon.length() } else { 0 })
 }
 
+pub spec fn own_count_in(entries: [Entry], siding: Int) -> Int {
+  entries.count(entry => entry.siding == siding and entry.wagon.destination == siding)
+}
+
+spec fn own_length_in(entries: [Entry], siding: Int) -> Int {
+  entries.sum(entry => if entry.siding == siding and entry.wagon.destination == siding {
+    entry.wagon.length()
+  } else {
+    0
+  })
+}
+
 // Whether the strays are just the wagons that are in the wrong siding, once each and in order.
 pub spec fn lists_strays(strays: [Stray], entries: [Entry]) -> Bool {
   strays.map(stray => (stray.wagon, Int(stray.siding)))
@@ -84,6 +118,7 @@ pub fn Account.new(train: Wagons, take start: Rest) -> Account {
   Account {
     end: start,
     drawn_off: List.filled(start.stocks.size, 0),
+    own_drawn_off: List.filled(start.stocks.size, 0),
     strays: [],
     train: proof_only(train.items()),
     entries: proof_only([]),
@@ -102,12 +137,19 @@ pub inline fn Account.enter(edit self, wagon: Wagon, siding: u32, cause: StrayCa
   }
 
   number = @end.next_wagon
-  if siding != wagon.destination {
+  edit stock = @end.stocks[siding]
+  if siding == wagon.destination {
+    stock.own = Own {
+      length: stock.own.length + wagon.length(),
+      count: stock.own.count + 1,
+      last_wagon: number,
+    }
+  } else {
     @strays.push(Stray { wagon: number, siding, cause: cause else panic("a stray has a cause") })
   }
 
-  edit stock = @end.stocks[siding]
   stock = Stock {
+    ..stock,
     length: stock.length + wagon.length(),
     count: stock.count + 1,
     last_wagon: number,
@@ -122,6 +164,7 @@ pub fn Account.draw_off(edit self, siding: Int) {
   claim @entries == old @entries and @start == old @start and @train == old @train
 
   @drawn_off[siding] += @end.stocks[siding].count
+  @own_drawn_off[siding] += @end.stocks[siding].own.count
   @end.stocks[siding] = Stock {}
   @emptied_at = proof_only(
     @emptied_at.with_item_at(siding, Cutoff { entries: @entries.size, has_opening_stock: false })
@@ -136,12 +179,17 @@ pub fn Account.extend(edit self, later: Account) {
   claim @start == old @start and @end == later.end and @train == old @train
 
   for siding, count in later.drawn_off {
-    invariant @drawn_off.size == later.drawn_off.size
+    invariant @drawn_off.size == @own_drawn_off.size == later.drawn_off.size
     invariant every other, before in old @drawn_off {
       @drawn_off[other] == before + if other < siding { later.drawn_off[other] } else { 0 }
     }
 
+    invariant every other, before in old @own_drawn_off {
+      @own_drawn_off[other] == before + if other < siding { later.own_drawn_off[other] } else { 0 }
+    }
+
     @drawn_off[siding] += count
+    @own_drawn_off[siding] += later.own_drawn_off[siding]
   }
 
   @strays.extend(later.strays)

@@ -1,4 +1,4 @@
-import ./account { Stock }
+import ./account { Own, Stock }
 import ./motion { millimetre }
 import ./outcome { Stray }
 
@@ -40,8 +40,26 @@ test "room comes back when a siding is drawn off, and not before" {
   books.stand(0, 0)
   books.close_burst()
   expect books.room_left(0) == 100 * millimetre
-  expect books.account.end.stocks[0] == Stock { length: 100 * millimetre, count: 1, last_wagon: 0 }
+  own = Own { length: 100 * millimetre, count: 1, last_wagon: 0 }
+  expect books.account.end.stocks[0]
+    == Stock { length: 100 * millimetre, count: 1, last_wagon: 0, own }
 
   books.draw_off(0)
   expect books.room_left(0) == 200 * millimetre and books.account.drawn_off == [1, 0]
+}
+
+test "a siding's own wagons are counted apart from its strays" {
+  train =
+    Wagons.of([0, 1].map(siding => Wagon { destination: u32(siding), length_mm: 100, friction: 0 }))
+  var books = books_for(train)
+  for _ in 0..2 { _ = books.try_push() }
+  books.redirect(1, 0, :no_gap(4))
+  for car in 0..2 { books.stand(car, 0) }
+  books.close_burst()
+
+  left = books.account.end.stocks[0].without_strays()
+  expect (left.length, left.count, left.last_wagon) == (100 * millimetre, 1, some(0))
+
+  books.draw_off(0)
+  expect books.account.drawn_off == [2, 0] and books.account.own_drawn_off == [1, 0]
 }

@@ -142,6 +142,9 @@ pub fn forecast(plan: Plan, wagons: Wagons, take rest: Rest, goal: Int) -> Rest?
     stock.length = stock.length * Int(not is_full) + wagon.length()
     stock.count = stock.count * Int(not is_full) + 1
     stock.last_wagon = number
+    stock.own.length = stock.own.length * Int(not is_full) + wagon.length()
+    stock.own.count = stock.own.count * Int(not is_full) + 1
+    stock.own.last_wagon = number
   }
 
   none
