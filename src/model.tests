@@ -442,7 +442,8 @@ fn Model.accelerate(edit self, group: Int) {
 pub fn outcome_of(yard: Yard) -> Outcome {
   var total = Outcome {
     ..Outcome(yard.plan.sidings.size),
-    pushed: yard.runs.size,
+    pushed: yard.pass_starts.get(1) else yard.runs.size,
+    pass_ends: if yard.pass() == 1 { [] } else { yard.pass_starts[1..] + [yard.runs.size] },
     ticks: yard.now,
     pauses: yard.pauses.size,
     paused_ticks: yard.pauses.sum(pause => (pause.until else pause.from) - pause.from),
@@ -459,11 +460,18 @@ pub fn outcome_of(yard: Yard) -> Outcome {
     total.count_coupling(arrival)
 
     entry = yard.ledger.entries[wagon]
+    if run.stray_cause is some(cause) {
+      total.strays.push(Stray {
+        wagon: yard.place_in_list(wagon),
+        siding: u32(entry.siding),
+        cause,
+      })
+
+      if yard.pushes_again { continue }
+    }
+
     if entry.stage == :drawn_off { total.drawn_off[entry.siding] += 1 }
     if entry.stage == :standing { total.standing[entry.siding] += 1 }
-    if run.stray_cause is some(cause) {
-      total.strays.push(Stray { wagon, siding: u32(entry.siding), cause })
-    }
   }
 
   total

@@ -80,12 +80,16 @@ pub inline fn Arrivals.at(self, wagon: Size) -> Arrival {
 // in its way.
 pub type StrayCause = no_gap(track: u32) | blocked(siding: u32)
 
+// `wagon` is its place in the list.
 pub data Stray { wagon: Int, siding: u32, cause: StrayCause }
 
+// Each wagon that was pushed has made a trip, which has the same number. If the strays were pushed
+// again, there's then one more trip for each of those.
 pub data Outcome {
   pushed: Int = 0,
-  arrivals: Arrivals = Arrivals {},  // for each wagon that was pushed, or empty for a brief report
-  strays: List<Stray> = [],          // in the train's order
+  arrivals: Arrivals = Arrivals {},  // for each trip, or empty for a brief report
+  strays: List<Stray> = [],          // in the order of their trips
+  pass_ends: List<Int> = [],         // the trips so far after each pass, if any was pushed again
   couplings_at: List<Int> = [],      // how many there were at each speed in mm/s, up to the highest
   stalled: Int = 0,
   standing: List<Int>,   // for each siding
@@ -98,6 +102,21 @@ pub data Outcome {
 
 pub fn Outcome.new(siding_count: Size) -> Outcome {
   Outcome { drawn_off: List.filled(siding_count, 0), standing: List.filled(siding_count, 0) }
+}
+
+// Whether there were strays, and they were all pushed again.
+pub fn Outcome.has_passes(self) -> Bool { not @pass_ends.is_empty() }
+
+pub fn Outcome.trips(self) -> Int { @pass_ends.last() else @pushed }
+
+// The place in the list of the wagon that made a trip.
+pub inline fn Outcome.wagon_on(self, trip: Int) -> Int {
+  if trip < @pushed { trip } else { @strays[trip - @pushed].wagon }
+}
+
+// The first pass is number 1.
+pub fn Outcome.pass_of(self, trip: Int) -> Int {
+  @pass_ends.partition_point(end => end <= trip) + 1
 }
 
 pub inline fn Outcome.count_coupling(edit self, arrival: Arrival) {

@@ -252,7 +252,7 @@ fn status(yard: Yard) -> Text {
     "all pushed"
   }
 
-  pass = if yard.pass > 1 { "pass {yard.pass}: " } else { "" }
-  pushed = "{yard.runs.size - yard.pass_start} of {yard.wagons.size - yard.pass_start} pushed"
+  pass = if yard.pass() > 1 { "pass {yard.pass()}: " } else { "" }
+  pushed = "{yard.runs.size - yard.pass_start()} of {yard.wagons.size - yard.pass_start()} pushed"
   "{report.clock(yard.now)}   {pass}{pushed}   {yard.stray_count()} astray   {doing}"
 }

@@ -5,11 +5,13 @@
 // forecast, side by side, and each is kept only if it began just where the one before it ended.
 import parallel
 import ./account { Account, Entry, Rest }
-import ./outcome { Outcome }
+import ./outcome { Outcome, Stray }
 import ./plan { Plan }
 import ./sorter { Layout, Shift }
 import ./timetable
 import ./wagons { Wagon, Wagons }
+
+part sorting_passes
 
 // None of these makes any difference to the outcome.
 pub data Tuning {
@@ -34,26 +36,40 @@ pub fn sort(plan: Plan, wagons: Wagons, is_brief: Bool, tuning: Tuning) -> Outco
   claim result.standing.size == plan.sidings.size
   claim result.pushed == wagons.size() or result.paused_for is not none
 
-  layout = Layout(plan, wagons, tuning.timetable_size else timetable.best_size(wagons.size()))
+  layout = tuning.layout_for(plan, wagons)
   job = Job { plan, layout, wagons, shift_size: tuning.shift_size }
-  var so_far = Account(wagons, Rest.at_start(plan.sidings.size))
-  var total = Outcome(plan.sidings.size), has_tried_mending = false
+  var total = Outcome(plan.sidings.size)
+  whole = job.run_pass(Rest.at_start(plan.sidings.size), edit total, is_brief, tuning.cores)
+  with_counts(total, whole)
+}
+
+fn Tuning.layout_for(self, plan: Plan, wagons: Wagons) -> Layout {
+  Layout(plan, wagons, @timetable_size else timetable.best_size(wagons.size()))
+}
+
+// Sorts the rest of the train, and adds its arrivals, time and pauses to `total`.
+fn Job.run_pass(
+  self,
+  start: Rest,
+  edit total: Outcome,
+  is_brief: Bool,
+  most_cores: Int,
+) -> Account {
+  claim result.start == start and result.train == @wagons.items()
+  claim result.end.next_wagon == @wagons.size() or total.paused_for is not none
+
+  var so_far = Account(@wagons, start), has_tried_mending = false
 
   // With no engine there's never a rest.
-  cores = if plan.settings.engine_ticks is none { 1 } else { tuning.cores }
+  cores = if @plan.settings.engine_ticks is none { 1 } else { most_cores }
   loop {
     var may_mend = false
     if cores > 1 and not so_far.strays.is_empty() and not has_tried_mending {
       has_tried_mending = true
-      may_mend = job.soon_forgets(so_far.end, (wagons.size() - so_far.end.next_wagon) / cores)
+      may_mend = @soon_forgets(so_far.end, (@wagons.size() - so_far.end.next_wagon) / cores)
     }
 
-    lanes = if may_mend {
-      job.run_and_mend(so_far.end, cores)
-    } else {
-      job.run_ahead(so_far, cores)
-    }
-
+    lanes = if may_mend { @run_and_mend(so_far.end, cores) } else { @run_ahead(so_far, cores) }
     for lane in take lanes {
       for shift in lane {
         if shift.account.start != so_far.end { break }
@@ -61,11 +77,11 @@ pub fn sort(plan: Plan, wagons: Wagons, is_brief: Bool, tuning: Tuning) -> Outco
         add_shift(edit total, shift, is_brief)
         if not shift.is_last { continue }
 
-        if so_far.end.next_wagon != wagons.size() and total.paused_for is none {
+        if so_far.end.next_wagon != @wagons.size() and total.paused_for is none {
           panic("a run ends only when the train does, or at a pause")
         }
 
-        return with_counts(total, so_far)
+        return so_far
       }
     }
   }
@@ -88,7 +104,7 @@ fn Job.run_ahead(self, so_far: Account, cores: Int) -> List<List<Shift>> {
   claim every lane in result { @has_sorted(lane) }
 
   rest = so_far.end
-  between_strays = rest.next_wagon / (so_far.strays.size + 1)
+  between_strays = (rest.next_wagon - so_far.start.next_wagon) / (so_far.strays.size + 1)
   least_size = @shift_size.ceil_div(16)
   if cores == 1 or between_strays < 2 * least_size { return [[@run_shift(rest)]] }
 

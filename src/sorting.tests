@@ -1,11 +1,17 @@
 import random
-import ./model { outcome_of, rough_yard }
+import ./model { outcome_of, pushing_again, rough_yard }
 import ./motion
 import ./train
 import ./yard { Yard }
 
 fn check_against_yard(take yard: Yard, tuning: Tuning) {
-  fast = sort(yard.plan, Wagons.of(yard.wagons), is_brief: false, tuning)
+  wagons = Wagons.of(yard.wagons)
+  fast = if yard.pushes_again {
+    sort_in_passes(yard.plan, wagons, is_brief: false, tuning)
+  } else {
+    sort(yard.plan, wagons, is_brief: false, tuning)
+  }
+
   yard.run_to_end()
   expect fast == outcome_of(yard)
 }
@@ -170,6 +176,18 @@ test "a long train comes to the same as when it's watched" (seed: Int, tuning: u
   check_against_yard(yard, Tuning { ..small_tuning(tuning), shift_size: 1 + Int(tuning) % 61 })
 }
 
+test "passes come to the same as when they're watched" (seed: Int, tuning: u8) {
+  set_time_limit(120s)
+  yard = pushing_again(seed, each => match each.floor_mod(4) {
+    0 => rough_yard(each, 40)
+    1 => varied_yard(each, 30)
+    2 => round_yard(each, 60)
+    else => likely_yard(each, 300)
+  })
+
+  check_against_yard(yard, small_tuning(tuning))
+}
+
 const club: [u8] = embed "../examples/club.plan"
 const wide: [u8] = embed "../examples/wide.plan"
 
@@ -181,6 +199,21 @@ test "the examples come to the same as when they're watched" {
     shift_size: 20,
     timetable_size: 2000,
   })
+}
+
+test "the examples' passes come to the same as when they're watched, and sort every wagon" {
+  set_time_limit(120s)
+  layout = plan.parse(each(club, wide).utf8_lossy(), each(200, 400))
+  made_up = train.make_up(600, 1, layout)
+  tuning = Tuning { cores: 4, shift_size: 20, timetable_size: 2000 }
+  check_against_yard(Yard(layout, made_up, pushes_again: true), tuning)
+
+  sorted = sort_in_passes(layout, made_up.wagons, is_brief: true, tuning)
+  expect sorted.has_passes()
+  for siding, standing in sorted.standing {
+    expect standing + sorted.drawn_off[siding]
+      == made_up.wagons.list().count(wagon => wagon.destination == siding)
+  }
 }
 
 test "lanes that strays have spoiled are mended, and a brief outcome lacks only the arrivals" {

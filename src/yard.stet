@@ -78,8 +78,7 @@ pub type Yard {
   pub readonly pauses: List<Pause> = [],
   pub readonly engine: Visit? = none,
   pub readonly pushes_again: Bool,
-  pub readonly pass: Int = 1,
-  pub readonly pass_start: Int = 0,  // its first wagon
+  pub readonly pass_starts: List<Int> = [0],  // the first wagon of each pass so far
   repeated: List<Int> = [],  // for each wagon that has joined the train, its place in the list
   to_visit: List<Int> = [],  // the sidings that still hold the last pass's strays, last first
 }
@@ -135,7 +134,7 @@ pub fn Yard.is_stray(self, wagon: Int) -> Bool {
 
 // In this pass.
 pub fn Yard.stray_count(self) -> Int {
-  @runs[@pass_start..].count(run => run.stray_cause is not none)
+  @runs[@pass_start()..].count(run => run.stray_cause is not none)
 }
 
 fn Yard.tick(edit self) {

@@ -244,7 +244,7 @@ test "a switch works at the foot of the longest and steepest hill" {
 test "the engine fetches a stray, the others close up, and the stray is pushed at once" {
   var yard = yard_of("push 500\nengine 5\n{fork}", "b:5 a:5 b:5", pushes_again: true)
   yard.run_to_end()
-  expect yard.places() == "b b b a" and yard.place_in_list(3) == 1 and yard.pass == 2
+  expect yard.places() == "b b b a" and yard.place_in_list(3) == 1 and yard.pass() == 2
   expect yard.runs[2].front == 1200 * millimetre and yard.coupling(2).against == 1
   expect yard.runs[3].pushed_at == yard.coupling(2).tick + 5000 and yard.pauses.is_empty()
 }
@@ -252,7 +252,7 @@ test "the engine fetches a stray, the others close up, and the stray is pushed a
 test "a brake that the last pass left closed is open for the next" {
   var yard = yard_of("push 500\nengine 1\n{fork}", "b:5 a:5", pushes_again: true)
   yard.brakes_open_at.fill(1_000_000)
-  while yard.pass == 1 { yard.tick() }
+  while yard.pass() == 1 { yard.tick() }
 
   expect yard.brakes_open_at.all(tick => tick <= yard.now)
 }
@@ -265,7 +265,7 @@ test "a rough yard that pushes its strays again agrees with the plain model" (se
 test "the rough yards have many passes" {
   set_time_limit(120s)
   yards = List.filled_by(10, seed => pushing_again(seed, each => rough_yard(each, 10)))
-  expect yards.map(yard => check_against_model(yard).pass).max() is some(most) and most > 3
+  expect yards.map(yard => check_against_model(yard).pass()).max() is some(most) and most > 3
 }
 
 test "strays are fetched from over a switch, and a wagon that stood there closes up" {

@@ -1,6 +1,11 @@
 // Fetching the strays once a pass has ended, and lining them up for the next.
 part of yard
 
+// The first pass is number 1.
+pub fn Yard.pass(self) -> Int { @pass_starts.size }
+
+pub fn Yard.pass_start(self) -> Int { @pass_starts[@pass_starts.size - 1] }
+
 // Where a wagon is in the list, whichever of its trips this is.
 pub fn Yard.place_in_list(self, wagon: Int) -> Int {
   listed = @wagons.size - @repeated.size
@@ -21,7 +26,7 @@ fn Yard.follow_pass(edit self) {
 
 fn Yard.strays_of_pass(self) -> List<Int> {
   List
-    .filled_by(@runs.size - @pass_start, place => @pass_start + place)
+    .filled_by(@runs.size - @pass_start(), place => @pass_start() + place)
     .filter(wagon => @is_stray(wagon))
 }
 
@@ -40,10 +45,9 @@ fn Yard.close_up(edit self, wagon: Int, siding: Int) {
 }
 
 fn Yard.begin_pass(edit self, strays: [Int]) {
-  if strays[0] == @pass_start { panic("the first wagon of a pass never strays") }
+  if strays[0] == @pass_start() { panic("the first wagon of a pass never strays") }
 
-  @pass += 1
-  @pass_start = @wagons.size
+  @pass_starts.push(@wagons.size)
   for stray in strays {
     wagon = @wagons[stray]
     @repeated.push(@place_in_list(stray))
