@@ -14,6 +14,8 @@ pub type Batch {
 
 pub fn Batch.size(self) -> Int { @starts.size }
 
+pub inline fn Batch.has(self, wagon: Int) -> Bool { @first <= wagon < @first + @starts.size }
+
 // Where a wagon's name is in `bytes`.
 pub inline fn Batch.span(self, wagon: Int) -> (Int, Int) {
   place = wagon - @first

@@ -107,6 +107,11 @@ pub fn Outcome.new(siding_count: Size) -> Outcome {
 // Whether there were strays, and they were all pushed again.
 pub fn Outcome.has_passes(self) -> Bool { not @pass_ends.is_empty() }
 
+// The strays that the run ended with, in the list's order.
+pub fn Outcome.left_astray(self) -> [Stray] {
+  if @has_passes() { [] } else { @strays }
+}
+
 pub fn Outcome.trips(self) -> Int { @pass_ends.last() else @pushed }
 
 // The place in the list of the wagon that made a trip.
@@ -134,7 +139,7 @@ pub fn Outcome.coupling_speed(self, rank: Int) -> Int {
     if seen > rank { return speed }
   }
 
-  panic("every wagon that was pushed has coupled")
+  panic("every trip ends in a coupling")
 }
 
 test "an arrival keeps each fact apart from the others" {

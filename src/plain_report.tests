@@ -19,11 +19,22 @@ fn is_hard(yard: Yard, coupling: Coupling) -> Bool {
 
 fn hard_limit(yard: Yard) -> Int { 2 * mm_per_second(yard.plan.settings.coupling_speed) }
 
+// For each wagon in the list.
+fn last_trips(yard: Yard) -> List<Int> {
+  var last = Map<Int, Int>()
+  for index in 0..yard.wagons.size { last[yard.place_in_list(index)] = index }
+  last.values()
+}
+
+fn name_of(yard: Yard, index: Int) -> Text { yard.names.get(yard.place_in_list(index)) }
+
+fn pass_of(yard: Yard, index: Int) -> Int { yard.pass_starts.count(start => start <= index) }
+
 fn wagon_table(yard: Yard) -> Text {
   var rows: List<List<Text>> = [
     ["wagon", "for", "went to", "mm/s", "against", "friction", "measured", "notes"],
   ]
-  for index in 0..yard.wagons.size { rows.push(wagon_row(yard, index)) }
+  for index in last_trips(yard) { rows.push(wagon_row(yard, index)) }
   unicode.format_table(rows, [:left, :left, :left, :right, :left, :right, :right])
 }
 
@@ -36,18 +47,19 @@ fn wagon_row(yard: Yard, index: Int) -> List<Text> {
 
   coupling = run.coupling else panic("every wagon has coupled by the end")
 
-  var notes = List<Str>()
+  var notes = List<Text>()
+  if pass_of(yard, index) > 1 { notes.push("pass {pass_of(yard, index)}") }
   if yard.is_stray(index) { notes.push("stray") }
   if is_hard(yard, coupling) { notes.push("hard") }
   if coupling.is_on_the_move { notes.push("on the move") }
   if run.has_stalled { notes.push("stalled") }
 
   var row: List<Text> = [
-    yard.names.get(index),
+    name_of(yard, index),
     destination,
     yard.plan.sidings[yard.ledger.entries[index].siding].name,
     "{mm_per_second(coupling.speed)}",
-    if coupling.against is some(other) { yard.names.get(other) } else { "buffer stop" },
+    if coupling.against is some(other) { name_of(yard, other) } else { "buffer stop" },
     friction,
     run.measured_friction.map(measured => "{motion.share_of(measured)}") else "-",
   ]
@@ -58,7 +70,8 @@ fn wagon_row(yard: Yard, index: Int) -> List<Text> {
 fn siding_table(yard: Yard) -> Text {
   var standing = List.filled(yard.plan.sidings.size, 0)
   var drawn_off = List.filled(yard.plan.sidings.size, 0)
-  for entry in yard.ledger.entries {
+  for index in last_trips(yard) {
+    entry = yard.ledger.entries[index]
     if entry.stage == :standing { standing[entry.siding] += 1 }
     if entry.stage == :drawn_off { drawn_off[entry.siding] += 1 }
   }
@@ -74,10 +87,12 @@ fn siding_table(yard: Yard) -> Text {
 fn strays(yard: Yard) -> Text {
   var list = ""
   for index in 0..yard.runs.size {
-    if yard.is_stray(index) { list.add("  {stray_line(yard, index)}\n") }
+    pass = if yard.pushes_again { "pass {pass_of(yard, index)}: " } else { "" }
+    if yard.is_stray(index) { list.add("  {pass}{stray_line(yard, index)}\n") }
   }
 
-  if list.is_empty() { "No strays.\n" } else { "Strays:\n{list}" }
+  heading = if yard.pushes_again { "Strays, all pushed again" } else { "Strays" }
+  if list.is_empty() { "No strays.\n" } else { "{heading}:\n{list}" }
 }
 
 fn stray_line(yard: Yard, index: Int) -> Text {
@@ -89,14 +104,17 @@ fn stray_line(yard: Yard, index: Int) -> Text {
   }
 
   reached = sidings[yard.ledger.entries[index].siding].name
-  "{yard.names.get(index)} went to {reached}, not {sidings[wagon.destination].name}: {why}"
+  "{name_of(yard, index)} went to {reached}, not {sidings[wagon.destination].name}: {why}"
 }
 
 fn summary(yard: Yard) -> Text {
-  astray = yard.stray_count()
-  total = yard.wagons.size.with_noun("wagon", "wagons")
-  var out = "{total} in {clock(yard.now)}: {yard.runs.size - astray} sorted, {astray} astray, "
-  out.add("{yard.wagons.size - yard.runs.size} waiting.\n")
+  trips = last_trips(yard)
+  astray = trips.count(index => yard.is_stray(index))
+  waiting = trips.count(index => index >= yard.runs.size)
+  total = trips.size.with_noun("wagon", "wagons")
+  var out =
+    "{total} in {clock(yard.now)}: {trips.size - astray - waiting} sorted, {astray} astray, "
+  out.add("{waiting} waiting.\n")
 
   couplings = yard.runs.filter_map(run => run.coupling)
   if not couplings.is_empty() {
@@ -117,6 +135,12 @@ fn summary(yard: Yard) -> Text {
     out.add(
       "Pushing paused {yard.pauses.size.with_noun("time", "times")}, for {clock(ticks)} in all.\n"
     )
+  }
+
+  if yard.pass() > 1 {
+    var sizes = List.filled(yard.pass(), 0)
+    for index in 0..yard.runs.size { sizes[pass_of(yard, index) - 1] += 1 }
+    out.add("Wagons in each pass: {sizes.map(size => "{size}").join(", ")}.\n")
   }
 
   out

@@ -11,6 +11,9 @@ import ./train { Train }
 
 part report_wagons
 
+// How many strays' lines are written together.
+const stray_batch = 1024
+
 // With `is_brief`, there's no line for each wagon.
 pub fn print(plan: Plan, train: Train, outcome: Outcome, is_brief: Bool) {
   if not is_brief {
@@ -42,10 +45,10 @@ pub fn hard_limit(plan: Plan) -> Int { 2 * mm_per_second(plan.settings.coupling_
 // All that follows the lines for the wagons.
 fn ending(plan: Plan, train: Train, outcome: Outcome) -> Text {
   var out = siding_table(plan, outcome)
-  out.add(if outcome.strays.is_empty() { "\nNo strays.\n" } else { "\nStrays:\n" })
-  for lines in parallel.map(
-    outcome.strays.chunks(1024).list(),
-    strays => stray_lines(plan, train, strays),
+  out.add("\n{strays_heading(outcome)}\n")
+  for lines in parallel.filled_by(
+    outcome.strays.size.ceil_div(stray_batch),
+    batch => stray_lines(plan, train, outcome, batch),
   ) {
     out.add(lines)
   }
@@ -63,16 +66,31 @@ fn siding_table(plan: Plan, outcome: Outcome) -> Text {
   unicode.format_table(rows, [:left, :right, :right])
 }
 
-fn stray_lines(plan: Plan, train: Train, strays: [Stray]) -> Text {
+fn strays_heading(outcome: Outcome) -> Str {
+  if outcome.strays.is_empty() { return "No strays." }
+  if outcome.has_passes() { "Strays, all pushed again:" } else { "Strays:" }
+}
+
+fn stray_lines(plan: Plan, train: Train, outcome: Outcome, batch: Int) -> Text {
   var out = ""
-  for stray in strays { add_stray(edit out, plan, train, stray) }
+  for index in batch * stray_batch..min((batch + 1) * stray_batch, outcome.strays.size) {
+    out.add("  ")
+
+    // It strayed in the pass before that of its next trip.
+    if outcome.has_passes() {
+      out.add("pass {outcome.pass_of(outcome.pushed + index) - 1}: ")
+    }
+
+    add_stray(edit out, plan, train, outcome.strays[index])
+  }
+
   out
 }
 
 fn add_stray(edit out: Text, plan: Plan, train: Train, stray: Stray) {
   reached = plan.sidings[stray.siding].name
   destination = plan.sidings[train.wagons.at(stray.wagon).destination].name
-  out.add("  {train.names.get(stray.wagon)} went to {reached}, not {destination}: ")
+  out.add("{train.names.get(stray.wagon)} went to {reached}, not {destination}: ")
   match stray.cause {
     :no_gap(track) => out.add("no gap to throw the switch on {plan.tracks[track].name}\n")
     :blocked(siding) => out.add("wagons from {plan.sidings[siding].name} stood in its way\n")
@@ -80,16 +98,17 @@ fn add_stray(edit out: Text, plan: Plan, train: Train, stray: Stray) {
 }
 
 fn summary(plan: Plan, train: Train, outcome: Outcome) -> Text {
-  astray = outcome.strays.size
+  astray = outcome.left_astray().size
   total = train.wagons.size().with_noun("wagon", "wagons")
   var out = "{total} in {clock(outcome.ticks)}: {outcome.pushed - astray} sorted, {astray} astray, "
   out.add("{train.wagons.size() - outcome.pushed} waiting.\n")
 
-  if outcome.pushed > 0 {
+  trips = outcome.trips()
+  if trips > 0 {
     lowest = outcome.coupling_speed(0)
-    highest = outcome.coupling_speed(outcome.pushed - 1)
-    median = outcome.coupling_speed(outcome.pushed / 2)
-    hard = outcome.pushed - outcome.couplings_at.first_items(hard_limit(plan) + 1).sum()
+    highest = outcome.coupling_speed(trips - 1)
+    median = outcome.coupling_speed(trips / 2)
+    hard = trips - outcome.couplings_at.first_items(hard_limit(plan) + 1).sum()
     out.add("Couplings: {lowest} to {highest} mm/s, median {median}; ")
     out.add("{hard} hard (over {hard_limit(plan)}), {outcome.stalled} stalled.\n")
   }
@@ -100,6 +119,13 @@ fn summary(plan: Plan, train: Train, outcome: Outcome) -> Text {
   } else if outcome.pauses > 0 {
     times = outcome.pauses.with_noun("time", "times")
     out.add("Pushing paused {times}, for {clock(outcome.paused_ticks)} in all.\n")
+  }
+
+  if outcome.has_passes() {
+    ends = outcome.pass_ends[..]
+    sizes =
+      List.filled_by(ends.size, pass => "{ends[pass] - if pass > 0 { ends[pass - 1] } else { 0 }}")
+    out.add("Wagons in each pass: {sizes.join(", ")}.\n")
   }
 
   out

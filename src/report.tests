@@ -1,12 +1,12 @@
 import random
-import ./model { outcome_of, rough_yard }
+import ./model { outcome_of, pushing_again, rough_yard }
 import ./plain_report
 import ./wagons { Wagons }
 import ./yard { Yard }
 
 fn check_against_plain(take yard: Yard) {
-  yard.run_to_end()
   sorted = Train { wagons: Wagons.of(yard.wagons), names: yard.names }
+  yard.run_to_end()
   result = outcome_of(yard)
   columns = Columns(yard.plan, sorted, result)
   var lines = copy columns.heading.bytes
@@ -53,4 +53,49 @@ test "a wagon is named against one in an earlier batch" {
 test "the column of speeds widens for a fifth digit" {
   layout = plan.parse("siding a length 100000 fall 200")
   check_against_plain(Yard(layout, train.make_up(2, 1, layout)))
+}
+
+test "the report on a rough yard's passes is the plain one" (seed: Int, wagon_count: u8) {
+  set_time_limit(120s)
+  check_against_plain(pushing_again(seed, each => rough_yard(each, wagon_count % 40)))
+}
+
+test "a wagon that's pushed again is named against one in a later batch" {
+  set_time_limit(120s)
+  layout = plan.parse("""
+    push 500
+    engine 1
+    track hill length 400 fall 50 to lead
+    track lead length 300 fall 5 to a b
+    siding a length 300 fall 5
+    siding b length 600 fall 5
+    """)
+  list = """
+    first to a length 100 friction 5
+    stray to b length 100 friction 5
+    {"x".repeat(70_000)} to a length 300 friction 5
+    full to a length 300 friction 5
+    the-last-of-them-all to b length 300 friction 5
+    """
+  var yard = Yard(layout, train.parse(list, layout), pushes_again: true)
+  check_against_plain(yard)
+  yard.run_to_end()
+  expect yard.place_in_list(5) == 1 and yard.runs[5].coupling?.against == 4
+}
+
+test "a speed that only an earlier trip had doesn't widen its column" {
+  layout = plan.parse("""
+    push 2000
+    engine 1
+    track hill length 400 fall 0 to fan b
+    track fan length 9000 fall 0 to a steep
+    siding a length 300 fall 0
+    siding steep length 100000 fall 200
+    siding b length 300 fall 0
+    """)
+  list = "first to a length 100 friction 0\nstray to b length 100 friction 5"
+  var yard = Yard(layout, train.parse(list, layout), pushes_again: true)
+  check_against_plain(yard)
+  yard.run_to_end()
+  expect outcome_of(yard).arrivals.at(1).mm_per_second >= 10_000 and yard.is_stray(1)
 }

@@ -30,15 +30,28 @@ fn eight_bytes(text: Str) -> u64 { text.pad_start(8).bytes.load_le64(0) }
 
 const note_names: [Str; 4] = ["stray", "hard", "on the move", "stalled"]
 
-// The end of a line, with a note for each bit that's set.
-fn notes_cell(bits: Int) -> Cell {
+// The end of a line, with a note for each bit that's set. `lead` comes before any notes.
+fn notes_cell(bits: Int, lead: Str) -> Cell {
   var notes = List<Str>()
   for bit, name in note_names {
     if (bits >> bit) & 1 == 1 { notes.push(name) }
   }
 
-  Cell(if notes.is_empty() { "\n" } else { "  {notes.join(", ")}\n" })
+  Cell(if notes.is_empty() { "\n" } else { "{lead}{notes.join(", ")}\n" })
 }
+
+// The trip that each wagon's line tells of. It's empty if there was only one pass.
+type LastTrips { trips: List<Int> }
+
+fn LastTrips.new(outcome: Outcome) -> LastTrips {
+  if not outcome.has_passes() { return LastTrips { trips: [] } }
+
+  var trips = List.filled_by(outcome.pushed, wagon => wagon)
+  for trip in outcome.pushed..outcome.trips() { trips[outcome.wagon_on(trip)] = trip }
+  LastTrips { trips }
+}
+
+inline fn LastTrips.of(self, wagon: Int) -> Int { @trips.get(wagon) else wagon }
 
 data Columns {
   heading: Text,
@@ -50,6 +63,9 @@ data Columns {
   reached: List<Cell>,       // likewise
   buffer_stop: Cell,
   notes: List<Cell>,
+  passes: List<Cell>,  // the note that names each
+  notes_after_pass: List<Cell>,
+  last_trips: LastTrips,
   waiting: (Cell, Cell),  // what comes before and after the friction of a wagon that wasn't pushed
 }
 
@@ -64,8 +80,11 @@ fn Columns.new(plan: Plan, train: Train, outcome: Outcome) -> Columns {
     "went to",
     siding => outcome.standing[siding] + outcome.drawn_off[siding] > 0,
   )
-  speed_width = max("mm/s".size, "{outcome.couplings_at.size - 1}".size)
-  against_width = measure_against(train, outcome)
+  last_trips = LastTrips(outcome)
+  fastest = last_trips.trips.map(trip => Int(outcome.arrivals.at(trip).mm_per_second)).max()
+    else (outcome.couplings_at.size - 1)
+  speed_width = max("mm/s".size, "{fastest}".size)
+  against_width = measure_against(train, outcome, last_trips)
   Columns {
     heading: padded("wagon", name_width)
       + padded("for", for_width)
@@ -79,7 +98,10 @@ fn Columns.new(plan: Plan, train: Train, outcome: Outcome) -> Columns {
     destinations: plan.sidings.map(siding => Cell(padded(siding.name, for_width))),
     reached: plan.sidings.map(siding => Cell(padded(siding.name, reached_width))),
     buffer_stop: Cell(padded(buffer_stop, against_width)),
-    notes: List.filled_by(1 << note_names.size, notes_cell),
+    notes: List.filled_by(1 << note_names.size, bits => notes_cell(bits, "  ")),
+    passes: List.filled_by(outcome.pass_ends.size, index => Cell("  pass {index + 1}")),
+    notes_after_pass: List.filled_by(1 << note_names.size, bits => notes_cell(bits, ", ")),
+    last_trips,
     waiting: (
       Cell(
         "{padded("-", reached_width)}{"-".pad_start(speed_width)}  {padded("-", against_width)}"
@@ -98,7 +120,7 @@ fn siding_width(plan: Plan, heading: Str, is_shown: fn(Int) -> Bool) -> Int {
   width
 }
 
-fn measure_against(train: Train, outcome: Outcome) -> Int {
+fn measure_against(train: Train, outcome: Outcome, last_trips: LastTrips) -> Int {
   // The first wagon always ends at a buffer stop.
   var width = if outcome.pushed > 0 { buffer_stop.size } else { "against".size }
 
@@ -107,10 +129,11 @@ fn measure_against(train: Train, outcome: Outcome) -> Int {
     if width >= train.names.widest { break }
     batch = train.names.batch(index)
     for wagon in batch.first..min(batch.first + batch.size(), outcome.pushed) {
-      other = outcome.arrivals.at(wagon).against(wagon) else continue
+      trip = last_trips.of(wagon)
+      other = outcome.wagon_on(outcome.arrivals.at(trip).against(trip) else continue)
       width = max(
         width,
-        if other >= batch.first {
+        if batch.has(other) {
           batch.width(other)
         } else {
           unicode.display_width(train.names.get(other))
@@ -168,7 +191,8 @@ inline fn Sheet.add_name(edit self, batch: Batch, wagon: Int, width: Int) {
 fn wagon_rows(columns: Columns, train: Train, outcome: Outcome, index: Int) -> List<u8> {
   batch = train.names.batch(index)
   var sheet = Sheet { bytes: List.filled(batch.size() * columns.heading.size, 0) }
-  var next_stray = outcome.strays.partition_point(stray => stray.wagon < batch.first)
+  strays = outcome.left_astray()
+  var next_stray = strays.partition_point(stray => stray.wagon < batch.first)
   for wagon in batch.first..batch.first + batch.size() {
     destination = train.wagons.at(wagon).destination
     friction = friction_cells[motion.share_of(train.wagons.at(wagon).friction).units]
@@ -181,19 +205,18 @@ fn wagon_rows(columns: Columns, train: Train, outcome: Outcome, index: Int) -> L
       continue
     }
 
-    arrival = outcome.arrivals.at(wagon)
-    is_stray = outcome.strays.get(next_stray)?.wagon == wagon
-    sheet.add(
-      columns.reached[if is_stray { outcome.strays[next_stray].siding } else { destination }]
-    )
+    trip = columns.last_trips.of(wagon)
+    arrival = outcome.arrivals.at(trip)
+    is_stray = strays.get(next_stray)?.wagon == wagon
+    sheet.add(columns.reached[if is_stray { strays[next_stray].siding } else { destination }])
     next_stray += Int(is_stray)
 
     speed = arrival.mm_per_second
     sheet.add_number(speed_cells.get(speed) else eight_bytes("{speed}"), columns.speed_width)
     sheet.add_spaces(gap)
-    match arrival.against(wagon) {
+    match arrival.against(trip).map(met => outcome.wagon_on(met)) {
       none => sheet.add(columns.buffer_stop)
-      some(other) if other >= batch.first => sheet.add_name(batch, other, columns.against_width)
+      some(other) if batch.has(other) => sheet.add_name(batch, other, columns.against_width)
       some(other) => sheet.add(Cell(padded(train.names.get(other), columns.against_width)))
     }
 
@@ -203,7 +226,13 @@ fn wagon_rows(columns: Columns, train: Train, outcome: Outcome, index: Int) -> L
       arrival.measured_friction().map(share => friction_cells[share.units]) else dash_cell,
       8,
     )
-    sheet.add(columns.notes[note_bits(arrival, is_stray, columns.hard_limit)])
+    bits = note_bits(arrival, is_stray, columns.hard_limit)
+    if trip == wagon {
+      sheet.add(columns.notes[bits])
+    } else {
+      sheet.add(columns.passes[outcome.pass_of(trip) - 1])
+      sheet.add(columns.notes_after_pass[bits])
+    }
   }
 
   sheet.bytes.truncate(sheet.size)
