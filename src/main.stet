@@ -40,6 +40,7 @@ data Options {
   random: WagonCount?,   // make up N wagons instead
   seed: Int = 1,         // for --random
   push: PushSpeed?,      // push at N mm/s, whatever the plan says
+  again: Bool,           // push the strays again, in passes, until none is left
   brief: Bool,           // leave out the line for each wagon
   play: Bool,            // animate the run, and then report
   speed: PlaySpeed = 1,  // play at N times real time
@@ -49,6 +50,7 @@ data Options {
 Options is cli.Cli { plan as "PLAN", wagons as "WAGONS" }
 
 data BadFile { message: Text }
+data NoEngine {}
 
 fn bad_file(file: cli.File, mistake: Mistake) -> BadFile {
   line = if mistake.line is some(number) { ":{number}" } else { "" }
@@ -58,6 +60,7 @@ fn bad_file(file: cli.File, mistake: Mistake) -> BadFile {
 fn load(options: Options) -> (Plan, Train) {
   plan_text = io.read_text(options.plan.path())
   layout = plan.parse(plan_text, options.push) catch e { fail bad_file(options.plan, e) }
+  if options.again and layout.settings.engine_ticks is none { fail NoEngine {} }
   if options.random is some(count) {
     made_up = train.make_up(count, options.seed, layout)
     return (layout, made_up)
@@ -70,13 +73,19 @@ fn load(options: Options) -> (Plan, Train) {
 
 fn show(layout: Plan, train: Train, options: Options) {
   if options.play or options.at is not none {
-    var yard = Yard(layout, train)
+    var yard = Yard(layout, train, pushes_again: options.again)
     if options.at is some(time) { yard.run_until(time.ms()) }
     if not options.play { return player.show_still(yard) }
     player.play(edit yard, options.speed)
   }
 
-  outcome = sorting.sort(layout, train.wagons, options.brief, Tuning { cores: cores.count() })
+  tuning = Tuning { cores: cores.count() }
+  outcome = if options.again {
+    sorting.sort_in_passes(layout, train.wagons, options.brief, tuning)
+  } else {
+    sorting.sort(layout, train.wagons, options.brief, tuning)
+  }
+
   report.print(layout, train, outcome, options.brief)
 }
 
@@ -85,6 +94,7 @@ fn main() -> u8 {
   (layout, wagons) = load(options) catch e {
     return match e {
       BadFile(bad) => io.report(1, "hump: {system.unquoted_line(bad.message)}")
+      NoEngine(_) => io.report(2, "hump: --again needs an engine, and the plan has none")
       io.Error(reason) => io.report(2, "hump: {reason}")
     }
   }
