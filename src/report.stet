@@ -1,7 +1,6 @@
 // The report on a finished run.
 import cores
 import io
-import parallel
 import unicode
 import ./motion { highest_friction }
 import ./names { Batch }
@@ -19,17 +18,27 @@ pub fn print(plan: Plan, train: Train, outcome: Outcome, is_brief: Bool) {
   if not is_brief {
     columns = Columns(plan, train, outcome)
     io.write_stdout(columns.heading)
-    _ = cores.fold(
-      List.filled_by(train.names.batch_count(), batch => batch),
-      :in_order,
-      (),
-      batch => wagon_rows(columns, train, outcome, batch),
-      (edit _, take rows) => io.write_stdout(rows),
-    )
+    print_batches(train.names.batch_count(), batch => wagon_rows(columns, train, outcome, batch))
     io.write_stdout("\n")
   }
 
-  io.write_stdout(ending(plan, train, outcome))
+  io.write_stdout("{siding_table(plan, outcome)}\n{strays_heading(outcome)}\n")
+  print_batches(
+    outcome.strays.size.ceil_div(stray_batch),
+    batch => stray_lines(plan, train, outcome, batch).into_bytes(),
+  )
+  io.write_stdout("\n{summary(plan, train, outcome)}")
+}
+
+// Batches are written on any core and printed in order, so their lines are never all held at once.
+fn print_batches(count: Int, lines_of: concurrent fn(Int) -> List<u8>) {
+  _ = cores.fold(
+    List.filled_by(count, batch => batch),
+    :in_order,
+    (),
+    batch => lines_of(batch),
+    (edit _, take lines) => io.write_stdout(lines),
+  )
 }
 
 // Minutes, seconds and tenths, as in 2:05.3, with hours in front if there are any.
@@ -41,21 +50,6 @@ pub fn clock(tick: Int) -> Text {
 
 // A coupling is hard if it's at more than twice the speed that the brakes aim for. This is in mm/s.
 pub fn hard_limit(plan: Plan) -> Int { 2 * mm_per_second(plan.settings.coupling_speed) }
-
-// All that follows the lines for the wagons.
-fn ending(plan: Plan, train: Train, outcome: Outcome) -> Text {
-  var out = siding_table(plan, outcome)
-  out.add("\n{strays_heading(outcome)}\n")
-  for lines in parallel.filled_by(
-    outcome.strays.size.ceil_div(stray_batch),
-    batch => stray_lines(plan, train, outcome, batch),
-  ) {
-    out.add(lines)
-  }
-
-  out.add("\n{summary(plan, train, outcome)}")
-  out
-}
 
 fn siding_table(plan: Plan, outcome: Outcome) -> Text {
   var rows: List<List<Text>> = [["siding", "standing", "drawn off"]]

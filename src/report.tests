@@ -14,7 +14,12 @@ fn check_against_plain(take yard: Yard) {
     lines.append(wagon_rows(columns, sorted, result, batch))
   }
 
-  brief = ending(yard.plan, sorted, result)
+  var brief = "{siding_table(yard.plan, result)}\n{strays_heading(result)}\n"
+  for batch in 0..result.strays.size.ceil_div(stray_batch) {
+    brief.add(stray_lines(yard.plan, sorted, result, batch))
+  }
+
+  brief.add("\n{summary(yard.plan, sorted, result)}")
   expect brief == plain_report.text(yard, is_brief: true)
   expect "{lines.utf8_lossy()}\n{brief}" == plain_report.text(yard, is_brief: false)
 }
