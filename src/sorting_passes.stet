@@ -6,28 +6,94 @@ part of sorting
 
 // With `is_brief`, the outcome has no arrivals.
 pub fn sort_in_passes(plan: Plan, wagons: Wagons, is_brief: Bool, tuning: Tuning) -> Outcome {
+  // Each siding ends with as many wagons, standing or drawn off, as the list has for it.
+  claim result.pushed == wagons.size()
+  claim result.standing.size == result.drawn_off.size == plan.sidings.size
+  claim every siding, standing in result.standing {
+    standing + result.drawn_off[siding] == count_for(wagons.items(), siding)
+  }
+
   visit_ticks = plan.settings.engine_ticks else panic("it takes an engine to fetch the strays")
   layout = tuning.layout_for(plan, wagons)
   var trips = copy wagons, rest = Rest.at_start(plan.sidings.size)
   var total = Outcome { ..Outcome(plan.sidings.size), pushed: wagons.size() }
   while rest.next_wagon < trips.size() {
+    decreases trips.size() - rest.next_wagon
+    invariant rest.next_wagon <= trips.size() and total.pushed == wagons.size()
+    invariant rest.stocks.size == total.drawn_off.size == plan.sidings.size
+
+    // Between passes no stray is in the yard, and each wagon is either sorted or still to be
+    // pushed.
+    invariant every siding, stock in rest.stocks {
+      stock.count == stock.own.count
+        and stock.count
+            + total.drawn_off[siding]
+            + count_for(trips.items()[rest.next_wagon..], siding)
+          == count_for(wagons.items(), siding)
+    }
+
     job = Job { plan, layout, wagons: trips, shift_size: tuning.shift_size }
     pass = job.run_pass(rest, edit total, is_brief, tuning.cores)
     if pass.end.next_wagon != trips.size() { panic("with an engine, every pause ends") }
     if pass.strays.size >= trips.size() - rest.next_wagon {
-      panic("the first wagon of a pass never strays")
+      panic("each pass sorts a wagon, since its first never strays")
     }
 
+    line_up_strays(edit trips, pass)
     for stray in pass.strays {
-      trips.push(trips.at(stray.wagon))
       total.strays.push(Stray { ..stray, wagon: total.wagon_on(stray.wagon) })
     }
 
     if not total.strays.is_empty() { total.pass_ends.push(pass.end.next_wagon) }
-    for siding, count in pass.own_drawn_off { total.drawn_off[siding] += count }
+    total.drawn_off = List.filled_by(
+      plan.sidings.size,
+      siding => total.drawn_off[siding] + pass.own_drawn_off[siding],
+    )
     total.ticks += visit_ticks * pass.end.stocks.count(stock => stock.count > stock.own.count)
     rest = Rest { ..pass.end, stocks: pass.end.stocks.map(stock => stock.without_strays()) }
   }
 
   Outcome { ..total, standing: rest.stocks.map(stock => stock.count) }
+}
+
+spec fn count_for(wagons: [Wagon], siding: Int) -> Int {
+  wagons.count(wagon => wagon.destination == siding)
+}
+
+// Adds a pass's strays to the end of the train.
+fn line_up_strays(edit trips: Wagons, pass: Account) {
+  proved require pass.train == trips.items() and pass.end.next_wagon == trips.size()
+  spec before = (old trips).items()
+  spec astray = pass.entries.filter(entry => entry.siding != entry.wagon.destination)
+
+  // The next pass is just the wagons that went to a wrong siding, once each and in order.
+  claim trips.items() == before + astray.map(entry => entry.wagon)
+  claim trips.size() == before.size + pass.strays.size
+  claim every siding in 0..pass.drawn_off.size {
+    account.own_count_in(pass.entries, siding) + count_for(trips.items()[before.size..], siding)
+      == count_for(before[pass.start.next_wagon..], siding)
+  }
+
+  for index, stray in pass.strays {
+    invariant trips.items() == before + astray[..index].map(entry => entry.wagon)
+
+    trips.push(trips.at(stray.wagon))
+  }
+
+  prove before[pass.start.next_wagon..] == pass.entries.map(entry => entry.wagon)
+  prove trips.items()[before.size..] == astray.map(entry => entry.wagon)
+  prove every siding in 0..pass.drawn_off.size {
+    account.own_count_in(pass.entries, siding) + count_for(astray.map(entry => entry.wagon), siding)
+      == count_for(pass.entries.map(entry => entry.wagon), siding)
+  } by {
+    sorted_or_astray(pass.entries, siding)
+  }
+}
+
+proof fn sorted_or_astray(entries: [Entry], siding: Int) {
+  spec astray = entries.filter(entry => entry.siding != entry.wagon.destination)
+  claim account.own_count_in(entries, siding) + count_for(astray.map(entry => entry.wagon), siding)
+    == count_for(entries.map(entry => entry.wagon), siding)
+
+  if entries.size > 0 { sorted_or_astray(entries[..entries.size - 1], siding) }
 }
