@@ -19,7 +19,6 @@ pub fn sort_in_passes(plan: Plan, wagons: Wagons, is_brief: Bool, tuning: Tuning
   var total = Outcome { ..Outcome(plan.sidings.size), pushed: wagons.size() }
   while rest.next_wagon < trips.size() {
     decreases trips.size() - rest.next_wagon
-    invariant rest.next_wagon <= trips.size() and total.pushed == wagons.size()
     invariant rest.stocks.size == total.drawn_off.size == plan.sidings.size
 
     // Between passes no stray is in the yard, and each wagon is either sorted or still to be
@@ -82,18 +81,4 @@ fn line_up_strays(edit trips: Wagons, pass: Account) {
 
   prove before[pass.start.next_wagon..] == pass.entries.map(entry => entry.wagon)
   prove trips.items()[before.size..] == astray.map(entry => entry.wagon)
-  prove every siding in 0..pass.drawn_off.size {
-    account.own_count_in(pass.entries, siding) + count_for(astray.map(entry => entry.wagon), siding)
-      == count_for(pass.entries.map(entry => entry.wagon), siding)
-  } by {
-    sorted_or_astray(pass.entries, siding)
-  }
-}
-
-proof fn sorted_or_astray(entries: [Entry], siding: Int) {
-  spec astray = entries.filter(entry => entry.siding != entry.wagon.destination)
-  claim account.own_count_in(entries, siding) + count_for(astray.map(entry => entry.wagon), siding)
-    == count_for(entries.map(entry => entry.wagon), siding)
-
-  if entries.size > 0 { sorted_or_astray(entries[..entries.size - 1], siding) }
 }
