@@ -34,11 +34,23 @@ A wagon has the color and initial of its destination, and a stray has a red `!`.
     ./hump examples/club.plan examples/morning.wagons --play         # watch it first
     ./hump examples/club.plan --random 60 --at 40s                   # the picture above
     ./hump examples/club.plan --random 30 --push 200 --play --speed 4  # too fast, so some stray
+    ./hump examples/club.plan --random 30 --push 200 --again         # push those again
     ./hump examples/club.plan --random 5000 --brief                  # no line for each wagon
 
 The last takes about 2 ms, and a million wagons take 0.07 s and 10 MB. `--help` lists the options.
 The exit code is 0 for a run, even one with strays, 1 for a mistake in a file, 2 for a wrong command
-line or a file that can't be read, and 3 if output was lost.
+line, a file that can't be read or `--again` on a plan with no engine, and 3 if output was lost.
+
+## Sorting in passes
+With `--again`, the strays go over the hill again until none is left. Once a pass has stopped, the
+engine visits each siding that holds a stray, for the plan's `engine` time, and takes just the strays.
+The siding's own wagons close up against the buffer stop. The strays are then the next pass, in the
+list's order, along with any that the engine took when it emptied a siding.
+
+Each wagon's line in the report tells of its last trip, with a note such as `pass 2`, and the sidings'
+table counts it once. The strays, couplings and pauses are those of every trip, and a last line reads
+like `Wagons in each pass: 1200, 41, 2.` If nothing strays, the report is the usual one. `--play` and
+`--at` go on through all the passes.
 
 ## The plan
 The first track begins at the crest. Lengths are in mm, a fall is in mm for each metre, and `#` begins
@@ -93,6 +105,10 @@ and examples/wide.plan has 32 sidings. The times are for four cores, and `STET_C
 The cores share a run by forecasting how full the sidings will be. So the sorting stays on one core if
 the plan has no engine, or if it has many sidings and over one wagon in 128 strays, as in the fourth.
 
+With `--again` a trip takes about as long to work out as without, but fast pushing makes many trips. A
+million wagons at 2000 mm/s make 4.4 million on club.plan, in about 5 s and 130 MB, and 18 million on
+wide.plan, in about 100 s and 540 MB.
+
 A run is much slower if thousands of wagons are rolling at once, which takes tracks of 100 m or so.
 In a level siding of 1 km, 9,000 wagons that are hauled as one cut take about a second, and
 50,000 short ones take over a minute.
@@ -127,6 +143,17 @@ Each proof is followed by where it stops. They're all about calls that don't sto
   siding where the wagon stopped is checked as it runs. Reading the list and printing the report are
   only tested.
 
+**Passes**
+- In the sorter, each pass after the first is just the wagons that the last one's account has in a
+  wrong siding, once each and in order. At the end, each siding's count of standing and drawn off is
+  the number of wagons that the list has for it.
+- A pass's account has the number and length of each siding's own wagons that have come since it was
+  last emptied. That the next pass begins with that length, and couples against the right wagon, is
+  only tested. So are the engine's visits and their time, the names and trips in the report, and the
+  yard's passes.
+- What's said above of switches, room and counting holds in each pass, since the same code runs it.
+  That a run ends isn't proved, and is partly checked as it runs.
+
 **Motion**
 - The sums that find the tick of a mark, a contact or a stall give the tick that stepping would, and
   miss no contact, however brief. That's for a gap that isn't negative, and a wagon that isn't rolling
@@ -147,15 +174,17 @@ Each proof is followed by where it stops. They're all about calls that don't sto
 Any of these would stop the program with an error, before there's a report. The yard only runs, and
 so is only checked, with `--play` or `--at`.
 - In the yard, no wagon's front reaches a moving switch, and wagons leave each track in order. A wagon
-  goes from waiting to rolling to standing to drawn off, and never repeats a stage.
+  goes from waiting to rolling to standing to drawn off, and never repeats a stage in a trip.
 - In the sorter, no wagon takes a switch the other way from the one before it without the interlock's
   clearance, and none strays at a switch with one. A flight's clearance goes by the charted positions.
 - No flight or cut beats the top speed, which is checked at the end of each slope of a flight and at
   each change of a cut's course. With the clearances, that keeps wagons off moving switches.
 - Wagons are in the train's order in each switch's queue. They stop in that order, each against the
   last in the siding that it's booked for. Their order between those places is only tested.
-- Each wagon stops exactly once, and only then is it entered in the account or drawn off. A run ends
-  only when the train does, or at a pause.
+- Each wagon stops exactly once in a trip, and only then is it entered in the account or drawn off. A
+  run ends only when the train does, or at a pause.
+- With `--again`, each pass pushes all its wagons and is smaller than the last, so the passes run out.
+  That a single pass comes to an end is only tested.
 
 ### Only tested
 - On generated yards, a plain model agrees with the yard on every wagon, switch and brake in every
@@ -166,7 +195,8 @@ so is only checked, with `--play` or `--at`.
 - The sorter comes to the same outcome as the yard, however the run is shared among cores. That's
   tried on generated yards with up to 600 wagons, some of them built so that wagons are often
   exactly level with a mark, and on the examples and some rare cases.
+- Those three comparisons are also made with `--again`, through all the passes.
 - The sorter's checks stop a run that has been spoiled on purpose.
 - The quick reader of wagon lists and the report agree with plain versions of them.
 - The friction estimates, the brakes' timing, the file formats, the report and the pictures.
-- The report on a million wagons accounts for each one once.
+- The report on a million wagons accounts for each one once, with `--again` and without.
