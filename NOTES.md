@@ -15,6 +15,7 @@ There are none.
 8. With `--again`, every run ends, with each wagon standing in its own siding or drawn off from it,
    and counted once. It ends because the first wagon of a pass never strays.
 9. Rules 1 to 7 hold in every pass.
+10. Every hold behind a stiff wagon ends, and no wagon is lost or counted twice because of one.
 
 ## Other rules that a user would notice
 - All wagons weigh the same. Slopes, sensors and brakes act at a wagon's front.
@@ -52,3 +53,16 @@ With `--again`:
 - A visit's strays stay in the picture, where they stopped, until it ends. Until the next pass begins,
   the line under the picture has the counts of the last.
 - A plan with no engine is refused with exit code 2, before the list of wagons is read.
+
+With `stiff`:
+- A wagon is stiff once any brake's sensors measure it over the figure, to the nearest tenth. By rule 5
+  that goes by the reading alone, so a bump between the sensors can make a good roller stiff, and a
+  wagon that passes no brake never is.
+- It stays stiff for the rest of that trip, though the report's `measured`, which is from its last
+  brake, may be lower. Each trip is judged afresh.
+- A hold begins in the millisecond of that reading, whether or not the next wagon is due. Wagons that
+  are already over the crest roll on.
+- If several stiff wagons are rolling, the hold lasts until all have stopped. The line under the
+  picture names the last of them to have been pushed.
+- A pause begins and ends when it would with no hold, and while it lasts that line tells of the pause.
+  With no wagon left to push, there's no hold.
