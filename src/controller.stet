@@ -1,6 +1,7 @@
-// Works out how long to close a brake. It knows the plan, the bookings and what the sensors saw.
-// It's never given a wagon, and a reading can only be made from the sensors' times, so it can't be
-// handed the true friction in place of that. main.stet lists those that may call it.
+// Works out how long to close a brake, and whether a wagon is stiff. It knows the plan, the
+// bookings and what the sensors saw. It's never given a wagon, and a reading can only be made from
+// the sensors' times, so it can't be handed the true friction in place of that. main.stet lists
+// those that may call it.
 import ./motion { highest_friction }
 import ./plan { Plan, Settings, sensor_spacing }
 import ./route { Stretch }
@@ -41,6 +42,12 @@ pub inline fn measure(passed: [SensorTime; 3], pull: Int) -> Reading {
   // A bump between the sensors can suggest a friction that no wagon has.
   friction = (pull - acceleration).clamp(0, motion.pull_of(highest_friction))
   Reading { speed: second_speed + (pull - friction) * (times[2] - times[1]) / 2000, friction }
+}
+
+// A reading is judged to the nearest tenth, as it's reported. Otherwise the sensors' least error
+// would tip over a wagon that's exactly at the figure.
+pub inline fn is_stiff(wagon: Reading, settings: Settings) -> Bool {
+  settings.stiff_over is some(figure) and motion.share_of(wagon.friction) > figure
 }
 
 // How long to close a track's brake on a wagon that's entering it, so that it reaches the position

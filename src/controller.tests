@@ -47,3 +47,17 @@ test "on a steep siding, a wagon is slowed but not stopped" {
   // From 300 to 50 mm/s, at 785 mm/s².
   expect hold_for("length 1000 fall 25 brake 200", 300, 5) == 318
 }
+
+fn is_stiff_under(setting: Str, friction: Int) -> Bool {
+  is_stiff(
+    Reading { speed: 0, friction },
+    plan.parse("{setting}\nsiding a length 500 fall 0").settings,
+  )
+}
+
+test "a reading is stiff if it's over the figure, to the nearest tenth" {
+  // A friction of 12.05 is 1182.1.
+  expect not is_stiff_under("stiff 12", 1182) and is_stiff_under("stiff 12", 1183)
+  expect not is_stiff_under("stiff 0", 0) and is_stiff_under("stiff 0", motion.pull_of(0.1))
+  expect not is_stiff_under(each("stiff 200", ""), motion.pull_of(200))
+}

@@ -26,6 +26,7 @@ pub data Settings {
   throw_ticks: Int = 80,
   grip: Int = motion.pull_of(150),  // the deceleration in a closed brake
   engine_ticks: Int? = none,        // how long it takes to draw off a siding
+  stiff_over: PerMille? = none,     // a wagon that's measured over this has the yard to itself
 }
 
 pub type Side = left | right

@@ -79,7 +79,22 @@ test mistake_in {
   "siding a length 500"              => "1: expected 'fall' at the end of the line"
   "siding a length 500 fall -1"      => "1: expected a number from 0.0 to 200.0 in steps of 0.1 (per mille), but found '-1'"
   "siding \u{1b}a length 500 fall 1" => "1: a name can't have a control character"
-  "signal 3"                         => "1: 'signal' isn't track, siding, push, aim, cruise, throw, grip or engine"
+  "signal 3"                         => "1: 'signal' isn't track, siding, push, aim, cruise, throw, grip, engine or stiff"
+}
+
+test "stiff is from 0 to 200, with at most one decimal place, and is set just once" {
+  a = "siding a length 500 fall 0"
+  expect parse(a).settings.stiff_over is none
+  expect ["0", "11.5", "200"].filter_map(figure => parse("stiff {figure}\n{a}").settings.stiff_over)
+    == [0, 11.5, 200]
+
+  wanted = "1: expected a number from 0.0 to 200.0 in steps of 0.1 (per mille)"
+  for figure in ["-0.1", "200.1", "11.55", "very"] {
+    expect mistake_in("stiff {figure}") == "{wanted}, but found '{figure}'"
+  }
+
+  expect mistake_in("stiff") == "{wanted} at the end of the line"
+  expect mistake_in("stiff 12\nstiff 12") == "2: 'stiff' is already set"
 }
 
 test "the length that a switch on a slope is said to need is enough" {

@@ -56,8 +56,10 @@ fn read_setting(edit line: Line, name: Str, edit settings: Settings) {
     "throw" => settings.throw_ticks = line.whole(1, 10_000, "ms")
     "grip" => settings.grip = motion.pull_of(line.per_mille(1, 500))
     "engine" => settings.engine_ticks = 1000 * line.whole(1, 3600, "seconds")
-    else =>
-      fail line.mistake("'{name}' isn't track, siding, push, aim, cruise, throw, grip or engine")
+    "stiff" => settings.stiff_over = line.per_mille(0, motion.highest_friction)
+    else => fail line.mistake(
+      "'{name}' isn't track, siding, push, aim, cruise, throw, grip, engine or stiff"
+    )
   }
 }
 
