@@ -3,6 +3,7 @@
 // afresh about every switch, brake and push, and checks the rules.
 import random
 import ./controller { SensorTime }
+import ./motion
 import ./outcome { Arrival, Outcome, Stray, StrayCause }
 import ./plan { Plan }
 import ./train { Train }
@@ -24,6 +25,7 @@ data Body {
   sensor_times: [SensorTime; 3] = [SensorTime.not_yet(); 3],
   stands_in: Int? = none,
   is_hauled: Bool = false,
+  is_stiff: Bool = false,
   is_gone: Bool = false,
   coupled: (Int, Int)? = none,  // the tick and the speed
 }
@@ -78,6 +80,7 @@ pub fn Model.tick(edit self) {
 pub fn Model.check_against(self, yard: Yard) {
   expect yard.now == @now and yard.runs.size == @bodies.size and yard.paused_for() == @paused_for
   expect yard.brakes_open_at == @brakes_open_at
+  expect yard.held_behind() == @bodies.find_last_where(body => body.holds_the_crest())
   expect yard.engine.map(visit => (visit.siding, visit.until))
     == @engine_leaves_at.map(tick => (@fetching_from else @paused_for else -1, tick))
   for track, switch in yard.switches {
@@ -88,6 +91,7 @@ pub fn Model.check_against(self, yard: Yard) {
   for wagon, body in @bodies {
     run = yard.runs[wagon]
     expect run.front == body.front and run.stray_cause == body.stray_cause
+    expect run.is_stiff == body.is_stiff
     expect run.coupling.map(coupling => (coupling.tick, coupling.speed)) == body.coupled
     expect yard.ledger.entries[wagon].siding == body.bound_for
   }
@@ -125,6 +129,8 @@ fn Model.is_astray(self, wagon: Int) -> Bool {
 }
 
 fn Body.track(self) -> Int { @route[@route.size - 1] }
+
+fn Body.holds_the_crest(self) -> Bool { @is_stiff and @stands_in is none }
 
 fn Model.tail(self, wagon: Int) -> Int { @bodies[wagon].front - @wagons[wagon].length() }
 
@@ -262,6 +268,10 @@ fn Model.pass_sensors(edit self, wagon: Int, track: Int) {
     if sensor < 2 { continue }
 
     reading = controller.measure(@bodies[wagon].sensor_times, @plan.tracks[track].pull)
+    if @plan.settings.stiff_over is some(figure) and motion.share_of(reading.friction) > figure {
+      @bodies[wagon].is_stiff = true
+    }
+
     siding = @bodies[wagon].bound_for
     target = @plan.tracks[@plan.sidings[siding].track].end - @booked(siding, wagon)
     opens_at = @now + controller.hold_ticks(@plan, track, reading, siding, target)
@@ -365,7 +375,7 @@ fn Model.fetch_strays(edit self, siding: Int) {
 }
 
 // A wagon is pushed as soon as the crest is clear, if it fits in with those that are in its siding
-// or bound for it, and no siding is overfull.
+// or bound for it, no siding is overfull, and every stiff wagon has stopped.
 fn Model.push_if_due(edit self) {
   wagon = @wagons.get(@bodies.size) else return
   if @now < @next_push_at { return }
@@ -380,6 +390,8 @@ fn Model.push_if_due(edit self) {
     @paused_for = wagon.destination
     return
   }
+
+  if @bodies.any(body => body.holds_the_crest()) { return }
 
   speed = @plan.settings.push_speed
   @next_push_at = @now + wagon.length().ceil_div(speed)
@@ -478,14 +490,14 @@ pub fn outcome_of(yard: Yard) -> Outcome {
 }
 
 // A small yard in which much goes wrong: short sidings, fast pushing, and a wide range of friction.
-pub fn rough_yard(seed: Int, wagon_count: Int) -> Yard {
+pub fn rough_yard(seed: Int, wagon_count: Int, more_settings: Str = "") -> Yard {
   var rng = random.new(seed)
   var text = "push {pick(edit rng, [60, 200, 500, 2000])}\nthrow {pick(edit rng, [1, 30, 80])}\n"
   text.add("grip {pick(edit rng, [20, 150, 500])}\naim {pick(edit rng, [10, 50, 200])}\n")
   if rng.below(4) > 0 { text.add("engine 1\n") }
   add_track(edit rng, edit text, "t", rng.below(4))
 
-  layout = plan.parse(text)
+  layout = plan.parse(text + more_settings)
   var rough = train.make_up(wagon_count, seed, layout)
   var wagons = rough.wagons.list()
   for edit wagon in wagons {
@@ -496,6 +508,20 @@ pub fn rough_yard(seed: Int, wagon_count: Int) -> Yard {
 
   rough.wagons = Wagons.of(wagons)
   Yard(layout, rough)
+}
+
+// The first yard from this seed on that has a brake, with one of these figures for `stiff`.
+pub fn with_stiff(seed: Int, figures: Str, make: fn(Int, Str) -> Yard) -> Yard {
+  var rng = random.new(~seed)
+  choices = figures.words().list()
+  yard = make(seed, "stiff {choices[rng.below(choices.size)]}")
+  if yard.plan.tracks.any(track => track.brake_end is not none) { return yard }
+  with_stiff(seed +% 1, figures, make)
+}
+
+// Some of the figures are just the friction of a rough wagon.
+pub fn rough_stiff_yard(seed: Int, wagon_count: Int) -> Yard {
+  with_stiff(seed, "0 5.1 9 30.6 100", (each, stiff) => rough_yard(each, wagon_count, stiff))
 }
 
 // The first yard from this seed on that has an engine, set to push its strays again.

@@ -38,6 +38,7 @@ pub data Run {
   leader: Int,         // the first wagon of its cut
   sensor_times: [SensorTime; 3] = [SensorTime.not_yet(); 3],
   measured_friction: Int? = none,  // at the last brake
+  is_stiff: Bool = false,          // by the reading at any brake
   coupling: Coupling? = none,
   has_stalled: Bool = false,
   stray_cause: StrayCause? = none,

@@ -1,4 +1,4 @@
-import ./model { Model, pushing_again, rough_yard }
+import ./model { Model, pushing_again, rough_stiff_yard, rough_yard }
 import ./motion { millimetre, millimetre_per_second }
 
 const fork = """
@@ -280,4 +280,66 @@ test "strays are fetched from over a switch, and a wagon that stood there closes
 test "leaping gives exactly the yard that ticking does, in every pass" (seed: Int, stride: u16) {
   set_time_limit(120s)
   check_leaping(pushing_again(seed, each => rough_yard(each, 8)), stride)
+}
+
+// A wagon is measured on the lead, after 1 to 1.3 s.
+const measuring_fork = """
+  stiff 12
+  track hill length 400 fall 100 to lead
+  track lead length 400 fall 5 brake 100 to a b
+  siding a length 600 fall 5
+  siding b length 600 fall 5
+  """
+
+fn Yard.stiff_ones(self) -> List<Bool> { @runs.map(run => run.is_stiff) }
+
+test "the next wagon goes as a stiff one stops, and the rest follow at the usual spacing" {
+  yard = check_against_model(yard_of(measuring_fork, "a:40 b:5 a:5"))
+  stop = yard.coupling(0).tick
+  expect yard.stiff_ones() == [true, false, false] and yard.runs[0].has_stalled
+  expect yard.runs.map(run => run.pushed_at) == [0, stop, stop + 2000] and yard.pauses.is_empty()
+}
+
+test "a wagon that isn't due when a stiff one stops waits until it is" {
+  yard = sorted("push 10\n{measuring_fork}", "a:13 b:5")
+  expect yard.runs[0].is_stiff and yard.coupling(0).tick < 10_000
+  expect yard.runs[1].pushed_at == 10_000
+}
+
+test "a wagon that's exactly at the figure isn't stiff, and one that's never measured isn't" {
+  expect sorted("stiff 12\n{club_plan()}", "coal:12 grain:12.1").stiff_ones() == [false, true]
+  expect sorted("stiff 12\n{fork}", "a:40").stiff_ones() == [false]
+}
+
+test "a stiff wagon stays so, though a later brake measures less while it's hauled" {
+  yard = sorted("stiff 12\n{club_plan()}", "oil:26 coal:5")
+  expect yard.runs[0].measured_friction.map(friction => motion.share_of(friction)) == 3.0
+  expect yard.runs[0].is_stiff and yard.runs[1].pushed_at == yard.coupling(0).tick
+}
+
+test "a hold lasts until all the stiff wagons that were already rolling have stopped" {
+  yard = check_against_model(yard_of("push 120\n{measuring_fork}", "a:40 b:13 a:5"))
+  expect yard.places() == "a b a" and yard.coupling(1).tick < yard.coupling(0).tick
+  expect yard.runs[1].is_stiff and yard.runs[2].pushed_at == yard.coupling(0).tick
+}
+
+test "a held wagon that has no room makes a pause from when it's due" {
+  short_a = measuring_fork.replace("a length 600", "a length 150")
+  yard = check_against_model(yard_of("engine 5\n{short_a}", "a:40 a:5"))
+  expect yard.pauses == [Pause { siding: 0, from: 2000, until: yard.coupling(0).tick + 5000 }]
+}
+
+test "a rough yard with stiff wagons agrees with the plain model" (seed: Int) {
+  set_time_limit(120s)
+  _ = check_against_model(rough_stiff_yard(seed, 8))
+}
+
+test "so does one that pushes its strays again" (seed: Int) {
+  set_time_limit(120s)
+  _ = check_against_model(pushing_again(seed, each => rough_stiff_yard(each, 6)))
+}
+
+test "leaping gives exactly the yard that ticking does, through holds" (seed: Int, stride: u16) {
+  set_time_limit(120s)
+  check_leaping(rough_stiff_yard(seed, 8), stride)
 }

@@ -28,18 +28,20 @@ fn Yard.pass_sensors(edit self, wagon: Int) {
 
 fn Yard.set_brake(edit self, wagon: Int) {
   track = @runs[wagon].track
-  (measured_friction, ticks) = @ask_controller(wagon)
+  (measured_friction, is_stiff, ticks) = @ask_controller(wagon)
   @runs[wagon].measured_friction = measured_friction
+  if is_stiff { @runs[wagon].is_stiff = true }
   @brakes_open_at[track] = max(@brakes_open_at[track], @now + ticks)
 }
 
-// What the controller makes of a wagon at a brake's last sensor: its friction, and how long to hold
-// it.
-fn Yard.ask_controller(self, wagon: Int) -> (Int, Int) {
+// What the controller makes of a wagon at a brake's last sensor: its friction, whether that's
+// stiff, and how long to brake it.
+fn Yard.ask_controller(self, wagon: Int) -> (Int, Bool, Int) {
   track = @runs[wagon].track
   reading = controller.measure(@runs[wagon].sensor_times, @plan.tracks[track].pull)
   siding = @ledger.entries[wagon].siding
-  (reading.friction, controller.hold_ticks(@plan, track, reading, siding, @resting_place(wagon)))
+  ticks = controller.hold_ticks(@plan, track, reading, siding, @resting_place(wagon))
+  (reading.friction, controller.is_stiff(reading, @plan.settings), ticks)
 }
 
 // Given the same times and bookings, nothing about any wagon's friction or true motion changes

@@ -7,6 +7,11 @@ pub fn Yard.paused_for(self) -> Int? {
   if pause.until is none { pause.siding } else { none }
 }
 
+// The last wagon that has been found stiff and hasn't yet stopped. None is pushed until it has.
+pub fn Yard.held_behind(self) -> Int? {
+  @rolling.flat_map(cut => cut.wagons.filter(wagon => @runs[wagon].is_stiff)).max()
+}
+
 // Where the front of the first waiting wagon is.
 pub fn Yard.front_of_train(self) -> Int {
   pushed_to = min(@now - @next_push_at, 0) * @plan.settings.push_speed
@@ -20,6 +25,9 @@ fn Yard.push_if_due(edit self) {
   if wagon == @wagons.size or @now < @next_push_at { return }
   if @fouled.first() is some(siding) { return @pause_for(siding) }
   if not @is_crest_clear() { return @end_pause() }
+
+  // A hold isn't a pause, but a wagon that also has no room makes one all the same.
+  if @has_room_for(wagon) and @held_behind() is not none { return @end_pause() }
   if not @ledger.try_push(wagon) { return @pause_for(@wagons[wagon].destination) }
 
   @end_pause()
@@ -28,6 +36,10 @@ fn Yard.push_if_due(edit self) {
   @runs.push(Run { pushed_at: @now, leader: wagon })
   @rolling.push(Cut { leader: wagon, wagons: [wagon], speed })
   @enter(wagon, 0)
+}
+
+fn Yard.has_room_for(self, wagon: Int) -> Bool {
+  @wagons[wagon].length() <= @ledger.room_left(@wagons[wagon].destination)
 }
 
 // A wagon that rolls more slowly than it was pushed holds up the next one.
