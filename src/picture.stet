@@ -234,6 +234,8 @@ fn label_of(yard: Yard, siding: Int, has_color: Bool) -> Text {
   )
 }
 
+fn name_of(yard: Yard, wagon: Int) -> Text { yard.names.get(yard.place_in_list(wagon)) }
+
 fn status(yard: Yard) -> Text {
   doing = if yard.engine is some(visit) {
     name = yard.plan.sidings[visit.siding].name
@@ -244,8 +246,11 @@ fn status(yard: Yard) -> Text {
   } else if yard.paused_for() is some(siding) {
     "paused: no room in {yard.plan.sidings[siding].name}"
   } else if yard.wagons.get(yard.runs.size) is some(next) {
-    name = yard.names.get(yard.place_in_list(yard.runs.size))
-    "next: {name} to {yard.plan.sidings[next.destination].name}"
+    if yard.held_behind() is some(stiff) {
+      "held behind {name_of(yard, stiff)}"
+    } else {
+      "next: {name_of(yard, yard.runs.size)} to {yard.plan.sidings[next.destination].name}"
+    }
   } else if yard.is_finished() {
     "finished"
   } else {

@@ -92,6 +92,41 @@ test "a siding's own wagons stay in view while its strays are fetched, and then 
   expect frame(three_passes_at(visit.until), wide)[6].contains("─███O██O┨  oil")
 }
 
+// All four are stiff. Both a and b are over the crest before that's found, and d has no room.
+fn stiff_status_at(tick: Int) -> Text {
+  layout = plan.parse("""
+    stiff 12
+    push 120
+    engine 2
+    track hill length 400 fall 100 to lead
+    track lead length 400 fall 5 brake 100 to coal oil
+    siding coal length 600 fall 5
+    siding oil length 200 fall 5
+    """)
+  wagons = train.parse(
+    """
+      a to coal length 100 friction 40
+      b to oil length 100 friction 13
+      c to oil length 100 friction 20
+      d to oil length 200 friction 20
+      """,
+    layout,
+  )
+  var yard = Yard(layout, wagons)
+  yard.run_until(tick)
+  status(yard)
+}
+
+test stiff_status_at {
+  1000   => "0:01.0   2 of 4 pushed   0 astray   next: c to oil"
+  1500   => "0:01.5   2 of 4 pushed   0 astray   held behind a"
+  2200   => "0:02.2   2 of 4 pushed   0 astray   held behind b"
+  4000   => "0:04.0   2 of 4 pushed   0 astray   held behind a"
+  13_000 => "0:13.0   3 of 4 pushed   0 astray   next: d to oil"
+  14_000 => "0:14.0   3 of 4 pushed   0 astray   paused: no room in oil"
+  18_000 => "0:18.0   4 of 4 pushed   0 astray   all pushed"
+}
+
 test "a short screen says that there's more" {
   lines = frame(fork_at(0), Screen { ..small, rows: 8 })
   expect lines.size == 7 and lines[5] == "(more sidings below)"
