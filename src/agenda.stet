@@ -24,6 +24,12 @@ pub inline fn Agenda.is_empty(self) -> Bool { @entries[1].turn == nothing.turn }
 // Whether anything is due in or before this tick.
 pub inline fn Agenda.has_due(self, tick: Int) -> Bool { @entries[1].turn >> 2 <= tick }
 
+pub inline fn Agenda.has(self, cut: Int) -> Bool {
+  not @is_empty()
+    and @entries.get(@entries.size / 2 + cut) is some(entry)
+    and entry.turn != nothing.turn
+}
+
 pub inline fn Agenda.first(self) -> Event {
   require not @is_empty()
 

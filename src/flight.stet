@@ -24,6 +24,7 @@ pub data Leg {
   acceleration: i32 = 0,
   stretch: u8 = 0,
   // These are for a leg that begins at a brake's last sensor.
+  is_found_stiff: Bool = false,
   measured_friction: u16 = 0,
   brake_opens_at: i32 = 0,
   needs_clear_mm: i32 = -1,
@@ -137,6 +138,11 @@ pub inline fn Flight.position_at(self, tick: Int) -> Int {
 // How fast it's going as it comes to rest.
 pub inline fn Flight.last_speed(self) -> Int {
   @legs[@leg_count - 1].course().speed_at(@last_tick())
+}
+
+// The first tick in which the controller finds it stiff.
+pub inline fn Flight.found_stiff_at(self) -> Int? {
+  @legs[..@leg_count].first_where(leg => leg.is_found_stiff).map(leg => Int(leg.at))
 }
 
 // Ends it in this tick, which its legs have to cover.
@@ -264,6 +270,7 @@ inline fn Flight.pass_brake(edit self, route: [Stretch], settings: Settings) {
   @add_leg()
   edit leg = @legs[@leg_count - 1]
   leg.measured_friction = u16(@reading.friction)
+  leg.is_found_stiff = controller.is_stiff(@reading, settings)
   leg.brake_opens_at = i32(min(opens_at, never_reached))
   leg.needs_clear_mm = i32((stretch.brake_end + brake_overrun) / millimetre)
 

@@ -468,6 +468,7 @@ pub fn outcome_of(yard: Yard) -> Outcome {
     arrival.couple(wagon, coupling.against, coupling.speed, coupling.is_on_the_move)
     if run.measured_friction is some(friction) { arrival.measure(friction) }
     if run.has_stalled { arrival.stall() }
+    if run.is_stiff { arrival.find_stiff() }
     total.arrivals.extend([arrival])
     total.count_coupling(arrival)
 

@@ -4,14 +4,15 @@ import ./motion { PerMille, millimetre_per_second }
 // How a wagon's front met what was ahead of it, and what was noticed on its way there.
 pub type Arrival {
   pub readonly mm_per_second: u16 = 0,
-  details: u16 = 0,  // the two bits below, and above them the measured friction
+  details: u16 = 0,  // the three bits below, and above them the measured friction
   // how much earlier in the train the other wagon is, or 0 for a buffer stop
   places_ahead: u32 = 0,
 }
 
 const on_the_move_bit = 1
 const stalled_bit = 2
-const friction_shift = 2
+const stiff_bit = 4
+const friction_shift = 3
 
 pub fn Arrival.new() -> Arrival { Arrival {} }
 
@@ -34,9 +35,12 @@ pub inline fn Arrival.couple(
 
 pub fn Arrival.stall(edit self) { @details |= stalled_bit }
 
+pub fn Arrival.find_stiff(edit self) { @details |= stiff_bit }
+
 pub inline fn Arrival.measure(edit self, friction: Int) {
   tenths_from_one = u16(motion.share_of(friction).units + 1)
-  @details = (@details & (on_the_move_bit | stalled_bit)) | (tenths_from_one << friction_shift)
+  @details =
+    (@details & (on_the_move_bit | stalled_bit | stiff_bit)) | (tenths_from_one << friction_shift)
 }
 
 pub fn Arrival.against(self, wagon: Int) -> Int? {
@@ -46,6 +50,8 @@ pub fn Arrival.against(self, wagon: Int) -> Int? {
 pub fn Arrival.is_on_the_move(self) -> Bool { @details & on_the_move_bit != 0 }
 
 pub fn Arrival.has_stalled(self) -> Bool { @details & stalled_bit != 0 }
+
+pub fn Arrival.is_stiff(self) -> Bool { @details & stiff_bit != 0 }
 
 // At the last brake that it passed.
 pub fn Arrival.measured_friction(self) -> PerMille? {
@@ -149,9 +155,10 @@ test "an arrival keeps each fact apart from the others" {
   arrival.measure(motion.pull_of(200))
   arrival.stall()
   arrival.couple(9, 2, 63_000 * millimetre_per_second, is_on_the_move: true)
-  expect arrival.measured_friction() == 200.0
+  expect arrival.measured_friction() == 200.0 and not arrival.is_stiff()
 
+  arrival.find_stiff()
   arrival.measure(0)
   expect arrival.measured_friction() == 0.0 and arrival.has_stalled() and arrival.is_on_the_move()
-  expect arrival.against(9) == 2 and arrival.mm_per_second == 63_000
+  expect arrival.against(9) == 2 and arrival.mm_per_second == 63_000 and arrival.is_stiff()
 }

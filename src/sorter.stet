@@ -22,7 +22,7 @@ import ./route { Stretch }
 import ./timetable { Timetable }
 import ./wagons { Wagon, Wagons }
 
-part sorter_checking, sorter_flying, sorter_pushing, sorter_rolling, sorter_routing
+part sorter_checking, sorter_flying, sorter_holding, sorter_pushing, sorter_rolling, sorter_routing
 
 // No car, or no siding. The hot records use this in place of optionals, which are twice the size.
 const nobody = -1
@@ -128,8 +128,9 @@ type Sorter {
   flights_end_by: Int = 0,
   first_arrival: Int,  // the wagon that began this shift
   arrivals: List<Arrival> = [],
-  line_ends: List<LineEnd>,  // for each siding
-  fouled: List<Int> = [],    // sidings that are booked beyond their entrance
+  line_ends: List<LineEnd>,     // for each siding
+  fouled: List<Int> = [],       // sidings that are booked beyond their entrance
+  findings: Agenda = Agenda(),  // when each stiff car was or will be found so, until it stops
   next_push_at: Int = 0,
   try_push_at: Int = 0,
   paused_for: Int = nobody,

@@ -35,6 +35,7 @@ type Slip =
   | passed_through
   | stopped_twice
   | strayed_with_a_clearance
+  | held_for_ever
 
 fn Sorter.make(edit self, slip: Slip) {
   match slip {
@@ -44,6 +45,7 @@ fn Sorter.make(edit self, slip: Slip) {
     :passed_through => @cars[2].cut.course.position += 1
     :stopped_twice => @stand(0)
     :strayed_with_a_clearance => @reroute(1, 1, 2)
+    :held_for_ever => @find_stiff(2)
   }
 }
 
@@ -66,6 +68,7 @@ test stop_after {
   :passed_through           => "wagons stop in order, each against the last"
   :stopped_twice            => "Requires"
   :strayed_with_a_clearance => "a wagon strays only if its switch couldn't be thrown"
+  :held_for_ever            => "every hold ends as its stiff wagon stops"
 }
 
 test "a wagon that beats the top speed stops the run, whether it's on a flight or in a cut" {

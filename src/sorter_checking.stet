@@ -7,6 +7,8 @@ data LineEnd { position: Int, since: Int = 0 }
 // Takes the cars through the yard again in the train's order, now that they've all stopped. It
 // works the switches by their clearances, and lines the cars up by the books.
 fn Sorter.check_burst(edit self) {
+  if not @findings.is_empty() { panic("every hold ends as its stiff wagon stops") }
+
   first_car = @books.first_car()
   edit sections = @sections[..]
   for car, booking in @books.bookings {

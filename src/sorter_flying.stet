@@ -67,6 +67,8 @@ inline fn Sorter.take_off(edit self, car: Int) {
 // Finds how far a car's flight is clear from now on, and puts it down for what happens then.
 // `level` is that of its next switch.
 inline fn Sorter.check_flight(edit self, car: Int, level: Int) {
+  @foresee_finding(car)
+
   start = @cars[car].flight_start
   var place = @cars[car].first_link + level
   var point = Point { tick: i32(@now - start), leg: @flights[car].leg_at(@now - start) }
@@ -229,8 +231,10 @@ fn Sorter.leave_flight(edit self, car: Int, tick: Int) {
   route = @routes[flight.siding]
   start = @cars[car].flight_start
   last = flight.leg_at(tick)
+  var is_stiff = false
   for leg in flight.legs[..=last] {
     if not leg.is_braking() { continue }
+    is_stiff = is_stiff or leg.is_found_stiff
     @arrivals[@books.first_car() - @first_arrival + car].measure(leg.measured_friction)
     edit opens_at = @sections[route[leg.stretch].track].brake_opens_at
     opens_at = max(opens_at, start + leg.brake_opens_at)
@@ -250,6 +254,7 @@ fn Sorter.leave_flight(edit self, car: Int, tick: Int) {
   wagon.mode = :landed
   wagon.track = stretch.track
   wagon.cut.course = course.from(@now)
+  if is_stiff { @find_stiff(car) } else { @withdraw_finding(car) }
 }
 
 // Enters a car whose flight has come to rest in the books.
@@ -262,6 +267,7 @@ inline fn Sorter.settle(edit self, car: Int) {
   wagon.cut.due = never_reached
   wagon.cut.stands_in = wagon.siding
   @books.stand(car, wagon.siding)
+  _ = @close_finding(car)
 }
 
 // Settles the flights that are left once no cut is rolling, and returns the tick in which the last

@@ -12,10 +12,21 @@ inline fn Sorter.try_push(edit self) {
     return @end_pause()
   }
 
+  // A hold isn't a pause, but a wagon that also has no room makes one all the same.
+  if @held_until() is some(tick) and @has_room_for_next() {
+    @try_push_at = tick
+    return @end_pause()
+  }
+
   if @cars.size == @charted { @get_ready() }
   permit = @books.try_push() else return @pause_for(@wagons.at(@next_wagon()).destination)
   @end_pause()
   @push(permit)
+}
+
+fn Sorter.has_room_for_next(self) -> Bool {
+  next = @wagons.at(@next_wagon())
+  next.length() <= @books.room_left(next.destination)
 }
 
 // If the last wagon's tail isn't yet over the crest, the first tick in which it might be.
@@ -119,10 +130,7 @@ fn Sorter.draw_off(edit self) {
 
 // Whether the yard is as a `Rest` says, now that the engine has been.
 fn Sorter.is_at_rest(self) -> Bool {
-  next = @wagons.at(@next_wagon())
-  @fouled.is_empty()
-    and next.length() <= @books.room_left(next.destination)
-    and @brakes_open_at <= @now
+  @fouled.is_empty() and @has_room_for_next() and @brakes_open_at <= @now
 }
 
 // The first rest with `goal` or more wagons pushed, if no wagon strays and the train goes on so

@@ -51,12 +51,13 @@ inline fn Sorter.pass_sensors(edit self, car: Int, was_at: Int, front: Int) {
   }
 }
 
-// What the controller makes of a car at a brake's last sensor: its friction, and how long to hold
-// it.
-inline fn Car.ask_controller(self, plan: Plan, third_time: SensorTime) -> (Int, Int) {
+// What the controller makes of a car at a brake's last sensor: its friction, whether that's stiff,
+// and how long to brake it.
+inline fn Car.ask_controller(self, plan: Plan, third_time: SensorTime) -> (Int, Bool, Int) {
   times = [@sensor_times[0], @sensor_times[1], third_time]
   reading = controller.measure(times, plan.tracks[@track].pull)
-  (reading.friction, controller.hold_ticks(plan, @track, reading, @siding, @resting_place))
+  ticks = controller.hold_ticks(plan, @track, reading, @siding, @resting_place)
+  (reading.friction, controller.is_stiff(reading, plan.settings), ticks)
 }
 
 // Given the same times and booking, nothing about a car's friction or its true motion changes that.
@@ -71,8 +72,9 @@ pub proof fn friction_is_hidden(a: Car, b: Car, plan: Plan, third_time: SensorTi
 
 fn Sorter.set_brake(edit self, car: Int, third_time: SensorTime) {
   (track, leader) = (@cars[car].track, @cars[car].leader)
-  (measured_friction, ticks) = @cars[car].ask_controller(@plan, third_time)
+  (measured_friction, is_stiff, ticks) = @cars[car].ask_controller(@plan, third_time)
   @arrival(car).measure(measured_friction)
+  if is_stiff { @find_stiff(car) }
   if ticks == 0 or @now + ticks <= @sections[track].brake_opens_at { return }
   @sections[track].brake_opens_at = @now + ticks
   @brakes_open_at = max(@brakes_open_at, @now + ticks)
@@ -348,6 +350,7 @@ fn Sorter.stand(edit self, leader: Int) {
     }
 
     @books.stand(car, siding)
+    if @close_finding(car) { @ask_to_push() }
     car = @cars[car].next_in_cut
   }
 

@@ -1,5 +1,5 @@
 import random
-import ./model { outcome_of, pushing_again, rough_yard }
+import ./model { outcome_of, pushing_again, rough_stiff_yard, rough_yard, with_stiff }
 import ./motion
 import ./train
 import ./yard { Yard }
@@ -51,7 +51,7 @@ fn add_track(edit rng: random.Rng, edit text: Text, name: Str, depth: Int, fall_
 }
 
 // Wagons that are alike make for ties, and those that aren't make for bumps.
-fn varied_yard(seed: Int, wagon_count: Int) -> Yard {
+fn varied_yard(seed: Int, wagon_count: Int, more_settings: Str = "") -> Yard {
   var rng = random.new(seed)
   loop {
     var text = "push {pick(edit rng, [10, 50, 150, 400, 2000])}\n"
@@ -59,7 +59,9 @@ fn varied_yard(seed: Int, wagon_count: Int) -> Yard {
     text.add("aim {pick(edit rng, [10, 50, 300])}\ncruise {pick(edit rng, [10, 450, 2000])}\n")
     if rng.below(8) > 0 { text.add("engine 1\n") }
     add_track(edit rng, edit text, "t", rng.below(6), 55)
-    layout = plan.parse(text) catch _ { continue }  // A switch was too near for its top speed.
+
+    // A switch was too near for its top speed.
+    layout = plan.parse(text + more_settings) catch _ { continue }
 
     lengths = pick(edit rng, [1, 2, 100, 500, 1981])
     frictions = pick(edit rng, [1, 2, 50, 300, 2001])
@@ -83,7 +85,7 @@ test "a varied yard comes to the same as when it's watched" (seed: Int, tuning: 
 
 // Every length is a whole number of ticks at the pushing speed, and most frictions just match a
 // fall. So wagons keep that speed, and are often exactly level with a mark or with each other.
-fn round_yard(seed: Int, wagon_count: Int) -> Yard {
+fn round_yard(seed: Int, wagon_count: Int, more_settings: Str = "") -> Yard {
   var rng = random.new(seed)
   falls = [pick(edit rng, [0, 5]), pick(edit rng, [0, 5])]
   loop {
@@ -91,7 +93,9 @@ fn round_yard(seed: Int, wagon_count: Int) -> Yard {
     text.add("throw {pick(edit rng, [1, 20, 80])}\ngrip {pick(edit rng, [5, 150, 500])}\n")
     text.add("aim {pick(edit rng, [10, 100, 2000])}\ncruise {pick(edit rng, [100, 2000])}\n")
     add_round_track(edit rng, edit text, "t", rng.below(4), falls)
-    layout = plan.parse(text) catch _ { continue }  // A switch was too near for its top speed.
+
+    // A switch was too near for its top speed.
+    layout = plan.parse(text + more_settings) catch _ { continue }
 
     var list = ""
     for number in 0..wagon_count {
@@ -134,13 +138,13 @@ test "a yard that's full of ties comes to the same as when it's watched" (seed: 
 }
 
 // A yard as a club might build it, in which most wagons fly to their places and some just don't.
-fn likely_yard(seed: Int, wagon_count: Int) -> Yard {
+fn likely_yard(seed: Int, wagon_count: Int, more_settings: Str = "") -> Yard {
   var rng = random.new(seed)
   var text = "push {40 + rng.below(260)}\nthrow {1 + rng.below(120)}\nengine {1 + rng.below(4)}\n"
   text.add("grip {pick(edit rng, [40, 150, 500])}\naim {20 + rng.below(80)}\n")
   text.add("track hill length {300 + rng.below(300)} fall {40 + rng.below(30)} to t\n")
   add_likely_track(edit rng, edit text, "t", 1 + rng.below(5))
-  layout = plan.parse(text)
+  layout = plan.parse(text + more_settings)
   Yard(layout, train.make_up(wagon_count, seed, layout))
 }
 
@@ -186,6 +190,26 @@ test "passes come to the same as when they're watched" (seed: Int, tuning: u8) {
   })
 
   check_against_yard(yard, small_tuning(tuning))
+}
+
+// Each kind of yard has figures among its own frictions, and one that only a bump will pass.
+fn stiff_yard(seed: Int, wagon_count: Int) -> Yard {
+  match seed.floor_mod(4) {
+    0 => rough_stiff_yard(seed, wagon_count)
+    1 => with_stiff(seed, "0 0.1 3 20 150", (each, stiff) => varied_yard(each, wagon_count, stiff))
+    2 => with_stiff(seed, "0 5 6", (each, stiff) => round_yard(each, wagon_count, stiff))
+    else => with_stiff(seed, "0 6 8.5 12", (each, stiff) => likely_yard(each, wagon_count, stiff))
+  }
+}
+
+test "holds come to the same as when they're watched" (seed: Int, tuning: u8) {
+  set_time_limit(120s)
+  check_against_yard(stiff_yard(seed, 120), small_tuning(tuning))
+}
+
+test "holds come to the same as when they're watched, in every pass" (seed: Int, tuning: u8) {
+  set_time_limit(120s)
+  check_against_yard(pushing_again(seed, each => stiff_yard(each, 40)), small_tuning(tuning))
 }
 
 const club: [u8] = embed "../examples/club.plan"

@@ -1,0 +1,45 @@
+// Holding the next wagon at the crest until the stiff ones have stopped.
+//
+// A stiff car keeps to its flight, like any other. So its finding is put down in advance, for the
+// tick in which its chart has the reading, and is taken back if it lands before then.
+part of sorter
+
+// If a car that has been found stiff is still rolling, the tick in which to look again. That's only
+// known for a flight to its place. Any other asks for the push as it stands.
+inline fn Sorter.held_until(edit self) -> Int? {
+  while @findings.has_due(@now) {
+    car = @findings.first().cut
+    if @cars[car].mode != :to_rest { return never_reached }
+    stops_at = @cars[car].flight_start + @flights[car].last_tick()
+    if stops_at > @now { return stops_at }
+    @settle(car)
+  }
+
+  none
+}
+
+// It stays so, whatever a later brake makes of it.
+fn Sorter.find_stiff(edit self, car: Int) {
+  @arrival(car).find_stiff()
+  @findings.set(Event { tick: @now, phase: :passing, cut: car })
+}
+
+// Puts down the finding that a car's flight has, as it's now charted.
+inline fn Sorter.foresee_finding(edit self, car: Int) {
+  if @plan.settings.stiff_over is none or @arrival(car).is_stiff() { return }
+  tick = @flights[car].found_stiff_at() else return @withdraw_finding(car)
+  @findings.set(Event { tick: @cars[car].flight_start + tick, phase: :passing, cut: car })
+}
+
+// Takes back a finding that was only foreseen.
+inline fn Sorter.withdraw_finding(edit self, car: Int) {
+  if @findings.has(car) and not @arrival(car).is_stiff() { @findings.remove(car) }
+}
+
+// A car has stopped, so any finding has come true, and holds no longer. Returns whether it had one.
+inline fn Sorter.close_finding(edit self, car: Int) -> Bool {
+  if not @findings.has(car) { return false }
+  @arrival(car).find_stiff()
+  @findings.remove(car)
+  true
+}
