@@ -53,6 +53,7 @@ fn wagon_row(yard: Yard, index: Int) -> List<Text> {
   if is_hard(yard, coupling) { notes.push("hard") }
   if coupling.is_on_the_move { notes.push("on the move") }
   if run.has_stalled { notes.push("stalled") }
+  if run.is_stiff { notes.push("stiff") }
 
   var row: List<Text> = [
     name_of(yard, index),

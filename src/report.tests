@@ -1,5 +1,5 @@
 import random
-import ./model { outcome_of, pushing_again, rough_yard }
+import ./model { outcome_of, pushing_again, rough_stiff_yard, rough_yard }
 import ./plain_report
 import ./wagons { Wagons }
 import ./yard { Yard }
@@ -103,4 +103,10 @@ test "a speed that only an earlier trip had doesn't widen its column" {
   check_against_plain(yard)
   yard.run_to_end()
   expect outcome_of(yard).arrivals.at(1).mm_per_second >= 10_000 and yard.is_stray(1)
+}
+
+test "the report on stiff wagons is the plain one, with passes or without" (seed: Int, count: u8) {
+  set_time_limit(120s)
+  check_against_plain(rough_stiff_yard(seed, count % 40))
+  check_against_plain(pushing_again(seed, each => rough_stiff_yard(each, count % 40)))
 }

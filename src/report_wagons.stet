@@ -28,7 +28,7 @@ const dash_cell = eight_bytes("-")
 
 fn eight_bytes(text: Str) -> u64 { text.pad_start(8).bytes.load_le64(0) }
 
-const note_names: [Str; 4] = ["stray", "hard", "on the move", "stalled"]
+const note_names: [Str; 5] = ["stray", "hard", "on the move", "stalled", "stiff"]
 
 // The end of a line, with a note for each bit that's set. `lead` comes before any notes.
 fn notes_cell(bits: Int, lead: Str) -> Cell {
@@ -245,4 +245,5 @@ fn note_bits(arrival: Arrival, is_stray: Bool, hard_limit: Int) -> Int {
     + 2 * Int(arrival.mm_per_second > hard_limit)
     + 4 * Int(arrival.is_on_the_move())
     + 8 * Int(arrival.has_stalled())
+    + 16 * Int(arrival.is_stiff())
 }
