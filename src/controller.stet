@@ -47,6 +47,14 @@ pub inline fn measure(passed: [SensorTime; 3], pull: Int) -> Reading {
 // A reading is judged to the nearest tenth, as it's reported. Otherwise the sensors' least error
 // would tip over a wagon that's exactly at the figure.
 pub inline fn is_stiff(wagon: Reading, settings: Settings) -> Bool {
+  // One that reads as just the figure isn't stiff, and one that reads a tenth more is.
+  claim if settings.stiff_over is some(figure) and 0 <= figure <= highest_friction {
+    (if wagon.friction <= motion.pull_of(figure) { not result })
+      and (if wagon.friction >= motion.pull_of(figure + 0.1) { result })
+  }
+
+  claim if settings.stiff_over is none { not result }
+
   settings.stiff_over is some(figure) and motion.share_of(wagon.friction) > figure
 }
 

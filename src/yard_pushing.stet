@@ -9,7 +9,15 @@ pub fn Yard.paused_for(self) -> Int? {
 
 // The last wagon that has been found stiff and hasn't yet stopped. None is pushed until it has.
 pub fn Yard.held_behind(self) -> Int? {
+  claim (result is not none) == @has_stiff_rolling()
+
   @rolling.flat_map(cut => cut.wagons.filter(wagon => @runs[wagon].is_stiff)).max()
+}
+
+spec fn Yard.has_stiff_rolling(self) -> Bool {
+  any cut in @rolling {
+    any wagon in cut.wagons { @runs.get(wagon)?.is_stiff == true }
+  }
 }
 
 // Where the front of the first waiting wagon is.
@@ -21,6 +29,21 @@ pub fn Yard.front_of_train(self) -> Int {
 
 // A wagon is let go when its front is at the crest.
 fn Yard.push_if_due(edit self) {
+  spec before = old self
+  spec next = before.runs.size
+
+  // A wagon that's held stays waiting, and no other's entry changes.
+  claim if before.has_stiff_rolling() {
+    @runs == before.runs and @ledger.entries == before.ledger.entries
+  }
+
+  // A wagon that has room makes no pause, and goes as soon as no stiff one is rolling.
+  claim if before.is_ready(next) {
+    @paused_for() is none
+      and @pauses.size == before.pauses.size
+      and @runs.size == next + if before.has_stiff_rolling() { 0 } else { 1 }
+  }
+
   wagon = @runs.size
   if wagon == @wagons.size or @now < @next_push_at { return }
   if @fouled.first() is some(siding) { return @pause_for(siding) }
@@ -38,8 +61,18 @@ fn Yard.push_if_due(edit self) {
   @enter(wagon, 0)
 }
 
+// Whether nothing but a hold could keep a wagon back.
+spec fn Yard.is_ready(self, wagon: Int) -> Bool {
+  @now >= @next_push_at
+    and @fouled.is_empty()
+    and wagon < @wagons.size
+    and (if @is_crest_clear() returns is_clear { is_clear })
+    and @ledger.entries.get(wagon) is some(entry)
+    and if @ledger.room_left(entry.siding) returns room { entry.length <= room }
+}
+
 fn Yard.has_room_for(self, wagon: Int) -> Bool {
-  @wagons[wagon].length() <= @ledger.room_left(@wagons[wagon].destination)
+  @ledger.entries[wagon].length <= @ledger.room_left(@ledger.entries[wagon].siding)
 }
 
 // A wagon that rolls more slowly than it was pushed holds up the next one.
