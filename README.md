@@ -52,6 +52,20 @@ table counts it once. The strays, couplings and pauses are those of every trip, 
 like `Wagons in each pass: 1200, 41, 2.` If nothing strays, the report is the usual one. `--play` and
 `--at` go on through all the passes.
 
+## Stiff wagons
+A stiff wagon dawdles, so those behind it run into it or miss their switch. With `stiff 12` in the plan,
+a wagon that any brake's sensors measure at over 12 has the yard to itself: the next one is held at the
+crest until it has stopped, in whichever siding. Stalling or coupling on the move isn't stopping.
+
+A hold isn't a pause. It calls no engine and counts only in the run's time, though a held wagon that
+also has no room makes a pause as usual. The line under the picture ends like `held behind b`, and the
+wagon's notes in the report end with `stiff`. With `--again`, each trip is judged afresh.
+
+The controller goes by what it measures, to the nearest tenth. So a bump between the sensors can make a
+good roller stiff, and wagons that were pushed before the reading roll on. On club.plan, with one wagon
+in twenty at 12 to 25, `stiff 12` saves about six in seven of the strays and hard couplings, and the day
+takes a fifth longer.
+
 ## The plan
 The first track begins at the crest. Lengths are in mm, a fall is in mm for each metre, and `#` begins
 a comment.
@@ -66,7 +80,7 @@ a comment.
 - `brake 150` puts three sensors in a track's first 120 mm, and then a brake of that length. A
   siding's room is what's left after its brake.
 - A track is at least 100 mm long, a route at most 1 km, and a fall from 0 to 200.
-- A fall, a grip or a wagon's friction may have one decimal place. All other numbers are whole.
+- A fall, a grip, `stiff` or a wagon's friction may have one decimal place. All other numbers are whole.
 
 | Setting | Default | Meaning |
 |-|-|-|
@@ -76,6 +90,7 @@ a comment.
 | `throw 80` | 80 | The time that a switch takes to move, in ms |
 | `grip 150` | 150 | A closed brake's force, in thousandths of a wagon's weight |
 | `engine 4` | none | The seconds that it takes to empty a full siding. With none, the run ends there |
+| `stiff 12` | none | From 0 to 200. No wagon is pushed while one that was measured over this is rolling |
 
 ## The wagons
 There's a line for each, in the order that they're pushed. A wagon is 20 to 2000 mm long. Its friction
@@ -108,6 +123,8 @@ the plan has no engine, or if it has many sidings and over one wagon in 128 stra
 With `--again` a trip takes about as long to work out as without, but fast pushing makes many trips. A
 million wagons at 2000 mm/s make 4.4 million on club.plan, in about 5 s and 130 MB, and 18 million on
 wide.plan, in about 100 s and 540 MB.
+
+With `stiff`, a run takes about as long to work out as without, even if every wagon is stiff.
 
 A run is much slower if thousands of wagons are rolling at once, which takes tracks of 100 m or so.
 In a level siding of 1 km, 9,000 wagons that are hauled as one cut take about a second, and
@@ -154,6 +171,15 @@ Each proof is followed by where it stops. They're all about calls that don't sto
 - What's said above of switches, room and counting holds in each pass, since the same code runs it.
   That a run ends isn't proved, and is partly checked as it runs.
 
+**Stiff wagons**
+- A reading at or under the figure isn't stiff, one that's a tenth over is, and with no figure none is.
+- When the yard tries to push, no wagon goes while a stiff one is among those that it has rolling, and
+  its ledger's entries stay as they were. A wagon that's due, with a clear crest, room and no siding
+  overfull, makes no pause, and goes exactly when no stiff one is rolling. That the yard tries in the
+  right tick, and marks the right wagons, is only tested. So are the sorter's holds.
+- What's said above of counting each wagon once holds with `stiff` too. That every hold ends isn't
+  proved, and is partly checked as it runs.
+
 **Motion**
 - The sums that find the tick of a mark, a contact or a stall give the tick that stepping would, and
   miss no contact, however brief. That's for a gap that isn't negative, and a wagon that isn't rolling
@@ -165,10 +191,11 @@ Each proof is followed by where it stops. They're all about calls that don't sto
 
 **Hidden friction**
 - Only the controller can make a reading, and only from sensor times. It has four callers. For the
-  yard, the sorter's cuts and its flights, the same times or reading and the same bookings give the
-  same hold, whatever a wagon's friction is. The timetable passes just a stored reading, the settings,
-  the route and the booked place. That the times and stored readings are the ones that the sensors
-  would give, and that a brake is then closed for as long as the controller said, are only tested.
+  yard, the sorter's cuts and its flights, the same times or reading and the same bookings close a
+  brake for the same time, whatever a wagon's friction is. Stiffness is judged from just a reading and
+  the settings. The timetable passes just a stored reading, the settings, the route and the booked
+  place. That the times and stored readings are the ones that the sensors would give, and that a brake
+  is then closed for as long as the controller said, are only tested.
 
 ### Checked as it runs
 Any of these would stop the program with an error, before there's a report. The yard only runs, and
@@ -183,6 +210,7 @@ so is only checked, with `--play` or `--at`.
   last in the siding that it's booked for. Their order between those places is only tested.
 - Each wagon stops exactly once in a trip, and only then is it entered in the account or drawn off. A
   run ends only when the train does, or at a pause.
+- In the sorter, no hold is left once all the wagons have stopped.
 - With `--again`, each pass pushes all its wagons and is smaller than the last, so the passes run out.
   That a single pass comes to an end is only tested.
 
@@ -195,8 +223,9 @@ so is only checked, with `--play` or `--at`.
 - The sorter comes to the same outcome as the yard, however the run is shared among cores. That's
   tried on generated yards with up to 600 wagons, some of them built so that wagons are often
   exactly level with a mark, and on the examples and some rare cases.
-- Those three comparisons are also made with `--again`, through all the passes.
+- Those three comparisons are also made with `--again`, through all the passes, and with `stiff`.
 - The sorter's checks stop a run that has been spoiled on purpose.
 - The quick reader of wagon lists and the report agree with plain versions of them.
 - The friction estimates, the brakes' timing, the file formats, the report and the pictures.
-- The report on a million wagons accounts for each one once, with `--again` and without.
+- The report on a million wagons accounts for each one once, with `--again`, with `stiff` and with
+  neither.
