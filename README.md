@@ -62,9 +62,10 @@ also has no room makes a pause as usual. The line under the picture ends like `h
 wagon's notes in the report end with `stiff`. With `--again`, each trip is judged afresh.
 
 The controller goes by what it measures, to the nearest tenth. So a bump between the sensors can make a
-good roller stiff, and wagons that were pushed before the reading roll on. On club.plan, with one wagon
-in twenty at 12 to 25, `stiff 12` saves about six in seven of the strays and hard couplings, and the day
-takes a fifth longer.
+good roller stiff, and wagons that were pushed before the reading roll on. A wagon that's so stiff that
+it stalls before the first sensors can be missed (see REVIEWS.md). On club.plan, with one wagon in twenty
+at 12 to 25, `stiff 12` saves about six in seven of the strays and hard couplings, and the day takes a
+fifth longer.
 
 ## The plan
 The first track begins at the crest. Lengths are in mm, a fall is in mm for each metre, and `#` begins
@@ -132,72 +133,74 @@ In a level siding of 1 km, 9,000 wagons that are hauled as one cut take about a 
 
 ## What's proved, checked and tested
 ### Proved
-Each proof is followed by where it stops. They're all about calls that don't stop with an error.
+The proofs are about runs that don't stop with an error, and cover the code that decides and counts.
+The simulation has to ask that code at the right moment, give it the wagons' true places and do as it
+says. That part is mostly just [checked as it runs](#checked-as-it-runs) or [tested](#only-tested).
+Reading the list and printing the report are only tested.
+
+As [above](#speed), the *yard* is what you watch, and the *sorter* works out the report.
 
 **Switches**
-- The yard's and the sorter's interlocks throw a switch exactly when it's set the wrong way and the
-  next wagon, even at the top speed, can't get there before the blades settle. The sorter's also needs
-  the wagon before to be clear. That they're asked in the right tick, with the true positions, is only
-  tested, and so is that the yard waits for the wagon before.
-- In any plan that's accepted, every switch has time for a wagon that has just come onto its track.
-  The sorter relies on that for the first wagon at a switch after everything has stopped.
-- On any plan, a wagon that rolls alone never beats its track's top speed, whatever its friction and
-  the brakes do. That's proved of the rule of motion, and only tested of the code that follows it.
-  For coupled wagons it isn't proved, and is checked as it runs.
+- Once one wagon is clear, a switch that's set wrongly for the next is thrown exactly when that wagon,
+  even at the track's top speed, can't get there before the blades settle. Waiting for the first to be
+  clear is proved for the sorter, and only tested for the yard.
+- In any plan that's accepted, a switch has time to be thrown for a wagon that has just come onto its
+  track.
+- Under the rule of motion, a wagon that rolls alone never beats its track's top speed, whatever its
+  friction and the brakes do. That the simulations follow that rule is only tested. The speed of coupled
+  wagons is checked as it runs.
 
 **Room**
-- The yard's ledger and the sorter's books let a wagon go exactly when it fits in its siding with all
-  those that are in it or bound for it. Their counts of the room always match their entries, and a
-  change to one wagon's entry leaves all the others as they were.
-- The sorter can't push a wagon without its books' permit, and the books are for this train and this
-  plan. That the entries match where the wagons roll is checked as the sorter runs. That the yard obeys
-  its ledger, and that a siding's room is measured rightly, are only tested.
+- A wagon is allowed to go exactly when it fits in its siding, with all those that are in it or bound
+  for it. A stray can still overfill a siding. Working out a siding's room from the plan is only tested.
+- The room that's left always matches the wagons that are booked, and changing one wagon's booking
+  changes no other's.
+- The sorter can't push a wagon without that permission. That the yard doesn't is only tested.
 
 **Every wagon once**
-- However a run is shared among cores, each wagon that was pushed is counted once, in one siding, as
-  standing or drawn off. The strays are just those that are counted in a siding that isn't their own,
-  once each and in order. A shift is only joined on where the last left the sidings. That it's the
-  siding where the wagon stopped is checked as it runs. Reading the list and printing the report are
-  only tested.
+- On any number of cores, the sorter counts each wagon that was pushed once, in one siding, as standing
+  or drawn off. That it's the siding where the wagon stopped is checked as it runs.
+- The strays are just the wagons that are counted in a siding that isn't their own, once each and in
+  order.
 
 **Passes**
-- In the sorter, each pass after the first is just the wagons that the last one's account has in a
-  wrong siding, once each and in order. At the end, each siding's count of standing and drawn off is
-  the number of wagons that the list has for it.
-- A pass's account has the number and length of each siding's own wagons that have come since it was
-  last emptied. That the next pass begins with that length, and couples against the right wagon, is
-  only tested. So are the engine's visits and their time, the names and trips in the report, and the
-  yard's passes.
-- What's said above of switches, room and counting holds in each pass, since the same code runs it.
-  That a run ends isn't proved, and is partly checked as it runs.
+- In the sorter, each pass after the first is just the strays of the last, once each and in order.
+- When the run ends, each siding's count of standing and drawn off is the number of wagons that the list
+  has for it. That it does end isn't proved, and is partly checked as it runs.
+- The rules above hold within each pass. What happens between passes is otherwise only tested: the
+  engine's visits and their time, the room that the next pass begins with, and the wagons that it couples
+  against. So are the report's list of every trip that strayed, and all of the yard's passes.
 
 **Stiff wagons**
-- A reading at or under the figure isn't stiff, one that's a tenth over is, and with no figure none is.
-- When the yard tries to push, no wagon goes while a stiff one is among those that it has rolling, and
-  its ledger's entries stay as they were. A wagon that's due, with a clear crest, room and no siding
-  overfull, makes no pause, and goes exactly when no stiff one is rolling. That the yard tries in the
-  right tick, and marks the right wagons, is only tested. So are the sorter's holds.
-- What's said above of counting each wagon once holds with `stiff` too. That every hold ends isn't
-  proved, and is partly checked as it runs.
+- A *reading* at or under the figure isn't stiff, one that's a tenth over is, and with no figure none is.
+  The reading itself can be wrong, so a stiff wagon isn't sure to be found. One that stalls and is hauled
+  past the sensors reads as just the track's fall, which is a bug that REVIEWS.md describes.
+- The yard pushes no wagon while one that it has marked stiff is rolling. A wagon that's otherwise ready
+  to go makes no pause, and goes exactly when none is.
+- The holds behind the report, which are the sorter's, are only tested, and so is marking the right
+  wagons. That every hold ends isn't proved, and is partly checked as it runs.
+- The rules above on counting each wagon once hold with `stiff` too.
 
 **Motion**
-- The sums that find the tick of a mark, a contact or a stall give the tick that stepping would, and
-  miss no contact, however brief. That's for a gap that isn't negative, and a wagon that isn't rolling
-  back at the mark. A flight's sum may give no answer, and then the wagon is followed by events.
-  Choosing the marks and the wagons to ask about is only tested.
-- The yard's leap moves each cut as far as its ticks would. It ends before any push, engine visit,
-  stall, opening brake, contact, sensor or end of a track. Finding what's ahead of a cut, and that
-  nothing else could happen in a tick, are only tested.
+- The sums for when a wagon passes a point, meets another or stalls give the same millisecond as going
+  one at a time would, and miss no contact, however brief. That's for wagons that don't already overlap,
+  and aren't rolling backwards.
+- When the yard skips ahead, it moves each wagon as far as going a millisecond at a time would. It stops
+  before the next wagon falls due, the engine finishes or a brake opens, and before a wagon stalls, meets
+  what's ahead, or passes a sensor or the end of a track. Finding what's ahead is only tested, and so is
+  that nothing else is skipped, such as the end of a hold.
 
 **Hidden friction**
-- Only the controller can make a reading, and only from sensor times. It has four callers. For the
-  yard, the sorter's cuts and its flights, the same times or reading and the same bookings close a
-  brake for the same time, whatever a wagon's friction is. Stiffness is judged from just a reading and
-  the settings. The timetable passes just a stored reading, the settings, the route and the booked
-  place. That the times and stored readings are the ones that the sensors would give, and that a brake
-  is then closed for as long as the controller said, are only tested.
+- The controller measures friction only from sensor times. The same readings and bookings make it choose
+  the same time for a brake, whatever a wagon's true friction is. It judges stiffness from just a reading
+  and the settings.
+- The sorter works out many readings in advance, to save time. That those are the ones that the sensors
+  would give is only tested.
 
 ### Checked as it runs
+A *cut* is one wagon or several that are coupled. A *flight* is a wagon's whole run, which the sorter
+charts in advance, and a *clearance* says that a switch has time to be thrown.
+
 Any of these would stop the program with an error, before there's a report. The yard only runs, and
 so is only checked, with `--play` or `--at`.
 - In the yard, no wagon's front reaches a moving switch, and wagons leave each track in order. A wagon
