@@ -701,3 +701,44 @@ test "watching holds doesn't change the report, and a later pass names its own s
       .any(line => line.contains("pass 2: ") and line.ends_with("held behind w4"))
   })
 }
+
+const long_brake = """
+  track hill length 450 fall 55 to lead
+  track lead length 800 fall 30 brake 600 to coal oil
+  siding coal length 1500 fall 2
+  siding oil length 1500 fall 2
+  """
+
+test "a long brake on a slope couples a wagon at about the aim" with scenarios {
+  set_time_limit(120s)
+  with_tool(() => {
+    write_file("yard", "grip {each(150, 500)}\n{long_brake}")
+    for tenths in 40..=90 {
+      write_file("day", "a to oil length 100 friction {tenths / 10}.{tenths % 10}")
+      report = run_command("yard day").stdout
+      expect report.lines()[1].words().get(3)?.to_int() is some(speed) and 35 <= speed <= 70
+      expect report.ends_with("0 hard (over 100), 0 stalled.\n")
+    }
+  })
+}
+
+test "a brake that's weak enough to close at once keeps its timing" with scenarios {
+  check_report(
+    "grip 80\n{long_brake}",
+    "",
+    "a to oil length 100 friction 6",
+    """
+      wagon  for  went to  mm/s  against      friction  measured  notes
+      a      oil  oil        48  buffer stop       6.0       6.0
+
+      siding  standing  drawn off
+      coal           0          0
+      oil            1          0
+
+      No strays.
+
+      1 wagon in 0:11.2: 1 sorted, 0 astray, 0 waiting.
+      Couplings: 48 to 48 mm/s, median 48; 0 hard (over 100), 0 stalled.
+      """,
+  )
+}
