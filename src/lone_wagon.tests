@@ -1,0 +1,86 @@
+// Judges the brakes by what they do to a wagon that's alone, on plans of every kind. What's
+// possible is worked out from the wagon's true motion, and takes nothing from the controller.
+import random
+import ./motion { millimetre_per_second }
+import ./plan
+import ./train
+import ./yard { Yard }
+
+const aim = 50 * millimetre_per_second
+
+fn pick(edit rng: random.Rng, choices: [Int]) -> Int { choices[rng.below(choices.size)] }
+
+// The last brake is on the hill, on a track or in the siding, and may have another above it.
+fn lone_yard(edit rng: random.Rng) -> Yard {
+  var text = "grip {pick(edit rng, [20, 40, 80, 150, 500])}\n"
+  if rng.below(6) > 0 {
+    brake = if rng.below(4) == 0 { "brake 150" } else { "" }
+    text.add("track hill length {300 + rng.below(400)} fall {20 + rng.below(50)} {brake} to last\n")
+  }
+
+  brake_mm = pick(edit rng, [50, 150, 300, 600, 1000])
+  if rng.below(3) == 0 {
+    length = 220 + brake_mm + rng.below(1500)
+    text.add("siding last length {length} fall {2 + rng.below(12)} brake {brake_mm}\n")
+  } else {
+    length = 121 + brake_mm + rng.below(300)
+    text.add("track last length {length} fall {rng.below(80)} brake {brake_mm} to end\n")
+    text.add("siding end length {200 + rng.below(2300)} fall {rng.below(7)}\n")
+  }
+
+  layout = plan.parse(text)
+  wagon = "a to {layout.sidings[0].name} length 100 friction {3 + rng.below(9)}.{rng.below(10)}"
+  Yard(layout, train.parse(wagon, layout))
+}
+
+// The square of the slowest that the wagon, which is now entering the brake on `track`, could reach
+// the buffer stop. It's braked all that it can be, short of being anywhere slower than the aim.
+fn gentlest_energy(yard: Yard, track: Int) -> Int {
+  (run, friction) = (yard.runs[0], Int(yard.wagons[0].friction))
+  brake_end = yard.plan.tracks[track].brake_end else panic("it has a brake")
+  braking = yard.plan.settings.grip + friction - yard.plan.tracks[track].pull
+  var energy = max(run.moved * run.moved - 2 * braking * (brake_end - run.front), aim * aim)
+  var position = brake_end
+  for below in yard.plan.tracks[track..] {
+    energy = max(energy + 2 * (below.pull - friction) * (below.end - position), aim * aim)
+    position = below.end
+  }
+
+  energy
+}
+
+fn check_last_brake(take yard: Yard) {
+  track = yard.plan.tracks.find_last_where(each => each.brake_end is not none) else panic("it has")
+  while yard.runs[0].front <= yard.plan.tracks[track].brake_start() { yard.run_until(yard.now + 1) }
+
+  measured = yard.runs[0].measured_friction.map(friction => motion.share_of(friction))
+  if yard.runs[0].has_stalled or measured != motion.share_of(yard.wagons[0].friction) { return }
+
+  // A brake works in whole ticks, so it may be out by what it takes in one.
+  grip = yard.plan.settings.grip
+  (gentlest, one_tick) = (gentlest_energy(yard, track), 2 * grip * yard.runs[0].moved)
+  var closings = 0, was_braked = false
+  while yard.runs[0].front <= (yard.plan.tracks[track].brake_end else 0) {
+    is_braked = yard.is_braked(0)
+    closings += Int(is_braked and not was_braked)
+    was_braked = is_braked
+    yard.run_until(yard.now + 1)
+    if is_braked {
+      expect yard.runs[0].moved >= aim - grip - millimetre_per_second
+    }
+  }
+
+  yard.run_to_end()
+  speed = yard.runs[0].coupling?.speed else panic("it has coupled")
+  expect closings <= 1
+  if gentlest.isqrt() <= aim * 3 / 2 { expect speed <= 2 * aim }
+  expect speed * speed <= gentlest + one_tick + 3 * aim * aim
+}
+
+test "a lone wagon couples as gently as its last brake allows, never slowed below the aim" (
+  seed: Int,
+) {
+  set_time_limit(120s)
+  var rng = random.new(seed)
+  for _ in 0..5 { check_last_brake(lone_yard(edit rng)) }
+}
