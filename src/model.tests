@@ -37,8 +37,8 @@ pub type Model {
   wagons: List<Wagon>,
   now: Int = 0,
   bodies: List<Body> = [],
-  blades: List<Blades>,       // for each track
-  brakes_open_at: List<Int>,  // likewise
+  blades: List<Blades>,              // for each track
+  closings: List<List<(Int, Int)>>,  // likewise, when each in this pass begins and ends
   next_push_at: Int = 0,
   overfull: List<Int> = [],  // sidings, in the order that they became so
   paused_for: Int? = none,
@@ -51,9 +51,9 @@ pub type Model {
 
 pub fn Model.new(take plan: Plan, take wagons: List<Wagon>, pushes_again: Bool) -> Model {
   blades = List.filled(plan.tracks.size, Blades {})
-  brakes_open_at = List.filled(plan.tracks.size, 0)
+  closings = List.filled(plan.tracks.size, List<(Int, Int)>())
   places = List.filled_by(wagons.size, place => place)
-  var model = Model { plan, wagons, blades, brakes_open_at, pushes_again, places }
+  var model = Model { plan, wagons, blades, closings, pushes_again, places }
   model.decide()
   model
 }
@@ -79,7 +79,7 @@ pub fn Model.tick(edit self) {
 // The real yard has every wagon, switch and brake just as the model has.
 pub fn Model.check_against(self, yard: Yard) {
   expect yard.now == @now and yard.runs.size == @bodies.size and yard.paused_for() == @paused_for
-  expect yard.brakes_open_at == @brakes_open_at
+  for track, brake in yard.brakes { expect brake.is_closed(@now) == @is_closed(track) }
   expect yard.held_behind() == @bodies.find_last_where(body => body.holds_the_crest())
   expect yard.engine.map(visit => (visit.siding, visit.until))
     == @engine_leaves_at.map(tick => (@fetching_from else @paused_for else -1, tick))
@@ -133,6 +133,10 @@ fn Body.track(self) -> Int { @route[@route.size - 1] }
 fn Body.holds_the_crest(self) -> Bool { @is_stiff and @stands_in is none }
 
 fn Model.tail(self, wagon: Int) -> Int { @bodies[wagon].front - @wagons[wagon].length() }
+
+fn Model.is_closed(self, track: Int) -> Bool {
+  @closings[track].any(((from, until)) => from <= @now < until)
+}
 
 fn Model.next_track(self, track: Int) -> Int? {
   match @plan.tracks[track].exit {
@@ -274,8 +278,9 @@ fn Model.pass_sensors(edit self, wagon: Int, track: Int) {
 
     siding = @bodies[wagon].bound_for
     target = @plan.tracks[@plan.sidings[siding].track].end - @booked(siding, wagon)
-    opens_at = @now + controller.hold_ticks(@plan, track, reading, siding, target)
-    @brakes_open_at[track] = max(@brakes_open_at[track], opens_at)
+    @closings[track].push(
+      (@now, @now + controller.hold_ticks(@plan, track, reading, siding, target))
+    )
   }
 }
 
@@ -350,7 +355,7 @@ fn Model.end_pass(edit self) {
       @places.push(@places[wagon])
     }
 
-    @brakes_open_at = List.filled(@plan.tracks.size, 0)
+    for edit closings in @closings { closings.clear() }
     @next_push_at = @now
   }
 }
@@ -432,7 +437,7 @@ fn Model.accelerate(edit self, group: Int) {
     if body.group != group { continue }
     track = @plan.tracks[body.track()]
     is_in_brake = track.brake_end is some(end) and track.start + 120 * mm < body.front <= end
-    if is_in_brake and @now < @brakes_open_at[body.track()] { total -= @plan.settings.grip }
+    if is_in_brake and @is_closed(body.track()) { total -= @plan.settings.grip }
     total += track.pull - @wagons[wagon].friction
     count += 1
   }

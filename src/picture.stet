@@ -104,7 +104,7 @@ fn draw_track(edit canvas: Canvas, yard: Yard, diagram: Diagram, index: Int) {
       if column > strip.from { canvas.put(column, yard_top + row, Cell { glyph: '┄' }) }
     }
 
-    is_closed = yard.now < yard.brakes_open_at[index]
+    is_closed = yard.brakes[index].is_closed(yard.now)
     for cell in cell_at(track, strip.size(), track.brake_start())..=cell_at(
       track,
       strip.size(),

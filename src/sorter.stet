@@ -10,6 +10,7 @@
 import ./account { Account, Rest, Stock }
 import ./agenda { Agenda, Event }
 import ./books { Books, Permit }
+import ./brake { Brake, Closing }
 import ./controller { SensorTime }
 import ./course { Course, ticks_to_hit, ticks_to_pass }
 import ./flight { Flight, Leg }
@@ -55,7 +56,6 @@ data Section {
   next_queues: [u32; 2] = [0; 2],  // the same for each of its branches
   lever: Lever,                    // if it has no switch, this only gives its top speed
   is_siding: Bool,
-  brake_opens_at: Int = 0,
   last_in_queue: Int = nobody,  // a wagon
   last_checked: Int = nobody,   // likewise
 }
@@ -116,6 +116,7 @@ type Sorter {
   routes: [List<Stretch>],
   timetable: read Timetable,
   sections: List<Section>,
+  brakes: List<Brake>,      // for each track, though not all have one
   brakes_open_at: Int = 0,  // the last of them
   now: Int = 0,
   agenda: Agenda = Agenda(),
@@ -163,6 +164,7 @@ fn Sorter.new(
     routes: layout.routes,
     timetable: layout.timetable,
     sections: layout.sections,
+    brakes: List.filled_by(plan.tracks.size, _ => Brake()),
     first_arrival: start.next_wagon,
     line_ends: List.filled_by(plan.sidings.size, siding => {
       LineEnd {

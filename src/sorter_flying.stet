@@ -122,7 +122,7 @@ fn Sorter.closed_brake_ahead(self, car: Int, most: Int) -> Int? {
   for leg in flight.legs[..flight.leg_count] {
     if not leg.is_braking() or not @now - start <= leg.at <= most { continue }
     track = @routes[flight.siding][leg.stretch].track
-    if @sections[track].brake_opens_at > start + leg.at { return leg.at }
+    if @brakes[track].next_closing(start + leg.at) is not none { return leg.at }
   }
 
   none
@@ -236,9 +236,9 @@ fn Sorter.leave_flight(edit self, car: Int, tick: Int) {
     if not leg.is_braking() { continue }
     is_stiff = is_stiff or leg.is_found_stiff
     @arrivals[@books.first_car() - @first_arrival + car].measure(leg.measured_friction)
-    edit opens_at = @sections[route[leg.stretch].track].brake_opens_at
-    opens_at = max(opens_at, start + leg.brake_opens_at)
-    @brakes_open_at = max(@brakes_open_at, opens_at)
+    closing = Closing { from: leg.at, until: leg.brake_opens_at }.after(start)
+    @brakes[route[leg.stretch].track].add(closing, @now)
+    @brakes_open_at = max(@brakes_open_at, closing.until)
   }
 
   stretch = route[flight.legs[last].stretch]

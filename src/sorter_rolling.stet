@@ -75,9 +75,10 @@ fn Sorter.set_brake(edit self, car: Int, third_time: SensorTime) {
   (measured_friction, is_stiff, ticks) = @cars[car].ask_controller(@plan, third_time)
   @arrival(car).measure(measured_friction)
   if is_stiff { @find_stiff(car) }
-  if ticks == 0 or @now + ticks <= @sections[track].brake_opens_at { return }
-  @sections[track].brake_opens_at = @now + ticks
-  @brakes_open_at = max(@brakes_open_at, @now + ticks)
+  if ticks == 0 { return }
+  closing = Closing { from: 0, until: ticks }
+  @brakes[track].add(closing.after(@now), @now)
+  @brakes_open_at = max(@brakes_open_at, @now + closing.until)
 
   // It also holds any cuts ahead that haven't yet left it.
   var follower = leader
@@ -106,9 +107,10 @@ fn Sorter.set_course(edit self, leader: Int) {
       is_being_timed = true
       mark = if front <= section.start { section.start } else { section.brake_start() }
       distance = min(distance, mark - front)
-    } else if front <= section.brake_end and @now < section.brake_opens_at {
-      force -= @plan.settings.grip
-      most = min(most, section.brake_opens_at - @now)
+    } else if front <= section.brake_end
+        and @brakes[@cars[car].track].next_change(@now) is some(tick) {
+      if @brakes[@cars[car].track].is_closed(@now) { force -= @plan.settings.grip }
+      most = min(most, tick - @now)
       distance = min(distance, section.brake_end - front)
     } else {
       distance = min(distance, @end_of_stretch(car) - front)

@@ -7,6 +7,7 @@
 // A wagon is known by its place in the train. Wagons can't overtake, so the one ahead always has a
 // lower number, and working in order means that it has always moved first. A stray that's
 // pushed again joins the end of the train, so each of its trips has a number of its own.
+import ./brake { Brake, Closing }
 import ./controller { SensorTime }
 import ./ledger { Ledger }
 import ./motion { stepped }
@@ -72,8 +73,8 @@ pub type Yard {
   // For each track, the wagons that are on any part of it, first to last. The first is the next
   // for its switch.
   pub readonly queues: List<Deque<Int>>,
-  pub readonly switches: List<Switch>,     // for each track, though not all have one
-  pub readonly brakes_open_at: List<Int>,  // likewise
+  pub readonly switches: List<Switch>,  // for each track, though not all have one
+  pub readonly brakes: List<Brake>,     // likewise
   next_push_at: Int = 0,
   fouled: List<Int> = [],  // sidings that are booked beyond their entrance
   pub readonly pauses: List<Pause> = [],
@@ -93,7 +94,7 @@ pub fn Yard.new(take plan: Plan, take train: Train, pushes_again: Bool = false) 
 
   queues = List.filled_by(plan.tracks.size, _ => Deque<Int>())
   switches = List.filled(plan.tracks.size, Switch())
-  brakes_open_at = List.filled(plan.tracks.size, 0)
+  brakes = List.filled(plan.tracks.size, Brake())
   var yard = Yard {
     plan,
     wagons,
@@ -101,7 +102,7 @@ pub fn Yard.new(take plan: Plan, take train: Train, pushes_again: Bool = false) 
     ledger,
     queues,
     switches,
-    brakes_open_at,
+    brakes,
     pushes_again,
   }
 

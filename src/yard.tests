@@ -249,12 +249,13 @@ test "the engine fetches a stray, the others close up, and the stray is pushed a
   expect yard.runs[3].pushed_at == yard.coupling(2).tick + 5000 and yard.pauses.is_empty()
 }
 
-test "a brake that the last pass left closed is open for the next" {
+test "a brake that the last pass left closed, or due to close, is open for the next" {
   var yard = yard_of("push 500\nengine 1\n{fork}", "b:5 a:5", pushes_again: true)
-  yard.brakes_open_at.fill(1_000_000)
+  closing = Closing { from: each(0, 900_000), until: 1_000_000 }
+  for edit brake in yard.brakes { brake.add(closing, 0) }
   while yard.pass() == 1 { yard.tick() }
 
-  expect yard.brakes_open_at.all(tick => tick <= yard.now)
+  expect yard.brakes.all(brake => brake.next_closing(yard.now) is none)
 }
 
 test "a rough yard that pushes its strays again agrees with the plain model" (seed: Int) {

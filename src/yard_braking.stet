@@ -3,10 +3,14 @@ part of yard
 
 // A closed brake holds any wagon whose front is in it, and not just the one that it was timed for.
 pub fn Yard.is_braked(self, wagon: Int) -> Bool {
+  @is_in_brake(wagon) and @brakes[@runs[wagon].track].is_closed(@now)
+}
+
+fn Yard.is_in_brake(self, wagon: Int) -> Bool {
   run = @runs[wagon]
   track = @plan.tracks[run.track]
   brake_end = track.brake_end else return false
-  @now < @brakes_open_at[run.track] and track.brake_start() < run.front <= brake_end
+  track.brake_start() < run.front <= brake_end
 }
 
 // Records the sensors on the wagon's track that its front has passed in this tick.
@@ -31,7 +35,7 @@ fn Yard.set_brake(edit self, wagon: Int) {
   (measured_friction, is_stiff, ticks) = @ask_controller(wagon)
   @runs[wagon].measured_friction = measured_friction
   if is_stiff { @runs[wagon].is_stiff = true }
-  @brakes_open_at[track] = max(@brakes_open_at[track], @now + ticks)
+  @brakes[track].add(Closing { from: 0, until: ticks }.after(@now), @now)
 }
 
 // What the controller makes of a wagon at a brake's last sensor: its friction, whether that's

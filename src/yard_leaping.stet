@@ -23,8 +23,8 @@ fn Yard.quiet_ticks(self, most: Int) -> Int {
   ticks
 }
 
-// Whether a cut goes this many ticks without stalling, being let go by a brake, passing a mark or
-// hitting what's ahead of it.
+// Whether a cut goes this many ticks without stalling, being caught or let go by a brake, passing a
+// mark or hitting what's ahead of it.
 spec fn Yard.rolls_quietly(self, cut: Cut, ticks: Int) -> Bool {
   every tick in 1..=ticks {
     (cut.acceleration >= 0 or cut.speed + cut.acceleration * (tick + 1) >= stall_speed)
@@ -37,7 +37,7 @@ spec fn Yard.passes_nothing(self, cut: Cut, ticks: Int) -> Bool {
   every wagon in cut.wagons {
     (if @quiet_distance(wagon) returns distance {
       stepped(cut.speed, cut.acceleration, ticks) <= distance
-    }) and (if @brake_opens_on(wagon) returns some(tick) { @now + ticks < tick })
+    }) and (if @brake_changes_on(wagon) returns some(tick) { @now + ticks < tick })
   }
 }
 
@@ -58,11 +58,11 @@ fn Yard.quiet_ticks_of(self, cut: Cut, most: Int) -> Int {
     invariant ticks <= most
     invariant every earlier in cut.wagons[..index] {
       (if @quiet_distance(earlier) returns quiet { distance <= quiet })
-        and (if @brake_opens_on(earlier) returns some(tick) { @now + ticks < tick })
+        and (if @brake_changes_on(earlier) returns some(tick) { @now + ticks < tick })
     }
 
     distance = min(distance, @quiet_distance(wagon))
-    if @brake_opens_on(wagon) is some(tick) { ticks = min(ticks, @ticks_before(tick)) }
+    if @brake_changes_on(wagon) is some(tick) { ticks = min(ticks, @ticks_before(tick)) }
   }
 
   // A stall is noticed in the tick before it would happen.
@@ -76,9 +76,9 @@ fn Yard.quiet_ticks_of(self, cut: Cut, most: Int) -> Int {
   at_most(ticks, ahead.gap, cut.speed - ahead.speed, cut.acceleration - ahead.acceleration)
 }
 
-// When the brake that's holding a wagon will open.
-fn Yard.brake_opens_on(self, wagon: Int) -> Int? {
-  if @is_braked(wagon) { @brakes_open_at[@runs[wagon].track] } else { none }
+// When the brake that a wagon is in may next close or open.
+fn Yard.brake_changes_on(self, wagon: Int) -> Int? {
+  if @is_in_brake(wagon) { @brakes[@runs[wagon].track].next_change(@now) } else { none }
 }
 
 // How far off the thing ahead of a cut is, and how that's moving.

@@ -55,6 +55,6 @@ fn Yard.begin_pass(edit self, strays: [Int]) {
     @ledger.add_waiting(wagon.length(), wagon.destination)
   }
 
-  @brakes_open_at.fill(0)
+  @brakes.fill(Brake())
   @next_push_at = @now
 }
