@@ -4,6 +4,8 @@
 // The ticks from..until.
 pub data Closing { from: Int, until: Int }
 
+pub inline fn Closing.empty() -> Closing { Closing { from: 0, until: 0 } }
+
 pub inline fn Closing.is_empty(self) -> Bool { @until <= @from }
 
 // The same closing, if its ticks were counted from `tick`.

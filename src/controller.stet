@@ -1,7 +1,8 @@
-// Works out how long to close a brake, and whether a wagon is stiff. It knows the plan, the
+// Works out when to close a brake, and whether a wagon is stiff. It knows the plan, the
 // bookings and what the sensors saw. It's never given a wagon, and a reading can only be made from
 // the sensors' times, so it can't be handed the true friction in place of that. main.stet lists
 // those that may call it.
+import ./brake { Closing }
 import ./motion { highest_friction }
 import ./plan { Plan, Settings, sensor_spacing }
 import ./route { Stretch }
@@ -10,13 +11,20 @@ import ./route { Stretch }
 // enough to stall the odd wagon short of its place.
 const clock_step = 4
 
+// A friction that reads right to the nearest tenth may be out by this much.
+const reading_error = motion.pull_of(0.1).ceil_div(2)
+
 // When a wagon's front passed a sensor.
 pub type SensorTime { micros: Int }
 
 pub inline fn SensorTime.not_yet() -> SensorTime { SensorTime { micros: 0 } }
 
 // What the sensors make of a wagon, as it passes the last of them.
-pub type Reading { speed: Int, pub readonly friction: Int }
+pub type Reading {
+  speed: Int,
+  pub readonly friction: Int,
+  past_mid_tick: Int = 0,  // when that was, in microseconds from the middle of its tick
+}
 
 pub inline fn Reading.not_yet() -> Reading { Reading { speed: 0, friction: 0 } }
 
@@ -41,7 +49,11 @@ pub inline fn measure(passed: [SensorTime; 3], pull: Int) -> Reading {
 
   // A bump between the sensors can suggest a friction that no wagon has.
   friction = (pull - acceleration).clamp(0, motion.pull_of(highest_friction))
-  Reading { speed: second_speed + (pull - friction) * (times[2] - times[1]) / 2000, friction }
+  Reading {
+    speed: second_speed + (pull - friction) * (times[2] - times[1]) / 2000,
+    friction,
+    past_mid_tick: times[2].floor_mod(1000) - 500,
+  }
 }
 
 // A reading is judged to the nearest tenth, as it's reported. Otherwise the sensors' least error
@@ -58,17 +70,17 @@ pub inline fn is_stiff(wagon: Reading, settings: Settings) -> Bool {
   settings.stiff_over is some(figure) and motion.share_of(wagon.friction) > figure
 }
 
-// How long to close a track's brake on a wagon that's entering it, so that it reaches the position
-// `target`, on the way to `siding`, at the coupling speed.
-pub fn hold_ticks(plan: Plan, track: Int, wagon: Reading, siding: Int, target: Int) -> Int {
+// When to close a track's brake on a wagon that's entering it, so that it reaches the position
+// `target`, on the way to `siding`, at the coupling speed. The ticks count from the reading's.
+pub fn time_brake(plan: Plan, track: Int, wagon: Reading, siding: Int, target: Int) -> Closing {
   layout = plan.tracks[track]
   brake_end = layout.brake_end else panic("only a track with a brake has sensors")
   surplus = surplus_energy(plan, track, wagon, siding, target)
-  ticks_to_shed(surplus, wagon, layout.pull, brake_end - layout.brake_start(), plan.settings)
+  closing_to_shed(surplus, wagon, layout.pull, brake_end - layout.brake_start(), plan.settings)
 }
 
-// How long a brake is closed, and the energy that it's to take.
-pub type Hold { pub readonly ticks: Int, surplus: Int }
+// When a brake is closed, and the energy that it's to take.
+pub type Hold { pub readonly closing: Closing, surplus: Int }
 
 // The same, for the brake at the start of what's left of a route. `known` is an answer for the same
 // brake and reading, which often does for another target too.
@@ -83,28 +95,105 @@ pub inline fn hold_on(
   if known is some(hold) and hold.surplus == surplus { return hold }
 
   brake_length = route[0].brake_end - route[0].brake_start()
-  Hold { ticks: ticks_to_shed(surplus, wagon, route[0].pull, brake_length, settings), surplus }
+  Hold { closing: closing_to_shed(surplus, wagon, route[0].pull, brake_length, settings), surplus }
 }
 
-inline fn ticks_to_shed(
+// The brake closes at once, unless the wagon would be down to the coupling speed too soon.
+inline fn closing_to_shed(
   surplus: Int,
   wagon: Reading,
   pull: Int,
   brake_length: Int,
   settings: Settings,
-) -> Int {
-  slowest = settings.coupling_speed
-  if surplus <= 0 or wagon.speed <= slowest { return 0 }
+) -> Closing {
+  if surplus <= 0 { return Closing.empty() }
 
+  (slowest, gain) = (settings.coupling_speed, pull - wagon.friction)
   distance = min(surplus / (2 * settings.grip), brake_length)
-  deceleration = settings.grip + wagon.friction - pull
+  deceleration = settings.grip - gain
   exit_squared = squared(wagon.speed) - 2 * deceleration * distance
+  if wagon.speed > slowest and exit_squared >= squared(slowest) {
+    return Closing { from: 0, until: ticks_over(distance, wagon.speed, exit_squared) }
+  }
 
-  // A wagon that will gain speed after the brake can't be helped by stopping it dead.
-  if exit_squared < squared(slowest) { return (wagon.speed - slowest) / deceleration }
+  // Less than a tick's braking isn't worth waiting for.
+  if gain > 0 and (wagon.speed <= slowest or exit_squared < squared(slowest - deceleration)) {
+    return late_closing(surplus, wagon, gain, brake_length, settings)
+  }
 
-  mean_speed = (wagon.speed + exit_squared.isqrt()) / 2
+  Closing { from: 0, until: ticks_to_slow(wagon.speed, slowest, deceleration) }
+}
+
+// A wagon that's gathering speed has more to lose further on. So the brake waits until slowing it
+// to the coupling speed takes all the surplus, or else does that just as the wagon leaves.
+fn late_closing(
+  surplus: Int,
+  wagon: Reading,
+  gain: Int,
+  brake_length: Int,
+  settings: Settings,
+) -> Closing {
+  spec slowing = settings.grip - gain
+
+  // Going by the reading, it never slows the wagon below the coupling speed.
+  claim if slowing > 0
+      and not result.is_empty()
+      and wagon.speed_after(result.from, gain) returns at_closing {
+    at_closing - slowing * (result.until - result.from) >= settings.coupling_speed
+  }
+
+  slowest = settings.coupling_speed
+  reach = min((squared(slowest) + surplus - squared(wagon.speed)) / (2 * gain), brake_length)
+  distance = min(wagon.braking_distance(gain, reach, settings), brake_length)
+  if distance <= 0 { return Closing.empty() }
+
+  // Rounding up leaves a little speed in hand, so that the surplus can be taken exactly.
+  var wait = wagon.longest_wait(gain, reach, settings) + 1
+
+  // With a strong brake, running out of its end costs more than opening short of that. So it allows
+  // for a wagon that rolls a little better than it read.
+  deceleration = settings.grip - gain
+  if deceleration > gain {
+    wait = min(wait, wagon.longest_wait(gain + reading_error, brake_length, settings))
+  }
+
+  speed = wagon.speed_after(wait, gain)
+  exit_squared = squared(speed) - 2 * deceleration * distance
+  ticks = if deceleration > 0 {
+    ticks_to_slow(speed, max(max(exit_squared, 0).isqrt(), slowest), deceleration)
+  } else {
+    ticks_over(distance, speed, exit_squared)
+  }
+
+  Closing { from: wait, until: wait + ticks }
+}
+
+// How far a wagon has to be braked, to be at the coupling speed when it's `reach` into the brake.
+inline fn Reading.braking_distance(self, gain: Int, reach: Int, settings: Settings) -> Int {
+  (squared(@speed) + 2 * gain * reach - squared(settings.coupling_speed)) / (2 * settings.grip)
+}
+
+// The most ticks that the brake can wait, and still do that.
+inline fn Reading.longest_wait(self, gain: Int, reach: Int, settings: Settings) -> Int {
+  unbraked = max(reach - @braking_distance(gain, reach, settings), 0)
+  micros = 2000 * unbraked / (@speed + (squared(@speed) + 2 * gain * unbraked).isqrt())
+  max(micros + @past_mid_tick, 0) / 1000
+}
+
+// How far an unbraked wagon moves in a later tick, which is its speed at the middle of that.
+inline fn Reading.speed_after(self, ticks: Int, gain: Int) -> Int {
+  @speed + gain * (1000 * ticks - @past_mid_tick) / 1000
+}
+
+inline fn ticks_over(distance: Int, speed: Int, exit_squared: Int) -> Int {
+  mean_speed = (speed + exit_squared.isqrt()) / 2
   (distance + mean_speed / 2) / mean_speed
+}
+
+inline fn ticks_to_slow(speed: Int, slowest: Int, deceleration: Int) -> Int {
+  claim if deceleration > 0 and result > 0 { speed - deceleration * result >= slowest }
+
+  max(speed - slowest, 0) / deceleration
 }
 
 // How much can be taken from the square of the wagon's speed. It has to keep enough to reach the

@@ -2,14 +2,15 @@
 //
 // Each leg of a run has to wait for a square root from the one before. So many runs are charted
 // together, a stage at a time, and the processor works on several of them at once.
+import ./brake { Closing }
 import ./controller { Hold, Reading }
 import ./course { Course }
 import ./motion { longest_roll, millimetre, stepped, travel }
 import ./plan { Plan, Settings, sensor_spacing, shortest_wagon_mm, stall_speed }
 import ./route { Stretch, too_fast }
 
-// A stretch takes one leg, or three if it has a brake, and two more mark the end.
-const most_legs = 16
+// A stretch takes one leg, or up to four if it has a brake, and two more mark the end.
+const most_legs = 20
 
 // A flight's brake is always open again by the time that its front is this far beyond it.
 const brake_overrun = 10 * millimetre
@@ -26,11 +27,16 @@ pub data Leg {
   // These are for a leg that begins at a brake's last sensor.
   is_found_stiff: Bool = false,
   measured_friction: u16 = 0,
+  brake_closes_at: i32 = 0,
   brake_opens_at: i32 = 0,
   needs_clear_mm: i32 = -1,
 }
 
-pub inline fn Leg.is_braking(self) -> Bool { @needs_clear_mm >= 0 }
+pub inline fn Leg.enters_brake(self) -> Bool { @needs_clear_mm >= 0 }
+
+pub inline fn Leg.closing(self) -> Closing {
+  Closing { from: @brake_closes_at, until: @brake_opens_at }
+}
 
 // The front of the wagon ahead has to be beyond this as the leg begins.
 pub inline fn Leg.needs_clear(self) -> Int { Int(@needs_clear_mm) * millimetre }
@@ -62,7 +68,7 @@ pub data Flight {
   stretch: Int = 0,
   is_at_brake: Bool = false,
   reading: Reading = Reading.not_yet(),
-  brake_opens_at: Int? = none,  // if that's already decided for the next brake
+  closing: Closing? = none,  // if that's already decided for the next brake
   timetable_entry: Int = 0,
 }
 
@@ -77,7 +83,7 @@ pub fn routes_of(plan: Plan) -> List<List<Stretch>> {
         stretch => not stretch.has_brake()
           or (stretch.start > 0 and stretch.end - stretch.brake_end >= one_tick)
       )
-      and stretches.size + 2 * stretches.count(stretch => stretch.has_brake()) + 2 <= most_legs
+      and stretches.size + 3 * stretches.count(stretch => stretch.has_brake()) + 2 <= most_legs
     if not is_simple { stretches.clear() }
   }
 
@@ -96,10 +102,10 @@ pub inline fn Flight.begin(edit self, course: Course, stretch: Int) {
   @resume(course, stretch, none)
 }
 
-inline fn Flight.resume(edit self, course: Course, stretch: Int, brake_opens_at: Int?) {
+inline fn Flight.resume(edit self, course: Course, stretch: Int, closing: Closing?) {
   @course = course
   @stretch = stretch
-  @brake_opens_at = brake_opens_at
+  @closing = closing
   @is_charted = false
   @comes_to_rest = false
 }
@@ -109,16 +115,16 @@ inline fn Flight.resume(edit self, course: Course, stretch: Int, brake_opens_at:
 pub fn Flight.rewind(edit self, tick: Int, decided: Int) {
   last = @leg_at(tick)
   stretch = @legs[last].stretch
-  var first = last, brake_opens_at: Int? = none
+  var first = last, closing: Closing? = none
   loop {
     leg = @legs[first]
-    if leg.is_braking() and leg.at <= decided { brake_opens_at = leg.brake_opens_at }
+    if leg.enters_brake() and leg.at <= decided { closing = leg.closing() }
     if first == 0 or @legs[first - 1].stretch != stretch { break }
     first -= 1
   }
 
   @leg_count = first
-  @resume(@legs[first].course(), stretch, brake_opens_at)
+  @resume(@legs[first].course(), stretch, closing)
 }
 
 // The last leg that has begun by this tick.
@@ -247,7 +253,7 @@ inline fn Flight.pass_sensors(edit self, stretch: Stretch) {
   @is_at_brake = true
 }
 
-// How long the controller closes the brake that a flight is at.
+// When the controller closes the brake that a flight is at.
 pub inline fn Flight.hold(self, route: [Stretch], settings: Settings) -> Hold {
   controller.hold_on(route[@stretch..], settings, @reading, @resting_place)
 }
@@ -262,28 +268,36 @@ pub proof fn friction_is_hidden(a: Flight, b: Flight, route: [Stretch], settings
 
 inline fn Flight.pass_brake(edit self, route: [Stretch], settings: Settings) {
   stretch = route[@stretch]
-  opens_at = @brake_opens_at.take() else @course.at + @hold(route, settings).ticks
+  closing = @closing.take() else @hold(route, settings).closing.after(@course.at)
+  (is_late, opens_at) = (closing.from > @course.at, closing.until)
   @is_at_brake = false
   @measured_friction = @reading.friction
   free_acceleration = @course.acceleration
-  @course.acceleration -= settings.grip
+  if not is_late { @course.acceleration -= settings.grip }
   @add_leg()
   edit leg = @legs[@leg_count - 1]
   leg.measured_friction = u16(@reading.friction)
   leg.is_found_stiff = controller.is_stiff(@reading, settings)
+  leg.brake_closes_at = i32(closing.from)
   leg.brake_opens_at = i32(min(opens_at, never_reached))
   leg.needs_clear_mm = i32((stretch.brake_end + brake_overrun) / millimetre)
+  needs_clear = leg.needs_clear()
+
+  if is_late {
+    if not @rolls_in_brake_until(closing.from, stretch) { return @give_up() }
+    @course = @course.from(closing.from)
+    @course.acceleration -= settings.grip
+    @add_leg()
+  }
 
   // Nearly always the brake opens while the wagon is still in it.
-  if opens_at - @course.at < longest_roll
-      and @course.speed_at(opens_at) >= stall_speed
-      and @course.position_at(opens_at) <= stretch.brake_end {
+  if @rolls_in_brake_until(opens_at, stretch) {
     @course = @course.from(opens_at)
   } else {
     out = passing(@course, stretch.brake_end) else return @give_up()
     late = opens_at - out.at
     if not 0 <= late < 100
-        or out.position + travel(out.speed, motion.max_acceleration, late) > leg.needs_clear() {
+        or out.position + travel(out.speed, motion.max_acceleration, late) > needs_clear {
       return @give_up()
     }
 
@@ -291,6 +305,12 @@ inline fn Flight.pass_brake(edit self, route: [Stretch], settings: Settings) {
   }
 
   @course.acceleration = free_acceleration
+}
+
+inline fn Flight.rolls_in_brake_until(self, tick: Int, stretch: Stretch) -> Bool {
+  tick - @course.at < longest_roll
+    and @course.speed_at(tick) >= stall_speed
+    and @course.position_at(tick) <= stretch.brake_end
 }
 
 inline fn Flight.roll_out(edit self, route: [Stretch]) {

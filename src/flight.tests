@@ -3,10 +3,9 @@ import ./yard { Yard }
 
 const club: [u8] = embed "../examples/club.plan"
 
-test "a flight is where a lone wagon is, in every tick" {
-  set_time_limit(120s)
-  layout = plan.parse(club.utf8_lossy())
-  friction = each("0", "4", "6", "9", "30")
+// Returns whether the flight comes to rest.
+fn check_flight(plan_text: Str, friction: Str) -> Bool {
+  layout = plan.parse(plan_text)
   var yard = Yard(layout, train.parse("a to oil length 100 friction {friction}", layout))
   siding = Int(yard.wagons[0].destination)
   var flights: List<Flight> = [
@@ -24,8 +23,26 @@ test "a flight is where a lone wagon is, in every tick" {
     expect flights[0].position_at(tick) == yard.runs[0].front
   }
 
+  expect yard.is_finished() == flights[0].comes_to_rest
+  flights[0].comes_to_rest
+}
+
+test "a flight is where a lone wagon is, in every tick" {
+  set_time_limit(120s)
+  friction = each("0", "4", "6", "9", "30")
+
   // The worst roller stalls, and that's left to the events.
-  expect flights[0].comes_to_rest == (friction != "30") and yard.is_finished() == (friction != "30")
+  expect check_flight(club.utf8_lossy(), friction) == (friction != "30")
+}
+
+test "a flight goes on through a brake that closes late" {
+  set_time_limit(120s)
+  long_brake = """
+    track hill length 450 fall 55 to lead
+    track lead length 800 fall 30 brake 600 to oil
+    siding oil length 1500 fall 2
+    """
+  expect check_flight(long_brake, each("4", "6", "8"))
 }
 
 test "flights don't go where a wagon could pass two things in a tick" {

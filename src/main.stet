@@ -24,7 +24,7 @@ claim never uses controller.measure except [
   flight.Flight.pass_sensors,
 ]
 
-claim never uses controller.hold_ticks except [yard.Yard.ask_controller, sorter.Car.ask_controller]
+claim never uses controller.time_brake except [yard.Yard.ask_controller, sorter.Car.ask_controller]
 claim never uses controller.hold_on except [flight.Flight.hold, timetable.Timetable.look_up]
 
 type PushSpeed = Int where slowest_mm_per_second <= it <= fastest_mm_per_second

@@ -643,7 +643,7 @@ test "with stiff 0, each wagon has the yard to itself" with scenarios {
 }
 
 fn braked_hill() -> Text {
-  three_sidings.replace("fall 10 brake 150", "fall 10").replace("fall 55", "fall 55 brake 100")
+  three_sidings.replace("fall 10 brake 150", "fall 10").replace("fall 55", "fall 55 brake 70")
 }
 
 test "stiff wagons are held behind in every pass, and noted for their last trips" with scenarios {
@@ -660,7 +660,7 @@ test "stiff wagons are held behind in every pass, and noted for their last trips
       wagon  for   went to  mm/s  against      friction  measured  notes
       a      milk  milk       30  buffer stop      20.0      20.0  stalled, stiff
       b      oil   oil        47  buffer stop      14.0      14.0  stiff
-      c      milk  milk       30  a                 4.0       4.0  stalled
+      c      milk  milk       49  a                 4.0       4.0
       d      coal  coal       53  buffer stop      20.0      20.0  pass 2, stiff
 
       siding  standing  drawn off
@@ -669,10 +669,10 @@ test "stiff wagons are held behind in every pass, and noted for their last trips
       milk           2          0
 
       Strays, all pushed again:
-        pass 1: d went to milk, not coal: no gap to throw the switch on lead
+        pass 1: d went to oil, not coal: no gap to throw the switch on lead
 
-      4 wagons in 0:30.4: 4 sorted, 0 astray, 0 waiting.
-      Couplings: 30 to 265 mm/s, median 47; 1 hard (over 100), 3 stalled.
+      4 wagons in 0:28.7: 4 sorted, 0 astray, 0 waiting.
+      Couplings: 30 to 53 mm/s, median 47; 0 hard (over 100), 2 stalled.
       Wagons in each pass: 4, 1.
       """,
   )

@@ -278,9 +278,8 @@ fn Model.pass_sensors(edit self, wagon: Int, track: Int) {
 
     siding = @bodies[wagon].bound_for
     target = @plan.tracks[@plan.sidings[siding].track].end - @booked(siding, wagon)
-    @closings[track].push(
-      (@now, @now + controller.hold_ticks(@plan, track, reading, siding, target))
-    )
+    closing = controller.time_brake(@plan, track, reading, siding, target)
+    @closings[track].push((@now + closing.from, @now + closing.until))
   }
 }
 

@@ -52,12 +52,12 @@ inline fn Sorter.pass_sensors(edit self, car: Int, was_at: Int, front: Int) {
 }
 
 // What the controller makes of a car at a brake's last sensor: its friction, whether that's stiff,
-// and how long to brake it.
-inline fn Car.ask_controller(self, plan: Plan, third_time: SensorTime) -> (Int, Bool, Int) {
+// and when to brake it.
+inline fn Car.ask_controller(self, plan: Plan, third_time: SensorTime) -> (Int, Bool, Closing) {
   times = [@sensor_times[0], @sensor_times[1], third_time]
   reading = controller.measure(times, plan.tracks[@track].pull)
-  ticks = controller.hold_ticks(plan, @track, reading, @siding, @resting_place)
-  (reading.friction, controller.is_stiff(reading, plan.settings), ticks)
+  closing = controller.time_brake(plan, @track, reading, @siding, @resting_place)
+  (reading.friction, controller.is_stiff(reading, plan.settings), closing)
 }
 
 // Given the same times and booking, nothing about a car's friction or its true motion changes that.
@@ -72,11 +72,10 @@ pub proof fn friction_is_hidden(a: Car, b: Car, plan: Plan, third_time: SensorTi
 
 fn Sorter.set_brake(edit self, car: Int, third_time: SensorTime) {
   (track, leader) = (@cars[car].track, @cars[car].leader)
-  (measured_friction, is_stiff, ticks) = @cars[car].ask_controller(@plan, third_time)
+  (measured_friction, is_stiff, closing) = @cars[car].ask_controller(@plan, third_time)
   @arrival(car).measure(measured_friction)
   if is_stiff { @find_stiff(car) }
-  if ticks == 0 { return }
-  closing = Closing { from: 0, until: ticks }
+  if closing.is_empty() { return }
   @brakes[track].add(closing.after(@now), @now)
   @brakes_open_at = max(@brakes_open_at, @now + closing.until)
 

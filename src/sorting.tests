@@ -168,6 +168,38 @@ fn add_likely_track(edit rng: random.Rng, edit text: Text, name: Str, depth: Int
   add_likely_track(edit rng, edit text, "{name}r", rng.below(depth))
 }
 
+// Long brakes on slopes, which mostly close late, and often have several wagons in them.
+fn sloping_yard(seed: Int, wagon_count: Int) -> Yard {
+  var rng = random.new(seed)
+  var text = "push {15 + rng.below(pick(edit rng, [40, 300]))}\nthrow {1 + rng.below(60)}\n"
+  text.add("grip {pick(edit rng, [40, 150, 500])}\naim {pick(edit rng, [10, 50, 50, 400])}\n")
+  text.add("cruise {pick(edit rng, [100, 450])}\nengine 1\n")
+  text.add("track hill length {300 + rng.below(300)} fall {30 + rng.below(30)} to t\n")
+  add_sloping_track(edit rng, edit text, "t", rng.below(4))
+  layout = plan.parse(text)
+  Yard(layout, train.make_up(wagon_count, seed, layout))
+}
+
+fn add_sloping_track(edit rng: random.Rng, edit text: Text, name: Str, depth: Int) {
+  brake_mm = pick(edit rng, [150, 600, 1500])
+  brake = if rng.below(4) == 0 { "" } else { "brake {brake_mm}" }
+  if depth == 0 {
+    length = brake_mm + 300 + rng.below(1500)
+    text.add("siding {name} length {length} fall {pick(edit rng, [2, 6, 12])} {brake}\n")
+    return
+  }
+
+  layout = "length {brake_mm + 200 + rng.below(200)} fall {pick(edit rng, [6, 10, 30])} {brake}"
+  text.add("track {name} {layout} to {name}l {name}r\n")
+  add_sloping_track(edit rng, edit text, "{name}l", depth - 1)
+  add_sloping_track(edit rng, edit text, "{name}r", rng.below(depth))
+}
+
+test "brakes that close late come to the same as when they're watched" (seed: Int, tuning: u8) {
+  set_time_limit(120s)
+  check_against_yard(sloping_yard(seed, 80), small_tuning(tuning))
+}
+
 // Long enough for many bursts, for lanes to be forecast and mended, and for rare meetings.
 test "a long train comes to the same as when it's watched" (seed: Int, tuning: u8) {
   set_time_limit(120s)

@@ -1,8 +1,9 @@
 // Flights as far as their last brakes, charted once for a whole run.
 //
 // Up to its first brake a flight depends only on the wagon's friction and the shape of its route,
-// and up to the next only on those and on how long the first was closed. There are few enough such
+// and up to the next only on those and on when the first was closed. There are few enough such
 // beginnings to chart all that a long train will need, and then most of a flight is only looked up.
+import ./brake { Closing }
 import ./controller { Hold, Reading }
 import ./course { Course }
 import ./flight { Flight, Leg }
@@ -22,8 +23,8 @@ data Entry {
   course: Course,
   reading: Reading,
   stretch: u8,
-  // The entries that follow, for holds of `least_hold` ticks and up.
-  least_hold: i32 = 0,
+  // The entries that follow, for this closing and for those that only end later.
+  shortest: Closing = Closing.empty(),
   later: (u32, u32) = (0, 0),
   usual_hold: Hold? = none,  // for a full siding
 }
@@ -101,16 +102,17 @@ fn Timetable.add_first(
   holds = [buffer, buffer - plan.sidings[siding].room].map(
     target => Flight { ..first, resting_place: target }.hold(route, plan.settings)
   )
-  count = (holds[1].ticks - holds[0].ticks + 1).clamp(0, budget - @entries.size)
+  shortest = holds[0].closing.after(first.course.at)
+  count = (holds[1].closing.until - holds[0].closing.until + 1).clamp(0, budget - @entries.size)
   if edit @entries[index] is some(entry) {
-    entry.least_hold = i32(holds[0].ticks)
+    entry.shortest = shortest
     entry.usual_hold = holds[1]
     entry.later = (u32(index + 1), u32(index + 1 + count))
   }
 
-  for hold in holds[0].ticks..holds[0].ticks + count {
+  for until in shortest.until..shortest.until + count {
     var next = copy first
-    next.brake_opens_at = next.course.at + hold
+    next.closing = Closing { ..shortest, until }
     next.chart_to_next_brake(route, plan.settings)
     if next.is_at_brake { @add(next, first.leg_count) } else { @entries.push(none) }
   }
@@ -163,18 +165,20 @@ pub fn Timetable.look_up(
       each.resting_place,
       first.usual_hold,
     )
-    each.brake_opens_at = first.course.at + hold.ticks
+    each.closing = hold.closing.after(first.course.at)
     each.timetable_entry = index
   }
 
   for edit each in flights {
-    opens_at = each.brake_opens_at else continue
+    closing = each.closing else continue
     first = @entries[each.timetable_entry] else continue
     @apply(first, edit each)
-    later = first.later.0 + (opens_at - first.course.at - first.least_hold)
+    if closing.from != first.shortest.from { continue }
+
+    later = first.later.0 + (closing.until - first.shortest.until)
     if first.later.0 <= later < first.later.1 and @entries[later] is some(second) {
       @apply(second, edit each)
-      each.brake_opens_at = none
+      each.closing = none
     }
   }
 }

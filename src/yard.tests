@@ -176,6 +176,24 @@ fn check_against_model(take yard: Yard) -> Yard {
   yard
 }
 
+test "a brake closes once for each wagon, and holds another that's in it then" {
+  long_brake = """
+    push 100
+    track hill length 450 fall 55 to lead
+    track lead length 2200 fall 30 brake 2000 to a
+    siding a length 1500 fall 2
+    """
+  var yard = yard_of(long_brake, "a:6 a:6"), changes = List<(Bool, Bool)>()
+  _ = check_against_model(yard)
+  while not yard.is_finished() {
+    yard.tick()
+    changes.push((yard.is_braked(0), yard.runs.size > 1 and yard.is_braked(1)))
+  }
+
+  changes.dedup()
+  expect changes == [(false, false), (true, true), (false, false), (true, true), (false, false)]
+}
+
 test "a rough yard agrees with the plain model, and keeps the rules" (seed: Int) {
   set_time_limit(120s)
   _ = check_against_model(rough_yard(seed, 8))

@@ -32,20 +32,20 @@ fn Yard.pass_sensors(edit self, wagon: Int) {
 
 fn Yard.set_brake(edit self, wagon: Int) {
   track = @runs[wagon].track
-  (measured_friction, is_stiff, ticks) = @ask_controller(wagon)
+  (measured_friction, is_stiff, closing) = @ask_controller(wagon)
   @runs[wagon].measured_friction = measured_friction
   if is_stiff { @runs[wagon].is_stiff = true }
-  @brakes[track].add(Closing { from: 0, until: ticks }.after(@now), @now)
+  @brakes[track].add(closing.after(@now), @now)
 }
 
 // What the controller makes of a wagon at a brake's last sensor: its friction, whether that's
-// stiff, and how long to brake it.
-fn Yard.ask_controller(self, wagon: Int) -> (Int, Bool, Int) {
+// stiff, and when to brake it.
+fn Yard.ask_controller(self, wagon: Int) -> (Int, Bool, Closing) {
   track = @runs[wagon].track
   reading = controller.measure(@runs[wagon].sensor_times, @plan.tracks[track].pull)
   siding = @ledger.entries[wagon].siding
-  ticks = controller.hold_ticks(@plan, track, reading, siding, @resting_place(wagon))
-  (reading.friction, controller.is_stiff(reading, @plan.settings), ticks)
+  closing = controller.time_brake(@plan, track, reading, siding, @resting_place(wagon))
+  (reading.friction, controller.is_stiff(reading, @plan.settings), closing)
 }
 
 // Given the same times and bookings, nothing about any wagon's friction or true motion changes
