@@ -16,6 +16,8 @@ There are none.
    and counted once. It ends because the first wagon of a pass never strays.
 9. Rules 1 to 7 hold in every pass.
 10. Every hold behind a stiff wagon ends, and no wagon is lost or counted twice because of one.
+11. At the default aim, a lone wagon that's rightly measured couples gently if its last brake can
+    manage that.
 
 ## Other rules that a user would notice
 - All wagons weigh the same. Slopes, sensors and brakes act at a wagon's front.
@@ -27,7 +29,12 @@ There are none.
   emptied.
 - A wagon stalls below 5 mm/s, and is hauled at 30 mm/s until it couples or the slope takes it again.
   It's reported as stalled.
-- A closed brake holds every wagon that's in it. It's never timed to slow one below the `aim` speed.
+- A brake closes at most once for each wagon, and holds every wagon that's in it then. It's never timed
+  to slow its own wagon below the `aim` speed, to within a millisecond's braking.
+- It closes as the wagon enters, unless the wagon would be down to the aim too soon and gather speed
+  again. It then closes at the first moment that does the job. If none meets the aim or the cruising
+  speed, the wagon leaves the brake at the aim, or as near that as the brake can bring it.
+- A closing goes ahead as it was timed, even if its wagon has been bumped or has left by then.
 - Wagons go in order, so one that has no room holds up those behind it.
 - During a pass the engine comes only in a pause, once every wagon has stopped, and takes all of one
   siding. With `--again`, the strays among them wait for the next pass, and don't count as drawn off.
@@ -47,7 +54,7 @@ With `--again`:
 - A visit removes just the strays, also those that stand back over the switches. The siding's own
   wagons close up against the buffer stop, in their order, and that isn't a coupling.
 - The next pass is the last one's strays, in the list's order. It begins as the last visit ends, with
-  every brake open and its first wagon due at once. There's no limit on passes.
+  every brake open, none due to close, and its first wagon due at once. There's no limit on passes.
 - A wagon's line in the report tells of its last trip, and the sidings' table and the totals count it
   once. The strays, the couplings and the pauses are those of every trip.
 - A visit's strays stay in the picture, where they stopped, until it ends. Until the next pass begins,
