@@ -742,3 +742,33 @@ test "a brake that's weak enough to close at once keeps its timing" with scenari
       """,
   )
 }
+
+test "measured shows the last brake that a wagon wasn't hauled past, or else nothing"
+    with scenarios {
+  check_report(
+    club,
+    "--push 10",
+    """
+      a to oil length 200 friction 25
+      b to grain length 100 friction 52
+      """,
+    """
+      wagon  for    went to  mm/s  against      friction  measured  notes
+      a      oil    oil        30  buffer stop      25.0      25.0  stalled
+      b      grain  grain      30  buffer stop      52.0         -  stalled
+
+      siding  standing  drawn off
+      coal           0          0
+      timber         0          0
+      oil            1          0
+      steel          0          0
+      milk           0          0
+      grain          1          0
+
+      No strays.
+
+      2 wagons in 1:41.1: 2 sorted, 0 astray, 0 waiting.
+      Couplings: 30 to 30 mm/s, median 30; 0 hard (over 100), 2 stalled.
+      """,
+  )
+}
