@@ -11,7 +11,7 @@ const aim = 50 * millimetre_per_second
 fn pick(edit rng: random.Rng, choices: [Int]) -> Int { choices[rng.below(choices.size)] }
 
 // The last brake is on the hill, on a track or in the siding, and may have another above it.
-fn lone_yard(edit rng: random.Rng) -> Yard {
+fn lone_yard(edit rng: random.Rng, highest_friction: Int) -> Yard {
   var text = "grip {pick(edit rng, [20, 40, 80, 150, 500])}\n"
   if rng.below(6) > 0 {
     brake = if rng.below(4) == 0 { "brake 150" } else { "" }
@@ -29,7 +29,8 @@ fn lone_yard(edit rng: random.Rng) -> Yard {
   }
 
   layout = plan.parse(text)
-  wagon = "a to {layout.sidings[0].name} length 100 friction {3 + rng.below(9)}.{rng.below(10)}"
+  friction = "{3 + rng.below(highest_friction - 3)}.{rng.below(10)}"
+  wagon = "a to {layout.sidings[0].name} length 100 friction {friction}"
   Yard(layout, train.parse(wagon, layout))
 }
 
@@ -82,5 +83,19 @@ test "a lone wagon couples as gently as its last brake allows, never slowed belo
 ) {
   set_time_limit(120s)
   var rng = random.new(seed)
-  for _ in 0..5 { check_last_brake(lone_yard(edit rng)) }
+  for _ in 0..5 { check_last_brake(lone_yard(edit rng, 12)) }
+}
+
+test "a lone wagon is measured at its own friction or not at all, and only a stall prevents it" (
+  seed: Int,
+) {
+  var rng = random.new(seed)
+  var yard = lone_yard(edit rng, pick(edit rng, [30, 80, 200]))
+  yard.run_to_end()
+  measured = yard.runs[0].measured_friction else {
+    expect yard.runs[0].has_stalled
+    return
+  }
+
+  expect (measured - yard.wagons[0].friction).abs() <= motion.pull_of(1)
 }

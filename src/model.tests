@@ -25,6 +25,8 @@ data Body {
   sensor_times: [SensorTime; 3] = [SensorTime.not_yet(); 3],
   stands_in: Int? = none,
   is_hauled: Bool = false,
+  last_hauled_from: Int = -1,
+  measured_friction: Int? = none,
   is_stiff: Bool = false,
   is_gone: Bool = false,
   coupled: (Int, Int)? = none,  // the tick and the speed
@@ -91,7 +93,7 @@ pub fn Model.check_against(self, yard: Yard) {
   for wagon, body in @bodies {
     run = yard.runs[wagon]
     expect run.front == body.front and run.stray_cause == body.stray_cause
-    expect run.is_stiff == body.is_stiff
+    expect run.measured_friction == body.measured_friction and run.is_stiff == body.is_stiff
     expect run.coupling.map(coupling => (coupling.tick, coupling.speed)) == body.coupled
     expect yard.ledger.entries[wagon].siding == body.bound_for
   }
@@ -271,9 +273,13 @@ fn Model.pass_sensors(edit self, wagon: Int, track: Int) {
       controller.sensor_time(@now, place - was_at, front - was_at)
     if sensor < 2 { continue }
 
+    // A wagon that was hauled beyond the first sensor isn't measured, but is braked all the same.
     reading = controller.measure(@bodies[wagon].sensor_times, @plan.tracks[track].pull)
-    if @plan.settings.stiff_over is some(figure) and motion.share_of(reading.friction) > figure {
-      @bodies[wagon].is_stiff = true
+    if @bodies[wagon].last_hauled_from <= @plan.tracks[track].start {
+      @bodies[wagon].measured_friction = reading.friction
+      if @plan.settings.stiff_over is some(figure) and motion.share_of(reading.friction) > figure {
+        @bodies[wagon].is_stiff = true
+      }
     }
 
     siding = @bodies[wagon].bound_for
@@ -450,6 +456,7 @@ fn Model.accelerate(edit self, group: Int) {
       body.speed = 30 * mm_per_second
     }
 
+    if body.is_hauled { body.last_hauled_from = body.front }
     body.acceleration = if body.is_hauled { 0 } else { force }
   }
 }
