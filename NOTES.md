@@ -35,6 +35,9 @@ There are none.
   again. It then closes at the first moment that does the job. If none meets the aim or the cruising
   speed, the wagon leaves the brake at the aim, or as near that as the brake can bring it.
 - A closing goes ahead as it was timed, even if its wagon has been bumped or has left by then.
+- A brake doesn't measure a wagon that's hauled anywhere between its first and last sensors, though it's
+  still timed from them. Being hauled just up to the first doesn't count. The report's `measured` is from
+  the last brake that did measure the wagon on that trip, or is `-`.
 - Wagons go in order, so one that has no room holds up those behind it.
 - During a pass the engine comes only in a pause, once every wagon has stopped, and takes all of one
   siding. With `--again`, the strays among them wait for the next pass, and don't count as drawn off.

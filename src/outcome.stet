@@ -53,7 +53,7 @@ pub fn Arrival.has_stalled(self) -> Bool { @details & stalled_bit != 0 }
 
 pub fn Arrival.is_stiff(self) -> Bool { @details & stiff_bit != 0 }
 
-// At the last brake that it passed.
+// At the last brake that measured it.
 pub fn Arrival.measured_friction(self) -> PerMille? {
   tenths_from_one = Int(@details >> friction_shift)
   if tenths_from_one == 0 { none } else { PerMille.units(tenths_from_one - 1) }

@@ -78,8 +78,9 @@ data Car {
   mode: Mode = :landed,
   flight_start: Int,
   sensor_times: [SensorTime; 2] = [SensorTime.not_yet(); 2],
-  leader: Int,       // the first car of its cut
-  setback: Int = 0,  // from the leader's front to its own
+  was_hauled: Bool = false,  // since the first of those sensors
+  leader: Int,               // the first car of its cut
+  setback: Int = 0,          // from the leader's front to its own
   next_in_cut: Int = nobody,
   moved: Int = 0,  // in the tick in which its cut was last bumped
   cut: Cut,        // this has no meaning once it's not a leader

@@ -47,6 +47,7 @@ inline fn Sorter.pass_sensors(edit self, car: Int, was_at: Int, front: Int) {
     if not 0 <= reached < moved { continue }
 
     time = controller.sensor_time(@now, reached, moved)
+    if sensor == 0 { @cars[car].was_hauled = false }
     if sensor < 2 { @cars[car].sensor_times[sensor] = time } else { @set_brake(car, time) }
   }
 }
@@ -73,8 +74,13 @@ pub proof fn friction_is_hidden(a: Car, b: Car, plan: Plan, third_time: SensorTi
 fn Sorter.set_brake(edit self, car: Int, third_time: SensorTime) {
   (track, leader) = (@cars[car].track, @cars[car].leader)
   (measured_friction, is_stiff, closing) = @cars[car].ask_controller(@plan, third_time)
-  @arrival(car).measure(measured_friction)
-  if is_stiff { @find_stiff(car) }
+
+  // The times of a car that was hauled tell of the chain, and not of its friction.
+  if not @cars[car].was_hauled {
+    @arrival(car).measure(measured_friction)
+    if is_stiff { @find_stiff(car) }
+  }
+
   if closing.is_empty() { return }
   @brakes[track].add(closing.after(@now), @now)
   @brakes_open_at = max(@brakes_open_at, @now + closing.until)
@@ -127,7 +133,7 @@ fn Sorter.set_course(edit self, leader: Int) {
   @look_ahead(leader)
   edit cut = @cars[leader].cut
   cut.due = @now + ticks_to_event(course, cut.watch, distance, most)
-  if is_being_timed { @foresee_second_sensor(leader) }
+  if is_being_timed { @time_cars(leader) }
   @schedule(leader)
   @tell_watcher(leader)
 }
@@ -183,13 +189,15 @@ inline fn ticks_to_event(course: Course, watch: Watch, distance: Int, most: Int)
   ticks - Int(not is_too_late and motion.travel(speed, acceleration, ticks) > to_last_chance)
 }
 
-// The second sensor changes nothing, so its time is worked out in advance and needs no event. If
-// the course changes first, it's worked out again.
-inline fn Sorter.foresee_second_sensor(edit self, leader: Int) {
+// Notes what a cut's new course means for the sensors. The second changes nothing, so its time is
+// worked out in advance and needs no event. If the course changes first, it's worked out again.
+inline fn Sorter.time_cars(edit self, leader: Int) {
   course = @cars[leader].cut.course
+  is_hauled = @cars[leader].cut.hauled_until > @now
   var car = leader
   while car != nobody {
     edit wagon = @cars[car]
+    if is_hauled { wagon.was_hauled = true }
     section = @sections[wagon.track]
     leader_at_sensor = section.start + sensor_spacing + wagon.setback
     if section.has_brake() and course.position <= leader_at_sensor {

@@ -38,7 +38,8 @@ pub data Run {
   ahead: Int? = none,  // the wagon before it in its track's queue, when it joined
   leader: Int,         // the first wagon of its cut
   sensor_times: [SensorTime; 3] = [SensorTime.not_yet(); 3],
-  measured_friction: Int? = none,  // at the last brake
+  was_hauled: Bool = false,        // since it last passed a brake's first sensor
+  measured_friction: Int? = none,  // at the last brake that measured it
   is_stiff: Bool = false,          // by the reading at any brake
   coupling: Coupling? = none,
   has_stalled: Bool = false,

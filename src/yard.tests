@@ -330,10 +330,21 @@ test "a wagon that's exactly at the figure isn't stiff, and one that's never mea
   expect sorted("stiff 12\n{fork}", "a:40").stiff_ones() == [false]
 }
 
-test "a stiff wagon stays so, though a later brake measures less while it's hauled" {
+fn Yard.measured(self, wagon: Int) -> motion.PerMille? {
+  @runs[wagon].measured_friction.map(friction => motion.share_of(friction))
+}
+
+test "a stiff wagon stays so, and keeps its measurement, when it's hauled past a later brake" {
   yard = sorted("stiff 12\n{club_plan()}", "oil:26 coal:5")
-  expect yard.runs[0].measured_friction.map(friction => motion.share_of(friction)) == 3.0
+  expect yard.measured(0) == 26.0
   expect yard.runs[0].is_stiff and yard.runs[1].pushed_at == yard.coupling(0).tick
+}
+
+test "a wagon that's hauled just up to the first sensor is measured, and no further" {
+  (fall, measured) = each(("20.1", true), ("20", false))
+  flat_hill = "track hill length 200 fall 0 to a\nsiding a length 600 fall {fall} brake 100"
+  yard = check_against_model(yard_of(flat_hill, "a:20"))
+  expect yard.runs[0].has_stalled and yard.measured(0) == if measured { 20.0 } else { none }
 }
 
 test "a hold lasts until all the stiff wagons that were already rolling have stopped" {

@@ -26,6 +26,7 @@ fn Yard.pass_sensors(edit self, wagon: Int) {
     if not 0 <= reached < moved { continue }
 
     @runs[wagon].sensor_times[sensor] = controller.sensor_time(@now, reached, moved)
+    if sensor == 0 { @runs[wagon].was_hauled = false }
     if sensor == 2 { @set_brake(wagon) }
   }
 }
@@ -33,9 +34,13 @@ fn Yard.pass_sensors(edit self, wagon: Int) {
 fn Yard.set_brake(edit self, wagon: Int) {
   track = @runs[wagon].track
   (measured_friction, is_stiff, closing) = @ask_controller(wagon)
-  @runs[wagon].measured_friction = measured_friction
-  if is_stiff { @runs[wagon].is_stiff = true }
   @brakes[track].add(closing.after(@now), @now)
+
+  // The times of a wagon that was hauled tell of the chain, and not of its friction.
+  edit run = @runs[wagon]
+  if run.was_hauled { return }
+  run.measured_friction = measured_friction
+  if is_stiff { run.is_stiff = true }
 }
 
 // What the controller makes of a wagon at a brake's last sensor: its friction, whether that's

@@ -18,6 +18,8 @@ fn Yard.work_out_forces(edit self) {
     }
 
     cut.acceleration = if cut.is_hauled { 0 } else { force }
+    if not cut.is_hauled { continue }
+    for wagon in cut.wagons { @runs[wagon].was_hauled = true }
   }
 }
 
