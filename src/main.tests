@@ -772,3 +772,95 @@ test "measured shows the last brake that a wagon wasn't hauled past, or else not
       """,
   )
 }
+
+test "a wagon that stalls before the first sensors is stiff, and the next waits" with scenarios {
+  check_report(
+    concat(["stiff 12\n", club]),
+    "--push 10",
+    """
+      a to oil length 200 friction 60
+      b to coal length 100 friction 5
+      """,
+    """
+      wagon  for   went to  mm/s  against      friction  measured  notes
+      a      oil   oil        30  buffer stop      60.0         -  stalled, stiff
+      b      coal  coal       42  buffer stop       5.0       5.0
+
+      siding  standing  drawn off
+      coal           1          0
+      timber         0          0
+      oil            1          0
+      steel          0          0
+      milk           0          0
+      grain          0          0
+
+      No strays.
+
+      2 wagons in 1:50.1: 2 sorted, 0 astray, 0 waiting.
+      Couplings: 30 to 42 mm/s, median 42; 0 hard (over 100), 1 stalled.
+      """,
+  )
+}
+
+test "a wagon that stalls unmeasured is stiff whatever the figure" with scenarios {
+  check_report(
+    concat(["stiff 100\n", club]),
+    "",
+    """
+      a to timber length 100 friction 7
+      b to oil length 100 friction 60
+      c to coal length 100 friction 5
+      d to milk length 90 friction 8
+      """,
+    """
+      wagon  for     went to  mm/s  against      friction  measured  notes
+      a      timber  timber     45  buffer stop       7.0       7.0
+      b      oil     oil        30  buffer stop      60.0         -  stalled, stiff
+      c      coal    coal       53  buffer stop       5.0       5.0
+      d      milk    milk       45  buffer stop       8.0       8.0
+
+      siding  standing  drawn off
+      coal           1          0
+      timber         1          0
+      oil            1          0
+      steel          0          0
+      milk           1          0
+      grain          0          0
+
+      No strays.
+
+      4 wagons in 1:51.6: 4 sorted, 0 astray, 0 waiting.
+      Couplings: 30 to 53 mm/s, median 45; 0 hard (over 100), 1 stalled.
+      """,
+  )
+}
+
+test "a wagon that stalls is stiff on a route with no brake" with scenarios {
+  check_report(
+    """
+      stiff 12
+      track hill length 450 fall 55 to coal oil
+      siding coal length 1500 fall 2
+      siding oil length 1500 fall 2
+      """,
+    "",
+    """
+      a to oil length 100 friction 60
+      b to coal length 100 friction 5
+      """,
+    """
+      wagon  for   went to  mm/s  against      friction  measured  notes
+      a      oil   oil        30  buffer stop      60.0         -  stalled, stiff
+      b      coal  coal      597  buffer stop       5.0         -  hard
+
+      siding  standing  drawn off
+      coal           1          0
+      oil            1          0
+
+      No strays.
+
+      2 wagons in 1:08.7: 2 sorted, 0 astray, 0 waiting.
+      Couplings: 30 to 597 mm/s, median 597; 1 hard (over 100), 1 stalled.
+      """,
+  )
+}
