@@ -1,4 +1,4 @@
-// Judges the brakes by what they do to a wagon that's alone, on plans of every kind. What's
+// Judges the controller by what becomes of a wagon that's alone, on plans of every kind. What's
 // possible is worked out from the wagon's true motion, and takes nothing from the controller.
 import random
 import ./motion { millimetre_per_second }
@@ -11,8 +11,8 @@ const aim = 50 * millimetre_per_second
 fn pick(edit rng: random.Rng, choices: [Int]) -> Int { choices[rng.below(choices.size)] }
 
 // The last brake is on the hill, on a track or in the siding, and may have another above it.
-fn lone_yard(edit rng: random.Rng, highest_friction: Int) -> Yard {
-  var text = "grip {pick(edit rng, [20, 40, 80, 150, 500])}\n"
+fn lone_yard(edit rng: random.Rng, highest_friction: Int, more_settings: Str = "") -> Yard {
+  var text = "{more_settings}\ngrip {pick(edit rng, [20, 40, 80, 150, 500])}\n"
   if rng.below(6) > 0 {
     brake = if rng.below(4) == 0 { "brake 150" } else { "" }
     text.add("track hill length {300 + rng.below(400)} fall {20 + rng.below(50)} {brake} to last\n")
@@ -98,4 +98,15 @@ test "a lone wagon is measured at its own friction or not at all, and only a sta
   }
 
   expect (measured - yard.wagons[0].friction).abs() <= motion.pull_of(1)
+}
+
+test "a lone wagon that's well over the figure is found stiff, however badly it rolls" (seed: Int) {
+  var rng = random.new(seed)
+  figure = motion.PerMille.units(rng.below(300))
+  var yard = lone_yard(edit rng, pick(edit rng, [30, 80, 200]), "stiff {figure}")
+  yard.run_to_end()
+
+  (run, friction) = (yard.runs[0], motion.share_of(yard.wagons[0].friction))
+  if friction >= figure + 1 { expect run.is_stiff }
+  if friction <= figure - 1 and not run.has_stalled { expect not run.is_stiff }
 }

@@ -454,6 +454,11 @@ fn Model.accelerate(edit self, group: Int) {
     if not body.is_hauled and body.speed + force < 5 * mm_per_second {
       body.is_hauled = true
       body.speed = 30 * mm_per_second
+
+      // Any wagon that was due has been pushed by now.
+      if @plan.settings.stiff_over is not none and body.measured_friction is none {
+        body.is_stiff = true
+      }
     }
 
     if body.is_hauled { body.last_hauled_from = body.front }
@@ -522,12 +527,13 @@ pub fn rough_yard(seed: Int, wagon_count: Int, more_settings: Str = "") -> Yard 
   Yard(layout, rough)
 }
 
-// The first yard from this seed on that has a brake, with one of these figures for `stiff`.
+// A yard with one of these figures for `stiff`. It's usually the first from this seed on that has a
+// brake.
 pub fn with_stiff(seed: Int, figures: Str, make: fn(Int, Str) -> Yard) -> Yard {
   var rng = random.new(~seed)
   choices = figures.words().list()
   yard = make(seed, "stiff {choices[rng.below(choices.size)]}")
-  if yard.plan.tracks.any(track => track.brake_end is not none) { return yard }
+  if yard.plan.tracks.any(track => track.brake_end is not none) or rng.below(4) == 0 { return yard }
   with_stiff(seed +% 1, figures, make)
 }
 
