@@ -8,14 +8,16 @@ There are none.
 2. Every wagon is accounted for exactly once, and one that's in the wrong siding is listed as a stray.
 3. No wagon is pushed over the hill while its siding has no room for it.
 4. Wagons never pass through each other, or through a buffer stop.
-5. The controller is never told a wagon's friction. It has only what its sensors measure.
+5. The controller is never told a wagon's friction. It has only what its sensors measure. The haul chain
+   is one of those: it tells which wagons it has, and never their friction.
 6. The same plan and wagons always give the same result, whether or not it's watched, and on any
    number of cores. So a change to how wagons move has to be made in both the yard and the sorter.
 7. No wagon that's alone or leads a cut is faster than its track's top speed. Rule 1 rests on this.
 8. With `--again`, every run ends, with each wagon standing in its own siding or drawn off from it,
    and counted once. It ends because the first wagon of a pass never strays.
 9. Rules 1 to 7 hold in every pass.
-10. Every hold behind a stiff wagon ends, and no wagon is lost or counted twice because of one.
+10. No wagon is pushed while a stiff one is rolling. Every such hold ends, and no wagon is lost or
+    counted twice because of one.
 11. At the default aim, a lone wagon that's rightly measured couples gently if its last brake can
     manage that.
 
@@ -66,12 +68,13 @@ With `--again`:
 
 With `stiff`:
 - A wagon is stiff once any brake's sensors measure it over the figure, to the nearest tenth. By rule 5
-  that goes by the reading alone, so a bump between the sensors can make a good roller stiff, and a
-  wagon that passes no brake never is.
-- It stays stiff for the rest of that trip, though the report's `measured`, which is from its last
-  brake, may be lower. Each trip is judged afresh.
-- A hold begins in the millisecond of that reading, whether or not the next wagon is due. Wagons that
-  are already over the crest roll on.
+  that goes by the reading alone, so a bump between the sensors can make a good roller stiff.
+- A wagon that stalls before it's been measured on that trip is stiff, whatever the figure. That includes
+  each unmeasured wagon of a cut, and routes with no brake. A stall after a measurement changes nothing.
+- It stays stiff for the rest of that trip, though the report's `measured`, which is from the last
+  brake that measured it, may be lower. Each trip is judged afresh.
+- A hold begins in the millisecond of that reading or stall, whether or not the next wagon is due. One
+  that's due in the very millisecond of a stall still goes. Wagons that are already over the crest roll on.
 - If several stiff wagons are rolling, the hold lasts until all have stopped. The line under the
   picture names the last of them to have been pushed.
 - A pause begins and ends when it would with no hold, and while it lasts that line tells of the pause.

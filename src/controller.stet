@@ -70,6 +70,12 @@ pub inline fn is_stiff(wagon: Reading, settings: Settings) -> Bool {
   settings.stiff_over is some(figure) and motion.share_of(wagon.friction) > figure
 }
 
+// The haul chain tells which wagons it has, and never their friction. So one that stalls with no
+// measurement to go by is taken for stiff, whatever the figure.
+pub inline fn is_stiff_at_stall(is_measured: Bool, settings: Settings) -> Bool {
+  settings.stiff_over is not none and not is_measured
+}
+
 // When to close a track's brake on a wagon that's entering it, so that it reaches the position
 // `target`, on the way to `siding`, at the coupling speed. The ticks count from the reading's.
 pub fn time_brake(plan: Plan, track: Int, wagon: Reading, siding: Int, target: Int) -> Closing {

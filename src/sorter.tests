@@ -45,7 +45,7 @@ fn Sorter.make(edit self, slip: Slip) {
     :passed_through => @cars[2].cut.course.position += 1
     :stopped_twice => @stand(0)
     :strayed_with_a_clearance => @reroute(1, 1, 2)
-    :held_for_ever => @find_stiff(2)
+    :held_for_ever => @find_stiff(2, @now)
   }
 }
 

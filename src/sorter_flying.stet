@@ -254,7 +254,7 @@ fn Sorter.leave_flight(edit self, car: Int, tick: Int) {
   wagon.mode = :landed
   wagon.track = stretch.track
   wagon.cut.course = course.from(@now)
-  if is_stiff { @find_stiff(car) } else { @withdraw_finding(car) }
+  if is_stiff { @find_stiff(car, @now) } else { @withdraw_finding(car) }
 }
 
 // Enters a car whose flight has come to rest in the books.

@@ -19,9 +19,18 @@ inline fn Sorter.held_until(edit self) -> Int? {
 }
 
 // It stays so, whatever a later brake makes of it.
-fn Sorter.find_stiff(edit self, car: Int) {
+fn Sorter.find_stiff(edit self, car: Int, holds_from: Int) {
   @arrival(car).find_stiff()
-  @findings.set(Event { tick: @now, phase: :passing, cut: car })
+  @findings.set(Event { tick: holds_from, phase: :passing, cut: car })
+}
+
+// A wagon that's due in the very tick of a stall still goes, unless the car was already stiff.
+fn Sorter.stall(edit self, car: Int) {
+  @arrival(car).stall()
+  is_measured = @arrival(car).measured_friction() is not none
+  if controller.is_stiff_at_stall(is_measured, @plan.settings) and not @arrival(car).is_stiff() {
+    @find_stiff(car, @now + 1)
+  }
 }
 
 // Puts down the finding that a car's flight has, as it's now charted.

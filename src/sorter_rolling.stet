@@ -78,7 +78,7 @@ fn Sorter.set_brake(edit self, car: Int, third_time: SensorTime) {
   // The times of a car that was hauled tell of the chain, and not of its friction.
   if not @cars[car].was_hauled {
     @arrival(car).measure(measured_friction)
-    if is_stiff { @find_stiff(car) }
+    if is_stiff { @find_stiff(car, @now) }
   }
 
   if closing.is_empty() { return }
@@ -152,7 +152,7 @@ inline fn Sorter.apply_force(edit self, leader: Int, edit course: Course, force:
 
     var car = leader
     while car != nobody {
-      @arrival(car).stall()
+      @stall(car)
       car = @cars[car].next_in_cut
     }
   }

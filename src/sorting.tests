@@ -504,6 +504,25 @@ test "a cut hears at once that the one ahead of it has joined another" {
   )
 }
 
+test "a wagon that's due in the very millisecond of a stall still goes, and no later one does" {
+  // The first wagon stalls at 2310 ms or at 2309, and the second is due at 2310.
+  (friction, goes) = each(("38.1", true), ("38.4", false))
+  layout = plan.parse("""
+    stiff 12
+    push 100
+    track hill length 300 fall 50 to a
+    siding a length 900 fall 0
+    """)
+  list = "x to a length 231 friction {friction}\ny to a length 20 friction 0"
+  var yard = Yard(layout, train.parse(list, layout))
+  check_against_yard(yard, Tuning { cores: 1 })
+
+  yard.run_until(2309)
+  expect yard.runs[0].has_stalled == not goes
+  yard.run_until(2310)
+  expect yard.runs[0].is_stiff and yard.runs.size == if goes { 2 } else { 1 }
+}
+
 test "a timetable may run out at any entry" {
   set_time_limit(120s)
   layout = plan.parse(wide.utf8_lossy())

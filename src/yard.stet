@@ -2,7 +2,8 @@
 // version that the much faster sorter is tested against.
 //
 // In each tick the wagons move, then the brakes and switches answer to where
-// they've got to, and then the next wagon is pushed if it's due.
+// they've got to, then the next wagon is pushed if it's due, and last the haul chain takes any cut
+// that's about to stall.
 //
 // A wagon is known by its place in the train. Wagons can't overtake, so the one ahead always has a
 // lower number, and working in order means that it has always moved first. A stray that's
@@ -13,7 +14,7 @@ import ./ledger { Ledger }
 import ./motion { stepped }
 import ./names { Names }
 import ./outcome { StrayCause }
-import ./plan { Plan, haul_speed, sensor_spacing, stall_speed }
+import ./plan { Plan, Settings, haul_speed, sensor_spacing, stall_speed }
 import ./switch { Approach, Switch }
 import ./train { Train }
 import ./wagons { Wagon }
@@ -40,7 +41,7 @@ pub data Run {
   sensor_times: [SensorTime; 3] = [SensorTime.not_yet(); 3],
   was_hauled: Bool = false,        // since it last passed a brake's first sensor
   measured_friction: Int? = none,  // at the last brake that measured it
-  is_stiff: Bool = false,          // by the reading at any brake
+  is_stiff: Bool = false,          // by any brake's measurement, or by a stall
   coupling: Coupling? = none,
   has_stalled: Bool = false,
   stray_cause: StrayCause? = none,

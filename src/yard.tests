@@ -325,9 +325,35 @@ test "a wagon that isn't due when a stiff one stops waits until it is" {
   expect yard.runs[1].pushed_at == 10_000
 }
 
-test "a wagon that's exactly at the figure isn't stiff, and one that's never measured isn't" {
+test "a wagon that's exactly at the figure isn't stiff, nor one that rolls home unmeasured" {
   expect sorted("stiff 12\n{club_plan()}", "coal:12 grain:12.1").stiff_ones() == [false, true]
-  expect sorted("stiff 12\n{fork}", "a:40").stiff_ones() == [false]
+  expect sorted("stiff 12\n{fork}", "a:15").stiff_ones() == [false]
+}
+
+test "a stall makes an unmeasured wagon stiff, but not one that was measured under the figure" {
+  expect sorted("stiff 200\n{fork}", "a:40").stiff_ones() == [true]
+  expect sorted(fork, "a:40").stiff_ones() == [false]
+
+  yard = sorted("stiff 30\n{club_plan()}", "oil:26")
+  expect yard.runs[0].has_stalled and yard.stiff_ones() == [false]
+}
+
+test "a good roller isn't made stiff by being hauled past sensors on a fall over the figure" {
+  steep_siding = """
+    stiff 12
+    push 1000
+    track hill length 300 fall 200 brake 1 to flat
+    track flat length 9000 fall 0 to a
+    siding a length 900 fall 15 brake 100
+    """
+  yard = check_against_model(yard_of(steep_siding, "a:60 a:5"))
+  expect yard.runs[1].has_stalled and yard.measured(1) == 5.1
+  expect yard.stiff_ones() == [true, false]
+}
+
+test "each unmeasured wagon of a cut that stalls is stiff" {
+  yard = check_against_model(yard_of("stiff 12\npush 300\n{fork}", "a:90 a:0"))
+  expect yard.coupling(1).is_on_the_move and yard.stiff_ones() == [true, true]
 }
 
 fn Yard.measured(self, wagon: Int) -> motion.PerMille? {

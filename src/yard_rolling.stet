@@ -14,13 +14,19 @@ fn Yard.work_out_forces(edit self) {
     if not cut.is_hauled and cut.speed + force < stall_speed {
       cut.is_hauled = true
       cut.speed = haul_speed
-      for wagon in cut.wagons { @runs[wagon].has_stalled = true }
+      for wagon in cut.wagons { @runs[wagon].stall(@plan.settings) }
     }
 
     cut.acceleration = if cut.is_hauled { 0 } else { force }
     if not cut.is_hauled { continue }
     for wagon in cut.wagons { @runs[wagon].was_hauled = true }
   }
+}
+
+// This comes after the tick's push, so a wagon that's due in the same tick isn't held.
+fn Run.stall(edit self, settings: Settings) {
+  @has_stalled = true
+  if controller.is_stiff_at_stall(@measured_friction is not none, settings) { @is_stiff = true }
 }
 
 fn Yard.force_on(self, wagon: Int) -> Int {
