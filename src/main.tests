@@ -864,3 +864,46 @@ test "a wagon that stalls is stiff on a route with no brake" with scenarios {
       """,
   )
 }
+
+test "a wagon whose name begins with # and a digit is refused, in a list of any size"
+    with scenarios {
+  set_time_limit(120s)
+  with_tool(() => {
+    (before, line) = each(("van to coal length 100 friction 5\n", 2), (long_list(), 7001))
+    write_file("day", "{before}#12 to oil length 100 friction 5\n")
+    expect run_command("plan day") == CommandResult {
+      exit_code: 1,
+      stderr: "hump: day:{line}: '#12' can't be a wagon, since names can't begin with '#'\n",
+    }
+  })
+}
+
+test "other comments stay comments, and so does any in a plan" with scenarios {
+  check_report(
+    concat(["#1 to do: paint the hill\n", club]),
+    "",
+    """
+      # 12 to oil length 100 friction 5
+      #tank-1 to oil length 110 friction 7.9
+      #13 is being painted
+      van to oil length 100 friction 5 #14 to follow
+      """,
+    """
+      wagon  for  went to  mm/s  against      friction  measured  notes
+      van    oil  oil        46  buffer stop       5.0       5.0
+
+      siding  standing  drawn off
+      coal           0          0
+      timber         0          0
+      oil            1          0
+      steel          0          0
+      milk           0          0
+      grain          0          0
+
+      No strays.
+
+      1 wagon in 0:13.0: 1 sorted, 0 astray, 0 waiting.
+      Couplings: 46 to 46 mm/s, median 46; 0 hard (over 100), 0 stalled.
+      """,
+  )
+}
