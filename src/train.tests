@@ -123,3 +123,43 @@ test "however its lines end, a list is read whole or is refused" (rows: List<Row
     }
   }
 }
+
+// This is how a person would read a line. One that's been put out of use has a space or a word
+// after its #.
+table Start      | text: Str | is_wagon: Bool {
+  word           | "w"       | true
+  number         | ""        | true
+  sign           | "#"       | true
+  sign_and_word  | "#1-b"    | true
+  word_and_sign  | "w#"      | true
+  spaced_out     | "# "      | false
+  word_put_out   | "#w"      | false
+  number_put_out | "##"      | false
+  note           | "#1 is "  | false
+}
+
+data NamedRow { start: Start, is_indented: Bool, has_tabs: Bool, has_comment: Bool }
+
+test "whatever its wagons are called, a list is read whole or is refused at a wagon's line" (
+  rows: List<NamedRow>,
+  has_byte_order_mark: Bool,
+) {
+  var text = if has_byte_order_mark { "\u{feff}" } else { "" }, names = List<Text>()
+  for number, row in rows {
+    name = "{row.start.text}{number}"
+    if row.start.is_wagon { names.push(name) }
+    line = "{if row.is_indented { " " } else { "" }}{name} to coal length 90 friction 5"
+    text.add(if row.has_tabs { line.replace(" ", "\t") } else { line })
+    text.add(if row.has_comment { " #2 to follow\r\n" } else { "\n" })
+  }
+
+  first_bad = rows.find_where(row => row.start.is_wagon and row.start.text.has('#'))
+  train = parse(text, two_sidings()) catch e {
+    expect first_bad is some(index) and e.line == index + 1
+    expect parse_quickly(text, two_sidings()) is none
+    return
+  }
+
+  expect List.filled_by(train.names.size, wagon => train.names.get(wagon)) == names
+  expect parse_quickly(text, two_sidings()) == train
+}
