@@ -5,11 +5,11 @@ import ./motion { PerMille }
 // `line` is none for a mistake in the file as a whole.
 pub data Mistake { line: Int?, message: Text }
 
-pub type Line { pub readonly number: Int, words: List<Str>, at: Size }
+pub type Line { pub readonly number: Int, pub readonly text: Str, words: List<Str>, at: Size }
 
 pub fn of(number: Int, text: Str) -> Line {
   (content, comment) = text.cut('#')
-  line = Line { number, words: content.words().list(), at: 0 }
+  line = Line { number, text, words: content.words().list(), at: 0 }
 
   // The comment would hide what was meant as the next line.
   if (comment else "").trim_end().has('\r') {
@@ -19,12 +19,11 @@ pub fn of(number: Int, text: Str) -> Line {
   line
 }
 
-// The lines that have anything on them.
+// The lines that have anything on them, even if it's only a comment.
 pub fn split(text: Str) -> List<Line> {
   var found = List<Line>()
   for index, line in text.trim_prefix("\u{feff}").lines() {
-    words = of(index + 1, line)
-    if not words.is_done() { found.push(words) }
+    if not line.trim().is_empty() { found.push(of(index + 1, line)) }
   }
 
   found

@@ -30,6 +30,7 @@ pub fn parse(text: Str, push_mm_per_second: Int? = none) -> Plan {
   var settings = Settings {}, drafts = List<Draft>(), given = Set<Text>()
   var all_lines = lines.split(text)
   for edit line in all_lines {
+    if line.is_done() { continue }
     if line.eat("track") {
       drafts.push(read_draft(edit line, is_siding: false))
     } else if line.eat("siding") {

@@ -24,6 +24,7 @@ pub fn parse(text: Str, plan: Plan) -> Train {
   var seen = Set<Text>()
   var all_lines = lines.split(text)
   for edit line in all_lines {
+    if not has_wagon(line) { continue }
     (name, siding, length_mm, friction) = read_fields(edit line)
     if seen.has(name) { fail line.mistake("there's already a wagon '{name}'") }
     seen.add(name)
@@ -40,6 +41,20 @@ pub fn parse(text: Str, plan: Plan) -> Train {
   }
 
   train
+}
+
+// Whether a line is more than a comment. One such as "#12 to oil" was meant for a wagon, and is
+// refused so that it isn't lost.
+fn has_wagon(line: Line) -> Bool {
+  if not line.is_done() { return true }
+
+  var words = line.text.words()
+  name = words.next() else return false
+  if name.bytes is ['#', '0'..='9', ..] and words.next() == "to" {
+    fail line.mistake("'{name}' can't be a wagon, since names can't begin with '#'")
+  }
+
+  false
 }
 
 // A line's name, siding, length in mm and friction.

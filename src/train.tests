@@ -28,6 +28,7 @@ test "a mistake is reported with its line" {
   expect mistake_in("van to hill length 90 friction 5") == "1: the plan has no siding 'hill'"
   expect mistake_in("van to oil length 101 friction 5")
     == "1: 'van' is longer than the 100 mm of room in 'oil'"
+  expect mistake_in(" \n\u{a0}") == "2: expected 'to' at the end of the line"
   expect mistake_in("van oil") == "1: expected 'to', but found 'oil'"
 }
 

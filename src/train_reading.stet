@@ -129,7 +129,8 @@ fn Piece.add_unusual_line(
   if text.starts_with("\u{feff}") { return none }  // `parse` allows for a second one.
 
   var line = lines.of(0, text) catch _ { return none }
-  if not line.is_done() {
+  is_wagon = has_wagon(line) catch _ { return none }
+  if is_wagon {
     (name, siding, length_mm, friction) = read_fields(edit line) catch _ { return none }
     @wagons.push(try sidings.wagon(padded(siding), siding.size, length_mm, friction))
     @names.add(name)
