@@ -27,8 +27,8 @@ There are none.
   how fast its front closed on what it first met.
 - A switch is judged against the fastest that any wagon could be there, and not this wagon's speed.
 - A stray is sent to the siding with the most room of those that it can still reach.
-- A stray that has no room stands back over the switches, and pushing pauses until that siding is
-  emptied.
+- A stray that has no room stands back in the siding's brake, or over the switches. Pushing pauses for
+  it only once the line reaches back past the siding's entrance, and then until that siding is emptied.
 - A wagon stalls below 5 mm/s, and is hauled at 30 mm/s until it couples or the slope takes it again.
   It's reported as stalled.
 - A brake closes at most once for each wagon, and holds every wagon that's in it then. It's never timed
