@@ -1,7 +1,10 @@
 # Notes
 
 ## Open questions
-There are none.
+Rule 11 holds only as nearly as whole milliseconds and the sensors allow. In about 3 of 10,000 extreme plans
+that were tried, a wagon coupled at up to 119 mm/s where perfect timing would have been gentle. Those had a
+brake that could only just manage, or a long one with a fall of over 100. Is that near enough? README.md
+gives it as a limit.
 
 ## Rules that must always hold
 1. A switch never moves beneath a wagon, even if that sends the next one to the wrong siding.

@@ -61,11 +61,13 @@ A hold isn't a pause. It calls no engine and counts only in the run's time, thou
 also has no room makes a pause as usual. The line under the picture ends like `held behind b`, and the
 wagon's notes in the report end with `stiff`. With `--again`, each trip is judged afresh.
 
-The controller goes by what it measures, to the nearest tenth. So a bump between the sensors can make a
-good roller stiff, and wagons that were pushed before the reading roll on. A wagon that's so stiff that
-it stalls before the first sensors can be missed (see REVIEWS.md). On club.plan, with one wagon in twenty
-at 12 to 25, `stiff 12` saves about six in seven of the strays and hard couplings, and the day takes a
-fifth longer.
+The controller goes by what it measures, to the nearest tenth, so a bump between the sensors can make a
+good roller stiff. It also knows which wagons the haul chain has. One that stalls before it's been measured
+is stiff whatever the figure, even on a route with no brake, and so is each unmeasured wagon that's coupled
+to it. The hold begins with the stall, though a wagon that's due in that very millisecond still goes.
+
+On club.plan, with one wagon in twenty at 12 to 25, `stiff 12` saves about six in seven of the strays and
+hard couplings, and the day takes a fifth longer.
 
 ## The plan
 The first track begins at the crest. Lengths are in mm, a fall is in mm for each metre, and `#` begins
@@ -91,7 +93,7 @@ a comment.
 | `throw 80` | 80 | The time that a switch takes to move, in ms |
 | `grip 150` | 150 | A closed brake's force, in thousandths of a wagon's weight |
 | `engine 4` | none | The seconds that it takes to empty a full siding. With none, the run ends there |
-| `stiff 12` | none | From 0 to 200. No wagon is pushed while one that was measured over this is rolling |
+| `stiff 12` | none | From 0 to 200. No wagon is pushed while one that was measured over this, or stalled unmeasured, is rolling |
 
 ## The wagons
 There's a line for each, in the order that they're pushed. A wagon is 20 to 2000 mm long. Its friction
@@ -99,8 +101,30 @@ is from 0 to 200 thousandths of its weight, and is hidden from the controller.
 
     tank-1 to oil length 110 friction 7.9
 
-The brakes are timed for one wagon rolling alone. Wagons that catch each other up couple on the move,
-and are then more likely to stall or to arrive hard, so push more slowly if the report has many.
+`#` begins a comment here too, so a name can't begin with it. A line such as `#12 to oil …`, whose first
+word begins with `#` and a digit and whose second is `to`, is refused. `# 12 to oil …` and
+`#tank-1 to oil …` are comments, and leave that wagon out.
+
+## The brakes
+A brake closes at most once for each wagon, and holds every wagon that's in it then. It usually closes as
+the wagon enters, but on a slope it may wait, so that the wagon doesn't gather too much speed again
+afterwards. It's never timed to slow its wagon below the aim. If no timing meets the aim or the cruising
+speed, the wagon leaves the brake as slowly as that allows.
+
+A brake doesn't measure a wagon that's hauled anywhere between its first and last sensors. The report's
+`measured` is from the last brake that did measure it, or is `-` if none did.
+
+## Limits
+- The brakes are timed for one wagon rolling alone. Wagons that catch each other up couple on the move,
+  and are then more likely to stall or to arrive hard, so push more slowly if the report has many.
+- A wagon that leaves its last brake at the aim still couples hard if the track falls too much after that.
+- A brake works in whole milliseconds, from a reading that's a little out. So a coupling can be just over
+  twice the aim where the brake could only just have managed, or on a long brake with a fall of over 100.
+- A wagon that's measured late holds nobody who's already been pushed. A brake on the hill measures sooner.
+- At a fast push, the sensors' error can tip over a wagon that's exactly at the `stiff` figure.
+- A low aim stalls many wagons, and under 15 the haul chain's own 30 mm/s counts as hard.
+- Similar siding names, such as `platform1` and `platform2`, can look alike in the picture.
+- A stray pauses the pushing only once its line of wagons reaches back past the siding's entrance.
 
 ## Speed
 There are two simulations, which give the same result. The *yard* (src/yard.stet) has everything as it
@@ -173,27 +197,33 @@ As [above](#speed), the *yard* is what you watch, and the *sorter* works out the
 
 **Stiff wagons**
 - A *reading* at or under the figure isn't stiff, one that's a tenth over is, and with no figure none is.
-  The reading itself can be wrong, so a stiff wagon isn't sure to be found. One that stalls and is hauled
-  past the sensors reads as just the track's fall, which is a bug that REVIEWS.md describes.
+  The reading itself can be wrong, so a stiff wagon isn't sure to be found. Setting aside a hauled wagon's
+  reading, and taking one that stalls unmeasured for stiff, are only tested.
 - The yard pushes no wagon while one that it has marked stiff is rolling. A wagon that's otherwise ready
   to go makes no pause, and goes exactly when none is.
 - The holds behind the report, which are the sorter's, are only tested, and so is marking the right
   wagons. That every hold ends isn't proved, and is partly checked as it runs.
 - The rules above on counting each wagon once hold with `stiff` too.
 
+**Brakes**
+- A brake is closed during just the closings that it's been given. One wagon's closing takes nothing from
+  another's, and doesn't fill the gap between them.
+- A brake that waits is never timed to slow its wagon below the aim, from the speed that the controller
+  expects it to have by then. That estimate, the other timings and the coupling speeds are only tested.
+
 **Motion**
 - The sums for when a wagon passes a point, meets another or stalls give the same millisecond as going
   one at a time would, and miss no contact, however brief. That's for wagons that don't already overlap,
   and aren't rolling backwards.
 - When the yard skips ahead, it moves each wagon as far as going a millisecond at a time would. It stops
-  before the next wagon falls due, the engine finishes or a brake opens, and before a wagon stalls, meets
-  what's ahead, or passes a sensor or the end of a track. Finding what's ahead is only tested, and so is
-  that nothing else is skipped, such as the end of a hold.
+  before the next wagon falls due, the engine finishes or a brake closes or opens on a wagon, and before a
+  wagon stalls, meets what's ahead, or passes a sensor or the end of a track. Finding what's ahead is only
+  tested, and so is that nothing else is skipped, such as the end of a hold.
 
 **Hidden friction**
 - The controller measures friction only from sensor times. The same readings and bookings make it choose
-  the same time for a brake, whatever a wagon's true friction is. It judges stiffness from just a reading
-  and the settings.
+  the same timing for a brake, whatever a wagon's true friction is. It judges stiffness from just the
+  settings and a reading, or at a stall, whether there's been a measurement.
 - The sorter works out many readings in advance, to save time. That those are the ones that the sensors
   would give is only tested.
 
@@ -227,6 +257,10 @@ so is only checked, with `--play` or `--at`.
   tried on generated yards with up to 600 wagons, some of them built so that wagons are often
   exactly level with a mark, and on the examples and some rare cases.
 - Those three comparisons are also made with `--again`, through all the passes, and with `stiff`.
+- On generated plans with falls of up to 80 and brakes of up to 1 m, a lone wagon that's rightly measured
+  couples about as gently as its last brake allows. Whatever its friction, it's measured to within 1 or not
+  at all, and is found stiff if it's 1 or more over the figure.
+- Whatever its wagons are called, a list is read whole or is refused, apart from its comments.
 - The sorter's checks stop a run that has been spoiled on purpose.
 - The quick reader of wagon lists and the report agree with plain versions of them.
 - The friction estimates, the brakes' timing, the file formats, the report and the pictures.

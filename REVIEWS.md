@@ -1,5 +1,9 @@
 # Reviews
 
+Both bugs below have since been fixed, and so have `measured` and names like `#12`. A stall before any
+sensor now holds the next wagon, on a plan with no brakes too. The other questions are settled as limits,
+which README.md gives.
+
 ## 2027-01-09, after `stiff` was added
 
 ### What was tried
