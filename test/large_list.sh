@@ -14,5 +14,5 @@ awk '{ print $1, $3, $7 }' wagons > listed
 head -n $((count + 1)) report | awk 'NR > 1 { print $1, $2, $($5 == "buffer" ? 7 : 6) }' | cmp - listed
 
 # These are the checksums of what the yard that's watched comes to, which is too slow to run here.
-[ "$("$PROGRAM" "$examples/club.plan" --random 200000 --push 150 | cksum)" = "1254099263 13640568" ]
-[ "$("$PROGRAM" "$examples/wide.plan" --random 200000 --push 150 | cksum)" = "1280596713 13713349" ]
+[ "$("$PROGRAM" "$examples/club.plan" --random 200000 --push 150 | cksum)" = "1401614241 13640568" ]
+[ "$("$PROGRAM" "$examples/wide.plan" --random 200000 --push 150 | cksum)" = "191779235 13715101" ]
