@@ -180,7 +180,7 @@ const three_sidings = """
   siding milk length 620 fall 3 brake 150
   """
 
-// Runs a list, and checks the whole report.
+// Runs a list, and checks all that is printed.
 fn check_report(plan_text: [u8], options: Str, list: Str, report: Str) {
   with_tool(() => {
     write_file("yard", plan_text)
@@ -904,6 +904,227 @@ test "other comments stay comments, and so does any in a plan" with scenarios {
 
       1 wagon in 0:13.0: 1 sorted, 0 astray, 0 waiting.
       Couplings: 46 to 46 mm/s, median 46; 0 hard (over 100), 0 stalled.
+      """,
+  )
+}
+
+test "strays are listed with their causes, and one that has no room makes a pause" with scenarios {
+  check_report(
+    three_sidings.trim_prefix("engine 2\n"),
+    "--push 250",
+    """
+      a to milk length 100 friction 6
+      b to oil length 100 friction 8
+      c to milk length 110 friction 8
+      d to oil length 120 friction 6
+      e to milk length 90 friction 6
+      f to oil length 110 friction 8
+      g to oil length 90 friction 8
+      h to coal length 100 friction 5
+      """,
+    """
+      wagon  for   went to  mm/s  against      friction  measured  notes
+      a      milk  milk      281  buffer stop       6.0       6.0  hard
+      b      oil   milk      287  a                 8.0      44.6  stray, hard, on the move
+      c      milk  milk       61  b                 8.0       8.0  on the move
+      d      oil   milk      292  c                 6.0      64.8  stray, hard, on the move
+      e      milk  milk      237  d                 6.0      97.6  hard, on the move
+      f      oil   milk      205  e                 8.0       8.0  stray, hard, on the move
+      g      oil   milk      463  f                 8.0       8.0  stray, hard
+      h      coal  milk      459  g                 5.0       5.0  stray, hard
+
+      siding  standing  drawn off
+      coal           0          0
+      oil            0          0
+      milk           8          0
+
+      Strays:
+        b went to milk, not oil: no gap to throw the switch on inner
+        d went to milk, not oil: no gap to throw the switch on inner
+        f went to milk, not oil: no gap to throw the switch on inner
+        g went to milk, not oil: wagons from milk stood in its way
+        h went to milk, not coal: no gap to throw the switch on lead
+
+      8 wagons in 0:05.3: 3 sorted, 5 astray, 0 waiting.
+      Couplings: 61 to 463 mm/s, median 287; 7 hard (over 100), 0 stalled.
+      Pushing paused 1 time, for 0:00.2 in all.
+      """,
+  )
+}
+
+test "a long brake on a slope is timed afresh for each wagon of a train" with scenarios {
+  check_report(
+    long_brake,
+    "--push 20",
+    """
+      a to oil length 100 friction 6
+      b to coal length 120 friction 4
+      c to oil length 90 friction 9
+      d to coal length 100 friction 7.3
+      """,
+    """
+      wagon  for   went to  mm/s  against      friction  measured  notes
+      a      oil   oil        56  buffer stop       6.0       6.0
+      b      coal  coal       45  buffer stop       4.0       4.0
+      c      oil   oil        64  a                 9.0       9.0
+      d      coal  coal       57  b                 7.3       7.3
+
+      siding  standing  drawn off
+      coal           2          0
+      oil            2          0
+
+      No strays.
+
+      4 wagons in 0:25.5: 4 sorted, 0 astray, 0 waiting.
+      Couplings: 45 to 64 mm/s, median 57; 0 hard (over 100), 0 stalled.
+      """,
+  )
+}
+
+test "a closing slows every wagon that's in the brake, even to a stall" with scenarios {
+  check_report(
+    """
+      push 100
+      track hill length 450 fall 55 to lead
+      track lead length 2200 fall 30 brake 2000 to coal
+      siding coal length 1500 fall 2
+      """,
+    "",
+    """
+      a to coal length 100 friction 6
+      b to coal length 100 friction 6
+      """,
+    """
+      wagon  for   went to  mm/s  against      friction  measured  notes
+      a      coal  coal      417  buffer stop       6.0       6.0  hard, stalled
+      b      coal  coal      561  a                 6.0       6.0  hard, on the move, stalled
+
+      siding  standing  drawn off
+      coal           2          0
+
+      No strays.
+
+      2 wagons in 0:10.4: 2 sorted, 0 astray, 0 waiting.
+      Couplings: 417 to 561 mm/s, median 561; 2 hard (over 100), 2 stalled.
+      """,
+  )
+}
+
+test "both files may have a byte order mark and CR LF, and a list may have tabs" with scenarios {
+  plan_text = three_sidings.replace("engine 2", "engine 2  # seconds").replace("\n", "\r\n")
+  list = [
+    "a to oil\tlength\t200 friction 5",
+    "b to oil\tlength\t150 friction 7",
+    "c to oil\tlength\t20 friction 6",
+    "d to coal\tlength\t100 friction 4.5",
+  ]
+  check_report(
+    "\u{feff}{plan_text}\r\n",
+    "",
+    "\u{feff}{list.join("\r\n")}",
+    """
+      wagon  for   went to  mm/s  against      friction  measured  notes
+      a      oil   oil        51  buffer stop       5.0       5.0
+      b      oil   oil        51  a                 7.0       7.0
+      c      oil   oil        49  buffer stop       6.0       6.0
+      d      coal  coal       50  buffer stop       4.5       4.5
+
+      siding  standing  drawn off
+      coal           1          0
+      oil            1          2
+      milk           0          0
+
+      No strays.
+
+      4 wagons in 0:19.7: 4 sorted, 0 astray, 0 waiting.
+      Couplings: 49 to 51 mm/s, median 51; 0 hard (over 100), 0 stalled.
+      Pushing paused 1 time, for 0:04.6 in all.
+      """,
+  )
+}
+
+test "a wagon that's due as another stalls still goes, and the next waits for both" with scenarios {
+  check_report(
+    """
+      stiff 12
+      push 100
+      track hill length 300 fall 50 to coal
+      siding coal length 900 fall 0
+      """,
+    "",
+    """
+      a to coal length 231 friction 38.1
+      b to coal length 20 friction 0
+      c to coal length 100 friction 5
+      """,
+    """
+      wagon  for   went to  mm/s  against      friction  measured  notes
+      a      coal  coal       30  buffer stop      38.1         -  stalled, stiff
+      b      coal  coal      422  a                 0.0         -  hard, on the move, stalled, stiff
+      c      coal  coal      460  b                 5.0         -  hard
+
+      siding  standing  drawn off
+      coal           3          0
+
+      No strays.
+
+      3 wagons in 0:23.1: 3 sorted, 0 astray, 0 waiting.
+      Couplings: 30 to 460 mm/s, median 422; 2 hard (over 100), 2 stalled.
+      """,
+  )
+}
+
+test "a track that's too short for its switch is refused, with the length that it needs"
+    with scenarios {
+  with_tool(() => {
+    write_file(
+      "yard",
+      """
+        throw 500
+        track hill length 384 fall 55 to coal oil
+        siding coal length 900 fall 3
+        siding oil length 900 fall 3
+        """,
+    )
+    write_file("day", "a to coal length 100 friction 5")
+    wanted = "a length of at least 385 for its switch to be thrown in time"
+    expect run_command("yard day")
+      == CommandResult { exit_code: 1, stderr: "hump: yard:2: 'hill' needs {wanted}\n" }
+  })
+}
+
+test "a wagon may fill its siding's room, but one that's longer is refused" with scenarios {
+  with_tool(() => {
+    write_file("yard", three_sidings.trim_prefix("engine 2\n"))
+    write_file("day", "a to coal length 350 friction 5\nb to oil length 351 friction 5\n")
+    expect run_command("yard day") == CommandResult {
+      exit_code: 1,
+      stderr: "hump: day:2: 'b' is longer than the 350 mm of room in 'oil'\n",
+    }
+  })
+}
+
+test "--at draws a hold, with the next wagon waiting at the crest" with scenarios {
+  check_report(
+    "stiff 12\n{three_sidings}",
+    "--at 6s",
+    """
+      a to coal length 100 friction 6
+      b to oil length 120 friction 20
+      c to milk length 100 friction 5
+      """,
+    """
+        ▁▂▃▄▅▆▇██▇▆▅▄▃▂▁
+      ▇██████████████████▇▆▅▄▃▂▁
+      ███████████████████████████▇▇▇▇▆▆▆▆▆▆▅▅▅▅▅▅▄▄▄▄▄▄▄▃▃▃▃▃▃▃▃▃▃▃▃▂▂▂▂▂▂▂▂▂▂▂▂▂▂▂▂▂▂▁
+
+                                                  ╭─┄─═══════─────────███C─┨            coal
+      ─────███M─────────────────┄─┄─═══════───────╮
+                                                  │         ╭─┄─═══████O─────────────┨  oil
+                                                  ╰─────────╯
+                                                            ╰─┄─═══════──────────────┨  milk
+
+      0:06.0   2 of 3 pushed   0 astray   held behind b
       """,
   )
 }
