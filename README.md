@@ -106,7 +106,7 @@ word begins with `#` and a digit and whose second is `to`, is refused. `# 12 to 
 `#tank-1 to oil …` are comments, and leave that wagon out.
 
 ## The brakes
-A brake closes at most once for each wagon, and holds every wagon that's in it then. It usually closes as
+A brake closes at most once for each wagon, and slows every wagon that's in it then. It usually closes as
 the wagon enters, but on a slope it may wait, so that the wagon doesn't gather too much speed again
 afterwards. It's never timed to slow its wagon below the aim. If no timing meets the aim or the cruising
 speed, the wagon leaves the brake as slowly as that allows.

@@ -22,7 +22,7 @@ pub type Brake { closings: List<Closing> = [] }
 
 pub fn Brake.new() -> Brake { Brake {} }
 
-pub spec fn Brake.holds_at(self, tick: Int) -> Bool {
+pub spec fn Brake.covers(self, tick: Int) -> Bool {
   any closing in @closings { closing.covers(tick) }
 }
 
@@ -30,7 +30,7 @@ pub spec fn Brake.holds_at(self, tick: Int) -> Bool {
 pub fn Brake.add(edit self, closing: Closing, now: Int) {
   // One wagon's closing takes nothing from another's, and doesn't fill the gap between them.
   claim every tick in now..Int.max_value() {
-    @holds_at(tick) == ((old self).holds_at(tick) or closing.covers(tick))
+    @covers(tick) == ((old self).covers(tick) or closing.covers(tick))
   }
 
   if closing.is_empty() or closing.until <= now { return }
@@ -45,14 +45,14 @@ pub inline fn Brake.next_closing(self, tick: Int) -> Closing? {
 }
 
 pub inline fn Brake.is_closed(self, tick: Int) -> Bool {
-  claim result == @holds_at(tick)
+  claim result == @covers(tick)
 
   @next_closing(tick) is some(closing) and closing.from <= tick
 }
 
 // The next tick in which it may close or open.
 pub inline fn Brake.next_change(self, now: Int) -> Int? {
-  claim every tick in now..(result else Int.max_value()) { @holds_at(tick) == @holds_at(now) }
+  claim every tick in now..(result else Int.max_value()) { @covers(tick) == @covers(now) }
 
   closing = try @next_closing(now)
   if closing.from <= now { closing.until } else { closing.from }

@@ -85,23 +85,24 @@ pub fn time_brake(plan: Plan, track: Int, wagon: Reading, siding: Int, target: I
   closing_to_shed(surplus, wagon, layout.pull, brake_end - layout.brake_start(), plan.settings)
 }
 
-// When a brake is closed, and the energy that it's to take.
-pub type Hold { pub readonly closing: Closing, surplus: Int }
+// A closing, with the energy that it was timed to take, by which it can be used again.
+pub type KnownClosing { pub readonly closing: Closing, surplus: Int }
 
-// The same, for the brake at the start of what's left of a route. `known` is an answer for the same
-// brake and reading, which often does for another target too.
-pub inline fn hold_on(
+// The quick form of `time_brake`, for the brake at the start of what's left of a route. `known` is
+// an answer for the same brake and reading, which often does for another target too.
+pub inline fn time_brake_quickly(
   route: [Stretch],
   settings: Settings,
   wagon: Reading,
   target: Int,
-  known: Hold? = none,
-) -> Hold {
+  known: KnownClosing? = none,
+) -> KnownClosing {
   surplus = surplus_energy_on(route, settings, wagon, target)
-  if known is some(hold) and hold.surplus == surplus { return hold }
+  if known is some(earlier) and earlier.surplus == surplus { return earlier }
 
   brake_length = route[0].brake_end - route[0].brake_start()
-  Hold { closing: closing_to_shed(surplus, wagon, route[0].pull, brake_length, settings), surplus }
+  closing = closing_to_shed(surplus, wagon, route[0].pull, brake_length, settings)
+  KnownClosing { closing, surplus }
 }
 
 // The brake closes at once, unless the wagon would be down to the coupling speed too soon.
@@ -257,16 +258,16 @@ inline fn surplus_energy_on(
 fn squared(speed: Int) -> Int { speed * speed }
 
 // An answer that's known for one target never changes the answer for another.
-pub proof fn known_hold_makes_no_difference(
+pub proof fn known_closing_makes_no_difference(
   route: [Stretch],
   settings: Settings,
   wagon: Reading,
   earlier: Int,
   target: Int,
 ) {
-  claim if hold_on(route, settings, wagon, earlier) returns known
-      and hold_on(route, settings, wagon, target, known) returns quick
-      and hold_on(route, settings, wagon, target) returns plain {
+  claim if time_brake_quickly(route, settings, wagon, earlier) returns known
+      and time_brake_quickly(route, settings, wagon, target, known) returns quick
+      and time_brake_quickly(route, settings, wagon, target) returns plain {
     quick == plain
   }
 }

@@ -1,7 +1,7 @@
 import ./motion { millimetre_per_second }
 
 // The ticks in which the brake closes and opens.
-fn hold_for(siding: Str, mm_per_second: Int, friction: motion.PerMille) -> (Int, Int) {
+fn closing_for(siding: Str, mm_per_second: Int, friction: motion.PerMille) -> (Int, Int) {
   layout = plan.parse("grip 100\nsiding a {siding}")
   wagon = Reading {
     speed: mm_per_second * millimetre_per_second,
@@ -31,34 +31,34 @@ test "a wagon that slows has more" {
   expect motion.share_of(reading.friction) == 92.7 and reading.speed / millimetre_per_second == 445
 }
 
-test "a brake is held for as long as it takes to lose the spare speed" {
+test "a brake is closed for as long as it takes to lose the spare speed" {
   // From 500 to 50 mm/s, at 981 mm/s².
-  expect hold_for("length 1000 fall 5 brake 200", 500, 5) == (0, 459)
+  expect closing_for("length 1000 fall 5 brake 200", 500, 5) == (0, 459)
 }
 
 test "a wagon with no speed to spare isn't braked" {
-  expect hold_for("length 1000 fall 0 brake 200", 300, 9) == (0, 0)
+  expect closing_for("length 1000 fall 0 brake 200", 300, 9) == (0, 0)
 }
 
-test "a wagon that's too fast is held for the whole length of the brake" {
+test "a wagon that's too fast is braked for the whole length of the brake" {
   // It enters at 1000 mm/s, and leaves 100 mm later at 897.
-  expect hold_for("length 1000 fall 5 brake 100", 1000, 5) == (0, 105)
+  expect closing_for("length 1000 fall 5 brake 100", 1000, 5) == (0, 105)
 }
 
 test "on a steep siding, a wagon is slowed but not stopped, just as it leaves the brake" {
   // It gains 196 mm/s² for 115 mm, and goes from 368 to 50 mm/s in the other 85, at 785 mm/s².
-  expect hold_for("length 1000 fall 25 brake 200", 300, 5) == (345, 749)
+  expect closing_for("length 1000 fall 25 brake 200", 300, 5) == (345, 749)
 }
 
 test "a wagon that enters below the aim is braked once it's faster, and not if it never is" {
   // It gains 9.8 mm/s² for 9.8 s, and then goes from 136 to 50 mm/s at 971 mm/s².
-  expect hold_for("length 9000 fall 6 brake 900", 40, 5) == (9831, 9919)
-  expect hold_for("length 9000 fall 6 brake 20", 40, 5) == (0, 0)
+  expect closing_for("length 9000 fall 6 brake 900", 40, 5) == (9831, 9919)
+  expect closing_for("length 9000 fall 6 brake 20", 40, 5) == (0, 0)
 }
 
-test "a brake that only just beats the slope holds the wagon to its very end" {
+test "a brake that only just beats the slope slows the wagon to its very end" {
   // It gains 932 mm/s² for 13 mm, and then takes the other 987 to slow from 315 to 50 mm/s.
-  expect hold_for("length 2000 fall 100 brake 1000", 275, 5) == (43, 5449)
+  expect closing_for("length 2000 fall 100 brake 1000", 275, 5) == (43, 5449)
 }
 
 fn is_stiff_under(setting: Str, friction: Int) -> Bool {

@@ -1,10 +1,10 @@
 import ./motion { Acceleration, Distance, Speed }
 
 fn plain_ticks_to_hit(gap: Int, speed: Int, acceleration: Int, most: Int) -> Int? {
-  var closing = speed, closed = 0
+  var relative_speed = speed, closed = 0
   for tick in 1..=most {
-    closing += acceleration
-    closed += closing
+    relative_speed += acceleration
+    closed += relative_speed
     if closed > gap { return tick }
   }
 

@@ -3,7 +3,7 @@
 // Each leg of a run has to wait for a square root from the one before. So many runs are charted
 // together, a stage at a time, and the processor works on several of them at once.
 import ./brake { Closing }
-import ./controller { Hold, Reading }
+import ./controller { KnownClosing, Reading }
 import ./course { Course }
 import ./motion { longest_roll, millimetre, stepped, travel }
 import ./plan { Plan, Settings, sensor_spacing, shortest_wagon_mm, stall_speed }
@@ -254,21 +254,22 @@ inline fn Flight.pass_sensors(edit self, stretch: Stretch) {
 }
 
 // When the controller closes the brake that a flight is at.
-pub inline fn Flight.hold(self, route: [Stretch], settings: Settings) -> Hold {
-  controller.hold_on(route[@stretch..], settings, @reading, @resting_place)
+pub inline fn Flight.time_brake(self, route: [Stretch], settings: Settings) -> KnownClosing {
+  controller.time_brake_quickly(route[@stretch..], settings, @reading, @resting_place)
 }
 
-// Given the same reading, nothing about a flight's friction or its true motion changes the hold.
+// Given the same reading, nothing about a flight's friction or its true motion changes the closing.
 pub proof fn friction_is_hidden(a: Flight, b: Flight, route: [Stretch], settings: Settings) {
   require a.stretch == b.stretch, a.reading == b.reading, a.resting_place == b.resting_place
-  claim if a.hold(route, settings) returns one and b.hold(route, settings) returns other {
+  claim if a.time_brake(route, settings) returns one
+      and b.time_brake(route, settings) returns other {
     one == other
   }
 }
 
 inline fn Flight.pass_brake(edit self, route: [Stretch], settings: Settings) {
   stretch = route[@stretch]
-  closing = @closing.take() else @hold(route, settings).closing.after(@course.at)
+  closing = @closing.take() else @time_brake(route, settings).closing.after(@course.at)
   (is_late, opens_at) = (closing.from > @course.at, closing.until)
   @is_at_brake = false
   @measured_friction = @reading.friction

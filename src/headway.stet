@@ -44,7 +44,7 @@ pub inline fn follow(
   // From here on only the differences between the two are followed.
   follower = own.legs[mine].course().from(tick)
   var gap = leader.position - ahead.length - follower.position
-  var closing = i32(follower.speed - leader.speed)
+  var relative_speed = i32(follower.speed - leader.speed)
   var verdict: Verdict = :interrupted
   loop {
     (leg, other) = (own.legs[mine], ahead.legs[theirs])
@@ -72,15 +72,15 @@ pub inline fn follow(
       verdict = :at_limit
     }
 
-    gaining = leg.acceleration - other.acceleration
-    if ticks_to_hit(gap, closing, gaining, end - tick) is some(hit) {
+    relative_acceleration = leg.acceleration - other.acceleration
+    if ticks_to_hit(gap, relative_speed, relative_acceleration, end - tick) is some(hit) {
       tick = i32(tick + hit - 1)
       verdict = :interrupted
       break
     }
 
-    gap -= motion.travel(closing, gaining, end - tick)
-    closing = i32(Int(closing) + Int(gaining) * (end - tick))
+    gap -= motion.travel(relative_speed, relative_acceleration, end - tick)
+    relative_speed = i32(Int(relative_speed) + Int(relative_acceleration) * (end - tick))
     tick = end
     if verdict == :at_limit {
       if leg.course().position_at(tick) + gap >= fork { verdict = :clear }
@@ -94,7 +94,7 @@ pub inline fn follow(
     if ahead.legs[theirs].speed == 0 {
       now = leg.course().from(tick)
       gap = ahead.legs[theirs].position - ahead.length - now.position
-      closing = i32(now.speed)
+      relative_speed = i32(now.speed)
     }
   }
 

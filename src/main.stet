@@ -25,7 +25,11 @@ claim never uses controller.measure except [
 ]
 
 claim never uses controller.time_brake except [yard.Yard.ask_controller, sorter.Car.ask_controller]
-claim never uses controller.hold_on except [flight.Flight.hold, timetable.Timetable.look_up]
+
+claim never uses controller.time_brake_quickly except [
+  flight.Flight.time_brake,
+  timetable.Timetable.look_up,
+]
 
 type PushSpeed = Int where slowest_mm_per_second <= it <= fastest_mm_per_second
 type PlaySpeed = Int where 1 <= it <= 10_000

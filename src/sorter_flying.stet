@@ -3,7 +3,7 @@
 // disturb it, or once a cut has to watch it, it lands and goes on as a cut of its own.
 //
 // A flight that has been checked can be trusted by those behind. Only a wagon that's right behind
-// can disturb it, and that one lands first, and holds back all that follow it. What can't be
+// can disturb it, and that one lands first, and keeps back all that follow it. What can't be
 // foreseen is a stray's new booking, so after one the flights behind it are charted again.
 part of sorter
 

@@ -7,7 +7,7 @@ inline fn Sorter.try_push(edit self) {
   @try_push_at = never_reached
   if @next_wagon() == @wagons.size() { return }
   if @fouled.first() is some(siding) { return @pause_for(siding) }
-  if @crest_held_until() is some(tick) {
+  if @crest_blocked_until() is some(tick) {
     @try_push_at = tick
     return @end_pause()
   }
@@ -30,7 +30,7 @@ fn Sorter.has_room_for_next(self) -> Bool {
 }
 
 // If the last wagon's tail isn't yet over the crest, the first tick in which it might be.
-inline fn Sorter.crest_held_until(edit self) -> Int? {
+inline fn Sorter.crest_blocked_until(edit self) -> Int? {
   last = @cars.size - 1
   if last < 0 or @front_of(last) >= @cars[last].length { return none }
   if @cars[last].mode != :landed { @land(last) }

@@ -85,7 +85,7 @@ fn Sorter.set_brake(edit self, car: Int, third_time: SensorTime) {
   @brakes[track].add(closing.after(@now), @now)
   @brakes_open_at = max(@brakes_open_at, @now + closing.until)
 
-  // It also holds any cuts ahead that haven't yet left it.
+  // It also slows any cuts ahead that haven't yet left it.
   var follower = leader
   loop {
     watch = @cars[follower].cut.watch

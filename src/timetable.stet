@@ -4,7 +4,7 @@
 // and up to the next only on those and on when the first was closed. There are few enough such
 // beginnings to chart all that a long train will need, and then most of a flight is only looked up.
 import ./brake { Closing }
-import ./controller { Hold, Reading }
+import ./controller { KnownClosing, Reading }
 import ./course { Course }
 import ./flight { Flight, Leg }
 import ./plan { Plan, Settings }
@@ -26,7 +26,7 @@ data Entry {
   // The entries that follow, for this closing and for those that only end later.
   shortest: Closing = Closing.empty(),
   later: (u32, u32) = (0, 0),
-  usual_hold: Hold? = none,  // for a full siding
+  when_full: KnownClosing? = none,  // for a wagon whose siding is full
 }
 
 pub type Timetable {
@@ -97,16 +97,16 @@ fn Timetable.add_first(
   @add(first, 0)
   if not route[first.stretch + 1..].any(stretch => stretch.has_brake()) { return }
 
-  // The fuller the siding, the longer the brake is closed. Another siding's holds may be missed.
+  // The fuller the siding, the longer the brake is closed. Another siding's closings may be missed.
   buffer = route[route.size - 1].end
-  holds = [buffer, buffer - plan.sidings[siding].room].map(
-    target => Flight { ..first, resting_place: target }.hold(route, plan.settings)
-  )
-  shortest = holds[0].closing.after(first.course.at)
-  count = (holds[1].closing.until - holds[0].closing.until + 1).clamp(0, budget - @entries.size)
+  furthest_back = buffer - plan.sidings[siding].room
+  when_empty = Flight { ..first, resting_place: buffer }.time_brake(route, plan.settings)
+  when_full = Flight { ..first, resting_place: furthest_back }.time_brake(route, plan.settings)
+  shortest = when_empty.closing.after(first.course.at)
+  count = (when_full.closing.until - when_empty.closing.until + 1).clamp(0, budget - @entries.size)
   if edit @entries[index] is some(entry) {
     entry.shortest = shortest
-    entry.usual_hold = holds[1]
+    entry.when_full = when_full
     entry.later = (u32(index + 1), u32(index + 1 + count))
   }
 
@@ -139,7 +139,7 @@ pub fn Timetable.look_up(
 ) {
   // A friction only picks the run that the sensors would have timed. Beside that reading, the
   // controller gets just the settings, the rest of a flight's route and its booked place.
-  claim before controller.hold_on(rest, given, _, target, _) {
+  claim before controller.time_brake_quickly(rest, given, _, target, _) {
     given == settings and any booked in old flights {
       target == booked.resting_place
         and routes.get(booked.siding) is some(route)
@@ -148,7 +148,7 @@ pub fn Timetable.look_up(
     }
   }
 
-  // The holds are all worked out before any is used, so that their square roots overlap.
+  // The closings are all worked out before any is used, so that their square roots overlap.
   for edit each in flights {
     column = Int(@frictions.get(each.friction) else 0)
     index = @firsts[@shapes[each.siding] + column] else continue
@@ -158,14 +158,14 @@ pub fn Timetable.look_up(
       continue
     }
 
-    hold = controller.hold_on(
+    timed = controller.time_brake_quickly(
       routes[each.siding][first.stretch..],
       settings,
       first.reading,
       each.resting_place,
-      first.usual_hold,
+      first.when_full,
     )
-    each.closing = hold.closing.after(first.course.at)
+    each.closing = timed.closing.after(first.course.at)
     each.timetable_entry = index
   }
 

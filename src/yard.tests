@@ -91,7 +91,7 @@ test "a wagon that stalls is hauled in" {
   expect yard.runs[0].has_stalled and yard.coupling_mm_per_second(0) == 30
 }
 
-test "a wagon that's slow to leave the crest holds up the next" {
+test "a wagon that's slow to leave the crest delays the next" {
   yard = sorted("push 100\nsiding a length 500 fall 0", "a:200 a:200")
   expect yard.runs[1].pushed_at > 3000 and yard.places() == "a a"
 }
@@ -176,7 +176,7 @@ fn check_against_model(take yard: Yard) -> Yard {
   yard
 }
 
-test "a brake closes once for each wagon, and holds another that's in it then" {
+test "a brake closes once for each wagon, and slows another that's in it then" {
   long_brake = """
     push 100
     track hill length 450 fall 55 to lead

@@ -1,7 +1,7 @@
 // Connects the sensors and brakes to the controller.
 part of yard
 
-// A closed brake holds any wagon whose front is in it, and not just the one that it was timed for.
+// A closed brake slows any wagon whose front is in it, and not just the one that it was timed for.
 pub fn Yard.is_braked(self, wagon: Int) -> Bool {
   @is_in_brake(wagon) and @brakes[@runs[wagon].track].is_closed(@now)
 }

@@ -75,7 +75,7 @@ fn Yard.has_room_for(self, wagon: Int) -> Bool {
   @ledger.entries[wagon].length <= @ledger.room_left(@ledger.entries[wagon].siding)
 }
 
-// A wagon that rolls more slowly than it was pushed holds up the next one.
+// A wagon that rolls more slowly than it was pushed delays the next one.
 fn Yard.is_crest_clear(self) -> Bool {
   last = @queues[0].last() else return true
   @tail(last) >= 0
