@@ -77,7 +77,7 @@ pub inline fn is_stiff_at_stall(is_measured: Bool, settings: Settings) -> Bool {
 }
 
 // When to close a track's brake on a wagon that's entering it, so that it reaches the position
-// `target`, on the way to `siding`, at the coupling speed. The ticks count from the reading's.
+// `target`, on the way to `siding`, at the coupling speed.
 pub fn time_brake(plan: Plan, track: Int, wagon: Reading, siding: Int, target: Int) -> Closing {
   layout = plan.tracks[track]
   brake_end = layout.brake_end else panic("only a track with a brake has sensors")

@@ -27,15 +27,15 @@ pub data Leg {
   // These are for a leg that begins at a brake's last sensor.
   is_found_stiff: Bool = false,
   measured_friction: u16 = 0,
-  brake_closes_at: i32 = 0,
-  brake_opens_at: i32 = 0,
+  closing_from: i32 = 0,
+  closing_until: i32 = 0,
   needs_clear_mm: i32 = -1,
 }
 
 pub inline fn Leg.enters_brake(self) -> Bool { @needs_clear_mm >= 0 }
 
 pub inline fn Leg.closing(self) -> Closing {
-  Closing { from: @brake_closes_at, until: @brake_opens_at }
+  Closing { from: @closing_from, until: @closing_until }
 }
 
 // The front of the wagon ahead has to be beyond this as the leg begins.
@@ -269,8 +269,9 @@ pub proof fn friction_is_hidden(a: Flight, b: Flight, route: [Stretch], settings
 
 inline fn Flight.pass_brake(edit self, route: [Stretch], settings: Settings) {
   stretch = route[@stretch]
-  closing = @closing.take() else @time_brake(route, settings).closing.after(@course.at)
-  (is_late, opens_at) = (closing.from > @course.at, closing.until)
+  closing = @closing.take() else @time_brake(route, settings).closing
+  (closes_at, opens_at) = (@course.at + closing.from, @course.at + closing.until)
+  is_late = closing.from > 0
   @is_at_brake = false
   @measured_friction = @reading.friction
   free_acceleration = @course.acceleration
@@ -279,14 +280,14 @@ inline fn Flight.pass_brake(edit self, route: [Stretch], settings: Settings) {
   edit leg = @legs[@leg_count - 1]
   leg.measured_friction = u16(@reading.friction)
   leg.is_found_stiff = controller.is_stiff(@reading, settings)
-  leg.brake_closes_at = i32(closing.from)
-  leg.brake_opens_at = i32(min(opens_at, never_reached))
+  leg.closing_from = i32(closing.from)
+  leg.closing_until = i32(closing.until)
   leg.needs_clear_mm = i32((stretch.brake_end + brake_overrun) / millimetre)
   needs_clear = leg.needs_clear()
 
   if is_late {
-    if not @rolls_in_brake_until(closing.from, stretch) { return @give_up() }
-    @course = @course.from(closing.from)
+    if not @rolls_in_brake_until(closes_at, stretch) { return @give_up() }
+    @course = @course.from(closes_at)
     @course.acceleration -= settings.grip
     @add_leg()
   }

@@ -122,7 +122,7 @@ fn Sorter.closed_brake_ahead(self, car: Int, most: Int) -> Int? {
   for leg in flight.legs[..flight.leg_count] {
     if not leg.enters_brake() or not @now - start <= leg.at <= most { continue }
     track = @routes[flight.siding][leg.stretch].track
-    if @brakes[track].next_closing(start + leg.at) is not none { return leg.at }
+    if not @brakes[track].stays_open_from(start + leg.at) { return leg.at }
   }
 
   none
@@ -236,9 +236,9 @@ fn Sorter.leave_flight(edit self, car: Int, tick: Int) {
     if not leg.enters_brake() { continue }
     is_stiff = is_stiff or leg.is_found_stiff
     @arrivals[@books.first_car() - @first_arrival + car].measure(leg.measured_friction)
-    closing = leg.closing().after(start)
-    @brakes[route[leg.stretch].track].add(closing, @now)
-    @brakes_open_at = max(@brakes_open_at, closing.until)
+    (closing, read_at) = (leg.closing(), start + leg.at)
+    @brakes[route[leg.stretch].track].add(closing, read_at, @now)
+    @brakes_open_at = max(@brakes_open_at, read_at + closing.until)
   }
 
   stretch = route[flight.legs[last].stretch]

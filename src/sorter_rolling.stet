@@ -82,7 +82,7 @@ fn Sorter.set_brake(edit self, car: Int, third_time: SensorTime) {
   }
 
   if closing.is_empty() { return }
-  @brakes[track].add(closing.after(@now), @now)
+  @brakes[track].add(closing, read_at: @now, now: @now)
   @brakes_open_at = max(@brakes_open_at, @now + closing.until)
 
   // It also slows any cuts ahead that haven't yet left it.

@@ -102,8 +102,8 @@ fn Timetable.add_first(
   furthest_back = buffer - plan.sidings[siding].room
   when_empty = Flight { ..first, resting_place: buffer }.time_brake(route, plan.settings)
   when_full = Flight { ..first, resting_place: furthest_back }.time_brake(route, plan.settings)
-  shortest = when_empty.closing.after(first.course.at)
-  count = (when_full.closing.until - when_empty.closing.until + 1).clamp(0, budget - @entries.size)
+  shortest = when_empty.closing
+  count = (when_full.closing.until - shortest.until + 1).clamp(0, budget - @entries.size)
   if edit @entries[index] is some(entry) {
     entry.shortest = shortest
     entry.when_full = when_full
@@ -165,7 +165,7 @@ pub fn Timetable.look_up(
       each.resting_place,
       first.when_full,
     )
-    each.closing = timed.closing.after(first.course.at)
+    each.closing = timed.closing
     each.timetable_entry = index
   }
 

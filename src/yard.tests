@@ -270,10 +270,10 @@ test "the engine fetches a stray, the others close up, and the stray is pushed a
 test "a brake that the last pass left closed, or due to close, is open for the next" {
   var yard = yard_of("push 500\nengine 1\n{fork}", "b:5 a:5", pushes_again: true)
   closing = Closing { from: each(0, 900_000), until: 1_000_000 }
-  for edit brake in yard.brakes { brake.add(closing, 0) }
+  for edit brake in yard.brakes { brake.add(closing, read_at: 0, now: 0) }
   while yard.pass() == 1 { yard.tick() }
 
-  expect yard.brakes.all(brake => brake.next_closing(yard.now) is none)
+  expect yard.brakes.all(brake => brake.stays_open_from(yard.now))
 }
 
 test "a rough yard that pushes its strays again agrees with the plain model" (seed: Int) {

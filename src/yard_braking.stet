@@ -34,7 +34,7 @@ fn Yard.pass_sensors(edit self, wagon: Int) {
 fn Yard.set_brake(edit self, wagon: Int) {
   track = @runs[wagon].track
   (measured_friction, is_stiff, closing) = @ask_controller(wagon)
-  @brakes[track].add(closing.after(@now), @now)
+  @brakes[track].add(closing, read_at: @now, now: @now)
 
   // The times of a wagon that was hauled tell of the chain, and not of its friction.
   edit run = @runs[wagon]
