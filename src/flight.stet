@@ -15,7 +15,18 @@ const most_legs = 20
 // A flight's brake is always open again by the time that its front is this far beyond it.
 const brake_overrun = 10 * millimetre
 
+// A wagon at the greatest acceleration is past that overrun in under half this many ticks. So this
+// limit rules out no more, and just keeps the sum for the overrun from overflowing.
+const longest_overrun = 100
+
 const never_reached = 1 << 30
+
+// What the controller makes of a flight at a brake's last sensor.
+pub data Decision { is_stiff: Bool, measured_friction: u16, closing_from: i32, closing_until: i32 }
+
+pub inline fn Decision.closing(self) -> Closing {
+  Closing { from: @closing_from, until: @closing_until }
+}
 
 // Steady acceleration from the tick `at`, which counts from the start of the flight.
 pub data Leg {
@@ -24,18 +35,8 @@ pub data Leg {
   speed: i32 = 0,
   acceleration: i32 = 0,
   stretch: u8 = 0,
-  // These are for a leg that begins at a brake's last sensor.
-  is_found_stiff: Bool = false,
-  measured_friction: u16 = 0,
-  closing_from: i32 = 0,
-  closing_until: i32 = 0,
-  needs_clear_mm: i32 = -1,
-}
-
-pub inline fn Leg.enters_brake(self) -> Bool { @needs_clear_mm >= 0 }
-
-pub inline fn Leg.closing(self) -> Closing {
-  Closing { from: @closing_from, until: @closing_until }
+  decision: Decision? = none,  // if the leg begins at a brake's last sensor
+  needs_clear_mm: i32 = -1,    // by default, any wagon that has been pushed is far enough ahead
 }
 
 // The front of the wagon ahead has to be beyond this as the leg begins.
@@ -118,7 +119,7 @@ pub fn Flight.rewind(edit self, tick: Int, decided: Int) {
   var first = last, closing: Closing? = none
   loop {
     leg = @legs[first]
-    if leg.enters_brake() and leg.at <= decided { closing = leg.closing() }
+    if leg.decision is some(decision) and leg.at <= decided { closing = decision.closing() }
     if first == 0 or @legs[first - 1].stretch != stretch { break }
     first -= 1
   }
@@ -148,7 +149,7 @@ pub inline fn Flight.last_speed(self) -> Int {
 
 // The first tick in which the controller finds it stiff.
 pub inline fn Flight.found_stiff_at(self) -> Int? {
-  @legs[..@leg_count].first_where(leg => leg.is_found_stiff).map(leg => Int(leg.at))
+  @legs[..@leg_count].first_where(leg => leg.decision?.is_stiff == true).map(leg => Int(leg.at))
 }
 
 // Ends it in this tick, which its legs have to cover.
@@ -267,46 +268,71 @@ pub proof fn friction_is_hidden(a: Flight, b: Flight, route: [Stretch], settings
   }
 }
 
+// Charts it from the last sensor until it's free of the brake.
 inline fn Flight.pass_brake(edit self, route: [Stretch], settings: Settings) {
   stretch = route[@stretch]
   closing = @closing.take() else @time_brake(route, settings).closing
-  (closes_at, opens_at) = (@course.at + closing.from, @course.at + closing.until)
-  is_late = closing.from > 0
+  (first_leg, read_at) = (@leg_count, @course.at)
   @is_at_brake = false
-  @measured_friction = @reading.friction
-  free_acceleration = @course.acceleration
-  if not is_late { @course.acceleration -= settings.grip }
-  @add_leg()
-  edit leg = @legs[@leg_count - 1]
-  leg.measured_friction = u16(@reading.friction)
-  leg.is_found_stiff = controller.is_stiff(@reading, settings)
-  leg.closing_from = i32(closing.from)
-  leg.closing_until = i32(closing.until)
-  leg.needs_clear_mm = i32((stretch.brake_end + brake_overrun) / millimetre)
-  needs_clear = leg.needs_clear()
 
-  if is_late {
-    if not @rolls_in_brake_until(closes_at, stretch) { return @give_up() }
-    @course = @course.from(closes_at)
-    @course.acceleration -= settings.grip
-    @add_leg()
+  is_through = (closing.from <= 0 or @roll_until_closed(read_at + closing.from, stretch))
+    and @brake_until(read_at + closing.until, stretch, settings.grip)
+  @record_decision(first_leg, closing, stretch, settings)
+  if not is_through { @give_up() }
+}
+
+// Notes the reading and the closing on the leg that enters the brake.
+inline fn Flight.record_decision(
+  edit self,
+  first_leg: Int,
+  closing: Closing,
+  stretch: Stretch,
+  settings: Settings,
+) {
+  @measured_friction = @reading.friction
+  edit leg = @legs[first_leg]
+  leg.needs_clear_mm = i32((stretch.brake_end + brake_overrun) / millimetre)
+  leg.decision = Decision {
+    is_stiff: controller.is_stiff(@reading, settings),
+    measured_friction: u16(@reading.friction),
+    closing_from: i32(closing.from),
+    closing_until: i32(closing.until),
   }
+}
+
+// Adds a leg for the wait in an open brake. Returns false if a flight can't follow it to the end.
+inline fn Flight.roll_until_closed(edit self, closes_at: Int, stretch: Stretch) -> Bool {
+  @add_leg()
+  if not @rolls_in_brake_until(closes_at, stretch) { return false }
+  @course = @course.from(closes_at)
+  true
+}
+
+// Adds a leg for the braking. Returns false if a flight can't follow it to the end.
+inline fn Flight.brake_until(edit self, opens_at: Int, stretch: Stretch, grip: Int) -> Bool {
+  unbraked = @course.acceleration
+  @course.acceleration -= grip
+  @add_leg()
 
   // Nearly always the brake opens while the wagon is still in it.
   if @rolls_in_brake_until(opens_at, stretch) {
     @course = @course.from(opens_at)
   } else {
-    out = passing(@course, stretch.brake_end) else return @give_up()
-    late = opens_at - out.at
-    if not 0 <= late < 100
-        or out.position + travel(out.speed, motion.max_acceleration, late) > needs_clear {
-      return @give_up()
-    }
-
+    out = passing(@course, stretch.brake_end) else return false
+    if not opens_within_overrun(out, opens_at, stretch) { return false }
     @course = out
   }
 
-  @course.acceleration = free_acceleration
+  @course.acceleration = unbraked
+  true
+}
+
+// Whether a brake that a wagon has just left is sure to be open before it's past the overrun.
+inline fn opens_within_overrun(out: Course, opens_at: Int, stretch: Stretch) -> Bool {
+  ticks = opens_at - out.at
+  0 <= ticks < longest_overrun
+    and out.position + travel(out.speed, motion.max_acceleration, ticks)
+      <= stretch.brake_end + brake_overrun
 }
 
 inline fn Flight.rolls_in_brake_until(self, tick: Int, stretch: Stretch) -> Bool {

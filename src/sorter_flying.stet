@@ -120,7 +120,7 @@ fn Sorter.closed_brake_ahead(self, car: Int, most: Int) -> Int? {
   start = @cars[car].flight_start
   flight = @flights[car]
   for leg in flight.legs[..flight.leg_count] {
-    if not leg.enters_brake() or not @now - start <= leg.at <= most { continue }
+    if leg.decision is none or not @now - start <= leg.at <= most { continue }
     track = @routes[flight.siding][leg.stretch].track
     if not @brakes[track].stays_open_from(start + leg.at) { return leg.at }
   }
@@ -233,10 +233,10 @@ fn Sorter.leave_flight(edit self, car: Int, tick: Int) {
   last = flight.leg_at(tick)
   var is_stiff = false
   for leg in flight.legs[..=last] {
-    if not leg.enters_brake() { continue }
-    is_stiff = is_stiff or leg.is_found_stiff
-    @arrivals[@books.first_car() - @first_arrival + car].measure(leg.measured_friction)
-    (closing, read_at) = (leg.closing(), start + leg.at)
+    decision = leg.decision else continue
+    is_stiff = is_stiff or decision.is_stiff
+    @arrivals[@books.first_car() - @first_arrival + car].measure(decision.measured_friction)
+    (closing, read_at) = (decision.closing(), start + leg.at)
     @brakes[route[leg.stretch].track].add(closing, read_at, @now)
     @brakes_open_at = max(@brakes_open_at, read_at + closing.until)
   }
