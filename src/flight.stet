@@ -8,6 +8,7 @@ import ./course { Course }
 import ./motion { longest_roll, millimetre, stepped, travel }
 import ./plan { Plan, Settings, sensor_spacing, shortest_wagon_mm, stall_speed }
 import ./route { Stretch, too_fast }
+import ./timetable { Lookup }
 
 // A stretch takes one leg, or up to four if it has a brake, and two more mark the end.
 const most_legs = 20
@@ -70,7 +71,7 @@ pub data Flight {
   is_at_brake: Bool = false,
   reading: Reading = Reading.not_yet(),
   closing: Closing? = none,  // if that's already decided for the next brake
-  timetable_entry: Int = 0,
+  lookup: Lookup? = none,    // while the timetable is part of the way through it
 }
 
 // The route to each siding, or an empty one if flights can't go there.

@@ -29,6 +29,9 @@ data Entry {
   when_full: KnownClosing? = none,  // for a wagon whose siding is full
 }
 
+// A flight's first entry, and the closing that decides which entry follows that.
+pub type Lookup { first: u32, closing: Closing }
+
 pub type Timetable {
   shapes: List<Int> = [],     // for each siding, where the row of `firsts` for its route begins
   frictions: List<u16> = [],  // for each friction, its place in such a row, counting from 1
@@ -165,21 +168,26 @@ pub fn Timetable.look_up(
       each.resting_place,
       first.when_full,
     )
-    each.closing = timed.closing
-    each.timetable_entry = index
+    each.lookup = Lookup { first: index, closing: timed.closing }
   }
 
   for edit each in flights {
-    closing = each.closing else continue
-    first = @entries[each.timetable_entry] else continue
-    @apply(first, edit each)
-    if closing.from != first.shortest.from { continue }
+    if each.lookup.take() is some(lookup) { @finish(lookup, edit each) }
+  }
+}
 
-    later = first.later.0 + (closing.until - first.shortest.until)
-    if first.later.0 <= later < first.later.1 and @entries[later] is some(second) {
-      @apply(second, edit each)
-      each.closing = none
-    }
+// Takes a flight to its first brake, and on to the next if the table has that closing.
+inline fn Timetable.finish(self, lookup: Lookup, edit charted: Flight) {
+  first = @entries[lookup.first] else panic("a lookup begins at an entry")
+  @apply(first, edit charted)
+
+  later = first.later.0 + (lookup.closing.until - first.shortest.until)
+  if lookup.closing.from == first.shortest.from
+      and first.later.0 <= later < first.later.1
+      and @entries[later] is some(second) {
+    @apply(second, edit charted)
+  } else {
+    charted.closing = lookup.closing
   }
 }
 
