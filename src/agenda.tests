@@ -21,6 +21,6 @@ test "events come in order, as cuts come and go" (seed: Int) {
 
     expect agenda.is_empty() == due.is_empty()
     other = rng.below(600)
-    expect agenda.has(other) == due.any(event => event.cut == other)
+    expect agenda.turns.has(other) == due.any(event => event.cut == other)
   }
 }

@@ -13,6 +13,7 @@ import ./books { Books, Permit }
 import ./brake { Brake, Closing }
 import ./controller { SensorTime }
 import ./course { Course, ticks_to_hit, ticks_to_pass }
+import ./findings { Findings }
 import ./flight { Flight, Leg }
 import ./headway { Ahead, Point }
 import ./lever { Clearance, Lever }
@@ -130,9 +131,9 @@ type Sorter {
   flights_end_by: Int = 0,
   first_arrival: Int,  // the wagon that began this shift
   arrivals: List<Arrival> = [],
-  line_ends: List<LineEnd>,     // for each siding
-  fouled: List<Int> = [],       // sidings that are booked beyond their entrance
-  findings: Agenda = Agenda(),  // when each stiff car was or will be found so, until it stops
+  line_ends: List<LineEnd>,  // for each siding
+  fouled: List<Int> = [],    // sidings that are booked beyond their entrance
+  findings: Findings = Findings(),
   next_push_at: Int = 0,
   try_push_at: Int = 0,
   paused_for: Int = nobody,

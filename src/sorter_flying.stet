@@ -267,7 +267,7 @@ inline fn Sorter.settle(edit self, car: Int) {
   wagon.cut.due = never_reached
   wagon.cut.stands_in = wagon.siding
   @books.stand(car, wagon.siding)
-  _ = @close_finding(car)
+  @confirm_finding(car)
 }
 
 // Settles the flights that are left once no cut is rolling, and returns the tick in which the last

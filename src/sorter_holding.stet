@@ -7,8 +7,7 @@ part of sorter
 // If a car that has been found stiff is still rolling, the tick in which to look again. That's only
 // known for a flight to its place. Any other asks for the push as it stands.
 inline fn Sorter.held_until(edit self) -> Int? {
-  while @findings.has_due(@now) {
-    car = @findings.first().cut
+  while @findings.first_holding(@now) is some(car) {
     if @cars[car].mode != :to_rest { return never_reached }
     stops_at = @cars[car].flight_start + @flights[car].last_tick()
     if stops_at > @now { return stops_at }
@@ -21,7 +20,7 @@ inline fn Sorter.held_until(edit self) -> Int? {
 // It stays so, whatever a later brake makes of it.
 fn Sorter.find_stiff(edit self, car: Int, holds_from: Int) {
   @arrival(car).find_stiff()
-  @findings.set(Event { tick: holds_from, phase: :passing, cut: car })
+  @findings.set(car, holds_from)
 }
 
 // A wagon that's due in the very tick of a stall still goes, unless the car was already stiff.
@@ -37,18 +36,20 @@ fn Sorter.stall(edit self, car: Int) {
 inline fn Sorter.foresee_finding(edit self, car: Int) {
   if @plan.settings.stiff_over is none or @arrival(car).is_stiff() { return }
   tick = @flights[car].found_stiff_at() else return @withdraw_finding(car)
-  @findings.set(Event { tick: @cars[car].flight_start + tick, phase: :passing, cut: car })
+  @findings.set(car, holds_from: @cars[car].flight_start + tick)
 }
 
 // Takes back a finding that was only foreseen.
 inline fn Sorter.withdraw_finding(edit self, car: Int) {
-  if @findings.has(car) and not @arrival(car).is_stiff() { @findings.remove(car) }
+  if @findings.has(car) and not @arrival(car).is_stiff() { _ = @findings.remove(car) }
 }
 
-// A car has stopped, so any finding has come true, and holds no longer. Returns whether it had one.
-inline fn Sorter.close_finding(edit self, car: Int) -> Bool {
-  if not @findings.has(car) { return false }
-  @arrival(car).find_stiff()
-  @findings.remove(car)
-  true
+// A flight has come to rest, so a finding that was foreseen for it has come true, and is over.
+inline fn Sorter.confirm_finding(edit self, car: Int) {
+  if @findings.remove(car) { @arrival(car).find_stiff() }
+}
+
+// A car of a cut has stopped. If it was stiff, the next wagon may now be free to go.
+inline fn Sorter.end_hold(edit self, car: Int) {
+  if @findings.remove(car) { @ask_to_push() }
 }

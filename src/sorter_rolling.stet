@@ -359,7 +359,7 @@ fn Sorter.stand(edit self, leader: Int) {
     }
 
     @books.stand(car, siding)
-    if @close_finding(car) { @ask_to_push() }
+    @end_hold(car)
     car = @cars[car].next_in_cut
   }
 
