@@ -24,7 +24,8 @@ import ./route { Stretch }
 import ./timetable { Timetable }
 import ./wagons { Wagon, Wagons }
 
-part sorter_checking, sorter_flying, sorter_holding, sorter_pushing, sorter_rolling, sorter_routing
+part sorter_checking, sorter_flying, sorter_hauling, sorter_holding
+part sorter_pushing, sorter_rolling, sorter_routing
 
 // No car, or no siding. The hot records use this in place of optionals, which are twice the size.
 const nobody = -1
@@ -94,8 +95,8 @@ data Cut {
   length: Int,
   size: Int = 1,
   last_car: Int,
-  hauled_until: Int = -1,  // the tick in which the slope took it from the haul chain
-  bumped_at: Int = -1,     // the last tick in which its cars didn't all move by its speed
+  haul: Haul = :free,
+  bumped_at: Int = -1,  // the last tick in which its cars didn't all move by its speed
   stands_in: Int = nobody,
   watch: Watch = Watch {},
   watcher: Int = nobody,  // the cut that's watching this one

@@ -23,9 +23,9 @@ fn Sorter.find_stiff(edit self, car: Int, holds_from: Int) {
   @findings.set(car, holds_from)
 }
 
-// A wagon that's due in the very tick of a stall still goes, unless the car was already stiff.
-fn Sorter.stall(edit self, car: Int) {
-  @arrival(car).stall()
+// Finds a car stiff if it has stalled unmeasured. A wagon that's due in this very tick still goes,
+// unless the car was already stiff.
+inline fn Sorter.judge_stall(edit self, car: Int) {
   is_measured = @arrival(car).measured_friction() is not none
   if controller.is_stiff_at_stall(is_measured, @plan.settings) and not @arrival(car).is_stiff() {
     @find_stiff(car, @now + 1)

@@ -133,29 +133,13 @@ fn Sorter.set_course(edit self, leader: Int) {
   @look_ahead(leader)
   edit cut = @cars[leader].cut
   cut.due = @now + ticks_to_event(course, cut.watch, distance, most)
-  if is_being_timed { @time_cars(leader) }
+  if is_being_timed {
+    @time_cars(leader)
+    @mark_hauled_cars(leader)
+  }
+
   @schedule(leader)
   @tell_watcher(leader)
-}
-
-// A cut that would be too slow is taken by the haul chain, until the slope takes it again.
-inline fn Sorter.apply_force(edit self, leader: Int, edit course: Course, force: Int) {
-  course.acceleration = force
-  edit hauled_until = @cars[leader].cut.hauled_until
-  if hauled_until >= @now {
-    hauled_until = if force > 0 { @now } else { never_reached }
-    course.acceleration = max(force, 0)
-  } else if course.speed + force < stall_speed {
-    hauled_until = never_reached
-    course.speed = haul_speed
-    course.acceleration = 0
-
-    var car = leader
-    while car != nobody {
-      @stall(car)
-      car = @cars[car].next_in_cut
-    }
-  }
 }
 
 // The end of the last track that a car reaches with no change of slope, no sensor and no wrong
@@ -189,15 +173,13 @@ inline fn ticks_to_event(course: Course, watch: Watch, distance: Int, most: Int)
   ticks - Int(not is_too_late and motion.travel(speed, acceleration, ticks) > to_last_chance)
 }
 
-// Notes what a cut's new course means for the sensors. The second changes nothing, so its time is
-// worked out in advance and needs no event. If the course changes first, it's worked out again.
+// A brake's second sensor changes nothing, so each car's time there is worked out in advance and
+// needs no event. If the cut's course changes first, it's worked out again.
 inline fn Sorter.time_cars(edit self, leader: Int) {
   course = @cars[leader].cut.course
-  is_hauled = @cars[leader].cut.hauled_until > @now
   var car = leader
   while car != nobody {
     edit wagon = @cars[car]
-    if is_hauled { wagon.was_hauled = true }
     section = @sections[wagon.track]
     leader_at_sensor = section.start + sensor_spacing + wagon.setback
     if section.has_brake() and course.position <= leader_at_sensor {
@@ -335,7 +317,7 @@ fn Sorter.join(edit self, ahead: Int, behind: Int) {
     length: cut.length + joining.length,
     size,
     last_car: joining.last_car,
-    hauled_until: -1,
+    haul: :free,
     bumped_at: @now,
     watcher: joining.watcher,
   }
