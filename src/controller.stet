@@ -28,6 +28,9 @@ pub type Reading {
 
 pub inline fn Reading.not_yet() -> Reading { Reading { speed: 0, friction: 0 } }
 
+// What the controller makes of a wagon at a brake's last sensor.
+pub data Decision { measured_friction: Int, is_stiff: Bool, closing: Closing }
+
 // The time that a sensor records when a wagon's front passes it during the tick
 // `now`. The sensor was `reached` along the tick's move.
 pub fn sensor_time(now: Int, reached: Int, moved: Int) -> SensorTime {

@@ -22,10 +22,15 @@ const longest_overrun = 100
 
 const never_reached = 1 << 30
 
-// What the controller makes of a flight at a brake's last sensor.
-pub data Decision { is_stiff: Bool, measured_friction: u16, closing_from: i32, closing_until: i32 }
+// The controller's `Decision`, in a form that keeps a leg small.
+pub data PackedDecision {
+  is_stiff: Bool,
+  measured_friction: u16,
+  closing_from: i32,
+  closing_until: i32,
+}
 
-pub inline fn Decision.closing(self) -> Closing {
+pub inline fn PackedDecision.closing(self) -> Closing {
   Closing { from: @closing_from, until: @closing_until }
 }
 
@@ -36,8 +41,8 @@ pub data Leg {
   speed: i32 = 0,
   acceleration: i32 = 0,
   stretch: u8 = 0,
-  decision: Decision? = none,  // if the leg begins at a brake's last sensor
-  needs_clear_mm: i32 = -1,    // by default, any wagon that has been pushed is far enough ahead
+  decision: PackedDecision? = none,  // if the leg begins at a brake's last sensor
+  needs_clear_mm: i32 = -1,  // by default, any wagon that has been pushed is far enough ahead
 }
 
 // The front of the wagon ahead has to be beyond this as the leg begins.
@@ -293,7 +298,7 @@ inline fn Flight.record_decision(
   @measured_friction = @reading.friction
   edit leg = @legs[first_leg]
   leg.needs_clear_mm = i32((stretch.brake_end + brake_overrun) / millimetre)
-  leg.decision = Decision {
+  leg.decision = PackedDecision {
     is_stiff: controller.is_stiff(@reading, settings),
     measured_friction: u16(@reading.friction),
     closing_from: i32(closing.from),

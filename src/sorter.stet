@@ -10,8 +10,8 @@
 import ./account { Account, Rest, Stock }
 import ./agenda { Agenda, Event }
 import ./books { Books, Permit }
-import ./brake { Brake, Closing }
-import ./controller { SensorTime }
+import ./brake { Brake }
+import ./controller { Decision, SensorTime }
 import ./course { Course, ticks_to_hit, ticks_to_pass }
 import ./findings { Findings }
 import ./flight { Flight, Leg }

@@ -231,11 +231,11 @@ fn Sorter.leave_flight(edit self, car: Int, tick: Int) {
   route = @routes[flight.siding]
   start = @cars[car].flight_start
   last = flight.leg_at(tick)
-  var is_stiff = false
+  var measured_friction: Int? = none, is_stiff = false
   for leg in flight.legs[..=last] {
     decision = leg.decision else continue
     is_stiff = is_stiff or decision.is_stiff
-    @arrivals[@books.first_car() - @first_arrival + car].measure(decision.measured_friction)
+    measured_friction = decision.measured_friction
     (closing, read_at) = (decision.closing(), start + leg.at)
     @brakes[route[leg.stretch].track].add(closing, read_at, @now)
     @brakes_open_at = max(@brakes_open_at, read_at + closing.until)
@@ -254,6 +254,7 @@ fn Sorter.leave_flight(edit self, car: Int, tick: Int) {
   wagon.mode = :landed
   wagon.track = stretch.track
   wagon.cut.course = course.from(@now)
+  if measured_friction is some(friction) { @arrival(car).measure(friction) }
   if is_stiff { @find_stiff(car, @now) } else { @withdraw_finding(car) }
 }
 

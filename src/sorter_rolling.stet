@@ -52,16 +52,17 @@ inline fn Sorter.pass_sensors(edit self, car: Int, was_at: Int, front: Int) {
   }
 }
 
-// What the controller makes of a car at a brake's last sensor: its friction, whether that's stiff,
-// and when to brake it.
-inline fn Car.ask_controller(self, plan: Plan, third_time: SensorTime) -> (Int, Bool, Closing) {
+// The car is at a brake's last sensor.
+inline fn Car.ask_controller(self, plan: Plan, third_time: SensorTime) -> Decision {
   times = [@sensor_times[0], @sensor_times[1], third_time]
   reading = controller.measure(times, plan.tracks[@track].pull)
   closing = controller.time_brake(plan, @track, reading, @siding, @resting_place)
-  (reading.friction, controller.is_stiff(reading, plan.settings), closing)
+  is_stiff = controller.is_stiff(reading, plan.settings)
+  Decision { measured_friction: reading.friction, is_stiff, closing }
 }
 
-// Given the same times and booking, nothing about a car's friction or its true motion changes that.
+// Given the same times and booking, nothing about a car's friction or its true motion changes the
+// decision.
 pub proof fn friction_is_hidden(a: Car, b: Car, plan: Plan, third_time: SensorTime) {
   require a.sensor_times == b.sensor_times, a.track == b.track
   require a.siding == b.siding, a.resting_place == b.resting_place
@@ -73,17 +74,17 @@ pub proof fn friction_is_hidden(a: Car, b: Car, plan: Plan, third_time: SensorTi
 
 fn Sorter.set_brake(edit self, car: Int, third_time: SensorTime) {
   (track, leader) = (@cars[car].track, @cars[car].leader)
-  (measured_friction, is_stiff, closing) = @cars[car].ask_controller(@plan, third_time)
+  decision = @cars[car].ask_controller(@plan, third_time)
 
   // The times of a car that was hauled tell of the chain, and not of its friction.
   if not @cars[car].was_hauled {
-    @arrival(car).measure(measured_friction)
-    if is_stiff { @find_stiff(car, @now) }
+    @arrival(car).measure(decision.measured_friction)
+    if decision.is_stiff { @find_stiff(car, @now) }
   }
 
-  if closing.is_empty() { return }
-  @brakes[track].add(closing, read_at: @now, now: @now)
-  @brakes_open_at = max(@brakes_open_at, @now + closing.until)
+  if decision.closing.is_empty() { return }
+  @brakes[track].add(decision.closing, read_at: @now, now: @now)
+  @brakes_open_at = max(@brakes_open_at, @now + decision.closing.until)
 
   // It also slows any cuts ahead that haven't yet left it.
   var follower = leader

@@ -8,8 +8,8 @@
 // A wagon is known by its place in the train. Wagons can't overtake, so the one ahead always has a
 // lower number, and working in order means that it has always moved first. A stray that's
 // pushed again joins the end of the train, so each of its trips has a number of its own.
-import ./brake { Brake, Closing }
-import ./controller { SensorTime }
+import ./brake { Brake }
+import ./controller { Decision, SensorTime }
 import ./ledger { Ledger }
 import ./motion { stepped }
 import ./names { Names }

@@ -1,3 +1,4 @@
+import ./brake { Closing }
 import ./model { Model, pushing_again, rough_stiff_yard, rough_yard }
 import ./motion { millimetre, millimetre_per_second }
 

@@ -33,28 +33,28 @@ fn Yard.pass_sensors(edit self, wagon: Int) {
 
 fn Yard.set_brake(edit self, wagon: Int) {
   track = @runs[wagon].track
-  (measured_friction, is_stiff, closing) = @ask_controller(wagon)
-  @brakes[track].add(closing, read_at: @now, now: @now)
+  decision = @ask_controller(wagon)
+  @brakes[track].add(decision.closing, read_at: @now, now: @now)
 
   // The times of a wagon that was hauled tell of the chain, and not of its friction.
   edit run = @runs[wagon]
   if run.was_hauled { return }
-  run.measured_friction = measured_friction
-  if is_stiff { run.is_stiff = true }
+  run.measured_friction = decision.measured_friction
+  if decision.is_stiff { run.is_stiff = true }
 }
 
-// What the controller makes of a wagon at a brake's last sensor: its friction, whether that's
-// stiff, and when to brake it.
-fn Yard.ask_controller(self, wagon: Int) -> (Int, Bool, Closing) {
+// The wagon is at a brake's last sensor.
+fn Yard.ask_controller(self, wagon: Int) -> Decision {
   track = @runs[wagon].track
   reading = controller.measure(@runs[wagon].sensor_times, @plan.tracks[track].pull)
   siding = @ledger.entries[wagon].siding
   closing = controller.time_brake(@plan, track, reading, siding, @resting_place(wagon))
-  (reading.friction, controller.is_stiff(reading, @plan.settings), closing)
+  is_stiff = controller.is_stiff(reading, @plan.settings)
+  Decision { measured_friction: reading.friction, is_stiff, closing }
 }
 
 // Given the same times and bookings, nothing about any wagon's friction or true motion changes
-// that.
+// the decision.
 pub proof fn friction_is_hidden(a: Yard, b: Yard, wagon: Int) {
   require a.plan == b.plan,
     a.ledger == b.ledger,
