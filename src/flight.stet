@@ -20,7 +20,8 @@ const brake_overrun = 10 * millimetre
 // limit rules out no more, and just keeps the sum for the overrun from overflowing.
 const longest_overrun = 100
 
-const never_reached = 1 << 30
+// The tick of the leg that follows the end of a flight. Unlike `never_reached`, it fits in a leg.
+const never_begins = 1 << 30
 
 // The controller's `Decision`, in a form that keeps a leg small.
 pub data PackedDecision {
@@ -53,7 +54,7 @@ pub inline fn Leg.course(self) -> Course {
 }
 
 // The legs of something that isn't known to move.
-pub fn standing_at(position: Int) -> [Leg; 2] { [Leg { position }, Leg { at: never_reached }] }
+pub fn standing_at(position: Int) -> [Leg; 2] { [Leg { position }, Leg { at: never_begins }] }
 
 // What was overwritten when a flight was cut short.
 pub data Uncut { leg_count: Int = 0, comes_to_rest: Bool = false, legs: [Leg; 2] = [Leg {}; 2] }
@@ -181,7 +182,7 @@ pub fn Flight.restore(edit self) {
 
 inline fn Flight.finish(edit self, tick: Int, position: Int) {
   @legs[@leg_count] = Leg { at: i32(tick), position }
-  @legs[@leg_count + 1].at = never_reached
+  @legs[@leg_count + 1].at = never_begins
   @is_charted = true
 }
 

@@ -1,7 +1,7 @@
 // Follows one flight behind another, to find whether it ever comes too near.
 import ./course { ticks_to_hit, ticks_to_pass }
 import ./flight { Flight, Leg }
-import ./motion
+import ./motion { never_reached }
 
 // A tick of a flight, the leg that it's on, and a leg of what it last followed that had begun by
 // then.
@@ -21,9 +21,9 @@ pub inline fn follow(
   own: Flight,
   edit point: Point,
   ahead: Ahead,
-  limit: Int,
-  fork: Int,
-  clear_at: Int,
+  limit: Int = never_reached,
+  fork: Int = never_reached,
+  clear_at: Int = never_reached,
 ) -> Verdict {
   var tick = point.tick, mine = point.leg, theirs = ahead.leg_at(point.tick, 0)
   tail_at_first = ahead.legs[theirs].course().position_at(tick + ahead.lag) - ahead.length

@@ -18,6 +18,9 @@ pub const max_acceleration = 100_000
 // No wagon rolls for this many ticks. It's more than a kilometre at the speed of a stall.
 pub const longest_roll = 1 << 28
 
+// A tick or a position that's never reached.
+pub const never_reached = 1 << 60
+
 pub type Distance = Int where 0 <= it <= max_distance
 pub type Speed = Int where -max_speed <= it <= max_speed
 pub type Acceleration = Int where -max_acceleration <= it <= max_acceleration

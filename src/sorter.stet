@@ -17,7 +17,7 @@ import ./findings { Findings }
 import ./flight { Flight, Leg }
 import ./headway { Ahead, Point }
 import ./lever { Clearance, Lever }
-import ./motion
+import ./motion { never_reached }
 import ./outcome { Arrival, StrayCause }
 import ./plan { Plan, Side, haul_speed, sensor_spacing, stall_speed }
 import ./route { Stretch }
@@ -29,9 +29,6 @@ part sorter_pushing, sorter_rolling, sorter_routing
 
 // No car, or no siding. The hot records use this in place of optionals, which are twice the size.
 const nobody = -1
-
-// A tick or a position that's never reached.
-const never_reached = 1 << 60
 
 // What happened from one rest to a later one, or to the end of the run.
 pub data Shift {

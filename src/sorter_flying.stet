@@ -163,14 +163,14 @@ inline fn Sorter.follow_flight(edit self, car: Int, place: Int, edit point: Poin
         and @cars[other.leader].cut.stands_in == own.siding
         and standing[0].position - other.length == own.resting_place)
     clear_at = if is_in_place { known_until } else { never_reached }
-    verdict = headway.follow(own, edit point, ahead, never_reached, never_reached, clear_at)
+    verdict = headway.follow(own, edit point, ahead, clear_at: clear_at)
     return if verdict == :clear { none } else { :to_land }
   }
 
   // It's followed to the first sign of a gap, or else to its last chance, and the lever decides.
   last_chance = section.lever.last_chance
   if front <= last_chance {
-    verdict = headway.follow(own, edit point, ahead, last_chance, section.end, never_reached)
+    verdict = headway.follow(own, edit point, ahead, limit: last_chance, fork: section.end)
     if verdict == :interrupted { return :to_land }
 
     @links[place].clearance = section.lever.judge(
@@ -184,7 +184,7 @@ inline fn Sorter.follow_flight(edit self, car: Int, place: Int, edit point: Poin
   }
 
   // It's too late for the switch, so it follows the other over it.
-  to_fork = headway.follow(own, edit point, ahead, section.end, never_reached, never_reached)
+  to_fork = headway.follow(own, edit point, ahead, limit: section.end)
   if to_fork != :at_limit { return :to_land }
 
   tail = ahead.tail_at(point.tick + 1, point.leg_ahead)
