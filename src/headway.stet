@@ -7,8 +7,17 @@ import ./motion { never_reached }
 // then.
 pub data Point { tick: i32, leg: Int, leg_ahead: Int = 0 }
 
-// What's ahead of a flight. Its own ticks are `lag` more than the follower's.
-pub data Ahead { legs: [Leg], lag: i32, length: Int }
+pub inline fn Point.front_of(self, own: Flight) -> Int {
+  own.legs[@leg].course().position_at(@tick)
+}
+
+// What's ahead of a flight. Its own ticks are `lag` more than the follower's. After the follower's
+// tick `known_until`, its legs just stay where they've got to.
+pub data Ahead { legs: [Leg], lag: i32, length: Int, known_until: Int }
+
+pub inline fn Ahead.flying(other: read Flight, lag: Int, length: Int) -> Ahead {
+  Ahead { legs: other.legs, lag: i32(lag), length, known_until: other.last_tick() - lag }
+}
 
 pub type Verdict =
   | clear        // what's ahead has stopped or turned off

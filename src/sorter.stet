@@ -24,7 +24,7 @@ import ./route { Stretch }
 import ./timetable { Timetable }
 import ./wagons { Wagon, Wagons }
 
-part sorter_checking, sorter_flying, sorter_hauling, sorter_holding
+part sorter_checking, sorter_flying, sorter_following, sorter_hauling, sorter_holding
 part sorter_pushing, sorter_rolling, sorter_routing
 
 // No car, or no siding. The hot records use this in place of optionals, which are twice the size.

@@ -128,71 +128,6 @@ fn Sorter.closed_brake_ahead(self, car: Int, most: Int) -> Int? {
   none
 }
 
-// Follows a flight behind the car that's before it in a queue, until that one is out of its way,
-// and moves `point` on to then. If the flight has to end sooner, this says how.
-inline fn Sorter.follow_flight(edit self, car: Int, place: Int, edit point: Point) -> Mode? {
-  link = @links[place]
-  if link.clearance.is_given() { return none }
-
-  start = @cars[car].flight_start
-  own = @flights[car]
-  other = @cars[link.before]
-  section = @sections[link.track]
-  is_flying = other.mode != :landed
-  known_until =
-    (if is_flying { other.flight_start + @flights[link.before].last_tick() } else { @now }) - start
-  front = own.legs[point.leg].course().position_at(point.tick)
-  if other.mode == :to_rest and known_until <= @now - start {
-    if section.is_siding { return none }
-    tail = @flights[link.before].resting_place - other.length
-    @links[place].clearance = section.lever.judge(start + point.tick, front, tail)
-    if @links[place].clearance.is_given() { return none }
-  }
-
-  // A cut's future is unknown, so it's taken to stay where it is.
-  standing = flight.standing_at(if is_flying { 0 } else { @front_of(link.before) })
-  ahead = Ahead {
-    legs: if is_flying { @flights[link.before].legs } else { standing },
-    lag: i32(start - if is_flying { other.flight_start } else { @now }),
-    length: other.length,
-  }
-
-  if section.is_siding {
-    is_in_place = other.mode == :to_rest
-      or (not is_flying
-        and @cars[other.leader].cut.stands_in == own.siding
-        and standing[0].position - other.length == own.resting_place)
-    clear_at = if is_in_place { known_until } else { never_reached }
-    verdict = headway.follow(own, edit point, ahead, clear_at: clear_at)
-    return if verdict == :clear { none } else { :to_land }
-  }
-
-  // It's followed to the first sign of a gap, or else to its last chance, and the lever decides.
-  last_chance = section.lever.last_chance
-  if front <= last_chance {
-    verdict = headway.follow(own, edit point, ahead, limit: last_chance, fork: section.end)
-    if verdict == :interrupted { return :to_land }
-
-    @links[place].clearance = section.lever.judge(
-      start + point.tick,
-      own.legs[point.leg].course().position_at(point.tick),
-      ahead.tail_at(point.tick, point.leg_ahead),
-    )
-    if @links[place].clearance.is_given() { return none }
-    if verdict == :clear { panic("a gap that a flight was followed to is long enough") }
-    if point.tick > known_until { return :to_land }
-  }
-
-  // It's too late for the switch, so it follows the other over it.
-  to_fork = headway.follow(own, edit point, ahead, limit: section.end)
-  if to_fork != :at_limit { return :to_land }
-
-  tail = ahead.tail_at(point.tick + 1, point.leg_ahead)
-  if tail < own.legs[point.leg].course().position_at(point.tick + 1) { return :to_land }
-  point.tick += 1
-  :to_stray
-}
-
 // Where a car's front is now, whether or not it's flying.
 inline fn Sorter.front_of(self, car: Int) -> Int {
   wagon = @cars[car]
