@@ -5,16 +5,37 @@
 import ./outcome { Stray, StrayCause }
 import ./wagons { Wagon, Wagons }
 
-// What stands in a siding.
-pub data Stock { length: Int = 0, count: Int = 0, last_wagon: Int? = none, own: Own = Own {} }
+// Some wagons that stand in a line.
+pub data Tally { length: Int = 0, count: Int = 0, last_wagon: Int? = none }
 
-// The same, without the strays.
-pub data Own { length: Int = 0, count: Int = 0, last_wagon: Int? = none }
+inline fn Tally.add(edit self, wagon: Wagon, number: Int) {
+  @length += wagon.length()
+  @count += 1
+  @last_wagon = number
+}
+
+// Whether it's emptied is as good as random, so there's no branch on that.
+inline fn Tally.empty_if(edit self, is_emptied: Bool) {
+  @length *= Int(not is_emptied)
+  @count *= Int(not is_emptied)
+  if is_emptied { @last_wagon = none }
+}
+
+// What stands in a siding, with the strays and without them.
+pub data Stock { all: Tally = Tally {}, own: Tally = Tally {} }
+
+pub inline fn Stock.add(edit self, wagon: Wagon, number: Int, is_own: Bool) {
+  @all.add(wagon, number)
+  if is_own { @own.add(wagon, number) }
+}
+
+pub inline fn Stock.empty_if(edit self, is_emptied: Bool) {
+  @all.empty_if(is_emptied)
+  @own.empty_if(is_emptied)
+}
 
 // What's left once the strays have been fetched, and the rest have closed up.
-pub fn Stock.without_strays(self) -> Stock {
-  Stock { length: @own.length, count: @own.count, last_wagon: @own.last_wagon, own: @own }
-}
+pub fn Stock.without_strays(self) -> Stock { Stock { all: @own, own: @own } }
 
 // The yard as the next wagon is about to be pushed, with all else still and every brake open.
 // Nothing more has a bearing on what follows, so a run can be taken up from here.
@@ -44,8 +65,8 @@ pub type Account {
   claim are_for(@entries, @train, @start.next_wagon, @drawn_off.size)
   // Each is counted once, in its own siding, as standing or as drawn off.
   claim every siding in 0..@drawn_off.size {
-    @end.stocks[siding].count + @drawn_off[siding]
-      == @start.stocks[siding].count + count_in(@entries, siding)
+    @end.stocks[siding].all.count + @drawn_off[siding]
+      == @start.stocks[siding].all.count + count_in(@entries, siding)
   }
   // So are a siding's own wagons, among themselves.
   claim @own_drawn_off.size == @drawn_off.size and every siding in 0..@drawn_off.size {
@@ -56,12 +77,12 @@ pub type Account {
   claim every siding, cutoff in @emptied_at {
     0 <= cutoff.entries <= @entries.size
       and (cutoff.entries == 0 or not cutoff.has_opening_stock)
-      and @end.stocks[siding].length
+      and @end.stocks[siding].all.length
         == length_in(@entries[cutoff.entries..], siding)
-          + (if cutoff.has_opening_stock { @start.stocks[siding].length } else { 0 })
-      and @end.stocks[siding].count
+          + (if cutoff.has_opening_stock { @start.stocks[siding].all.length } else { 0 })
+      and @end.stocks[siding].all.count
         == count_in(@entries[cutoff.entries..], siding)
-          + (if cutoff.has_opening_stock { @start.stocks[siding].count } else { 0 })
+          + (if cutoff.has_opening_stock { @start.stocks[siding].all.count } else { 0 })
   }
   claim every siding, cutoff in @emptied_at {
     @end.stocks[siding].own.length
@@ -133,26 +154,15 @@ pub inline fn Account.enter(edit self, wagon: Wagon, siding: u32, cause: StrayCa
   claim @entries == old @entries + [Entry { number: old @end.next_wagon, wagon, siding }]
   claim @start == old @start and @train == old @train
   claim every other, stock in old @end.stocks {
-    @end.stocks[other].length == stock.length + if other == siding { wagon.length() } else { 0 }
+    @end.stocks[other].all.length
+      == stock.all.length + if other == siding { wagon.length() } else { 0 }
   }
 
   number = @end.next_wagon
-  edit stock = @end.stocks[siding]
-  if siding == wagon.destination {
-    stock.own = Own {
-      length: stock.own.length + wagon.length(),
-      count: stock.own.count + 1,
-      last_wagon: number,
-    }
-  } else {
+  is_own = siding == wagon.destination
+  @end.stocks[siding].add(wagon, number, is_own)
+  if not is_own {
     @strays.push(Stray { wagon: number, siding, cause: cause else panic("a stray has a cause") })
-  }
-
-  stock = Stock {
-    ..stock,
-    length: stock.length + wagon.length(),
-    count: stock.count + 1,
-    last_wagon: number,
   }
 
   @end.next_wagon += 1
@@ -163,7 +173,7 @@ pub fn Account.draw_off(edit self, siding: Int) {
   claim @end.stocks == (old @end.stocks).with_item_at(siding, Stock {})
   claim @entries == old @entries and @start == old @start and @train == old @train
 
-  @drawn_off[siding] += @end.stocks[siding].count
+  @drawn_off[siding] += @end.stocks[siding].all.count
   @own_drawn_off[siding] += @end.stocks[siding].own.count
   @end.stocks[siding] = Stock {}
   @emptied_at = proof_only(

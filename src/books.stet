@@ -30,7 +30,7 @@ pub type Books {
 
 // The total length of the wagons that are in a siding or on their way to it.
 pub spec fn Books.length_in(self, siding: Int) -> Int {
-  (@account.end.stocks.get(siding)?.length else 0) + length_of(@bookings, siding)
+  (@account.end.stocks.get(siding)?.all.length else 0) + length_of(@bookings, siding)
 }
 
 spec fn length_of(bookings: [Booking], siding: Int) -> Int {
@@ -55,7 +55,7 @@ pub fn Books.new(train: read Wagons, take room: List<Int>, take start: Rest) -> 
     and result.bookings.is_empty()
     and result.account.train == train.items()
 
-  booked = start.stocks.map(stock => stock.length)
+  booked = start.stocks.map(stock => stock.all.length)
   Books { train, room, account: Account(train, start), bookings: [], booked }
 }
 
@@ -149,7 +149,8 @@ pub fn Books.close_burst(edit self) {
 
     invariant @account.end.stocks.size == @booked.size
     invariant every siding, stock in old @account.end.stocks {
-      @account.end.stocks[siding].length == stock.length + length_of(@bookings[..car], siding)
+      @account.end.stocks[siding].all.length
+        == stock.all.length + length_of(@bookings[..car], siding)
     }
 
     if not booking.is_standing {

@@ -1,4 +1,4 @@
-import ./account { Own, Stock }
+import ./account { Stock, Tally }
 import ./motion { millimetre }
 import ./outcome { Stray }
 
@@ -40,9 +40,8 @@ test "room comes back when a siding is drawn off, and not before" {
   books.stand(0, 0)
   books.close_burst()
   expect books.room_left(0) == 100 * millimetre
-  own = Own { length: 100 * millimetre, count: 1, last_wagon: 0 }
-  expect books.account.end.stocks[0]
-    == Stock { length: 100 * millimetre, count: 1, last_wagon: 0, own }
+  one = Tally { length: 100 * millimetre, count: 1, last_wagon: 0 }
+  expect books.account.end.stocks[0] == Stock { all: one, own: one }
 
   books.draw_off(0)
   expect books.room_left(0) == 200 * millimetre and books.account.drawn_off == [1, 0]
@@ -58,7 +57,7 @@ test "a siding's own wagons are counted apart from its strays" {
   books.close_burst()
 
   left = books.account.end.stocks[0].without_strays()
-  expect (left.length, left.count, left.last_wagon) == (100 * millimetre, 1, some(0))
+  expect left.all == Tally { length: 100 * millimetre, count: 1, last_wagon: 0 }
 
   books.draw_off(0)
   expect books.account.drawn_off == [2, 0] and books.account.own_drawn_off == [1, 0]

@@ -168,7 +168,7 @@ fn Sorter.new(
     first_arrival: start.next_wagon,
     line_ends: List.filled_by(plan.sidings.size, siding => {
       LineEnd {
-        position: plan.tracks[plan.sidings[siding].track].end - start.stocks[siding].length,
+        position: plan.tracks[plan.sidings[siding].track].end - start.stocks[siding].all.length,
       }
     }),
     books: Books(wagons, plan.sidings.map(siding => siding.room), start),

@@ -102,7 +102,7 @@ inline fn Sorter.buffer_of(self, siding: Int) -> Int { @sections[@plan.sidings[s
 
 // The last wagon that earlier bursts have left in a siding.
 inline fn Sorter.last_wagon_in(self, siding: Int) -> Int? {
-  @books.account.end.stocks[siding].last_wagon
+  @books.account.end.stocks[siding].all.last_wagon
 }
 
 fn Sorter.pause_for(edit self, siding: Int) {
@@ -140,19 +140,14 @@ pub fn forecast(plan: Plan, wagons: Wagons, take rest: Rest, goal: Int) -> Rest?
   for number in rest.next_wagon..wagons.size() {
     wagon = wagons.at(number)
     edit stock = stocks[wagon.destination]
-    is_full = stock.length + wagon.length() > plan.sidings[wagon.destination].room
+    is_full = stock.all.length + wagon.length() > plan.sidings[wagon.destination].room
     if number >= goal and is_full {
       stock = Stock {}
       return Rest { ..rest, next_wagon: number }
     }
 
-    // Whether it's full is as good as random, so there's no branch on that.
-    stock.length = stock.length * Int(not is_full) + wagon.length()
-    stock.count = stock.count * Int(not is_full) + 1
-    stock.last_wagon = number
-    stock.own.length = stock.own.length * Int(not is_full) + wagon.length()
-    stock.own.count = stock.own.count * Int(not is_full) + 1
-    stock.own.last_wagon = number
+    stock.empty_if(is_full)
+    stock.add(wagon, number, is_own: true)
   }
 
   none

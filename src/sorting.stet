@@ -161,7 +161,8 @@ fn Job.mend(self, edit lane: List<Shift>, take start: Rest) {
 fn Job.soon_forgets(self, rest: Rest, wagon_count: Int) -> Bool {
   var other = copy rest
   for siding, edit stock in other.stocks {
-    stock.length = (stock.length + @plan.sidings[siding].room / 2) % @plan.sidings[siding].room
+    stock.all.length =
+      (stock.all.length + @plan.sidings[siding].room / 2) % @plan.sidings[siding].room
   }
 
   goal = rest.next_wagon + wagon_count
@@ -212,7 +213,7 @@ fn with_counts(take total: Outcome, take whole: Account) -> Outcome {
   Outcome {
     ..total,
     pushed: whole.end.next_wagon,
-    standing: whole.end.stocks.map(stock => stock.count),
+    standing: whole.end.stocks.map(stock => stock.all.count),
     drawn_off: whole.drawn_off,
     strays: whole.strays,
   }

@@ -24,8 +24,8 @@ pub fn sort_in_passes(plan: Plan, wagons: Wagons, is_brief: Bool, tuning: Tuning
     // Between passes no stray is in the yard, and each wagon is either sorted or still to be
     // pushed.
     invariant every siding, stock in rest.stocks {
-      stock.count == stock.own.count
-        and stock.count
+      stock.all.count == stock.own.count
+        and stock.all.count
             + total.drawn_off[siding]
             + count_for(trips.items()[rest.next_wagon..], siding)
           == count_for(wagons.items(), siding)
@@ -48,11 +48,11 @@ pub fn sort_in_passes(plan: Plan, wagons: Wagons, is_brief: Bool, tuning: Tuning
       plan.sidings.size,
       siding => total.drawn_off[siding] + pass.own_drawn_off[siding],
     )
-    total.ticks += visit_ticks * pass.end.stocks.count(stock => stock.count > stock.own.count)
+    total.ticks += visit_ticks * pass.end.stocks.count(stock => stock.all.count > stock.own.count)
     rest = Rest { ..pass.end, stocks: pass.end.stocks.map(stock => stock.without_strays()) }
   }
 
-  Outcome { ..total, standing: rest.stocks.map(stock => stock.count) }
+  Outcome { ..total, standing: rest.stocks.map(stock => stock.all.count) }
 }
 
 spec fn count_for(wagons: [Wagon], siding: Int) -> Int {
