@@ -45,7 +45,8 @@ pub fn Rest.at_start(siding_count: Size) -> Rest {
   Rest { next_wagon: 0, stocks: List.filled(siding_count, Stock {}) }
 }
 
-// A wagon, its place in the train, and the siding that it came to stand in.
+// A wagon, the number of its trip, and the siding that it came to stand in. A trip's number is its
+// place in the train, which a stray joins again for each later pass.
 pub spec data Entry { number: Int, wagon: Wagon, siding: Int }
 
 pub type Account {
@@ -53,7 +54,7 @@ pub type Account {
   pub readonly end: Rest,
   pub readonly drawn_off: List<Int>,      // how many wagons, for each siding
   pub readonly own_drawn_off: List<Int>,  // the same, without the strays
-  pub readonly strays: List<Stray>,
+  pub readonly strays: List<Stray>,       // each known by its trip, as the entries are
   pub readonly train: ProofOnly<List<Wagon>>,
   pub readonly entries: ProofOnly<List<Entry>>,
   // For each siding, how many entries there were when it was last drawn off.

@@ -86,7 +86,8 @@ pub inline fn Arrivals.at(self, wagon: Size) -> Arrival {
 // in its way.
 pub type StrayCause = no_gap(track: u32) | blocked(siding: u32)
 
-// `wagon` is its place in the list.
+// In an `Outcome`, `wagon` is a place in the list. In an `Account` it's the number of a trip, which
+// differs from that after the first pass. `Outcome.wagon_on` turns a trip into a place.
 pub data Stray { wagon: Int, siding: u32, cause: StrayCause }
 
 // Each wagon that was pushed has made a trip, which has the same number. If the strays were pushed
