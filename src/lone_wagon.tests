@@ -1,38 +1,11 @@
 // Judges the controller by what becomes of a wagon that's alone, on plans of every kind. What's
 // possible is worked out from the wagon's true motion, and takes nothing from the controller.
 import random
+import ./generated_yards { lone_yard, pick }
 import ./motion { millimetre_per_second }
-import ./plan
-import ./train
 import ./yard { Yard }
 
 const aim = 50 * millimetre_per_second
-
-fn pick(edit rng: random.Rng, choices: [Int]) -> Int { choices[rng.below(choices.size)] }
-
-// The last brake is on the hill, on a track or in the siding, and may have another above it.
-fn lone_yard(edit rng: random.Rng, highest_friction: Int, more_settings: Str = "") -> Yard {
-  var text = "{more_settings}\ngrip {pick(edit rng, [20, 40, 80, 150, 500])}\n"
-  if rng.below(6) > 0 {
-    brake = if rng.below(4) == 0 { "brake 150" } else { "" }
-    text.add("track hill length {300 + rng.below(400)} fall {20 + rng.below(50)} {brake} to last\n")
-  }
-
-  brake_mm = pick(edit rng, [50, 150, 300, 600, 1000])
-  if rng.below(3) == 0 {
-    length = 220 + brake_mm + rng.below(1500)
-    text.add("siding last length {length} fall {2 + rng.below(12)} brake {brake_mm}\n")
-  } else {
-    length = 121 + brake_mm + rng.below(300)
-    text.add("track last length {length} fall {rng.below(80)} brake {brake_mm} to end\n")
-    text.add("siding end length {200 + rng.below(2300)} fall {rng.below(7)}\n")
-  }
-
-  layout = plan.parse(text)
-  friction = "{3 + rng.below(highest_friction - 3)}.{rng.below(10)}"
-  wagon = "a to {layout.sidings[0].name} length 100 friction {friction}"
-  Yard(layout, train.parse(wagon, layout))
-}
 
 // The square of the slowest that the wagon, which is now entering the brake on `track`, could reach
 // the buffer stop. It's braked all that it can be, short of being anywhere slower than the aim.

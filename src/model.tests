@@ -1,13 +1,11 @@
 // A plain model of the yard, with no queues, cuts or ledger. It takes no commands from the real
 // one. In every tick it works out from the track's geometry where each wagon must be, decides
 // afresh about every switch, brake and push, and checks the rules.
-import random
 import ./controller { SensorTime }
 import ./motion
-import ./outcome { Arrival, Outcome, Stray, StrayCause }
+import ./outcome { StrayCause }
 import ./plan { Plan }
-import ./train { Train }
-import ./wagons { Wagon, Wagons }
+import ./wagons { Wagon }
 import ./yard { Yard }
 
 const mm = 10_000_000
@@ -463,108 +461,5 @@ fn Model.accelerate(edit self, group: Int) {
 
     if body.is_hauled { body.last_hauled_from = body.front }
     body.acceleration = if body.is_hauled { 0 } else { force }
-  }
-}
-
-// What a finished yard has come to.
-pub fn outcome_of(yard: Yard) -> Outcome {
-  var total = Outcome {
-    ..Outcome(yard.plan.sidings.size),
-    pushed: yard.pass_starts.get(1) else yard.runs.size,
-    pass_ends: if yard.pass() == 1 { [] } else { yard.pass_starts[1..] + [yard.runs.size] },
-    ticks: yard.now,
-    pauses: yard.pauses.size,
-    paused_ticks: yard.pauses.sum(pause => (pause.until else pause.from) - pause.from),
-    paused_for: yard.paused_for(),
-  }
-
-  for wagon, run in yard.runs {
-    coupling = run.coupling else panic("every wagon has coupled by the end")
-    var arrival = Arrival()
-    arrival.couple(wagon, coupling.against, coupling.speed, coupling.is_on_the_move)
-    if run.measured_friction is some(friction) { arrival.measure(friction) }
-    if run.has_stalled { arrival.stall() }
-    if run.is_stiff { arrival.find_stiff() }
-    total.arrivals.extend([arrival])
-    total.count_coupling(arrival)
-
-    entry = yard.ledger.entries[wagon]
-    if run.stray_cause is some(cause) {
-      total.strays.push(Stray {
-        wagon: yard.place_in_list(wagon),
-        siding: u32(entry.siding),
-        cause,
-      })
-
-      if yard.pushes_again { continue }
-    }
-
-    if entry.stage == :drawn_off { total.drawn_off[entry.siding] += 1 }
-    if entry.stage == :standing { total.standing[entry.siding] += 1 }
-  }
-
-  total
-}
-
-// A small yard in which much goes wrong: short sidings, fast pushing, and a wide range of friction.
-pub fn rough_yard(seed: Int, wagon_count: Int, more_settings: Str = "") -> Yard {
-  var rng = random.new(seed)
-  var text = "push {pick(edit rng, [60, 200, 500, 2000])}\nthrow {pick(edit rng, [1, 30, 80])}\n"
-  text.add("grip {pick(edit rng, [20, 150, 500])}\naim {pick(edit rng, [10, 50, 200])}\n")
-  if rng.below(4) > 0 { text.add("engine 1\n") }
-  add_track(edit rng, edit text, "t", rng.below(4))
-
-  layout = plan.parse(text + more_settings)
-  var rough = train.make_up(wagon_count, seed, layout)
-  var wagons = rough.wagons.list()
-  for edit wagon in wagons {
-    wagon.friction = u16(pick(edit rng, [0, 0, 500, 500, 900, 3000, 8000]))
-    wagon.length_mm =
-      u16(min(pick(edit rng, [20, 100, 100, 400]), layout.sidings[wagon.destination].room / mm))
-  }
-
-  rough.wagons = Wagons.of(wagons)
-  Yard(layout, rough)
-}
-
-// A yard with one of these figures for `stiff`. It's usually the first from this seed on that has a
-// brake.
-pub fn with_stiff(seed: Int, figures: Str, make: fn(Int, Str) -> Yard) -> Yard {
-  var rng = random.new(~seed)
-  choices = figures.words().list()
-  yard = make(seed, "stiff {choices[rng.below(choices.size)]}")
-  if yard.plan.tracks.any(track => track.brake_end is not none) or rng.below(4) == 0 { return yard }
-  with_stiff(seed +% 1, figures, make)
-}
-
-// Some of the figures are just the friction of a rough wagon.
-pub fn rough_stiff_yard(seed: Int, wagon_count: Int) -> Yard {
-  with_stiff(seed, "0 5.1 9 30.6 100", (each, stiff) => rough_yard(each, wagon_count, stiff))
-}
-
-// The first yard from this seed on that has an engine, set to push its strays again.
-pub fn pushing_again(seed: Int, make: fn(Int) -> Yard) -> Yard {
-  yard = make(seed)
-  if yard.plan.settings.engine_ticks is none { return pushing_again(seed +% 1, make) }
-  Yard(yard.plan, Train { wagons: Wagons.of(yard.wagons), names: yard.names }, pushes_again: true)
-}
-
-fn pick(edit rng: random.Rng, choices: [Int]) -> Int { choices[rng.below(choices.size)] }
-
-fn add_track(edit rng: random.Rng, edit text: Text, name: Str, depth: Int) {
-  fall = pick(edit rng, [0, 5, 30, 60, 200])
-  brake = if rng.below(3) == 0 { "brake {pick(edit rng, [1, 80])}" } else { "" }
-  if depth == 0 {
-    length = if brake.is_empty() { pick(edit rng, [100, 200, 500]) } else { 400 }
-    text.add("siding {name} length {length} fall {fall} {brake}\n")
-  } else if rng.below(5) == 0 {
-    text.add(
-      "track {name} length {if brake.is_empty() { 100 } else { 201 }} fall {fall} {brake} to {name}o\n"
-    )
-    add_track(edit rng, edit text, "{name}o", depth - 1)
-  } else {
-    text.add("track {name} length 300 fall {fall} {brake} to {name}l {name}r\n")
-    add_track(edit rng, edit text, "{name}l", depth - 1)
-    add_track(edit rng, edit text, "{name}r", rng.below(depth))
   }
 }

@@ -1,4 +1,4 @@
-import ./model { pushing_again, rough_yard }
+import ./generated_yards { pushing_again, rough_yard }
 import ./plan
 import ./train
 

@@ -1,5 +1,6 @@
 import random
-import ./model { outcome_of, pushing_again, rough_stiff_yard, rough_yard }
+import ./generated_yards { pushing_again, rough_stiff_yard, rough_yard }
+import ./plain_outcome { outcome_of }
 import ./plain_report
 import ./wagons { Wagons }
 import ./yard { Yard }

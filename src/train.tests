@@ -39,32 +39,32 @@ test "made-up wagons fit their sidings, and the seed repeats them" (seed: Int) {
   expect wagons.all(wagon => wagon.length() <= yard.sidings[wagon.destination].room)
 }
 
-fn pick(edit rng: random.Rng, usual: Str, odd: [Str]) -> Text {
+fn usually(edit rng: random.Rng, usual: Str, odd: [Str]) -> Text {
   if rng.below(25) > 0 { usual } else { odd[rng.below(odd.size)] }
 }
 
 // A line that's usually good, and otherwise is odd or wrong in some part.
 fn any_line(edit rng: random.Rng, number: Int) -> Text {
   words = [
-    pick(edit rng, "", [" ", "#", "\u{feff}", "\n"]),
-    pick(edit rng, "w{number}", [
+    usually(edit rng, "", [" ", "#", "\u{feff}", "\n"]),
+    usually(edit rng, "w{number}", [
       "w0",
       "é{number}",
       "a-name-of-over-sixteen-{number}",
       "\u{7f}",
       "a#b",
     ]),
-    pick(edit rng, " to ", ["   to  ", "\tto ", " to", " two "]),
-    pick(edit rng, "coal", ["oil", "hill", "coal2", "coa", "", "coal\u{0}"]),
-    pick(edit rng, " length ", ["  length   ", " length", " lengthy "]),
-    pick(edit rng, "{20 + rng.below(100)}", [
+    usually(edit rng, " to ", ["   to  ", "\tto ", " to", " two "]),
+    usually(edit rng, "coal", ["oil", "hill", "coal2", "coa", "", "coal\u{0}"]),
+    usually(edit rng, " length ", ["  length   ", " length", " lengthy "]),
+    usually(edit rng, "{20 + rng.below(100)}", [
       "19", "800", "801", "+90", "0090", "00090", "9:", "9/", "9é",
     ]),
-    pick(edit rng, " friction ", ["  friction  ", " friction", "friction "]),
-    pick(edit rng, "{rng.below(12)}.{rng.below(10)}", [
+    usually(edit rng, " friction ", ["  friction  ", " friction", "friction "]),
+    usually(edit rng, "{rng.below(12)}.{rng.below(10)}", [
       "7", "200.0", "200.1", "5.", ".5", "5.50", "5.55", "1e1", "",
     ]),
-    pick(edit rng, "\n", ["\r\n", " \n", " # note\n", " 5\n", "\r\r\n", "\rx\n", ""]),
+    usually(edit rng, "\n", ["\r\n", " \n", " # note\n", " 5\n", "\r\r\n", "\rx\n", ""]),
   ]
   words.join("")
 }

@@ -1,5 +1,6 @@
 import ./brake { Closing }
-import ./model { Model, pushing_again, rough_stiff_yard, rough_yard }
+import ./generated_yards { pushing_again, rough_stiff_yard, rough_yard }
+import ./model { Model }
 import ./motion { millimetre, millimetre_per_second }
 
 const fork = """
@@ -391,7 +392,7 @@ test "a rough yard with stiff wagons agrees with the plain model" (seed: Int) {
   _ = check_against_model(rough_stiff_yard(seed, 8))
 }
 
-test "so does one that pushes its strays again" (seed: Int) {
+test "a rough yard with stiff wagons agrees with the plain model in every pass" (seed: Int) {
   set_time_limit(120s)
   _ = check_against_model(pushing_again(seed, each => rough_stiff_yard(each, 6)))
 }
