@@ -1,12 +1,9 @@
-import ./train
-import ./yard { Yard }
-
-const club: [u8] = embed "../examples/club.plan"
+import ./fixtures { club, yard_of }
 
 // Returns whether the flight comes to rest.
 fn check_flight(plan_text: Str, friction: Str) -> Bool {
-  layout = plan.parse(plan_text)
-  var yard = Yard(layout, train.parse("a to oil length 100 friction {friction}", layout))
+  var yard = yard_of(plan_text, "oil:{friction}")
+  layout = copy yard.plan
   siding = Int(yard.wagons[0].destination)
   var flights: List<Flight> = [
     Flight {
@@ -32,7 +29,7 @@ test "a flight is where a lone wagon is, in every tick" {
   friction = each("0", "4", "6", "9", "30")
 
   // The worst roller stalls, and that's left to the events.
-  expect check_flight(club.utf8_lossy(), friction) == (friction != "30")
+  expect check_flight(club, friction) == (friction != "30")
 }
 
 test "a flight goes on through a brake that closes late" {

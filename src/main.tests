@@ -1,7 +1,8 @@
 // These tests run the real main on a simulated machine.
 import server/scenarios { CommandResult, run_command, start_command, write_file }
+import ./fixtures { club }
 
-const fork = """
+const short_fork = """
   track hill length 400 fall 50 to lead
   track lead length 300 fall 5 to coal oil
   siding coal length 300 fall 5
@@ -16,7 +17,12 @@ const four_wagons = """
   """
 
 fn with_tool(scene: fn()) {
-  scenarios.run(main, autostart: false, files: [("plan", fork), ("wagons", four_wagons)], scene)
+  scenarios.run(
+    main,
+    autostart: false,
+    files: [("plan", short_fork), ("wagons", four_wagons)],
+    scene,
+  )
 }
 
 test "the report has each wagon, siding and stray" with scenarios {
@@ -53,7 +59,7 @@ test "--brief leaves out the wagons, and --push changes the speed" with scenario
 
 test "with an engine, a pause ends" with scenarios {
   with_tool(() => {
-    write_file("busy", "engine 10\n{fork}")
+    write_file("busy", "engine 10\n{short_fork}")
     report = run_command("busy wagons").stdout
     expect report.contains("coal           1          1\n") and report.contains(" 0 waiting.")
     expect report.ends_with("Pushing paused 1 time, for 0:25.5 in all.\n")
@@ -91,7 +97,10 @@ test "on a terminal, each frame is drawn over the last" with scenarios {
 
 test "the report has the measured friction, and says when a stray was blocked" with scenarios {
   with_tool(() => {
-    write_file("braked", fork.replace("oil length 600 fall 5", "oil length 900 fall 5 brake 200"))
+    write_file(
+      "braked",
+      short_fork.replace("oil length 600 fall 5", "oil length 900 fall 5 brake 200"),
+    )
     write_file("one", "tank to oil length 100 friction 6.5")
     row = run_command("braked one").stdout.lines()[1].words().list()
     expect row[6..] == ["6.5", "6.5"]
@@ -168,8 +177,6 @@ test "a mistake far down a long list is found" with scenarios {
   })
 }
 
-const club: [u8] = embed "../examples/club.plan"
-
 const three_sidings = """
   engine 2
   track hill length 450 fall 55 to lead
@@ -181,7 +188,7 @@ const three_sidings = """
   """
 
 // Runs a list, and checks all that is printed.
-fn check_report(plan_text: [u8], options: Str, list: Str, report: Str) {
+fn check_report(plan_text: Str, options: Str, list: Str, report: Str) {
   with_tool(() => {
     write_file("yard", plan_text)
     write_file("day", list)
@@ -189,7 +196,7 @@ fn check_report(plan_text: [u8], options: Str, list: Str, report: Str) {
   })
 }
 
-fn check_again(plan_text: [u8], options: Str, list: Str, report: Str) {
+fn check_again(plan_text: Str, options: Str, list: Str, report: Str) {
   check_report(plan_text, "--again {options}", list, report)
 }
 
@@ -468,7 +475,7 @@ test "--again changes nothing for an empty train" with scenarios {
 
 test "the next wagon waits for a stiff one that stalls, in whichever siding" with scenarios {
   check_report(
-    concat(["stiff 12\n", club]),
+    "stiff 12\n{club}",
     "",
     """
       a to timber length 100 friction 7
@@ -775,7 +782,7 @@ test "measured shows the last brake that a wagon wasn't hauled past, or else not
 
 test "a wagon that stalls before the first sensors is stiff, and the next waits" with scenarios {
   check_report(
-    concat(["stiff 12\n", club]),
+    "stiff 12\n{club}",
     "--push 10",
     """
       a to oil length 200 friction 60
@@ -804,7 +811,7 @@ test "a wagon that stalls before the first sensors is stiff, and the next waits"
 
 test "a wagon that stalls unmeasured is stiff whatever the figure" with scenarios {
   check_report(
-    concat(["stiff 100\n", club]),
+    "stiff 100\n{club}",
     "",
     """
       a to timber length 100 friction 7
@@ -880,7 +887,7 @@ test "a wagon whose name begins with # and a digit is refused, in a list of any 
 
 test "other comments stay comments, and so does any in a plan" with scenarios {
   check_report(
-    concat(["#1 to do: paint the hill\n", club]),
+    "#1 to do: paint the hill\n{club}",
     "",
     """
       # 12 to oil length 100 friction 5

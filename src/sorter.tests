@@ -2,14 +2,8 @@
 import runtime
 import sim
 import tasks
+import ./fixtures { fork }
 import ./train
-
-const fork = """
-  track hill length 400 fall 50 to lead
-  track lead length 300 fall 5 to a b
-  siding a length 600 fall 5
-  siding b length 600 fall 5
-  """
 
 const three_wagons = """
   one to a length 100 friction 5

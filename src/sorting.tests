@@ -1,4 +1,5 @@
 import random
+import ./fixtures { club, wide, yard_of }
 import ./generated_yards {
   likely_yard, pushing_again, rough_yard, round_yard, sloping_yard, stiff_yard, varied_yard,
 }
@@ -81,12 +82,9 @@ test "holds come to the same as when they're watched, in every pass" (seed: Int,
   check_against_yard(pushing_again(seed, each => stiff_yard(each, 40)), small_tuning(tuning))
 }
 
-const club: [u8] = embed "../examples/club.plan"
-const wide: [u8] = embed "../examples/wide.plan"
-
 test "the examples come to the same as when they're watched" {
   set_time_limit(120s)
-  layout = plan.parse(each(club, wide).utf8_lossy(), each(50, 150, 400))
+  layout = plan.parse(each(club, wide), each(50, 150, 400))
   check_against_yard(Yard(layout, train.make_up(1000, 1, layout)), Tuning {
     cores: 4,
     shift_size: 20,
@@ -96,7 +94,7 @@ test "the examples come to the same as when they're watched" {
 
 test "the examples' passes come to the same as when they're watched, and sort every wagon" {
   set_time_limit(120s)
-  layout = plan.parse(each(club, wide).utf8_lossy(), each(200, 400))
+  layout = plan.parse(each(club, wide), each(200, 400))
   made_up = train.make_up(600, 1, layout)
   tuning = Tuning { cores: 4, shift_size: 20, timetable_size: 2000 }
   check_against_yard(Yard(layout, made_up, pushes_again: true), tuning)
@@ -111,7 +109,7 @@ test "the examples' passes come to the same as when they're watched, and sort ev
 
 test "lanes that strays have spoiled are mended, and a brief outcome lacks only the arrivals" {
   set_time_limit(120s)
-  layout = plan.parse(club.utf8_lossy(), 150)
+  layout = plan.parse(club, 150)
 
   // Sidings fall back into step sooner with wagons of very different lengths.
   var rng = random.new(1), varied = train.make_up(6000, 1, layout).wagons.list()
@@ -133,16 +131,8 @@ test "lanes that strays have spoiled are mended, and a brief outcome lacks only 
 
 // What follows is too rare for the generated yards to find.
 
-// Each wagon is written as its siding, length and friction, as in "a:100:5".
 fn check_case(plan_text: Str, wagons: Str) {
-  var list = ""
-  for index, wagon in wagons.words().list() {
-    [siding, length, friction] = wagon.split(':').list() else panic("a wagon has three parts")
-    list.add("w{index} to {siding} length {length} friction {friction}\n")
-  }
-
-  layout = plan.parse(plan_text)
-  check_against_yard(Yard(layout, train.parse(list, layout)), Tuning { cores: 1 })
+  check_against_yard(yard_of(plan_text, wagons), Tuning { cores: 1 })
 }
 
 test "a switch that has just enough time, or just too little" {
@@ -362,7 +352,7 @@ test "a wagon that's due in the very millisecond of a stall still goes, and no l
 
 test "a timetable may run out at any entry" {
   set_time_limit(120s)
-  layout = plan.parse(wide.utf8_lossy())
+  layout = plan.parse(wide)
   var yard = Yard(layout, train.make_up(300, 1, layout))
   wagons = Wagons.of(yard.wagons)
   yard.run_to_end()
@@ -374,7 +364,7 @@ test "a timetable may run out at any entry" {
 
 test "a friction may turn up that the timetable didn't sample" {
   set_time_limit(120s)
-  layout = plan.parse(club.utf8_lossy())
+  layout = plan.parse(club)
   var long = train.make_up(4100, 1, layout)
   for tenths in [0, 35, 120] {
     long.wagons.push(Wagon {
@@ -389,7 +379,7 @@ test "a friction may turn up that the timetable didn't sample" {
 
 // A wrong forecast would only waste the other cores, so no outcome would show it.
 test "with no strays, each lane begins just where the one before it ends" {
-  layout = plan.parse(club.utf8_lossy())
+  layout = plan.parse(club)
   wagons = train.make_up(2000, 1, layout).wagons
   job = Job { plan: layout, layout: Layout(layout, wagons, 100), wagons, shift_size: 20 }
   lanes = job.run_lanes(Rest.at_start(layout.sidings.size), 40, 2)

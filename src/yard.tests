@@ -1,26 +1,8 @@
 import ./brake { Closing }
+import ./fixtures { club, fork, yard_of }
 import ./generated_yards { pushing_again, rough_stiff_yard, rough_yard }
 import ./model { Model }
 import ./motion { millimetre, millimetre_per_second }
-
-const fork = """
-  track hill length 400 fall 50 to lead
-  track lead length 300 fall 5 to a b
-  siding a length 600 fall 5
-  siding b length 600 fall 5
-  """
-
-// Each wagon is 100 mm long, and is written as its siding and its friction, as in "a:5 b:7".
-fn yard_of(plan_text: Str, wagons: Str, pushes_again: Bool = false) -> Yard {
-  var list = ""
-  for index, wagon in wagons.words().list() {
-    (siding, some(friction)) = wagon.cut(':') else panic("a wagon has a friction")
-    list.add("w{index} to {siding} length 100 friction {friction}\n")
-  }
-
-  layout = plan.parse(plan_text)
-  Yard(layout, train.parse(list, layout), pushes_again)
-}
 
 fn sorted(plan_text: Str, wagons: Str) -> Yard {
   var yard = yard_of(plan_text, wagons)
@@ -139,13 +121,9 @@ test "the engine also takes the wagons that stand back over a switch" {
   expect yard.ledger.entries[9].stage == :standing and not yard.is_stray(9)
 }
 
-const club: [u8] = embed "../examples/club.plan"
-
-fn club_plan() -> Text { club.utf8() else panic("the example is text") }
-
 test "the brakes find any ordinary wagon's friction, and couple it gently" {
   for tenths in 35..=120 {
-    yard = sorted(club_plan(), "oil:{tenths / 10}.{tenths % 10}")
+    yard = sorted(club, "oil:{tenths / 10}.{tenths % 10}")
     measured = yard.runs[0].measured_friction else panic("it passed the sensors")
     expect (measured - yard.wagons[0].friction).abs() <= motion.pull_of(0.1)
     expect 20 <= yard.coupling_mm_per_second(0) <= 75 and not yard.runs[0].has_stalled
@@ -153,14 +131,14 @@ test "the brakes find any ordinary wagon's friction, and couple it gently" {
 }
 
 test "the brakes allow for the wagons that are ahead in the siding" {
-  yard = sorted(club_plan(), "oil:8 ".repeat(11))
+  yard = sorted(club, "oil:8 ".repeat(11))
   for wagon in 0..11 {
     expect 20 <= yard.coupling_mm_per_second(wagon) <= 75 and not yard.runs[wagon].has_stalled
   }
 }
 
 test "a brake higher up hands a wagon to the next at the cruising speed" {
-  var yard = yard_of(club_plan(), "oil:4")
+  var yard = yard_of(club, "oil:4")
   oil = yard.plan.tracks[yard.plan.sidings[yard.wagons[0].destination].track]
   while yard.runs[0].front < oil.brake_start() { yard.tick() }
   expect 448 <= yard.rolling[0].speed / millimetre_per_second <= 452
@@ -239,7 +217,7 @@ fn check_leaping(take leaping: Yard, stride: u16) {
 
 test "leaping agrees with ticking over a long run on the club's plan" (seed: Int) {
   set_time_limit(120s)
-  layout = plan.parse(club_plan(), 120)
+  layout = plan.parse(club, 120)
   var leaping = Yard(layout, train.make_up(60, seed, layout))
   var ticking = copy leaping
   leaping.run_to_end()
@@ -328,7 +306,7 @@ test "a wagon that isn't due when a stiff one stops waits until it is" {
 }
 
 test "a wagon that's exactly at the figure isn't stiff, nor one that rolls home unmeasured" {
-  expect sorted("stiff 12\n{club_plan()}", "coal:12 grain:12.1").stiff_ones() == [false, true]
+  expect sorted("stiff 12\n{club}", "coal:12 grain:12.1").stiff_ones() == [false, true]
   expect sorted("stiff 12\n{fork}", "a:15").stiff_ones() == [false]
 }
 
@@ -336,7 +314,7 @@ test "a stall makes an unmeasured wagon stiff, but not one that was measured und
   expect sorted("stiff 200\n{fork}", "a:40").stiff_ones() == [true]
   expect sorted(fork, "a:40").stiff_ones() == [false]
 
-  yard = sorted("stiff 30\n{club_plan()}", "oil:26")
+  yard = sorted("stiff 30\n{club}", "oil:26")
   expect yard.runs[0].has_stalled and yard.stiff_ones() == [false]
 }
 
@@ -363,7 +341,7 @@ fn Yard.measured(self, wagon: Int) -> motion.PerMille? {
 }
 
 test "a stiff wagon stays so, and keeps its measurement, when it's hauled past a later brake" {
-  yard = sorted("stiff 12\n{club_plan()}", "oil:26 coal:5")
+  yard = sorted("stiff 12\n{club}", "oil:26 coal:5")
   expect yard.measured(0) == 26.0
   expect yard.runs[0].is_stiff and yard.runs[1].pushed_at == yard.coupling(0).tick
 }
