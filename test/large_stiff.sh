@@ -13,21 +13,13 @@ awk -v count=$count -f "$here/wagons.awk" "$club" |
 STET_CORES=1 "$PROGRAM" plan wagons | cmp - report
 "$PROGRAM" "$club" wagons > unheld
 
-awk -v count=$count '
-  function check(holds, rule) { if (!holds) { print "failed: " rule; failed = 1; exit 1 } }
-  NF == 0 { section++; is_heading = 1; next }
-  NR == 1 || is_heading { is_heading = 0; next }
-  section == 0 {
-    check(substr($1, index($1, "-") + 1) + 0 == ++wagons, "each wagon has one line, in order")
+cat > rules.awk <<'END_OF_RULES'
+  section == "wagons" {
+    check(substr($1, index($1, "-") + 1) + 0 == wagons, "each wagon has one line, in order")
     check($($5 == "buffer" ? 8 : 7) <= 12 || $NF == "stiff", "one that measures over 12 is stiff")
-    arrived[$3]++
   }
-  section == 1 { check($2 + $3 == arrived[$1], "a siding has the wagons that went to it"); held += $2 + $3 }
-  END {
-    if (failed) exit 1
-    check(wagons == count && held == count, "every wagon is in a siding")
-  }
-' report
+END_OF_RULES
+awk -v count=$count -f "$here/report.awk" -f rules.awk report
 
 for note in ' stray' ' hard'; do
   [ $((4 * $(grep -c "$note" report))) -lt "$(grep -c "$note" unheld)" ]
