@@ -23,13 +23,11 @@ These hold in every pass, with or without `stiff`.
 These are the ones that neither SPEC.md nor README.md gives.
 
 - All wagons weigh the same. Slopes, sensors and brakes act at a wagon's front.
-- Wagons that touch stay coupled, and go on with the momentum of both. A wagon's coupling speed is
-  how fast its front closed on what it first met.
+- Wagons that touch stay coupled, and go on with the momentum of both.
 - A stray is sent to the siding with the most room of those that it can still reach.
 - A stray that has no room stands back in the siding's brake, or over the switches. If it pauses the
   pushing, that lasts until the siding is emptied.
-- A wagon stalls below 5 mm/s, and is hauled at 30 mm/s until it couples or the slope takes it again.
-  It's reported as stalled.
+- A wagon that has stalled is hauled until it couples or the slope takes it again.
 - A brake waits only if the wagon would be down to the aim too soon and gather speed again. It then closes
   at the first moment that does the job. It keeps a wagon above the aim to within a millisecond's braking.
 - A closing goes ahead as it was timed, even if its wagon has been bumped or has left by then.

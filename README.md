@@ -1,9 +1,69 @@
 # Gravity Sorting Yard
 
-`hump` simulates a model railway's sorting hill. Wagons are pushed over the crest and roll through
-switches into sidings. A controller measures each wagon's friction between sensors, times the brakes
-for a gentle coupling, and throws the switches in the gaps. You get an animation in the terminal,
-each wagon's coupling speed and a list of strays.
+`hump` simulates a model railway's sorting hill, so that a club can try a track plan before building it.
+Wagons are pushed over the crest, and roll through switches into sidings. A controller measures each
+wagon's friction between sensors, times the brakes for a gentle coupling, and throws the switches in the
+gaps between wagons. You give it a plan and a list of wagons. It reports where each wagon went and how hard
+it coupled, and can animate the run in the terminal. A wagon that ends in the wrong siding is a *stray*.
+
+## A first run
+From the top of the project, build the program, and sort eight wagons into the six sidings of a club's plan:
+
+    stet build -o hump
+    ./hump examples/club.plan examples/morning.wagons
+
+It prints this report:
+
+    wagon      for     went to  mm/s  against      friction  measured  notes
+    hopper-1   coal    coal       41  buffer stop       5.2       5.2
+    tank-1     oil     oil        52  buffer stop       7.9       7.9
+    van-1      grain   grain      44  buffer stop       4.3       4.3
+    bolster-1  timber  timber     43  buffer stop       8.8       8.8
+    flat-1     steel   steel      45  buffer stop       6.1       6.1
+    rusty      coal    coal       30  hopper-1         17.5      17.5  stalled
+    racer      milk    milk       48  buffer stop       3.4       3.4
+    tank-2     oil     oil        51  tank-1            6.6       6.6
+
+    siding  standing  drawn off
+    coal           2          0
+    timber         1          0
+    oil            2          0
+    steel          1          0
+    milk           1          0
+    grain          1          0
+
+    No strays.
+
+    8 wagons in 0:41.3: 8 sorted, 0 astray, 0 waiting.
+    Couplings: 30 to 52 mm/s, median 45; 0 hard (over 100), 1 stalled.
+
+The first table has a line for each wagon, in the list's order.
+
+| Column | Meaning |
+|-|-|
+| `for`, `went to` | The siding that the wagon was meant for, and the one that it reached |
+| `mm/s` | Its coupling speed, which is how fast its front closed on what it first met |
+| `against` | What it first met, which is another wagon or the buffer stop |
+| `friction` | Its true friction, from the list. The controller is never told this |
+| `measured` | Its friction as measured at the last brake that did measure it, or `-` if none did |
+
+| Note | Meaning |
+|-|-|
+| `stray` | It went to the wrong siding |
+| `hard` | It coupled at over twice the speed that the brakes aim for |
+| `on the move` | It caught up with a wagon that was still rolling |
+| `stalled` | It slowed to under 5 mm/s, so the haul chain took it on at 30 mm/s |
+| `waiting` | It was never pushed, because the run ended at a full siding |
+| `pass 2` | It strayed, and its line tells of [a later pass](#sorting-in-passes) |
+| `stiff` | It was taken for [a bad roller](#stiff-wagons), which the next wagon has to wait for |
+
+The second table counts the wagons that are `standing` in each siding at the end, and those that the engine
+has `drawn off` to make room. Next come the strays, each with the reason. The last lines give the run's
+simulated time and its totals. They also tell of any *pauses*, in which pushing waited for room in a siding.
+
+## Watching a run
+`--play` animates the run before it reports, and `--at` draws one moment of it. This is what
+`./hump examples/club.plan --random 60 --at 40s` draws, for 60 made-up wagons:
 
       ▁▂▃▄▅▆▇█▇▆▄▃▂
     ▇███████████████▇▅▄▃▁▁▁
@@ -23,23 +83,62 @@ each wagon's coupling speed and a list of strays.
 
     0:40.0   19 of 60 pushed   0 astray   next: w20 to timber
 
-A wagon has the color and initial of its destination, and a stray has a red `!`. `┄` marks sensors,
-`═` a brake, `▼` a closed brake and `×` a moving switch.
+The hill's profile is above, and its tracks are below. A wagon has the color and initial of its destination,
+and a stray has a red `!`. `┄` marks sensors, `═` a brake, `▼` a closed brake and `×` a moving switch.
 
-## Running it
+Here are some more runs to try, and `--help` lists all the options.
 
-    stet build -o hump
-
-    ./hump examples/club.plan examples/morning.wagons                # the report
-    ./hump examples/club.plan examples/morning.wagons --play         # watch it first
-    ./hump examples/club.plan --random 60 --at 40s                   # the picture above
+    ./hump examples/club.plan examples/morning.wagons --play           # watch the first run
     ./hump examples/club.plan --random 30 --push 200 --play --speed 4  # too fast, so some stray
-    ./hump examples/club.plan --random 30 --push 200 --again         # push those again
-    ./hump examples/club.plan --random 5000 --brief                  # no line for each wagon
+    ./hump examples/club.plan --random 30 --push 200 --again           # push those again
+    ./hump examples/club.plan --random 5000 --brief                    # no line for each wagon
 
-The last takes about 2 ms, and a million wagons take 0.07 s and 10 MB. `--help` lists the options.
-The exit code is 0 for a run, even one with strays, 1 for a mistake in a file, 2 for a wrong command
+The exit code is 0 for a run, even one with strays, and 1 for a mistake in a file. It's 2 for a wrong command
 line, a file that can't be read or `--again` on a plan with no engine, and 3 if output was lost.
+
+## The plan
+A plan is a text file with a line for each track, siding and setting. The first track begins at the crest.
+Lengths are in mm, a fall is in mm for each metre, and `#` begins a comment.
+
+    track hill length 450 fall 55 to lead
+    track lead length 480 fall 10 brake 150 to coal oil
+    siding coal length 1500 fall 3 brake 150
+    siding oil length 1400 fall 3 brake 150
+
+- A track that goes `to` two others has a switch in its last 60 mm. It has to be long enough for the
+  switch to be thrown ahead of the fastest possible wagon, and you're told the length if it isn't.
+- `brake 150` puts three sensors in a track's first 120 mm, and then a brake of that length. A
+  siding's room is what's left after its brake.
+- A track is at least 100 mm long, a route at most 1 km, and a fall from 0 to 200.
+- A fall, a grip, `stiff` or a wagon's friction may have one decimal place. All other numbers are whole.
+
+| Setting | Default | Meaning |
+|-|-|-|
+| `push 50` | 50 | The speed over the crest, in mm/s |
+| `aim 50` | 50 | The coupling speed that the brakes aim for. Over twice this is reported as hard |
+| `cruise 450` | 450 | The speed at which a brake hands a wagon to the next brake |
+| `throw 80` | 80 | The time that a switch takes to move, in ms |
+| `grip 150` | 150 | A closed brake's force, in thousandths of a wagon's weight |
+| `engine 4` | none | The seconds that it takes to empty a full siding. With none, the run ends there |
+| `stiff 12` | none | From 0 to 200. No wagon is pushed while one that was measured over this, or stalled unmeasured, is rolling |
+
+## The wagons
+The list has a line for each wagon, in the order that they're pushed. A wagon is 20 to 2000 mm long. Its
+friction is from 0 to 200 thousandths of its weight, and is hidden from the controller.
+
+    tank-1 to oil length 110 friction 7.9
+
+`#` begins a comment here too, so a name can't begin with it. A line such as `#12 to oil …`, whose first
+word begins with `#` and a digit and whose second is `to`, is refused. `# 12 to oil …` and
+`#tank-1 to oil …` are comments, and leave that wagon out.
+
+## The brakes
+A brake closes at most once for each wagon, and slows every wagon that's in it then. It usually closes as
+the wagon enters, but on a slope it may wait, so that the wagon doesn't gather too much speed again
+afterwards. It's never timed to slow its wagon below the aim. If no timing meets the aim or the cruising
+speed, the wagon leaves the brake as slowly as that allows.
+
+A brake doesn't measure a wagon that's hauled anywhere between its first and last sensors.
 
 ## Sorting in passes
 With `--again`, the strays go over the hill again until none is left. Once a pass has stopped, the
@@ -68,51 +167,6 @@ to it. The hold begins with the stall, though a wagon that's due in that very mi
 
 On club.plan, with one wagon in twenty at 12 to 25, `stiff 12` saves about six in seven of the strays and
 hard couplings, and the day takes a fifth longer.
-
-## The plan
-The first track begins at the crest. Lengths are in mm, a fall is in mm for each metre, and `#` begins
-a comment.
-
-    track hill length 450 fall 55 to lead
-    track lead length 480 fall 10 brake 150 to coal oil
-    siding coal length 1500 fall 3 brake 150
-    siding oil length 1400 fall 3 brake 150
-
-- A track that goes `to` two others has a switch in its last 60 mm. It has to be long enough for the
-  switch to be thrown ahead of the fastest possible wagon, and you're told the length if it isn't.
-- `brake 150` puts three sensors in a track's first 120 mm, and then a brake of that length. A
-  siding's room is what's left after its brake.
-- A track is at least 100 mm long, a route at most 1 km, and a fall from 0 to 200.
-- A fall, a grip, `stiff` or a wagon's friction may have one decimal place. All other numbers are whole.
-
-| Setting | Default | Meaning |
-|-|-|-|
-| `push 50` | 50 | The speed over the crest, in mm/s |
-| `aim 50` | 50 | The coupling speed that the brakes aim for. Over twice this is reported as hard |
-| `cruise 450` | 450 | The speed at which a brake hands a wagon to the next brake |
-| `throw 80` | 80 | The time that a switch takes to move, in ms |
-| `grip 150` | 150 | A closed brake's force, in thousandths of a wagon's weight |
-| `engine 4` | none | The seconds that it takes to empty a full siding. With none, the run ends there |
-| `stiff 12` | none | From 0 to 200. No wagon is pushed while one that was measured over this, or stalled unmeasured, is rolling |
-
-## The wagons
-There's a line for each, in the order that they're pushed. A wagon is 20 to 2000 mm long. Its friction
-is from 0 to 200 thousandths of its weight, and is hidden from the controller.
-
-    tank-1 to oil length 110 friction 7.9
-
-`#` begins a comment here too, so a name can't begin with it. A line such as `#12 to oil …`, whose first
-word begins with `#` and a digit and whose second is `to`, is refused. `# 12 to oil …` and
-`#tank-1 to oil …` are comments, and leave that wagon out.
-
-## The brakes
-A brake closes at most once for each wagon, and slows every wagon that's in it then. It usually closes as
-the wagon enters, but on a slope it may wait, so that the wagon doesn't gather too much speed again
-afterwards. It's never timed to slow its wagon below the aim. If no timing meets the aim or the cruising
-speed, the wagon leaves the brake as slowly as that allows.
-
-A brake doesn't measure a wagon that's hauled anywhere between its first and last sensors. The report's
-`measured` is from the last brake that did measure it, or is `-` if none did.
 
 ## Limits
 - The brakes are timed for one wagon rolling alone. Wagons that catch each other up couple on the move,
@@ -151,118 +205,104 @@ wide.plan, in about 100 s and 540 MB.
 
 With `stiff`, a run takes about as long to work out as without, even if every wagon is stiff.
 
-A run is much slower if thousands of wagons are rolling at once, which takes tracks of 100 m or so.
-In a level siding of 1 km, 9,000 wagons that are hauled as one cut take about a second, and
-50,000 short ones take over a minute.
+A run is much slower if thousands of wagons are rolling at once, which takes tracks of 100 m or so. The
+time then grows as the square of their number. In a level siding of 1 km, 9,000 wagons that are hauled
+together take about a second, and 50,000 short ones take over a minute.
 
-## What's proved, checked and tested
+## What's proved and what's only tested
+The proofs cover the code that decides and counts, in runs that don't stop with an error. The simulations
+have to ask that code at the right moment, tell it where the wagons really are, and do as it says. That part
+is mostly just checked as it runs, or tested. As [above](#speed), the *yard* is the simulation that you
+watch, and the *sorter* is the one behind the report.
+
 ### Proved
-The proofs are about runs that don't stop with an error, and cover the code that decides and counts.
-The simulation has to ask that code at the right moment, give it the wagons' true places and do as it
-says. That part is mostly just [checked as it runs](#checked-as-it-runs) or [tested](#only-tested).
-Reading the list and printing the report are only tested.
+**Switches.** Once one wagon is clear, a switch that's set wrongly for the next is thrown exactly when that
+wagon couldn't reach it before it settles, even at the track's top speed. Every plan that's accepted leaves
+time for that, for a wagon that has just come onto the track. By the rule of motion, a lone wagon never beats
+the top speed, whatever its friction and the brakes do.
 
-As [above](#speed), the *yard* is what you watch, and the *sorter* works out the report.
+*Only tested:* that the simulations follow that rule, and that the yard waits for the first wagon to be clear.
 
-**Switches**
-- Once one wagon is clear, a switch that's set wrongly for the next is thrown exactly when that wagon,
-  even at the track's top speed, can't get there before the blades settle. Waiting for the first to be
-  clear is proved for the sorter, and only tested for the yard.
-- In any plan that's accepted, a switch has time to be thrown for a wagon that has just come onto its
-  track.
-- Under the rule of motion, a wagon that rolls alone never beats its track's top speed, whatever its
-  friction and the brakes do. That the simulations follow that rule is only tested. The speed of coupled
-  wagons is checked as it runs.
+**Room.** A wagon is allowed to go exactly when it fits in its siding with all those that are in it or bound
+for it, though a stray can still overfill one. The room that's left always matches those wagons, and sending
+one elsewhere changes no other's siding. The sorter can't push a wagon that isn't allowed to go.
 
-**Room**
-- A wagon is allowed to go exactly when it fits in its siding, with all those that are in it or bound
-  for it. A stray can still overfill a siding. Working out a siding's room from the plan is only tested.
-- The room that's left always matches the wagons that are booked, and changing one wagon's booking
-  changes no other's.
-- The sorter can't push a wagon without that permission. That the yard doesn't is only tested.
+*Only tested:* that the yard doesn't either, and working out a siding's room from the plan.
 
-**Every wagon once**
-- On any number of cores, the sorter counts each wagon that was pushed once, in one siding, as standing
-  or drawn off. That it's the siding where the wagon stopped is checked as it runs.
-- The strays are just the wagons that are counted in a siding that isn't their own, once each and in
-  order.
+**Every wagon once.** The sorter counts each wagon that was pushed once, in one siding, as standing or drawn
+off. That's so on any number of cores, and with `stiff`. The strays are just the wagons that are counted in
+a wrong siding, once each and in order. That a wagon is counted where it stopped is only checked as it runs.
 
-**Passes**
-- In the sorter, each pass after the first is just the strays of the last, once each and in order.
-- When the run ends, each siding's count of standing and drawn off is the number of wagons that the list
-  has for it. That it does end isn't proved, and is partly checked as it runs.
-- The rules above hold within each pass. What happens between passes is otherwise only tested: the
-  engine's visits and their time, the room that the next pass begins with, and the wagons that it couples
-  against. So are the report's list of every trip that strayed, and all of the yard's passes.
+**Passes.** All of that holds within each pass, and the sorter's next pass is just the last one's strays, once
+each and in order. If the run ends, each siding's count is the number of wagons that the list has for it.
 
-**Stiff wagons**
-- A *reading* at or under the figure isn't stiff, one that's a tenth over is, and with no figure none is.
-  The reading itself can be wrong, so a stiff wagon isn't sure to be found. Setting aside a hauled wagon's
-  reading, and taking one that stalls unmeasured for stiff, are only tested.
-- The yard pushes no wagon while one that it has marked stiff is rolling. A wagon that's otherwise ready
-  to go makes no pause, and goes exactly when none is.
-- The holds behind the report, which are the sorter's, are only tested, and so is marking the right
-  wagons. That every hold ends isn't proved, and is partly checked as it runs.
-- The rules above on counting each wagon once hold with `stiff` too.
+*Only tested:* the rest of what happens between passes, such as the engine's visits and the room and wagons
+that they leave, the list of every trip that strayed, and all of the yard's passes.
 
-**Brakes**
-- A brake is closed during just the closings that it's been given. One wagon's closing takes nothing from
-  another's, and doesn't fill the gap between them.
-- A brake that waits is never timed to slow its wagon below the aim, from the speed that the controller
-  expects it to have by then. That estimate, the other timings and the coupling speeds are only tested.
+**Stiff wagons.** A measurement at or under the figure isn't stiff, one that's a tenth over is, and with no
+figure none is. A measurement can be wrong, so a stiff wagon isn't sure to be found. The yard pushes no wagon
+while one that it has marked stiff is rolling. A wagon that's otherwise ready makes no pause, and goes
+exactly when none is.
 
-**Motion**
-- The sums for when a wagon passes a point, meets another or stalls give the same millisecond as going
-  one at a time would, and miss no contact, however brief. That's for wagons that don't already overlap,
-  and aren't rolling backwards.
-- When the yard skips ahead, it moves each wagon as far as going a millisecond at a time would. It stops
-  before the next wagon falls due, the engine finishes or a brake closes or opens on a wagon, and before a
-  wagon stalls, meets what's ahead, or passes a sensor or the end of a track. Finding what's ahead is only
-  tested, and so is that nothing else is skipped, such as the end of a hold.
+*Only tested:* the holds behind the report, and marking the right wagons, as after a stall or a haul.
 
-**Hidden friction**
-- The controller measures friction only from sensor times. The same readings and bookings make it choose
-  the same timing for a brake, whatever a wagon's true friction is. It judges stiffness from just the
-  settings and a reading, or at a stall, whether there's been a measurement.
-- The sorter works out many readings in advance, to save time. That those are the ones that the sensors
-  would give is only tested.
+**Brakes.** A brake is closed at just the times that it's been given, and one wagon's timing neither cuts
+short another's nor fills the gap between them. A brake that waits is never timed to slow its wagon below the
+aim, going by the speed that the controller expects.
+
+*Only tested:* that expected speed, the other timings and the coupling speeds.
+
+**Hidden friction.** The controller measures friction only from the sensors' times. Given the same times and
+the same wagons bound for each siding, it times a brake alike, whatever the true friction is. It judges
+stiffness from just the settings and a measurement, or at a stall, from whether there's been one.
+
+*Only tested:* that the times which the sorter works out in advance are those that the sensors would give.
+
+**Skipping ahead.** The sums for when a wagon passes a point, meets another or stalls give the same
+millisecond as going step by step would, and miss no contact. That's for wagons that don't already overlap or
+roll backwards. When the yard skips ahead, it moves each wagon as far as those steps would. It stops before a
+wagon falls due, stalls, meets what's ahead, or passes a sensor or a track's end, and before the engine
+finishes or a brake closes or opens on a wagon.
+
+*Only tested:* finding what's ahead, and that nothing else is skipped, such as the end of a hold.
 
 ### Checked as it runs
-A *cut* is one wagon or several that are coupled. A *flight* is a wagon's whole run, which the sorter
-charts in advance, and a *clearance* says that a switch has time to be thrown.
-
-Any of these would stop the program with an error, before there's a report. The yard only runs, and
-so is only checked, with `--play` or `--at`.
-- In the yard, no wagon's front reaches a moving switch, and wagons leave each track in order. A wagon
-  goes from waiting to rolling to standing to drawn off, and never repeats a stage in a trip.
-- In the sorter, no wagon takes a switch the other way from the one before it without the interlock's
-  clearance, and none strays at a switch with one. A flight's clearance goes by the charted positions.
-- No flight or cut beats the top speed, which is checked at the end of each slope of a flight and at
-  each change of a cut's course. With the clearances, that keeps wagons off moving switches.
-- Wagons are in the train's order in each switch's queue. They stop in that order, each against the
-  last in the siding that it's booked for. Their order between those places is only tested.
-- Each wagon stops exactly once in a trip, and only then is it entered in the account or drawn off. A
-  run ends only when the train does, or at a pause.
-- In the sorter, no hold is left once all the wagons have stopped.
-- With `--again`, each pass pushes all its wagons and is smaller than the last, so the passes run out.
-  That a single pass comes to an end is only tested.
+These aren't proved, but a run that broke one would stop with an error before its report. The yard only runs,
+and so is only checked, with `--play` or `--at`.
+- In the yard, no wagon's front reaches a moving switch, and wagons leave each track in order. In each trip a
+  wagon waits, rolls, stands and is drawn off in that order, and does none of those twice.
+- In the sorter, a switch changes between two wagons only if there was time to throw it, and no wagon strays
+  if there was. For a wagon that's charted in advance, that goes by the chart.
+- In the sorter, no wagon that's alone or leads others beats the top speed. That's checked at the end of each
+  charted slope, and at each change in an uncharted wagon's motion.
+- Wagons come to each switch in the train's order, and stop in that order, each against the last in the
+  siding that it's counted in. Their order between those places is only tested.
+- Each wagon stops just once in a trip, and only then is counted or drawn off. A run ends only when the train
+  does, or at a pause.
+- In the sorter, no hold is left once every wagon has stopped. With `--again`, each pass pushes all its
+  wagons and is smaller than the last. That a single pass or hold comes to an end is only tested.
 
 ### Only tested
-- On generated yards, a plain model agrees with the yard on every wagon, switch and brake in every
-  millisecond. It decides for itself when to push, when to throw a switch and where a stray goes, and
-  gives the controller its own sensor times. It also checks that no switch moves beneath a wagon, no
-  two wagons overlap, no cut beats the top speed, and each wagon ends where the ledger says.
-- Leaping over quiet stretches gives exactly the state that stepping through them does.
-- The sorter comes to the same outcome as the yard, however the run is shared among cores. That's
-  tried on generated yards with up to 600 wagons, some of them built so that wagons are often
-  exactly level with a mark, and on the examples and some rare cases.
-- Those three comparisons are also made with `--again`, through all the passes, and with `stiff`.
+- Reading the files, printing the report, the pictures and the accuracy of the measurements are only tested.
+  The quick reader of lists and the report agree with plain versions of them. Whatever its wagons are
+  called, a list is read whole or is refused, apart from its comments.
+- On generated yards, a plain model that makes its own decisions agrees with the yard on every wagon, switch
+  and brake in every millisecond. It checks that no switch moves beneath a wagon, no two wagons overlap, none
+  that's alone or leads others beats the top speed, and each ends where it's counted.
+- Skipping ahead gives just the same yard as going step by step.
+- The sorter agrees with the yard, however the run is shared among cores, on the examples, some rare cases
+  and generated yards of up to 600 wagons. That comparison and the two before it are also made with
+  `--again` and with `stiff`.
 - On generated plans with falls of up to 80 and brakes of up to 1 m, a lone wagon that's rightly measured
   couples about as gently as its last brake allows. Whatever its friction, it's measured to within 1 or not
   at all, and is found stiff if it's 1 or more over the figure.
-- Whatever its wagons are called, a list is read whole or is refused, apart from its comments.
 - The sorter's checks stop a run that has been spoiled on purpose.
-- The quick reader of wagon lists and the report agree with plain versions of them.
-- The friction estimates, the brakes' timing, the file formats, the report and the pictures.
-- The report on a million wagons accounts for each one once, with `--again`, with `stiff` and with
-  neither.
+- The report on a million wagons accounts for each one once, with `--again`, with `stiff` and with neither.
+
+## Changing the program
+NOTES.md has the rules that must always hold. `stet prove` runs the proofs, and `stet test --scripts` runs
+the tests, with the large runs in test/. The command's own tests are src/main.tests and src/main_*.tests.
+Tests share the plans in src/fixtures.tests, and draw their yards from src/generated_yards.tests.
+
+The yard, the sorter, the plain model, the plain report, the plain reader and the spec functions check each
+other, and so do `surplus_energy` and `surplus_energy_on`. Keep them apart, however alike they look.

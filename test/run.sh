@@ -6,6 +6,9 @@ examples=$(dirname "$0")/../examples
 "$PROGRAM" "$examples/club.plan" "$examples/morning.wagons" > report
 grep -q '^8 wagons in .* 0 waiting\.$' report || { cat report; exit 1; }
 
+# That's the report that the README shows.
+sed -n '/^    wagon /,/^    Couplings/s/^ \{0,4\}//p' "$examples/../README.md" | diff - report
+
 code=0
 "$PROGRAM" missing --random 1 2> error || code=$?
 [ "$code" = 2 ]
