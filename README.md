@@ -85,6 +85,7 @@ simulated time and its totals. They also tell of any *pauses*, in which pushing 
 
 The hill's profile is above, and its tracks are below. A wagon has the color and initial of its destination,
 and a stray has a red `!`. `┄` marks sensors, `═` a brake, `▼` a closed brake and `×` a moving switch.
+Beside each siding is the coupling speed of its last wagon.
 
 Here are some more runs to try, and `--help` lists all the options.
 
